@@ -1,0 +1,3 @@
+# varied
+
+Reorders scored results so that each page balances relevance against repetition.
