@@ -2,15 +2,18 @@
 
 pub module
 
-part ranking, state
+part draft, ranking, state, variety
 
 // One result that may be shown. The id says which results are the same from one page to the next.
-// A higher score is more relevant. The item is the caller's own.
+// A higher score is more relevant. The item is the caller's own, and is what likeness compares.
 pub data Candidate<Item: Owned> { id: Text, score: F64, item: Item }
 
 pub type PageSize = Int where it >= 1
 
-pub data Rules { page_size: PageSize = 10 }
+// How much score a candidate loses for a likeness of 1 to an earlier pick. 0 turns variety off.
+pub type Variety = F64 where it >= 0.0 and it.is_finite()
+
+pub data Rules { page_size: PageSize = 10, variety: Variety = 0.0 }
 
 pub data Page<Item: Owned> {
   // The position of the first entry. Positions count from 0, and run on across pages.
@@ -23,13 +26,17 @@ pub data Page<Item: Owned> {
 }
 
 // Why a page couldn't be made.
-pub type Problem = duplicate_id(id: Text) | score_not_finite(id: Text)
+pub type Problem =
+  | duplicate_id(id: Text)
+  | score_not_finite(id: Text)
+  | likeness_not_finite(id: Text, earlier_id: Text)
 
 Problem is Shown {
   fn text(self) -> Text {
     match self {
       :duplicate_id(id) => "two candidates have the id {id}"
       :score_not_finite(id) => "the score of {id} isn't finite"
+      :likeness_not_finite(id, earlier_id) => "the likeness of {id} to {earlier_id} isn't finite"
     }
   }
 }
@@ -37,16 +44,24 @@ Problem is Shown {
 // Returns the page that follows `after`, or the first page if that's left out. The candidates can
 // be in any order, and may differ from those of earlier calls. Any that were already shown are
 // skipped.
-pub fn next_page<Item: Owned + Copy>(
+//
+// `likeness` is given a candidate's item and then an earlier pick's. It returns 0 or less if
+// they're unrelated, and usually 1 if they're the same. It's only called for the pairs that matter.
+pub fn next_page<Item: Owned + Copy, E>(
   candidates: [Candidate<Item>],
   rules: Rules,
+  likeness: fn(Item, Item) -> F64 fails E,
   take after: State<Item> = State.new(),
-) -> Page<Item> fails Problem {
+) -> Page<Item> fails Problem | E {
   check_candidates(candidates)
-  var waiting = rank_unseen(candidates, after.shown)
-  start = after.shown.size
-  var shown = take after.shown
-  for _ in 0..min(rules.page_size, waiting.size) { shown.push(candidates[waiting.remove(0)]) }
+  var draft = Draft.new(candidates, rules, take after.shown)
+  start = draft.shown.size
+  for _ in 0..min(rules.page_size, draft.waiting.size) { draft.place(draft.choose(likeness)) }
 
-  Page { start, entries: copy shown[start..], remaining: waiting.size, next: State { shown } }
+  Page {
+    start,
+    entries: copy draft.shown[start..],
+    remaining: draft.waiting.size,
+    next: State { shown: take draft.shown },
+  }
 }

@@ -11,3 +11,9 @@ pub fn ranked(names: Str) -> List<Candidate<Text>> {
 pub fn scored(id: Str, score: F64) -> Candidate<Text> { Candidate { id, score, item: id } }
 
 pub fn ids(page: Page<Text>) -> Text { page.entries.map(entry => entry.id).join(" ") }
+
+pub fn unrelated(_a: Text, _b: Text) -> F64 { 0.0 }
+
+pub fn same_letter(a: Text, b: Text) -> F64 {
+  if a[0] == b[0] { 1.0 } else { 0.0 }
+}

@@ -1,0 +1,72 @@
+import varied { Rules, next_page }
+import ./helpers { ids, ranked, same_letter, scored }
+
+fn order_with(variety: F64) -> Text {
+  ids(next_page(ranked("a1 a2 a3 b1 b2 c1"), Rules { variety }, same_letter))
+}
+
+test order_with {
+  0.0 => "a1 a2 a3 b1 b2 c1"
+  1.0 => "a1 a2 a3 b1 b2 c1"  // Here a3 ties with b1, and is the more relevant.
+  1.5 => "a1 a2 b1 a3 c1 b2"
+  9.0 => "a1 b1 c1 a2 a3 b2"
+}
+
+test "a pick from an earlier page counts, even once it's no longer a candidate" {
+  rules = Rules { page_size: 1, variety: 9.0 }
+  first = next_page(ranked("a1 a2 b1"), rules, same_letter)
+  expect ids(next_page(ranked("a2 b1"), rules, same_letter, first.next)) == "b1"
+}
+
+test "a negative likeness earns nothing" {
+  page = next_page(ranked("a b c"), Rules { variety: 9.0 }, (item, _) => if item == "c" {
+    -1.0
+  } else {
+    0.0
+  })
+
+  expect ids(page) == "a b c"
+}
+
+test "a penalty that overflows still loses nothing" {
+  candidates = [scored("a1", 0.0), scored("a2", -F64.max_value()), scored("a3", -1.0)]
+  page = next_page(candidates, Rules { variety: F64.max_value() }, (_, _) => F64.max_value())
+  expect ids(page) == "a1 a3 a2"
+}
+
+test "a likeness that isn't finite is refused" {
+  bad = each(0.0 / 0.0, F64.infinity(), -F64.infinity())
+  expect next_page(ranked("a b"), Rules { variety: 1.0 }, (_, _) => bad) fails :likeness_not_finite(
+    "b",
+    "a",
+  )
+}
+
+data NoVector { item: Text }
+
+fn compare_vectors(item: Text, _earlier: Text) -> F64 { fail NoVector { item } }
+
+test "the likeness function's own failure is passed on" {
+  expect next_page(ranked("a b"), Rules { variety: 1.0 }, compare_vectors) fails NoVector {
+    item: "b",
+  }
+}
+
+test "likeness isn't called when variety is off" {
+  expect ids(next_page(ranked("a b"), Rules {}, compare_vectors)) == "a b"
+}
+
+test "no pair is compared twice, and a candidate that can't win isn't compared at all" {
+  var pairs = List<Text>()
+  _ = next_page(
+    ranked("a1 a2 a3 b1 c1 d1 e1"),
+    Rules { page_size: 3, variety: 9.0 },
+    (item, earlier) => {
+      pairs.push("{item}-{earlier}")
+      same_letter(item, earlier)
+    },
+  )
+
+  expect Set.of(pairs).size == pairs.size
+  expect not pairs.any(pair => pair.contains("d1") or pair.contains("e1"))
+}

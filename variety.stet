@@ -1,0 +1,29 @@
+// Measures how much a candidate resembles the picks before it.
+
+part of varied
+
+// A candidate's greatest likeness to the first `compared` picks, and the position of the first pick
+// that's so alike. It starts at 0 and only grows, so one that's out of date still bounds the
+// candidate's worth, and most never have to be brought up to date.
+type Resemblance { likeness: F64 = 0.0, position: Size = 0, compared: Size = 0 }
+
+// Compares the candidate with the picks that it hasn't been compared with yet.
+fn Resemblance.catch_up<Item: Owned, E>(
+  edit self,
+  candidate: Candidate<Item>,
+  shown: [Candidate<Item>],
+  likeness: fn(Item, Item) -> F64 fails E,
+) fails Problem | E {
+  for position in @compared..shown.size {
+    earlier = shown[position]
+    found = likeness(candidate.item, earlier.item)
+    if not found.is_finite() { fail Problem.likeness_not_finite(candidate.id, earlier.id) }
+    if found > @likeness { (@likeness, @position) = (found, position) }
+  }
+
+  @compared = shown.size
+}
+
+fn marginal_relevance(score: F64, variety: Variety, resemblance: Resemblance) -> F64 {
+  score - variety * resemblance.likeness
+}
