@@ -11,12 +11,19 @@ type Draft<Item: Owned> {
   shown: List<Candidate<Item>>,
   // The indexes of the candidates that are left, most relevant first.
   waiting: List<Size>,
-  // There's one for each index.
+  tally: Tally,
+  // These two have an item for each index.
+  buckets: List<List<Size>>,
   resemblances: List<Resemblance>,
+  breaches: List<Breach> = [],
 }
 
 // A waiting candidate's offer for the next position.
-type Bid { slot: Size, worth: F64 }
+type Bid { slot: Size, strain: Strain, worth: F64 }
+
+fn Bid.beats(self, other: Bid) -> Bool {
+  @strain < other.strain or (@strain == other.strain and @worth > other.worth)
+}
 
 fn Draft.new(
   candidates: [Candidate<Item>],
@@ -24,35 +31,48 @@ fn Draft.new(
   take shown: List<Candidate<Item>>,
 ) -> Draft<Item> {
   waiting = rank_unseen(candidates, shown)
+  var tally = Tally { start: shown.size, end: shown.size + min(rules.page_size, waiting.size) }
+  for position, earlier in shown {
+    tally.add(tally.buckets_for(rules.limits, earlier.groups), position)
+  }
+
+  buckets = candidates.map(candidate => tally.buckets_for(rules.limits, candidate.groups))
   Draft {
     candidates,
     variety: rules.variety,
     shown,
     waiting,
+    tally,
+    buckets,
     resemblances: List.filled(candidates.size, Resemblance {}),
   }
 }
 
-// Returns the slot with the greatest marginal relevance. A tie goes to the earlier slot.
+// Returns the slot with the greatest marginal relevance, among those that strain the limits least.
+// A tie goes to the earlier slot.
 fn Draft.choose<Item: Owned, E>(edit self, likeness: fn(Item, Item) -> F64 fails E) -> Size
     fails Problem | E {
   var best: Bid? = none
   for slot in 0..@waiting.size {
     index = @waiting[slot]
-    if best is some(leader) {
-      // Scores only fall from here on, and nothing is worth more than its score.
-      if @candidates[index].score <= leader.worth { break }
-      if @known_worth(index) <= leader.worth { continue }
-    }
+
+    // Scores only fall from here on, and nothing is worth more than its score.
+    ideal = Bid { slot, strain: Strain {}, worth: @candidates[index].score }
+    if best is some(leader) and not ideal.beats(leader) { break }
+
+    var bid = Bid { slot, strain: @strain(index), worth: @known_worth(index) }
+    if best is some(leader) and not bid.beats(leader) { continue }
 
     @compare(index, likeness)
-    bid = Bid { slot, worth: @known_worth(index) }
-    if best is some(leader) and bid.worth <= leader.worth { continue }
+    bid.worth = @known_worth(index)
+    if best is some(leader) and not bid.beats(leader) { continue }
     best = bid
   }
 
   best?.slot else panic("a candidate is waiting for every position")
 }
+
+fn Draft.strain(self, index: Size) -> Strain { @tally.strain(@buckets[index], @shown.size) }
 
 // A candidate's marginal relevance as of its last `compare`, which is at least what it is now.
 fn Draft.known_worth(self, index: Size) -> F64 {
@@ -68,5 +88,20 @@ fn Draft.compare<Item: Owned, E>(edit self, index: Size, likeness: fn(Item, Item
 
 // Gives the next position to the candidate in a slot.
 fn Draft.place<Item: Owned + Copy>(edit self, slot: Size) {
-  @shown.push(@candidates[@waiting.remove(slot)])
+  index = @waiting.remove(slot)
+  position = @shown.size
+  for number in @buckets[index] {
+    if @tally.excess(number, position) > 0 {
+      bucket = @tally.buckets[number]
+      @breaches.push(Breach {
+        position,
+        id: @candidates[index].id,
+        limit: bucket.limit,
+        group: bucket.group,
+      })
+    }
+  }
+
+  @tally.add(@buckets[index], position)
+  @shown.push(@candidates[index])
 }

@@ -1,0 +1,70 @@
+import varied { Breach, Limit, Rules, next_page }
+import ./helpers { all_pages, ids, ranked, unrelated }
+
+test "a cap per page starts again on each page" {
+  rules = Rules { page_size: 3, limits: [:per_page("seller", 2)] }
+  expect all_pages(ranked("a1 a2 a3 a4 b1 b2 c1"), rules) == "a1 a2 b1 | a3 a4 b2 | c1"
+}
+
+test "a cap in total carries across pages" {
+  rules = Rules { page_size: 3, limits: [:in_total("seller", 2)] }
+  expect all_pages(ranked("a1 a2 a3 a4 b1 b2 c1"), rules) == "a1 a2 b1 | b2 c1 a3 | a4"
+}
+
+test "spacing carries across a page break" {
+  rules = Rules { page_size: 2, limits: [:spaced("seller", 2)] }
+  expect all_pages(ranked("a1 a2 b1 b2 c1 c2"), rules) == "a1 b1 | c1 a2 | b2 c2"
+}
+
+test "an item counts even once it's no longer a candidate" {
+  limit = each(Limit.in_total("seller", 1), :spaced("seller", 1))
+  rules = Rules { page_size: 1, limits: [limit] }
+  first = next_page(ranked("a1 a2 b1"), rules, unrelated)
+  expect ids(next_page(ranked("a2 b1"), rules, unrelated, first.next)) == "b1"
+}
+
+test "a cap is broken when nothing fits, and the page says so" {
+  cap = Limit.per_page("seller", 1)
+  page = next_page(ranked("a1 a2 b1"), Rules { limits: [cap] }, unrelated)
+  expect ids(page) == "a1 b1 a2"
+  expect page.breaches == [Breach { position: 2, id: "a2", limit: cap, group: "a" }]
+}
+
+test "spacing gives way before a cap does" {
+  spacing = Limit.spaced("category", 1)
+  rules = Rules { page_size: 2, limits: [spacing, :per_page("seller", 1)] }
+  page = next_page(ranked("a1 a2 b1"), rules, unrelated)
+  expect ids(page) == "a1 b1"
+  expect page.breaches == [Breach { position: 1, id: "b1", limit: spacing, group: "1" }]
+}
+
+test "what has to go over a cap is shared among the groups" {
+  rules = Rules { limits: [:in_total("seller", 1)] }
+  expect all_pages(ranked("a1 a2 a3 b1 b2 b3"), rules) == "a1 b1 a2 b2 a3 b3"
+}
+
+test "no amount of variety breaks a limit" {
+  rules = Rules { page_size: 2, variety: 1e300, limits: [:per_page("category", 1)] }
+  expect all_pages(ranked("a1 b1 a2"), rules) == "a1 a2 | b1"
+}
+
+test "a limit doesn't apply to a candidate that lacks its facet" {
+  rules = Rules { limits: [:per_page("category", 0)] }
+  expect all_pages(ranked("a1 b c"), rules) == "b c a1"
+}
+
+test "a candidate counts toward each of its groups, and once toward one that it repeats" {
+  var candidates = ranked("a1 b1 a2 a3 b2 c1")
+  candidates[0].groups.extend([("seller", "b"), ("seller", "a")])
+  expect all_pages(candidates, Rules { limits: [:per_page("seller", 2)] }) == "a1 b1 a2 c1 a3 b2"
+}
+
+test "the smallest and largest limits change nothing" {
+  limits = [Limit.spaced("seller", 0), :per_page("seller", 1 << 56), :in_total("seller", 1 << 56)]
+  page = next_page(ranked("a1 a2 b1"), Rules { limits }, unrelated)
+  expect ids(page) == "a1 a2 b1" and page.breaches.is_empty()
+}
+
+test "a gap can be longer than the list" {
+  expect all_pages(ranked("a1 a2 b1"), Rules { limits: [:spaced("seller", 1 << 56)] }) == "a1 b1 a2"
+}
