@@ -11,6 +11,7 @@ type Draft<Item: Owned> {
   shown: List<Candidate<Item>>,
   // The indexes of the candidates that are left, most relevant first.
   waiting: List<Size>,
+  seating: Seating,
   tally: Tally,
   // These two have an item for each index.
   buckets: List<List<Size>>,
@@ -31,30 +32,40 @@ fn Draft.new(
   take shown: List<Candidate<Item>>,
 ) -> Draft<Item> {
   waiting = rank_unseen(candidates, shown)
+  seating = seat_pins(rules.pins, candidates, shown, waiting)
   var tally = Tally { start: shown.size, end: shown.size + min(rules.page_size, waiting.size) }
   for position, earlier in shown {
     tally.add(tally.buckets_for(rules.limits, earlier.groups), position)
   }
 
   buckets = candidates.map(candidate => tally.buckets_for(rules.limits, candidate.groups))
+  for position, index in seating.holders { tally.add(buckets[index], position) }
   Draft {
     candidates,
     variety: rules.variety,
     shown,
     waiting,
+    seating,
     tally,
     buckets,
     resemblances: List.filled(candidates.size, Resemblance {}),
   }
 }
 
-// Returns the slot with the greatest marginal relevance, among those that strain the limits least.
-// A tie goes to the earlier slot.
+// The slot of the candidate that the next position is reserved for, if there is one.
+fn Draft.pinned_slot(self) -> Size? {
+  index = try @seating.holders.get(@shown.size)
+  @waiting.find(index) else panic("a pinned candidate waits until its position")
+}
+
+// Returns the unpinned slot with the greatest marginal relevance, among those that strain the
+// limits least. A tie goes to the earlier slot.
 fn Draft.choose<Item: Owned, E>(edit self, likeness: fn(Item, Item) -> F64 fails E) -> Size
     fails Problem | E {
   var best: Bid? = none
   for slot in 0..@waiting.size {
     index = @waiting[slot]
+    if @seating.seats[index] is not none { continue }
 
     // Scores only fall from here on, and nothing is worth more than its score.
     ideal = Bid { slot, strain: Strain {}, worth: @candidates[index].score }
@@ -69,7 +80,7 @@ fn Draft.choose<Item: Owned, E>(edit self, likeness: fn(Item, Item) -> F64 fails
     best = bid
   }
 
-  best?.slot else panic("a candidate is waiting for every position")
+  best?.slot else panic("an unpinned candidate is waiting for each free position")
 }
 
 fn Draft.strain(self, index: Size) -> Strain { @tally.strain(@buckets[index], @shown.size) }
@@ -91,7 +102,7 @@ fn Draft.place<Item: Owned + Copy>(edit self, slot: Size) {
   index = @waiting.remove(slot)
   position = @shown.size
   for number in @buckets[index] {
-    if @tally.excess(number, position) > 0 {
+    if @tally.is_breach(number, position) {
       bucket = @tally.buckets[number]
       @breaches.push(Breach {
         position,
@@ -102,6 +113,7 @@ fn Draft.place<Item: Owned + Copy>(edit self, slot: Size) {
     }
   }
 
-  @tally.add(@buckets[index], position)
+  // A pinned candidate has been counted from the start.
+  if @seating.seats[index] is none { @tally.add(@buckets[index], position) }
   @shown.push(@candidates[index])
 }

@@ -6,7 +6,7 @@ part of varied
 type Bucket {
   limit: Limit,
   group: Text,
-  // Where the group's members are, in rising order.
+  // Where the group's members are, in rising order. That includes pins that are still to come.
   positions: List<Size> = [],
 }
 
@@ -59,17 +59,31 @@ fn Bucket.count_before(self, position: Int) -> Size {
   @positions.partition_point(at => at < position)
 }
 
-// By how many a bucket would be over its limit with one more member at this position. It's 0 or
-// less if there's room.
+// What a limit asks of an item at some position: at most `most` of its group in from..to.
+type Span { from: Int, to: Int, most: Size }
+
+fn Tally.span(self, limit: Limit, position: Size) -> Span {
+  match limit {
+    :per_page(_, most) => Span { from: @start, to: @end, most }
+    :in_total(_, most) => Span { from: 0, to: Int.max_value(), most }
+    :spaced(_, gap) => Span { from: position - gap, to: position + gap + 1, most: 1 }
+  }
+}
+
+// By how many a bucket would be over its limit with one more member at this position, once the pins
+// are in too. It's 0 or less if there's room.
 fn Tally.excess(self, number: Size, position: Size) -> Int {
   bucket = @buckets[number]
-  (from, to, most) = match bucket.limit {
-    :per_page(_, most) => (@start, @end, most)
-    :in_total(_, most) => (0, @end, most)
-    :spaced(_, gap) => (position - gap, position + gap + 1, 1)
-  }
+  span = @span(bucket.limit, position)
+  bucket.count_before(span.to) - bucket.count_before(span.from) + 1 - span.most
+}
 
-  bucket.count_before(to) - bucket.count_before(from) + 1 - most
+// Whether a member at this position is one too many, counting only those before it. So of two that
+// clash, it's the later one that's reported.
+fn Tally.is_breach(self, number: Size, position: Size) -> Bool {
+  bucket = @buckets[number]
+  span = @span(bucket.limit, position)
+  bucket.count_before(position) - bucket.count_before(span.from) >= span.most
 }
 
 fn Tally.strain(self, buckets: [Size], position: Size) -> Strain {

@@ -2,7 +2,7 @@
 
 pub module
 
-part draft, limits, ranking, state, variety
+part draft, limits, pins, ranking, state, variety
 
 // One result that may be shown. The id says which results are the same from one page to the next.
 // A higher score is more relevant. The item is the caller's own, and is what likeness compares.
@@ -21,19 +21,31 @@ pub type Limit =
   // At least this many other items between two of a group, even across a page break.
   | spaced(facet: Text, gap: Size)
 
+// Puts a candidate at a position, whatever its score and the limits say. Positions count from 0,
+// and run on across pages.
+pub data Pin { position: Size, id: Text }
+
 pub type PageSize = Int where it >= 1
 
 // How much score a candidate loses for a likeness of 1 to an earlier pick. 0 turns variety off.
 pub type Variety = F64 where it >= 0.0 and it.is_finite()
 
-pub data Rules { page_size: PageSize = 10, variety: Variety = 0.0, limits: List<Limit> = [] }
+pub data Rules {
+  page_size: PageSize = 10,
+  variety: Variety = 0.0,
+  limits: List<Limit> = [],
+  pins: List<Pin> = [],
+}
 
 pub data Page<Item: Owned> {
-  // The position of the first entry. Positions count from 0, and run on across pages.
+  // The position of the first entry.
   start: Size,
   entries: List<Candidate<Item>>,
   // Every limit that an entry breaks, in order of position.
   breaches: List<Breach>,
+  // Every pin, on any page, that wasn't kept or can't be with these candidates, in order of
+  // position.
+  missed_pins: List<MissedPin>,
   // How many of the candidates haven't been shown yet.
   remaining: Size,
   // Pass this to `next_page` to get the page after this one.
@@ -43,11 +55,25 @@ pub data Page<Item: Owned> {
 // An entry that's one too many of its group, given the entries before it.
 pub data Breach { position: Size, id: Text, limit: Limit, group: Text }
 
+pub data MissedPin { pin: Pin, cause: PinMiss }
+
+pub type PinMiss =
+  // No candidate has the pin's id, so its position is filled like any other.
+  | not_a_candidate
+  // An earlier page had the item at this other position.
+  | shown_at(position: Size)
+  // An earlier page had something else at the position, so the item competes like any other.
+  | position_passed
+  // The list ends before the position, so the item comes as late as it can.
+  | too_few_results
+
 // Why a page couldn't be made.
 pub type Problem =
   | duplicate_id(id: Text)
   | score_not_finite(id: Text)
   | likeness_not_finite(id: Text, earlier_id: Text)
+  | position_pinned_twice(position: Size)
+  | id_pinned_twice(id: Text)
 
 Problem is Shown {
   fn text(self) -> Text {
@@ -55,6 +81,8 @@ Problem is Shown {
       :duplicate_id(id) => "two candidates have the id {id}"
       :score_not_finite(id) => "the score of {id} isn't finite"
       :likeness_not_finite(id, earlier_id) => "the likeness of {id} to {earlier_id} isn't finite"
+      :position_pinned_twice(position) => "two pins have the position {position}"
+      :id_pinned_twice(id) => "two pins have the id {id}"
     }
   }
 }
@@ -72,14 +100,19 @@ pub fn next_page<Item: Owned + Copy, E>(
   take after: State<Item> = State.new(),
 ) -> Page<Item> fails Problem | E {
   check_candidates(candidates)
+  check_pins(rules.pins)
   var draft = Draft.new(candidates, rules, take after.shown)
   start = draft.shown.size
-  for _ in start..draft.tally.end { draft.place(draft.choose(likeness)) }
+  for _ in start..draft.tally.end {
+    slot = draft.pinned_slot() else draft.choose(likeness)
+    draft.place(slot)
+  }
 
   Page {
     start,
     entries: copy draft.shown[start..],
     breaches: take draft.breaches,
+    missed_pins: take draft.seating.missed,
     remaining: draft.waiting.size,
     next: State { shown: take draft.shown },
   }

@@ -1,4 +1,4 @@
-import varied { Candidate, Page, Rules, State, next_page }
+import varied { Candidate, Page, Pin, Rules, State, next_page }
 
 // Makes candidates from ids such as "a1 a2 b1", most relevant first, with scores of 100, 99 and so
 // on. Each one's item is its id.
@@ -14,6 +14,8 @@ pub fn scored(id: Str, score: F64) -> Candidate<Text> {
   if id.size > 1 { candidate.groups.push(("category", id[1..2])) }
   candidate
 }
+
+pub fn pin(position: Size, id: Str) -> Pin { Pin { position, id } }
 
 pub fn ids(page: Page<Text>) -> Text { page.entries.map(entry => entry.id).join(" ") }
 

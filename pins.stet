@@ -1,0 +1,71 @@
+// Works out where each pinned candidate goes, before any other position is filled.
+
+part of varied
+
+type Seating {
+  // The index of the candidate that each reserved position is for.
+  holders: Map<Size, Size> = Map(),
+  // For each index, the position that's reserved for it.
+  seats: List<Size?>,
+  missed: List<MissedPin> = [],
+}
+
+// Two pins for one position or one item can't both be kept, and nothing says which should win.
+fn check_pins(pins: [Pin]) fails Problem {
+  var positions = Set<Size>(), ids = Set<Str>()
+  for pin in pins {
+    if not positions.add(pin.position) { fail Problem.position_pinned_twice(pin.position) }
+    if not ids.add(pin.id) { fail Problem.id_pinned_twice(pin.id) }
+  }
+}
+
+// Seats the pins of this page and of all later ones, so that the limits can leave room for them.
+fn seat_pins<Item: Owned>(
+  pins: [Pin],
+  candidates: [Candidate<Item>],
+  shown: [Candidate<Item>],
+  waiting: [Size],
+) -> Seating {
+  var seating = Seating { seats: List<Size?>.filled(candidates.size, none) }
+  if pins.is_empty() { return seating }
+
+  var shown_at = Map<Str, Size>(), indexes = Map<Str, Size>()
+  for position, earlier in shown { shown_at[earlier.id] = position }
+  for index in waiting { indexes[candidates[index].id] = index }
+
+  list_end = shown.size + waiting.size
+  var past_the_end = List<Size>()
+  for pin in pins.sorted_by(pin => pin.position) {
+    if shown_at.get(pin.id) is some(position) {
+      if position != pin.position { seating.miss(pin, :shown_at(position)) }
+    } else if indexes.get(pin.id) is some(index) {
+      if pin.position < shown.size {
+        seating.miss(pin, :position_passed)
+      } else if pin.position >= list_end {
+        seating.miss(pin, :too_few_results)
+        past_the_end.push(index)
+      } else {
+        seating.reserve(pin.position, index)
+      }
+    } else {
+      seating.miss(pin, :not_a_candidate)
+    }
+  }
+
+  // These take the last free positions. That's as near as they can get, and holds them back in case
+  // a later call brings enough candidates.
+  var position = list_end - 1
+  for index in reverse past_the_end {
+    while seating.holders.has(position) { position -= 1 }
+    seating.reserve(position, index)
+  }
+
+  seating
+}
+
+fn Seating.reserve(edit self, position: Size, index: Size) {
+  @holders[position] = index
+  @seats[index] = position
+}
+
+fn Seating.miss(edit self, pin: Pin, cause: PinMiss) { @missed.push(MissedPin { pin, cause }) }
