@@ -13,9 +13,10 @@ type Draft<Item: Owned> {
   waiting: List<Size>,
   seating: Seating,
   tally: Tally,
-  // These two have an item for each index.
+  // These three have an item for each index.
   buckets: List<List<Size>>,
   resemblances: List<Resemblance>,
+  setbacks: List<Setback?>,
   breaches: List<Breach> = [],
 }
 
@@ -49,6 +50,7 @@ fn Draft.new(
     tally,
     buckets,
     resemblances: List.filled(candidates.size, Resemblance {}),
+    setbacks: List<Setback?>.filled(candidates.size, none),
   }
 }
 

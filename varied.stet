@@ -2,7 +2,7 @@
 
 pub module
 
-part draft, limits, pins, ranking, state, variety
+part demotions, draft, limits, pins, ranking, state, variety
 
 // One result that may be shown. The id says which results are the same from one page to the next.
 // A higher score is more relevant. The item is the caller's own, and is what likeness compares.
@@ -20,6 +20,16 @@ pub type Limit =
   | in_total(facet: Text, most: Size)
   // At least this many other items between two of a group, even across a page break.
   | spaced(facet: Text, gap: Size)
+
+Limit is Shown {
+  fn text(self) -> Text {
+    match self {
+      :per_page(facet, most) => "{most} per {facet} on a page"
+      :in_total(facet, most) => "{most} per {facet} in total"
+      :spaced(facet, gap) => "a {facet} gap of {gap}"
+    }
+  }
+}
 
 // Puts a candidate at a position, whatever its score and the limits say. Positions count from 0,
 // and run on across pages.
@@ -41,6 +51,9 @@ pub data Page<Item: Owned> {
   // The position of the first entry.
   start: Size,
   entries: List<Candidate<Item>>,
+  // Every candidate that this page puts a less relevant one ahead of, most relevant first. It may
+  // be further down the page, or still to come.
+  demotions: List<Demotion>,
   // Every limit that an entry breaks, in order of position.
   breaches: List<Breach>,
   // Every pin, on any page, that wasn't kept or can't be with these candidates, in order of
@@ -50,6 +63,35 @@ pub data Page<Item: Owned> {
   remaining: Size,
   // Pass this to `next_page` to get the page after this one.
   next: State<Item>,
+}
+
+pub data Demotion {
+  id: Text,
+  // The first position on the page that went to a less relevant candidate.
+  position: Size,
+  // All that held it back on this page. There's always at least one.
+  reasons: List<Reason>,
+}
+
+pub type Reason =
+  // It's being kept for this later position.
+  | pinned_at(position: Size)
+  // It would have been one too many of this group, counting the pins that are still to come.
+  | would_break(limit: Limit, group: Text)
+  // It lost on variety, and the last time that it did, this was the earlier pick most like it.
+  | resembles(id: Text, likeness: F64)
+  // A less relevant candidate was pinned ahead of it.
+  | behind_pin
+
+Reason is Shown {
+  fn text(self) -> Text {
+    match self {
+      :pinned_at(position) => "is pinned at position {position}"
+      :would_break(limit, group) => "would break {limit} ({group})"
+      :resembles(id, likeness) => "resembles {id} ({likeness.to_fixed(2)})"
+      :behind_pin => "is behind a pinned item"
+    }
+  }
 }
 
 // An entry that's one too many of its group, given the entries before it.
@@ -103,14 +145,17 @@ pub fn next_page<Item: Owned + Copy, E>(
   check_pins(rules.pins)
   var draft = Draft.new(candidates, rules, take after.shown)
   start = draft.shown.size
+  plain_order = copy draft.waiting
   for _ in start..draft.tally.end {
     slot = draft.pinned_slot() else draft.choose(likeness)
+    draft.pass_over(slot, likeness)
     draft.place(slot)
   }
 
   Page {
     start,
     entries: copy draft.shown[start..],
+    demotions: draft.demotions(plain_order),
     breaches: take draft.breaches,
     missed_pins: take draft.seating.missed,
     remaining: draft.waiting.size,

@@ -1,0 +1,58 @@
+import varied { Demotion, Rules, next_page }
+import ./helpers { ids, pin, ranked, same_letter, scored }
+
+// The first page's demotions, with a line for each.
+fn explained(names: Str, rules: Rules) -> List<Text> {
+  next_page(ranked(names), rules, same_letter).demotions.map(demotion => {
+    reasons = demotion.reasons.map(reason => "{reason}").join(", ")
+    "{demotion.id} at {demotion.position} {reasons}"
+  })
+}
+
+test "not fitting on the page isn't a demotion" {
+  expect explained("a1 a2 a3", Rules {
+    page_size: 2,
+    variety: 9.0,
+    limits: [:per_page("seller", 2)],
+  }) == []
+}
+
+test "a resemblance names the earlier pick" {
+  expect explained("a1 a2 b1", Rules { variety: 9.0 }) == ["a2 at 1 resembles a1 (1.00)"]
+}
+
+test "every limit that's in the way is named, whether or not the item makes the page" {
+  rules = Rules { page_size: 3, limits: [:in_total("seller", 1), :spaced("category", 1)] }
+  expect explained("a1 a1x b1 c2", rules) == [
+    "a1x at 1 would break 1 per seller in total (a), would break a category gap of 1 (1)",
+    "b1 at 1 would break a category gap of 1 (1)",
+  ]
+}
+
+test "a pin explains both the item that it holds back and those that it overtakes" {
+  expect explained("a b c d", Rules { pins: [pin(0, "c"), pin(2, "a")] })
+    == ["a at 0 is pinned at position 2", "b at 0 is behind a pinned item"]
+}
+
+test "an item that loses for several reasons is listed once, with them all" {
+  rules = Rules { variety: 9.0, limits: [:spaced("seller", 1)], pins: [pin(3, "d1")] }
+  expect explained("a1 a2 b1 c1 d1", rules)
+    == ["a2 at 1 would break a seller gap of 1 (a), resembles a1 (1.00), is behind a pinned item"]
+}
+
+test "of two equal scores, the one that was given first is the more relevant" {
+  page = next_page(
+    [scored("a1", 1.0), scored("a2", 1.0), scored("b1", 1.0)],
+    Rules { variety: 0.5 },
+    same_letter,
+  )
+  expect ids(page) == "a1 b1 a2"
+  expect page.demotions == [Demotion { id: "a2", position: 1, reasons: [:resembles("a1", 1.0)] }]
+}
+
+test "a reason can be on an earlier page" {
+  rules = Rules { page_size: 1, variety: 9.0 }
+  first = next_page(ranked("a1 a2 b1"), rules, same_letter)
+  second = next_page(ranked("a2 b1"), rules, same_letter, first.next)
+  expect second.demotions == [Demotion { id: "a2", position: 1, reasons: [:resembles("a1", 1.0)] }]
+}
