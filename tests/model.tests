@@ -1,0 +1,175 @@
+// Compares the package with a slow model, which works everything out afresh at each position and
+// calls none of the package's code.
+import random
+import varied { Breach, Candidate, Demotion, Limit, Reason, Rules, State, next_page }
+import ./worlds { nearness, random_candidates, random_rules }
+
+type Result = Candidate<Int>
+
+// The whole list, with a none for each position that's still open.
+type Board { cells: List<Result?>, start: Int, rules: Rules }
+
+data Expected {
+  entries: List<Result> = [],
+  breaches: List<Breach> = [],
+  // Each time that a candidate was passed over, with one reason.
+  losses: List<Demotion> = [],
+}
+
+fn by_relevance(candidates: [Result], shown: [Result]) -> List<Result> {
+  var left = candidates.filter(candidate => shown.all(earlier => earlier.id != candidate.id))
+  var order = List<Result>()
+  while left.find_where(a => left.all(b => a.score >= b.score)) is some(at) {
+    order.push(left.remove(at))
+  }
+
+  order
+}
+
+fn pinned_board(shown: [Result], left: [Result], rules: Rules) -> Board {
+  var cells = shown.map(earlier => some(earlier))
+  cells.grow_by(left.size, none)
+  var homeless = List<Result>()
+  for pin in rules.pins.sorted_by(pin => -pin.position) {
+    result = left.first_where(result => result.id == pin.id) else continue
+    if pin.position >= cells.size {
+      homeless.push(result)
+    } else if pin.position >= shown.size {
+      cells[pin.position] = result
+    }
+  }
+
+  for result in homeless {
+    cells[cells.find_last_where(cell => cell is none) else panic("no room")] = result
+  }
+
+  Board { cells, start: shown.size, rules }
+}
+
+// Each limit and group that a result would exceed at a position, and by how many, looking at the
+// cells before `horizon`.
+fn Board.overruns(self, result: Result, position: Int, horizon: Int) -> List<(Limit, Text, Int)> {
+  var found = List<(Limit, Text, Int)>()
+  for limit in @rules.limits {
+    for (facet, group) in Set.of(result.groups) {
+      var others = List<Int>()
+      for at, cell in @cells[..horizon] {
+        if at != position and cell is some(other) and other.groups.has((facet, group)) {
+          others.push(at)
+        }
+      }
+
+      (limited, excess) = match limit {
+        :per_page(name, most) =>
+          (name, others.count(at => @start <= at < @start + @rules.page_size) + 1 - most)
+        :in_total(name, most) => (name, others.size + 1 - most)
+        :spaced(name, gap) => (name, others.count(at => (at - position).abs() - 1 < gap))
+      }
+
+      if limited == facet and excess > 0 { found.push((limit, group, excess)) }
+    }
+  }
+
+  found
+}
+
+fn Board.misfit(self, result: Result, position: Int) -> (Int, Int, Int) {
+  overruns = @overruns(result, position, @cells.size)
+  spacings = overruns.count(overrun => overrun.0 is :spaced(_, _))
+  (overruns.size - spacings, spacings, overruns.sum(overrun => overrun.2))
+}
+
+fn Board.closest(self, result: Result, position: Int) -> (Text, F64) {
+  var closest: (Text, F64) = ("", 0.0)
+  for earlier in @cells[..position].filter_map(cell => cell) {
+    if nearness(result.item, earlier.item) > closest.1 {
+      closest = (earlier.id, nearness(result.item, earlier.item))
+    }
+  }
+
+  closest
+}
+
+fn Board.reasons(self, loser: Result, winner: Result, position: Int) -> List<Reason> {
+  if @cells.find_where(cell => cell == loser) is some(at) { return [:pinned_at(at)] }
+  if @cells[position] is not none { return [:behind_pin] }
+  if @misfit(loser, position) > @misfit(winner, position) {
+    return @overruns(loser, position, @cells.size)
+      .map(((limit, group, _)) => Reason.would_break(limit, group))
+  }
+
+  (id, likeness) = @closest(loser, position)
+  [:resembles(id, likeness)]
+}
+
+fn model_page(candidates: [Result], rules: Rules, shown: [Result]) -> Expected {
+  var left = by_relevance(candidates, shown), expected = Expected {}
+  var board = pinned_board(shown, left, rules)
+  while expected.entries.size < rules.page_size and not left.is_empty() {
+    position = shown.size + expected.entries.size
+    choices = left
+      .filter(result => not board.cells.has(result))
+      .sorted_by(
+        result => (
+          board.misfit(result, position),
+          rules.variety * board.closest(result, position).1 - result.score,
+        )
+      )
+
+    winner = board.cells[position] else choices[0]
+    rank = left.find(winner) else panic("it was shown twice")
+    for loser in left[..rank] {
+      for reason in board.reasons(loser, winner, position) {
+        expected.losses.push(Demotion { id: loser.id, position, reasons: [reason] })
+      }
+    }
+
+    for (limit, group, _) in board.overruns(winner, position, position) {
+      expected.breaches.push(Breach { position, id: winner.id, limit, group })
+    }
+
+    board.cells[position] = winner
+    expected.entries.push(left.remove(rank))
+  }
+
+  expected
+}
+
+// Only the last resemblance is reported, and every other reason is.
+fn reported_reasons(losses: [Demotion]) -> List<Reason> {
+  all = losses.flat_map(loss => loss.reasons)
+  var kept = all.filter(reason => reason is not :resembles(_, _))
+  if all.last_where(reason => reason is :resembles(_, _)) is some(last) { kept.push(last) }
+  kept
+}
+
+test "pages agree with the model, as the candidates and the rules change" (seed: Int) {
+  var rng = random.new(seed)
+  for _ in 0..10 {
+    var candidates = random_candidates(edit rng), rules = random_rules(edit rng)
+    var state = State<Int>.new()
+    for _ in 0..4 {
+      page = next_page(candidates, rules, nearness, state)
+      expected = model_page(candidates, rules, state.shown)
+      expect page.entries == expected.entries and page.breaches == expected.breaches
+      expect page.next.shown == state.shown + page.entries
+      expect page.remaining == by_relevance(candidates, page.next.shown).size
+
+      losers = by_relevance(candidates, state.shown)
+        .map(result => result.id)
+        .filter(id => expected.losses.any(loss => loss.id == id))
+      expect page.demotions.map(demotion => demotion.id) == losers
+      for demotion in page.demotions {
+        losses = expected.losses.filter(loss => loss.id == demotion.id)
+        reasons = reported_reasons(losses)
+        expect demotion.position == losses[0].position
+        expect demotion.reasons.all(reason => reasons.has(reason))
+          and reasons.all(reason => demotion.reasons.has(reason))
+      }
+
+      state = page.next
+      if rng.below(3) == 0 { candidates = random_candidates(edit rng) }
+      if rng.below(4) == 0 { rules = random_rules(edit rng) }
+    }
+  }
+}

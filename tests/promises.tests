@@ -1,0 +1,98 @@
+// Checks what a reader would see over a whole list, with no knowledge of how it was chosen.
+import random
+import varied { Candidate, Limit, Page, Rules, State, next_page }
+import ./worlds { nearness, random_candidates, random_rules }
+
+fn read_to_end(candidates: [Candidate<Int>], rules: Rules) -> List<Page<Int>> {
+  var pages: List<Page<Int>> = [next_page(candidates, rules, nearness)]
+  while pages[pages.size - 1].remaining > 0 {
+    pages.push(next_page(candidates, rules, nearness, pages[pages.size - 1].next))
+  }
+
+  pages
+}
+
+fn order(pages: [Page<Int>]) -> List<Text> {
+  pages.flat_map(page => page.entries.map(entry => entry.id))
+}
+
+test "every candidate is shown once, and every pin is either kept or reported" (seed: Int) {
+  var rng = random.new(seed)
+  for _ in 0..20 {
+    candidates = random_candidates(edit rng)
+    rules = random_rules(edit rng)
+    pages = read_to_end(candidates, rules)
+    ids = order(pages)
+    expect ids.sorted() == candidates.map(candidate => candidate.id).sorted()
+    for pin in rules.pins {
+      can_be_kept = pin.position < ids.size and ids.has(pin.id)
+      expect (ids.find(pin.id) == pin.position) == can_be_kept
+      expect pages.all(page => page.missed_pins.any(missed => missed.pin == pin) != can_be_kept)
+    }
+  }
+}
+
+test "whatever ends up later than plain relevance would have it has been given a reason" (
+  seed: Int,
+) {
+  var rng = random.new(seed)
+  for _ in 0..20 {
+    candidates = random_candidates(edit rng)
+    pages = read_to_end(candidates, random_rules(edit rng))
+    plain = candidates.sorted_by(candidate => -candidate.score).map(candidate => candidate.id)
+    demotions = pages.flat_map(page => page.demotions)
+    for position, id in order(pages) {
+      if plain[..position].has(id) { expect demotions.any(demotion => demotion.id == id) }
+    }
+
+    expect demotions.all(demotion => not demotion.reasons.is_empty())
+  }
+}
+
+fn fits_caps(
+  candidate: Candidate<Int>,
+  limits: [Limit],
+  before: [Candidate<Int>],
+  page_start: Int,
+) -> Bool {
+  candidate.groups.all(group => limits.all(limit => match limit {
+    :per_page(facet, most) =>
+      facet != group.0 or before[page_start..].count(other => other.groups.has(group)) < most
+    :in_total(facet, most) =>
+      facet != group.0 or before.count(other => other.groups.has(group)) < most
+    :spaced(_, _) => true
+  }))
+}
+
+test "a cap is broken only when nothing that's left fits, and is then reported" (seed: Int) {
+  var rng = random.new(seed)
+  for _ in 0..20 {
+    candidates = random_candidates(edit rng)
+    rules = Rules { ..random_rules(edit rng), pins: [] }
+    pages = read_to_end(candidates, rules)
+    list = pages.flat_map(page => page.entries)
+    for page in pages {
+      for position in page.start..page.start + page.entries.size {
+        fitting = list[position..].map(
+          candidate => fits_caps(candidate, rules.limits, list[..position], page.start)
+        )
+        is_reported = page.breaches.any(
+          breach => breach.position == position and breach.limit is not :spaced(_, _)
+        )
+        expect fitting[0] == fitting.has(true)
+        expect is_reported != fitting[0]
+      }
+    }
+  }
+}
+
+test "without a cap per page, the page size doesn't change the order" (seed: Int) {
+  var rng = random.new(seed)
+  for _ in 0..20 {
+    candidates = random_candidates(edit rng)
+    var rules = random_rules(edit rng)
+    rules.limits.retain(limit => limit is not :per_page(_, _))
+    expect order(read_to_end(candidates, rules))
+      == order(read_to_end(candidates, Rules { ..rules, page_size: 99 }))
+  }
+}
