@@ -6,3 +6,21 @@ pub type State<Item: Owned> { pub readonly shown: List<Candidate<Item>> }
 
 // The state before the first page.
 pub fn State.new() -> State<Item> { State { shown: [] } }
+
+// A server can keep a state between requests as JSON, if its items can be written that way.
+pub State<Item: Owned + Copy> is StandIn {
+  fn stand_in(self) -> List<Candidate<Item>> { copy @shown }
+
+  rejection = "must not have the same id twice"
+
+  fn from_stand_in(take shown: List<Candidate<Item>>) -> State<Item>? {
+    var ids = Set<Str>()
+    for earlier in shown {
+      if not ids.add(earlier.id) { return none }
+    }
+
+    State { shown }
+  }
+}
+
+pub State<Item: Json + Copy> is Json

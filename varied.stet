@@ -2,6 +2,8 @@
 
 pub module
 
+import json { Json }
+
 part demotions, draft, limits, pins, ranking, state, variety
 
 // One result that may be shown. The id says which results are the same from one page to the next.
