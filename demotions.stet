@@ -26,7 +26,7 @@ fn Draft.pass_over<Item: Owned, E>(edit self, slot: Size, likeness: fn(Item, Ite
     } else if @seating.seats[winner] is not none {
       setback.is_behind_pin = true
     } else if @strain(index) == winning_strain {
-      @compare(index, likeness)
+      @compare(index, floor: none, likeness)
       setback.resemblance = @resemblances[index]
     } else {
       for number in @buckets[index] {

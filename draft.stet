@@ -76,7 +76,14 @@ fn Draft.choose<Item: Owned, E>(edit self, likeness: fn(Item, Item) -> F64 fails
     var bid = Bid { slot, strain: @strain(index), worth: @known_worth(index) }
     if best is some(leader) and not bid.beats(leader) { continue }
 
-    @compare(index, likeness)
+    // A candidate that fits better than the leader wins whatever it is worth.
+    floor = if best is some(leader) and leader.strain == bid.strain {
+      some(leader.worth)
+    } else {
+      none
+    }
+
+    @compare(index, floor, likeness)
     bid.worth = @known_worth(index)
     if best is some(leader) and not bid.beats(leader) { continue }
     best = bid
@@ -92,10 +99,14 @@ fn Draft.known_worth(self, index: Size) -> F64 {
   marginal_relevance(@candidates[index].score, @variety, @resemblances[index])
 }
 
-fn Draft.compare<Item: Owned, E>(edit self, index: Size, likeness: fn(Item, Item) -> F64 fails E)
-    fails Problem | E {
+fn Draft.compare<Item: Owned, E>(
+  edit self,
+  index: Size,
+  floor: F64?,
+  likeness: fn(Item, Item) -> F64 fails E,
+) fails Problem | E {
   if @variety > 0.0 {
-    @resemblances[index].catch_up(@candidates[index], @shown, likeness)
+    @resemblances[index].catch_up(@candidates[index], @shown, @variety, floor, likeness)
   }
 }
 

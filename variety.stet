@@ -7,21 +7,28 @@ part of varied
 // candidate's worth, and most never have to be brought up to date.
 type Resemblance { likeness: F64 = 0.0, position: Size = 0, compared: Size = 0 }
 
-// Compares the candidate with the picks that it hasn't been compared with yet.
+// Compares the candidate with the picks that it hasn't been compared with yet. It stops early if
+// that brings the candidate's marginal relevance down to `floor`.
 fn Resemblance.catch_up<Item: Owned, E>(
   edit self,
   candidate: Candidate<Item>,
   shown: [Candidate<Item>],
+  variety: Variety,
+  floor: F64?,
   likeness: fn(Item, Item) -> F64 fails E,
 ) fails Problem | E {
   for position in @compared..shown.size {
     earlier = shown[position]
     found = likeness(candidate.item, earlier.item)
     if not found.is_finite() { fail Problem.likeness_not_finite(candidate.id, earlier.id) }
-    if found > @likeness { (@likeness, @position) = (found, position) }
-  }
+    @compared = position + 1
+    if found <= @likeness { continue }
 
-  @compared = shown.size
+    (@likeness, @position) = (found, position)
+    if floor is some(worth) and marginal_relevance(candidate.score, variety, self) <= worth {
+      return
+    }
+  }
 }
 
 fn marginal_relevance(score: F64, variety: Variety, resemblance: Resemblance) -> F64 {

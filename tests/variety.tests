@@ -70,3 +70,15 @@ test "no pair is compared twice, and a candidate that can't win isn't compared a
   expect Set.of(pairs).size == pairs.size
   expect not pairs.any(pair => pair.contains("d1") or pair.contains("e1"))
 }
+
+test "a candidate is only compared until it's known to lose" {
+  rules = Rules { page_size: 3, variety: 9.0 }
+  first = next_page(ranked("a1 b1 c1"), rules, same_letter)
+  var pairs = List<Text>()
+  _ = next_page(ranked("c2 a2"), Rules { ..rules, page_size: 1 }, (item, earlier) => {
+    pairs.push("{item}-{earlier}")
+    same_letter(item, earlier)
+  }, first.next)
+
+  expect pairs == ["c2-a1", "c2-b1", "c2-c1", "a2-a1"]
+}
