@@ -19,6 +19,17 @@ type Draft<Item: Owned> {
   setbacks: List<Setback?>,
   breaches: List<Breach> = [],
 }
+  claim has_distinct_ids(@candidates) and has_distinct_ids(@shown)
+  // The candidates that are waiting are exactly those that haven't been shown, once each.
+  claim every index in @waiting {
+    index < @candidates.size and not has_id(@shown, @candidates[index].id)
+  }
+  claim every index, candidate in @candidates {
+    has_id(@shown, candidate.id) or @waiting.has(index)
+  }
+  claim every a in 0..@waiting.size {
+    every b in 0..a { @waiting[a] != @waiting[b] }
+  }
 
 // A waiting candidate's offer for the next position.
 type Bid { slot: Size, strain: Strain, worth: F64 }
@@ -32,6 +43,8 @@ fn Draft.new(
   rules: Rules,
   take shown: List<Candidate<Item>>,
 ) -> Draft<Item> {
+  proved require has_distinct_ids(candidates), has_distinct_ids(shown)
+
   waiting = rank_unseen(candidates, shown)
   seating = seat_pins(rules.pins, candidates, shown, waiting)
   var tally = Tally { start: shown.size, end: shown.size + min(rules.page_size, waiting.size) }
@@ -112,6 +125,9 @@ fn Draft.compare<Item: Owned, E>(
 
 // Gives the next position to the candidate in a slot.
 fn Draft.place<Item: Owned + Copy>(edit self, slot: Size) {
+  claim identical(@shown, old @shown + [@candidates[(old @waiting)[slot]]])
+  claim @waiting == (old @waiting).without(slot)
+
   index = @waiting.remove(slot)
   position = @shown.size
   for number in @buckets[index] {

@@ -5,18 +5,46 @@ part of varied
 // A repeated id is refused because the two may have different scores or groups, and only the caller
 // knows which is right.
 fn check_candidates<Item: Owned>(candidates: [Candidate<Item>]) {
-  var ids = Set<Str>()
+  claim succeeds == (has_distinct_ids(candidates) and has_finite_scores(candidates))
+
+  if repeated_id(candidates) is some(id) { fail Problem.duplicate_id(id) }
   for candidate in candidates {
     if not candidate.score.is_finite() { fail Problem.score_not_finite(candidate.id) }
-    if not ids.add(candidate.id) { fail Problem.duplicate_id(candidate.id) }
   }
+}
+
+fn repeated_id<Item: Owned>(candidates: [Candidate<Item>]) -> Str? {
+  claim (result is none) == has_distinct_ids(candidates)
+
+  var ids = Set<Str>()
+  for at, candidate in candidates {
+    invariant every id: Str { ids.has(id) == has_id(candidates[..at], id) }
+    invariant has_distinct_ids(candidates[..at])
+
+    if not ids.add(candidate.id) { return candidate.id }
+  }
+
+  none
 }
 
 // Returns the indexes of the candidates that haven't been shown, most relevant first. Equal scores
 // stay in the caller's order.
 fn rank_unseen<Item: Owned>(candidates: [Candidate<Item>], shown: [Candidate<Item>]) -> List<Size> {
+  claim every index in result {
+    index < candidates.size and not has_id(shown, candidates[index].id)
+  }
+
+  claim every index, candidate in candidates { has_id(shown, candidate.id) or result.has(index) }
+  claim every a in 0..result.size {
+    every b in 0..a { result[a] != result[b] }
+  }
+
   var seen = Set<Str>()
-  for earlier in shown { seen.add(earlier.id) }
+  for at, earlier in shown {
+    invariant every id: Str { seen.has(id) == has_id(shown[..at], id) }
+
+    seen.add(earlier.id)
+  }
 
   var unseen = List<Size>()
   for index, candidate in candidates {

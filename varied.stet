@@ -4,7 +4,7 @@ pub module
 
 import json { Json }
 
-part demotions, draft, limits, pins, ranking, state, variety
+part demotions, draft, limits, pins, ranking, state, terms, variety
 
 // One result that may be shown. The id says which results are the same from one page to the next.
 // A higher score is more relevant. The item is the caller's own, and is what likeness compares.
@@ -143,12 +143,40 @@ pub fn next_page<Item: Owned + Copy, E>(
   likeness: fn(Item, Item) -> F64 fails E,
   take after: State<Item> = State.new(),
 ) -> Page<Item> fails Problem | E {
+  // The state is all the pages so far, and its type says that no id is in it twice.
+  claim if succeeds {
+    identical(result.next.shown, old after.shown + result.entries)
+  }
+
+  claim if succeeds {
+    result.start == old after.shown.size and result.entries.size <= rules.page_size
+  }
+
+  // Nothing is made up, and nothing is lost.
+  claim if succeeds {
+    every entry in result.entries {
+      any candidate in candidates { identical(entry, candidate) }
+    }
+  }
+
+  claim if succeeds {
+    result.entries.size == rules.page_size or result.remaining == 0
+  }
+
+  claim if succeeds {
+    (result.remaining == 0)
+      == every candidate in candidates { has_id(result.next.shown, candidate.id) }
+  }
+
   check_candidates(candidates)
   check_pins(rules.pins)
   var draft = Draft.new(candidates, rules, take after.shown)
   start = draft.shown.size
   plain_order = copy draft.waiting
-  for _ in start..draft.tally.end {
+  for position in start..start + min(rules.page_size, plain_order.size) {
+    invariant draft.shown.size == position
+      and position + draft.waiting.size == start + plain_order.size
+
     slot = draft.pinned_slot() else draft.choose(likeness)
     draft.pass_over(slot, likeness)
     draft.place(slot)
