@@ -43,7 +43,11 @@ fn Draft.new(
   rules: Rules,
   take shown: List<Candidate<Item>>,
 ) -> Draft<Item> {
-  proved require has_distinct_ids(candidates), has_distinct_ids(shown)
+  proved require has_distinct_ids(candidates), has_distinct_ids(shown), are_consistent(rules.pins)
+
+  claim every pin in rules.pins {
+    result.seating.keeps(pin, candidates, result.waiting, old shown.size)
+  }
 
   waiting = rank_unseen(candidates, shown)
   seating = seat_pins(rules.pins, candidates, shown, waiting)

@@ -12,8 +12,19 @@ type Seating {
 
 // Two pins for one position or one item can't both be kept, and nothing says which should win.
 fn check_pins(pins: [Pin]) fails Problem {
+  claim succeeds == are_consistent(pins)
+
   var positions = Set<Size>(), ids = Set<Str>()
-  for pin in pins {
+  for at, pin in pins {
+    invariant are_consistent(pins[..at])
+    invariant every position: Size {
+      positions.has(position) == any earlier in pins[..at] { earlier.position == position }
+    }
+
+    invariant every id: Str {
+      ids.has(id) == any earlier in pins[..at] { earlier.id == id }
+    }
+
     if not positions.add(pin.position) { fail Problem.position_pinned_twice(pin.position) }
     if not ids.add(pin.id) { fail Problem.id_pinned_twice(pin.id) }
   }
@@ -26,16 +37,38 @@ fn seat_pins<Item: Owned>(
   shown: [Candidate<Item>],
   waiting: [Size],
 ) -> Seating {
+  proved require are_consistent(pins), has_distinct_ids(candidates)
+  proved require every index in waiting {
+    index < candidates.size and not has_id(shown, candidates[index].id)
+  }
+
+  claim every _, index in result.holders { index < candidates.size }
+  claim every pin in pins { result.keeps(pin, candidates, waiting, shown.size) }
+
   var seating = Seating { seats: List<Size?>.filled(candidates.size, none) }
   if pins.is_empty() { return seating }
 
   var shown_at = Map<Str, Size>(), indexes = Map<Str, Size>()
-  for position, earlier in shown { shown_at[earlier.id] = position }
-  for index in waiting { indexes[candidates[index].id] = index }
+  for position, earlier in shown {
+    invariant every id, _ in shown_at { has_id(shown, id) }
+
+    shown_at[earlier.id] = position
+  }
+
+  for slot, index in waiting {
+    invariant every done in waiting[..slot] { indexes.get(candidates[done].id) == done }
+    invariant every _, found in indexes { found < candidates.size }
+
+    indexes[candidates[index].id] = index
+  }
 
   list_end = shown.size + waiting.size
   var past_the_end = List<Size>()
-  for pin in pins.sorted_by(pin => pin.position) {
+  in_order = pins.sorted_by(pin => pin.position)
+  prove are_consistent(in_order)
+  for at, pin in in_order {
+    invariant every done in in_order[..at] { seating.keeps(done, candidates, waiting, shown.size) }
+
     if shown_at.get(pin.id) is some(position) {
       if position != pin.position { seating.miss(pin, :shown_at(position)) }
     } else if indexes.get(pin.id) is some(index) {
@@ -56,6 +89,8 @@ fn seat_pins<Item: Owned>(
   // a later call brings enough candidates.
   var position = list_end - 1
   for index in reverse past_the_end {
+    invariant every pin in pins { seating.keeps(pin, candidates, waiting, shown.size) }
+
     while seating.holders.has(position) { position -= 1 }
     seating.reserve(position, index)
   }

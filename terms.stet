@@ -15,3 +15,38 @@ pub spec fn has_distinct_ids<Item: Owned>(list: [Candidate<Item>]) -> Bool {
 pub spec fn has_finite_scores<Item: Owned>(list: [Candidate<Item>]) -> Bool {
   every candidate in list { candidate.score.is_finite() }
 }
+
+pub spec fn is_unseen<Item: Owned>(
+  id: Str,
+  candidates: [Candidate<Item>],
+  shown: [Candidate<Item>],
+) -> Bool {
+  has_id(candidates, id) and not has_id(shown, id)
+}
+
+// No two pins share a position or an id.
+pub spec fn are_consistent(pins: [Pin]) -> Bool {
+  every a in 0..pins.size {
+    every b in 0..a {
+      pins[a].position != pins[b].position and pins[a].id != pins[b].id
+    }
+  }
+}
+
+// If the pin's candidate is waiting, and its position is still to be filled, that's reserved for
+// it.
+spec fn Seating.keeps<Item: Owned>(
+  self,
+  pin: Pin,
+  candidates: [Candidate<Item>],
+  waiting: [Size],
+  start: Int,
+) -> Bool {
+  every index in waiting {
+    if index < candidates.size
+        and candidates[index].id == pin.id
+        and start <= pin.position < start + waiting.size {
+      @holders.get(pin.position) == index
+    }
+  }
+}

@@ -168,6 +168,16 @@ pub fn next_page<Item: Owned + Copy, E>(
       == every candidate in candidates { has_id(result.next.shown, candidate.id) }
   }
 
+  // A pinned candidate that's still to be shown is at its position, if this page has that position.
+  claim if succeeds {
+    every pin in rules.pins {
+      if is_unseen(pin.id, candidates, old after.shown)
+          and result.start <= pin.position < result.next.shown.size {
+        result.next.shown[pin.position].id == pin.id
+      }
+    }
+  }
+
   check_candidates(candidates)
   check_pins(rules.pins)
   var draft = Draft.new(candidates, rules, take after.shown)
@@ -176,6 +186,9 @@ pub fn next_page<Item: Owned + Copy, E>(
   for position in start..start + min(rules.page_size, plain_order.size) {
     invariant draft.shown.size == position
       and position + draft.waiting.size == start + plain_order.size
+    invariant every at in start..position {
+      if draft.seating.holders.get(at) is some(index) { draft.shown[at].id == candidates[index].id }
+    }
 
     slot = draft.pinned_slot() else draft.choose(likeness)
     draft.pass_over(slot, likeness)
