@@ -20,6 +20,7 @@ type Draft<Item: Owned> {
   breaches: List<Breach> = [],
 }
   claim has_distinct_ids(@candidates) and has_distinct_ids(@shown)
+  claim has_finite_scores(@candidates) and is_ranked(@waiting, @candidates)
   // The candidates that are waiting are exactly those that haven't been shown, once each.
   claim every index in @waiting {
     index < @candidates.size and not has_id(@shown, @candidates[index].id)
@@ -44,7 +45,9 @@ fn Draft.new(
   take shown: List<Candidate<Item>>,
 ) -> Draft<Item> {
   proved require has_distinct_ids(candidates), has_distinct_ids(shown), are_consistent(rules.pins)
+  proved require has_finite_scores(candidates)
 
+  claim if rules.are_plain() { result.is_plain() }
   claim every pin in rules.pins {
     result.seating.keeps(pin, candidates, result.waiting, old shown.size)
   }
@@ -81,8 +84,21 @@ fn Draft.pinned_slot(self) -> Size? {
 // limits least. A tie goes to the earlier slot.
 fn Draft.choose<Item: Owned, E>(edit self, likeness: fn(Item, Item) -> F64 fails E) -> Size
     fails Problem | E {
+  claim if succeeds and (old self).is_plain() { result == 0 and @is_plain() }
+
   var best: Bid? = none
   for slot in 0..@waiting.size {
+    invariant if (old self).is_plain() {
+      @is_plain()
+        and if best is some(leader) {
+          leader.slot == 0
+            and leader.strain == Strain {}
+            and leader.worth >= @candidates[@waiting[0]].score
+        } else {
+          slot == 0
+        }
+    }
+
     index = @waiting[slot]
     if @seating.seats[index] is not none { continue }
 

@@ -34,6 +34,8 @@ fn Limit.facet(self) -> Str {
 
 // Returns the numbers of the buckets that these groups count toward, in the order of the limits.
 fn Tally.buckets_for(edit self, limits: [Limit], groups: [Group]) -> List<Size> {
+  claim if limits.is_empty() { result.is_empty() }
+
   var found = List<Size>()
   for limit_number, limit in limits {
     for (facet, group) in groups {
@@ -87,6 +89,8 @@ fn Tally.is_breach(self, number: Size, position: Size) -> Bool {
 }
 
 fn Tally.strain(self, buckets: [Size], position: Size) -> Strain {
+  claim if buckets.is_empty() { result == Strain {} }
+
   var strain = Strain {}
   for number in buckets {
     excess = @excess(number, position)

@@ -42,6 +42,10 @@ fn seat_pins<Item: Owned>(
     index < candidates.size and not has_id(shown, candidates[index].id)
   }
 
+  claim if pins.is_empty() {
+    result.holders.is_empty() and result.seats.all(seat => seat is none)
+  }
+
   claim every _, index in result.holders { index < candidates.size }
   claim every pin in pins { result.keeps(pin, candidates, waiting, shown.size) }
 

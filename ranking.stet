@@ -30,6 +30,9 @@ fn repeated_id<Item: Owned>(candidates: [Candidate<Item>]) -> Str? {
 // Returns the indexes of the candidates that haven't been shown, most relevant first. Equal scores
 // stay in the caller's order.
 fn rank_unseen<Item: Owned>(candidates: [Candidate<Item>], shown: [Candidate<Item>]) -> List<Size> {
+  proved require has_finite_scores(candidates)
+
+  claim is_ranked(result, candidates)
   claim every index in result {
     index < candidates.size and not has_id(shown, candidates[index].id)
   }

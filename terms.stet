@@ -50,3 +50,34 @@ spec fn Seating.keeps<Item: Owned>(
     }
   }
 }
+
+pub spec fn Rules.are_plain(self) -> Bool {
+  @variety == 0.0 and @limits.is_empty() and @pins.is_empty()
+}
+
+// No candidate that's missing from `shown` has a higher score than the entry.
+pub spec fn is_most_relevant<Item: Owned>(
+  entry: Candidate<Item>,
+  candidates: [Candidate<Item>],
+  shown: [Candidate<Item>],
+) -> Bool {
+  every candidate in candidates {
+    has_id(shown, candidate.id) or candidate.score <= entry.score
+  }
+}
+
+// These are indexes of candidates, and their scores never rise.
+spec fn is_ranked<Item: Owned>(indexes: [Size], candidates: [Candidate<Item>]) -> Bool {
+  (every index in indexes { index < candidates.size }) and every a in 0..indexes.size {
+    every b in 0..a { candidates[indexes[a]].score <= candidates[indexes[b]].score }
+  }
+}
+
+// Nothing in the draft could move a candidate from its place by relevance.
+spec fn Draft.is_plain(self) -> Bool {
+  @variety == 0.0
+    and @seating.holders.is_empty()
+    and (every seat in @seating.seats { seat is none })
+    and (every buckets in @buckets { buckets.is_empty() })
+    and every resemblance in @resemblances { resemblance.likeness == 0.0 }
+}

@@ -178,6 +178,13 @@ pub fn next_page<Item: Owned + Copy, E>(
     }
   }
 
+  // With everything turned off, nothing that's left is more relevant than an entry.
+  claim if succeeds and rules.are_plain() {
+    every position in result.start..result.next.shown.size {
+      is_most_relevant(result.next.shown[position], candidates, result.next.shown[..position])
+    }
+  }
+
   check_candidates(candidates)
   check_pins(rules.pins)
   var draft = Draft.new(candidates, rules, take after.shown)
@@ -188,6 +195,12 @@ pub fn next_page<Item: Owned + Copy, E>(
       and position + draft.waiting.size == start + plain_order.size
     invariant every at in start..position {
       if draft.seating.holders.get(at) is some(index) { draft.shown[at].id == candidates[index].id }
+    }
+
+    invariant if rules.are_plain() {
+      draft.is_plain() and every at in start..position {
+        is_most_relevant(draft.shown[at], candidates, draft.shown[..at])
+      }
     }
 
     slot = draft.pinned_slot() else draft.choose(likeness)
