@@ -86,8 +86,22 @@ fn Draft.choose<Item: Owned, E>(edit self, likeness: fn(Item, Item) -> F64 fails
     fails Problem | E {
   claim if succeeds and (old self).is_plain() { result == 0 and @is_plain() }
 
+  claim if succeeds { @is_fair_choice(result) }
+
   var best: Bid? = none
   for slot in 0..@waiting.size {
+    invariant if best is some(leader) {
+      leader.slot < slot
+        and @is_free(@waiting[leader.slot])
+        and @tally.is_measured_by(leader.strain, @buckets[@waiting[leader.slot]], @shown.size)
+    }
+
+    invariant every index in @waiting[..slot] {
+      if @is_free(index) {
+        best is some(leader) and @fits_as_well(@waiting[leader.slot], index)
+      }
+    }
+
     invariant if (old self).is_plain() {
       @is_plain()
         and if best is some(leader) {
@@ -145,6 +159,8 @@ fn Draft.compare<Item: Owned, E>(
 
 // Gives the next position to the candidate in a slot.
 fn Draft.place<Item: Owned + Copy>(edit self, slot: Size) {
+  proved require @seating.holders.has(@shown.size) or @is_fair_choice(slot)
+
   claim identical(@shown, old @shown + [@candidates[(old @waiting)[slot]]])
   claim @waiting == (old @waiting).without(slot)
 

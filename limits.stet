@@ -9,6 +9,9 @@ type Bucket {
   // Where the group's members are, in rising order. That includes pins that are still to come.
   positions: List<Size> = [],
 }
+  claim every a in 0..@positions.size {
+    every b in 0..a { @positions[b] <= @positions[a] }
+  }
 
 type Tally {
   // The page that's being filled has the positions in start..end.
@@ -18,6 +21,7 @@ type Tally {
   // Finds a bucket by the number of its limit and the name of its group.
   numbers: Map<(Size, Text), Size> = Map(),
 }
+  claim @start <= @end
 
 // How badly a candidate fits a position. Less is better, and the fields are compared in order, so
 // any amount of spacing gives way before a cap does. The excess shares out what has to go over a
@@ -58,6 +62,8 @@ fn Tally.add(edit self, buckets: [Size], position: Size) {
 }
 
 fn Bucket.count_before(self, position: Int) -> Size {
+  claim result == @positions.count(at => at < position)
+
   @positions.partition_point(at => at < position)
 }
 
@@ -75,6 +81,8 @@ fn Tally.span(self, limit: Limit, position: Size) -> Span {
 // By how many a bucket would be over its limit with one more member at this position, once the pins
 // are in too. It's 0 or less if there's room.
 fn Tally.excess(self, number: Size, position: Size) -> Int {
+  claim (result <= 0) == @has_room(number, position)
+
   bucket = @buckets[number]
   span = @span(bucket.limit, position)
   bucket.count_before(span.to) - bucket.count_before(span.from) + 1 - span.most
@@ -90,9 +98,12 @@ fn Tally.is_breach(self, number: Size, position: Size) -> Bool {
 
 fn Tally.strain(self, buckets: [Size], position: Size) -> Strain {
   claim if buckets.is_empty() { result == Strain {} }
+  claim @is_measured_by(result, buckets, position)
 
   var strain = Strain {}
-  for number in buckets {
+  for at, number in buckets {
+    invariant @is_measured_by(strain, buckets[..at], position)
+
     excess = @excess(number, position)
     if excess <= 0 { continue }
     if @buckets[number].limit is :spaced(_, _) { strain.spacings += 1 } else { strain.caps += 1 }

@@ -81,3 +81,57 @@ spec fn Draft.is_plain(self) -> Bool {
     and (every buckets in @buckets { buckets.is_empty() })
     and every resemblance in @resemblances { resemblance.likeness == 0.0 }
 }
+
+// One more member of a bucket at this position would be within its limit.
+spec fn Tally.has_room(self, number: Size, position: Int) -> Bool {
+  number < @buckets.size and match @buckets[number].limit {
+    :per_page(_, most) => @buckets[number].positions.count(at => @start <= at < @end) < most
+    :in_total(_, most) => @buckets[number].positions.size < most
+    :spaced(_, gap) => every at in @buckets[number].positions {
+      at < position - gap or at > position + gap
+    }
+  }
+}
+
+spec fn Tally.fits_caps(self, buckets: [Size], position: Int) -> Bool {
+  every number in buckets {
+    @has_room(number, position)
+      or (number < @buckets.size and @buckets[number].limit is :spaced(_, _))
+  }
+}
+
+spec fn Tally.fits_all(self, buckets: [Size], position: Int) -> Bool {
+  every number in buckets { @has_room(number, position) }
+}
+
+spec fn Tally.is_measured_by(self, strain: Strain, buckets: [Size], position: Int) -> Bool {
+  strain.caps >= 0
+    and strain.spacings >= 0
+    and strain.excess >= 0
+    and (strain.caps == 0) == @fits_caps(buckets, position)
+    and (strain.caps == 0 and strain.spacings == 0) == @fits_all(buckets, position)
+}
+
+// No position is reserved for this candidate.
+spec fn Draft.is_free(self, index: Size) -> Bool {
+  index < @seating.seats.size and index < @buckets.size and @seating.seats[index] is none
+}
+
+// At the next position, the chosen candidate fits the caps if the other does, and fits all the
+// limits if the other does.
+spec fn Draft.fits_as_well(self, chosen: Size, other: Size) -> Bool {
+  position = @shown.size
+  chosen < @buckets.size
+    and other < @buckets.size
+    and (@tally.fits_caps(@buckets[chosen], position)
+      or not @tally.fits_caps(@buckets[other], position))
+    and (@tally.fits_all(@buckets[chosen], position)
+      or not @tally.fits_all(@buckets[other], position))
+}
+
+// The slot's candidate isn't pinned, and fits as well as any other that isn't.
+spec fn Draft.is_fair_choice(self, slot: Size) -> Bool {
+  slot < @waiting.size and @is_free(@waiting[slot]) and every other in @waiting {
+    if @is_free(other) { @fits_as_well(@waiting[slot], other) }
+  }
+}
