@@ -15,6 +15,9 @@ type Setback {
 // Notes why the next position goes to this slot, and not to each of the more relevant ones.
 fn Draft.pass_over<Item: Owned, E>(edit self, slot: Size, likeness: fn(Item, Item) -> F64 fails E)
     fails Problem | E {
+  claim if slot == 0 { identical(self, old self) }
+  claim if @variety == 0.0 or is_always_finite(likeness) { succeeds }
+
   position = @shown.size
   winner = @waiting[slot]
   winning_strain = @strain(winner)

@@ -87,6 +87,7 @@ fn Draft.choose<Item: Owned, E>(edit self, likeness: fn(Item, Item) -> F64 fails
   claim if succeeds and (old self).is_plain() { result == 0 and @is_plain() }
 
   claim if succeeds { @is_fair_choice(result) }
+  claim if @variety == 0.0 or is_always_finite(likeness) { succeeds }
 
   var best: Bid? = none
   for slot in 0..@waiting.size {
@@ -163,6 +164,7 @@ fn Draft.place<Item: Owned + Copy>(edit self, slot: Size) {
 
   claim identical(@shown, old @shown + [@candidates[(old @waiting)[slot]]])
   claim @waiting == (old @waiting).without(slot)
+  claim if (old self).is_plain() { @is_plain() }
 
   index = @waiting.remove(slot)
   position = @shown.size

@@ -17,3 +17,21 @@ pub fn page_for_any_likeness(
     after,
   )
 }
+
+pub type Likeness = F64 where it.is_finite()
+
+// With a likeness that's always finite, a page is refused only for a repeated id, a score that
+// isn't finite, or pins that contradict each other.
+pub fn page_for_finite_likeness(
+  candidates: [Candidate<Int>],
+  rules: Rules,
+  likenesses: Map<(Int, Int), Likeness>,
+  after: State<Int>,
+) -> Page<Int> {
+  claim succeeds
+    == (varied.has_distinct_ids(candidates)
+      and varied.has_finite_scores(candidates)
+      and varied.are_consistent(rules.pins))
+
+  varied.next_page(candidates, rules, (a, b) => likenesses.get((a, b)) else 0.0, after)
+}

@@ -135,3 +135,9 @@ spec fn Draft.is_fair_choice(self, slot: Size) -> Bool {
     if @is_free(other) { @fits_as_well(@waiting[slot], other) }
   }
 }
+
+pub spec fn is_always_finite<Item: Owned, E>(likeness: fn(Item, Item) -> F64 fails E) -> Bool {
+  every a: Item {
+    every b: Item { likeness(a, b) returns found and found.is_finite() }
+  }
+}

@@ -143,6 +143,13 @@ pub fn next_page<Item: Owned + Copy, E>(
   likeness: fn(Item, Item) -> F64 fails E,
   take after: State<Item> = State.new(),
 ) -> Page<Item> fails Problem | E {
+  // Bad input is refused, and otherwise only `likeness` can make a call fail.
+  spec is_valid =
+    has_distinct_ids(candidates) and has_finite_scores(candidates) and are_consistent(rules.pins)
+
+  claim if succeeds { is_valid }
+  claim if is_valid and (rules.variety == 0.0 or is_always_finite(likeness)) { succeeds }
+
   // The state is all the pages so far, and its type says that no id is in it twice.
   claim if succeeds {
     identical(result.next.shown, old after.shown + result.entries)
@@ -205,6 +212,10 @@ pub fn next_page<Item: Owned + Copy, E>(
 
     slot = draft.pinned_slot() else draft.choose(likeness)
     draft.pass_over(slot, likeness)
+    prove if rules.are_plain() {
+      slot == 0 and is_most_relevant(candidates[draft.waiting[0]], candidates, draft.shown)
+    }
+
     draft.place(slot)
   }
 
