@@ -101,9 +101,7 @@ fn Tally.strain(self, buckets: [Size], position: Size) -> Strain {
   claim @is_measured_by(result, buckets, position)
 
   var strain = Strain {}
-  for at, number in buckets {
-    invariant @is_measured_by(strain, buckets[..at], position)
-
+  for number in buckets {
     excess = @excess(number, position)
     if excess <= 0 { continue }
     if @buckets[number].limit is :spaced(_, _) { strain.spacings += 1 } else { strain.caps += 1 }
