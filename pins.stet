@@ -61,7 +61,7 @@ fn seat_pins<Item: Owned>(
 
   for slot, index in waiting {
     invariant every done in waiting[..slot] { indexes.get(candidates[done].id) == done }
-    invariant every _, found in indexes { found < candidates.size }
+    invariant every id, found in indexes { found < candidates.size and candidates[found].id == id }
 
     indexes[candidates[index].id] = index
   }
@@ -72,6 +72,16 @@ fn seat_pins<Item: Owned>(
   prove are_consistent(in_order)
   for at, pin in in_order {
     invariant every done in in_order[..at] { seating.keeps(done, candidates, waiting, shown.size) }
+
+    invariant every _, index in seating.holders {
+      index < candidates.size and any done in in_order[..at] { done.id == candidates[index].id }
+    }
+
+    invariant every index in past_the_end {
+      index < candidates.size and any done in in_order[..at] {
+        done.id == candidates[index].id and done.position >= list_end
+      }
+    }
 
     if shown_at.get(pin.id) is some(position) {
       if position != pin.position { seating.miss(pin, :shown_at(position)) }

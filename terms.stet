@@ -34,7 +34,7 @@ pub spec fn are_consistent(pins: [Pin]) -> Bool {
 }
 
 // If the pin's candidate is waiting, and its position is still to be filled, that's reserved for
-// it.
+// it, and no other position is.
 spec fn Seating.keeps<Item: Owned>(
   self,
   pin: Pin,
@@ -47,6 +47,9 @@ spec fn Seating.keeps<Item: Owned>(
         and candidates[index].id == pin.id
         and start <= pin.position < start + waiting.size {
       @holders.get(pin.position) == index
+        and index < @seats.size
+        and @seats[index] is not none
+        and every position, holder in @holders { holder != index or position == pin.position }
     }
   }
 }

@@ -185,6 +185,16 @@ pub fn next_page<Item: Owned + Copy, E>(
     }
   }
 
+  // If a later page has the position, the candidate is kept for that page.
+  claim if succeeds {
+    every pin in rules.pins {
+      if is_unseen(pin.id, candidates, old after.shown)
+          and 0 <= pin.position - result.next.shown.size < result.remaining {
+        not has_id(result.next.shown, pin.id)
+      }
+    }
+  }
+
   // With everything turned off, nothing that's left is more relevant than an entry.
   claim if succeeds and rules.are_plain() {
     every position in result.start..result.next.shown.size {
@@ -202,6 +212,14 @@ pub fn next_page<Item: Owned + Copy, E>(
       and position + draft.waiting.size == start + plain_order.size
     invariant every at in start..position {
       if draft.seating.holders.get(at) is some(index) { draft.shown[at].id == candidates[index].id }
+    }
+
+    invariant every pin in rules.pins {
+      every index in plain_order {
+        if candidates[index].id == pin.id and position <= pin.position < start + plain_order.size {
+          draft.waiting.has(index)
+        }
+      }
     }
 
     invariant if rules.are_plain() {
