@@ -1,4 +1,4 @@
-import varied { Rules, next_page }
+import varied { Problem, Rules, next_page }
 import ./helpers { ids, ranked, scored, unrelated }
 
 test "the order is plain relevance, and ties stay as they were given" {
@@ -45,4 +45,14 @@ test "a score that isn't finite is refused" {
     Rules {},
     unrelated,
   ) fails :score_not_finite("b")
+}
+
+fn message(problem: Problem) -> Text { "{problem}" }
+
+test message {
+  :duplicate_id("a")             => "two candidates have the id a"
+  :score_not_finite("a")         => "the score of a isn't finite"
+  :likeness_not_finite("a", "b") => "the likeness of a to b isn't finite"
+  :position_pinned_twice(3)      => "two pins have the position 3"
+  :id_pinned_twice("a")          => "two pins have the id a"
 }
