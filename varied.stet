@@ -237,6 +237,8 @@ pub fn next_page<Item: Owned + Copy, E>(
     draft.place(slot)
   }
 
+  // If anything remains, the first that's waiting is a candidate that hasn't been shown.
+  prove draft.waiting.is_empty() or not has_id(draft.shown, candidates[draft.waiting[0]].id)
   Page {
     start,
     entries: copy draft.shown[start..],
