@@ -7,12 +7,23 @@
   breach. Other items leave room for the pins that are still to come, so it's rare.
 - **What if the results end before a pin's position?** It can't be kept. The item is shown as late as
   it can be, so that a short list doesn't lose a result, and the page reports the pin as missed.
+- **Is a pinned item a "remaining candidate" that could save a cap?** No, even if its pin is past the
+  end, since a later call may bring enough results to keep it. So with a1, a2 and b1 from sellers a, a
+  and b, pages of 2, one per seller and b1 pinned at 10, the first page is a1, a2 with a breach. Letting
+  such an item in early would keep the cap, but give up the pin for good.
 
 ## What must always hold
 1. I never see an item twice, however the candidates change from one page to the next.
 2. No result is lost: a page is full unless the candidates have run out.
 3. An item that I pinned is at the position that I gave it, if the list has that position.
 4. A cap is broken only when no remaining candidate fits, and the page tells me of every broken limit.
+   A candidate is *held* if it's yet to be shown, and its pin's position wasn't on an earlier page. It
+   has a *seat*: that position, or if the list is too short, the last one that's free.
+   - A held candidate goes in its seat, whatever that breaks. It isn't a remaining candidate for any
+     other position, even if it would fit there.
+   - In deciding what fits, it's already a member of its groups, at its seat. So it counts toward a cap
+     in total from the start, toward a cap per page on its seat's page, and toward spacing near its seat.
+   - In reporting what's broken, only the entries before count, whether they're pinned or not.
 5. With variety, pins and limits turned off, I get plain relevance order.
 6. If a less relevant item was put ahead of mine, the page tells me why.
 
@@ -22,7 +33,8 @@
 - Each position is filled without looking ahead, apart from pins. So a late position may break a limit
   that some other order of the whole page would have kept.
 - Of two items that clash, the later one is reported as the breach, even if it's the pinned one.
-- A pin that's still to come counts toward limits, but not toward resemblance.
+- A pin that's still to come doesn't count toward resemblance.
+- Pins past the end of the list keep their order. A demotion gives such an item's seat as its position.
 - A pin for an id that isn't a candidate reserves nothing. One whose position an earlier page filled
   leaves its item to compete like any other.
 - A missed pin is reported on every page, and not just the one that it was meant for.

@@ -43,6 +43,29 @@ test "pins win over a cap, and the page says so" {
   expect page.breaches == [Breach { position: 1, id: "a2", limit: cap, group: "a" }]
 }
 
+test "an item that's held for a later page isn't brought forward to save a cap" {
+  cap = Limit.per_page("seller", 1)
+  rules = Rules { page_size: 2, limits: [cap], pins: [pin(each(2, 10), "b1")] }
+  page = next_page(ranked("a1 a2 b1"), rules, unrelated)
+  expect ids(page) == "a1 a2"
+  expect page.breaches == [Breach { position: 1, id: "a2", limit: cap, group: "a" }]
+}
+
+test "an item doesn't fit if a pin has taken its group's room, even a pin past the end" {
+  cap = Limit.per_page("seller", 1)
+  rules = Rules { limits: [cap], pins: [pin(each(3, 10), "b2")] }
+  page = next_page(ranked("a1 a2 b1 b2"), rules, unrelated)
+  expect ids(page) == "a1 a2 b1 b2"
+  expect page.breaches.map(breach => breach.id) == ["a2", "b2"]
+}
+
+test "an item whose pin was on an earlier page can save a cap like any other" {
+  first = next_page(ranked("c1"), Rules {}, unrelated)
+  rules = Rules { page_size: 2, limits: [:per_page("seller", 1)], pins: [pin(0, "b1")] }
+  page = next_page(ranked("a1 a2 b1"), rules, unrelated, first.next)
+  expect ids(page) == "a1 b1" and page.breaches.is_empty()
+}
+
 test "a pinned item pushes down what resembles it" {
   rules = Rules { variety: 9.0, pins: [pin(0, "a2")] }
   expect all_pages(ranked("a1 b1 a2"), rules) == "a2 b1 a1"

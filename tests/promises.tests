@@ -86,6 +86,42 @@ test "a cap is broken only when nothing that's left fits, and is then reported" 
   }
 }
 
+fn is_pinned(candidate: Candidate<Int>, rules: Rules) -> Bool {
+  rules.pins.any(pin => pin.id == candidate.id)
+}
+
+test "with pins, a cap gives way only to a pin, or when nothing unpinned fits beside them" (
+  seed: Int,
+) {
+  var rng = random.new(seed)
+  for _ in 0..20 {
+    candidates = random_candidates(edit rng)
+    rules = random_rules(edit rng)
+    pages = read_to_end(candidates, rules)
+    list = pages.flat_map(page => page.entries)
+    for page in pages {
+      end = page.start + page.entries.size
+      for position in page.start..end {
+        is_reported = page.breaches.any(
+          breach => breach.position == position and breach.limit is not :spaced(_, _)
+        )
+        expect is_reported != fits_caps(list[position], rules.limits, list[..position], page.start)
+        if is_pinned(list[position], rules) { continue }
+
+        // The pins of later pages go in front, where only a cap in total counts them.
+        later_pins = list[end..].filter(other => is_pinned(other, rules))
+        members = later_pins
+          + list[..position]
+          + list[position..end].filter(other => is_pinned(other, rules))
+        fitting = list[position..]
+          .filter(other => not is_pinned(other, rules))
+          .map(other => fits_caps(other, rules.limits, members, later_pins.size + page.start))
+        expect fitting[0] == fitting.has(true)
+      }
+    }
+  }
+}
+
 test "without a cap per page, the page size doesn't change the order" (seed: Int) {
   var rng = random.new(seed)
   for _ in 0..20 {
