@@ -47,6 +47,7 @@ fn Draft.new(
   proved require has_distinct_ids(candidates), has_distinct_ids(shown), are_consistent(rules.pins)
   proved require has_finite_scores(candidates)
 
+  claim result.waiting.size == unseen_count(candidates, old shown)
   claim if rules.are_plain() { result.is_plain() }
   claim every pin in rules.pins {
     result.seating.keeps(pin, candidates, result.waiting, old shown.size)

@@ -33,6 +33,7 @@ fn rank_unseen<Item: Owned>(candidates: [Candidate<Item>], shown: [Candidate<Ite
   proved require has_finite_scores(candidates)
 
   claim is_ranked(result, candidates)
+  claim result.size == unseen_count(candidates, shown)
   claim every index in result {
     index < candidates.size and not has_id(shown, candidates[index].id)
   }
@@ -51,9 +52,27 @@ fn rank_unseen<Item: Owned>(candidates: [Candidate<Item>], shown: [Candidate<Ite
 
   var unseen = List<Size>()
   for index, candidate in candidates {
+    invariant unseen.size == unseen_count(candidates[..index], shown)
+    invariant every a in 0..unseen.size {
+      unseen[a] < index and every b in 0..a { unseen[b] < unseen[a] }
+    }
+
     if not seen.has(candidate.id) { unseen.push(index) }
   }
 
+  spec as_given = unseen
   unseen.sort_with((a, b) => candidates[a].score > candidates[b].score)
+  prove every late in 0..unseen.size {
+    every early in 0..late { outranks(candidates, unseen[early], unseen[late]) }
+  } by {
+    tied_items_kept_order(
+      unseen,
+      as_given,
+      early,
+      late,
+      (a, b) => candidates[a].score > candidates[b].score,
+    )
+  }
+
   unseen
 }

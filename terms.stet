@@ -24,6 +24,13 @@ pub spec fn is_unseen<Item: Owned>(
   has_id(candidates, id) and not has_id(shown, id)
 }
 
+pub spec fn unseen_count<Item: Owned>(
+  candidates: [Candidate<Item>],
+  shown: [Candidate<Item>],
+) -> Int {
+  candidates.count(candidate => not has_id(shown, candidate.id))
+}
+
 // No two pins share a position or an id.
 pub spec fn are_consistent(pins: [Pin]) -> Bool {
   every a in 0..pins.size {
@@ -58,21 +65,34 @@ pub spec fn Rules.are_plain(self) -> Bool {
   @variety == 0.0 and @limits.is_empty() and @pins.is_empty()
 }
 
-// No candidate that's missing from `shown` has a higher score than the entry.
+// The candidate at index `a` is the more relevant: it has the higher score, or has the same score
+// and was given first.
+pub spec fn outranks<Item: Owned>(candidates: [Candidate<Item>], a: Int, b: Int) -> Bool {
+  0 <= a < candidates.size
+    and 0 <= b < candidates.size
+    and (candidates[a].score > candidates[b].score
+      or (candidates[a].score == candidates[b].score and a < b))
+}
+
+// The entry is a candidate that outranks every other that's missing from `shown`.
 pub spec fn is_most_relevant<Item: Owned>(
   entry: Candidate<Item>,
   candidates: [Candidate<Item>],
   shown: [Candidate<Item>],
 ) -> Bool {
-  every candidate in candidates {
-    has_id(shown, candidate.id) or candidate.score <= entry.score
+  opaque
+
+  any chosen in 0..candidates.size {
+    identical(candidates[chosen], entry) and every other, candidate in candidates {
+      other == chosen or has_id(shown, candidate.id) or outranks(candidates, chosen, other)
+    }
   }
 }
 
-// These are indexes of candidates, and their scores never rise.
+// These are indexes of candidates, and each outranks those after it.
 spec fn is_ranked<Item: Owned>(indexes: [Size], candidates: [Candidate<Item>]) -> Bool {
   (every index in indexes { index < candidates.size }) and every a in 0..indexes.size {
-    every b in 0..a { candidates[indexes[a]].score <= candidates[indexes[b]].score }
+    every b in 0..a { outranks(candidates, indexes[b], indexes[a]) }
   }
 }
 

@@ -171,6 +171,10 @@ pub fn next_page<Item: Owned + Copy, E>(
   }
 
   claim if succeeds {
+    result.entries.size + result.remaining == unseen_count(candidates, old after.shown)
+  }
+
+  claim if succeeds {
     (result.remaining == 0)
       == every candidate in candidates { has_id(result.next.shown, candidate.id) }
   }
@@ -195,7 +199,8 @@ pub fn next_page<Item: Owned + Copy, E>(
     }
   }
 
-  // With everything turned off, nothing that's left is more relevant than an entry.
+  // With everything turned off, each entry has the highest score of those that are left, and was
+  // given before any that it ties with.
   claim if succeeds and rules.are_plain() {
     every position in result.start..result.next.shown.size {
       is_most_relevant(result.next.shown[position], candidates, result.next.shown[..position])
