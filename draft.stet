@@ -31,6 +31,16 @@ type Draft<Item: Owned> {
   claim every a in 0..@waiting.size {
     every b in 0..a { @waiting[a] != @waiting[b] }
   }
+  // A candidate that has a seat waits until its position comes, and is then shown there.
+  claim @seating.seats.size == @candidates.size
+  claim every position, index in @seating.holders {
+    index < @candidates.size
+      and if position < @shown.size {
+        @shown[position].id == @candidates[index].id
+      } else {
+        position < @shown.size + @waiting.size and @waiting.has(index)
+      }
+  }
 
 // A waiting candidate's offer for the next position.
 type Bid { slot: Size, strain: Strain, worth: F64 }
@@ -49,9 +59,7 @@ fn Draft.new(
 
   claim result.waiting.size == unseen_count(candidates, old shown)
   claim if rules.are_plain() { result.is_plain() }
-  claim every pin in rules.pins {
-    result.seating.keeps(pin, candidates, result.waiting, old shown.size)
-  }
+  claim are_seats(result.seating.holders, candidates, rules.pins, old shown)
 
   waiting = rank_unseen(candidates, shown)
   seating = seat_pins(rules.pins, candidates, shown, waiting)
@@ -161,7 +169,12 @@ fn Draft.compare<Item: Owned, E>(
 
 // Gives the next position to the candidate in a slot.
 fn Draft.place<Item: Owned + Copy>(edit self, slot: Size) {
-  proved require @seating.holders.has(@shown.size) or @is_fair_choice(slot)
+  proved require slot < @waiting.size
+  proved require if @seating.holders.get(@shown.size) is some(holder) {
+    @waiting[slot] == holder
+  } else {
+    @is_fair_choice(slot)
+  }
 
   claim identical(@shown, old @shown + [@candidates[(old @waiting)[slot]]])
   claim @waiting == (old @waiting).without(slot)

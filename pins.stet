@@ -9,6 +9,10 @@ type Seating {
   seats: List<Size?>,
   missed: List<MissedPin> = [],
 }
+  claim every position, index in @holders { index < @seats.size and @seats[index] == position }
+  claim every index, seat in @seats {
+    if seat is some(position) { @holders.get(position) == index }
+  }
 
 // Two pins for one position or one item can't both be kept, and nothing says which should win.
 fn check_pins(pins: [Pin]) fails Problem {
@@ -38,48 +42,67 @@ fn seat_pins<Item: Owned>(
   waiting: [Size],
 ) -> Seating {
   proved require are_consistent(pins), has_distinct_ids(candidates)
-  proved require every index in waiting {
-    index < candidates.size and not has_id(shown, candidates[index].id)
-  }
+  proved require are_unseen(waiting, candidates, shown),
+    waiting.size == unseen_count(candidates, shown)
 
-  claim if pins.is_empty() {
-    result.holders.is_empty() and result.seats.all(seat => seat is none)
+  claim result.seats.size == candidates.size
+  claim are_seats(result.holders, candidates, pins, shown)
+  claim every index, candidate in candidates {
+    (result.seats[index] is not none) == is_held(candidate.id, pins, shown)
   }
-
-  claim every _, index in result.holders { index < candidates.size }
-  claim every pin in pins { result.keeps(pin, candidates, waiting, shown.size) }
 
   var seating = Seating { seats: List<Size?>.filled(candidates.size, none) }
   if pins.is_empty() { return seating }
 
   var shown_at = Map<Str, Size>(), indexes = Map<Str, Size>()
   for position, earlier in shown {
-    invariant every id, _ in shown_at { has_id(shown, id) }
+    invariant every done in 0..position { shown_at.has(shown[done].id) }
+    invariant every id, at in shown_at { at < shown.size and shown[at].id == id }
 
     shown_at[earlier.id] = position
   }
 
   for slot, index in waiting {
     invariant every done in waiting[..slot] { indexes.get(candidates[done].id) == done }
-    invariant every id, found in indexes { found < candidates.size and candidates[found].id == id }
+    invariant every id, found in indexes { waiting.has(found) and candidates[found].id == id }
 
     indexes[candidates[index].id] = index
   }
 
+  spec wanted = candidates.map(candidate => pinned_position(pins, candidate.id))
   list_end = shown.size + waiting.size
   var past_the_end = List<Size>()
   in_order = pins.sorted_by(pin => pin.position)
   prove are_consistent(in_order)
-  for at, pin in in_order {
-    invariant every done in in_order[..at] { seating.keeps(done, candidates, waiting, shown.size) }
+  prove every pin in in_order { pinned_position(pins, pin.id) == pin.position }
+  prove every a in 0..in_order.size {
+    every b in 0..a { in_order[b].position < in_order[a].position }
+  }
 
-    invariant every _, index in seating.holders {
-      index < candidates.size and any done in in_order[..at] { done.id == candidates[index].id }
+  for at, pin in in_order {
+    invariant seating.seats.size == candidates.size
+    invariant every position, index in seating.holders {
+      waiting.has(index)
+        and shown.size <= position < list_end
+        and position == wanted[index]
+        and (at == in_order.size or position < in_order[at].position)
     }
 
     invariant every index in past_the_end {
-      index < candidates.size and any done in in_order[..at] {
-        done.id == candidates[index].id and done.position >= list_end
+      waiting.has(index)
+        and wanted[index] >= list_end
+        and (at == in_order.size or wanted[index] < in_order[at].position)
+    }
+
+    invariant every a in 0..past_the_end.size {
+      every b in 0..a { wanted[past_the_end[b]] < wanted[past_the_end[a]] }
+    }
+
+    invariant every done in 0..at {
+      every index in waiting {
+        if candidates[index].id == in_order[done].id and in_order[done].position >= shown.size {
+          seating.seats[index] is not none or past_the_end.has(index)
+        }
       }
     }
 
@@ -99,20 +122,77 @@ fn seat_pins<Item: Owned>(
     }
   }
 
+  prove every index in waiting {
+    if wanted[index] >= shown.size { seating.seats[index] is not none or past_the_end.has(index) }
+  }
+
   // These take the last free positions. That's as near as they can get, and holds them back in case
   // a later call brings enough candidates.
   var position = list_end - 1
-  for index in reverse past_the_end {
-    invariant every pin in pins { seating.keeps(pin, candidates, waiting, shown.size) }
+  for left, index in reverse past_the_end {
+    invariant seating.seats.size == candidates.size and shown.size - 1 <= position < list_end
+    invariant every later in position + 1..list_end { seating.holders.has(later) }
+    invariant every at in 0..left { seating.seats[past_the_end[at]] is none }
+    invariant every at in left..past_the_end.size { seating.seats[past_the_end[at]] is not none }
+    invariant every seat, holder in seating.holders {
+      waiting.has(holder)
+        and shown.size <= seat < list_end
+        and wanted[holder] >= shown.size
+        and is_seat(seat, wanted[holder], seating.holders, wanted, list_end)
+    }
 
-    while seating.holders.has(position) { position -= 1 }
+    invariant every _, holder in seating.holders {
+      left == 0 or not list_end <= wanted[holder] <= wanted[past_the_end[left - 1]]
+    }
+
+    invariant every other in waiting {
+      if shown.size <= wanted[other] < list_end { seating.seats[other] is not none }
+    }
+
+    position = seating.last_free(position, shown.size, waiting)
     seating.reserve(position, index)
   }
 
   seating
 }
 
+// The last position that isn't reserved, given that all those after `from` are.
+fn Seating.last_free(self, from: Int, start: Size, waiting: [Size]) -> Size {
+  proved require start - 1 <= from < start + waiting.size
+  proved require every later in from + 1..start + waiting.size { @holders.has(later) }
+  proved require every _, index in @holders { waiting.has(index) }
+  proved require any index in waiting { index < @seats.size and @seats[index] is none }
+
+  claim start <= result <= from and not @holders.has(result)
+  claim every later in result + 1..start + waiting.size { @holders.has(later) }
+
+  proof full_seating_seats_all(self, start, waiting)
+  var position = from
+  while @holders.has(position) { position -= 1 }
+
+  position
+}
+
+// If as many positions are reserved as there are candidates waiting, each of those has one.
+proof fn full_seating_seats_all(seating: Seating, start: Int, waiting: [Size]) {
+  require every _, index in seating.holders { waiting.has(index) }
+
+  claim if every position in start..start + waiting.size { seating.holders.has(position) } {
+    every index in waiting {
+      index < seating.seats.size and seating.seats[index] is not none
+    }
+  } by {
+    pigeonhole(
+      range_list(start, start + waiting.size),
+      position => seating.holders.get(position) else 0,
+      waiting,
+    )
+  }
+}
+
 fn Seating.reserve(edit self, position: Size, index: Size) {
+  proved require not @holders.has(position), index < @seats.size, @seats[index] is none
+
   @holders[position] = index
   @seats[index] = position
 }

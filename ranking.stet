@@ -62,6 +62,8 @@ fn rank_unseen<Item: Owned>(candidates: [Candidate<Item>], shown: [Candidate<Ite
 
   spec as_given = unseen
   unseen.sort_with((a, b) => candidates[a].score > candidates[b].score)
+
+  // The sort is stable, so the indexes of equal scores still rise.
   prove every late in 0..unseen.size {
     every early in 0..late { outranks(candidates, unseen[early], unseen[late]) }
   } by {

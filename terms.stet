@@ -40,24 +40,80 @@ pub spec fn are_consistent(pins: [Pin]) -> Bool {
   }
 }
 
-// If the pin's candidate is waiting, and its position is still to be filled, that's reserved for
-// it, and no other position is.
-spec fn Seating.keeps<Item: Owned>(
-  self,
-  pin: Pin,
+// The position that an id is pinned at, or -1 if it has no pin.
+pub spec fn pinned_position(pins: [Pin], id: Str) -> Int {
+  opaque
+
+  claim if result == -1 {
+    every pin in pins { pin.id != id }
+  } else {
+    any pin in pins { pin.id == id and pin.position == result }
+  }
+
+  at = pins.find_where(pin => pin.id == id) else return -1
+  pins[at].position
+}
+
+// The id isn't on the earlier pages, and is pinned at a position that they didn't fill.
+pub spec fn is_held<Item: Owned>(id: Str, pins: [Pin], earlier: [Candidate<Item>]) -> Bool {
+  not has_id(earlier, id) and pinned_position(pins, id) >= earlier.size
+}
+
+// `seats` maps positions to indexes of candidates, and says where each held candidate goes.
+pub spec fn are_seats<Item: Owned>(
+  seats: Map<Size, Size>,
   candidates: [Candidate<Item>],
-  waiting: [Size],
-  start: Int,
+  pins: [Pin],
+  earlier: [Candidate<Item>],
 ) -> Bool {
-  every index in waiting {
-    if index < candidates.size
-        and candidates[index].id == pin.id
-        and start <= pin.position < start + waiting.size {
-      @holders.get(pin.position) == index
-        and index < @seats.size
-        and @seats[index] is not none
-        and every position, holder in @holders { holder != index or position == pin.position }
+  opaque
+
+  list_end = earlier.size + unseen_count(candidates, earlier)
+  wanted = candidates.map(candidate => pinned_position(pins, candidate.id))
+  (every position, index in seats {
+    earlier.size <= position < list_end
+      and index < candidates.size
+      and is_held(candidates[index].id, pins, earlier)
+      and is_seat(position, wanted[index], seats, wanted, list_end)
+  })
+    and (every position, index in seats {
+      every other_position, other in seats { other != index or other_position == position }
+    })
+    and every index, candidate in candidates {
+      if is_held(candidate.id, pins, earlier) {
+        any _, holder in seats { holder == index }
+      }
     }
+}
+
+// A seat is the pin's own position, unless the list ends before that. Then every position
+// after the seat went to a pin that can be kept, or to one that's even further past the end.
+pub spec fn is_seat(
+  position: Int,
+  own: Int,
+  seats: Map<Size, Size>,
+  wanted: [Int],
+  list_end: Int,
+) -> Bool {
+  if own < list_end { return position == own }
+  every later in position + 1..list_end {
+    seats.get(later) is some(other) and other < wanted.size and not list_end <= wanted[other] <= own
+  }
+}
+
+// Each candidate that has a seat is there, or is yet to be shown if the list hasn't got that far.
+pub spec fn are_kept<Item: Owned>(
+  seats: Map<Size, Size>,
+  candidates: [Candidate<Item>],
+  shown: [Candidate<Item>],
+) -> Bool {
+  every position, index in seats {
+    index < candidates.size
+      and if position < shown.size {
+        shown[position].id == candidates[index].id
+      } else {
+        not has_id(shown, candidates[index].id)
+      }
   }
 }
 
@@ -87,6 +143,17 @@ pub spec fn is_most_relevant<Item: Owned>(
       other == chosen or has_id(shown, candidate.id) or outranks(candidates, chosen, other)
     }
   }
+}
+
+// These are the indexes of just the candidates that haven't been shown.
+spec fn are_unseen<Item: Owned>(
+  indexes: [Size],
+  candidates: [Candidate<Item>],
+  shown: [Candidate<Item>],
+) -> Bool {
+  (every index in indexes {
+    index < candidates.size and not has_id(shown, candidates[index].id)
+  }) and every index, candidate in candidates { has_id(shown, candidate.id) or indexes.has(index) }
 }
 
 // These are indexes of candidates, and each outranks those after it.

@@ -199,6 +199,14 @@ pub fn next_page<Item: Owned + Copy, E>(
     }
   }
 
+  // One whose pin is past the end of the list comes as late as it can, and not before.
+  claim if succeeds {
+    any seats: Map<Size, Size> {
+      are_seats(seats, candidates, rules.pins, old after.shown)
+        and are_kept(seats, candidates, result.next.shown)
+    }
+  }
+
   // With everything turned off, each entry has the highest score of those that are left, and was
   // given before any that it ties with.
   claim if succeeds and rules.are_plain() {
@@ -215,18 +223,6 @@ pub fn next_page<Item: Owned + Copy, E>(
   for position in start..start + min(rules.page_size, plain_order.size) {
     invariant draft.shown.size == position
       and position + draft.waiting.size == start + plain_order.size
-    invariant every at in start..position {
-      if draft.seating.holders.get(at) is some(index) { draft.shown[at].id == candidates[index].id }
-    }
-
-    invariant every pin in rules.pins {
-      every index in plain_order {
-        if candidates[index].id == pin.id and position <= pin.position < start + plain_order.size {
-          draft.waiting.has(index)
-        }
-      }
-    }
-
     invariant if rules.are_plain() {
       draft.is_plain() and every at in start..position {
         is_most_relevant(draft.shown[at], candidates, draft.shown[..at])
@@ -241,6 +237,9 @@ pub fn next_page<Item: Owned + Copy, E>(
 
     draft.place(slot)
   }
+
+  prove are_seats(draft.seating.holders, candidates, rules.pins, old after.shown)
+  prove are_kept(draft.seating.holders, candidates, draft.shown)
 
   // If anything remains, the first that's waiting is a candidate that hasn't been shown.
   prove draft.waiting.is_empty() or not has_id(draft.shown, candidates[draft.waiting[0]].id)
