@@ -41,6 +41,10 @@ type Draft<Item: Owned> {
         position < @shown.size + @waiting.size and @waiting.has(index)
       }
   }
+  // The tally and the breaches agree with the entries.
+  claim @buckets.size == @candidates.size and @tally.lists_each(@buckets, @candidates)
+  claim @tally.start <= @shown.size and @tally.counts(@shown, @seating.holders, @candidates)
+  claim are_breaches(@breaches, @tally.limits, @shown, @tally.start)
 
 // A waiting candidate's offer for the next position.
 type Bid { slot: Size, strain: Strain, worth: F64 }
@@ -58,18 +62,23 @@ fn Draft.new(
   proved require has_finite_scores(candidates)
 
   claim result.waiting.size == unseen_count(candidates, old shown)
+  claim result.tally.limits == rules.limits and result.tally.start == old shown.size
   claim if rules.are_plain() { result.is_plain() }
   claim are_seats(result.seating.holders, candidates, rules.pins, old shown)
 
   waiting = rank_unseen(candidates, shown)
   seating = seat_pins(rules.pins, candidates, shown, waiting)
-  var tally = Tally { start: shown.size, end: shown.size + min(rules.page_size, waiting.size) }
-  for position, earlier in shown {
-    tally.add(tally.buckets_for(rules.limits, earlier.groups), position)
+  var tally = Tally {
+    limits: rules.limits,
+    start: shown.size,
+    end: shown.size + min(rules.page_size, waiting.size),
   }
 
-  buckets = candidates.map(candidate => tally.buckets_for(rules.limits, candidate.groups))
-  for position, index in seating.holders { tally.add(buckets[index], position) }
+  tally.add_shown(shown)
+  buckets = tally.buckets_for_each(candidates)
+  spec unseated = tally
+  tally.add_seats(seating.holders, buckets, candidates, shown)
+  proof each_list_lasts(unseated, tally, buckets, candidates)
   Draft {
     candidates,
     variety: rules.variety,
@@ -178,14 +187,65 @@ fn Draft.place<Item: Owned + Copy>(edit self, slot: Size) {
 
   claim identical(@shown, old @shown + [@candidates[(old @waiting)[slot]]])
   claim @waiting == (old @waiting).without(slot)
+  claim @tally.extends(old @tally)
   claim if (old self).is_plain() { @is_plain() }
 
-  index = @waiting.remove(slot)
+  index = @waiting[slot]
+  added = @breaches_by(index)
+  proof breaches_grow(@breaches, added, @tally.limits, @shown, @candidates[index], @tally.start)
+  @breaches.append(added)
+
+  // A pinned candidate has been counted from the start.
+  if @seating.seats[index] is none {
+    @tally.add(@buckets[index], proof_only(@candidates[index].groups), @shown.size)
+    proof each_list_lasts(old @tally, @tally, @buckets, @candidates)
+  }
+
+  @waiting.remove(slot)
+  @shown.push(@candidates[index])
+}
+
+// The limits that a candidate breaks by going in the next position.
+fn Draft.breaches_by(self, index: Size) -> List<Breach> {
+  proved require index < @candidates.size
+
+  spec entry = @candidates[index]
+  claim every breach in result { is_real(breach, @tally.limits, entry, @shown, @tally.start) }
+  claim are_reported(result, @tally.limits, entry, @shown, @tally.start)
+
+  prove every number in @buckets[index] {
+    every group in entry.groups {
+      if number < @tally.buckets.size
+          and @tally.buckets[number].limit.is_about(group.0)
+          and @tally.buckets[number].group == group.1 {
+        @tally.is_over(number, @shown.size)
+          == is_full(@tally.buckets[number].limit, group, @shown, @tally.start)
+      }
+    }
+  } by {
+    breach_is_real(@tally, number, group, @shown, @seating.holders, @candidates)
+  }
+
   position = @shown.size
-  for number in @buckets[index] {
+  var breaches = List<Breach>()
+  for at, number in @buckets[index] {
+    invariant every breach in breaches {
+      is_real(breach, @tally.limits, entry, @shown, @tally.start)
+    }
+
+    invariant every done in @buckets[index][..at] {
+      if @tally.is_over(done, position) {
+        any breach in breaches {
+          breach.position == position
+            and breach.limit == @tally.buckets[done].limit
+            and breach.group == @tally.buckets[done].group
+        }
+      }
+    }
+
     if @tally.is_breach(number, position) {
       bucket = @tally.buckets[number]
-      @breaches.push(Breach {
+      breaches.push(Breach {
         position,
         id: @candidates[index].id,
         limit: bucket.limit,
@@ -194,7 +254,5 @@ fn Draft.place<Item: Owned + Copy>(edit self, slot: Size) {
     }
   }
 
-  // A pinned candidate has been counted from the start.
-  if @seating.seats[index] is none { @tally.add(@buckets[index], position) }
-  @shown.push(@candidates[index])
+  breaches
 }

@@ -231,3 +231,99 @@ pub spec fn is_always_finite<Item: Owned, E>(likeness: fn(Item, Item) -> F64 fai
     every b: Item { likeness(a, b) returns found and found.is_finite() }
   }
 }
+
+pub spec fn Limit.is_about(self, facet: Str) -> Bool {
+  match self {
+    :per_page(own, _) | :in_total(own, _) | :spaced(own, _) => own == facet
+  }
+}
+
+// How many of these entries are in the group.
+pub spec fn members<Item: Owned>(entries: [Candidate<Item>], group: Group) -> Int {
+  entries.count(entry => entry.groups.has(group))
+}
+
+// After these entries, another member of the group is one too many. Its page begins at `start`.
+pub spec fn is_full<Item: Owned>(
+  limit: Limit,
+  group: Group,
+  before: [Candidate<Item>],
+  start: Int,
+) -> Bool {
+  opaque
+
+  limit.is_about(group.0) and match limit {
+    :per_page(_, most) => 0 <= start <= before.size and members(before[start..], group) >= most
+    :in_total(_, most) => members(before, group) >= most
+    :spaced(_, gap) => members(before[max(before.size - gap, 0)..], group) >= 1
+  }
+}
+
+// The breaches are just those of the entries from `start` on. None is left out, and none made up.
+pub spec fn are_breaches<Item: Owned>(
+  breaches: [Breach],
+  limits: [Limit],
+  shown: [Candidate<Item>],
+  start: Size,
+) -> Bool {
+  opaque
+
+  (every breach in breaches {
+    start <= breach.position < shown.size
+      and is_real(breach, limits, shown[breach.position], shown[..breach.position], start)
+  })
+    and every position in start..shown.size {
+      are_reported(breaches, limits, shown[position], shown[..position], start)
+    }
+}
+
+pub spec fn is_real<Item: Owned>(
+  breach: Breach,
+  limits: [Limit],
+  entry: Candidate<Item>,
+  before: [Candidate<Item>],
+  start: Size,
+) -> Bool {
+  opaque
+
+  breach.position == before.size
+    and breach.id == entry.id
+    and limits.has(breach.limit)
+    and any group in entry.groups {
+      group.1 == breach.group and is_full(breach.limit, group, before, start)
+    }
+}
+
+pub spec fn are_reported<Item: Owned>(
+  breaches: [Breach],
+  limits: [Limit],
+  entry: Candidate<Item>,
+  before: [Candidate<Item>],
+  start: Size,
+) -> Bool {
+  opaque
+
+  every limit in limits {
+    every group in entry.groups {
+      if is_full(limit, group, before, start) {
+        any breach in breaches {
+          breach.position == before.size and breach.limit == limit and breach.group == group.1
+        }
+      }
+    }
+  }
+}
+
+// The position has a member of the group, or is the seat of one.
+pub spec fn has_member<Item: Owned>(
+  position: Int,
+  group: Group,
+  shown: [Candidate<Item>],
+  seats: Map<Size, Size>,
+  candidates: [Candidate<Item>],
+) -> Bool {
+  if 0 <= position < shown.size { return shown[position].groups.has(group) }
+  seats.get(position) is some(index)
+    and index < candidates.size
+    and candidates[index].groups.has(group)
+}

@@ -5,6 +5,7 @@ pub module
 import json { Json }
 
 part demotions, draft, limits, pins, ranking, state, terms, variety
+part proofs/counting
 
 // One result that may be shown. The id says which results are the same from one page to the next.
 // A higher score is more relevant. The item is the caller's own, and is what likeness compares.
@@ -207,6 +208,11 @@ pub fn next_page<Item: Owned + Copy, E>(
     }
   }
 
+  // The page reports each limit that an entry breaks, given the entries before it, and no other.
+  claim if succeeds {
+    are_breaches(result.breaches, rules.limits, result.next.shown, result.start)
+  }
+
   // With everything turned off, each entry has the highest score of those that are left, and was
   // given before any that it ties with.
   claim if succeeds and rules.are_plain() {
@@ -223,6 +229,7 @@ pub fn next_page<Item: Owned + Copy, E>(
   for position in start..start + min(rules.page_size, plain_order.size) {
     invariant draft.shown.size == position
       and position + draft.waiting.size == start + plain_order.size
+    invariant draft.tally.limits == rules.limits and draft.tally.start == start
     invariant if rules.are_plain() {
       draft.is_plain() and every at in start..position {
         is_most_relevant(draft.shown[at], candidates, draft.shown[..at])
