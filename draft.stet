@@ -11,6 +11,8 @@ type Draft<Item: Owned> {
   shown: List<Candidate<Item>>,
   // The indexes of the candidates that are left, most relevant first.
   waiting: List<Size>,
+  // Where the list would end, once they had all been shown.
+  list_end: ProofOnly<Size>,
   seating: Seating,
   tally: Tally,
   // These three have an item for each index.
@@ -31,6 +33,7 @@ type Draft<Item: Owned> {
   claim every a in 0..@waiting.size {
     every b in 0..a { @waiting[a] != @waiting[b] }
   }
+  claim @list_end == @shown.size + @waiting.size and @tally.end <= @list_end
   // A candidate that has a seat waits until its position comes, and is then shown there.
   claim @seating.seats.size == @candidates.size
   claim every position, index in @seating.holders {
@@ -63,6 +66,7 @@ fn Draft.new(
 
   claim result.waiting.size == unseen_count(candidates, old shown)
   claim result.tally.limits == rules.limits and result.tally.start == old shown.size
+  claim result.tally.end == old shown.size + min(rules.page_size, result.waiting.size)
   claim if rules.are_plain() { result.is_plain() }
   claim are_seats(result.seating.holders, candidates, rules.pins, old shown)
 
@@ -82,6 +86,7 @@ fn Draft.new(
   Draft {
     candidates,
     variety: rules.variety,
+    list_end: proof_only(shown.size + waiting.size),
     shown,
     waiting,
     seating,
@@ -90,6 +95,32 @@ fn Draft.new(
     resemblances: List.filled(candidates.size, Resemblance {}),
     setbacks: List<Setback?>.filled(candidates.size, none),
   }
+}
+
+// Fills the next position.
+fn Draft.fill<Item: Owned + Copy, E>(edit self, likeness: fn(Item, Item) -> F64 fails E)
+    fails Problem | E {
+  proved require not @waiting.is_empty()
+
+  claim identical(@setting(), (old self).setting())
+  claim if @variety == 0.0 or is_always_finite(likeness) { succeeds }
+  claim if succeeds {
+    any entry in @candidates { identical(@shown, old @shown + [entry]) }
+  }
+
+  claim if succeeds and (old self).setting().are_fair(old @shown) { @setting().are_fair(@shown) }
+  claim if succeeds and (old self).is_plain() {
+    @is_plain() and is_most_relevant(@shown[old @shown.size], @candidates, old @shown)
+  }
+
+  slot = @pinned_slot() else @choose(likeness)
+  @pass_over(slot, likeness)
+
+  spec entry = @candidates[@waiting[slot]]
+  prove if (old self).is_plain() { slot == 0 and is_most_relevant(entry, @candidates, @shown) }
+  proof choice_is_fair(self, slot)
+  proof if @setting().are_fair(@shown) { fairness_grows(@setting(), @shown, entry) }
+  @place(slot)
 }
 
 // The slot of the candidate that the next position is reserved for, if there is one.
@@ -171,6 +202,9 @@ fn Draft.compare<Item: Owned, E>(
   floor: F64?,
   likeness: fn(Item, Item) -> F64 fails E,
 ) fails Problem | E {
+  claim if @variety == 0.0 or is_always_finite(likeness) { succeeds }
+  claim if @variety == 0.0 { identical(self, old self) }
+
   if @variety > 0.0 {
     @resemblances[index].catch_up(@candidates[index], @shown, @variety, floor, likeness)
   }
@@ -187,7 +221,7 @@ fn Draft.place<Item: Owned + Copy>(edit self, slot: Size) {
 
   claim identical(@shown, old @shown + [@candidates[(old @waiting)[slot]]])
   claim @waiting == (old @waiting).without(slot)
-  claim @tally.extends(old @tally)
+  claim identical(@setting(), (old self).setting())
   claim if (old self).is_plain() { @is_plain() }
 
   index = @waiting[slot]

@@ -327,3 +327,123 @@ pub spec fn has_member<Item: Owned>(
     and index < candidates.size
     and candidates[index].groups.has(group)
 }
+
+// All that stays the same while one page is filled. The page has the positions in start..end, and
+// the whole list would have those in 0..list_end.
+pub spec data Setting<Item: Owned> {
+  candidates: List<Candidate<Item>>,
+  limits: List<Limit>,
+  variety: Variety,
+  seats: Map<Size, Size>,
+  start: Size,
+  end: Size,
+  list_end: Size,
+}
+
+pub spec fn Page.setting(
+  self,
+  candidates: [Candidate<Item>],
+  rules: Rules,
+  seats: Map<Size, Size>,
+) -> Setting<Item> {
+  Setting {
+    candidates,
+    limits: rules.limits,
+    variety: rules.variety,
+    seats,
+    start: @start,
+    end: @next.shown.size,
+    list_end: @next.shown.size + @remaining,
+  }
+}
+
+// The candidate hasn't been shown, and isn't being held for a seat.
+pub spec fn Setting.is_free(self, index: Int, before: [Candidate<Item>]) -> Bool {
+  0 <= index < @candidates.size
+    and not has_id(before, @candidates[index].id)
+    and every _, holder in @seats { holder != index }
+}
+
+// After these entries, the limit has room for another member of the group, beside those that have
+// seats.
+pub spec fn Setting.has_room(self, limit: Limit, group: Group, before: [Candidate<Item>]) -> Bool {
+  opaque
+
+  not limit.is_about(group.0) or match limit {
+    :per_page(_, most) => range_list(@start, @end)
+        .count(at => has_member(at, group, before, @seats, @candidates))
+      < most
+    :in_total(_, most) => range_list(0, @list_end)
+        .count(at => has_member(at, group, before, @seats, @candidates))
+      < most
+    :spaced(_, gap) => every at in before.size - gap..before.size + gap + 1 {
+      not has_member(at, group, before, @seats, @candidates)
+    }
+  }
+}
+
+pub spec fn Setting.fits_caps(self, groups: [Group], before: [Candidate<Item>]) -> Bool {
+  opaque
+
+  every limit in @limits {
+    every group in groups { limit is :spaced(_, _) or @has_room(limit, group, before) }
+  }
+}
+
+pub spec fn Setting.fits_all(self, groups: [Group], before: [Candidate<Item>]) -> Bool {
+  opaque
+
+  every limit in @limits {
+    every group in groups { @has_room(limit, group, before) }
+  }
+}
+
+// Unless it's in a seat, the entry fits the caps if any free candidate does, and fits all the
+// limits if any does.
+pub spec fn Setting.is_fair(self, entry: Candidate<Item>, before: [Candidate<Item>]) -> Bool {
+  opaque
+
+  @seats.has(before.size) or every index, other in @candidates {
+    if @is_free(index, before) {
+      (@fits_caps(entry.groups, before) or not @fits_caps(other.groups, before))
+        and (@fits_all(entry.groups, before) or not @fits_all(other.groups, before))
+    }
+  }
+}
+
+pub spec fn Setting.are_fair(self, shown: [Candidate<Item>]) -> Bool {
+  opaque
+
+  every position in @start..shown.size { @is_fair(shown[position], shown[..position]) }
+}
+
+// A candidate of these groups would be one too many for some cap, counting only the entries before.
+pub spec fn breaks_a_cap<Item: Owned>(
+  groups: [Group],
+  limits: [Limit],
+  before: [Candidate<Item>],
+  start: Int,
+) -> Bool {
+  opaque
+
+  any limit in limits {
+    any group in groups {
+      limit is not :spaced(_, _) and is_full(limit, group, before, start)
+    }
+  }
+}
+
+// If the entry breaks a cap, so would every candidate that's left.
+pub spec fn is_unavoidable<Item: Owned>(
+  entry: Candidate<Item>,
+  candidates: [Candidate<Item>],
+  limits: [Limit],
+  before: [Candidate<Item>],
+  start: Int,
+) -> Bool {
+  opaque
+
+  not breaks_a_cap(entry.groups, limits, before, start) or every other in candidates {
+    has_id(before, other.id) or breaks_a_cap(other.groups, limits, before, start)
+  }
+}

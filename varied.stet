@@ -5,7 +5,7 @@ pub module
 import json { Json }
 
 part demotions, draft, limits, pins, ranking, state, terms, variety
-part proofs/counting
+part proofs/counting, proofs/fitting
 
 // One result that may be shown. The id says which results are the same from one page to the next.
 // A higher score is more relevant. The item is the caller's own, and is what likeness compares.
@@ -213,6 +213,27 @@ pub fn next_page<Item: Owned + Copy, E>(
     are_breaches(result.breaches, rules.limits, result.next.shown, result.start)
   }
 
+  // A limit gives way only to a pin, or when no free candidate fits beside the pins.
+  claim if succeeds {
+    any seats: Map<Size, Size> {
+      are_seats(seats, candidates, rules.pins, old after.shown)
+        and result.setting(candidates, rules, seats).are_fair(result.next.shown)
+    }
+  }
+
+  // So with no pins, an entry breaks a cap only if everything that's left would too.
+  claim if succeeds and rules.pins.is_empty() {
+    every position in result.start..result.next.shown.size {
+      is_unavoidable(
+        result.next.shown[position],
+        candidates,
+        rules.limits,
+        result.next.shown[..position],
+        result.start,
+      )
+    }
+  }
+
   // With everything turned off, each entry has the highest score of those that are left, and was
   // given before any that it ties with.
   claim if succeeds and rules.are_plain() {
@@ -226,27 +247,30 @@ pub fn next_page<Item: Owned + Copy, E>(
   var draft = Draft.new(candidates, rules, take after.shown)
   start = draft.shown.size
   plain_order = copy draft.waiting
+  spec setting = draft.setting()
   for position in start..start + min(rules.page_size, plain_order.size) {
     invariant draft.shown.size == position
       and position + draft.waiting.size == start + plain_order.size
-    invariant draft.tally.limits == rules.limits and draft.tally.start == start
+    invariant identical(draft.setting(), setting) and setting.are_fair(draft.shown)
+    invariant identical(draft.shown[..start], old after.shown)
+    invariant every at in start..position {
+      any candidate in candidates { identical(draft.shown[at], candidate) }
+    }
+
     invariant if rules.are_plain() {
       draft.is_plain() and every at in start..position {
         is_most_relevant(draft.shown[at], candidates, draft.shown[..at])
       }
     }
 
-    slot = draft.pinned_slot() else draft.choose(likeness)
-    draft.pass_over(slot, likeness)
-    prove if rules.are_plain() {
-      slot == 0 and is_most_relevant(candidates[draft.waiting[0]], candidates, draft.shown)
-    }
-
-    draft.place(slot)
+    spec before = draft.shown
+    draft.fill(likeness)
+    prove every at in 0..=position { identical(draft.shown[..at], before[..at]) }
   }
 
-  prove are_seats(draft.seating.holders, candidates, rules.pins, old after.shown)
-  prove are_kept(draft.seating.holders, candidates, draft.shown)
+  prove are_seats(setting.seats, candidates, rules.pins, old after.shown)
+  prove are_kept(setting.seats, candidates, draft.shown)
+  proof if rules.pins.is_empty() { fair_without_seats(setting, draft.shown) }
 
   // If anything remains, the first that's waiting is a candidate that hasn't been shown.
   prove draft.waiting.is_empty() or not has_id(draft.shown, candidates[draft.waiting[0]].id)

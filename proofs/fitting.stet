@@ -1,0 +1,178 @@
+// Shows that what fits by the tally fits by the entries and the seats.
+
+part of varied
+
+spec fn Draft.setting(self) -> Setting<Item> {
+  Setting {
+    candidates: @candidates,
+    limits: @tally.limits,
+    variety: @variety,
+    seats: @seating.holders,
+    start: @tally.start,
+    end: @tally.end,
+    list_end: @list_end,
+  }
+}
+
+proof fn room_is_real<Item: Owned>(draft: Draft<Item>, number: Size, group: Group) {
+  require number < draft.tally.buckets.size
+  require draft.tally.buckets[number].limit.is_about(group.0),
+    draft.tally.buckets[number].group == group.1
+  claim draft.tally.has_room(number, draft.shown.size)
+    == draft.setting().has_room(draft.tally.buckets[number].limit, group, draft.shown)
+
+  positions = draft.tally.buckets[number].positions
+  seats = draft.seating.holders
+  bucket_is_exact(draft.tally, number, group, draft.shown, seats, draft.candidates)
+  count_in_range(
+    positions,
+    draft.tally.start,
+    draft.tally.end,
+    at => has_member(at, group, draft.shown, seats, draft.candidates),
+  )
+  count_in_range(
+    positions,
+    0,
+    draft.list_end,
+    at => has_member(at, group, draft.shown, seats, draft.candidates),
+  )
+  prove every at in positions { at < draft.list_end }
+  prove positions.count(at => 0 <= at < draft.list_end) == positions.size
+  cases draft.tally.buckets[number].limit
+}
+
+proof fn fit_is_real<Item: Owned>(draft: Draft<Item>, index: Size) {
+  require index < draft.candidates.size
+  claim draft.tally.fits_caps(draft.buckets[index], draft.shown.size)
+    == draft.setting().fits_caps(draft.candidates[index].groups, draft.shown)
+  claim draft.tally.fits_all(draft.buckets[index], draft.shown.size)
+    == draft.setting().fits_all(draft.candidates[index].groups, draft.shown)
+
+  prove draft.tally.lists(draft.buckets[index], draft.candidates[index].groups)
+  prove every number, bucket in draft.tally.buckets {
+    every group in draft.candidates[index].groups {
+      if bucket.limit.is_about(group.0) and bucket.group == group.1 {
+        draft.tally.has_room(number, draft.shown.size)
+          == draft.setting().has_room(bucket.limit, group, draft.shown)
+      }
+    }
+  } by {
+    room_is_real(draft, number, group)
+  }
+}
+
+proof fn choice_is_fair<Item: Owned>(draft: Draft<Item>, slot: Size) {
+  require slot < draft.waiting.size,
+    draft.seating.holders.has(draft.shown.size) or draft.is_fair_choice(slot)
+  claim draft.setting().is_fair(draft.candidates[draft.waiting[slot]], draft.shown)
+
+  fit_is_real(draft, draft.waiting[slot])
+  if not draft.seating.holders.has(draft.shown.size) {
+    setting = draft.setting()
+    entry = draft.candidates[draft.waiting[slot]]
+    prove every index, other in draft.candidates {
+      if setting.is_free(index, draft.shown) {
+        (setting.fits_caps(entry.groups, draft.shown)
+            or not setting.fits_caps(other.groups, draft.shown))
+          and (setting.fits_all(entry.groups, draft.shown)
+            or not setting.fits_all(other.groups, draft.shown))
+      }
+    } by {
+      fit_is_real(draft, index)
+      prove draft.waiting.has(index) and draft.is_free(index)
+    }
+  }
+}
+
+proof fn fairness_grows<Item: Owned>(
+  setting: Setting<Item>,
+  shown: [Candidate<Item>],
+  entry: Candidate<Item>,
+) {
+  require setting.are_fair(shown), setting.is_fair(entry, shown)
+  claim setting.are_fair(shown + [entry])
+
+  prove every position in 0..=shown.size {
+    identical((shown + [entry])[..position], shown[..position])
+  }
+}
+
+// With no seats, a cap has room until the entries so far have filled it.
+proof fn room_without_seats<Item: Owned>(
+  setting: Setting<Item>,
+  limit: Limit,
+  group: Group,
+  before: [Candidate<Item>],
+) {
+  require setting.seats.is_empty(), limit is not :spaced(_, _)
+  require setting.start <= before.size <= setting.end <= setting.list_end
+  claim setting.has_room(limit, group, before) != is_full(limit, group, before, setting.start)
+
+  members_without_seats(setting, group, before, setting.start, setting.end)
+  members_without_seats(setting, group, before, 0, setting.list_end)
+}
+
+proof fn members_without_seats<Item: Owned>(
+  setting: Setting<Item>,
+  group: Group,
+  before: [Candidate<Item>],
+  from: Int,
+  to: Int,
+) {
+  require setting.seats.is_empty(), 0 <= from <= before.size <= to
+  decreases to
+  claim range_list(from, to)
+      .count(at => has_member(at, group, before, setting.seats, setting.candidates))
+    == members(before[from..], group)
+
+  if to > before.size {
+    members_without_seats(setting, group, before, from, to - 1)
+  } else {
+    members_by_position(before, from, group)
+  }
+}
+
+proof fn caps_without_seats<Item: Owned>(
+  setting: Setting<Item>,
+  groups: [Group],
+  before: [Candidate<Item>],
+) {
+  require setting.seats.is_empty(), setting.start <= before.size <= setting.end <= setting.list_end
+  claim setting.fits_caps(groups, before)
+    != breaks_a_cap(groups, setting.limits, before, setting.start)
+
+  prove every limit in setting.limits {
+    every group in groups {
+      if limit is not :spaced(_, _) {
+        setting.has_room(limit, group, before) != is_full(limit, group, before, setting.start)
+      }
+    }
+  } by {
+    room_without_seats(setting, limit, group, before)
+  }
+}
+
+proof fn fair_without_seats<Item: Owned>(setting: Setting<Item>, shown: [Candidate<Item>]) {
+  require setting.seats.is_empty(),
+    shown.size <= setting.end <= setting.list_end,
+    setting.are_fair(shown)
+  claim every position in setting.start..shown.size {
+    is_unavoidable(
+      shown[position],
+      setting.candidates,
+      setting.limits,
+      shown[..position],
+      setting.start,
+    )
+  } by {
+    before = shown[..position]
+    prove setting.is_fair(shown[position], before)
+    caps_without_seats(setting, shown[position].groups, before)
+    prove every other in setting.candidates {
+      setting.fits_caps(other.groups, before)
+        != breaks_a_cap(other.groups, setting.limits, before, setting.start)
+    } by {
+      caps_without_seats(setting, other.groups, before)
+    }
+  }
+}
