@@ -17,11 +17,14 @@ fn Draft.pass_over<Item: Owned, E>(edit self, slot: Size, likeness: fn(Item, Ite
     fails Problem | E {
   claim if slot == 0 { identical(self, old self) }
   claim if @variety == 0.0 or is_always_finite(likeness) { succeeds }
+  claim if succeeds and (old self).knows(likeness) { @knows(likeness) }
 
   position = @shown.size
   winner = @waiting[slot]
   winning_strain = @strain(winner)
   for earlier_slot in 0..slot {
+    invariant if (old self).knows(likeness) { @knows(likeness) }
+
     index = @waiting[earlier_slot]
     var setback = @setbacks[index].take() else Setback { position }
     if @seating.seats[index] is not none {

@@ -45,6 +45,7 @@ type Draft<Item: Owned> {
       }
   }
   // The tally and the breaches agree with the entries.
+  claim @resemblances.size == @candidates.size
   claim @buckets.size == @candidates.size and @tally.lists_each(@buckets, @candidates)
   claim @tally.start <= @shown.size and @tally.counts(@shown, @seating.holders, @candidates)
   claim are_breaches(@breaches, @tally.limits, @shown, @tally.start)
@@ -67,6 +68,7 @@ fn Draft.new(
   claim result.waiting.size == unseen_count(candidates, old shown)
   claim result.tally.limits == rules.limits and result.tally.start == old shown.size
   claim result.tally.end == old shown.size + min(rules.page_size, result.waiting.size)
+  claim every resemblance in result.resemblances { resemblance == Resemblance {} }
   claim if rules.are_plain() { result.is_plain() }
   claim are_seats(result.seating.holders, candidates, rules.pins, old shown)
 
@@ -109,6 +111,12 @@ fn Draft.fill<Item: Owned + Copy, E>(edit self, likeness: fn(Item, Item) -> F64 
   }
 
   claim if succeeds and (old self).setting().are_fair(old @shown) { @setting().are_fair(@shown) }
+  claim if succeeds
+      and (old self).knows(likeness)
+      and (old self).setting().are_best(old @shown, likeness) {
+    @knows(likeness) and @setting().are_best(@shown, likeness)
+  }
+
   claim if succeeds and (old self).is_plain() {
     @is_plain() and is_most_relevant(@shown[old @shown.size], @candidates, old @shown)
   }
@@ -120,6 +128,10 @@ fn Draft.fill<Item: Owned + Copy, E>(edit self, likeness: fn(Item, Item) -> F64 
   prove if (old self).is_plain() { slot == 0 and is_most_relevant(entry, @candidates, @shown) }
   proof choice_is_fair(self, slot)
   proof if @setting().are_fair(@shown) { fairness_grows(@setting(), @shown, entry) }
+  proof choice_is_best(self, slot, likeness)
+  prove if (old self).knows(likeness) { @setting().is_best(entry, @shown, likeness) }
+  proof best_grows(@setting(), @shown, entry, likeness)
+  proof truth_lasts(@resemblances, @candidates, @shown, entry, likeness)
   @place(slot)
 }
 
@@ -136,8 +148,15 @@ fn Draft.choose<Item: Owned, E>(edit self, likeness: fn(Item, Item) -> F64 fails
   claim if succeeds and (old self).is_plain() { result == 0 and @is_plain() }
 
   claim if succeeds { @is_fair_choice(result) }
+  claim if succeeds and (old self).knows(likeness) {
+    @knows(likeness) and every other in 0..@waiting.size {
+      not @contends(other) or @prefers(result, other, likeness)
+    }
+  }
+
   claim if @variety == 0.0 or is_always_finite(likeness) { succeeds }
 
+  proof worth_is_at_most_score(@candidates, @variety, @shown, likeness)
   var best: Bid? = none
   for slot in 0..@waiting.size {
     invariant if best is some(leader) {
@@ -163,8 +182,24 @@ fn Draft.choose<Item: Owned, E>(edit self, likeness: fn(Item, Item) -> F64 fails
         }
     }
 
+    invariant if (old self).knows(likeness) {
+      @knows(likeness)
+        and if best is some(leader) { leader.worth == @worth(@waiting[leader.slot], likeness) }
+    }
+
+    invariant if (old self).knows(likeness) {
+      every other in 0..slot {
+        if @contends(other) {
+          best is some(leader)
+            and leader.strain == Strain {}
+            and @prefers(leader.slot, other, likeness)
+        }
+      }
+    }
+
     index = @waiting[slot]
     if @seating.seats[index] is not none { continue }
+    proof known_worth_is_a_bound(self, index, likeness)
 
     // Scores only fall from here on, and nothing is worth more than its score.
     ideal = Bid { slot, strain: Strain {}, worth: @candidates[index].score }
@@ -202,12 +237,26 @@ fn Draft.compare<Item: Owned, E>(
   floor: F64?,
   likeness: fn(Item, Item) -> F64 fails E,
 ) fails Problem | E {
+  proved require index < @candidates.size
+
   claim if @variety == 0.0 or is_always_finite(likeness) { succeeds }
   claim if @variety == 0.0 { identical(self, old self) }
+  claim if succeeds and (old self).knows(likeness) { @knows(likeness) }
+  claim if succeeds and (old self).knows(likeness) {
+    @known_worth(index) == @worth(index, likeness)
+      or (floor is some(lowest) and @worth(index, likeness) <= @known_worth(index) <= lowest)
+  }
 
   if @variety > 0.0 {
     @resemblances[index].catch_up(@candidates[index], @shown, @variety, floor, likeness)
   }
+
+  prove if (old self).knows(likeness) {
+    @resemblances[index].is_true(@candidates[index].item, @shown, likeness)
+  }
+
+  proof one_changes(old @resemblances, @resemblances, index, @candidates, @shown, likeness)
+  proof known_worth_is_a_bound(self, index, likeness)
 }
 
 // Gives the next position to the candidate in a slot.

@@ -198,3 +198,28 @@ fn Seating.reserve(edit self, position: Size, index: Size) {
 }
 
 fn Seating.miss(edit self, pin: Pin, cause: PinMiss) { @missed.push(MissedPin { pin, cause }) }
+
+// Keeping the seats keeps each pin whose position the list has.
+proof fn seats_keep_pins<Item: Owned>(
+  seats: Map<Size, Size>,
+  candidates: [Candidate<Item>],
+  pins: [Pin],
+  earlier: [Candidate<Item>],
+  shown: [Candidate<Item>],
+) {
+  require are_consistent(pins),
+    are_seats(seats, candidates, pins, earlier),
+    are_kept(seats, candidates, shown)
+  claim every pin in pins {
+    if is_unseen(pin.id, candidates, earlier)
+        and earlier.size <= pin.position < earlier.size + unseen_count(candidates, earlier) {
+      if pin.position < shown.size {
+        shown[pin.position].id == pin.id
+      } else {
+        not has_id(shown, pin.id)
+      }
+    }
+  } by {
+    prove pinned_position(pins, pin.id) == pin.position
+  }
+}

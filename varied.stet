@@ -5,7 +5,7 @@ pub module
 import json { Json }
 
 part demotions, draft, limits, pins, ranking, state, terms, variety
-part proofs/counting, proofs/fitting
+part proofs/counting, proofs/fitting, proofs/worth
 
 // One result that may be shown. The id says which results are the same from one page to the next.
 // A higher score is more relevant. The item is the caller's own, and is what likeness compares.
@@ -221,7 +221,15 @@ pub fn next_page<Item: Owned + Copy, E>(
     }
   }
 
-  // So with no pins, an entry breaks a cap only if everything that's left would too.
+  // Of the free candidates that fit, the entry has the greatest marginal relevance.
+  claim if succeeds {
+    any seats: Map<Size, Size> {
+      are_seats(seats, candidates, rules.pins, old after.shown)
+        and result.setting(candidates, rules, seats).are_best(result.next.shown, likeness)
+    }
+  }
+
+  // With no pins, an entry breaks a cap only if everything that's left would too.
   claim if succeeds and rules.pins.is_empty() {
     every position in result.start..result.next.shown.size {
       is_unavoidable(
@@ -252,6 +260,7 @@ pub fn next_page<Item: Owned + Copy, E>(
     invariant draft.shown.size == position
       and position + draft.waiting.size == start + plain_order.size
     invariant identical(draft.setting(), setting) and setting.are_fair(draft.shown)
+    invariant draft.knows(likeness) and setting.are_best(draft.shown, likeness)
     invariant identical(draft.shown[..start], old after.shown)
     invariant every at in start..position {
       any candidate in candidates { identical(draft.shown[at], candidate) }
@@ -270,6 +279,7 @@ pub fn next_page<Item: Owned + Copy, E>(
 
   prove are_seats(setting.seats, candidates, rules.pins, old after.shown)
   prove are_kept(setting.seats, candidates, draft.shown)
+  proof seats_keep_pins(setting.seats, candidates, rules.pins, old after.shown, draft.shown)
   proof if rules.pins.is_empty() { fair_without_seats(setting, draft.shown) }
 
   // If anything remains, the first that's waiting is a candidate that hasn't been shown.

@@ -17,7 +17,22 @@ fn Resemblance.catch_up<Item: Owned, E>(
   floor: F64?,
   likeness: fn(Item, Item) -> F64 fails E,
 ) fails Problem | E {
+  claim if is_always_finite(likeness) { succeeds }
+  claim if (old self).is_true(candidate.item, shown, likeness) {
+    @is_true(candidate.item, shown, likeness)
+  }
+
+  claim if succeeds {
+    @compared >= shown.size
+      or (floor is some(worth) and marginal_relevance(candidate.score, variety, self) <= worth)
+  }
+
   for position in @compared..shown.size {
+    invariant @compared == position
+    invariant if (old self).is_true(candidate.item, shown, likeness) {
+      @is_true(candidate.item, shown, likeness)
+    }
+
     earlier = shown[position]
     found = likeness(candidate.item, earlier.item)
     if not found.is_finite() { fail Problem.likeness_not_finite(candidate.id, earlier.id) }

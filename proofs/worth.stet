@@ -1,0 +1,188 @@
+// Shows that skipping comparisons never changes which candidate has the greatest marginal
+// relevance.
+
+part of varied
+
+// This is the item's greatest likeness to the picks that it has been compared with.
+spec fn Resemblance.is_true<Item: Owned, E>(
+  self,
+  item: Item,
+  shown: [Candidate<Item>],
+  likeness: fn(Item, Item) -> F64 fails E,
+) -> Bool {
+  opaque
+
+  @compared <= shown.size
+    and @likeness.is_finite()
+    and @likeness >= 0.0
+    and (every at in 0..@compared { likeness_of(item, shown[at].item, likeness) <= @likeness })
+    and (@likeness == 0.0
+      or (@position < @compared
+        and likeness_of(item, shown[@position].item, likeness) == @likeness))
+}
+
+spec fn are_true<Item: Owned, E>(
+  resemblances: [Resemblance],
+  candidates: [Candidate<Item>],
+  shown: [Candidate<Item>],
+  likeness: fn(Item, Item) -> F64 fails E,
+) -> Bool {
+  opaque
+
+  resemblances.size == candidates.size and every index, resemblance in resemblances {
+    resemblance.is_true(candidates[index].item, shown, likeness)
+  }
+}
+
+spec fn Draft.knows<Item: Owned, E>(self, likeness: fn(Item, Item) -> F64 fails E) -> Bool {
+  are_true(@resemblances, @candidates, @shown, likeness)
+}
+
+// What a candidate would be found to be worth, if it were compared with every pick.
+spec fn Draft.worth<Item: Owned, E>(
+  self,
+  index: Size,
+  likeness: fn(Item, Item) -> F64 fails E,
+) -> F64 {
+  if index < @candidates.size { worth(@candidates[index], @variety, @shown, likeness) } else { 0.0 }
+}
+
+// The candidate in the slot `chosen` is worth more than that in `other`, or wins a tie with it.
+spec fn Draft.prefers<Item: Owned, E>(
+  self,
+  chosen: Size,
+  other: Size,
+  likeness: fn(Item, Item) -> F64 fails E,
+) -> Bool {
+  chosen < @waiting.size
+    and other < @waiting.size
+    and (chosen == other
+      or @worth(@waiting[chosen], likeness) > @worth(@waiting[other], likeness)
+      or (@worth(@waiting[chosen], likeness) == @worth(@waiting[other], likeness)
+        and chosen < other))
+}
+
+// The slot's candidate isn't pinned, and fits every limit.
+spec fn Draft.contends(self, slot: Size) -> Bool {
+  slot < @waiting.size
+    and @is_free(@waiting[slot])
+    and @tally.fits_all(@buckets[@waiting[slot]], @shown.size)
+}
+
+// Rounding never lets a greater likeness cost less.
+proof fn penalty_grows(score: F64, variety: Variety, less: F64, more: F64) {
+  require score.is_finite(), more.is_finite(), 0.0 <= less <= more
+  claim score - variety * more <= score - variety * less <= score
+  claim if less == more or variety == 0.0 { score - variety * more == score - variety * less }
+}
+
+proof fn known_worth_is_a_bound<Item: Owned, E>(
+  draft: Draft<Item>,
+  index: Size,
+  likeness: fn(Item, Item) -> F64 fails E,
+) {
+  require index < draft.candidates.size
+  claim if draft.knows(likeness) {
+    draft.worth(index, likeness) <= draft.known_worth(index) <= draft.candidates[index].score
+      and if draft.variety == 0.0 or draft.resemblances[index].compared == draft.shown.size {
+        draft.worth(index, likeness) == draft.known_worth(index)
+      }
+  } by {
+    candidate = draft.candidates[index]
+    prove draft.resemblances[index].is_true(candidate.item, draft.shown, likeness)
+    penalty_grows(
+      candidate.score,
+      draft.variety,
+      draft.resemblances[index].likeness,
+      greatest_likeness(candidate.item, draft.shown, likeness),
+    )
+  }
+}
+
+proof fn worth_is_at_most_score<Item: Owned, E>(
+  candidates: [Candidate<Item>],
+  variety: Variety,
+  picks: [Candidate<Item>],
+  likeness: fn(Item, Item) -> F64 fails E,
+) {
+  require has_finite_scores(candidates)
+  claim every candidate in candidates {
+    worth(candidate, variety, picks, likeness) <= candidate.score
+  } by {
+    penalty_grows(candidate.score, variety, 0.0, greatest_likeness(candidate.item, picks, likeness))
+  }
+}
+
+proof fn choice_is_best<Item: Owned, E>(
+  draft: Draft<Item>,
+  slot: Size,
+  likeness: fn(Item, Item) -> F64 fails E,
+) {
+  require slot < draft.waiting.size
+  claim if every other in 0..draft.waiting.size {
+    not draft.contends(other) or draft.prefers(slot, other, likeness)
+  } {
+    draft.setting().is_best(draft.candidates[draft.waiting[slot]], draft.shown, likeness)
+  } by {
+    setting = draft.setting()
+    chosen = draft.waiting[slot]
+    prove every index, other in draft.candidates {
+      if index != chosen
+          and setting.is_free(index, draft.shown)
+          and setting.fits_all(other.groups, draft.shown) {
+        ours = worth(draft.candidates[chosen], draft.variety, draft.shown, likeness)
+        theirs = worth(other, draft.variety, draft.shown, likeness)
+        ours > theirs or (ours == theirs and outranks(draft.candidates, chosen, index))
+      }
+    } by {
+      fit_is_real(draft, index)
+      prove draft.waiting.has(index) and draft.is_free(index)
+      if draft.waiting.find(index) is some(its_slot) {
+        prove draft.contends(its_slot) and draft.prefers(slot, its_slot, likeness)
+      }
+    }
+  }
+}
+
+proof fn best_grows<Item: Owned, E>(
+  setting: Setting<Item>,
+  shown: [Candidate<Item>],
+  entry: Candidate<Item>,
+  likeness: fn(Item, Item) -> F64 fails E,
+) {
+  claim if setting.are_best(shown, likeness) and setting.is_best(entry, shown, likeness) {
+    setting.are_best(shown + [entry], likeness)
+  }
+
+  prove every position in 0..=shown.size {
+    identical((shown + [entry])[..position], shown[..position])
+  }
+}
+
+proof fn truth_lasts<Item: Owned, E>(
+  resemblances: [Resemblance],
+  candidates: [Candidate<Item>],
+  shown: [Candidate<Item>],
+  entry: Candidate<Item>,
+  likeness: fn(Item, Item) -> F64 fails E,
+) {
+  claim if are_true(resemblances, candidates, shown, likeness) {
+    are_true(resemblances, candidates, shown + [entry], likeness)
+  }
+}
+
+proof fn one_changes<Item: Owned, E>(
+  earlier: [Resemblance],
+  now: [Resemblance],
+  index: Size,
+  candidates: [Candidate<Item>],
+  shown: [Candidate<Item>],
+  likeness: fn(Item, Item) -> F64 fails E,
+) {
+  require index < now.size, now.size == earlier.size, now.size == candidates.size
+  require every other in 0..now.size { other == index or identical(now[other], earlier[other]) }
+  claim if are_true(earlier, candidates, shown, likeness)
+      and now[index].is_true(candidates[index].item, shown, likeness) {
+    are_true(now, candidates, shown, likeness)
+  }
+}
