@@ -15,15 +15,21 @@ type Setback {
 // Notes why the next position goes to this slot, and not to each of the more relevant ones.
 fn Draft.pass_over<Item: Owned, E>(edit self, slot: Size, likeness: fn(Item, Item) -> F64 fails E)
     fails Problem | E {
+  proved require @is_due(slot)
+
   claim if slot == 0 { identical(self, old self) }
   claim if @variety == 0.0 or is_always_finite(likeness) { succeeds }
   claim if succeeds and (old self).knows(likeness) { @knows(likeness) }
+  claim if succeeds {
+    are_passed_over(@waiting[..slot], old @setbacks, @setbacks, @shown.size)
+  }
 
   position = @shown.size
   winner = @waiting[slot]
   winning_strain = @strain(winner)
   for earlier_slot in 0..slot {
     invariant if (old self).knows(likeness) { @knows(likeness) }
+    invariant are_passed_over(@waiting[..earlier_slot], old @setbacks, @setbacks, position)
 
     index = @waiting[earlier_slot]
     var setback = @setbacks[index].take() else Setback { position }
@@ -35,32 +41,80 @@ fn Draft.pass_over<Item: Owned, E>(edit self, slot: Size, likeness: fn(Item, Ite
       @compare(index, floor: none, likeness)
       setback.resemblance = @resemblances[index]
     } else {
-      for number in @buckets[index] {
-        if @tally.excess(number, position) > 0 { setback.full_buckets.push_unique(number) }
-      }
+      prove not @tally.fits_all(@buckets[index], position)
+      @tally.note_full(edit setback.full_buckets, @buckets[index], position)
     }
 
     @setbacks[index] = setback
   }
 }
 
+// Adds each of these buckets that has no room at the position to `full`.
+fn Tally.note_full(self, edit full: List<Size>, buckets: [Size], position: Size) {
+  proved require every number in buckets { number < @buckets.size }
+
+  claim every number: Size {
+    full.has(number)
+      == ((old full).has(number) or (buckets.has(number) and not @has_room(number, position)))
+  }
+
+  for done, number in buckets {
+    invariant every other: Size {
+      full.has(other)
+        == ((old full).has(other)
+          or (buckets[..done].has(other) and not @has_room(other, position)))
+    }
+
+    if @excess(number, position) > 0 { full.push_unique(number) }
+  }
+}
+
 // Returns the demotions of these candidates, in the same order.
 fn Draft.demotions(self, indexes: [Size]) -> List<Demotion> {
-  indexes.filter_map(index => {
-    setback = try @setbacks[index]
-    Demotion {
+  proved require @has_notes(), are_unseen(indexes, @candidates, @shown[..@tally.start])
+
+  claim lists_all_overtaken(result, @candidates, @shown, @tally.start)
+  claim every demotion in result { is_explained(demotion, @candidates, @shown, @tally.start) }
+
+  proof overtaken_were_unseen(@candidates, @shown, @tally.start)
+  var demotions = List<Demotion>()
+  for at, index in indexes {
+    invariant every demotion in demotions {
+      is_explained(demotion, @candidates, @shown, @tally.start)
+    }
+
+    invariant every done in indexes[..at] {
+      if @setbacks[done] is some(noted) {
+        any demotion in demotions {
+          demotion.id == @candidates[done].id and demotion.position == noted.position
+        }
+      }
+    }
+
+    setback = @setbacks[index] else continue
+    demotions.push(Demotion {
       id: @candidates[index].id,
       position: setback.position,
       reasons: @reasons(index, setback),
-    }
-  })
+    })
+  }
+
+  demotions
 }
 
 fn Draft.reasons(self, index: Size, setback: Setback) -> List<Reason> {
+  proved require index < @candidates.size and identical(@setbacks[index], some(setback))
+
+  claim not result.is_empty()
+
   if @seating.seats[index] is some(position) { return [:pinned_at(position)] }
 
   var reasons = List<Reason>()
-  for number in @buckets[index] {
+  for at, number in @buckets[index] {
+    invariant every done in @buckets[index][..at] {
+      not setback.full_buckets.has(done) or not reasons.is_empty()
+    }
+
     bucket = @tally.buckets[number]
     if setback.full_buckets.has(number) { reasons.push(:would_break(bucket.limit, bucket.group)) }
   }

@@ -49,6 +49,13 @@ type Draft<Item: Owned> {
   claim @buckets.size == @candidates.size and @tally.lists_each(@buckets, @candidates)
   claim @tally.start <= @shown.size and @tally.counts(@shown, @seating.holders, @candidates)
   claim are_breaches(@breaches, @tally.limits, @shown, @tally.start)
+  // Whatever has been passed over will be given a reason.
+  claim @setbacks.size == @candidates.size
+  claim every index, noted in @setbacks {
+    if noted is some(setback) {
+      @seating.seats[index] is not none or setback.has_cause(@buckets[index])
+    }
+  }
 
 // A waiting candidate's offer for the next position.
 type Bid { slot: Size, strain: Strain, worth: F64 }
@@ -69,6 +76,8 @@ fn Draft.new(
   claim result.tally.limits == rules.limits and result.tally.start == old shown.size
   claim result.tally.end == old shown.size + min(rules.page_size, result.waiting.size)
   claim every resemblance in result.resemblances { resemblance == Resemblance {} }
+  claim every setback in result.setbacks { setback is none }
+  claim are_unseen(result.waiting, candidates, old shown)
   claim if rules.are_plain() { result.is_plain() }
   claim are_seats(result.seating.holders, candidates, rules.pins, old shown)
 
@@ -117,6 +126,7 @@ fn Draft.fill<Item: Owned + Copy, E>(edit self, likeness: fn(Item, Item) -> F64 
     @knows(likeness) and @setting().are_best(@shown, likeness)
   }
 
+  claim if succeeds and (old self).has_notes() { @has_notes() }
   claim if succeeds and (old self).is_plain() {
     @is_plain() and is_most_relevant(@shown[old @shown.size], @candidates, old @shown)
   }
@@ -126,6 +136,11 @@ fn Draft.fill<Item: Owned + Copy, E>(edit self, likeness: fn(Item, Item) -> F64 
 
   spec entry = @candidates[@waiting[slot]]
   prove if (old self).is_plain() { slot == 0 and is_most_relevant(entry, @candidates, @shown) }
+  proof overtakes_those_ahead(self, slot)
+  proof if (old self).has_notes() {
+    notes_grow(old @setbacks, @setbacks, @waiting[..slot], @candidates, @shown, entry, @tally.start)
+  }
+
   proof choice_is_fair(self, slot)
   proof if @setting().are_fair(@shown) { fairness_grows(@setting(), @shown, entry) }
   proof choice_is_best(self, slot, likeness)
@@ -261,12 +276,7 @@ fn Draft.compare<Item: Owned, E>(
 
 // Gives the next position to the candidate in a slot.
 fn Draft.place<Item: Owned + Copy>(edit self, slot: Size) {
-  proved require slot < @waiting.size
-  proved require if @seating.holders.get(@shown.size) is some(holder) {
-    @waiting[slot] == holder
-  } else {
-    @is_fair_choice(slot)
-  }
+  proved require @is_due(slot)
 
   claim identical(@shown, old @shown + [@candidates[(old @waiting)[slot]]])
   claim @waiting == (old @waiting).without(slot)

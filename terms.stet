@@ -227,6 +227,16 @@ spec fn Draft.is_fair_choice(self, slot: Size) -> Bool {
   }
 }
 
+// The next position is the seat of the slot's candidate, or is nobody's and that's a fair choice.
+spec fn Draft.is_due(self, slot: Size) -> Bool {
+  slot < @waiting.size
+    and if @seating.holders.get(@shown.size) is some(holder) {
+      @waiting[slot] == holder
+    } else {
+      @is_fair_choice(slot)
+    }
+}
+
 pub spec fn is_always_finite<Item: Owned, E>(likeness: fn(Item, Item) -> F64 fails E) -> Bool {
   every a: Item {
     every b: Item { likeness(a, b) returns found and found.is_finite() }
@@ -520,4 +530,66 @@ pub spec fn Setting.are_best<Item: Owned, E>(
   opaque
 
   every position in @start..shown.size { @is_best(shown[position], shown[..position], likeness) }
+}
+
+// The candidate was still to be shown when the position went to a less relevant one.
+pub spec fn is_overtaken<Item: Owned>(
+  candidates: [Candidate<Item>],
+  index: Int,
+  shown: [Candidate<Item>],
+  position: Int,
+) -> Bool {
+  0 <= position < shown.size and overtakes(shown[position], candidates, index, shown[..position])
+}
+
+pub spec fn overtakes<Item: Owned>(
+  entry: Candidate<Item>,
+  candidates: [Candidate<Item>],
+  index: Int,
+  before: [Candidate<Item>],
+) -> Bool {
+  opaque
+
+  0 <= index < candidates.size
+    and not has_id(before, candidates[index].id)
+    and any chosen, candidate in candidates {
+      candidate.id == entry.id and outranks(candidates, index, chosen)
+    }
+}
+
+// Each candidate that's overtaken from `start` on has a demotion, for that position or an earlier
+// one.
+pub spec fn lists_all_overtaken<Item: Owned>(
+  demotions: [Demotion],
+  candidates: [Candidate<Item>],
+  shown: [Candidate<Item>],
+  start: Size,
+) -> Bool {
+  opaque
+
+  every position in start..shown.size {
+    every index, candidate in candidates {
+      if is_overtaken(candidates, index, shown, position) {
+        any demotion in demotions {
+          demotion.id == candidate.id and demotion.position <= position
+        }
+      }
+    }
+  }
+}
+
+// The demotion's candidate was overtaken where it says, and is given a reason.
+pub spec fn is_explained<Item: Owned>(
+  demotion: Demotion,
+  candidates: [Candidate<Item>],
+  shown: [Candidate<Item>],
+  start: Size,
+) -> Bool {
+  opaque
+
+  demotion.position >= start
+    and not demotion.reasons.is_empty()
+    and any index, candidate in candidates {
+      candidate.id == demotion.id and is_overtaken(candidates, index, shown, demotion.position)
+    }
 }

@@ -5,7 +5,7 @@ pub module
 import json { Json }
 
 part demotions, draft, limits, pins, ranking, state, terms, variety
-part proofs/counting, proofs/fitting, proofs/worth
+part proofs/counting, proofs/fitting, proofs/setbacks, proofs/worth
 
 // One result that may be shown. The id says which results are the same from one page to the next.
 // A higher score is more relevant. The item is the caller's own, and is what likeness compares.
@@ -242,6 +242,14 @@ pub fn next_page<Item: Owned + Copy, E>(
     }
   }
 
+  // Just the candidates that a less relevant one is put ahead of are demoted, each with a reason.
+  claim if succeeds {
+    lists_all_overtaken(result.demotions, candidates, result.next.shown, result.start)
+      and every demotion in result.demotions {
+        is_explained(demotion, candidates, result.next.shown, result.start)
+      }
+  }
+
   // With everything turned off, each entry has the highest score of those that are left, and was
   // given before any that it ties with.
   claim if succeeds and rules.are_plain() {
@@ -261,6 +269,7 @@ pub fn next_page<Item: Owned + Copy, E>(
       and position + draft.waiting.size == start + plain_order.size
     invariant identical(draft.setting(), setting) and setting.are_fair(draft.shown)
     invariant draft.knows(likeness) and setting.are_best(draft.shown, likeness)
+    invariant draft.has_notes()
     invariant identical(draft.shown[..start], old after.shown)
     invariant every at in start..position {
       any candidate in candidates { identical(draft.shown[at], candidate) }
