@@ -73,6 +73,7 @@ fn Tally.note_full(self, edit full: List<Size>, buckets: [Size], position: Size)
 fn Draft.demotions(self, indexes: [Size]) -> List<Demotion> {
   proved require @has_notes(), are_unseen(indexes, @candidates, @shown[..@tally.start])
 
+  claim never panics
   claim lists_all_overtaken(result, @candidates, @shown, @tally.start)
   claim every demotion in result { is_explained(demotion, @candidates, @shown, @tally.start) }
 
@@ -104,7 +105,9 @@ fn Draft.demotions(self, indexes: [Size]) -> List<Demotion> {
 
 fn Draft.reasons(self, index: Size, setback: Setback) -> List<Reason> {
   proved require index < @candidates.size and identical(@setbacks[index], some(setback))
+  proved require not @shown.is_empty()
 
+  claim never panics
   claim not result.is_empty()
 
   if @seating.seats[index] is some(position) { return [:pinned_at(position)] }

@@ -46,6 +46,7 @@ type Draft<Item: Owned> {
   }
   // The tally and the breaches agree with the entries.
   claim @resemblances.size == @candidates.size
+  claim every resemblance in @resemblances { resemblance.position < max(@shown.size, 1) }
   claim @buckets.size == @candidates.size and @tally.lists_each(@buckets, @candidates)
   claim @tally.start <= @shown.size and @tally.counts(@shown, @seating.holders, @candidates)
   claim are_breaches(@breaches, @tally.limits, @shown, @tally.start)
@@ -54,6 +55,11 @@ type Draft<Item: Owned> {
   claim every index, noted in @setbacks {
     if noted is some(setback) {
       @seating.seats[index] is not none or setback.has_cause(@buckets[index])
+    }
+  }
+  claim every noted in @setbacks {
+    if noted is some(setback) and setback.resemblance is some(closest) {
+      closest.position < max(@shown.size, 1)
     }
   }
 
@@ -72,6 +78,7 @@ fn Draft.new(
   proved require has_distinct_ids(candidates), has_distinct_ids(shown), are_consistent(rules.pins)
   proved require has_finite_scores(candidates)
 
+  claim never panics
   claim result.waiting.size == unseen_count(candidates, old shown)
   claim result.tally.limits == rules.limits and result.tally.start == old shown.size
   claim result.tally.end == old shown.size + min(rules.page_size, result.waiting.size)
@@ -160,6 +167,8 @@ fn Draft.pinned_slot(self) -> Size? {
 // limits least. A tie goes to the earlier slot.
 fn Draft.choose<Item: Owned, E>(edit self, likeness: fn(Item, Item) -> F64 fails E) -> Size
     fails Problem | E {
+  proved require not @waiting.is_empty() and not @seating.holders.has(@shown.size)
+
   claim if succeeds and (old self).is_plain() { result == 0 and @is_plain() }
 
   claim if succeeds { @is_fair_choice(result) }
@@ -171,6 +180,7 @@ fn Draft.choose<Item: Owned, E>(edit self, likeness: fn(Item, Item) -> F64 fails
 
   claim if @variety == 0.0 or is_always_finite(likeness) { succeeds }
 
+  proof some_candidate_is_free(self)
   proof worth_is_at_most_score(@candidates, @variety, @shown, likeness)
   var best: Bid? = none
   for slot in 0..@waiting.size {
@@ -236,10 +246,17 @@ fn Draft.choose<Item: Owned, E>(edit self, likeness: fn(Item, Item) -> F64 fails
     best = bid
   }
 
+  prove best is not none
   best?.slot else panic("an unpinned candidate is waiting for each free position")
 }
 
-fn Draft.strain(self, index: Size) -> Strain { @tally.strain(@buckets[index], @shown.size) }
+fn Draft.strain(self, index: Size) -> Strain {
+  proved require index < @candidates.size
+
+  claim never panics
+
+  @tally.strain(@buckets[index], @shown.size)
+}
 
 // A candidate's marginal relevance as of its last `compare`, which is at least what it is now.
 fn Draft.known_worth(self, index: Size) -> F64 {
@@ -279,6 +296,7 @@ fn Draft.place<Item: Owned + Copy>(edit self, slot: Size) {
   proved require @is_due(slot)
 
   claim identical(@shown, old @shown + [@candidates[(old @waiting)[slot]]])
+  claim never panics
   claim @waiting == (old @waiting).without(slot)
   claim identical(@setting(), (old self).setting())
   claim if (old self).is_plain() { @is_plain() }

@@ -37,8 +37,9 @@ type Tally {
 
 // How badly a candidate fits a position. Less is better, and the fields are compared in order, so
 // any amount of spacing gives way before a cap does. The excess shares out what has to go over a
-// limit, where otherwise the best-scoring group would take all of it.
-type Strain { caps: Int = 0, spacings: Int = 0, excess: Int = 0 }
+// limit, where otherwise the best-scoring group would take all of it. It's a sum over every bucket,
+// so only an i128 is sure to hold it.
+type Strain { caps: Int = 0, spacings: Int = 0, excess: i128 = 0 }
 
 Strain is Ordered
 
@@ -224,7 +225,10 @@ fn Tally.span(self, limit: Limit, position: Size) -> Span {
 // By how many a bucket would be over its limit with one more member at this position, once the pins
 // are in too. It's 0 or less if there's room.
 fn Tally.excess(self, number: Size, position: Size) -> Int {
-  claim (result <= 0) == @has_room(number, position)
+  proved require number < @buckets.size
+
+  claim never panics
+  claim (result <= 0) == @has_room(number, position) and result <= 1 << 57
 
   bucket = @buckets[number]
   span = @span(bucket.limit, position)
@@ -242,11 +246,16 @@ fn Tally.is_breach(self, number: Size, position: Size) -> Bool {
 }
 
 fn Tally.strain(self, buckets: [Size], position: Size) -> Strain {
+  proved require every number in buckets { number < @buckets.size }
+
+  claim never panics
   claim if buckets.is_empty() { result == Strain {} }
   claim @is_measured_by(result, buckets, position)
 
   var strain = Strain {}
-  for number in buckets {
+  for done, number in buckets {
+    invariant strain.caps + strain.spacings <= done and strain.excess <= done * (1 << 57)
+
     excess = @excess(number, position)
     if excess <= 0 { continue }
     if @buckets[number].limit is :spaced(_, _) { strain.spacings += 1 } else { strain.caps += 1 }

@@ -1,5 +1,6 @@
 // A function that takes a closure is only proved for the closures that it's given. This file gives
-// `next_page` a likeness that can be any function of its items, and that can fail.
+// `next_page` a likeness that can be any function of its items, and that can fail. The claims on
+// panics and on ending are here, since a caller's own likeness could break them.
 import ./varied { Candidate, Page, Rules, State }
 
 pub data UnknownPair {}
@@ -10,12 +11,28 @@ pub fn page_for_any_likeness(
   likenesses: Map<(Int, Int), F64>,
   after: State<Int>,
 ) -> Page<Int> {
+  claim never panics
+  claim terminates
+
   varied.next_page(
     candidates,
     rules,
     (a, b) => likenesses.get((a, b)) else fail UnknownPair {},
     after,
   )
+}
+
+// A likeness may also have side effects, and give another answer each time that it's asked.
+pub fn page_for_changing_likeness(
+  candidates: [Candidate<Int>],
+  rules: Rules,
+  edit answers: List<F64>,
+  after: State<Int>,
+) -> Page<Int> {
+  claim never panics
+  claim terminates
+
+  varied.next_page(candidates, rules, (_, _) => answers.pop() else fail UnknownPair {}, after)
 }
 
 pub type Likeness = F64 where it.is_finite()

@@ -18,6 +18,7 @@ fn Resemblance.catch_up<Item: Owned, E>(
   likeness: fn(Item, Item) -> F64 fails E,
 ) fails Problem | E {
   claim if is_always_finite(likeness) { succeeds }
+  claim @position == old @position or @position < shown.size
   claim if (old self).is_true(candidate.item, shown, likeness) {
     @is_true(candidate.item, shown, likeness)
   }

@@ -176,3 +176,18 @@ proof fn fair_without_seats<Item: Owned>(setting: Setting<Item>, shown: [Candida
     }
   }
 }
+
+// If the next position is nobody's seat, there are fewer seats left than candidates.
+proof fn some_candidate_is_free<Item: Owned>(draft: Draft<Item>) {
+  require not draft.waiting.is_empty() and not draft.seating.holders.has(draft.shown.size)
+  claim any index in draft.waiting { draft.is_free(index) }
+
+  if every index in draft.waiting { not draft.is_free(index) } {
+    pigeonhole_in_range(
+      draft.waiting,
+      index => Int((draft.seating.seats.get(index) else none) else 0),
+      draft.shown.size + 1,
+      draft.list_end,
+    )
+  }
+}
