@@ -17,6 +17,11 @@ fn Draft.pass_over<Item: Owned, E>(edit self, slot: Size, likeness: fn(Item, Ite
     fails Problem | E {
   proved require @is_due(slot)
 
+  spec entry = old @candidates[(old @waiting)[slot]]
+  spec was_true = (old self).knows(likeness)
+    and (old self).wins(slot, likeness)
+    and (old self).has_true_setbacks(old @shown + [entry], likeness)
+  claim if succeeds and was_true { @has_true_setbacks(@shown + [entry], likeness) }
   claim if slot == 0 { identical(self, old self) }
   claim if @variety == 0.0 or is_always_finite(likeness) { succeeds }
   claim if succeeds and (old self).knows(likeness) { @knows(likeness) }
@@ -27,22 +32,41 @@ fn Draft.pass_over<Item: Owned, E>(edit self, slot: Size, likeness: fn(Item, Ite
   position = @shown.size
   winner = @waiting[slot]
   winning_strain = @strain(winner)
+  proof overtakes_those_ahead(self, slot)
   for earlier_slot in 0..slot {
     invariant if (old self).knows(likeness) { @knows(likeness) }
+    invariant if was_true { @has_true_setbacks(@shown + [entry], likeness) }
     invariant are_passed_over(@waiting[..earlier_slot], old @setbacks, @setbacks, position)
 
     index = @waiting[earlier_slot]
+    proof reasons_grow(@setting(), index, @shown, entry, likeness)
+    prove overtakes(entry, @candidates, index, @shown)
     var setback = @setbacks[index].take() else Setback { position }
+    prove if was_true {
+      setback.is_true(index, @setting(), @tally.buckets, @shown + [entry], likeness)
+    }
+
     if @seating.seats[index] is not none {
       // Its own pin is the only reason.
     } else if @seating.seats[winner] is not none {
+      prove @setting().holds_back(:behind_pin, index, @shown, likeness)
       setback.is_behind_pin = true
     } else if @strain(index) == winning_strain {
       @compare(index, floor: none, likeness)
+      prove if was_true {
+        @wins_over(slot, earlier_slot, likeness) and @prefers(slot, earlier_slot, likeness)
+      }
+
+      proof resemblance_holds_back(self, earlier_slot, slot, likeness)
       setback.resemblance = @resemblances[index]
     } else {
       prove not @tally.fits_all(@buckets[index], position)
+      proof full_buckets_hold_back(self, index, likeness)
       @tally.note_full(edit setback.full_buckets, @buckets[index], position)
+    }
+
+    prove if was_true {
+      setback.is_true(index, @setting(), @tally.buckets, @shown + [entry], likeness)
     }
 
     @setbacks[index] = setback
@@ -74,6 +98,7 @@ fn Draft.demotions(self, indexes: [Size]) -> List<Demotion> {
   proved require @has_notes(), are_unseen(indexes, @candidates, @shown[..@tally.start])
 
   claim never panics
+  claim every demotion in result { @gives_all(demotion) }
   claim lists_all_overtaken(result, @candidates, @shown, @tally.start)
   claim every demotion in result { is_explained(demotion, @candidates, @shown, @tally.start) }
 
@@ -84,6 +109,7 @@ fn Draft.demotions(self, indexes: [Size]) -> List<Demotion> {
       is_explained(demotion, @candidates, @shown, @tally.start)
     }
 
+    invariant every demotion in demotions { @gives_all(demotion) }
     invariant every done in indexes[..at] {
       if @setbacks[done] is some(noted) {
         any demotion in demotions {
@@ -109,11 +135,13 @@ fn Draft.reasons(self, index: Size, setback: Setback) -> List<Reason> {
 
   claim never panics
   claim not result.is_empty()
+  claim every reason in result { @gives(reason, index) }
 
   if @seating.seats[index] is some(position) { return [:pinned_at(position)] }
 
   var reasons = List<Reason>()
   for at, number in @buckets[index] {
+    invariant every reason in reasons { @gives(reason, index) }
     invariant every done in @buckets[index][..at] {
       not setback.full_buckets.has(done) or not reasons.is_empty()
     }

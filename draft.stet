@@ -134,14 +134,21 @@ fn Draft.fill<Item: Owned + Copy, E>(edit self, likeness: fn(Item, Item) -> F64 
   }
 
   claim if succeeds and (old self).has_notes() { @has_notes() }
+  claim if succeeds
+      and (old self).knows(likeness)
+      and (old self).has_true_setbacks(old @shown, likeness) {
+    @has_true_setbacks(@shown, likeness)
+  }
+
   claim if succeeds and (old self).is_plain() {
     @is_plain() and is_most_relevant(@shown[old @shown.size], @candidates, old @shown)
   }
 
   slot = @pinned_slot() else @choose(likeness)
+  spec entry = @candidates[@waiting[slot]]
+  proof setbacks_stay_true(self, entry, likeness)
   @pass_over(slot, likeness)
 
-  spec entry = @candidates[@waiting[slot]]
   prove if (old self).is_plain() { slot == 0 and is_most_relevant(entry, @candidates, @shown) }
   proof overtakes_those_ahead(self, slot)
   proof if (old self).has_notes() {
@@ -154,7 +161,9 @@ fn Draft.fill<Item: Owned + Copy, E>(edit self, likeness: fn(Item, Item) -> F64 
   prove if (old self).knows(likeness) { @setting().is_best(entry, @shown, likeness) }
   proof best_grows(@setting(), @shown, entry, likeness)
   proof truth_lasts(@resemblances, @candidates, @shown, entry, likeness)
+  spec unplaced = self
   @place(slot)
+  proof setbacks_survive(unplaced, self, likeness)
 }
 
 // The slot of the candidate that the next position is reserved for, if there is one.
@@ -172,15 +181,12 @@ fn Draft.choose<Item: Owned, E>(edit self, likeness: fn(Item, Item) -> F64 fails
   claim if succeeds and (old self).is_plain() { result == 0 and @is_plain() }
 
   claim if succeeds { @is_fair_choice(result) }
-  claim if succeeds and (old self).knows(likeness) {
-    @knows(likeness) and every other in 0..@waiting.size {
-      not @contends(other) or @prefers(result, other, likeness)
-    }
-  }
+  claim if succeeds and (old self).knows(likeness) { @knows(likeness) and @wins(result, likeness) }
 
   claim if @variety == 0.0 or is_always_finite(likeness) { succeeds }
 
   proof some_candidate_is_free(self)
+  proof strains_are_measured(self)
   proof worth_is_at_most_score(@candidates, @variety, @shown, likeness)
   var best: Bid? = none
   for slot in 0..@waiting.size {
@@ -213,14 +219,12 @@ fn Draft.choose<Item: Owned, E>(edit self, likeness: fn(Item, Item) -> F64 fails
     }
 
     invariant if (old self).knows(likeness) {
-      every other in 0..slot {
-        if @contends(other) {
-          best is some(leader)
-            and leader.strain == Strain {}
-            and @prefers(leader.slot, other, likeness)
-        }
+      if best is some(leader) {
+        every other in 0..slot { @wins_over(leader.slot, other, likeness) }
       }
     }
+
+    invariant if best is some(leader) { leader.strain == @strain_in(leader.slot) }
 
     index = @waiting[slot]
     if @seating.seats[index] is not none { continue }
@@ -273,6 +277,10 @@ fn Draft.compare<Item: Owned, E>(
 
   claim if @variety == 0.0 or is_always_finite(likeness) { succeeds }
   claim if @variety == 0.0 { identical(self, old self) }
+  claim if succeeds and floor is none and @variety > 0.0 {
+    @resemblances[index].compared >= @shown.size
+  }
+
   claim if succeeds and (old self).knows(likeness) { @knows(likeness) }
   claim if succeeds and (old self).knows(likeness) {
     @known_worth(index) == @worth(index, likeness)
@@ -297,6 +305,7 @@ fn Draft.place<Item: Owned + Copy>(edit self, slot: Size) {
 
   claim identical(@shown, old @shown + [@candidates[(old @waiting)[slot]]])
   claim never panics
+  claim @tally.extends(old @tally)
   claim @waiting == (old @waiting).without(slot)
   claim identical(@setting(), (old self).setting())
   claim if (old self).is_plain() { @is_plain() }

@@ -249,6 +249,7 @@ fn Tally.strain(self, buckets: [Size], position: Size) -> Strain {
   proved require every number in buckets { number < @buckets.size }
 
   claim never panics
+  claim terminates
   claim if buckets.is_empty() { result == Strain {} }
   claim @is_measured_by(result, buckets, position)
 

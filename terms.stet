@@ -593,3 +593,59 @@ pub spec fn is_explained<Item: Owned>(
       candidate.id == demotion.id and is_overtaken(candidates, index, shown, demotion.position)
     }
 }
+
+// The reason is true of the candidate, at the position that follows these entries.
+pub spec fn Setting.holds_back<Item: Owned, E>(
+  self,
+  reason: Reason,
+  index: Size,
+  before: [Candidate<Item>],
+  likeness: fn(Item, Item) -> F64 fails E,
+) -> Bool {
+  opaque
+
+  index < @candidates.size and match reason {
+    :pinned_at(seat) => @seats.get(seat) == index
+    :would_break(limit, value) => @limits.has(limit) and any group in @candidates[index].groups {
+      group.1 == value and not @has_room(limit, group, before)
+    }
+    :resembles(id, greatest) => greatest > 0.0
+      and greatest == greatest_likeness(@candidates[index].item, before, likeness)
+      and any pick in before {
+        pick.id == id and likeness_of(@candidates[index].item, pick.item, likeness) == greatest
+      }
+    :behind_pin => @seats.has(before.size)
+  }
+}
+
+// The reason was true at some position on the page where the candidate was overtaken.
+pub spec fn Setting.is_reason<Item: Owned, E>(
+  self,
+  reason: Reason,
+  index: Size,
+  shown: [Candidate<Item>],
+  likeness: fn(Item, Item) -> F64 fails E,
+) -> Bool {
+  opaque
+
+  any position in @start..shown.size {
+    is_overtaken(@candidates, index, shown, position)
+      and @holds_back(reason, index, shown[..position], likeness)
+  }
+}
+
+pub spec fn Setting.are_justified<Item: Owned, E>(
+  self,
+  demotions: [Demotion],
+  shown: [Candidate<Item>],
+  likeness: fn(Item, Item) -> F64 fails E,
+) -> Bool {
+  opaque
+
+  every demotion in demotions {
+    any index, candidate in @candidates {
+      candidate.id == demotion.id
+        and every reason in demotion.reasons { @is_reason(reason, index, shown, likeness) }
+    }
+  }
+}

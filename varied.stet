@@ -250,6 +250,15 @@ pub fn next_page<Item: Owned + Copy, E>(
       }
   }
 
+  // Each of those reasons is true.
+  claim if succeeds {
+    any seats: Map<Size, Size> {
+      are_seats(seats, candidates, rules.pins, old after.shown)
+        and result.setting(candidates, rules, seats)
+          .are_justified(result.demotions, result.next.shown, likeness)
+    }
+  }
+
   // With everything turned off, each entry has the highest score of those that are left, and was
   // given before any that it ties with.
   claim if succeeds and rules.are_plain() {
@@ -270,6 +279,7 @@ pub fn next_page<Item: Owned + Copy, E>(
     invariant identical(draft.setting(), setting) and setting.are_fair(draft.shown)
     invariant draft.knows(likeness) and setting.are_best(draft.shown, likeness)
     invariant draft.has_notes()
+    invariant draft.has_true_setbacks(draft.shown, likeness)
     invariant identical(draft.shown[..start], old after.shown)
     invariant every at in start..position {
       any candidate in candidates { identical(draft.shown[at], candidate) }
@@ -291,12 +301,15 @@ pub fn next_page<Item: Owned + Copy, E>(
   proof seats_keep_pins(setting.seats, candidates, rules.pins, old after.shown, draft.shown)
   proof if rules.pins.is_empty() { fair_without_seats(setting, draft.shown) }
 
+  demotions = draft.demotions(plain_order)
+  proof given_reasons_are_true(draft, demotions, likeness)
+
   // If anything remains, the first that's waiting is a candidate that hasn't been shown.
   prove draft.waiting.is_empty() or not has_id(draft.shown, candidates[draft.waiting[0]].id)
   Page {
     start,
     entries: copy draft.shown[start..],
-    demotions: draft.demotions(plain_order),
+    demotions,
     breaches: take draft.breaches,
     missed_pins: take draft.seating.missed,
     remaining: draft.waiting.size,

@@ -99,3 +99,225 @@ proof fn overtaken_were_unseen<Item: Owned>(
     }
   }
 }
+
+// Each of the setback's causes makes a true reason.
+spec fn Setback.is_true<Item: Owned, E>(
+  self,
+  index: Size,
+  setting: Setting<Item>,
+  buckets: [Bucket],
+  shown: [Candidate<Item>],
+  likeness: fn(Item, Item) -> F64 fails E,
+) -> Bool {
+  opaque
+
+  (not @is_behind_pin or setting.is_reason(:behind_pin, index, shown, likeness))
+    and (if @resemblance is some(closest) {
+      closest.position < shown.size
+        and setting.is_reason(
+          :resembles(shown[closest.position].id, closest.likeness),
+          index,
+          shown,
+          likeness,
+        )
+    } else {
+      true
+    })
+    and every number in @full_buckets {
+      number < buckets.size
+        and setting.is_reason(
+          :would_break(buckets[number].limit, buckets[number].group),
+          index,
+          shown,
+          likeness,
+        )
+    }
+}
+
+spec fn Draft.has_true_setbacks<Item: Owned, E>(
+  self,
+  shown: [Candidate<Item>],
+  likeness: fn(Item, Item) -> F64 fails E,
+) -> Bool {
+  every index, noted in @setbacks {
+    if noted is some(setback) {
+      setback.is_true(index, @setting(), @tally.buckets, shown, likeness)
+    }
+  }
+}
+
+proof fn reasons_grow<Item: Owned, E>(
+  setting: Setting<Item>,
+  index: Size,
+  shown: [Candidate<Item>],
+  entry: Candidate<Item>,
+  likeness: fn(Item, Item) -> F64 fails E,
+) {
+  require setting.start <= shown.size
+  claim every reason: Reason {
+    if setting.is_reason(reason, index, shown, likeness)
+        or (overtakes(entry, setting.candidates, index, shown)
+          and setting.holds_back(reason, index, shown, likeness)) {
+      setting.is_reason(reason, index, shown + [entry], likeness)
+    }
+  }
+
+  prove every position in 0..=shown.size {
+    identical((shown + [entry])[..position], shown[..position])
+  }
+
+  prove is_overtaken(setting.candidates, index, shown + [entry], shown.size)
+    == overtakes(entry, setting.candidates, index, shown)
+}
+
+proof fn setbacks_stay_true<Item: Owned, E>(
+  draft: Draft<Item>,
+  entry: Candidate<Item>,
+  likeness: fn(Item, Item) -> F64 fails E,
+) {
+  claim every index, noted in draft.setbacks {
+    if noted is some(setback)
+        and setback.is_true(index, draft.setting(), draft.tally.buckets, draft.shown, likeness) {
+      setback.is_true(index, draft.setting(), draft.tally.buckets, draft.shown + [entry], likeness)
+    }
+  } by {
+    reasons_grow(draft.setting(), index, draft.shown, entry, likeness)
+  }
+}
+
+// Adding members to a tally doesn't change what its buckets are about.
+proof fn setbacks_survive<Item: Owned, E>(
+  earlier: Draft<Item>,
+  draft: Draft<Item>,
+  likeness: fn(Item, Item) -> F64 fails E,
+) {
+  require draft.tally.extends(earlier.tally),
+    identical(draft.setbacks, earlier.setbacks),
+    identical(draft.setting(), earlier.setting())
+  claim if earlier.has_true_setbacks(draft.shown, likeness) {
+    draft.has_true_setbacks(draft.shown, likeness)
+  }
+}
+
+proof fn full_buckets_hold_back<Item: Owned, E>(
+  draft: Draft<Item>,
+  index: Size,
+  likeness: fn(Item, Item) -> F64 fails E,
+) {
+  require index < draft.candidates.size
+  claim every number in draft.buckets[index] {
+    number < draft.tally.buckets.size
+      and (draft.tally.has_room(number, draft.shown.size)
+        or draft.setting().holds_back(
+          :would_break(draft.tally.buckets[number].limit, draft.tally.buckets[number].group),
+          index,
+          draft.shown,
+          likeness,
+        ))
+  } by {
+    prove draft.tally.lists(draft.buckets[index], draft.candidates[index].groups)
+    bucket = draft.tally.buckets[number]
+    prove every group in draft.candidates[index].groups {
+      if bucket.limit.is_about(group.0) and bucket.group == group.1 {
+        draft.tally.has_room(number, draft.shown.size)
+          == draft.setting().has_room(bucket.limit, group, draft.shown)
+      }
+    } by {
+      room_is_real(draft, number, group)
+    }
+  }
+}
+
+// A candidate that loses to one further down, and fits as well, must resemble an earlier pick.
+proof fn resemblance_holds_back<Item: Owned, E>(
+  draft: Draft<Item>,
+  slot: Size,
+  winning_slot: Size,
+  likeness: fn(Item, Item) -> F64 fails E,
+) {
+  require slot < winning_slot < draft.waiting.size
+
+  spec index = draft.waiting[slot]
+  spec closest = draft.resemblances[index]
+  claim if draft.knows(likeness)
+      and draft.prefers(winning_slot, slot, likeness)
+      and (draft.variety == 0.0 or closest.compared == draft.shown.size) {
+    closest.position < draft.shown.size
+      and draft.setting().holds_back(
+        :resembles(draft.shown[closest.position].id, closest.likeness),
+        index,
+        draft.shown,
+        likeness,
+      )
+  } by {
+    worth_is_at_most_score(draft.candidates, draft.variety, draft.shown, likeness)
+    known_worth_is_a_bound(draft, index, likeness)
+    prove closest.is_true(draft.candidates[index].item, draft.shown, likeness)
+    prove draft.worth(index, likeness) < draft.candidates[index].score
+    prove draft.variety != 0.0 and closest.likeness != 0.0
+  }
+}
+
+// The reason comes from the candidate's seat, or from its setback.
+spec fn Draft.gives(self, reason: Reason, index: Size) -> Bool {
+  index < @candidates.size and @setbacks[index] is some(setback) and match reason {
+    :pinned_at(seat) => @seating.holders.get(seat) == index
+    :would_break(limit, group) => any number in setback.full_buckets {
+      number < @tally.buckets.size
+        and @tally.buckets[number].limit == limit
+        and @tally.buckets[number].group == group
+    }
+    :resembles(id, likeness) => setback.resemblance is some(closest)
+      and closest.position < @shown.size
+      and @shown[closest.position].id == id
+      and identical(closest.likeness, likeness)
+    :behind_pin => setback.is_behind_pin
+  }
+}
+
+spec fn Draft.gives_all(self, demotion: Demotion) -> Bool {
+  any index, candidate in @candidates {
+    candidate.id == demotion.id and every reason in demotion.reasons { @gives(reason, index) }
+  }
+}
+
+proof fn given_reason_is_true<Item: Owned, E>(
+  draft: Draft<Item>,
+  reason: Reason,
+  index: Size,
+  likeness: fn(Item, Item) -> F64 fails E,
+) {
+  require draft.has_notes()
+  claim if draft.has_true_setbacks(draft.shown, likeness) and draft.gives(reason, index) {
+    draft.setting().is_reason(reason, index, draft.shown, likeness)
+  } by {
+    if draft.setbacks[index] is some(setback) {
+      prove setback.is_true(index, draft.setting(), draft.tally.buckets, draft.shown, likeness)
+      prove is_overtaken(draft.candidates, index, draft.shown, setback.position)
+      prove if reason is :pinned_at(_) {
+        draft.setting().holds_back(reason, index, draft.shown[..setback.position], likeness)
+      }
+    }
+  }
+}
+
+proof fn given_reasons_are_true<Item: Owned, E>(
+  draft: Draft<Item>,
+  demotions: [Demotion],
+  likeness: fn(Item, Item) -> F64 fails E,
+) {
+  require draft.has_notes(), every demotion in demotions { draft.gives_all(demotion) }
+  claim if draft.has_true_setbacks(draft.shown, likeness) {
+    draft.setting().are_justified(demotions, draft.shown, likeness)
+  } by {
+    prove every index in 0..draft.candidates.size {
+      every reason: Reason {
+        if draft.gives(reason, index) {
+          draft.setting().is_reason(reason, index, draft.shown, likeness)
+        }
+      }
+    } by {
+      given_reason_is_true(draft, reason, index, likeness)
+    }
+  }
+}

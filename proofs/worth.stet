@@ -62,11 +62,39 @@ spec fn Draft.prefers<Item: Owned, E>(
         and chosen < other))
 }
 
-// The slot's candidate isn't pinned, and fits every limit.
-spec fn Draft.contends(self, slot: Size) -> Bool {
-  slot < @waiting.size
-    and @is_free(@waiting[slot])
-    and @tally.fits_all(@buckets[@waiting[slot]], @shown.size)
+spec fn Draft.strain_in(self, slot: Size) -> Strain {
+  if slot >= @waiting.size { return Strain {} }
+  @tally.strain(@buckets[@waiting[slot]], @shown.size)
+}
+
+// The candidate in the slot `chosen` strains the limits less than that in `other`, or as much and
+// is preferred. One that has a seat doesn't compete.
+spec fn Draft.wins_over<Item: Owned, E>(
+  self,
+  chosen: Size,
+  other: Size,
+  likeness: fn(Item, Item) -> F64 fails E,
+) -> Bool {
+  other < @waiting.size
+    and (not @is_free(@waiting[other])
+      or @strain_in(chosen) < @strain_in(other)
+      or (@strain_in(chosen) == @strain_in(other) and @prefers(chosen, other, likeness)))
+}
+
+// The next position is a seat, or the slot wins over all the others.
+spec fn Draft.wins<Item: Owned, E>(
+  self,
+  slot: Size,
+  likeness: fn(Item, Item) -> F64 fails E,
+) -> Bool {
+  @seating.holders.has(@shown.size)
+    or every other in 0..@waiting.size { @wins_over(slot, other, likeness) }
+}
+
+proof fn strains_are_measured<Item: Owned>(draft: Draft<Item>) {
+  claim every slot, index in draft.waiting {
+    draft.tally.is_measured_by(draft.strain_in(slot), draft.buckets[index], draft.shown.size)
+  }
 }
 
 // Rounding never lets a greater likeness cost less.
@@ -119,11 +147,10 @@ proof fn choice_is_best<Item: Owned, E>(
   likeness: fn(Item, Item) -> F64 fails E,
 ) {
   require slot < draft.waiting.size
-  claim if every other in 0..draft.waiting.size {
-    not draft.contends(other) or draft.prefers(slot, other, likeness)
-  } {
+  claim if draft.wins(slot, likeness) and not draft.seating.holders.has(draft.shown.size) {
     draft.setting().is_best(draft.candidates[draft.waiting[slot]], draft.shown, likeness)
   } by {
+    strains_are_measured(draft)
     setting = draft.setting()
     chosen = draft.waiting[slot]
     prove every index, other in draft.candidates {
@@ -138,7 +165,7 @@ proof fn choice_is_best<Item: Owned, E>(
       fit_is_real(draft, index)
       prove draft.waiting.has(index) and draft.is_free(index)
       if draft.waiting.find(index) is some(its_slot) {
-        prove draft.contends(its_slot) and draft.prefers(slot, its_slot, likeness)
+        prove draft.wins_over(slot, its_slot, likeness) and draft.strain_in(its_slot) == Strain {}
       }
     }
   }
