@@ -86,6 +86,7 @@ fn Draft.new(
   claim every setback in result.setbacks { setback is none }
   claim are_unseen(result.waiting, candidates, old shown)
   claim if rules.are_plain() { result.is_plain() }
+  claim are_missed(result.seating.missed, rules.pins, candidates, old shown)
   claim are_seats(result.seating.holders, candidates, rules.pins, old shown)
 
   waiting = rank_unseen(candidates, shown)

@@ -41,11 +41,12 @@ fn seat_pins<Item: Owned>(
   shown: [Candidate<Item>],
   waiting: [Size],
 ) -> Seating {
-  proved require are_consistent(pins), has_distinct_ids(candidates)
+  proved require are_consistent(pins), has_distinct_ids(candidates), has_distinct_ids(shown)
   proved require are_unseen(waiting, candidates, shown),
     waiting.size == unseen_count(candidates, shown)
 
   claim result.seats.size == candidates.size
+  claim are_missed(result.missed, pins, candidates, shown)
   claim are_seats(result.holders, candidates, pins, shown)
   claim every index, candidate in candidates {
     (result.seats[index] is not none) == is_held(candidate.id, pins, shown)
@@ -104,6 +105,14 @@ fn seat_pins<Item: Owned>(
           seating.seats[index] is not none or past_the_end.has(index)
         }
       }
+    }
+
+    invariant every miss in seating.missed {
+      pins.has(miss.pin) and miss.is_true(candidates, shown)
+    }
+
+    invariant every done in in_order[..at] {
+      can_be_kept(done, candidates, shown) or any miss in seating.missed { miss.pin == done }
     }
 
     if shown_at.get(pin.id) is some(position) {

@@ -1,7 +1,7 @@
 // A function that takes a closure is only proved for the closures that it's given. This file gives
 // `next_page` a likeness that can be any function of its items, and that can fail. The claims on
 // panics and on ending are here, since a caller's own likeness could break them.
-import ./varied { Candidate, Page, Rules, State }
+import ./varied { Candidate, Page, Pin, Rules, State }
 
 pub data UnknownPair {}
 
@@ -51,4 +51,54 @@ pub fn page_for_finite_likeness(
       and varied.are_consistent(rules.pins))
 
   varied.next_page(candidates, rules, (a, b) => likenesses.get((a, b)) else 0.0, after)
+}
+
+// Several claims of `next_page` say that there are seats for which something holds. Only one
+// seating fits the rule, so they all speak of the same.
+pub proof fn seats_are_unique(
+  a: Map<Size, Size>,
+  b: Map<Size, Size>,
+  candidates: [Candidate<Int>],
+  pins: [Pin],
+  earlier: [Candidate<Int>],
+) {
+  require varied.are_seats(a, candidates, pins, earlier),
+    varied.are_seats(b, candidates, pins, earlier)
+  claim every position: Size { a.get(position) == b.get(position) }
+
+  seats_agree_from(0, a, b, candidates, pins, earlier)
+}
+
+proof fn seats_agree_from(
+  from: Int,
+  a: Map<Size, Size>,
+  b: Map<Size, Size>,
+  candidates: [Candidate<Int>],
+  pins: [Pin],
+  earlier: [Candidate<Int>],
+) {
+  require varied.are_seats(a, candidates, pins, earlier),
+    varied.are_seats(b, candidates, pins, earlier)
+  decreases earlier.size + varied.unseen_count(candidates, earlier) - from
+  claim every position: Size { position < from or a.get(position) == b.get(position) }
+
+  if from < earlier.size + varied.unseen_count(candidates, earlier) {
+    seats_agree_from(from + 1, a, b, candidates, pins, earlier)
+    seat_agrees(from, a, b, candidates, pins, earlier)
+    seat_agrees(from, b, a, candidates, pins, earlier)
+  }
+}
+
+proof fn seat_agrees(
+  at: Int,
+  a: Map<Size, Size>,
+  b: Map<Size, Size>,
+  candidates: [Candidate<Int>],
+  pins: [Pin],
+  earlier: [Candidate<Int>],
+) {
+  require varied.are_seats(a, candidates, pins, earlier),
+    varied.are_seats(b, candidates, pins, earlier)
+  require every position: Size { position <= at or a.get(position) == b.get(position) }
+  claim if a.get(at) is some(index) { b.get(at) == index }
 }

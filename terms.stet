@@ -117,6 +117,48 @@ pub spec fn are_kept<Item: Owned>(
   }
 }
 
+// The pin was kept on an earlier page, or its candidate is to come and the list has its position.
+pub spec fn can_be_kept<Item: Owned>(
+  pin: Pin,
+  candidates: [Candidate<Item>],
+  earlier: [Candidate<Item>],
+) -> Bool {
+  if pin.position < earlier.size { return earlier[pin.position].id == pin.id }
+  is_unseen(pin.id, candidates, earlier)
+    and pin.position < earlier.size + unseen_count(candidates, earlier)
+}
+
+// The pin can't be kept, and that's for the cause given.
+pub spec fn MissedPin.is_true<Item: Owned>(
+  self,
+  candidates: [Candidate<Item>],
+  earlier: [Candidate<Item>],
+) -> Bool {
+  opaque
+
+  not can_be_kept(@pin, candidates, earlier) and match @cause {
+    :not_a_candidate => not has_id(candidates, @pin.id) and not has_id(earlier, @pin.id)
+    :shown_at(position) => position < earlier.size and earlier[position].id == @pin.id
+    :position_passed => is_unseen(@pin.id, candidates, earlier) and @pin.position < earlier.size
+    :too_few_results => is_unseen(@pin.id, candidates, earlier) and @pin.position >= earlier.size
+  }
+}
+
+// These are just the pins that can't be kept.
+pub spec fn are_missed<Item: Owned>(
+  missed: [MissedPin],
+  pins: [Pin],
+  candidates: [Candidate<Item>],
+  earlier: [Candidate<Item>],
+) -> Bool {
+  opaque
+
+  (every miss in missed { pins.has(miss.pin) and miss.is_true(candidates, earlier) })
+    and every pin in pins {
+      can_be_kept(pin, candidates, earlier) or any miss in missed { miss.pin == pin }
+    }
+}
+
 pub spec fn Rules.are_plain(self) -> Bool {
   @variety == 0.0 and @limits.is_empty() and @pins.is_empty()
 }

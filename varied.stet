@@ -208,6 +208,11 @@ pub fn next_page<Item: Owned + Copy, E>(
     }
   }
 
+  // The page reports each pin that can't be kept, with the true cause, and no other.
+  claim if succeeds {
+    are_missed(result.missed_pins, rules.pins, candidates, old after.shown)
+  }
+
   // The page reports each limit that an entry breaks, given the entries before it, and no other.
   claim if succeeds {
     are_breaches(result.breaches, rules.limits, result.next.shown, result.start)
