@@ -45,8 +45,6 @@ type Draft<Item: Owned> {
       }
   }
   // The tally and the breaches agree with the entries.
-  claim @resemblances.size == @candidates.size
-  claim every resemblance in @resemblances { resemblance.position < max(@shown.size, 1) }
   claim @buckets.size == @candidates.size and @tally.lists_each(@buckets, @candidates)
   claim @tally.start <= @shown.size and @tally.counts(@shown, @seating.holders, @candidates)
   claim are_breaches(@breaches, @tally.limits, @shown, @tally.start)
@@ -57,6 +55,9 @@ type Draft<Item: Owned> {
       @seating.seats[index] is not none or setback.has_cause(@buckets[index])
     }
   }
+  // A resemblance names a pick, once there is one.
+  claim @resemblances.size == @candidates.size
+  claim every resemblance in @resemblances { resemblance.position < max(@shown.size, 1) }
   claim every noted in @setbacks {
     if noted is some(setback) and setback.resemblance is some(closest) {
       closest.position < max(@shown.size, 1)
@@ -127,20 +128,8 @@ fn Draft.fill<Item: Owned + Copy, E>(edit self, likeness: fn(Item, Item) -> F64 
     any entry in @candidates { identical(@shown, old @shown + [entry]) }
   }
 
-  claim if succeeds and (old self).setting().are_fair(old @shown) { @setting().are_fair(@shown) }
-  claim if succeeds
-      and (old self).knows(likeness)
-      and (old self).setting().are_best(old @shown, likeness) {
-    @knows(likeness) and @setting().are_best(@shown, likeness)
-  }
-
-  claim if succeeds and (old self).has_notes() { @has_notes() }
-  claim if succeeds
-      and (old self).knows(likeness)
-      and (old self).has_true_setbacks(old @shown, likeness) {
-    @has_true_setbacks(@shown, likeness)
-  }
-
+  claim if succeeds and (old self).is_sound() { @is_sound() }
+  claim if succeeds and (old self).is_sound_for(likeness) { @is_sound_for(likeness) }
   claim if succeeds and (old self).is_plain() {
     @is_plain() and is_most_relevant(@shown[old @shown.size], @candidates, old @shown)
   }
@@ -265,6 +254,10 @@ fn Draft.strain(self, index: Size) -> Strain {
 
 // A candidate's marginal relevance as of its last `compare`, which is at least what it is now.
 fn Draft.known_worth(self, index: Size) -> F64 {
+  proved require index < @candidates.size
+
+  claim never panics
+
   marginal_relevance(@candidates[index].score, @variety, @resemblances[index])
 }
 
@@ -304,8 +297,8 @@ fn Draft.compare<Item: Owned, E>(
 fn Draft.place<Item: Owned + Copy>(edit self, slot: Size) {
   proved require @is_due(slot)
 
-  claim identical(@shown, old @shown + [@candidates[(old @waiting)[slot]]])
   claim never panics
+  claim identical(@shown, old @shown + [@candidates[(old @waiting)[slot]]])
   claim @tally.extends(old @tally)
   claim @waiting == (old @waiting).without(slot)
   claim identical(@setting(), (old self).setting())
@@ -331,27 +324,18 @@ fn Draft.breaches_by(self, index: Size) -> List<Breach> {
   proved require index < @candidates.size
 
   spec entry = @candidates[index]
-  claim every breach in result { is_real(breach, @tally.limits, entry, @shown, @tally.start) }
-  claim are_reported(result, @tally.limits, entry, @shown, @tally.start)
-
-  prove every number in @buckets[index] {
-    every group in entry.groups {
-      if number < @tally.buckets.size
-          and @tally.buckets[number].limit.is_about(group.0)
-          and @tally.buckets[number].group == group.1 {
-        @tally.is_over(number, @shown.size)
-          == is_full(@tally.buckets[number].limit, group, @shown, @tally.start)
-      }
-    }
-  } by {
-    breach_is_real(@tally, number, group, @shown, @seating.holders, @candidates)
+  claim every breach in result {
+    is_real_breach(breach, @tally.limits, entry, @shown, @tally.start)
   }
 
+  claim are_reported(result, @tally.limits, entry, @shown, @tally.start)
+
+  proof breaches_are_real(self, index)
   position = @shown.size
   var breaches = List<Breach>()
   for at, number in @buckets[index] {
     invariant every breach in breaches {
-      is_real(breach, @tally.limits, entry, @shown, @tally.start)
+      is_real_breach(breach, @tally.limits, entry, @shown, @tally.start)
     }
 
     invariant every done in @buckets[index][..at] {

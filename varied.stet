@@ -4,8 +4,9 @@ pub module
 
 import json { Json }
 
-part demotions, draft, limits, pins, ranking, state, terms, variety
-part proofs/counting, proofs/fitting, proofs/setbacks, proofs/worth
+part demotions, draft, limits, pins, ranking, state, variety
+part terms, terms/demotions, terms/limits, terms/pins, terms/variety
+part proofs/counting, proofs/drafting, proofs/fitting, proofs/seating, proofs/setbacks, proofs/worth
 
 // One result that may be shown. The id says which results are the same from one page to the next.
 // A higher score is more relevant. The item is the caller's own, and is what likeness compares.
@@ -281,10 +282,8 @@ pub fn next_page<Item: Owned + Copy, E>(
   for position in start..start + min(rules.page_size, plain_order.size) {
     invariant draft.shown.size == position
       and position + draft.waiting.size == start + plain_order.size
-    invariant identical(draft.setting(), setting) and setting.are_fair(draft.shown)
-    invariant draft.knows(likeness) and setting.are_best(draft.shown, likeness)
-    invariant draft.has_notes()
-    invariant draft.has_true_setbacks(draft.shown, likeness)
+    invariant identical(draft.setting(), setting) and draft.is_sound()
+    invariant draft.is_sound_for(likeness)
     invariant identical(draft.shown[..start], old after.shown)
     invariant every at in start..position {
       any candidate in candidates { identical(draft.shown[at], candidate) }

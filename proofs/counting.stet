@@ -248,7 +248,7 @@ proof fn breaches_grow<Item: Owned>(
   start: Size,
 ) {
   require start <= shown.size, are_breaches(breaches, limits, shown, start)
-  require every breach in added { is_real(breach, limits, entry, shown, start) }
+  require every breach in added { is_real_breach(breach, limits, entry, shown, start) }
   require are_reported(added, limits, entry, shown, start)
   claim are_breaches(breaches + added, limits, shown + [entry], start)
 
@@ -260,5 +260,19 @@ proof fn breaches_grow<Item: Owned>(
     if position < shown.size {
       prove are_reported(breaches, limits, grown[position], grown[..position], start)
     }
+  }
+}
+
+proof fn breaches_are_real<Item: Owned>(draft: Draft<Item>, index: Size) {
+  require index < draft.candidates.size
+  claim every number, bucket in draft.tally.buckets {
+    every group in draft.candidates[index].groups {
+      if bucket.limit.is_about(group.0) and bucket.group == group.1 {
+        draft.tally.is_over(number, draft.shown.size)
+          == is_full(bucket.limit, group, draft.shown, draft.tally.start)
+      }
+    }
+  } by {
+    breach_is_real(draft.tally, number, group, draft.shown, draft.seating.holders, draft.candidates)
   }
 }

@@ -1,0 +1,105 @@
+// The terms in which the draft's own functions say what they do.
+
+part of varied
+
+// These are the indexes of just the candidates that haven't been shown.
+spec fn are_unseen<Item: Owned>(
+  indexes: [Size],
+  candidates: [Candidate<Item>],
+  shown: [Candidate<Item>],
+) -> Bool {
+  (every index in indexes {
+    index < candidates.size and not has_id(shown, candidates[index].id)
+  }) and every index, candidate in candidates { has_id(shown, candidate.id) or indexes.has(index) }
+}
+
+// These are indexes of candidates, and each outranks those after it.
+spec fn is_ranked<Item: Owned>(indexes: [Size], candidates: [Candidate<Item>]) -> Bool {
+  (every index in indexes { index < candidates.size }) and every a in 0..indexes.size {
+    every b in 0..a { outranks(candidates, indexes[b], indexes[a]) }
+  }
+}
+
+// Nothing in the draft could move a candidate from its place by relevance.
+spec fn Draft.is_plain(self) -> Bool {
+  @variety == 0.0
+    and @seating.holders.is_empty()
+    and (every seat in @seating.seats { seat is none })
+    and (every buckets in @buckets { buckets.is_empty() })
+    and every resemblance in @resemblances { resemblance.likeness == 0.0 }
+}
+
+// One more member of a bucket at this position would be within its limit.
+spec fn Tally.has_room(self, number: Size, position: Int) -> Bool {
+  number < @buckets.size and match @buckets[number].limit {
+    :per_page(_, most) => @buckets[number].positions.count(at => @start <= at < @end) < most
+    :in_total(_, most) => @buckets[number].positions.size < most
+    :spaced(_, gap) => every at in @buckets[number].positions {
+      at < position - gap or at > position + gap
+    }
+  }
+}
+
+spec fn Tally.fits_caps(self, buckets: [Size], position: Int) -> Bool {
+  every number in buckets {
+    @has_room(number, position)
+      or (number < @buckets.size and @buckets[number].limit is :spaced(_, _))
+  }
+}
+
+spec fn Tally.fits_all(self, buckets: [Size], position: Int) -> Bool {
+  every number in buckets { @has_room(number, position) }
+}
+
+spec fn Tally.is_measured_by(self, strain: Strain, buckets: [Size], position: Int) -> Bool {
+  strain.caps >= 0
+    and strain.spacings >= 0
+    and strain.excess >= 0
+    and (strain.excess == 0) == (strain.caps == 0 and strain.spacings == 0)
+    and (strain.caps == 0) == @fits_caps(buckets, position)
+    and (strain.caps == 0 and strain.spacings == 0) == @fits_all(buckets, position)
+}
+
+// No position is reserved for this candidate.
+spec fn Draft.is_free(self, index: Size) -> Bool {
+  index < @seating.seats.size and index < @buckets.size and @seating.seats[index] is none
+}
+
+// At the next position, the chosen candidate fits the caps if the other does, and fits all the
+// limits if the other does.
+spec fn Draft.fits_as_well(self, chosen: Size, other: Size) -> Bool {
+  position = @shown.size
+  chosen < @buckets.size
+    and other < @buckets.size
+    and (@tally.fits_caps(@buckets[chosen], position)
+      or not @tally.fits_caps(@buckets[other], position))
+    and (@tally.fits_all(@buckets[chosen], position)
+      or not @tally.fits_all(@buckets[other], position))
+}
+
+// The slot's candidate isn't pinned, and fits as well as any other that isn't.
+spec fn Draft.is_fair_choice(self, slot: Size) -> Bool {
+  slot < @waiting.size and @is_free(@waiting[slot]) and every other in @waiting {
+    if @is_free(other) { @fits_as_well(@waiting[slot], other) }
+  }
+}
+
+// The next position is the seat of the slot's candidate, or is nobody's and that's a fair choice.
+spec fn Draft.is_due(self, slot: Size) -> Bool {
+  slot < @waiting.size
+    and if @seating.holders.get(@shown.size) is some(holder) {
+      @waiting[slot] == holder
+    } else {
+      @is_fair_choice(slot)
+    }
+}
+
+// The promises about limits and demotions hold for the positions so far.
+spec fn Draft.is_sound(self) -> Bool { @setting().are_fair(@shown) and @has_notes() }
+
+// So do those that depend on the likeness.
+spec fn Draft.is_sound_for<Item: Owned, E>(self, likeness: fn(Item, Item) -> F64 fails E) -> Bool {
+  @knows(likeness)
+    and @setting().are_best(@shown, likeness)
+    and @has_true_setbacks(@shown, likeness)
+}
