@@ -34,6 +34,9 @@ type Draft<Item: Owned> {
     every b in 0..a { @waiting[a] != @waiting[b] }
   }
   claim @list_end == @shown.size + @waiting.size and @tally.end <= @list_end
+  claim every at in @tally.start..@shown.size {
+    any candidate in @candidates { identical(@shown[at], candidate) }
+  }
   // A candidate that has a seat waits until its position comes, and is then shown there.
   claim @seating.seats.size == @candidates.size
   claim every position, index in @seating.holders {
@@ -124,14 +127,17 @@ fn Draft.fill<Item: Owned + Copy, E>(edit self, likeness: fn(Item, Item) -> F64 
 
   claim identical(@setting(), (old self).setting())
   claim if @variety == 0.0 or is_always_finite(likeness) { succeeds }
+  claim if succeeds { @shown.size == old @shown.size + 1 }
   claim if succeeds {
-    any entry in @candidates { identical(@shown, old @shown + [entry]) }
+    identical(@shown[..@tally.start], (old @shown)[..@tally.start])
   }
 
   claim if succeeds and (old self).is_sound() { @is_sound() }
   claim if succeeds and (old self).is_sound_for(likeness) { @is_sound_for(likeness) }
-  claim if succeeds and (old self).is_plain() {
-    @is_plain() and is_most_relevant(@shown[old @shown.size], @candidates, old @shown)
+  claim if succeeds
+      and (old self).is_plain()
+      and are_most_relevant(old @shown, @candidates, @tally.start) {
+    @is_plain() and are_most_relevant(@shown, @candidates, @tally.start)
   }
 
   slot = @pinned_slot() else @choose(likeness)
@@ -139,7 +145,8 @@ fn Draft.fill<Item: Owned + Copy, E>(edit self, likeness: fn(Item, Item) -> F64 
   proof setbacks_stay_true(self, entry, likeness)
   @pass_over(slot, likeness)
 
-  prove if (old self).is_plain() { slot == 0 and is_most_relevant(entry, @candidates, @shown) }
+  prove if (old self).is_plain() { slot == 0 }
+  proof plain_order_grows(self)
   proof overtakes_those_ahead(self, slot)
   proof if (old self).has_notes() {
     notes_grow(old @setbacks, @setbacks, @waiting[..slot], @candidates, @shown, entry, @tally.start)

@@ -69,6 +69,18 @@ pub spec fn is_most_relevant<Item: Owned>(
   }
 }
 
+pub spec fn are_most_relevant<Item: Owned>(
+  shown: [Candidate<Item>],
+  candidates: [Candidate<Item>],
+  start: Size,
+) -> Bool {
+  opaque
+
+  every position in start..shown.size {
+    is_most_relevant(shown[position], candidates, shown[..position])
+  }
+}
+
 // All that stays the same while one page is filled. The page has the positions in start..end, and
 // the whole list would have those in 0..list_end.
 pub spec data Setting<Item: Owned> {

@@ -268,9 +268,7 @@ pub fn next_page<Item: Owned + Copy, E>(
   // With everything turned off, each entry has the highest score of those that are left, and was
   // given before any that it ties with.
   claim if succeeds and rules.are_plain() {
-    every position in result.start..result.next.shown.size {
-      is_most_relevant(result.next.shown[position], candidates, result.next.shown[..position])
-    }
+    are_most_relevant(result.next.shown, candidates, result.start)
   }
 
   check_candidates(candidates)
@@ -285,19 +283,11 @@ pub fn next_page<Item: Owned + Copy, E>(
     invariant identical(draft.setting(), setting) and draft.is_sound()
     invariant draft.is_sound_for(likeness)
     invariant identical(draft.shown[..start], old after.shown)
-    invariant every at in start..position {
-      any candidate in candidates { identical(draft.shown[at], candidate) }
-    }
-
     invariant if rules.are_plain() {
-      draft.is_plain() and every at in start..position {
-        is_most_relevant(draft.shown[at], candidates, draft.shown[..at])
-      }
+      draft.is_plain() and are_most_relevant(draft.shown, candidates, start)
     }
 
-    spec before = draft.shown
     draft.fill(likeness)
-    prove every at in 0..=position { identical(draft.shown[..at], before[..at]) }
   }
 
   prove are_seats(setting.seats, candidates, rules.pins, old after.shown)

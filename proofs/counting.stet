@@ -193,7 +193,7 @@ proof fn breach_is_real<Item: Owned>(
     == is_full(tally.buckets[number].limit, group, shown, tally.start)
 
   bucket = tally.buckets[number]
-  from = match bucket.limit {
+  from: Size = match bucket.limit {
     :per_page(_, _) => tally.start
     :in_total(_, _) => 0
     :spaced(_, gap) => max(shown.size - gap, 0)

@@ -103,3 +103,18 @@ spec fn Draft.is_sound_for<Item: Owned, E>(self, likeness: fn(Item, Item) -> F64
     and @setting().are_best(@shown, likeness)
     and @has_true_setbacks(@shown, likeness)
 }
+
+// With nothing to move a candidate, the first that's waiting keeps the order plain.
+proof fn plain_order_grows<Item: Owned>(draft: Draft<Item>) {
+  require not draft.waiting.is_empty()
+
+  spec entry = draft.candidates[draft.waiting[0]]
+  claim if are_most_relevant(draft.shown, draft.candidates, draft.tally.start) {
+    are_most_relevant(draft.shown + [entry], draft.candidates, draft.tally.start)
+  }
+
+  prove is_most_relevant(entry, draft.candidates, draft.shown)
+  prove every position in 0..=draft.shown.size {
+    identical((draft.shown + [entry])[..position], draft.shown[..position])
+  }
+}
