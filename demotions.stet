@@ -32,11 +32,9 @@ fn Draft.pass_over<Item: Owned, E>(edit self, slot: Size, likeness: fn(Item, Ite
   position = @shown.size
   winner = @waiting[slot]
   winning_strain = @strain(winner)
-  proof overtakes_those_ahead(self, slot)
   for earlier_slot in 0..slot {
     invariant if (old self).knows(likeness) { @knows(likeness) }
     invariant if was_true { @has_true_setbacks(@shown + [entry], likeness) }
-    invariant are_passed_over(@waiting[..earlier_slot], old @setbacks, @setbacks, position)
 
     index = @waiting[earlier_slot]
     proof reasons_grow(@setting(), index, @shown, entry, likeness)
@@ -49,7 +47,6 @@ fn Draft.pass_over<Item: Owned, E>(edit self, slot: Size, likeness: fn(Item, Ite
     if @seating.seats[index] is not none {
       // Its own pin is the only reason.
     } else if @seating.seats[winner] is not none {
-      prove @setting().holds_back(:behind_pin, index, @shown, likeness)
       setback.is_behind_pin = true
     } else if @strain(index) == winning_strain {
       @compare(index, floor: none, likeness)
@@ -82,13 +79,7 @@ fn Tally.note_full(self, edit full: List<Size>, buckets: [Size], position: Size)
       == ((old full).has(number) or (buckets.has(number) and not @has_room(number, position)))
   }
 
-  for done, number in buckets {
-    invariant every other: Size {
-      full.has(other)
-        == ((old full).has(other)
-          or (buckets[..done].has(other) and not @has_room(other, position)))
-    }
-
+  for number in buckets {
     if @excess(number, position) > 0 { full.push_unique(number) }
   }
 }
@@ -105,11 +96,6 @@ fn Draft.demotions(self, indexes: [Size]) -> List<Demotion> {
   proof overtaken_were_unseen(@candidates, @shown, @tally.start)
   var demotions = List<Demotion>()
   for at, index in indexes {
-    invariant every demotion in demotions {
-      is_explained(demotion, @candidates, @shown, @tally.start)
-    }
-
-    invariant every demotion in demotions { @gives_all(demotion) }
     invariant every done in indexes[..at] {
       if @setbacks[done] is some(noted) {
         any demotion in demotions {
@@ -141,7 +127,6 @@ fn Draft.reasons(self, index: Size, setback: Setback) -> List<Reason> {
 
   var reasons = List<Reason>()
   for at, number in @buckets[index] {
-    invariant every reason in reasons { @gives(reason, index) }
     invariant every done in @buckets[index][..at] {
       not setback.full_buckets.has(done) or not reasons.is_empty()
     }

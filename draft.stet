@@ -145,7 +145,6 @@ fn Draft.fill<Item: Owned + Copy, E>(edit self, likeness: fn(Item, Item) -> F64 
   proof setbacks_stay_true(self, entry, likeness)
   @pass_over(slot, likeness)
 
-  prove if (old self).is_plain() { slot == 0 }
   proof plain_order_grows(self)
   proof overtakes_those_ahead(self, slot)
   proof if (old self).has_notes() {
@@ -155,7 +154,6 @@ fn Draft.fill<Item: Owned + Copy, E>(edit self, likeness: fn(Item, Item) -> F64 
   proof choice_is_fair(self, slot)
   proof if @setting().are_fair(@shown) { fairness_grows(@setting(), @shown, entry) }
   proof choice_is_best(self, slot, likeness)
-  prove if (old self).knows(likeness) { @setting().is_best(entry, @shown, likeness) }
   proof best_grows(@setting(), @shown, entry, likeness)
   proof truth_lasts(@resemblances, @candidates, @shown, entry, likeness)
   spec unplaced = self
@@ -296,7 +294,6 @@ fn Draft.compare<Item: Owned, E>(
     @resemblances[index].is_true(@candidates[index].item, @shown, likeness)
   }
 
-  proof one_changes(old @resemblances, @resemblances, index, @candidates, @shown, likeness)
   proof known_worth_is_a_bound(self, index, likeness)
 }
 

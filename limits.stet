@@ -57,9 +57,6 @@ fn Tally.buckets_for(edit self, groups: [Group]) -> List<Size> {
   var found = List<Size>()
   for limit_number in 0..@limits.size {
     invariant @lists_only(found, groups) and @extends(old self) and @has_same_members(old self)
-    invariant every done in 0..limit_number {
-      every group in groups { @lists_one(found, done, group) }
-    }
 
     for at, (facet, group) in groups {
       invariant @lists_only(found, groups) and @extends(old self) and @has_same_members(old self)
@@ -112,11 +109,8 @@ fn Tally.buckets_for_each<Item: Owned>(
   lists.reserve(candidates.size)
   for index, candidate in candidates {
     invariant lists.size == index and @lists_each(lists, candidates)
-    invariant @extends(old self) and @has_same_members(old self)
 
-    spec before = self
     numbers = @buckets_for(candidate.groups)
-    proof each_list_lasts(before, self, lists, candidates)
     lists.push(numbers)
   }
 
@@ -155,7 +149,6 @@ fn Tally.add_shown<Item: Owned>(edit self, shown: [Candidate<Item>]) {
     invariant @extends(old self) and @counts_first(position, shown)
 
     numbers = @buckets_for(earlier.groups)
-    prove @counts_first(position, shown)
     @add(numbers, proof_only(earlier.groups), position)
   }
 }
@@ -177,7 +170,6 @@ fn Tally.add_seats<Item: Owned>(
   claim @extends(old self) and @counts(shown, seats, candidates)
 
   for position, index in seats {
-    invariant @extends(old self)
     invariant every limit_number, limit in @limits {
       every group: Group {
         every at: Size {

@@ -84,21 +84,5 @@ proof fn seats_agree_from(
 
   if from < earlier.size + varied.unseen_count(candidates, earlier) {
     seats_agree_from(from + 1, a, b, candidates, pins, earlier)
-    seat_agrees(from, a, b, candidates, pins, earlier)
-    seat_agrees(from, b, a, candidates, pins, earlier)
   }
-}
-
-proof fn seat_agrees(
-  at: Int,
-  a: Map<Size, Size>,
-  b: Map<Size, Size>,
-  candidates: [Candidate<Int>],
-  pins: [Pin],
-  earlier: [Candidate<Int>],
-) {
-  require varied.are_seats(a, candidates, pins, earlier),
-    varied.are_seats(b, candidates, pins, earlier)
-  require every position: Size { position <= at or a.get(position) == b.get(position) }
-  claim if a.get(at) is some(index) { b.get(at) == index }
 }

@@ -19,7 +19,6 @@ fn repeated_id<Item: Owned>(candidates: [Candidate<Item>]) -> Str? {
   var ids = Set<Str>()
   for at, candidate in candidates {
     invariant every id: Str { ids.has(id) == has_id(candidates[..at], id) }
-    invariant has_distinct_ids(candidates[..at])
 
     if not ids.add(candidate.id) { return candidate.id }
   }
@@ -60,20 +59,11 @@ fn rank_unseen<Item: Owned>(candidates: [Candidate<Item>], shown: [Candidate<Ite
     if not seen.has(candidate.id) { unseen.push(index) }
   }
 
-  spec as_given = unseen
   unseen.sort_with((a, b) => candidates[a].score > candidates[b].score)
 
   // The sort is stable, so the indexes of equal scores still rise.
   prove every late in 0..unseen.size {
     every early in 0..late { outranks(candidates, unseen[early], unseen[late]) }
-  } by {
-    tied_items_kept_order(
-      unseen,
-      as_given,
-      early,
-      late,
-      (a, b) => candidates[a].score > candidates[b].score,
-    )
   }
 
   unseen

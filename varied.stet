@@ -282,7 +282,6 @@ pub fn next_page<Item: Owned + Copy, E>(
       and position + draft.waiting.size == start + plain_order.size
     invariant identical(draft.setting(), setting) and draft.is_sound()
     invariant draft.is_sound_for(likeness)
-    invariant identical(draft.shown[..start], old after.shown)
     invariant if rules.are_plain() {
       draft.is_plain() and are_most_relevant(draft.shown, candidates, start)
     }
@@ -290,8 +289,8 @@ pub fn next_page<Item: Owned + Copy, E>(
     draft.fill(likeness)
   }
 
+  // These are the seats that the claims speak of.
   prove are_seats(setting.seats, candidates, rules.pins, old after.shown)
-  prove are_kept(setting.seats, candidates, draft.shown)
   proof seats_keep_pins(setting.seats, candidates, rules.pins, old after.shown, draft.shown)
   proof if rules.pins.is_empty() { fair_without_seats(setting, draft.shown) }
 

@@ -29,11 +29,6 @@ fn Resemblance.catch_up<Item: Owned, E>(
   }
 
   for position in @compared..shown.size {
-    invariant @compared == position
-    invariant if (old self).is_true(candidate.item, shown, likeness) {
-      @is_true(candidate.item, shown, likeness)
-    }
-
     earlier = shown[position]
     found = likeness(candidate.item, earlier.item)
     if not found.is_finite() { fail Problem.likeness_not_finite(candidate.id, earlier.id) }

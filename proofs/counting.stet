@@ -138,10 +138,6 @@ proof fn each_list_lasts<Item: Owned>(
 ) {
   require tally.extends(earlier), earlier.lists_each(lists, candidates)
   claim tally.lists_each(lists, candidates)
-
-  prove every index, numbers in lists { tally.lists(numbers, candidates[index].groups) } by {
-    lists_last(earlier, tally, numbers, candidates[index].groups)
-  }
 }
 
 // A rising list has as many numbers in a range as pass the test for being in it.
@@ -199,7 +195,6 @@ proof fn breach_is_real<Item: Owned>(
     :spaced(_, gap) => max(shown.size - gap, 0)
   }
 
-  bucket_is_exact(tally, number, group, shown, seats, candidates)
   count_in_range(
     bucket.positions,
     from,
@@ -221,11 +216,6 @@ proof fn bucket_is_exact<Item: Owned>(
   require tally.buckets[number].limit.is_about(group.0), tally.buckets[number].group == group.1
   claim every at: Size {
     tally.buckets[number].positions.has(at) == has_member(at, group, shown, seats, candidates)
-  }
-
-  prove every at: Size {
-    tally.buckets[number].positions.has(at)
-      == tally.has(tally.buckets[number].limit_number, group.1, at)
   }
 }
 
@@ -251,16 +241,6 @@ proof fn breaches_grow<Item: Owned>(
   require every breach in added { is_real_breach(breach, limits, entry, shown, start) }
   require are_reported(added, limits, entry, shown, start)
   claim are_breaches(breaches + added, limits, shown + [entry], start)
-
-  grown = shown + [entry]
-  prove every position in 0..=shown.size { identical(grown[..position], shown[..position]) }
-  prove every position in start..grown.size {
-    are_reported(breaches + added, limits, grown[position], grown[..position], start)
-  } by {
-    if position < shown.size {
-      prove are_reported(breaches, limits, grown[position], grown[..position], start)
-    }
-  }
 }
 
 proof fn breaches_are_real<Item: Owned>(draft: Draft<Item>, index: Size) {

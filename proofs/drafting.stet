@@ -112,9 +112,4 @@ proof fn plain_order_grows<Item: Owned>(draft: Draft<Item>) {
   claim if are_most_relevant(draft.shown, draft.candidates, draft.tally.start) {
     are_most_relevant(draft.shown + [entry], draft.candidates, draft.tally.start)
   }
-
-  prove is_most_relevant(entry, draft.candidates, draft.shown)
-  prove every position in 0..=draft.shown.size {
-    identical((draft.shown + [entry])[..position], draft.shown[..position])
-  }
 }

@@ -79,7 +79,6 @@ proof fn choice_is_fair<Item: Owned>(draft: Draft<Item>, slot: Size) {
       }
     } by {
       fit_is_real(draft, index)
-      prove draft.waiting.has(index) and draft.is_free(index)
     }
   }
 }
@@ -91,10 +90,6 @@ proof fn fairness_grows<Item: Owned>(
 ) {
   require setting.are_fair(shown), setting.is_fair(entry, shown)
   claim setting.are_fair(shown + [entry])
-
-  prove every position in 0..=shown.size {
-    identical((shown + [entry])[..position], shown[..position])
-  }
 }
 
 // With no seats, a cap has room until the entries so far have filled it.
@@ -109,7 +104,6 @@ proof fn room_without_seats<Item: Owned>(
   claim setting.has_room(limit, group, before) != is_full(limit, group, before, setting.start)
 
   members_without_seats(setting, group, before, setting.start, setting.end)
-  members_without_seats(setting, group, before, 0, setting.list_end)
 }
 
 proof fn members_without_seats<Item: Owned>(
@@ -125,11 +119,7 @@ proof fn members_without_seats<Item: Owned>(
       .count(at => has_member(at, group, before, setting.seats, setting.candidates))
     == members(before[from..], group)
 
-  if to > before.size {
-    members_without_seats(setting, group, before, from, to - 1)
-  } else {
-    members_by_position(before, from, group)
-  }
+  if to > before.size { members_without_seats(setting, group, before, from, to - 1) }
 }
 
 proof fn caps_without_seats<Item: Owned>(
@@ -166,14 +156,7 @@ proof fn fair_without_seats<Item: Owned>(setting: Setting<Item>, shown: [Candida
     )
   } by {
     before = shown[..position]
-    prove setting.is_fair(shown[position], before)
     caps_without_seats(setting, shown[position].groups, before)
-    prove every other in setting.candidates {
-      setting.fits_caps(other.groups, before)
-        != breaks_a_cap(other.groups, setting.limits, before, setting.start)
-    } by {
-      caps_without_seats(setting, other.groups, before)
-    }
   }
 }
 

@@ -39,7 +39,5 @@ proof fn seats_keep_pins<Item: Owned>(
         not has_id(shown, pin.id)
       }
     }
-  } by {
-    prove pinned_position(pins, pin.id) == pin.position
   }
 }

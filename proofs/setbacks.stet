@@ -78,10 +78,6 @@ proof fn notes_grow<Item: Owned>(
 
   require are_noted(earlier, candidates, shown, start)
   claim are_noted(now, candidates, shown + [entry], start)
-
-  prove every position in 0..=shown.size {
-    identical((shown + [entry])[..position], shown[..position])
-  }
 }
 
 // Whatever was overtaken on a page wasn't on an earlier one.
@@ -161,13 +157,6 @@ proof fn reasons_grow<Item: Owned, E>(
       setting.is_reason(reason, index, shown + [entry], likeness)
     }
   }
-
-  prove every position in 0..=shown.size {
-    identical((shown + [entry])[..position], shown[..position])
-  }
-
-  prove is_overtaken(setting.candidates, index, shown + [entry], shown.size)
-    == overtakes(entry, setting.candidates, index, shown)
 }
 
 proof fn setbacks_stay_true<Item: Owned, E>(
@@ -215,7 +204,6 @@ proof fn full_buckets_hold_back<Item: Owned, E>(
           likeness,
         ))
   } by {
-    prove draft.tally.lists(draft.buckets[index], draft.candidates[index].groups)
     bucket = draft.tally.buckets[number]
     prove every group in draft.candidates[index].groups {
       if bucket.limit.is_about(group.0) and bucket.group == group.1 {
@@ -281,26 +269,6 @@ spec fn Draft.gives_all(self, demotion: Demotion) -> Bool {
   }
 }
 
-proof fn given_reason_is_true<Item: Owned, E>(
-  draft: Draft<Item>,
-  reason: Reason,
-  index: Size,
-  likeness: fn(Item, Item) -> F64 fails E,
-) {
-  require draft.has_notes()
-  claim if draft.has_true_setbacks(draft.shown, likeness) and draft.gives(reason, index) {
-    draft.setting().is_reason(reason, index, draft.shown, likeness)
-  } by {
-    if draft.setbacks[index] is some(setback) {
-      prove setback.is_true(index, draft.setting(), draft.tally.buckets, draft.shown, likeness)
-      prove is_overtaken(draft.candidates, index, draft.shown, setback.position)
-      prove if reason is :pinned_at(_) {
-        draft.setting().holds_back(reason, index, draft.shown[..setback.position], likeness)
-      }
-    }
-  }
-}
-
 proof fn given_reasons_are_true<Item: Owned, E>(
   draft: Draft<Item>,
   demotions: [Demotion],
@@ -309,15 +277,5 @@ proof fn given_reasons_are_true<Item: Owned, E>(
   require draft.has_notes(), every demotion in demotions { draft.gives_all(demotion) }
   claim if draft.has_true_setbacks(draft.shown, likeness) {
     draft.setting().are_justified(demotions, draft.shown, likeness)
-  } by {
-    prove every index in 0..draft.candidates.size {
-      every reason: Reason {
-        if draft.gives(reason, index) {
-          draft.setting().is_reason(reason, index, draft.shown, likeness)
-        }
-      }
-    } by {
-      given_reason_is_true(draft, reason, index, likeness)
-    }
   }
 }

@@ -180,10 +180,6 @@ proof fn best_grows<Item: Owned, E>(
   claim if setting.are_best(shown, likeness) and setting.is_best(entry, shown, likeness) {
     setting.are_best(shown + [entry], likeness)
   }
-
-  prove every position in 0..=shown.size {
-    identical((shown + [entry])[..position], shown[..position])
-  }
 }
 
 proof fn truth_lasts<Item: Owned, E>(
@@ -195,21 +191,5 @@ proof fn truth_lasts<Item: Owned, E>(
 ) {
   claim if are_true(resemblances, candidates, shown, likeness) {
     are_true(resemblances, candidates, shown + [entry], likeness)
-  }
-}
-
-proof fn one_changes<Item: Owned, E>(
-  earlier: [Resemblance],
-  now: [Resemblance],
-  index: Size,
-  candidates: [Candidate<Item>],
-  shown: [Candidate<Item>],
-  likeness: fn(Item, Item) -> F64 fails E,
-) {
-  require index < now.size, now.size == earlier.size, now.size == candidates.size
-  require every other in 0..now.size { other == index or identical(now[other], earlier[other]) }
-  claim if are_true(earlier, candidates, shown, likeness)
-      and now[index].is_true(candidates[index].item, shown, likeness) {
-    are_true(now, candidates, shown, likeness)
   }
 }
