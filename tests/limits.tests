@@ -43,6 +43,23 @@ test "what has to go over a cap is shared among the groups" {
   expect all_pages(ranked("a1 a2 a3 b1 b2 b3"), rules) == "a1 b1 a2 b2 a3 b3"
 }
 
+test "when nothing fits, fewer broken limits win over score, however far over they go" {
+  (seller, category) = each(
+    (Limit.in_total("seller", 1), Limit.in_total("category", 1)),
+    (Limit.spaced("seller", 9), Limit.spaced("category", 9)),
+  )
+  first = next_page(ranked("a1 a2 a3 b4"), Rules {}, unrelated)
+
+  // b4x goes over two limits by one each, and a5 goes over one by three.
+  rules = Rules { page_size: 1, limits: [seller, category] }
+  expect ids(next_page(ranked("b4x a5"), rules, unrelated, first.next)) == "a5"
+}
+
+test "when nothing fits, variety still decides between those that fit as badly" {
+  rules = Rules { variety: 9.0, limits: [:in_total("category", 1)] }
+  expect all_pages(ranked("a1 a1x b1"), rules) == "a1 b1 a1x"
+}
+
 test "no amount of variety breaks a limit" {
   rules = Rules { page_size: 2, variety: 1e300, limits: [:per_page("category", 1)] }
   expect all_pages(ranked("a1 b1 a2"), rules) == "a1 a2 | b1"

@@ -1,6 +1,6 @@
 import json
 import random
-import varied { Rules, State, next_page }
+import varied { Candidate, Group, Rules, State, next_page }
 import ./helpers { ranked, unrelated }
 import ./worlds { nearness, random_candidates, random_rules }
 
@@ -19,6 +19,21 @@ test "a state that has been through JSON gives the same next page" (seed: Int) {
   direct = next_page(candidates, rules, nearness, state)
   resumed = next_page(candidates, rules, nearness, json.decode<State<Int>>(json.encode(state)))
   expect resumed.entries == direct.entries and resumed.demotions == direct.demotions
+}
+
+test "any id, score and groups come back from JSON as they were" (
+  id: Text,
+  score: F64,
+  groups: List<Group>,
+) {
+  candidates = [Candidate { id, score, item: 7, groups }]
+  if not score.is_finite() {
+    expect next_page(candidates, Rules {}, nearness) fails :score_not_finite(id)
+    return
+  }
+
+  state = next_page(candidates, Rules {}, nearness).next
+  expect json.decode<State<Int>>(json.encode(state)).shown == candidates
 }
 
 test "a state that repeats an id can't be read" {
