@@ -24,8 +24,10 @@
    - In deciding what fits, it's already a member of its groups, at its seat. So it counts toward a cap
      in total from the start, toward a cap per page on its seat's page, and toward spacing near its seat.
    - In reporting what's broken, only the entries before count, whether they're pinned or not.
-5. With variety, pins and limits turned off, I get plain relevance order.
-6. If a less relevant item was put ahead of mine, the page tells me why.
+5. With variety, pins and limits turned off, I get plain relevance order, with ties as I gave them.
+6. If a less relevant item was put ahead of mine, the page tells me why, and the reason is true.
+7. Of the candidates that fit and aren't held, a free position goes to the greatest marginal relevance.
+8. A call never panics or hangs, unless my own likeness does.
 
 ## Other rules
 - When nothing fits, the pick is the one that breaks the fewest caps, then the fewest spacing rules,

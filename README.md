@@ -66,7 +66,7 @@ That's maximal marginal relevance. `variety` is in the units of your scores, whi
 | `:in_total("seller", 2)` | At most two from any seller over all the pages |
 | `:spaced("category", 1)` | At least one other item between two of a category, even across a page break |
 
-Pins that are still to come count toward the limits, so other items leave room for them. If nothing fits, the position is still filled, and spacing gives way before a cap does.
+Pins that are still to come count toward the limits, so other items leave room for them. A pinned item is never brought forward to save a limit. If nothing fits, the position is still filled, and spacing gives way before a cap does.
 
 ## What a page has
 | Field | What it is |
@@ -86,14 +86,26 @@ A call fails if two candidates share an id, if two pins share an id or a positio
 A page of 20, with a cap, spacing, a pin and vectors of 64 numbers, takes about 0.5 ms from 1,000 candidates, 0.1 s from 100,000 and 1.5 s from a million. It can take five times that if nothing fits. Later pages cost more, since each candidate may be compared with every earlier pick. bench/main.stet measures these.
 
 ## What's proved
-These hold for every call that returns a page. They're proved here for items that are Ints, with any likeness that has no side effects.
+The claims are on `next_page` in varied.stet and in proved.stet, and their terms are in terms.stet and terms/. They're proved for items that are Ints, with any likeness that has no side effects. These hold for every call that returns a page.
 - No id appears twice across pages, even if the candidates or the rules change.
-- Every entry is one of the candidates, and a page is full unless they've all been shown.
-- A pinned candidate that's yet to be shown is at its position if the page has that position, and is kept back if `remaining` says that a later page will have it.
-- An unpinned position goes to a candidate that fits the caps if any unpinned one does, and that fits all the limits if any does. That's by the package's own record of where each group's members are. Keeping that record, and reporting breaches, are only tested.
-- With no variety, pins or limits, each entry's score is the highest of those that are left.
+- Every entry is one of the candidates, a page is full unless they've all been shown, and `remaining` is exact.
+- A pinned candidate that's yet to be shown is at its position if the page has it, and is kept back if a later page will. If the list ends first, it comes as late as it can. `missed_pins` has just the pins that can't be kept, each with its true cause.
+- With no pins, an entry breaks a cap only if every candidate that's left would break one too.
+- With pins, a position that isn't held for one goes to a candidate that fits the caps if any that isn't held does, and fits all the limits if any does. Fitting counts the earlier entries and the pins that are still to come, as rule 4 in NOTES.md says.
+- `breaches` has every cap and spacing rule that an entry breaks, given the entries before it, and no other.
+- If any candidate that isn't held fits all the limits, such a position goes to the one of those with the greatest marginal relevance, as floats compute it. A tie goes to the higher score, and then to the one given first.
+- Just the candidates that a less relevant one is put ahead of are demoted, from the first position where that happened. Each has a reason, and each reason was true at a position where it was overtaken.
+- With no variety, pins or limits, the order is by falling score, and equal scores stay as you gave them.
 
-It's also proved that a call with a likeness that's always finite fails only for a repeated id, a score that isn't finite, or pins that clash.
+A call with a likeness that's always finite fails only for a repeated id, a score that isn't finite, or pins that clash.
+
+`next_page` never panics and always ends, even with a likeness that fails or changes its answers. That doesn't cover a panic or an endless loop in your own likeness, or running out of memory. The proofs rely on the claims of Stet's standard library, some of which are assumed there, such as that a sort only compares its own items.
 
 ## What's only tested
-The choice by marginal relevance, ties, demotions and breaches are compared with a slow model, on random searches that change between pages. Missed pins, the exact value of `remaining` and the state's JSON are tested too. It isn't proved that a call never panics: indexes are checked at run time, and so is that a candidate is waiting for each position.
+- Which candidate is picked when none fits all the limits, beyond keeping the caps if one can: the fewest broken limits, the least excess, and then marginal relevance.
+- That a demotion gives all of its reasons, and which resemblance it names if there were several.
+- The order of demotions, breaches and missed pins, and that none is listed twice, unless you repeat a limit.
+- Which problem a refusal names, that a likeness which fails or isn't finite makes the call fail, and that needless comparisons are skipped.
+- Writing and reading the state as JSON, and the text of reasons and problems. A state that's read is checked at run time for a repeated id, but nothing can tell whether it's the one that you saved.
+
+The choice, the demotions and the breaches are also compared with a slow model, on random searches that change between pages.
