@@ -59,6 +59,13 @@ test "an item doesn't fit if a pin has taken its group's room, even a pin past t
   expect page.breaches.map(breach => breach.id) == ["a2", "b2"]
 }
 
+test "a seller's pins on later pages don't give this page to another seller" {
+  pins = [pin(4, "b3"), pin(5, "b4"), pin(6, "b5"), pin(7, "b6")]
+  rules = Rules { page_size: 4, limits: [:in_total("seller", 2)], pins }
+  page = next_page(ranked("a1 a2 a3 a4 b1 b2 b3 b4 b5 b6"), rules, unrelated)
+  expect ids(page) == "a1 a2 b1 b2" and page.breaches.is_empty()
+}
+
 test "an item whose pin was on an earlier page can save a cap like any other" {
   first = next_page(ranked("c1"), Rules {}, unrelated)
   rules = Rules { page_size: 2, limits: [:per_page("seller", 1)], pins: [pin(0, "b1")] }
