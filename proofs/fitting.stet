@@ -142,18 +142,17 @@ proof fn caps_without_seats<Item: Owned>(
   }
 }
 
-proof fn fair_without_seats<Item: Owned>(setting: Setting<Item>, shown: [Candidate<Item>]) {
+proof fn fair_without_seats<Item: Owned>(
+  setting: Setting<Item>,
+  rules: Rules,
+  shown: [Candidate<Item>],
+) {
+  require setting.limits == rules.limits
   require setting.seats.is_empty(),
     shown.size <= setting.end <= setting.list_end,
     setting.are_fair(shown)
   claim every position in setting.start..shown.size {
-    is_unavoidable(
-      shown[position],
-      setting.candidates,
-      setting.limits,
-      shown[..position],
-      setting.start,
-    )
+    is_unavoidable(shown[position], setting.candidates, rules, shown[..position], setting.start)
   } by {
     before = shown[..position]
     caps_without_seats(setting, shown[position].groups, before)

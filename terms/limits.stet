@@ -100,19 +100,24 @@ pub spec fn breaks_a_cap<Item: Owned>(
   }
 }
 
-// If the entry breaks a cap, so would every candidate that's left.
+// If the entry breaks a cap, so would every candidate that's left, apart from those held for a pin.
 pub spec fn is_unavoidable<Item: Owned>(
   entry: Candidate<Item>,
   candidates: [Candidate<Item>],
-  limits: [Limit],
+  rules: Rules,
   before: [Candidate<Item>],
   start: Int,
 ) -> Bool {
   opaque
 
-  not breaks_a_cap(entry.groups, limits, before, start) or every other in candidates {
-    has_id(before, other.id) or breaks_a_cap(other.groups, limits, before, start)
-  }
+  0 <= start <= before.size
+    and (is_held(entry.id, rules.pins, before[..start])
+      or not breaks_a_cap(entry.groups, rules.limits, before, start)
+      or every other in candidates {
+        has_id(before, other.id)
+          or is_held(other.id, rules.pins, before[..start])
+          or breaks_a_cap(other.groups, rules.limits, before, start)
+      })
 }
 
 // The position has a member of the group, or is the seat of one.

@@ -64,18 +64,26 @@ fn fits_caps(
   }))
 }
 
-test "a cap is broken only when nothing that's left fits, and is then reported" (seed: Int) {
+fn is_pinned(candidate: Candidate<Int>, rules: Rules) -> Bool {
+  rules.pins.any(pin => pin.id == candidate.id)
+}
+
+test "a cap is broken only when nothing unpinned that's left fits, and is then reported" (
+  seed: Int,
+) {
   var rng = random.new(seed)
   for _ in 0..20 {
     candidates = random_candidates(edit rng)
-    rules = Rules { ..random_rules(edit rng), pins: [] }
+    rules = random_rules(edit rng)
     pages = read_to_end(candidates, rules)
     list = pages.flat_map(page => page.entries)
     for page in pages {
       for position in page.start..page.start + page.entries.size {
-        fitting = list[position..].map(
-          candidate => fits_caps(candidate, rules.limits, list[..position], page.start)
-        )
+        if is_pinned(list[position], rules) { continue }
+
+        fitting = list[position..]
+          .filter(other => not is_pinned(other, rules))
+          .map(candidate => fits_caps(candidate, rules.limits, list[..position], page.start))
         is_reported = page.breaches.any(
           breach => breach.position == position and breach.limit is not :spaced(_, _)
         )
@@ -84,10 +92,6 @@ test "a cap is broken only when nothing that's left fits, and is then reported" 
       }
     }
   }
-}
-
-fn is_pinned(candidate: Candidate<Int>, rules: Rules) -> Bool {
-  rules.pins.any(pin => pin.id == candidate.id)
 }
 
 test "with pins, a cap gives way only to a pin, or when nothing unpinned fits beside them" (
