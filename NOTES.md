@@ -16,22 +16,25 @@
 1. I never see an item twice, however the candidates change from one page to the next.
 2. No result is lost: a page is full unless the candidates have run out.
 3. An item that I pinned is at the position that I gave it, if the list has that position.
-4. A cap is broken only when no remaining candidate fits, and the page tells me of every broken limit.
+4. A cap is broken only when every remaining candidate would break one, and the page tells me of every
+   broken limit.
    A candidate is *held* if it's yet to be shown, and its pin's position wasn't on an earlier page. It
    has a *seat*: that position, or if the list is too short, the last one that's free.
    - A held candidate goes in its seat, whatever that breaks. It isn't a remaining candidate for any
      other position, even if it would fit there.
-   - In deciding what fits, it's already a member of its groups, at its seat. So it counts toward a cap
-     in total from the start, toward a cap per page on its seat's page, and toward spacing near its seat.
-   - In reporting what's broken, only the entries before count, whether they're pinned or not.
+   - Whether an entry *breaks* a limit depends only on the entries before it, pinned or not.
+   - A candidate *fits* if it also leaves room for the held ones. Each of those counts toward a cap in
+     total from the start, toward a cap per page on its seat's page, and toward spacing near its seat.
+   - Leaving room for a pin is never a reason to break a cap.
 5. With variety, pins and limits turned off, I get plain relevance order, with ties as I gave them.
 6. If a less relevant item was put ahead of mine, the page tells me why, and the reason is true.
 7. Of the candidates that fit and aren't held, a free position goes to the greatest marginal relevance.
 8. A call never panics or hangs, unless my own likeness does.
 
 ## Other rules
-- When nothing fits, the pick is the one that breaks the fewest caps, then the fewest spacing rules,
-  and then goes over by the least. Only after that does marginal relevance decide.
+- When nothing fits, a candidate that breaks no cap comes first. Then, counting the pins to come, the
+  pick is the one that's over the fewest caps, then the fewest spacing rules, and then has the fewest
+  members too many. Only after that does marginal relevance decide.
 - Each position is filled without looking ahead, apart from pins. So a late position may break a limit
   that some other order of the whole page would have kept.
 - Of two items that clash, the later one is reported as the breach, even if it's the pinned one.

@@ -66,7 +66,7 @@ That's maximal marginal relevance. `variety` is in the units of your scores, whi
 | `:in_total("seller", 2)` | At most two from any seller over all the pages |
 | `:spaced("category", 1)` | At least one other item between two of a category, even across a page break |
 
-Pins that are still to come count toward the limits, so other items leave room for them. A pinned item is never brought forward to save a limit. If nothing fits, the position is still filled, and spacing gives way before a cap does.
+Pins that are still to come count toward the limits, so other items leave room for them, but never by breaking a cap. A pinned item is never brought forward to save a limit. If nothing fits, the position is still filled, and spacing gives way before a cap does.
 
 ## What a page has
 | Field | What it is |
@@ -90,8 +90,8 @@ The claims are on `next_page` in varied.stet and in proved.stet, and their terms
 - No id appears twice across pages, even if the candidates or the rules change.
 - Every entry is one of the candidates, a page is full unless they've all been shown, and `remaining` is exact.
 - A pinned candidate that's yet to be shown is at its position if the page has it, and is kept back if a later page will. If the list ends first, it comes as late as it can. `missed_pins` has just the pins that can't be kept, each with its true cause.
-- With no pins, an entry breaks a cap only if every candidate that's left would break one too.
-- With pins, a position that isn't held for one goes to a candidate that fits the caps if any that isn't held does, and fits all the limits if any does. Fitting counts the earlier entries and the pins that are still to come, as rule 4 in NOTES.md says.
+- Apart from the candidates that are held for a pin, an entry breaks a cap only if every candidate that's left would break one too.
+- A position that isn't held for a pin goes to a candidate that fits the caps if any that isn't held does, and fits all the limits if any does. Fitting counts the earlier entries and the pins that are still to come, as rule 4 in NOTES.md says.
 - `breaches` has every cap and spacing rule that an entry breaks, given the entries before it, and no other.
 - If any candidate that isn't held fits all the limits, such a position goes to the one of those with the greatest marginal relevance, as floats compute it. A tie goes to the higher score, and then to the one given first.
 - Just the candidates that a less relevant one is put ahead of are demoted, from the first position where that happened. Each has a reason, and each reason was true at a position where it was overtaken.

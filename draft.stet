@@ -49,7 +49,8 @@ type Draft<Item: Owned> {
   }
   // The tally and the breaches agree with the entries.
   claim @buckets.size == @candidates.size and @tally.lists_each(@buckets, @candidates)
-  claim @tally.start <= @shown.size and @tally.counts(@shown, @seating.holders, @candidates)
+  claim @tally.start <= @shown.size <= @tally.end
+  claim @tally.counts(@shown, @seating.holders, @candidates)
   claim are_breaches(@breaches, @tally.limits, @shown, @tally.start)
   // Whatever has been passed over will be given a reason.
   claim @setbacks.size == @candidates.size
@@ -123,7 +124,7 @@ fn Draft.new(
 // Fills the next position.
 fn Draft.fill<Item: Owned + Copy, E>(edit self, likeness: fn(Item, Item) -> F64 fails E)
     fails Problem | E {
-  proved require not @waiting.is_empty()
+  proved require @shown.size < @tally.end
 
   claim identical(@setting(), (old self).setting())
   claim if @variety == 0.0 or is_always_finite(likeness) { succeeds }
@@ -299,7 +300,7 @@ fn Draft.compare<Item: Owned, E>(
 
 // Gives the next position to the candidate in a slot.
 fn Draft.place<Item: Owned + Copy>(edit self, slot: Size) {
-  proved require @is_due(slot)
+  proved require @is_due(slot), @shown.size < @tally.end
 
   claim never panics
   claim identical(@shown, old @shown + [@candidates[(old @waiting)[slot]]])

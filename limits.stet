@@ -36,10 +36,17 @@ type Tally {
   }
 
 // How badly a candidate fits a position. Less is better, and the fields are compared in order, so
-// any amount of spacing gives way before a cap does. The excess shares out what has to go over a
-// limit, where otherwise the best-scoring group would take all of it. It's a sum over every bucket,
-// so only an i128 is sure to hold it.
-type Strain { caps: Int = 0, spacings: Int = 0, excess: i128 = 0 }
+// any amount of spacing gives way before a cap does.
+type Strain {
+  // It would be reported for breaking a cap. That's worse than taking the room of a pin to come.
+  breaks_a_cap: Bool = false,
+  // How many limits it would be over, once the pins are in too.
+  caps: Int = 0,
+  spacings: Int = 0,
+  // This shares out what has to go over a limit, where otherwise the best-scoring group would take
+  // all of it. It's a sum over every bucket, so only an i128 is sure to hold it.
+  excess: i128 = 0,
+}
 
 Strain is Ordered
 
@@ -248,11 +255,17 @@ fn Tally.strain(self, buckets: [Size], position: Size) -> Strain {
   var strain = Strain {}
   for done, number in buckets {
     invariant strain.caps + strain.spacings <= done and strain.excess <= done * (1 << 57)
+    invariant @is_measured_by(strain, buckets[..done], position)
 
     excess = @excess(number, position)
     if excess <= 0 { continue }
-    if @buckets[number].limit is :spaced(_, _) { strain.spacings += 1 } else { strain.caps += 1 }
     strain.excess += excess
+    if @buckets[number].limit is :spaced(_, _) {
+      strain.spacings += 1
+    } else {
+      strain.caps += 1
+      if @is_breach(number, position) { strain.breaks_a_cap = true }
+    }
   }
 
   strain

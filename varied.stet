@@ -235,8 +235,7 @@ pub fn next_page<Item: Owned + Copy, E>(
     }
   }
 
-  // Apart from what's held for a pin, an entry breaks a cap only if everything that's left would
-  // too.
+  // Apart from what's held for a pin, an entry breaks a cap only if all that's left would too.
   claim if succeeds {
     every position in result.start..result.next.shown.size {
       is_unavoidable(
@@ -293,7 +292,7 @@ pub fn next_page<Item: Owned + Copy, E>(
   // These are the seats that the claims speak of.
   prove are_seats(setting.seats, candidates, rules.pins, old after.shown)
   proof seats_keep_pins(setting.seats, candidates, rules.pins, old after.shown, draft.shown)
-  proof if rules.pins.is_empty() { fair_without_seats(setting, rules, draft.shown) }
+  proof fair_means_unavoidable(setting, rules, draft.shown)
 
   demotions = draft.demotions(plain_order)
   proof given_reasons_are_true(draft, demotions, likeness)

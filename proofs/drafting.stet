@@ -51,6 +51,13 @@ spec fn Tally.fits_all(self, buckets: [Size], position: Int) -> Bool {
   every number in buckets { @has_room(number, position) }
 }
 
+// The members before this position already use up one of these buckets' caps.
+spec fn Tally.breaks_a_cap(self, buckets: [Size], position: Int) -> Bool {
+  any number in buckets {
+    @is_over(number, position) and @buckets[number].limit is not :spaced(_, _)
+  }
+}
+
 spec fn Tally.is_measured_by(self, strain: Strain, buckets: [Size], position: Int) -> Bool {
   strain.caps >= 0
     and strain.spacings >= 0
@@ -58,6 +65,8 @@ spec fn Tally.is_measured_by(self, strain: Strain, buckets: [Size], position: In
     and (strain.excess == 0) == (strain.caps == 0 and strain.spacings == 0)
     and (strain.caps == 0) == @fits_caps(buckets, position)
     and (strain.caps == 0 and strain.spacings == 0) == @fits_all(buckets, position)
+    and (strain.caps > 0 or not strain.breaks_a_cap)
+    and (not @start <= position <= @end or strain.breaks_a_cap == @breaks_a_cap(buckets, position))
 }
 
 // No position is reserved for this candidate.
@@ -65,12 +74,14 @@ spec fn Draft.is_free(self, index: Size) -> Bool {
   index < @seating.seats.size and index < @buckets.size and @seating.seats[index] is none
 }
 
-// At the next position, the chosen candidate fits the caps if the other does, and fits all the
-// limits if the other does.
+// At the next position, the chosen candidate breaks a cap only if the other does, fits the caps if
+// the other does, and fits all the limits if the other does.
 spec fn Draft.fits_as_well(self, chosen: Size, other: Size) -> Bool {
   position = @shown.size
   chosen < @buckets.size
     and other < @buckets.size
+    and (not @tally.breaks_a_cap(@buckets[chosen], position)
+      or @tally.breaks_a_cap(@buckets[other], position))
     and (@tally.fits_caps(@buckets[chosen], position)
       or not @tally.fits_caps(@buckets[other], position))
     and (@tally.fits_all(@buckets[chosen], position)

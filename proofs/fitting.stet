@@ -61,24 +61,42 @@ proof fn fit_is_real<Item: Owned>(draft: Draft<Item>, index: Size) {
   }
 }
 
+proof fn broken_cap_is_real<Item: Owned>(draft: Draft<Item>, index: Size) {
+  require index < draft.candidates.size
+  claim draft.tally.breaks_a_cap(draft.buckets[index], draft.shown.size) == breaks_a_cap(
+    draft.candidates[index].groups,
+    draft.tally.limits,
+    draft.shown,
+    draft.tally.start,
+  )
+
+  prove draft.tally.lists(draft.buckets[index], draft.candidates[index].groups)
+
+  breaches_are_real(draft, index)
+}
+
 proof fn choice_is_fair<Item: Owned>(draft: Draft<Item>, slot: Size) {
   require slot < draft.waiting.size,
     draft.seating.holders.has(draft.shown.size) or draft.is_fair_choice(slot)
   claim draft.setting().is_fair(draft.candidates[draft.waiting[slot]], draft.shown)
 
   fit_is_real(draft, draft.waiting[slot])
+  broken_cap_is_real(draft, draft.waiting[slot])
   if not draft.seating.holders.has(draft.shown.size) {
     setting = draft.setting()
     entry = draft.candidates[draft.waiting[slot]]
     prove every index, other in draft.candidates {
       if setting.is_free(index, draft.shown) {
-        (setting.fits_caps(entry.groups, draft.shown)
+        (not breaks_a_cap(entry.groups, setting.limits, draft.shown, setting.start)
+            or breaks_a_cap(other.groups, setting.limits, draft.shown, setting.start))
+          and (setting.fits_caps(entry.groups, draft.shown)
             or not setting.fits_caps(other.groups, draft.shown))
           and (setting.fits_all(entry.groups, draft.shown)
             or not setting.fits_all(other.groups, draft.shown))
       }
     } by {
       fit_is_real(draft, index)
+      broken_cap_is_real(draft, index)
     }
   }
 }
@@ -92,70 +110,17 @@ proof fn fairness_grows<Item: Owned>(
   claim setting.are_fair(shown + [entry])
 }
 
-// With no seats, a cap has room until the entries so far have filled it.
-proof fn room_without_seats<Item: Owned>(
-  setting: Setting<Item>,
-  limit: Limit,
-  group: Group,
-  before: [Candidate<Item>],
-) {
-  require setting.seats.is_empty(), limit is not :spaced(_, _)
-  require setting.start <= before.size <= setting.end <= setting.list_end
-  claim setting.has_room(limit, group, before) != is_full(limit, group, before, setting.start)
-
-  members_without_seats(setting, group, before, setting.start, setting.end)
-}
-
-proof fn members_without_seats<Item: Owned>(
-  setting: Setting<Item>,
-  group: Group,
-  before: [Candidate<Item>],
-  from: Int,
-  to: Int,
-) {
-  require setting.seats.is_empty(), 0 <= from <= before.size <= to
-  decreases to
-  claim range_list(from, to)
-      .count(at => has_member(at, group, before, setting.seats, setting.candidates))
-    == members(before[from..], group)
-
-  if to > before.size { members_without_seats(setting, group, before, from, to - 1) }
-}
-
-proof fn caps_without_seats<Item: Owned>(
-  setting: Setting<Item>,
-  groups: [Group],
-  before: [Candidate<Item>],
-) {
-  require setting.seats.is_empty(), setting.start <= before.size <= setting.end <= setting.list_end
-  claim setting.fits_caps(groups, before)
-    != breaks_a_cap(groups, setting.limits, before, setting.start)
-
-  prove every limit in setting.limits {
-    every group in groups {
-      if limit is not :spaced(_, _) {
-        setting.has_room(limit, group, before) != is_full(limit, group, before, setting.start)
-      }
-    }
-  } by {
-    room_without_seats(setting, limit, group, before)
-  }
-}
-
-proof fn fair_without_seats<Item: Owned>(
+// The candidates that have seats are just those that are held, so the rule can do without seats.
+proof fn fair_means_unavoidable<Item: Owned>(
   setting: Setting<Item>,
   rules: Rules,
   shown: [Candidate<Item>],
 ) {
-  require setting.limits == rules.limits
-  require setting.seats.is_empty(),
-    shown.size <= setting.end <= setting.list_end,
-    setting.are_fair(shown)
+  require setting.limits == rules.limits, setting.start <= shown.size, setting.are_fair(shown)
+  require are_seats(setting.seats, setting.candidates, rules.pins, shown[..setting.start]),
+    are_kept(setting.seats, setting.candidates, shown)
   claim every position in setting.start..shown.size {
     is_unavoidable(shown[position], setting.candidates, rules, shown[..position], setting.start)
-  } by {
-    before = shown[..position]
-    caps_without_seats(setting, shown[position].groups, before)
   }
 }
 

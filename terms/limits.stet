@@ -168,14 +168,16 @@ pub spec fn Setting.fits_all(self, groups: [Group], before: [Candidate<Item>]) -
   }
 }
 
-// Unless it's in a seat, the entry fits the caps if any free candidate does, and fits all the
-// limits if any does.
+// Unless it's in a seat, the entry breaks a cap only if every free candidate would. It fits the
+// caps if any of those does, and fits all the limits if any does.
 pub spec fn Setting.is_fair(self, entry: Candidate<Item>, before: [Candidate<Item>]) -> Bool {
   opaque
 
   @seats.has(before.size) or every index, other in @candidates {
     if @is_free(index, before) {
-      (@fits_caps(entry.groups, before) or not @fits_caps(other.groups, before))
+      (not breaks_a_cap(entry.groups, @limits, before, @start)
+          or breaks_a_cap(other.groups, @limits, before, @start))
+        and (@fits_caps(entry.groups, before) or not @fits_caps(other.groups, before))
         and (@fits_all(entry.groups, before) or not @fits_all(other.groups, before))
     }
   }

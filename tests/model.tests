@@ -73,10 +73,12 @@ fn Board.overruns(self, result: Result, position: Int, horizon: Int) -> List<(Li
   found
 }
 
-fn Board.misfit(self, result: Result, position: Int) -> (Int, Int, Int) {
+fn Board.misfit(self, result: Result, position: Int) -> (Bool, Int, Int, Int) {
+  breaks_a_cap =
+    @overruns(result, position, position).any(overrun => overrun.0 is not :spaced(_, _))
   overruns = @overruns(result, position, @cells.size)
   spacings = overruns.count(overrun => overrun.0 is :spaced(_, _))
-  (overruns.size - spacings, spacings, overruns.sum(overrun => overrun.2))
+  (breaks_a_cap, overruns.size - spacings, spacings, overruns.sum(overrun => overrun.2))
 }
 
 fn Board.closest(self, result: Result, position: Int) -> (Text, F64) {

@@ -51,11 +51,11 @@ test "an item that's held for a later page isn't brought forward to save a cap" 
   expect page.breaches == [Breach { position: 1, id: "a2", limit: cap, group: "a" }]
 }
 
-test "an item doesn't fit if a pin has taken its group's room, even a pin past the end" {
+test "a pin keeps its group's room until all else would break a cap, even a pin past the end" {
   cap = Limit.per_page("seller", 1)
-  rules = Rules { limits: [cap], pins: [pin(each(3, 10), "b2")] }
-  page = next_page(ranked("a1 a2 b1 b2"), rules, unrelated)
-  expect ids(page) == "a1 a2 b1 b2"
+  rules = Rules { limits: [cap], pins: [pin(each(4, 10), "b2")] }
+  page = next_page(ranked("a1 a2 b1 c1 b2"), rules, unrelated)
+  expect ids(page) == "a1 c1 b1 a2 b2"
   expect page.breaches.map(breach => breach.id) == ["a2", "b2"]
 }
 
