@@ -34,6 +34,10 @@ test "a pin explains both the item that it holds back and those that it overtake
     == ["a at 0 is pinned at position 2", "b at 0 is behind a pinned item"]
 }
 
+test "a reason gives the pin's own position, even if the list ends before it" {
+  expect explained("a b c", Rules { pins: [pin(10, "a")] }) == ["a at 0 is pinned at position 10"]
+}
+
 test "an item that loses for several reasons is listed once, with them all" {
   rules = Rules { variety: 9.0, limits: [:spaced("seller", 1)], pins: [pin(3, "d1")] }
   expect explained("a1 a2 b1 c1 d1", rules)
