@@ -265,6 +265,11 @@ pub fn next_page<Item: Owned + Copy, E>(
     }
   }
 
+  // A reason that names a pin names one that the caller gave.
+  claim if succeeds {
+    every demotion in result.demotions { names_own_pin(demotion, rules.pins) }
+  }
+
   // With everything turned off, each entry has the highest score of those that are left, and was
   // given before any that it ties with.
   claim if succeeds and rules.are_plain() {

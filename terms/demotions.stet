@@ -64,6 +64,15 @@ pub spec fn is_explained<Item: Owned>(
     }
 }
 
+// If the demotion says that its candidate is pinned at a position, there's such a pin.
+pub spec fn names_own_pin(demotion: Demotion, pins: [Pin]) -> Bool {
+  every reason in demotion.reasons {
+    if reason is :pinned_at(position) {
+      any pin in pins { pin.id == demotion.id and pin.position == position }
+    }
+  }
+}
+
 // The reason is true of the candidate, at the position that follows these entries.
 pub spec fn Setting.holds_back<Item: Owned, E>(
   self,
