@@ -39,7 +39,7 @@
   that some other order of the whole page would have kept.
 - Of two items that clash, the later one is reported as the breach, even if it's the pinned one.
 - A pin that's still to come doesn't count toward resemblance.
-- Pins past the end of the list keep their order. A demotion gives such an item's seat as its position.
+- Pins past the end of the list keep their order.
 - A pin for an id that isn't a candidate reserves nothing. One whose position an earlier page filled
   leaves its item to compete like any other.
 - A missed pin is reported on every page, and not just the one that it was meant for.

@@ -85,15 +85,17 @@ fn Tally.note_full(self, edit full: List<Size>, buckets: [Size], position: Size)
 }
 
 // Returns the demotions of these candidates, in the same order.
-fn Draft.demotions(self, indexes: [Size]) -> List<Demotion> {
+fn Draft.demotions(self, indexes: [Size], pins: [Pin]) -> List<Demotion> {
   proved require @has_notes(), are_unseen(indexes, @candidates, @shown[..@tally.start])
+  proved require are_seats(@seating.holders, @candidates, pins, @shown[..@tally.start])
 
   claim never panics
-  claim every demotion in result { @gives_all(demotion) }
+  claim every demotion in result { @gives_all(demotion) and names_own_pin(demotion, pins) }
   claim lists_all_overtaken(result, @candidates, @shown, @tally.start)
   claim every demotion in result { is_explained(demotion, @candidates, @shown, @tally.start) }
 
   proof overtaken_were_unseen(@candidates, @shown, @tally.start)
+  pinned = Map.of(pins, pin => (pin.id, pin.position))
   var demotions = List<Demotion>()
   for at, index in indexes {
     invariant every done in indexes[..at] {
@@ -105,25 +107,28 @@ fn Draft.demotions(self, indexes: [Size]) -> List<Demotion> {
     }
 
     setback = @setbacks[index] else continue
-    demotions.push(Demotion {
-      id: @candidates[index].id,
-      position: setback.position,
-      reasons: @reasons(index, setback),
-    })
+    id = @candidates[index].id
+    reasons = @reasons(index, setback, pinned.get(id))
+    demotions.push(Demotion { id, position: setback.position, reasons })
   }
 
   demotions
 }
 
-fn Draft.reasons(self, index: Size, setback: Setback) -> List<Reason> {
+fn Draft.reasons(self, index: Size, setback: Setback, pinned_at: Size?) -> List<Reason> {
   proved require index < @candidates.size and identical(@setbacks[index], some(setback))
-  proved require not @shown.is_empty()
+  proved require not @shown.is_empty(), @seating.seats[index] is none or pinned_at is not none
 
   claim never panics
   claim not result.is_empty()
   claim every reason in result { @gives(reason, index) }
+  claim every reason in result {
+    if reason is :pinned_at(position) { pinned_at == position }
+  }
 
-  if @seating.seats[index] is some(position) { return [:pinned_at(position)] }
+  if @seating.seats[index] is not none {
+    return [:pinned_at(pinned_at else panic("only a pinned candidate has a seat"))]
+  }
 
   var reasons = List<Reason>()
   for at, number in @buckets[index] {

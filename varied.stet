@@ -78,7 +78,7 @@ pub data Demotion {
 }
 
 pub type Reason =
-  // It's being kept for this later position.
+  // It's held back by its pin, which has this position. The list may end before that.
   | pinned_at(position: Size)
   // It would have been one too many of this group, counting the pins that are still to come.
   | would_break(limit: Limit, group: Text)
@@ -299,7 +299,7 @@ pub fn next_page<Item: Owned + Copy, E>(
   proof seats_keep_pins(setting.seats, candidates, rules.pins, old after.shown, draft.shown)
   proof fair_means_unavoidable(setting, rules, draft.shown)
 
-  demotions = draft.demotions(plain_order)
+  demotions = draft.demotions(plain_order, rules.pins)
   proof given_reasons_are_true(draft, demotions, likeness)
 
   // If anything remains, the first that's waiting is a candidate that hasn't been shown.

@@ -249,7 +249,7 @@ proof fn resemblance_holds_back<Item: Owned, E>(
 // The reason comes from the candidate's seat, or from its setback.
 spec fn Draft.gives(self, reason: Reason, index: Size) -> Bool {
   index < @candidates.size and @setbacks[index] is some(setback) and match reason {
-    :pinned_at(seat) => @seating.holders.get(seat) == index
+    :pinned_at(_) => @seating.seats[index] is not none
     :would_break(limit, group) => any number in setback.full_buckets {
       number < @tally.buckets.size
         and @tally.buckets[number].limit == limit

@@ -84,7 +84,7 @@ pub spec fn Setting.holds_back<Item: Owned, E>(
   opaque
 
   index < @candidates.size and match reason {
-    :pinned_at(seat) => @seats.get(seat) == index
+    :pinned_at(_) => any _, holder in @seats { holder == index }
     :would_break(limit, value) => @limits.has(limit) and any group in @candidates[index].groups {
       group.1 == value and not @has_room(limit, group, before)
     }

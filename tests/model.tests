@@ -93,7 +93,10 @@ fn Board.closest(self, result: Result, position: Int) -> (Text, F64) {
 }
 
 fn Board.reasons(self, loser: Result, winner: Result, position: Int) -> List<Reason> {
-  if @cells.find_where(cell => cell == loser) is some(at) { return [:pinned_at(at)] }
+  if @cells.has(loser) {
+    return @rules.pins.filter(pin => pin.id == loser.id).map(pin => Reason.pinned_at(pin.position))
+  }
+
   if @cells[position] is not none { return [:behind_pin] }
   if @misfit(loser, position) > @misfit(winner, position) {
     return @overruns(loser, position, @cells.size)
