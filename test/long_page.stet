@@ -1,0 +1,32 @@
+// Puts a million candidates on one page, as a caller does to reorder a whole list. That's timed
+// against a short page of the same candidates, so that the machine's speed doesn't matter.
+import random
+import varied { Candidate, Rules }
+
+const count = 1_000_000
+
+// A long page takes about twice as long. If each pick's cost grew with the list, it would be over
+// a hundred times.
+const most_slowdown = 20
+
+fn time_page(candidates: [Candidate<Int>], rules: Rules) -> Duration {
+  start = Clock.monotonic()
+  page = varied.next_page(candidates, rules, (_, _) => 0.0)
+  if page.entries.size != rules.page_size { panic("the page isn't full") }
+  Clock.monotonic() - start
+}
+
+fn main() -> u8 {
+  var rng = random.new(1)
+  candidates = List.filled_by(count, number => Candidate {
+    id: "r{number}",
+    score: rng.float(),
+    item: number,
+    groups: [("seller", "s{rng.below(1000)}")],
+  })
+
+  short = time_page(candidates, Rules { page_size: 20 })
+  long = time_page(candidates, Rules { page_size: count })
+  Console.print("{short} for a short page, and {long} for a long one")
+  if long > short * most_slowdown { 1 } else { 0 }
+}
