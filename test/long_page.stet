@@ -1,7 +1,7 @@
 // Puts a million candidates on one page, as a caller does to reorder a whole list. That's timed
 // against a short page of the same candidates, so that the machine's speed doesn't matter.
 import random
-import varied { Candidate, Rules }
+import varied { Candidate, Pin, Rules }
 
 const count = 1_000_000
 
@@ -25,8 +25,20 @@ fn main() -> u8 {
     groups: [("seller", "s{rng.below(1000)}")],
   })
 
-  short = time_page(candidates, Rules { page_size: 20 })
-  long = time_page(candidates, Rules { page_size: count })
-  Console.print("{short} for a short page, and {long} for a long one")
-  if long > short * most_slowdown { 1 } else { 0 }
+  // None of these passes over more than a few candidates at most positions.
+  cases = [
+    ("plain", Rules {}),
+    ("spaced", Rules { limits: [:spaced("seller", 1)] }),
+    ("under a cap", Rules { limits: [:in_total("seller", 2000)] }),
+    ("pinned", Rules { pins: [Pin { position: 0, id: "r1" }, Pin { position: count, id: "r2" }] }),
+  ]
+
+  for (title, rules) in cases {
+    short = time_page(candidates, Rules { ..rules, page_size: 20 })
+    long = time_page(candidates, Rules { ..rules, page_size: count })
+    Console.print("{title}: {short} for a short page, and {long} for a long one")
+    if long > short * most_slowdown { return 1 }
+  }
+
+  0
 }
