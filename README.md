@@ -85,6 +85,8 @@ A call fails if two candidates share an id, if two pins share an id or a positio
 ## Speed
 A page of 20, with a cap, spacing, a pin and vectors of 64 numbers, takes about 0.5 ms from 1,000 candidates, 0.1 s from 100,000 and 1.5 s from a million. It can take five times that if nothing fits. Later pages cost more, since each candidate may be compared with every earlier pick. bench/main.stet measures these.
 
+A million candidates on one page take about 2 s, if variety is off and the limits are seldom in the way. Otherwise the time grows with the page's size times the number of candidates: 10,000 on one page take about 7 s with variety, and 40,000 take over a minute under a cap that most of them break.
+
 ## What's proved
 The claims are on `next_page` in varied.stet and in proved.stet, and their terms are in terms.stet and terms/. They're proved for items that are Ints, with any likeness that has no side effects. These hold for every call that returns a page.
 - No id appears twice across pages, even if the candidates or the rules change.

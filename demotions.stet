@@ -26,7 +26,7 @@ fn Draft.pass_over<Item: Owned, E>(edit self, slot: Size, likeness: fn(Item, Ite
   claim if @variety == 0.0 or is_always_finite(likeness) { succeeds }
   claim if succeeds and (old self).knows(likeness) { @knows(likeness) }
   claim if succeeds {
-    are_passed_over(@waiting[..slot], old @setbacks, @setbacks, @shown.size)
+    are_passed_over(@waiting.items()[..slot], old @setbacks, @setbacks, @shown.size)
   }
 
   position = @shown.size

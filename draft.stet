@@ -9,8 +9,9 @@ type Draft<Item: Owned> {
   variety: Variety,
   // The earlier pages, and then this one so far.
   shown: List<Candidate<Item>>,
-  // The indexes of the candidates that are left, most relevant first.
-  waiting: List<Size>,
+  // The indexes of the candidates that are left, most relevant first. Picks come from near the
+  // front, so taking one out of a List would move all the rest.
+  waiting: Deque<Size>,
   // Where the list would end, once they had all been shown.
   list_end: ProofOnly<Size>,
   seating: Seating,
@@ -22,7 +23,7 @@ type Draft<Item: Owned> {
   breaches: List<Breach> = [],
 }
   claim has_distinct_ids(@candidates) and has_distinct_ids(@shown)
-  claim has_finite_scores(@candidates) and is_ranked(@waiting, @candidates)
+  claim has_finite_scores(@candidates) and is_ranked(@waiting.items(), @candidates)
   // The candidates that are waiting are exactly those that haven't been shown, once each.
   claim every index in @waiting {
     index < @candidates.size and not has_id(@shown, @candidates[index].id)
@@ -89,7 +90,7 @@ fn Draft.new(
   claim result.tally.end == old shown.size + min(rules.page_size, result.waiting.size)
   claim every resemblance in result.resemblances { resemblance == Resemblance {} }
   claim every setback in result.setbacks { setback is none }
-  claim are_unseen(result.waiting, candidates, old shown)
+  claim are_unseen(result.waiting.items(), candidates, old shown)
   claim if rules.are_plain() { result.is_plain() }
   claim are_missed(result.seating.missed, rules.pins, candidates, old shown)
   claim are_seats(result.seating.holders, candidates, rules.pins, old shown)
@@ -112,7 +113,7 @@ fn Draft.new(
     variety: rules.variety,
     list_end: proof_only(shown.size + waiting.size),
     shown,
-    waiting,
+    waiting: Deque.of(waiting),
     seating,
     tally,
     buckets,
@@ -149,7 +150,15 @@ fn Draft.fill<Item: Owned + Copy, E>(edit self, likeness: fn(Item, Item) -> F64 
   proof plain_order_grows(self)
   proof overtakes_those_ahead(self, slot)
   proof if (old self).has_notes() {
-    notes_grow(old @setbacks, @setbacks, @waiting[..slot], @candidates, @shown, entry, @tally.start)
+    notes_grow(
+      old @setbacks,
+      @setbacks,
+      @waiting.items()[..slot],
+      @candidates,
+      @shown,
+      entry,
+      @tally.start,
+    )
   }
 
   proof choice_is_fair(self, slot)
@@ -165,7 +174,11 @@ fn Draft.fill<Item: Owned + Copy, E>(edit self, likeness: fn(Item, Item) -> F64 
 // The slot of the candidate that the next position is reserved for, if there is one.
 fn Draft.pinned_slot(self) -> Size? {
   index = try @seating.holders.get(@shown.size)
-  @waiting.find(index) else panic("a pinned candidate waits until its position")
+  for slot, waiting in @waiting {
+    if waiting == index { return slot }
+  }
+
+  panic("a pinned candidate waits until its position")
 }
 
 // Returns the unpinned slot with the greatest marginal relevance, among those that strain the
@@ -192,7 +205,7 @@ fn Draft.choose<Item: Owned, E>(edit self, likeness: fn(Item, Item) -> F64 fails
         and @tally.is_measured_by(leader.strain, @buckets[@waiting[leader.slot]], @shown.size)
     }
 
-    invariant every index in @waiting[..slot] {
+    invariant every index in @waiting.items()[..slot] {
       if @is_free(index) {
         best is some(leader) and @fits_as_well(@waiting[leader.slot], index)
       }
@@ -305,7 +318,7 @@ fn Draft.place<Item: Owned + Copy>(edit self, slot: Size) {
   claim never panics
   claim identical(@shown, old @shown + [@candidates[(old @waiting)[slot]]])
   claim @tally.extends(old @tally)
-  claim @waiting == (old @waiting).without(slot)
+  claim @waiting.items() == (old @waiting.items()).without(slot)
   claim identical(@setting(), (old self).setting())
   claim if (old self).is_plain() { @is_plain() }
 

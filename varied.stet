@@ -280,7 +280,7 @@ pub fn next_page<Item: Owned + Copy, E>(
   check_pins(rules.pins)
   var draft = Draft.new(candidates, rules, take after.shown)
   start = draft.shown.size
-  plain_order = copy draft.waiting
+  plain_order = (copy draft.waiting).into_list()
   spec setting = draft.setting()
   for position in start..start + min(rules.page_size, plain_order.size) {
     invariant draft.shown.size == position

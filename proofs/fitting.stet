@@ -131,7 +131,7 @@ proof fn some_candidate_is_free<Item: Owned>(draft: Draft<Item>) {
 
   if every index in draft.waiting { not draft.is_free(index) } {
     pigeonhole_in_range(
-      draft.waiting,
+      draft.waiting.items(),
       index => Int((draft.seating.seats.get(index) else none) else 0),
       draft.shown.size + 1,
       draft.list_end,

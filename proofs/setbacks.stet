@@ -56,7 +56,7 @@ proof fn overtakes_those_ahead<Item: Owned>(draft: Draft<Item>, slot: Size) {
   require slot < draft.waiting.size
   claim every index in 0..draft.candidates.size {
     overtakes(draft.candidates[draft.waiting[slot]], draft.candidates, index, draft.shown)
-      == draft.waiting[..slot].has(index)
+      == draft.waiting.items()[..slot].has(index)
   }
 }
 

@@ -164,7 +164,7 @@ proof fn choice_is_best<Item: Owned, E>(
     } by {
       fit_is_real(draft, index)
       prove draft.waiting.has(index) and draft.is_free(index)
-      if draft.waiting.find(index) is some(its_slot) {
+      if draft.waiting.items().find(index) is some(its_slot) {
         prove draft.wins_over(slot, its_slot, likeness) and draft.strain_in(its_slot) == Strain {}
       }
     }

@@ -1,7 +1,7 @@
 // Puts a million candidates on one page, as a caller does to reorder a whole list. That's timed
 // against a short page of the same candidates, so that the machine's speed doesn't matter.
 import random
-import varied { Candidate, Pin, Rules }
+import varied { Candidate, PageSize, Pin, Rules }
 
 const count = 1_000_000
 
@@ -9,10 +9,11 @@ const count = 1_000_000
 // a hundred times.
 const most_slowdown = 20
 
-fn time_page(candidates: [Candidate<Int>], rules: Rules) -> Duration {
+fn time_page(candidates: [Candidate<Int>], rules: Rules, page_size: PageSize) -> Duration {
+  sized = Rules { ..rules, page_size }
   start = Clock.monotonic()
-  page = varied.next_page(candidates, rules, (_, _) => 0.0)
-  if page.entries.size != rules.page_size { panic("the page isn't full") }
+  page = varied.next_page(candidates, sized, (_, _) => 0.0)
+  if page.entries.size != page_size { panic("the page isn't full") }
   Clock.monotonic() - start
 }
 
@@ -34,8 +35,8 @@ fn main() -> u8 {
   ]
 
   for (title, rules) in cases {
-    short = time_page(candidates, Rules { ..rules, page_size: 20 })
-    long = time_page(candidates, Rules { ..rules, page_size: count })
+    short = time_page(candidates, rules, 20)
+    long = time_page(candidates, rules, count)
     Console.print("{title}: {short} for a short page, and {long} for a long one")
     if long > short * most_slowdown { return 1 }
   }
