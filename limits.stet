@@ -207,6 +207,8 @@ fn Bucket.count_before(self, position: Int) -> Size {
   claim result == @positions.count(at => at < position)
   claim result <= @positions.size and every i, at in @positions { (at < position) == (i < result) }
 
+  // Unless a pin is still to come, that's usually all of them.
+  if @positions.last() is some(last) and last < position { return @positions.size }
   @positions.partition_point(at => at < position)
 }
 
