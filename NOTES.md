@@ -4,13 +4,20 @@
 - **Does "two per seller" count on one page, or over all of them?** The spec says that caps carry
   across pages, but a shop usually means each page. Both are offered, and a limit has to say which.
 - **What if a pin breaks a cap?** The spec promises both. The pin wins, and the page reports the
-  breach. Other items leave room for the pins that are still to come, so it's rare.
+  breach. Other items leave room for the pins that are still to come, unless they'd break a cap to.
 - **What if the results end before a pin's position?** It can't be kept. The item is shown as late as
   it can be, so that a short list doesn't lose a result, and the page reports the pin as missed.
 - **Is a pinned item a "remaining candidate" that could save a cap?** No, even if its pin is past the
   end, since a later call may bring enough results to keep it. So with a1, a2 and b1 from sellers a, a
   and b, pages of 2, one per seller and b1 pinned at 10, the first page is a1, a2 with a breach. Letting
-  such an item in early would keep the cap, but give up the pin for good.
+  such an item in early would keep the cap, but give up the pin for good. If the list never grows, both are
+  lost, so a third way is a rule by which the caller says that the list is complete.
+- **When spacing can't be kept, should repeats still be as far apart as they can?** They aren't, since
+  a neighbor counts the same as any other item inside the gap. Two sellers alternate with a gap of 1,
+  but with a gap of 2 they come as a, b, a, a, b, a, b, b. Alternating would have no neighbors, and
+  one more breach.
+- **Should a pin that's still to come count toward resemblance?** It doesn't, since the spec speaks of
+  earlier picks. So an item's twin can be shown just before it's pinned, however high variety is.
 
 ## What must always hold
 1. I never see an item twice, however the candidates change from one page to the next.
@@ -38,10 +45,10 @@
 - Each position is filled without looking ahead, apart from pins. So a late position may break a limit
   that some other order of the whole page would have kept.
 - Of two items that clash, the later one is reported as the breach, even if it's the pinned one.
-- A pin that's still to come doesn't count toward resemblance.
 - Pins past the end of the list keep their order.
 - A pin for an id that isn't a candidate reserves nothing. One whose position an earlier page filled
   leaves its item to compete like any other.
 - A missed pin is reported on every page, and not just the one that it was meant for.
-- A cap of 0 sends every candidate that has the facet to the end, and reports each as a breach.
+- A cap of 0 hides nothing. A candidate that has the facet waits until all the others would break a cap
+  too, and is then reported as a breach.
 - Facets, groups and ids are compared exactly as they're spelled.

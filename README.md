@@ -92,11 +92,11 @@ The claims are on `next_page` in varied.stet and in proved.stet, and their terms
 - No id appears twice across pages, even if the candidates or the rules change.
 - Every entry is one of the candidates, a page is full unless they've all been shown, and `remaining` is exact.
 - A pinned candidate that's yet to be shown is at its position if the page has it, and is kept back if a later page will. If the list ends first, it comes as late as it can. `missed_pins` has just the pins that can't be kept, each with its true cause.
-- Apart from the candidates that are held for a pin, an entry breaks a cap only if every candidate that's left would break one too.
+- An entry breaks a cap only if every candidate that's left would break one too. That leaves out candidates that are held for a pin, even one past the end: they may break a cap, and aren't brought forward to save one.
 - A position that isn't held for a pin goes to a candidate that fits the caps if any that isn't held does, and fits all the limits if any does. Fitting counts the earlier entries and the pins that are still to come, as rule 4 in NOTES.md says.
 - `breaches` has every cap and spacing rule that an entry breaks, given the entries before it, and no other.
 - If any candidate that isn't held fits all the limits, such a position goes to the one of those with the greatest marginal relevance, as floats compute it. A tie goes to the higher score, and then to the one given first.
-- Just the candidates that a less relevant one is put ahead of are demoted, from the first position where that happened. Each has a reason, and each reason was true at a position where it was overtaken.
+- Just the candidates that a less relevant one is put ahead of are demoted, from the first position where that happened. Each has a reason, and each reason was true at a position where it was overtaken. A reason that names a pin names one that you gave.
 - With no variety, pins or limits, the order is by falling score, and equal scores stay as you gave them.
 
 A call with a likeness that's always finite fails only for a repeated id, a score that isn't finite, or pins that clash.
@@ -104,10 +104,12 @@ A call with a likeness that's always finite fails only for a repeated id, a scor
 `next_page` never panics and always ends, even with a likeness that fails or changes its answers. That doesn't cover a panic or an endless loop in your own likeness, or running out of memory. The proofs rely on the claims of Stet's standard library, some of which are assumed there, such as that a sort only compares its own items.
 
 ## What's only tested
-- Which candidate is picked when none fits all the limits, beyond keeping the caps if one can: the fewest broken limits, the least excess, and then marginal relevance.
-- That a demotion gives all of its reasons, and which resemblance it names if there were several.
+- Which candidate is picked when none fits all the limits, beyond keeping the caps if one can. NOTES.md gives the order.
+- That a demotion's reasons are the ones that held it back, and all of those. The proof would allow one that's true but made no difference, such as a resemblance with variety off.
+- Which resemblance a demotion names, if there were several.
 - The order of demotions, breaches and missed pins, and that none is listed twice, unless you repeat a limit.
 - Which problem a refusal names, that a likeness which fails or isn't finite makes the call fail, and that needless comparisons are skipped.
+- That a page of a million candidates takes seconds, under the conditions above.
 - Writing and reading the state as JSON, and the text of reasons and problems. A state that's read is checked at run time for a repeated id, but nothing can tell whether it's the one that you saved.
 
 The choice, the demotions and the breaches are also compared with a slow model, on random searches that change between pages.
