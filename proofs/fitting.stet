@@ -81,7 +81,6 @@ proof fn choice_is_fair<Item: Owned>(draft: Draft<Item>, slot: Size) {
   claim draft.setting().is_fair(draft.candidates[draft.waiting[slot]], draft.shown)
 
   fit_is_real(draft, draft.waiting[slot])
-  broken_cap_is_real(draft, draft.waiting[slot])
   if not draft.seating.holders.has(draft.shown.size) {
     setting = draft.setting()
     entry = draft.candidates[draft.waiting[slot]]
