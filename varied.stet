@@ -5,7 +5,7 @@ pub module
 import json { Json }
 
 part demotions, draft, limits, pins, ranking, state, variety
-part terms, terms/demotions, terms/limits, terms/pins, terms/variety
+part terms, terms/demotions, terms/limits, terms/pins, terms/spacing, terms/variety
 part proofs/counting, proofs/drafting, proofs/fitting, proofs/seating, proofs/setbacks, proofs/worth
 
 // One result that may be shown. The id says which results are the same from one page to the next.
@@ -224,6 +224,15 @@ pub fn next_page<Item: Owned + Copy, E>(
     any seats: Map<Size, Size> {
       are_seats(seats, candidates, rules.pins, old after.shown)
         and result.setting(candidates, rules, seats).are_fair(result.next.shown)
+    }
+  }
+
+  // When spacing has to give, no free candidate that does as well on the caps would have stood
+  // farther from its nearest repeat.
+  claim if succeeds {
+    any seats: Map<Size, Size> {
+      are_seats(seats, candidates, rules.pins, old after.shown)
+        and result.setting(candidates, rules, seats).are_spread(result.next.shown)
     }
   }
 

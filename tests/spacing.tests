@@ -1,6 +1,7 @@
 // What happens when a spacing rule can't be kept.
+import random
 import varied { Breach, Demotion, Limit, Page, Rules, next_page }
-import ./helpers { all_pages, ids, pin, ranked, unrelated }
+import ./helpers { all_pages, ids, pin, ranked, same_letter, scored, unrelated }
 
 fn breach_positions(page: Page<Text>) -> List<Size> { page.breaches.map(breach => breach.position) }
 
@@ -59,4 +60,19 @@ test "an item beyond its own facet's gap isn't a repeat" {
 
   // a2 shares a category with b2, which is outside that gap, so its nearest repeat is a1.
   expect ids(next_page(ranked("b4 a2"), rules, unrelated, first.next)) == "a2"
+}
+
+test "with plenty from each of several sellers, no gap puts two of one side by side" (seed: Int) {
+  var rng = random.new(seed)
+  sellers = ["a", "b", "c", "d"][..2 + rng.below(3)]
+  candidates = List.filled_by(20 * sellers.size, number => {
+    scored("{sellers[number % sellers.size]}{number}", rng.float())
+  })
+
+  limits = [Limit.spaced("seller", 1 + rng.below(6))]
+  rules = Rules { page_size: 20, variety: rng.float(), limits }
+  entries = next_page(candidates, rules, same_letter).entries
+  for position in 1..20 {
+    expect entries[position].id[0] != entries[position - 1].id[0]
+  }
 }
