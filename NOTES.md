@@ -12,10 +12,6 @@
   and b, pages of 2, one per seller and b1 pinned at 10, the first page is a1, a2 with a breach. Letting
   such an item in early would keep the cap, but give up the pin for good. If the list never grows, both are
   lost, so a third way is a rule by which the caller says that the list is complete.
-- **When spacing can't be kept, should repeats still be as far apart as they can?** They aren't, since
-  a neighbor counts the same as any other item inside the gap. Two sellers alternate with a gap of 1,
-  but with a gap of 2 they come as a, b, a, a, b, a, b, b. Alternating would have no neighbors, and
-  one more breach.
 - **Should a pin that's still to come count toward resemblance?** It doesn't, since the spec speaks of
   earlier picks. So an item's twin can be shown just before it's pinned, however high variety is.
 
@@ -37,11 +33,16 @@
 6. If a less relevant item was put ahead of mine, the page tells me why, and the reason is true.
 7. Of the candidates that fit and aren't held, a free position goes to the greatest marginal relevance.
 8. A call never panics or hangs, unless my own likeness does.
+9. When spacing has to give, no candidate that isn't held, and does as well on the caps, would have
+   stood farther from its nearest repeat than an unpinned pick does.
+   A *repeat* is an item that shares a group with it and lies within that facet's gap, under any
+   spacing rule. It may be on an earlier page, or held in a seat that's still to come.
 
 ## Other rules
 - When nothing fits, a candidate that breaks no cap comes first. Then, counting the pins to come, the
-  pick is the one that's over the fewest caps, then the fewest spacing rules, and then has the fewest
-  members too many. Only after that does marginal relevance decide.
+  pick is the one that's over the fewest caps, and then the one whose nearest repeat is farthest away,
+  with no repeat best of all. Only after that come the fewest spacing rules, the fewest members too
+  many, and marginal relevance.
 - Each position is filled without looking ahead, apart from pins. So a late position may break a limit
   that some other order of the whole page would have kept.
 - Of two items that clash, the later one is reported as the breach, even if it's the pinned one.

@@ -66,7 +66,7 @@ That's maximal marginal relevance. `variety` is in the units of your scores, whi
 | `:in_total("seller", 2)` | At most two from any seller over all the pages |
 | `:spaced("category", 1)` | At least one other item between two of a category, even across a page break |
 
-Pins that are still to come count toward the limits, so other items leave room for them, but never by breaking a cap. A pinned item is never brought forward to save a limit. If nothing fits, the position is still filled, and spacing gives way before a cap does.
+Pins that are still to come count toward the limits, so other items leave room for them, but never by breaking a cap. A pinned item is never brought forward to save a limit. If nothing fits, the position is still filled, and spacing gives way before a cap does. Repeats are then spread out: the position goes to the candidate whose nearest repeat inside the gap is farthest away, even if that makes for more breaches.
 
 ## What a page has
 | Field | What it is |

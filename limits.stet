@@ -40,8 +40,11 @@ type Tally {
 type Strain {
   // It would be reported for breaking a cap. That's worse than taking the room of a pin to come.
   breaks_a_cap: Bool = false,
-  // How many limits it would be over, once the pins are in too.
+  // How many caps it would be over, once the pins are in too.
   caps: Int = 0,
+  // Minus the distance to its nearest repeat, so that farther is better and none at all is best.
+  closeness: Int = Int.min_value(),
+  // How many spacing rules it would be over.
   spacings: Int = 0,
   // This shares out what has to go over a limit, where otherwise the best-scoring group would take
   // all of it. It's a sum over every bucket, so only an i128 is sure to hold it.
@@ -212,6 +215,16 @@ fn Bucket.count_before(self, position: Int) -> Size {
   @positions.partition_point(at => at < position)
 }
 
+// How far the nearest member is from a position, on either side.
+fn Bucket.distance_from(self, position: Size) -> Size {
+  proved require not @positions.is_empty()
+
+  next = @count_before(position)
+  if next == 0 { return @positions[0] - position }
+  behind = position - @positions[next - 1]
+  if next == @positions.size { behind } else { min(behind, @positions[next] - position) }
+}
+
 // What a limit asks of an item at some position: at most `most` of its group in from..to.
 type Span { from: Int, to: Int, most: Size }
 
@@ -264,6 +277,7 @@ fn Tally.strain(self, buckets: [Size], position: Size) -> Strain {
     strain.excess += excess
     if @buckets[number].limit is :spaced(_, _) {
       strain.spacings += 1
+      strain.closeness = max(strain.closeness, -@buckets[number].distance_from(position))
     } else {
       strain.caps += 1
       if @is_breach(number, position) { strain.breaks_a_cap = true }

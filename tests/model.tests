@@ -73,12 +73,30 @@ fn Board.overruns(self, result: Result, position: Int, horizon: Int) -> List<(Li
   found
 }
 
-fn Board.misfit(self, result: Result, position: Int) -> (Bool, Int, Int, Int) {
+// The distance to the nearest item that shares a group with the result, within that facet's gap.
+fn Board.nearest_repeat(self, result: Result, position: Int) -> Int? {
+  var distances = List<Int>()
+  for limit in @rules.limits {
+    :spaced(facet, gap) = limit else continue
+    for at, cell in @cells {
+      other = cell else continue
+      shares_a_group = result.groups.any(group => group.0 == facet and other.groups.has(group))
+      if shares_a_group and 1 <= (at - position).abs() <= gap {
+        distances.push((at - position).abs())
+      }
+    }
+  }
+
+  distances.min()
+}
+
+fn Board.misfit(self, result: Result, position: Int) -> (Bool, Int, Int, Int, Int) {
   breaks_a_cap =
     @overruns(result, position, position).any(overrun => overrun.0 is not :spaced(_, _))
   overruns = @overruns(result, position, @cells.size)
   spacings = overruns.count(overrun => overrun.0 is :spaced(_, _))
-  (breaks_a_cap, overruns.size - spacings, spacings, overruns.sum(overrun => overrun.2))
+  room = @nearest_repeat(result, position) else Int.max_value()
+  (breaks_a_cap, overruns.size - spacings, -room, spacings, overruns.sum(overrun => overrun.2))
 }
 
 fn Board.closest(self, result: Result, position: Int) -> (Text, F64) {
