@@ -43,12 +43,15 @@ test "pins win over a cap, and the page says so" {
   expect page.breaches == [Breach { position: 1, id: "a2", limit: cap, group: "a" }]
 }
 
-test "an item that's held for a later page isn't brought forward to save a cap" {
+test "an item whose pin can be kept isn't brought forward to save a cap" {
   cap = Limit.per_page("seller", 1)
-  rules = Rules { page_size: 2, limits: [cap], pins: [pin(each(2, 10), "b1")] }
+  rules = Rules { page_size: 2, limits: [cap], pins: [pin(2, "b1")] }
   page = next_page(ranked("a1 a2 b1"), rules, unrelated)
   expect ids(page) == "a1 a2"
   expect page.breaches == [Breach { position: 1, id: "a2", limit: cap, group: "a" }]
+
+  second = next_page(ranked("a1 a2 b1"), rules, unrelated, page.next)
+  expect ids(second) == "b1" and page.missed_pins.is_empty() and second.missed_pins.is_empty()
 }
 
 test "a pin keeps its group's room until all else would break a cap, even a pin past the end" {
