@@ -244,7 +244,7 @@ pub fn next_page<Item: Owned + Copy, E>(
     }
   }
 
-  // Apart from what's held for a pin, an entry breaks a cap only if all that's left would too.
+  // Apart from pins that can be kept, an entry breaks a cap only if all that's left would too.
   claim if succeeds {
     every position in result.start..result.next.shown.size {
       is_unavoidable(

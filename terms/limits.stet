@@ -100,7 +100,8 @@ pub spec fn breaks_a_cap<Item: Owned>(
   }
 }
 
-// If the entry breaks a cap, so would every candidate that's left, apart from those held for a pin.
+// Unless it's at its own pin's position, the entry breaks a cap only if every candidate that's left
+// would too, apart from those whose pins can be kept.
 pub spec fn is_unavoidable<Item: Owned>(
   entry: Candidate<Item>,
   candidates: [Candidate<Item>],
@@ -110,14 +111,13 @@ pub spec fn is_unavoidable<Item: Owned>(
 ) -> Bool {
   opaque
 
-  0 <= start <= before.size
-    and (is_held(entry.id, rules.pins, before[..start])
-      or not breaks_a_cap(entry.groups, rules.limits, before, start)
-      or every other in candidates {
-        has_id(before, other.id)
-          or is_held(other.id, rules.pins, before[..start])
-          or breaks_a_cap(other.groups, rules.limits, before, start)
-      })
+  pinned_position(rules.pins, entry.id) == before.size
+    or not breaks_a_cap(entry.groups, rules.limits, before, start)
+    or every other in candidates {
+      has_id(before, other.id)
+        or (any pin in rules.pins { pin.id == other.id and can_be_kept(pin, candidates, before) })
+        or breaks_a_cap(other.groups, rules.limits, before, start)
+    }
 }
 
 // The position has a member of the group, or is the seat of one.

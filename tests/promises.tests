@@ -68,7 +68,11 @@ fn is_pinned(candidate: Candidate<Int>, rules: Rules) -> Bool {
   rules.pins.any(pin => pin.id == candidate.id)
 }
 
-test "a cap is broken only when nothing unpinned that's left fits, and is then reported" (
+fn has_pin_within(list_size: Int, candidate: Candidate<Int>, rules: Rules) -> Bool {
+  rules.pins.any(pin => pin.id == candidate.id and pin.position < list_size)
+}
+
+test "but for kept pins, a cap is broken only when nothing that's left fits, and is then reported" (
   seed: Int,
 ) {
   var rng = random.new(seed)
@@ -79,10 +83,10 @@ test "a cap is broken only when nothing unpinned that's left fits, and is then r
     list = pages.flat_map(page => page.entries)
     for page in pages {
       for position in page.start..page.start + page.entries.size {
-        if is_pinned(list[position], rules) { continue }
+        if has_pin_within(list.size, list[position], rules) { continue }
 
         fitting = list[position..]
-          .filter(other => not is_pinned(other, rules))
+          .filter(other => not has_pin_within(list.size, other, rules))
           .map(candidate => fits_caps(candidate, rules.limits, list[..position], page.start))
         is_reported = page.breaches.any(
           breach => breach.position == position and breach.limit is not :spaced(_, _)
