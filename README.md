@@ -66,7 +66,9 @@ That's maximal marginal relevance. `variety` is in the units of your scores, whi
 | `:in_total("seller", 2)` | At most two from any seller over all the pages |
 | `:spaced("category", 1)` | At least one other item between two of a category, even across a page break |
 
-Pins that are still to come count toward the limits, so other items leave room for them, but never by breaking a cap. A pinned item is never brought forward to save a limit. If nothing fits, the position is still filled, and spacing gives way before a cap does. Repeats are then spread out: the position goes to the candidate whose nearest repeat inside the gap is farthest away, even if that makes for more breaches.
+Pins that are still to come count toward the limits, so other items leave room for them, but never by breaking a cap. A pin that can be kept wins over a cap, and its item never comes forward. If nothing fits, the position is still filled, and spacing gives way before a cap does. Repeats are then spread out: the position goes to the candidate whose nearest repeat inside the gap is farthest away, even if that makes for more breaches.
+
+An item that's pinned past the end of this call's list waits for the last positions, and its pin is reported as missed. It comes forward only to save a cap: when the item that would get a position breaks one and isn't at its own pin, the lowest such pin that breaks none goes there instead. So an item can be used up like this before a later call brings enough results for its pin. Later pages then report where it was shown.
 
 ## What a page has
 | Field | What it is |

@@ -46,7 +46,7 @@ fn Draft.pass_over<Item: Owned, E>(edit self, slot: Size, likeness: fn(Item, Ite
 
     if @seating.seats[index] is not none {
       // Its own pin is the only reason.
-    } else if @seating.seats[winner] is not none {
+    } else if @seating.seats[winner] == position {
       setback.is_behind_pin = true
     } else if @strain(index) == winning_strain {
       @compare(index, floor: none, likeness)
@@ -117,7 +117,7 @@ fn Draft.demotions(self, indexes: [Size], pins: [Pin]) -> List<Demotion> {
 
 fn Draft.reasons(self, index: Size, setback: Setback, pinned_at: Size?) -> List<Reason> {
   proved require index < @candidates.size and identical(@setbacks[index], some(setback))
-  proved require not @shown.is_empty(), @seating.seats[index] is none or pinned_at is not none
+  proved require not @shown.is_empty()
 
   claim never panics
   claim not result.is_empty()
@@ -126,9 +126,8 @@ fn Draft.reasons(self, index: Size, setback: Setback, pinned_at: Size?) -> List<
     if reason is :pinned_at(position) { pinned_at == position }
   }
 
-  if @seating.seats[index] is not none {
-    return [:pinned_at(pinned_at else panic("only a pinned candidate has a seat"))]
-  }
+  // Unless an earlier page had its pin's position, it was held whenever it was passed over.
+  if pinned_at is some(position) and position >= @tally.start { return [:pinned_at(position)] }
 
   var reasons = List<Reason>()
   for at, number in @buckets[index] {

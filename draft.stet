@@ -142,7 +142,8 @@ fn Draft.fill<Item: Owned + Copy, E>(edit self, likeness: fn(Item, Item) -> F64 
     @is_plain() and are_most_relevant(@shown, @candidates, @tally.start)
   }
 
-  slot = @pinned_slot() else @choose(likeness)
+  usual = @pinned_slot() else @choose(likeness)
+  slot = @cap_saver(usual) else usual
   spec entry = @candidates[@waiting[slot]]
   proof setbacks_stay_true(self, entry, likeness)
   @pass_over(slot, likeness)
@@ -167,18 +168,40 @@ fn Draft.fill<Item: Owned + Copy, E>(edit self, likeness: fn(Item, Item) -> F64 
   proof best_grows(@setting(), @shown, entry, likeness)
   proof truth_lasts(@resemblances, @candidates, @shown, entry, likeness)
   spec unplaced = self
+  if slot != usual { @unseat(@waiting[slot]) }
   @place(slot)
   proof setbacks_survive(unplaced, self, likeness)
 }
 
 // The slot of the candidate that the next position is reserved for, if there is one.
-fn Draft.pinned_slot(self) -> Size? {
-  index = try @seating.holders.get(@shown.size)
-  for slot, waiting in @waiting {
-    if waiting == index { return slot }
+fn Draft.pinned_slot(self) -> Size? { @slot_of(try @seating.holders.get(@shown.size)) }
+
+fn Draft.slot_of(self, held: Size) -> Size {
+  for slot, index in @waiting {
+    if index == held { return slot }
   }
 
-  panic("a pinned candidate waits until its position")
+  panic("a candidate that has a seat is waiting")
+}
+
+// If the slot that would get the next position breaks a cap there, returns that of the lowest pin
+// past the end that wouldn't. A pin that can be kept never gives up its position.
+fn Draft.cap_saver(self, usual: Size) -> Size? {
+  late = @seating.past_the_end
+  index = @waiting[usual]
+  if late.is_empty() or not @strain(index).breaks_a_cap { return none }
+  if @seating.seats[index] is not none and not late.has(index) { return none }
+
+  @slot_of(try late.first_where(held => {
+    @seating.seats[held] is not none and not @strain(held).breaks_a_cap
+  }))
+}
+
+// Frees a candidate that's pinned past the end to take the next position.
+fn Draft.unseat(edit self, index: Size) {
+  @seating.withdraw(index)
+  @tally.remove_seats(@shown.size)
+  @tally.add_seats(@seating.holders, @buckets, @candidates, @shown)
 }
 
 // Returns the unpinned slot with the greatest marginal relevance, among those that strain the
@@ -327,8 +350,10 @@ fn Draft.place<Item: Owned + Copy>(edit self, slot: Size) {
   proof breaches_grow(@breaches, added, @tally.limits, @shown, @candidates[index], @tally.start)
   @breaches.append(added)
 
-  // A pinned candidate has been counted from the start.
-  if @seating.seats[index] is none {
+  // A held candidate is already counted at its seat.
+  if @seating.seats[index] is not none {
+    _ = @seating.release(index)
+  } else {
     @tally.add(@buckets[index], proof_only(@candidates[index].groups), @shown.size)
     proof each_list_lasts(old @tally, @tally, @buckets, @candidates)
   }

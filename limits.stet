@@ -196,6 +196,11 @@ fn Tally.add_seats<Item: Owned>(
   }
 }
 
+// Stops counting the seats, which are all the members from this position on.
+fn Tally.remove_seats(edit self, position: Size) {
+  for edit bucket in @buckets { bucket.positions.truncate(bucket.count_before(position)) }
+}
+
 fn Bucket.add(edit self, position: Size) {
   proved require not @positions.has(position)
 

@@ -1,14 +1,19 @@
-// Works out where each pinned candidate goes, before any other position is filled.
+// Works out where each pinned candidate goes, ahead of the other positions.
 
 part of varied
 
+// The seats of the candidates that are still held.
 type Seating {
   // The index of the candidate that each reserved position is for.
   holders: Map<Size, Size> = Map(),
   // For each index, the position that's reserved for it.
   seats: List<Size?>,
+  // The indexes of the candidates whose pins are past the end of the list, lowest pin first. Those
+  // that have since been shown have no seat.
+  past_the_end: List<Size> = [],
   missed: List<MissedPin> = [],
 }
+  claim every index in @past_the_end { index < @seats.size }
   claim every position, index in @holders { index < @seats.size and @seats[index] == position }
   claim every index, seat in @seats {
     if seat is some(position) { @holders.get(position) == index }
@@ -162,7 +167,22 @@ fn seat_pins<Item: Owned>(
     seating.reserve(position, index)
   }
 
+  seating.past_the_end = past_the_end
   seating
+}
+
+// Takes away the seat of a candidate that's pinned past the end. Each with a lower pin moves back
+// one seat, so that they still come as late as they can.
+fn Seating.withdraw(edit self, early: Size) {
+  var vacant = @release(early)
+  for rank in reverse 0..@past_the_end.size {
+    index = @past_the_end[rank]
+    if @seats[index] is some(seat) and seat < vacant {
+      _ = @release(index)
+      @reserve(vacant, index)
+      vacant = seat
+    }
+  }
 }
 
 // The last position that isn't reserved, given that all those after `from` are.
@@ -187,6 +207,15 @@ fn Seating.reserve(edit self, position: Size, index: Size) {
 
   @holders[position] = index
   @seats[index] = position
+}
+
+// Frees a candidate's seat, and returns it.
+fn Seating.release(edit self, index: Size) -> Size {
+  proved require index < @seats.size, @seats[index] is not none
+
+  position = @seats[index].take() else panic("only a held candidate is released")
+  _ = @holders.swap_remove(position)
+  position
 }
 
 fn Seating.miss(edit self, pin: Pin, cause: PinMiss) { @missed.push(MissedPin { pin, cause }) }

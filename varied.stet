@@ -110,7 +110,8 @@ pub type PinMiss =
   | shown_at(position: Size)
   // An earlier page had something else at the position, so the item competes like any other.
   | position_passed
-  // The list ends before the position, so the item comes as late as it can.
+  // The list ends before the position, so the item comes as late as it can, or sooner to save a
+  // cap.
   | too_few_results
 
 // Why a page couldn't be made.

@@ -1,7 +1,7 @@
 // Compares the package with a slow model, which works everything out afresh at each position and
 // calls none of the package's code.
 import random
-import varied { Breach, Candidate, Demotion, Limit, Reason, Rules, State, next_page }
+import varied { Breach, Candidate, Demotion, Limit, Pin, Reason, Rules, State, next_page }
 import ./worlds { nearness, random_candidates, random_rules }
 
 type Result = Candidate<Int>
@@ -26,7 +26,7 @@ fn by_relevance(candidates: [Result], shown: [Result]) -> List<Result> {
   order
 }
 
-fn pinned_board(shown: [Result], left: [Result], rules: Rules) -> Board {
+fn pinned_board(shown: [Result], left: [Result], rules: Rules, start: Int) -> Board {
   var cells = shown.map(earlier => some(earlier))
   cells.grow_by(left.size, none)
   var homeless = List<Result>()
@@ -43,7 +43,7 @@ fn pinned_board(shown: [Result], left: [Result], rules: Rules) -> Board {
     cells[cells.find_last_where(cell => cell is none) else panic("no room")] = result
   }
 
-  Board { cells, start: shown.size, rules }
+  Board { cells, start, rules }
 }
 
 // Each limit and group that a result would exceed at a position, and by how many, looking at the
@@ -90,9 +90,28 @@ fn Board.nearest_repeat(self, result: Result, position: Int) -> Int? {
   distances.min()
 }
 
+fn Board.breaks_a_cap(self, result: Result, position: Int) -> Bool {
+  @overruns(result, position, position).any(overrun => overrun.0 is not :spaced(_, _))
+}
+
+// What goes at the position, given what would have if no cap needed saving.
+fn Board.saving_caps(self, usual: Result, position: Int) -> Result {
+  if @rules.pins.has(Pin { position, id: usual.id }) or not @breaks_a_cap(usual, position) {
+    return usual
+  }
+
+  for pin in @rules.pins.sorted_by(pin => pin.position) {
+    held = @cells[position..].filter_map(cell => cell).filter(result => result.id == pin.id)
+    if pin.position >= @cells.size and held is [result] and not @breaks_a_cap(result, position) {
+      return result
+    }
+  }
+
+  usual
+}
+
 fn Board.misfit(self, result: Result, position: Int) -> (Bool, Int, Int, Int, Int) {
-  breaks_a_cap =
-    @overruns(result, position, position).any(overrun => overrun.0 is not :spaced(_, _))
+  breaks_a_cap = @breaks_a_cap(result, position)
   overruns = @overruns(result, position, @cells.size)
   spacings = overruns.count(overrun => overrun.0 is :spaced(_, _))
   room = @nearest_repeat(result, position) else Int.max_value()
@@ -116,7 +135,7 @@ fn Board.reasons(self, loser: Result, winner: Result, position: Int) -> List<Rea
   }
 
   if @cells[position] is not none { return [:behind_pin] }
-  if @misfit(loser, position) > @misfit(winner, position) {
+  if @cells.has(winner) or @misfit(loser, position) > @misfit(winner, position) {
     return @overruns(loser, position, @cells.size)
       .map(((limit, group, _)) => Reason.would_break(limit, group))
   }
@@ -127,9 +146,9 @@ fn Board.reasons(self, loser: Result, winner: Result, position: Int) -> List<Rea
 
 fn model_page(candidates: [Result], rules: Rules, shown: [Result]) -> Expected {
   var left = by_relevance(candidates, shown), expected = Expected {}
-  var board = pinned_board(shown, left, rules)
   while expected.entries.size < rules.page_size and not left.is_empty() {
     position = shown.size + expected.entries.size
+    board = pinned_board(shown + expected.entries, left, rules, shown.size)
     choices = left
       .filter(result => not board.cells.has(result))
       .sorted_by(
@@ -139,7 +158,7 @@ fn model_page(candidates: [Result], rules: Rules, shown: [Result]) -> Expected {
         )
       )
 
-    winner = board.cells[position] else choices[0]
+    winner = board.saving_caps(board.cells[position] else choices[0], position)
     rank = left.find(winner) else panic("it was shown twice")
     for loser in left[..rank] {
       for reason in board.reasons(loser, winner, position) {
@@ -151,7 +170,6 @@ fn model_page(candidates: [Result], rules: Rules, shown: [Result]) -> Expected {
       expected.breaches.push(Breach { position, id: winner.id, limit, group })
     }
 
-    board.cells[position] = winner
     expected.entries.push(left.remove(rank))
   }
 

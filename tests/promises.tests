@@ -116,11 +116,21 @@ test "with pins, a cap gives way only to a pin, or when nothing unpinned fits be
         expect is_reported != fits_caps(list[position], rules.limits, list[..position], page.start)
         if is_pinned(list[position], rules) { continue }
 
+        // Pins past the end count at the last positions, even if they go on to save a cap.
+        waiting = rules.pins
+          .filter(pin => pin.position >= list.size)
+          .sorted_by(pin => pin.position)
+          .flat_map(pin => list[position..].filter(other => other.id == pin.id))
+        later_room = list[end..].count(other => not has_pin_within(list.size, other, rules))
+        on_page = max(waiting.size - later_room, 0)
+
         // The pins of later pages go in front, where only a cap in total counts them.
-        later_pins = list[end..].filter(other => is_pinned(other, rules))
+        later_pins =
+          list[end..].filter(other => has_pin_within(list.size, other, rules)) + waiting[on_page..]
         members = later_pins
           + list[..position]
-          + list[position..end].filter(other => is_pinned(other, rules))
+          + list[position..end].filter(other => has_pin_within(list.size, other, rules))
+          + waiting[..on_page]
         fitting = list[position..]
           .filter(other => not is_pinned(other, rules))
           .map(other => fits_caps(other, rules.limits, members, later_pins.size + page.start))
