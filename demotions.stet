@@ -15,10 +15,11 @@ type Setback {
 // Notes why the next position goes to this slot, and not to each of the more relevant ones.
 fn Draft.pass_over<Item: Owned, E>(edit self, slot: Size, likeness: fn(Item, Item) -> F64 fails E)
     fails Problem | E {
-  proved require @is_due(slot)
+  proved require @is_usual(slot) or @saves_caps(slot)
 
   spec entry = old @candidates[(old @waiting)[slot]]
   spec was_true = (old self).knows(likeness)
+    and (old self).is_seated()
     and (old self).wins(slot, likeness)
     and (old self).has_true_setbacks(old @shown + [entry], likeness)
   claim if succeeds and was_true { @has_true_setbacks(@shown + [entry], likeness) }
@@ -47,6 +48,7 @@ fn Draft.pass_over<Item: Owned, E>(edit self, slot: Size, likeness: fn(Item, Ite
     if @seating.seats[index] is not none {
       // Its own pin is the only reason.
     } else if @seating.seats[winner] == position {
+      proof seat_holds_back(self, index, likeness)
       setback.is_behind_pin = true
     } else if @strain(index) == winning_strain {
       @compare(index, floor: none, likeness)
@@ -87,7 +89,7 @@ fn Tally.note_full(self, edit full: List<Size>, buckets: [Size], position: Size)
 // Returns the demotions of these candidates, in the same order.
 fn Draft.demotions(self, indexes: [Size], pins: [Pin]) -> List<Demotion> {
   proved require @has_notes(), are_unseen(indexes, @candidates, @shown[..@tally.start])
-  proved require are_seats(@seating.holders, @candidates, pins, @shown[..@tally.start])
+  proved require identical(@pins, pins), are_consistent(pins)
 
   claim never panics
   claim every demotion in result { @gives_all(demotion) and names_own_pin(demotion, pins) }
@@ -118,6 +120,7 @@ fn Draft.demotions(self, indexes: [Size], pins: [Pin]) -> List<Demotion> {
 fn Draft.reasons(self, index: Size, setback: Setback, pinned_at: Size?) -> List<Reason> {
   proved require index < @candidates.size and identical(@setbacks[index], some(setback))
   proved require not @shown.is_empty()
+  proved require (pinned_at else -1) == pinned_position(@pins, @candidates[index].id)
 
   claim never panics
   claim not result.is_empty()

@@ -7,6 +7,7 @@ part of varied
 type Draft<Item: Owned> {
   candidates: [Candidate<Item>],
   variety: Variety,
+  pins: ProofOnly<List<Pin>>,
   // The earlier pages, and then this one so far.
   shown: List<Candidate<Item>>,
   // The indexes of the candidates that are left, most relevant first. Picks come from near the
@@ -38,15 +39,13 @@ type Draft<Item: Owned> {
   claim every at in @tally.start..@shown.size {
     any candidate in @candidates { identical(@shown[at], candidate) }
   }
-  // A candidate that has a seat waits until its position comes, and is then shown there.
+  // A candidate that has a seat is waiting, and its seat is still to come.
   claim @seating.seats.size == @candidates.size
   claim every position, index in @seating.holders {
     index < @candidates.size
-      and if position < @shown.size {
-        @shown[position].id == @candidates[index].id
-      } else {
-        position < @shown.size + @waiting.size and @waiting.has(index)
-      }
+      and @shown.size <= position < @list_end
+      and @waiting.has(index)
+      and pinned_position(@pins, @candidates[index].id) >= @tally.start
   }
   // The tally and the breaches agree with the entries.
   claim @buckets.size == @candidates.size and @tally.lists_each(@buckets, @candidates)
@@ -57,7 +56,8 @@ type Draft<Item: Owned> {
   claim @setbacks.size == @candidates.size
   claim every index, noted in @setbacks {
     if noted is some(setback) {
-      @seating.seats[index] is not none or setback.has_cause(@buckets[index])
+      pinned_position(@pins, @candidates[index].id) >= @tally.start
+        or setback.has_cause(@buckets[index])
     }
   }
   // A resemblance names a pick, once there is one.
@@ -93,7 +93,7 @@ fn Draft.new(
   claim are_unseen(result.waiting.items(), candidates, old shown)
   claim if rules.are_plain() { result.is_plain() }
   claim are_missed(result.seating.missed, rules.pins, candidates, old shown)
-  claim are_seats(result.seating.holders, candidates, rules.pins, old shown)
+  claim identical(result.pins, rules.pins) and result.is_seated()
 
   waiting = rank_unseen(candidates, shown)
   seating = seat_pins(rules.pins, candidates, shown, waiting)
@@ -111,6 +111,7 @@ fn Draft.new(
   Draft {
     candidates,
     variety: rules.variety,
+    pins: proof_only(rules.pins),
     list_end: proof_only(shown.size + waiting.size),
     shown,
     waiting: Deque.of(waiting),
@@ -125,9 +126,10 @@ fn Draft.new(
 // Fills the next position.
 fn Draft.fill<Item: Owned + Copy, E>(edit self, likeness: fn(Item, Item) -> F64 fails E)
     fails Problem | E {
-  proved require @shown.size < @tally.end
+  proved require @shown.size < @tally.end, @is_seated()
 
   claim identical(@setting(), (old self).setting())
+  claim if succeeds { @is_seated() }
   claim if @variety == 0.0 or is_always_finite(likeness) { succeeds }
   claim if succeeds { @shown.size == old @shown.size + 1 }
   claim if succeeds {
@@ -145,6 +147,9 @@ fn Draft.fill<Item: Owned + Copy, E>(edit self, likeness: fn(Item, Item) -> F64 
   usual = @pinned_slot() else @choose(likeness)
   slot = @cap_saver(usual) else usual
   spec entry = @candidates[@waiting[slot]]
+  proof choice_may_go(self, usual, slot)
+  proof choice_is_due(self, usual, slot)
+  proof choice_is_unavoidable(self, usual, slot)
   proof setbacks_stay_true(self, entry, likeness)
   @pass_over(slot, likeness)
 
@@ -163,7 +168,7 @@ fn Draft.fill<Item: Owned + Copy, E>(edit self, likeness: fn(Item, Item) -> F64 
   }
 
   proof choice_is_fair(self, slot)
-  proof if @setting().are_fair(@shown) { fairness_grows(@setting(), @shown, entry) }
+  proof soundness_grows(@setting(), @shown, entry)
   proof choice_is_best(self, slot, likeness)
   proof best_grows(@setting(), @shown, entry, likeness)
   proof truth_lasts(@resemblances, @candidates, @shown, entry, likeness)
@@ -177,6 +182,10 @@ fn Draft.fill<Item: Owned + Copy, E>(edit self, likeness: fn(Item, Item) -> F64 
 fn Draft.pinned_slot(self) -> Size? { @slot_of(try @seating.holders.get(@shown.size)) }
 
 fn Draft.slot_of(self, held: Size) -> Size {
+  proved require @waiting.has(held)
+
+  claim result < @waiting.size and @waiting[result] == held
+
   for slot, index in @waiting {
     if index == held { return slot }
   }
@@ -187,6 +196,10 @@ fn Draft.slot_of(self, held: Size) -> Size {
 // If the slot that would get the next position breaks a cap there, returns that of the lowest pin
 // past the end that wouldn't. A pin that can be kept never gives up its position.
 fn Draft.cap_saver(self, usual: Size) -> Size? {
+  proved require usual < @waiting.size
+
+  claim @replaces(result else usual, usual)
+
   late = @seating.past_the_end
   index = @waiting[usual]
   if late.is_empty() or not @strain(index).breaks_a_cap { return none }
@@ -199,9 +212,21 @@ fn Draft.cap_saver(self, usual: Size) -> Size? {
 
 // Frees a candidate that's pinned past the end to take the next position.
 fn Draft.unseat(edit self, index: Size) {
+  proved require @is_seated(), @can_save(index), not @is_reserved_for_good()
+
+  claim never panics
+  claim @is_free(index) and not @seating.holders.has(@shown.size)
+  claim @is_seated_after(@shown + [@candidates[index]])
+  claim @tally.extends(old @tally) and identical(@setting(), (old self).setting())
+
+  proof late_seats_are_in_order(self)
   @seating.withdraw(index)
+  proof withdrawal_keeps_seats(old self, @seating, index)
   @tally.remove_seats(@shown.size)
+  proof each_list_lasts(old @tally, @tally, @buckets, @candidates)
+  spec unseated = @tally
   @tally.add_seats(@seating.holders, @buckets, @candidates, @shown)
+  proof each_list_lasts(unseated, @tally, @buckets, @candidates)
 }
 
 // Returns the unpinned slot with the greatest marginal relevance, among those that strain the
@@ -336,7 +361,7 @@ fn Draft.compare<Item: Owned, E>(
 
 // Gives the next position to the candidate in a slot.
 fn Draft.place<Item: Owned + Copy>(edit self, slot: Size) {
-  proved require @is_due(slot), @shown.size < @tally.end
+  proved require slot < @waiting.size, @shown.size < @tally.end, @can_take(@waiting[slot])
 
   claim never panics
   claim identical(@shown, old @shown + [@candidates[(old @waiting)[slot]]])
@@ -344,6 +369,7 @@ fn Draft.place<Item: Owned + Copy>(edit self, slot: Size) {
   claim @waiting.items() == (old @waiting.items()).without(slot)
   claim identical(@setting(), (old self).setting())
   claim if (old self).is_plain() { @is_plain() }
+  claim if (old self).is_seated() or (old self).is_seated_after(@shown) { @is_seated() }
 
   index = @waiting[slot]
   added = @breaches_by(index)
@@ -358,6 +384,7 @@ fn Draft.place<Item: Owned + Copy>(edit self, slot: Size) {
     proof each_list_lasts(old @tally, @tally, @buckets, @candidates)
   }
 
+  proof seats_outlast_pick(old self, @seating, index)
   @waiting.remove(slot)
   @shown.push(@candidates[index])
 }

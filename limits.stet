@@ -198,7 +198,19 @@ fn Tally.add_seats<Item: Owned>(
 
 // Stops counting the seats, which are all the members from this position on.
 fn Tally.remove_seats(edit self, position: Size) {
-  for edit bucket in @buckets { bucket.positions.truncate(bucket.count_before(position)) }
+  claim @extends(old self) and @has_only_before(old self, position)
+
+  for number in 0..@buckets.size {
+    invariant @extends(old self) and @buckets.size == old @buckets.size
+    invariant every other in 0..@buckets.size {
+      every at: Size {
+        @buckets[other].positions.has(at)
+          == ((old @buckets)[other].positions.has(at) and (other >= number or at < position))
+      }
+    }
+
+    @buckets[number].remove_from(position)
+  }
 }
 
 fn Bucket.add(edit self, position: Size) {
@@ -209,6 +221,14 @@ fn Bucket.add(edit self, position: Size) {
   }
 
   @positions.insert(@count_before(position), position)
+}
+
+fn Bucket.remove_from(edit self, position: Size) {
+  claim every at: Size {
+    @positions.has(at) == ((old @positions).has(at) and at < position)
+  }
+
+  @positions.truncate(@count_before(position))
 }
 
 fn Bucket.count_before(self, position: Int) -> Size {

@@ -52,7 +52,8 @@ fn seat_pins<Item: Owned>(
 
   claim result.seats.size == candidates.size
   claim are_missed(result.missed, pins, candidates, shown)
-  claim are_seats(result.holders, candidates, pins, shown)
+  claim are_seats(result.holders, candidates, pins, shown, shown.size + waiting.size)
+  claim result.lists_late(candidates, pins, shown.size + waiting.size)
   claim every index, candidate in candidates {
     (result.seats[index] is not none) == is_held(candidate.id, pins, shown)
   }
@@ -174,8 +175,14 @@ fn seat_pins<Item: Owned>(
 // Takes away the seat of a candidate that's pinned past the end. Each with a lower pin moves back
 // one seat, so that they still come as late as they can.
 fn Seating.withdraw(edit self, early: Size) {
+  proved require @past_the_end.has(early), @seats[early] is not none, @are_in_order()
+
+  claim @has_withdrawn(old self, early)
+
   var vacant = @release(early)
   for rank in reverse 0..@past_the_end.size {
+    invariant @is_withdrawing(old self, early, vacant, rank)
+
     index = @past_the_end[rank]
     if @seats[index] is some(seat) and seat < vacant {
       _ = @release(index)
@@ -212,6 +219,11 @@ fn Seating.reserve(edit self, position: Size, index: Size) {
 // Frees a candidate's seat, and returns it.
 fn Seating.release(edit self, index: Size) -> Size {
   proved require index < @seats.size, @seats[index] is not none
+
+  claim (old @seats)[index] == result and @seats == (old @seats).with_item_at(index, none)
+  claim every at: Size {
+    @holders.get(at) == if at == result { none } else { (old @holders).get(at) }
+  }
 
   position = @seats[index].take() else panic("only a held candidate is released")
   _ = @holders.swap_remove(position)

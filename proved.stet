@@ -53,20 +53,21 @@ pub fn page_for_finite_likeness(
   varied.next_page(candidates, rules, (a, b) => likenesses.get((a, b)) else 0.0, after)
 }
 
-// Several claims of `next_page` say that there are seats for which something holds. Only one
-// seating fits the rule, so they all speak of the same.
+// Several claims of `next_page` say of each position that there are seats for which something
+// holds. Only one seating fits the rule there, so they all speak of the same.
 pub proof fn seats_are_unique(
   a: Map<Size, Size>,
   b: Map<Size, Size>,
   candidates: [Candidate<Int>],
   pins: [Pin],
   earlier: [Candidate<Int>],
+  list_end: Int,
 ) {
-  require varied.are_seats(a, candidates, pins, earlier),
-    varied.are_seats(b, candidates, pins, earlier)
+  require varied.are_seats(a, candidates, pins, earlier, list_end),
+    varied.are_seats(b, candidates, pins, earlier, list_end)
   claim every position: Size { a.get(position) == b.get(position) }
 
-  seats_agree_from(0, a, b, candidates, pins, earlier)
+  seats_agree_from(0, a, b, candidates, pins, earlier, list_end)
 }
 
 proof fn seats_agree_from(
@@ -76,13 +77,14 @@ proof fn seats_agree_from(
   candidates: [Candidate<Int>],
   pins: [Pin],
   earlier: [Candidate<Int>],
+  list_end: Int,
 ) {
-  require varied.are_seats(a, candidates, pins, earlier),
-    varied.are_seats(b, candidates, pins, earlier)
-  decreases earlier.size + varied.unseen_count(candidates, earlier) - from
+  require varied.are_seats(a, candidates, pins, earlier, list_end),
+    varied.are_seats(b, candidates, pins, earlier, list_end)
+  decreases list_end - from
   claim every position: Size { position < from or a.get(position) == b.get(position) }
 
-  if from < earlier.size + varied.unseen_count(candidates, earlier) {
-    seats_agree_from(from + 1, a, b, candidates, pins, earlier)
+  if from < list_end {
+    seats_agree_from(from + 1, a, b, candidates, pins, earlier, list_end)
   }
 }

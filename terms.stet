@@ -87,23 +87,18 @@ pub spec data Setting<Item: Owned> {
   candidates: List<Candidate<Item>>,
   limits: List<Limit>,
   variety: Variety,
-  seats: Map<Size, Size>,
+  pins: List<Pin>,
   start: Size,
   end: Size,
   list_end: Size,
 }
 
-pub spec fn Page.setting(
-  self,
-  candidates: [Candidate<Item>],
-  rules: Rules,
-  seats: Map<Size, Size>,
-) -> Setting<Item> {
+pub spec fn Page.setting(self, candidates: [Candidate<Item>], rules: Rules) -> Setting<Item> {
   Setting {
     candidates,
     limits: rules.limits,
     variety: rules.variety,
-    seats,
+    pins: rules.pins,
     start: @start,
     end: @next.shown.size,
     list_end: @next.shown.size + @remaining,
@@ -114,5 +109,5 @@ pub spec fn Page.setting(
 pub spec fn Setting.is_free(self, index: Int, before: [Candidate<Item>]) -> Bool {
   0 <= index < @candidates.size
     and not has_id(before, @candidates[index].id)
-    and every _, holder in @seats { holder != index }
+    and not is_held(@candidates[index].id, @pins, before)
 }

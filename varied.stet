@@ -6,7 +6,8 @@ import json { Json }
 
 part demotions, draft, limits, pins, ranking, state, variety
 part terms, terms/demotions, terms/limits, terms/pins, terms/spacing, terms/variety
-part proofs/counting, proofs/drafting, proofs/fitting, proofs/seating, proofs/setbacks, proofs/worth
+part proofs/counting, proofs/drafting, proofs/fitting, proofs/saving, proofs/seating
+part proofs/setbacks, proofs/worth
 
 // One result that may be shown. The id says which results are the same from one page to the next.
 // A higher score is more relevant. The item is the caller's own, and is what likeness compares.
@@ -202,13 +203,9 @@ pub fn next_page<Item: Owned + Copy, E>(
     }
   }
 
-  // One whose pin is past the end of the list comes as late as it can, and not before.
-  claim if succeeds {
-    any seats: Map<Size, Size> {
-      are_seats(seats, candidates, rules.pins, old after.shown)
-        and are_kept(seats, candidates, result.next.shown)
-    }
-  }
+  // One whose pin is past the end of the list comes as late as it can. It comes sooner just when
+  // that saves a cap, and no lower pin would.
+  claim if succeeds { result.setting(candidates, rules).are_due(result.next.shown) }
 
   // The page reports each pin that can't be kept, with the true cause, and no other.
   claim if succeeds {
@@ -222,40 +219,23 @@ pub fn next_page<Item: Owned + Copy, E>(
 
   // A limit gives way only to a pin, or when no free candidate fits beside the pins.
   claim if succeeds {
-    any seats: Map<Size, Size> {
-      are_seats(seats, candidates, rules.pins, old after.shown)
-        and result.setting(candidates, rules, seats).are_fair(result.next.shown)
-    }
+    result.setting(candidates, rules).are_fair(result.next.shown)
   }
 
   // When spacing has to give, no free candidate that does as well on the caps would have stood
   // farther from its nearest repeat.
   claim if succeeds {
-    any seats: Map<Size, Size> {
-      are_seats(seats, candidates, rules.pins, old after.shown)
-        and result.setting(candidates, rules, seats).are_spread(result.next.shown)
-    }
+    result.setting(candidates, rules).are_spread(result.next.shown)
   }
 
   // Of the free candidates that fit, the entry has the greatest marginal relevance.
   claim if succeeds {
-    any seats: Map<Size, Size> {
-      are_seats(seats, candidates, rules.pins, old after.shown)
-        and result.setting(candidates, rules, seats).are_best(result.next.shown, likeness)
-    }
+    result.setting(candidates, rules).are_best(result.next.shown, likeness)
   }
 
   // Apart from pins that can be kept, an entry breaks a cap only if all that's left would too.
   claim if succeeds {
-    every position in result.start..result.next.shown.size {
-      is_unavoidable(
-        result.next.shown[position],
-        candidates,
-        rules,
-        result.next.shown[..position],
-        result.start,
-      )
-    }
+    result.setting(candidates, rules).are_unavoidable(result.next.shown)
   }
 
   // Just the candidates that a less relevant one is put ahead of are demoted, each with a reason.
@@ -268,11 +248,7 @@ pub fn next_page<Item: Owned + Copy, E>(
 
   // Each of those reasons is true.
   claim if succeeds {
-    any seats: Map<Size, Size> {
-      are_seats(seats, candidates, rules.pins, old after.shown)
-        and result.setting(candidates, rules, seats)
-          .are_justified(result.demotions, result.next.shown, likeness)
-    }
+    result.setting(candidates, rules).are_justified(result.demotions, result.next.shown, likeness)
   }
 
   // A reason that names a pin names one that the caller gave.
@@ -295,7 +271,7 @@ pub fn next_page<Item: Owned + Copy, E>(
   for position in start..start + min(rules.page_size, plain_order.size) {
     invariant draft.shown.size == position
       and position + draft.waiting.size == start + plain_order.size
-    invariant identical(draft.setting(), setting) and draft.is_sound()
+    invariant identical(draft.setting(), setting) and draft.is_seated() and draft.is_sound()
     invariant draft.is_sound_for(likeness)
     invariant if rules.are_plain() {
       draft.is_plain() and are_most_relevant(draft.shown, candidates, start)
@@ -304,10 +280,7 @@ pub fn next_page<Item: Owned + Copy, E>(
     draft.fill(likeness)
   }
 
-  // These are the seats that the claims speak of.
-  prove are_seats(setting.seats, candidates, rules.pins, old after.shown)
-  proof seats_keep_pins(setting.seats, candidates, rules.pins, old after.shown, draft.shown)
-  proof fair_means_unavoidable(setting, rules, draft.shown)
+  proof due_entries_keep_pins(setting, draft.shown)
 
   demotions = draft.demotions(plain_order, rules.pins)
   proof given_reasons_are_true(draft, demotions, likeness)

@@ -116,6 +116,17 @@ spec fn Tally.has_added(self, earlier: Tally, groups: [Group], position: Size) -
   }
 }
 
+// The tally has just those of the earlier one's members that are before the position.
+spec fn Tally.has_only_before(self, earlier: Tally, position: Size) -> Bool {
+  every limit_number in 0..@limits.size {
+    every group: Text {
+      every at: Size {
+        @has(limit_number, group, at) == (at < position and earlier.has(limit_number, group, at))
+      }
+    }
+  }
+}
+
 proof fn lists_last(earlier: Tally, tally: Tally, numbers: [Size], groups: [Group]) {
   require tally.extends(earlier), earlier.lists(numbers, groups)
   claim tally.lists(numbers, groups)

@@ -66,6 +66,7 @@ spec fn Tally.is_measured_by(self, strain: Strain, buckets: [Size], position: In
     and (strain.caps == 0) == @fits_caps(buckets, position)
     and (strain.caps == 0 and strain.spacings == 0) == @fits_all(buckets, position)
     and (strain.caps > 0 or not strain.breaks_a_cap)
+    and (strain.spacings > 0 or strain.closeness == Int.min_value())
     and (not @start <= position <= @end or strain.breaks_a_cap == @breaks_a_cap(buckets, position))
 }
 
@@ -96,7 +97,7 @@ spec fn Draft.is_fair_choice(self, slot: Size) -> Bool {
 }
 
 // The next position is the seat of the slot's candidate, or is nobody's and that's a fair choice.
-spec fn Draft.is_due(self, slot: Size) -> Bool {
+spec fn Draft.is_usual(self, slot: Size) -> Bool {
   slot < @waiting.size
     and if @seating.holders.get(@shown.size) is some(holder) {
       @waiting[slot] == holder
@@ -105,8 +106,28 @@ spec fn Draft.is_due(self, slot: Size) -> Bool {
     }
 }
 
-// The promises about limits and demotions hold for the positions so far.
-spec fn Draft.is_sound(self) -> Bool { @setting().are_fair(@shown) and @has_notes() }
+// The next position is the candidate's seat, or is nobody's and the candidate has none.
+spec fn Draft.can_take(self, index: Size) -> Bool {
+  if @seating.holders.get(@shown.size) is some(holder) { index == holder } else { @is_free(index) }
+}
+
+spec fn Setting.are_sound(self, shown: [Candidate<Item>]) -> Bool {
+  @are_due(shown) and @are_fair(shown) and @are_unavoidable(shown)
+}
+
+proof fn soundness_grows<Item: Owned>(
+  setting: Setting<Item>,
+  shown: [Candidate<Item>],
+  entry: Candidate<Item>,
+) {
+  require setting.is_due(entry, shown),
+    setting.is_fair(entry, shown),
+    setting.is_unavoidable(entry, shown)
+  claim if setting.are_sound(shown) { setting.are_sound(shown + [entry]) }
+}
+
+// The promises about pins, limits and demotions hold for the positions so far.
+spec fn Draft.is_sound(self) -> Bool { @setting().are_sound(@shown) and @has_notes() }
 
 // So do those that depend on the likeness.
 spec fn Draft.is_sound_for<Item: Owned, E>(self, likeness: fn(Item, Item) -> F64 fails E) -> Bool {

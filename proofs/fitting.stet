@@ -7,7 +7,7 @@ spec fn Draft.setting(self) -> Setting<Item> {
     candidates: @candidates,
     limits: @tally.limits,
     variety: @variety,
-    seats: @seating.holders,
+    pins: @pins,
     start: @tally.start,
     end: @tally.end,
     list_end: @list_end,
@@ -18,8 +18,8 @@ proof fn room_is_real<Item: Owned>(draft: Draft<Item>, number: Size, group: Grou
   require number < draft.tally.buckets.size
   require draft.tally.buckets[number].limit.is_about(group.0),
     draft.tally.buckets[number].group == group.1
-  claim draft.tally.has_room(number, draft.shown.size)
-    == draft.setting().has_room(draft.tally.buckets[number].limit, group, draft.shown)
+  claim draft.tally.has_room(number, draft.shown.size) == draft.setting()
+    .has_room(draft.tally.buckets[number].limit, group, draft.shown, draft.seating.holders)
 
   positions = draft.tally.buckets[number].positions
   seats = draft.seating.holders
@@ -44,16 +44,16 @@ proof fn room_is_real<Item: Owned>(draft: Draft<Item>, number: Size, group: Grou
 proof fn fit_is_real<Item: Owned>(draft: Draft<Item>, index: Size) {
   require index < draft.candidates.size
   claim draft.tally.fits_caps(draft.buckets[index], draft.shown.size)
-    == draft.setting().fits_caps(draft.candidates[index].groups, draft.shown)
+    == draft.setting().fits_caps(draft.candidates[index].groups, draft.shown, draft.seating.holders)
   claim draft.tally.fits_all(draft.buckets[index], draft.shown.size)
-    == draft.setting().fits_all(draft.candidates[index].groups, draft.shown)
+    == draft.setting().fits_all(draft.candidates[index].groups, draft.shown, draft.seating.holders)
 
   prove draft.tally.lists(draft.buckets[index], draft.candidates[index].groups)
   prove every number, bucket in draft.tally.buckets {
     every group in draft.candidates[index].groups {
       if bucket.limit.is_about(group.0) and bucket.group == group.1 {
         draft.tally.has_room(number, draft.shown.size)
-          == draft.setting().has_room(bucket.limit, group, draft.shown)
+          == draft.setting().has_room(bucket.limit, group, draft.shown, draft.seating.holders)
       }
     }
   } by {
@@ -76,50 +76,29 @@ proof fn broken_cap_is_real<Item: Owned>(draft: Draft<Item>, index: Size) {
 }
 
 proof fn choice_is_fair<Item: Owned>(draft: Draft<Item>, slot: Size) {
-  require slot < draft.waiting.size,
-    draft.seating.holders.has(draft.shown.size) or draft.is_fair_choice(slot)
+  require draft.is_seated(), draft.is_usual(slot) or draft.saves_caps(slot)
   claim draft.setting().is_fair(draft.candidates[draft.waiting[slot]], draft.shown)
 
+  seats_are_for_the_held(draft)
   fit_is_real(draft, draft.waiting[slot])
-  if not draft.seating.holders.has(draft.shown.size) {
+  broken_cap_is_real(draft, draft.waiting[slot])
+  if draft.is_free(draft.waiting[slot]) {
+    seats = draft.seating.holders
     setting = draft.setting()
     entry = draft.candidates[draft.waiting[slot]]
     prove every index, other in draft.candidates {
       if setting.is_free(index, draft.shown) {
         (not breaks_a_cap(entry.groups, setting.limits, draft.shown, setting.start)
             or breaks_a_cap(other.groups, setting.limits, draft.shown, setting.start))
-          and (setting.fits_caps(entry.groups, draft.shown)
-            or not setting.fits_caps(other.groups, draft.shown))
-          and (setting.fits_all(entry.groups, draft.shown)
-            or not setting.fits_all(other.groups, draft.shown))
+          and (setting.fits_caps(entry.groups, draft.shown, seats)
+            or not setting.fits_caps(other.groups, draft.shown, seats))
+          and (setting.fits_all(entry.groups, draft.shown, seats)
+            or not setting.fits_all(other.groups, draft.shown, seats))
       }
     } by {
       fit_is_real(draft, index)
       broken_cap_is_real(draft, index)
     }
-  }
-}
-
-proof fn fairness_grows<Item: Owned>(
-  setting: Setting<Item>,
-  shown: [Candidate<Item>],
-  entry: Candidate<Item>,
-) {
-  require setting.are_fair(shown), setting.is_fair(entry, shown)
-  claim setting.are_fair(shown + [entry])
-}
-
-// The candidates that have seats are just those that are held, so the rule can do without seats.
-proof fn fair_means_unavoidable<Item: Owned>(
-  setting: Setting<Item>,
-  rules: Rules,
-  shown: [Candidate<Item>],
-) {
-  require setting.limits == rules.limits, setting.start <= shown.size, setting.are_fair(shown)
-  require are_seats(setting.seats, setting.candidates, rules.pins, shown[..setting.start]),
-    are_kept(setting.seats, setting.candidates, shown)
-  claim every position in setting.start..shown.size {
-    is_unavoidable(shown[position], setting.candidates, rules, shown[..position], setting.start)
   }
 }
 

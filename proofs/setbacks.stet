@@ -196,7 +196,8 @@ proof fn full_buckets_hold_back<Item: Owned, E>(
   require index < draft.candidates.size
   claim every number in draft.buckets[index] {
     number < draft.tally.buckets.size
-      and (draft.tally.has_room(number, draft.shown.size)
+      and (not draft.is_seated()
+        or draft.tally.has_room(number, draft.shown.size)
         or draft.setting().holds_back(
           :would_break(draft.tally.buckets[number].limit, draft.tally.buckets[number].group),
           index,
@@ -208,11 +209,22 @@ proof fn full_buckets_hold_back<Item: Owned, E>(
     prove every group in draft.candidates[index].groups {
       if bucket.limit.is_about(group.0) and bucket.group == group.1 {
         draft.tally.has_room(number, draft.shown.size)
-          == draft.setting().has_room(bucket.limit, group, draft.shown)
+          == draft.setting().has_room(bucket.limit, group, draft.shown, draft.seating.holders)
       }
     } by {
       room_is_real(draft, number, group)
     }
+  }
+}
+
+proof fn seat_holds_back<Item: Owned, E>(
+  draft: Draft<Item>,
+  index: Size,
+  likeness: fn(Item, Item) -> F64 fails E,
+) {
+  require index < draft.candidates.size, draft.seating.holders.has(draft.shown.size)
+  claim if draft.is_seated() {
+    draft.setting().holds_back(:behind_pin, index, draft.shown, likeness)
   }
 }
 
@@ -246,10 +258,11 @@ proof fn resemblance_holds_back<Item: Owned, E>(
   }
 }
 
-// The reason comes from the candidate's seat, or from its setback.
+// The reason comes from the candidate's pin, or from its setback.
 spec fn Draft.gives(self, reason: Reason, index: Size) -> Bool {
   index < @candidates.size and @setbacks[index] is some(setback) and match reason {
-    :pinned_at(_) => @seating.seats[index] is not none
+    :pinned_at(position) =>
+      position >= @tally.start and pinned_position(@pins, @candidates[index].id) == position
     :would_break(limit, group) => any number in setback.full_buckets {
       number < @tally.buckets.size
         and @tally.buckets[number].limit == limit

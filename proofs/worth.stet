@@ -81,13 +81,13 @@ spec fn Draft.wins_over<Item: Owned, E>(
       or (@strain_in(chosen) == @strain_in(other) and @prefers(chosen, other, likeness)))
 }
 
-// The next position is a seat, or the slot wins over all the others.
+// The slot's candidate has a seat, or it wins over all the others.
 spec fn Draft.wins<Item: Owned, E>(
   self,
   slot: Size,
   likeness: fn(Item, Item) -> F64 fails E,
 ) -> Bool {
-  @seating.holders.has(@shown.size)
+  (slot < @waiting.size and not @is_free(@waiting[slot]))
     or every other in 0..@waiting.size { @wins_over(slot, other, likeness) }
 }
 
@@ -146,17 +146,19 @@ proof fn choice_is_best<Item: Owned, E>(
   slot: Size,
   likeness: fn(Item, Item) -> F64 fails E,
 ) {
-  require slot < draft.waiting.size
-  claim if draft.wins(slot, likeness) and not draft.seating.holders.has(draft.shown.size) {
+  require slot < draft.waiting.size, draft.is_seated()
+  claim if draft.wins(slot, likeness) {
     draft.setting().is_best(draft.candidates[draft.waiting[slot]], draft.shown, likeness)
   } by {
     strains_are_measured(draft)
+    seats_are_for_the_held(draft)
     setting = draft.setting()
     chosen = draft.waiting[slot]
     prove every index, other in draft.candidates {
-      if index != chosen
+      if draft.is_free(chosen)
+          and index != chosen
           and setting.is_free(index, draft.shown)
-          and setting.fits_all(other.groups, draft.shown) {
+          and setting.fits_all(other.groups, draft.shown, draft.seating.holders) {
         ours = worth(draft.candidates[chosen], draft.variety, draft.shown, likeness)
         theirs = worth(other, draft.variety, draft.shown, likeness)
         ours > theirs or (ours == theirs and outranks(draft.candidates, chosen, index))

@@ -84,16 +84,21 @@ pub spec fn Setting.holds_back<Item: Owned, E>(
   opaque
 
   index < @candidates.size and match reason {
-    :pinned_at(_) => any _, holder in @seats { holder == index }
-    :would_break(limit, value) => @limits.has(limit) and any group in @candidates[index].groups {
-      group.1 == value and not @has_room(limit, group, before)
+    :pinned_at(position) =>
+      position >= @start and pinned_position(@pins, @candidates[index].id) == position
+    :would_break(limit, value) => @limits.has(limit) and any seats: Map<Size, Size> {
+      @has_seats(seats, before) and any group in @candidates[index].groups {
+        group.1 == value and not @has_room(limit, group, before, seats)
+      }
     }
     :resembles(id, greatest) => greatest > 0.0
       and greatest == greatest_likeness(@candidates[index].item, before, likeness)
       and any pick in before {
         pick.id == id and likeness_of(@candidates[index].item, pick.item, likeness) == greatest
       }
-    :behind_pin => @seats.has(before.size)
+    :behind_pin => any seats: Map<Size, Size> {
+      @has_seats(seats, before) and seats.has(before.size)
+    }
   }
 }
 

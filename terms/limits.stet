@@ -102,22 +102,26 @@ pub spec fn breaks_a_cap<Item: Owned>(
 
 // Unless it's at its own pin's position, the entry breaks a cap only if every candidate that's left
 // would too, apart from those whose pins can be kept.
-pub spec fn is_unavoidable<Item: Owned>(
+pub spec fn Setting.is_unavoidable(
+  self,
   entry: Candidate<Item>,
-  candidates: [Candidate<Item>],
-  rules: Rules,
   before: [Candidate<Item>],
-  start: Int,
 ) -> Bool {
   opaque
 
-  pinned_position(rules.pins, entry.id) == before.size
-    or not breaks_a_cap(entry.groups, rules.limits, before, start)
-    or every other in candidates {
+  pinned_position(@pins, entry.id) == before.size
+    or not breaks_a_cap(entry.groups, @limits, before, @start)
+    or every other in @candidates {
       has_id(before, other.id)
-        or (any pin in rules.pins { pin.id == other.id and can_be_kept(pin, candidates, before) })
-        or breaks_a_cap(other.groups, rules.limits, before, start)
+        or before.size <= pinned_position(@pins, other.id) < @list_end
+        or breaks_a_cap(other.groups, @limits, before, @start)
     }
+}
+
+pub spec fn Setting.are_unavoidable(self, shown: [Candidate<Item>]) -> Bool {
+  opaque
+
+  every position in @start..shown.size { @is_unavoidable(shown[position], shown[..position]) }
 }
 
 // The position has a member of the group, or is the seat of one.
@@ -136,49 +140,68 @@ pub spec fn has_member<Item: Owned>(
 
 // After these entries, the limit has room for another member of the group, beside those that have
 // seats.
-pub spec fn Setting.has_room(self, limit: Limit, group: Group, before: [Candidate<Item>]) -> Bool {
+pub spec fn Setting.has_room(
+  self,
+  limit: Limit,
+  group: Group,
+  before: [Candidate<Item>],
+  seats: Map<Size, Size>,
+) -> Bool {
   opaque
 
   not limit.is_about(group.0) or match limit {
-    :per_page(_, most) => range_list(@start, @end)
-        .count(at => has_member(at, group, before, @seats, @candidates))
-      < most
-    :in_total(_, most) => range_list(0, @list_end)
-        .count(at => has_member(at, group, before, @seats, @candidates))
-      < most
+    :per_page(_, most) =>
+      range_list(@start, @end).count(at => has_member(at, group, before, seats, @candidates)) < most
+    :in_total(_, most) =>
+      range_list(0, @list_end).count(at => has_member(at, group, before, seats, @candidates)) < most
     :spaced(_, gap) => every at in before.size - gap..before.size + gap + 1 {
-      not has_member(at, group, before, @seats, @candidates)
+      not has_member(at, group, before, seats, @candidates)
     }
   }
 }
 
-pub spec fn Setting.fits_caps(self, groups: [Group], before: [Candidate<Item>]) -> Bool {
+pub spec fn Setting.fits_caps(
+  self,
+  groups: [Group],
+  before: [Candidate<Item>],
+  seats: Map<Size, Size>,
+) -> Bool {
   opaque
 
   every limit in @limits {
-    every group in groups { limit is :spaced(_, _) or @has_room(limit, group, before) }
+    every group in groups {
+      limit is :spaced(_, _) or @has_room(limit, group, before, seats)
+    }
   }
 }
 
-pub spec fn Setting.fits_all(self, groups: [Group], before: [Candidate<Item>]) -> Bool {
+pub spec fn Setting.fits_all(
+  self,
+  groups: [Group],
+  before: [Candidate<Item>],
+  seats: Map<Size, Size>,
+) -> Bool {
   opaque
 
   every limit in @limits {
-    every group in groups { @has_room(limit, group, before) }
+    every group in groups { @has_room(limit, group, before, seats) }
   }
 }
 
-// Unless it's in a seat, the entry breaks a cap only if every free candidate would. It fits the
+// Unless it was held, the entry breaks a cap only if every free candidate would. It fits the
 // caps if any of those does, and fits all the limits if any does.
 pub spec fn Setting.is_fair(self, entry: Candidate<Item>, before: [Candidate<Item>]) -> Bool {
   opaque
 
-  @seats.has(before.size) or every index, other in @candidates {
-    if @is_free(index, before) {
-      (not breaks_a_cap(entry.groups, @limits, before, @start)
-          or breaks_a_cap(other.groups, @limits, before, @start))
-        and (@fits_caps(entry.groups, before) or not @fits_caps(other.groups, before))
-        and (@fits_all(entry.groups, before) or not @fits_all(other.groups, before))
+  is_held(entry.id, @pins, before) or any seats: Map<Size, Size> {
+    @has_seats(seats, before) and every index, other in @candidates {
+      if @is_free(index, before) {
+        (not breaks_a_cap(entry.groups, @limits, before, @start)
+            or breaks_a_cap(other.groups, @limits, before, @start))
+          and (@fits_caps(entry.groups, before, seats)
+            or not @fits_caps(other.groups, before, seats))
+          and (@fits_all(entry.groups, before, seats) or not @fits_all(other.groups, before, seats))
+      }
     }
   }
 }

@@ -1,4 +1,4 @@
-// What the claims mean by a seat, and by a missed pin.
+// What the claims mean by a seat, by coming forward, and by a missed pin.
 
 part of varied
 
@@ -16,21 +16,22 @@ pub spec fn pinned_position(pins: [Pin], id: Str) -> Int {
   pins[at].position
 }
 
-// The id isn't on the earlier pages, and is pinned at a position that they didn't fill.
+// The id isn't among the earlier entries, and is pinned at a position that they didn't fill.
 pub spec fn is_held<Item: Owned>(id: Str, pins: [Pin], earlier: [Candidate<Item>]) -> Bool {
   not has_id(earlier, id) and pinned_position(pins, id) >= earlier.size
 }
 
-// `seats` maps positions to indexes of candidates, and says where each held candidate goes.
+// `seats` maps positions to indexes of candidates. It says where each candidate that's held after
+// the earlier entries will go, unless one of them comes forward.
 pub spec fn are_seats<Item: Owned>(
   seats: Map<Size, Size>,
   candidates: [Candidate<Item>],
   pins: [Pin],
   earlier: [Candidate<Item>],
+  list_end: Int,
 ) -> Bool {
   opaque
 
-  list_end = earlier.size + unseen_count(candidates, earlier)
   wanted = candidates.map(candidate => pinned_position(pins, candidate.id))
   (every position, index in seats {
     earlier.size <= position < list_end
@@ -63,20 +64,60 @@ pub spec fn is_seat(
   }
 }
 
-// Each candidate that has a seat is there, or is yet to be shown if the list hasn't got that far.
-pub spec fn are_kept<Item: Owned>(
-  seats: Map<Size, Size>,
-  candidates: [Candidate<Item>],
-  shown: [Candidate<Item>],
+pub spec fn Setting.has_seats(self, seats: Map<Size, Size>, before: [Candidate<Item>]) -> Bool {
+  are_seats(seats, @candidates, @pins, before, @list_end)
+}
+
+// The candidate is yet to be shown, is pinned past the end, and would break no cap.
+pub spec fn Setting.can_save_caps(
+  self,
+  candidate: Candidate<Item>,
+  before: [Candidate<Item>],
 ) -> Bool {
-  every position, index in seats {
-    index < candidates.size
-      and if position < shown.size {
-        shown[position].id == candidates[index].id
-      } else {
-        not has_id(shown, candidates[index].id)
-      }
+  not has_id(before, candidate.id)
+    and pinned_position(@pins, candidate.id) >= @list_end
+    and not breaks_a_cap(candidate.groups, @limits, before, @start)
+}
+
+// The next position isn't held by a pin that can be kept, and what would go there breaks a cap.
+pub spec fn Setting.needs_saving(self, before: [Candidate<Item>], seats: Map<Size, Size>) -> Bool {
+  if seats.get(before.size) is some(holder) {
+    holder < @candidates.size
+      and pinned_position(@pins, @candidates[holder].id) >= @list_end
+      and breaks_a_cap(@candidates[holder].groups, @limits, before, @start)
+  } else {
+    every index, other in @candidates {
+      if @is_free(index, before) { breaks_a_cap(other.groups, @limits, before, @start) }
+    }
   }
+}
+
+// If a cap needs saving, the entry has the lowest pin of those that can. Otherwise a seat goes to
+// its holder, and any other position to a candidate that isn't held.
+pub spec fn Setting.is_due(self, entry: Candidate<Item>, before: [Candidate<Item>]) -> Bool {
+  opaque
+
+  any seats: Map<Size, Size> {
+    @has_seats(seats, before)
+      and if @needs_saving(before, seats)
+          and any other in @candidates { @can_save_caps(other, before) } {
+            @can_save_caps(entry, before) and every other in @candidates {
+              if @can_save_caps(other, before) {
+                pinned_position(@pins, entry.id) <= pinned_position(@pins, other.id)
+              }
+            }
+          } else if seats.get(before.size) is some(holder) {
+            holder < @candidates.size and @candidates[holder].id == entry.id
+          } else {
+            not is_held(entry.id, @pins, before)
+          }
+  }
+}
+
+pub spec fn Setting.are_due(self, shown: [Candidate<Item>]) -> Bool {
+  opaque
+
+  every position in @start..shown.size { @is_due(shown[position], shown[..position]) }
 }
 
 // The pin was kept on an earlier page, or its candidate is to come and the list has its position.

@@ -9,6 +9,7 @@ pub spec fn Setting.has_repeat_within(
   distance: Int,
   groups: [Group],
   before: [Candidate<Item>],
+  seats: Map<Size, Size>,
 ) -> Bool {
   opaque
 
@@ -16,7 +17,7 @@ pub spec fn Setting.has_repeat_within(
     limit is :spaced(facet, gap) and any group in groups {
       group.0 == facet and any at in before.size - gap..before.size + gap + 1 {
         before.size - distance <= at <= before.size + distance
-          and has_member(at, group, before, @seats, @candidates)
+          and has_member(at, group, before, seats, @candidates)
       }
     }
   }
@@ -24,14 +25,19 @@ pub spec fn Setting.has_repeat_within(
 
 // How many caps have no room for a candidate of these groups. A cap counts once for each different
 // group that it has no room for.
-pub spec fn Setting.caps_over(self, groups: [Group], before: [Candidate<Item>]) -> Int {
+pub spec fn Setting.caps_over(
+  self,
+  groups: [Group],
+  before: [Candidate<Item>],
+  seats: Map<Size, Size>,
+) -> Int {
   opaque
 
   @limits.sum(limit => range_list(0, groups.size).count(at => {
     0 <= at < groups.size
       and not groups[..at].has(groups[at])
       and limit is not :spaced(_, _)
-      and not @has_room(limit, groups[at], before)
+      and not @has_room(limit, groups[at], before, seats)
   }))
 }
 
@@ -42,22 +48,25 @@ pub spec fn Setting.does_as_well_on_caps(
   other: Candidate<Item>,
   entry: Candidate<Item>,
   before: [Candidate<Item>],
+  seats: Map<Size, Size>,
 ) -> Bool {
   entry_breaks = breaks_a_cap(entry.groups, @limits, before, @start)
   if breaks_a_cap(other.groups, @limits, before, @start) != entry_breaks { return entry_breaks }
-  @caps_over(other.groups, before) <= @caps_over(entry.groups, before)
+  @caps_over(other.groups, before, seats) <= @caps_over(entry.groups, before, seats)
 }
 
-// Unless it's in a seat, the entry is as far from its nearest repeat as any free candidate would be
+// Unless it was held, the entry is as far from its nearest repeat as any free candidate would be
 // that does as well on the caps.
 pub spec fn Setting.is_spread(self, entry: Candidate<Item>, before: [Candidate<Item>]) -> Bool {
   opaque
 
-  @seats.has(before.size) or every index, other in @candidates {
-    if @is_free(index, before) and @does_as_well_on_caps(other, entry, before) {
-      every distance: Size {
-        not @has_repeat_within(distance, entry.groups, before)
-          or @has_repeat_within(distance, other.groups, before)
+  is_held(entry.id, @pins, before) or any seats: Map<Size, Size> {
+    @has_seats(seats, before) and every index, other in @candidates {
+      if @is_free(index, before) and @does_as_well_on_caps(other, entry, before, seats) {
+        every distance: Size {
+          not @has_repeat_within(distance, entry.groups, before, seats)
+            or @has_repeat_within(distance, other.groups, before, seats)
+        }
       }
     }
   }

@@ -50,7 +50,7 @@ pub spec fn worth<Item: Owned, E>(
   candidate.score - variety * greatest_likeness(candidate.item, picks, likeness)
 }
 
-// Unless it's in a seat, the entry is worth more than any other free candidate that fits, or is
+// Unless it was held, the entry is worth more than any other free candidate that fits, or is
 // worth as much and outranks it.
 pub spec fn Setting.is_best<Item: Owned, E>(
   self,
@@ -60,12 +60,14 @@ pub spec fn Setting.is_best<Item: Owned, E>(
 ) -> Bool {
   opaque
 
-  @seats.has(before.size) or any chosen in 0..@candidates.size {
-    identical(@candidates[chosen], entry) and every index, other in @candidates {
-      if index != chosen and @is_free(index, before) and @fits_all(other.groups, before) {
-        ours = worth(entry, @variety, before, likeness)
-        theirs = worth(other, @variety, before, likeness)
-        ours > theirs or (ours == theirs and outranks(@candidates, chosen, index))
+  is_held(entry.id, @pins, before) or any seats: Map<Size, Size> {
+    @has_seats(seats, before) and any chosen in 0..@candidates.size {
+      identical(@candidates[chosen], entry) and every index, other in @candidates {
+        if index != chosen and @is_free(index, before) and @fits_all(other.groups, before, seats) {
+          ours = worth(entry, @variety, before, likeness)
+          theirs = worth(other, @variety, before, likeness)
+          ours > theirs or (ours == theirs and outranks(@candidates, chosen, index))
+        }
       }
     }
   }
