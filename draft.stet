@@ -150,6 +150,7 @@ fn Draft.fill<Item: Owned + Copy, E>(edit self, likeness: fn(Item, Item) -> F64 
   proof choice_may_go(self, usual, slot)
   proof choice_is_due(self, usual, slot)
   proof choice_is_unavoidable(self, usual, slot)
+  proof choice_is_spread(self, slot)
   proof setbacks_stay_true(self, entry, likeness)
   @pass_over(slot, likeness)
 
@@ -202,12 +203,25 @@ fn Draft.cap_saver(self, usual: Size) -> Size? {
 
   late = @seating.past_the_end
   index = @waiting[usual]
-  if late.is_empty() or not @strain(index).breaks_a_cap { return none }
+  if late.is_empty() or not @breaks_a_cap(index) { return none }
   if @seating.seats[index] is not none and not late.has(index) { return none }
 
-  @slot_of(try late.first_where(held => {
-    @seating.seats[held] is not none and not @strain(held).breaks_a_cap
-  }))
+  for rank, held in late {
+    invariant every lower in 0..rank { not @can_save(late[lower]) }
+
+    if @seating.seats[held] is not none and not @breaks_a_cap(held) { return @slot_of(held) }
+  }
+
+  none
+}
+
+fn Draft.breaks_a_cap(self, index: Size) -> Bool {
+  proved require index < @candidates.size
+
+  claim never panics
+  claim result == @breaks(index)
+
+  @strain(index).breaks_a_cap
 }
 
 // Frees a candidate that's pinned past the end to take the next position.
@@ -237,26 +251,22 @@ fn Draft.choose<Item: Owned, E>(edit self, likeness: fn(Item, Item) -> F64 fails
 
   claim if succeeds and (old self).is_plain() { result == 0 and @is_plain() }
 
-  claim if succeeds { @is_fair_choice(result) }
+  claim if succeeds { @is_fair_choice(result) and @is_least_strained(result) }
   claim if succeeds and (old self).knows(likeness) { @knows(likeness) and @wins(result, likeness) }
 
   claim if @variety == 0.0 or is_always_finite(likeness) { succeeds }
 
   proof some_candidate_is_free(self)
-  proof strains_are_measured(self)
-  proof worth_is_at_most_score(@candidates, @variety, @shown, likeness)
   var best: Bid? = none
   for slot in 0..@waiting.size {
     invariant if best is some(leader) {
       leader.slot < slot
         and @is_free(@waiting[leader.slot])
-        and @tally.is_measured_by(leader.strain, @buckets[@waiting[leader.slot]], @shown.size)
+        and leader.strain == @strain_in(leader.slot)
     }
 
-    invariant every index in @waiting.items()[..slot] {
-      if @is_free(index) {
-        best is some(leader) and @fits_as_well(@waiting[leader.slot], index)
-      }
+    invariant every other in 0..slot {
+      if @is_free(@waiting[other]) { best is some(leader) and leader.strain <= @strain_in(other) }
     }
 
     invariant if (old self).is_plain() {
@@ -281,15 +291,19 @@ fn Draft.choose<Item: Owned, E>(edit self, likeness: fn(Item, Item) -> F64 fails
       }
     }
 
-    invariant if best is some(leader) { leader.strain == @strain_in(leader.slot) }
-
     index = @waiting[slot]
     if @seating.seats[index] is not none { continue }
     proof known_worth_is_a_bound(self, index, likeness)
 
     // Scores only fall from here on, and nothing is worth more than its score.
     ideal = Bid { slot, strain: Strain {}, worth: @candidates[index].score }
-    if best is some(leader) and not ideal.beats(leader) { break }
+    prove ideal.worth <= @candidates[@waiting[0]].score
+    if best is some(leader) and not ideal.beats(leader) {
+      proof none_later_wins(self, leader.slot, slot, likeness)
+      break
+    }
+
+    prove not (old self).is_plain() or (best is none and slot == 0)
 
     var bid = Bid { slot, strain: @strain(index), worth: @known_worth(index) }
     if best is some(leader) and not bid.beats(leader) { continue }
@@ -308,6 +322,7 @@ fn Draft.choose<Item: Owned, E>(edit self, likeness: fn(Item, Item) -> F64 fails
   }
 
   prove best is not none
+  proof if best is some(leader) { least_strain_is_fair(self, leader.slot) }
   best?.slot else panic("an unpinned candidate is waiting for each free position")
 }
 
@@ -315,6 +330,7 @@ fn Draft.strain(self, index: Size) -> Strain {
   proved require index < @candidates.size
 
   claim never panics
+  claim if @buckets[index].is_empty() { result == Strain {} }
 
   @tally.strain(@buckets[index], @shown.size)
 }

@@ -244,6 +244,9 @@ fn Bucket.count_before(self, position: Int) -> Size {
 fn Bucket.distance_from(self, position: Size) -> Size {
   proved require not @positions.is_empty()
 
+  claim any at in @positions { at == position - result or at == position + result }
+  claim every at in @positions { at <= position - result or at >= position + result }
+
   next = @count_before(position)
   if next == 0 { return @positions[0] - position }
   behind = position - @positions[next - 1]
@@ -291,11 +294,15 @@ fn Tally.strain(self, buckets: [Size], position: Size) -> Strain {
   claim terminates
   claim if buckets.is_empty() { result == Strain {} }
   claim @is_measured_by(result, buckets, position)
+  claim result.caps == @caps_over(buckets, position)
+    and @is_closeness(result.closeness, buckets, position)
 
   var strain = Strain {}
   for done, number in buckets {
     invariant strain.caps + strain.spacings <= done and strain.excess <= done * (1 << 57)
     invariant @is_measured_by(strain, buckets[..done], position)
+    invariant strain.caps == @caps_over(buckets[..done], position)
+    invariant @is_closeness(strain.closeness, buckets[..done], position)
 
     excess = @excess(number, position)
     if excess <= 0 { continue }

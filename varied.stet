@@ -7,7 +7,7 @@ import json { Json }
 part demotions, draft, limits, pins, ranking, state, variety
 part terms, terms/demotions, terms/limits, terms/pins, terms/spacing, terms/variety
 part proofs/counting, proofs/drafting, proofs/fitting, proofs/saving, proofs/seating
-part proofs/setbacks, proofs/worth
+part proofs/setbacks, proofs/spreading, proofs/worth
 
 // One result that may be shown. The id says which results are the same from one page to the next.
 // A higher score is more relevant. The item is the caller's own, and is what likeness compares.

@@ -96,6 +96,22 @@ spec fn Draft.is_fair_choice(self, slot: Size) -> Bool {
   }
 }
 
+// No free candidate would strain the limits less than the one in this slot.
+spec fn Draft.is_least_strained(self, slot: Size) -> Bool {
+  every other, index in @waiting {
+    if @is_free(index) { @strain_in(slot) <= @strain_in(other) }
+  }
+}
+
+proof fn least_strain_is_fair<Item: Owned>(draft: Draft<Item>, slot: Size) {
+  require slot < draft.waiting.size,
+    draft.is_free(draft.waiting[slot]),
+    draft.is_least_strained(slot)
+  claim draft.is_fair_choice(slot)
+
+  strains_are_measured(draft)
+}
+
 // The next position is the seat of the slot's candidate, or is nobody's and that's a fair choice.
 spec fn Draft.is_usual(self, slot: Size) -> Bool {
   slot < @waiting.size
@@ -112,7 +128,7 @@ spec fn Draft.can_take(self, index: Size) -> Bool {
 }
 
 spec fn Setting.are_sound(self, shown: [Candidate<Item>]) -> Bool {
-  @are_due(shown) and @are_fair(shown) and @are_unavoidable(shown)
+  @are_due(shown) and @are_fair(shown) and @are_unavoidable(shown) and @are_spread(shown)
 }
 
 proof fn soundness_grows<Item: Owned>(
@@ -122,7 +138,8 @@ proof fn soundness_grows<Item: Owned>(
 ) {
   require setting.is_due(entry, shown),
     setting.is_fair(entry, shown),
-    setting.is_unavoidable(entry, shown)
+    setting.is_unavoidable(entry, shown),
+    setting.is_spread(entry, shown)
   claim if setting.are_sound(shown) { setting.are_sound(shown + [entry]) }
 }
 

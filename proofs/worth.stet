@@ -141,6 +141,30 @@ proof fn worth_is_at_most_score<Item: Owned, E>(
   }
 }
 
+// A leader that fits, and is worth the score in a slot, wins over all from there on.
+proof fn none_later_wins<Item: Owned, E>(
+  draft: Draft<Item>,
+  leader: Size,
+  from: Size,
+  likeness: fn(Item, Item) -> F64 fails E,
+) {
+  require leader < from < draft.waiting.size, draft.strain_in(leader) <= Strain {}
+  claim every other in from..draft.waiting.size {
+    draft.strain_in(leader) <= draft.strain_in(other)
+  }
+
+  claim if draft.worth(draft.waiting[leader], likeness)
+      >= draft.candidates[draft.waiting[from]].score {
+    every other in from..draft.waiting.size { draft.wins_over(leader, other, likeness) }
+  }
+
+  strains_are_measured(draft)
+  worth_is_at_most_score(draft.candidates, draft.variety, draft.shown, likeness)
+  prove every other in from..draft.waiting.size {
+    draft.worth(draft.waiting[other], likeness) <= draft.candidates[draft.waiting[from]].score
+  }
+}
+
 proof fn choice_is_best<Item: Owned, E>(
   draft: Draft<Item>,
   slot: Size,

@@ -33,12 +33,34 @@ pub spec fn Setting.caps_over(
 ) -> Int {
   opaque
 
-  @limits.sum(limit => range_list(0, groups.size).count(at => {
-    0 <= at < groups.size
-      and not groups[..at].has(groups[at])
-      and limit is not :spaced(_, _)
-      and not @has_room(limit, groups[at], before, seats)
-  }))
+  @limits.sum(limit => @groups_over(limit, groups, before, seats))
+}
+
+pub spec fn Setting.groups_over(
+  self,
+  limit: Limit,
+  groups: [Group],
+  before: [Candidate<Item>],
+  seats: Map<Size, Size>,
+) -> Int {
+  opaque
+
+  range_list(0, groups.size).count(at => @is_over_for(limit, groups, at, before, seats))
+}
+
+// The limit is a cap with no room for the group at this index, which isn't listed earlier.
+pub spec fn Setting.is_over_for(
+  self,
+  limit: Limit,
+  groups: [Group],
+  at: Int,
+  before: [Candidate<Item>],
+  seats: Map<Size, Size>,
+) -> Bool {
+  0 <= at < groups.size
+    and not groups[..at].has(groups[at])
+    and limit is not :spaced(_, _)
+    and not @has_room(limit, groups[at], before, seats)
 }
 
 // The caps give no reason to put the entry before the other. Breaking one counts first, and then
