@@ -206,9 +206,7 @@ fn Draft.cap_saver(self, usual: Size) -> Size? {
   if late.is_empty() or not @breaks_a_cap(index) { return none }
   if @seating.seats[index] is not none and not late.has(index) { return none }
 
-  for rank, held in late {
-    invariant every lower in 0..rank { not @can_save(late[lower]) }
-
+  for held in late {
     if @seating.seats[held] is not none and not @breaks_a_cap(held) { return @slot_of(held) }
   }
 

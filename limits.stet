@@ -200,17 +200,7 @@ fn Tally.add_seats<Item: Owned>(
 fn Tally.remove_seats(edit self, position: Size) {
   claim @extends(old self) and @has_only_before(old self, position)
 
-  for number in 0..@buckets.size {
-    invariant @extends(old self) and @buckets.size == old @buckets.size
-    invariant every other in 0..@buckets.size {
-      every at: Size {
-        @buckets[other].positions.has(at)
-          == ((old @buckets)[other].positions.has(at) and (other >= number or at < position))
-      }
-    }
-
-    @buckets[number].remove_from(position)
-  }
+  for number in 0..@buckets.size { @buckets[number].remove_from(position) }
 }
 
 fn Bucket.add(edit self, position: Size) {

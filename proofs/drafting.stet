@@ -108,8 +108,6 @@ proof fn least_strain_is_fair<Item: Owned>(draft: Draft<Item>, slot: Size) {
     draft.is_free(draft.waiting[slot]),
     draft.is_least_strained(slot)
   claim draft.is_fair_choice(slot)
-
-  strains_are_measured(draft)
 }
 
 // The next position is the seat of the slot's candidate, or is nobody's and that's a fair choice.

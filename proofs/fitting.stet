@@ -79,9 +79,7 @@ proof fn choice_is_fair<Item: Owned>(draft: Draft<Item>, slot: Size) {
   require draft.is_seated(), draft.is_usual(slot) or draft.saves_caps(slot)
   claim draft.setting().is_fair(draft.candidates[draft.waiting[slot]], draft.shown)
 
-  seats_are_for_the_held(draft)
   fit_is_real(draft, draft.waiting[slot])
-  broken_cap_is_real(draft, draft.waiting[slot])
   if draft.is_free(draft.waiting[slot]) {
     seats = draft.seating.holders
     setting = draft.setting()

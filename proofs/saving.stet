@@ -48,7 +48,6 @@ proof fn late_seat_leaves_none_free<Item: Owned>(draft: Draft<Item>) {
   claim if draft.seating.holders.has(draft.shown.size) and not draft.is_reserved_for_good() {
     every index in draft.waiting { not draft.is_free(index) }
   } by {
-    prove every at in draft.shown.size..draft.list_end { draft.seating.holders.has(at) }
     full_seating_seats_all(draft.seating, draft.shown.size, draft.waiting.items())
   }
 }
@@ -69,7 +68,6 @@ proof fn savers_are_real<Item: Owned>(draft: Draft<Item>) {
       and draft.can_save(index) == draft.setting().can_save_caps(candidate, draft.shown)
   } by {
     broken_cap_is_real(draft, index)
-    seats_are_for_the_held(draft)
   }
 }
 

@@ -91,10 +91,5 @@ proof fn due_entries_keep_pins<Item: Owned>(setting: Setting<Item>, shown: [Cand
     prove every at in 0..min(pin.position, shown.size) { shown[at].id != pin.id } by {
       if at >= setting.start { prove setting.is_due(shown[at], shown[..at]) }
     }
-
-    if pin.position < shown.size {
-      prove is_held(pin.id, setting.pins, shown[..pin.position])
-      prove setting.is_due(shown[pin.position], shown[..pin.position])
-    }
   }
 }

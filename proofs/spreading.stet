@@ -142,10 +142,6 @@ proof fn full_buckets_match_limits<Item: Owned>(draft: Draft<Item>, index: Size,
     full_buckets_match_limits(draft, index, count - 1)
     full_buckets_match_groups(draft, index, count - 1, groups.size)
     prove tally.lists(draft.buckets[index], groups)
-    prove every number in draft.buckets[index] {
-      tally.is_full_for(number, count - 1, groups[..groups.size], position)
-        == (tally.is_full_cap(number, position) and tally.buckets[number].limit_number == count - 1)
-    }
   }
 }
 
@@ -194,12 +190,7 @@ proof fn choice_is_spread<Item: Owned>(draft: Draft<Item>, slot: Size) {
         }
       }
     } by {
-      prove draft.waiting.has(index) and draft.is_free(index)
-      if draft.waiting.items().find(index) is some(its_slot) {
-        strain_is_real(draft, its_slot)
-        prove draft.strain_in(slot) <= draft.strain_in(its_slot)
-        prove draft.strain_in(slot).closeness <= draft.strain_in(its_slot).closeness
-      }
+      if draft.waiting.items().find(index) is some(its_slot) { strain_is_real(draft, its_slot) }
     }
   }
 }

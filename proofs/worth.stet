@@ -158,11 +158,7 @@ proof fn none_later_wins<Item: Owned, E>(
     every other in from..draft.waiting.size { draft.wins_over(leader, other, likeness) }
   }
 
-  strains_are_measured(draft)
   worth_is_at_most_score(draft.candidates, draft.variety, draft.shown, likeness)
-  prove every other in from..draft.waiting.size {
-    draft.worth(draft.waiting[other], likeness) <= draft.candidates[draft.waiting[from]].score
-  }
 }
 
 proof fn choice_is_best<Item: Owned, E>(
@@ -175,7 +171,6 @@ proof fn choice_is_best<Item: Owned, E>(
     draft.setting().is_best(draft.candidates[draft.waiting[slot]], draft.shown, likeness)
   } by {
     strains_are_measured(draft)
-    seats_are_for_the_held(draft)
     setting = draft.setting()
     chosen = draft.waiting[slot]
     prove every index, other in draft.candidates {
