@@ -31,7 +31,8 @@ None.
 - An item that's pinned past the end of this call's list waits for its seat, and the page reports the
   pin as missed for too few results. But at any position that isn't held by a pin that can be kept, if
   the item that would go there breaks a cap, the lowest such pin that would break none goes there
-  instead. It never comes forward just to save spacing.
+  instead, even if it breaks spacing or takes the room of a pin to come. It never comes forward just to
+  save spacing.
 - A more relevant candidate that isn't held, and is passed over that way, is demoted for the limits that
   it would break. Later pages report where the item that came forward was shown.
 - When nothing fits, a candidate that breaks no cap comes first. Then, counting the pins to come, the

@@ -54,7 +54,7 @@ gift card, big mug
 demo/main.stet is a longer example, and varied.stet documents every type.
 
 ## How a position is filled
-Positions count from 0, and run on across pages. A pinned position goes to its item. Any other goes to the candidate that fits the limits and has the greatest
+Positions count from 0, and run on across pages. A pinned position goes to its item. Any other normally goes to the candidate that fits the limits and has the greatest
 
     score - variety * (its greatest likeness to an earlier pick, on any page)
 
@@ -87,17 +87,19 @@ A call fails if two candidates share an id, if two pins share an id or a positio
 ## Speed
 A page of 20, with a cap, spacing, a pin and vectors of 64 numbers, takes about 0.5 ms from 1,000 candidates, 0.1 s from 100,000 and 1.5 s from a million. It can take five times that if nothing fits. Later pages cost more, since each candidate may be compared with every earlier pick. bench/main.stet measures these.
 
-A million candidates on one page take about 2 s, if variety is off and the limits are seldom in the way. Otherwise the time grows with the page's size times the number of candidates: 10,000 on one page take about 7 s with variety, and 40,000 take over a minute under a cap that most of them break.
+A million candidates on one page take about 2 s, if variety is off and the limits are seldom in the way. Otherwise the time grows with the page's size times the number of candidates: 10,000 on one page take about 7 s with variety, and 40,000 take over a minute under a cap that most of them break. Thousands of pins past the end are slow under a cap too: 10,000 on one page take about 7 s if they all break it.
 
 ## What's proved
 The claims are on `next_page` in varied.stet and in proved.stet, and their terms are in terms.stet and terms/. They're proved for items that are Ints, with any likeness that has no side effects. These hold for every call that returns a page.
 - No id appears twice across pages, even if the candidates or the rules change.
 - Every entry is one of the candidates, a page is full unless they've all been shown, and `remaining` is exact.
-- A pinned candidate that's yet to be shown is at its position if the page has it, and is kept back if a later page will. If the list ends first, it comes as late as it can. `missed_pins` has just the pins that can't be kept, each with its true cause.
-- An entry breaks a cap only if every candidate that's left would break one too. That leaves out candidates that are held for a pin, even one past the end: they may break a cap, and aren't brought forward to save one.
-- A position that isn't held for a pin goes to a candidate that fits the caps if any that isn't held does, and fits all the limits if any does. Fitting counts the earlier entries and the pins that are still to come, as rule 4 in NOTES.md says.
+- A pinned candidate that's yet to be shown is at its position if the page has it, and is kept back if a later page will. `missed_pins` has just the pins that can't be kept, each with its true cause.
+- One that's pinned past the end comes forward just when the item that would get the position breaks a cap, that item isn't at its own pin, and it's the lowest such pin that breaks none. Otherwise those come as late as they can, in their pins' order.
+- Unless it's at its own pin's position, an entry breaks a cap only if every candidate that's left would break one too, apart from those whose pins can be kept.
+- An entry that wasn't held for a pin fits the caps if any candidate that isn't held does, and fits all the limits if any does. Fitting counts the earlier entries and the pins that are still to come, as rule 4 in NOTES.md says.
+- No candidate that isn't held, and does as well on the caps, would have stood farther from its nearest repeat than such an entry does. Doing as well goes first by whether it breaks a cap, and then by how many caps have no room for it.
 - `breaches` has every cap and spacing rule that an entry breaks, given the entries before it, and no other.
-- If any candidate that isn't held fits all the limits, such a position goes to the one of those with the greatest marginal relevance, as floats compute it. A tie goes to the higher score, and then to the one given first.
+- An entry that wasn't held has the greatest marginal relevance, as floats compute it, of the candidates that aren't held and fit all the limits. A tie goes to the higher score, and then to the one given first.
 - Just the candidates that a less relevant one is put ahead of are demoted, from the first position where that happened. Each has a reason, and each reason was true at a position where it was overtaken. A reason that names a pin names one that you gave.
 - With no variety, pins or limits, the order is by falling score, and equal scores stay as you gave them.
 
@@ -106,7 +108,7 @@ A call with a likeness that's always finite fails only for a repeated id, a scor
 `next_page` never panics and always ends, even with a likeness that fails or changes its answers. That doesn't cover a panic or an endless loop in your own likeness, or running out of memory. The proofs rely on the claims of Stet's standard library, some of which are assumed there, such as that a sort only compares its own items.
 
 ## What's only tested
-- Which candidate is picked when none fits all the limits, beyond keeping the caps if one can. NOTES.md gives the order.
+- Which candidate is picked when none fits all the limits, beyond keeping the caps if one can, and spreading out repeats. NOTES.md gives the order.
 - That a demotion's reasons are the ones that held it back, and all of those. The proof would allow one that's true but made no difference, such as a resemblance with variety off.
 - Which resemblance a demotion names, if there were several.
 - The order of demotions, breaches and missed pins, and that none is listed twice, unless you repeat a limit.
