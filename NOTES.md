@@ -17,13 +17,24 @@ None.
      total from the start, toward a cap per page on its seat's page, and toward spacing near its seat.
    - Leaving room for a pin is never a reason to break a cap.
 5. With variety, pins and limits turned off, I get plain relevance order, with ties as I gave them.
+   A preference is a limit with a price, and is off at a price of 0.
 6. If a less relevant item was put ahead of mine, the page tells me why, and the reason is true.
-7. Of the candidates that fit and aren't held, a free position goes to the greatest marginal relevance.
+7. Of the candidates that fit the limits and aren't held, a free position goes to the greatest worth. So
+   with variety off, none of them is passed over for one that it outscores by more than its own charge.
+   - A candidate is *over* a preference, for each different group of its own in that facet: for a cap, by
+     the members too many that the group would have with it, and for spacing, by the items that the
+     nearest repeat falls short of the gap. Earlier pages and held seats count, as they do for fitting.
+   - Its *charge* is the price times the amount over, summed over all the preferences and groups. Its
+     *worth* is its marginal relevance less its charge.
 8. A call never panics or hangs, unless my own likeness does.
 9. When spacing has to give, no candidate that isn't held, and does as well on the caps, would have
    stood farther from its nearest repeat than an unpinned pick does.
    A *repeat* is an item that shares a group with it and lies within that facet's gap, under any
    spacing rule. It may be on an earlier page, or held in a seat that's still to come.
+10. The page tells me of every preference that an entry is over, and of no other. As with breaches, only
+    the entries before it count here, pinned or not. A price of 0 is reported too.
+11. With no preferences, or with every price 0, I get the entries, demotions and breaches that variety,
+    limits and pins alone give.
 
 ## Other rules
 - Caps come both per page and in total, and a limit has to say which.
@@ -38,7 +49,7 @@ None.
 - When nothing fits, a candidate that breaks no cap comes first. Then, counting the pins to come, the
   pick is the one that's over the fewest caps, and then the one whose nearest repeat is farthest away,
   with no repeat best of all. Only after that come the fewest spacing rules, the fewest members too
-  many, and marginal relevance.
+  many, and worth.
 - Each position is filled without looking ahead, apart from pins. So a late position may break a limit
   that some other order of the whole page would have kept.
 - Of two items that clash, the later one is reported as the breach, even if it's the pinned one.
@@ -49,3 +60,12 @@ None.
 - A cap of 0 hides nothing. A candidate that has the facet waits until all the others would break a cap
   too, and is then reported as a breach.
 - Facets, groups and ids are compared exactly as they're spelled.
+- Limits come first, whatever the price. A preference has no part in fitting or in spreading out repeats,
+  is never a breach, moves no pin, and brings no item forward.
+- A more relevant candidate that loses on worth is demoted for each preference and group that charged it
+  more than 0 there, and for resemblance only if that cost it something there. A position that's lost to
+  a limit or a pin gives neither reason.
+- A preference that's given twice charges twice, and has its concessions twice, as a repeated limit has
+  its breaches. A demotion lists the reason once.
+- Each preference's amounts are added up before they're priced, so the order of a candidate's groups
+  never changes its charge. Charges too large for a float are all equal, and the tie goes as any other.
