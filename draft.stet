@@ -103,11 +103,7 @@ fn Draft.new(
     end: shown.size + min(rules.page_size, waiting.size),
   }
 
-  tally.add_shown(shown)
-  buckets = tally.buckets_for_each(candidates)
-  spec unseated = tally
-  tally.add_seats(seating.holders, buckets, candidates, shown)
-  proof each_list_lasts(unseated, tally, buckets, candidates)
+  buckets = tally.add_all(seating.holders, candidates, shown)
   Draft {
     candidates,
     variety: rules.variety,
@@ -234,11 +230,7 @@ fn Draft.unseat(edit self, index: Size) {
   proof late_seats_are_in_order(self)
   @seating.withdraw(index)
   proof withdrawal_keeps_seats(old self, @seating, index)
-  @tally.remove_seats(@shown.size)
-  proof each_list_lasts(old @tally, @tally, @buckets, @candidates)
-  spec unseated = @tally
-  @tally.add_seats(@seating.holders, @buckets, @candidates, @shown)
-  proof each_list_lasts(unseated, @tally, @buckets, @candidates)
+  @tally.move_seats(@seating.holders, @buckets, @candidates, @shown)
 }
 
 // Returns the unpinned slot with the greatest marginal relevance, among those that strain the

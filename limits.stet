@@ -149,6 +149,29 @@ fn Tally.add(edit self, buckets: [Size], groups: ProofOnly<List<Group>>, positio
   }
 }
 
+// Counts the earlier pages and the seats, and returns the buckets of each candidate.
+fn Tally.add_all<Item: Owned>(
+  edit self,
+  seats: Map<Size, Size>,
+  candidates: [Candidate<Item>],
+  shown: [Candidate<Item>],
+) -> List<List<Size>> {
+  proved require @buckets.is_empty(), are_to_come(seats, candidates, shown)
+
+  claim @extends(old self) and @counts(shown, seats, candidates)
+  claim result.size == candidates.size and @lists_each(result, candidates)
+  claim if @limits.is_empty() {
+    every numbers in result { numbers.is_empty() }
+  }
+
+  @add_shown(shown)
+  buckets = @buckets_for_each(candidates)
+  spec unseated = self
+  @add_seats(seats, buckets, candidates, shown)
+  proof each_list_lasts(unseated, self, buckets, candidates)
+  buckets
+}
+
 // Counts the earlier pages.
 fn Tally.add_shown<Item: Owned>(edit self, shown: [Candidate<Item>]) {
   proved require @buckets.is_empty()
@@ -173,9 +196,7 @@ fn Tally.add_seats<Item: Owned>(
 ) {
   proved require @counts_first(shown.size, shown)
   proved require buckets.size == candidates.size and @lists_each(buckets, candidates)
-  proved require every position, index in seats {
-    position >= shown.size and index < candidates.size
-  }
+  proved require are_to_come(seats, candidates, shown)
 
   claim @extends(old self) and @counts(shown, seats, candidates)
 
@@ -194,6 +215,27 @@ fn Tally.add_seats<Item: Owned>(
     proof lists_last(old self, self, buckets[index], candidates[index].groups)
     @add(buckets[index], proof_only(candidates[index].groups), position)
   }
+}
+
+// Counts the held candidates at these seats, in place of the ones that they had.
+fn Tally.move_seats<Item: Owned>(
+  edit self,
+  seats: Map<Size, Size>,
+  buckets: [List<Size>],
+  candidates: [Candidate<Item>],
+  shown: [Candidate<Item>],
+) {
+  proved require @counts_entries(shown), are_to_come(seats, candidates, shown)
+  proved require buckets.size == candidates.size and @lists_each(buckets, candidates)
+
+  claim @extends(old self) and @counts(shown, seats, candidates)
+  claim @lists_each(buckets, candidates)
+
+  @remove_seats(shown.size)
+  proof each_list_lasts(old self, self, buckets, candidates)
+  spec unseated = self
+  @add_seats(seats, buckets, candidates, shown)
+  proof each_list_lasts(unseated, self, buckets, candidates)
 }
 
 // Stops counting the seats, which are all the members from this position on.

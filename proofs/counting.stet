@@ -93,6 +93,28 @@ spec fn Tally.counts_first<Item: Owned>(self, count: Int, shown: [Candidate<Item
   }
 }
 
+// The tally is right about these entries, whatever it has after them.
+spec fn Tally.counts_entries<Item: Owned>(self, shown: [Candidate<Item>]) -> Bool {
+  every limit_number, limit in @limits {
+    every group: Group {
+      every at in 0..shown.size {
+        if limit.is_about(group.0) {
+          @has(limit_number, group.1, at) == shown[at].groups.has(group)
+        }
+      }
+    }
+  }
+}
+
+// Each seat is a candidate's, and comes after these entries.
+spec fn are_to_come<Item: Owned>(
+  seats: Map<Size, Size>,
+  candidates: [Candidate<Item>],
+  shown: [Candidate<Item>],
+) -> Bool {
+  every position, index in seats { position >= shown.size and index < candidates.size }
+}
+
 // No group has a member at the position.
 spec fn Tally.is_open(self, position: Size) -> Bool {
   every limit_number, limit in @limits {
