@@ -17,11 +17,13 @@ type Draft<Item: Owned> {
   list_end: ProofOnly<Size>,
   seating: Seating,
   tally: Tally,
+  pricing: Pricing,
   // These three have an item for each index.
   buckets: List<List<Size>>,
   resemblances: List<Resemblance>,
   setbacks: List<Setback?>,
   breaches: List<Breach> = [],
+  concessions: List<Concession> = [],
 }
   claim has_distinct_ids(@candidates) and has_distinct_ids(@shown)
   claim has_finite_scores(@candidates) and is_ranked(@waiting.items(), @candidates)
@@ -104,6 +106,7 @@ fn Draft.new(
   }
 
   buckets = tally.add_all(seating.holders, candidates, shown)
+  pricing = Pricing.new(rules.preferences, seating.holders, candidates, shown, tally.end)
   Draft {
     candidates,
     variety: rules.variety,
@@ -113,6 +116,7 @@ fn Draft.new(
     waiting: Deque.of(waiting),
     seating,
     tally,
+    pricing,
     buckets,
     resemblances: List.filled(candidates.size, Resemblance {}),
     setbacks: List<Setback?>.filled(candidates.size, none),
@@ -231,6 +235,7 @@ fn Draft.unseat(edit self, index: Size) {
   @seating.withdraw(index)
   proof withdrawal_keeps_seats(old self, @seating, index)
   @tally.move_seats(@seating.holders, @buckets, @candidates, @shown)
+  @pricing.move_seats(@seating.holders, @candidates, @shown)
 }
 
 // Returns the unpinned slot with the greatest marginal relevance, among those that strain the
@@ -381,6 +386,7 @@ fn Draft.place<Item: Owned + Copy>(edit self, slot: Size) {
   added = @breaches_by(index)
   proof breaches_grow(@breaches, added, @tally.limits, @shown, @candidates[index], @tally.start)
   @breaches.append(added)
+  @concessions.append(@concessions_by(index))
 
   // A held candidate is already counted at its seat.
   if @seating.seats[index] is not none {
@@ -388,6 +394,7 @@ fn Draft.place<Item: Owned + Copy>(edit self, slot: Size) {
   } else {
     @tally.add(@buckets[index], proof_only(@candidates[index].groups), @shown.size)
     proof each_list_lasts(old @tally, @tally, @buckets, @candidates)
+    @pricing.add(index, @candidates, @shown.size)
   }
 
   proof seats_outlast_pick(old self, @seating, index)
@@ -436,4 +443,24 @@ fn Draft.breaches_by(self, index: Size) -> List<Breach> {
   }
 
   breaches
+}
+
+// The preferences that a candidate is over by going in the next position.
+fn Draft.concessions_by(self, index: Size) -> List<Concession> {
+  position = @shown.size
+  var concessions = List<Concession>()
+  for number in @pricing.buckets[index] {
+    amount = @pricing.tally.conceded(number, position)
+    if amount > 0 {
+      concessions.push(Concession {
+        position,
+        id: @candidates[index].id,
+        preference: @pricing.preference_of(number),
+        group: @pricing.tally.buckets[number].group,
+        amount,
+      })
+    }
+  }
+
+  concessions
 }

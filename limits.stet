@@ -5,7 +5,7 @@ part of varied
 // What one limit knows about one group, such as a cap on sellers about the seller Acme.
 type Bucket {
   limit: Limit,
-  limit_number: ProofOnly<Size>,
+  limit_number: Size,
   group: Text,
   // Where the group's members are, in rising order. That includes pins that are still to come.
   positions: List<Size> = [],
@@ -94,11 +94,7 @@ fn Tally.bucket_for(edit self, limit_number: Size, group: Text) -> Size {
 
   number = @numbers.get_or_insert((limit_number, group), @buckets.size)
   if number == @buckets.size {
-    @buckets.push(Bucket {
-      limit: @limits[limit_number],
-      limit_number: proof_only(limit_number),
-      group,
-    })
+    @buckets.push(Bucket { limit: @limits[limit_number], limit_number, group })
   }
 
   number

@@ -4,7 +4,7 @@ pub module
 
 import json { Json }
 
-part demotions, draft, limits, pins, ranking, state, variety
+part demotions, draft, limits, pins, preferences, ranking, state, variety
 part terms, terms/demotions, terms/limits, terms/pins, terms/spacing, terms/variety
 part proofs/counting, proofs/drafting, proofs/fitting, proofs/saving, proofs/seating
 part proofs/setbacks, proofs/spreading, proofs/worth
@@ -36,6 +36,14 @@ Limit is Shown {
   }
 }
 
+// How much score a candidate loses for each member or item by which it's over a preference.
+pub type Price = F64 where it >= 0.0 and it.is_finite()
+
+// A limit that gives way at a price. A candidate is over a cap by the members too many that its
+// group would have, and over spacing by the items that its nearest repeat falls short of the gap.
+// A price of 0 changes no order, but the page still reports the concessions.
+pub data Preference { limit: Limit, price: Price }
+
 // Puts a candidate at a position, whatever its score and the limits say. Positions count from 0,
 // and run on across pages.
 pub data Pin { position: Size, id: Text }
@@ -49,6 +57,7 @@ pub data Rules {
   page_size: PageSize = 10,
   variety: Variety = 0.0,
   limits: List<Limit> = [],
+  preferences: List<Preference> = [],
   pins: List<Pin> = [],
 }
 
@@ -61,6 +70,8 @@ pub data Page<Item: Owned> {
   demotions: List<Demotion>,
   // Every limit that an entry breaks, in order of position.
   breaches: List<Breach>,
+  // Every preference that an entry is over, in order of position.
+  concessions: List<Concession>,
   // Every pin, on any page, that wasn't kept or can't be with these candidates, in order of
   // position.
   missed_pins: List<MissedPin>,
@@ -101,6 +112,9 @@ Reason is Shown {
 
 // An entry that's one too many of its group, given the entries before it.
 pub data Breach { position: Size, id: Text, limit: Limit, group: Text }
+
+// An entry that's over a preference by this amount, given the entries before it.
+pub data Concession { position: Size, id: Text, preference: Preference, group: Text, amount: Int }
 
 pub data MissedPin { pin: Pin, cause: PinMiss }
 
@@ -292,6 +306,7 @@ pub fn next_page<Item: Owned + Copy, E>(
     entries: copy draft.shown[start..],
     demotions,
     breaches: take draft.breaches,
+    concessions: take draft.concessions,
     missed_pins: take draft.seating.missed,
     remaining: draft.waiting.size,
     next: State { shown: take draft.shown },

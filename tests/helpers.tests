@@ -1,4 +1,4 @@
-import varied { Candidate, Page, Pin, Rules, State, next_page }
+import varied { Candidate, Limit, Page, Pin, Preference, Price, Rules, State, next_page }
 
 // Makes candidates from ids such as "a1 a2 b1", most relevant first, with scores of 100, 99 and so
 // on. Each one's item is its id.
@@ -16,6 +16,8 @@ pub fn scored(id: Str, score: F64) -> Candidate<Text> {
 }
 
 pub fn pin(position: Size, id: Str) -> Pin { Pin { position, id } }
+
+pub fn prefer(limit: Limit, price: Price) -> Preference { Preference { limit, price } }
 
 pub fn ids(page: Page<Text>) -> Text { page.entries.map(entry => entry.id).join(" ") }
 
