@@ -8,6 +8,8 @@ type Setback {
   // The first position that it was passed over for.
   position: Size,
   full_buckets: List<Size> = [],
+  // These are buckets of the preferences' tally.
+  charged_buckets: List<Size> = [],
   resemblance: Resemblance? = none,
   is_behind_pin: Bool = false,
 }
@@ -51,13 +53,21 @@ fn Draft.pass_over<Item: Owned, E>(edit self, slot: Size, likeness: fn(Item, Ite
       proof seat_holds_back(self, index, likeness)
       setback.is_behind_pin = true
     } else if @strain(index) == winning_strain {
-      @compare(index, floor: none, likeness)
+      charge = @charge(index)
+      @compare(index, charge, floor: none, likeness)
       prove if was_true {
         @wins_over(slot, earlier_slot, likeness) and @prefers(slot, earlier_slot, likeness)
       }
 
       proof resemblance_holds_back(self, earlier_slot, slot, likeness)
-      setback.resemblance = @resemblances[index]
+      if charge > 0.0 {
+        @pricing.note_charged(edit setback.charged_buckets, index, position)
+      }
+
+      // With no charge it can only have lost on variety, and with one, that may have had no part.
+      if charge == 0.0 or @resemblances[index].likeness > 0.0 {
+        setback.resemblance = @resemblances[index]
+      }
     } else {
       prove not @tally.fits_all(@buckets[index], position)
       proof full_buckets_hold_back(self, index, likeness)
@@ -140,6 +150,13 @@ fn Draft.reasons(self, index: Size, setback: Setback, pinned_at: Size?) -> List<
 
     bucket = @tally.buckets[number]
     if setback.full_buckets.has(number) { reasons.push(:would_break(bucket.limit, bucket.group)) }
+  }
+
+  for number in @pricing.buckets[index] {
+    if setback.charged_buckets.has(number) {
+      group = @pricing.tally.buckets[number].group
+      reasons.push_unique(:charged_for(@pricing.preference_of(number), group))
+    }
   }
 
   if setback.resemblance is some(closest) {

@@ -238,8 +238,8 @@ fn Draft.unseat(edit self, index: Size) {
   @pricing.move_seats(@seating.holders, @candidates, @shown)
 }
 
-// Returns the unpinned slot with the greatest marginal relevance, among those that strain the
-// limits least. A tie goes to the earlier slot.
+// Returns the unpinned slot with the greatest worth, among those that strain the limits least. A
+// tie goes to the earlier slot.
 fn Draft.choose<Item: Owned, E>(edit self, likeness: fn(Item, Item) -> F64 fails E) -> Size
     fails Problem | E {
   proved require not @waiting.is_empty() and not @seating.holders.has(@shown.size)
@@ -300,7 +300,8 @@ fn Draft.choose<Item: Owned, E>(edit self, likeness: fn(Item, Item) -> F64 fails
 
     prove not (old self).is_plain() or (best is none and slot == 0)
 
-    var bid = Bid { slot, strain: @strain(index), worth: @known_worth(index) }
+    charge = @charge(index)
+    var bid = Bid { slot, strain: @strain(index), worth: @known_worth(index, charge) }
     if best is some(leader) and not bid.beats(leader) { continue }
 
     // A candidate that fits better than the leader wins whatever it is worth.
@@ -310,8 +311,8 @@ fn Draft.choose<Item: Owned, E>(edit self, likeness: fn(Item, Item) -> F64 fails
       none
     }
 
-    @compare(index, floor, likeness)
-    bid.worth = @known_worth(index)
+    @compare(index, charge, floor, likeness)
+    bid.worth = @known_worth(index, charge)
     if best is some(leader) and not bid.beats(leader) { continue }
     best = bid
   }
@@ -330,18 +331,27 @@ fn Draft.strain(self, index: Size) -> Strain {
   @tally.strain(@buckets[index], @shown.size)
 }
 
-// A candidate's marginal relevance as of its last `compare`, which is at least what it is now.
-fn Draft.known_worth(self, index: Size) -> F64 {
+fn Draft.charge(self, index: Size) -> F64 {
   proved require index < @candidates.size
 
   claim never panics
 
-  marginal_relevance(@candidates[index].score, @variety, @resemblances[index])
+  @pricing.charge(index, @shown.size)
+}
+
+// A candidate's worth by its last `compare`, which is at least what it's really worth.
+fn Draft.known_worth(self, index: Size, charge: F64) -> F64 {
+  proved require index < @candidates.size
+
+  claim never panics
+
+  worth_after(@resemblances[index], @candidates[index].score, @variety, charge)
 }
 
 fn Draft.compare<Item: Owned, E>(
   edit self,
   index: Size,
+  charge: F64,
   floor: F64?,
   likeness: fn(Item, Item) -> F64 fails E,
 ) fails Problem | E {
@@ -355,12 +365,13 @@ fn Draft.compare<Item: Owned, E>(
 
   claim if succeeds and (old self).knows(likeness) { @knows(likeness) }
   claim if succeeds and (old self).knows(likeness) {
-    @known_worth(index) == @worth(index, likeness)
-      or (floor is some(lowest) and @worth(index, likeness) <= @known_worth(index) <= lowest)
+    @known_worth(index, charge) == @worth(index, likeness)
+      or (floor is some(lowest)
+        and @worth(index, likeness) <= @known_worth(index, charge) <= lowest)
   }
 
   if @variety > 0.0 {
-    @resemblances[index].catch_up(@candidates[index], @shown, @variety, floor, likeness)
+    @resemblances[index].catch_up(@candidates[index], @shown, @variety, charge, floor, likeness)
   }
 
   prove if (old self).knows(likeness) {

@@ -42,7 +42,7 @@ pub spec fn are_consistent(pins: [Pin]) -> Bool {
 }
 
 pub spec fn Rules.are_plain(self) -> Bool {
-  @variety == 0.0 and @limits.is_empty() and @pins.is_empty()
+  @variety == 0.0 and @limits.is_empty() and @pins.is_empty() and cost_nothing(@preferences)
 }
 
 // The candidate at index `a` is the more relevant: it has the higher score, or has the same score
@@ -86,6 +86,7 @@ pub spec fn are_most_relevant<Item: Owned>(
 pub spec data Setting<Item: Owned> {
   candidates: List<Candidate<Item>>,
   limits: List<Limit>,
+  preferences: List<Preference>,
   variety: Variety,
   pins: List<Pin>,
   start: Size,
@@ -97,6 +98,7 @@ pub spec fn Page.setting(self, candidates: [Candidate<Item>], rules: Rules) -> S
   Setting {
     candidates,
     limits: rules.limits,
+    preferences: rules.preferences,
     variety: rules.variety,
     pins: rules.pins,
     start: @start,

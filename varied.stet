@@ -5,7 +5,8 @@ pub module
 import json { Json }
 
 part demotions, draft, limits, pins, preferences, ranking, state, variety
-part terms, terms/demotions, terms/limits, terms/pins, terms/spacing, terms/variety
+part terms, terms/demotions, terms/limits, terms/pins, terms/preferences, terms/spacing
+part terms/variety
 part proofs/counting, proofs/drafting, proofs/fitting, proofs/saving, proofs/seating
 part proofs/setbacks, proofs/spreading, proofs/worth
 
@@ -94,7 +95,10 @@ pub type Reason =
   | pinned_at(position: Size)
   // It would have been one too many of this group, counting the pins that are still to come.
   | would_break(limit: Limit, group: Text)
-  // It lost on variety, and the last time that it did, this was the earlier pick most like it.
+  // It lost on worth, and this preference charged it for this group there.
+  | charged_for(preference: Preference, group: Text)
+  // Variety helped it to lose, and the last time that it did, this was the earlier pick most like
+  // it.
   | resembles(id: Text, likeness: F64)
   // A less relevant candidate was pinned ahead of it.
   | behind_pin
@@ -104,6 +108,7 @@ Reason is Shown {
     match self {
       :pinned_at(position) => "is pinned at position {position}"
       :would_break(limit, group) => "would break {limit} ({group})"
+      :charged_for(preference, group) => "is charged for {preference.limit} ({group})"
       :resembles(id, likeness) => "resembles {id} ({likeness.to_fixed(2)})"
       :behind_pin => "is behind a pinned item"
     }

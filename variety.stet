@@ -8,12 +8,13 @@ part of varied
 type Resemblance { likeness: F64 = 0.0, position: Size = 0, compared: Size = 0 }
 
 // Compares the candidate with the picks that it hasn't been compared with yet. It stops early if
-// that brings the candidate's marginal relevance down to `floor`.
+// that brings the candidate's worth down to `floor`.
 fn Resemblance.catch_up<Item: Owned, E>(
   edit self,
   candidate: Candidate<Item>,
   shown: [Candidate<Item>],
   variety: Variety,
+  charge: F64,
   floor: F64?,
   likeness: fn(Item, Item) -> F64 fails E,
 ) fails Problem | E {
@@ -25,7 +26,7 @@ fn Resemblance.catch_up<Item: Owned, E>(
 
   claim if succeeds {
     @compared >= shown.size
-      or (floor is some(worth) and marginal_relevance(candidate.score, variety, self) <= worth)
+      or (floor is some(lowest) and worth_after(self, candidate.score, variety, charge) <= lowest)
   }
 
   for position in @compared..shown.size {
@@ -36,12 +37,13 @@ fn Resemblance.catch_up<Item: Owned, E>(
     if found <= @likeness { continue }
 
     (@likeness, @position) = (found, position)
-    if floor is some(worth) and marginal_relevance(candidate.score, variety, self) <= worth {
+    if floor is some(lowest) and worth_after(self, candidate.score, variety, charge) <= lowest {
       return
     }
   }
 }
 
-fn marginal_relevance(score: F64, variety: Variety, resemblance: Resemblance) -> F64 {
-  score - variety * resemblance.likeness
+// Marginal relevance less the charge.
+fn worth_after(resemblance: Resemblance, score: F64, variety: Variety, charge: F64) -> F64 {
+  score - variety * resemblance.likeness - charge
 }

@@ -6,6 +6,7 @@ spec fn Draft.setting(self) -> Setting<Item> {
   Setting {
     candidates: @candidates,
     limits: @tally.limits,
+    preferences: @pricing.preferences,
     variety: @variety,
     pins: @pins,
     start: @tally.start,

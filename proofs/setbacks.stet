@@ -268,6 +268,11 @@ spec fn Draft.gives(self, reason: Reason, index: Size) -> Bool {
         and @tally.buckets[number].limit == limit
         and @tally.buckets[number].group == group
     }
+    :charged_for(preference, group) => any number in setback.charged_buckets {
+      number < @pricing.tally.buckets.size
+        and @pricing.preference_of(number) == preference
+        and @pricing.tally.buckets[number].group == group
+    }
     :resembles(id, likeness) => setback.resemblance is some(closest)
       and closest.position < @shown.size
       and @shown[closest.position].id == id

@@ -111,9 +111,11 @@ proof fn known_worth_is_a_bound<Item: Owned, E>(
 ) {
   require index < draft.candidates.size
   claim if draft.knows(likeness) {
-    draft.worth(index, likeness) <= draft.known_worth(index) <= draft.candidates[index].score
+    draft.worth(index, likeness)
+        <= draft.known_worth(index, draft.charge(index))
+        <= draft.candidates[index].score
       and if draft.variety == 0.0 or draft.resemblances[index].compared == draft.shown.size {
-        draft.worth(index, likeness) == draft.known_worth(index)
+        draft.worth(index, likeness) == draft.known_worth(index, draft.charge(index))
       }
   } by {
     candidate = draft.candidates[index]

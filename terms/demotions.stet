@@ -91,6 +91,13 @@ pub spec fn Setting.holds_back<Item: Owned, E>(
         group.1 == value and not @has_room(limit, group, before, seats)
       }
     }
+    :charged_for(preference, value) => preference.price > 0.0
+      and @preferences.has(preference)
+      and any seats: Map<Size, Size> {
+        @has_seats(seats, before) and any group in @candidates[index].groups {
+          group.1 == value and @overrun(preference.limit, group, before, seats) > 0
+        }
+      }
     :resembles(id, greatest) => greatest > 0.0
       and greatest == greatest_likeness(@candidates[index].item, before, likeness)
       and any pick in before {

@@ -1,0 +1,162 @@
+import varied { Candidate, Page, Price, Reason, Rules, State, next_page }
+import ./helpers { ids, pin, prefer, scored, unrelated }
+
+// Makes candidates from ids and scores, such as "a1 90, b1 80".
+fn search(listing: Str) -> List<Candidate<Text>> {
+  listing.split_text(", ").map(item => {
+    [id, score] = item.words().list() else panic("an item is an id and a score")
+    scored(id, score.to_float() else panic("a score is a number"))
+  })
+}
+
+// A page's ids, and then a line for each concession, demotion and breach.
+fn describe(page: Page<Text>) -> List<Text> {
+  var lines: List<Text> = [ids(page)]
+  for over in page.concessions {
+    lines.push("{over.id} at {over.position} is over by {over.amount} ({over.group})")
+  }
+
+  for demotion in page.demotions {
+    reasons = demotion.reasons.map(reason => "{reason}").join(", ")
+    lines.push("{demotion.id} from {demotion.position} {reasons}")
+  }
+
+  for breach in page.breaches { lines.push("{breach.id} breaks {breach.limit}") }
+  lines
+}
+
+fn read_all(candidates: [Candidate<Text>], rules: Rules) -> List<Text> {
+  var lines = List<Text>(), state = State<Text>.new()
+  loop {
+    page = next_page(candidates, rules, unrelated, state)
+    lines.append(describe(page))
+    if page.remaining == 0 { return lines }
+    state = page.next
+  }
+}
+
+fn seller_gap_at(price: Price) -> Rules {
+  Rules { preferences: [prefer(:spaced("seller", 1), price)] }
+}
+
+test "a preference gives way when keeping it would cost more than its price" {
+  candidates = search("a1 90, a2 88, a3 86, b1 80, c1 5")
+  expect read_all(candidates, seller_gap_at(10.0)) == [
+    "a1 b1 a2 a3 c1",
+    "a3 at 3 is over by 1 (a)",
+    "a2 from 1 is charged for a seller gap of 1 (a)",
+    "a3 from 1 is charged for a seller gap of 1 (a)",
+  ]
+
+  // Here a2 ties with b1, and is the more relevant.
+  expect read_all(candidates, seller_gap_at(8.0)) == [
+    "a1 a2 b1 a3 c1",
+    "a2 at 1 is over by 1 (a)",
+    "a3 from 2 is charged for a seller gap of 1 (a)",
+  ]
+
+  expect read_all(candidates, seller_gap_at(0.0))
+    == ["a1 a2 a3 b1 c1", "a2 at 1 is over by 1 (a)", "a3 at 2 is over by 1 (a)"]
+}
+
+test "a cap charges for each member too many" {
+  candidates = search("a1 90, a2 89, a3 88, a4 87, b1 75, b2 62")
+  in_total = Rules { page_size: 2, preferences: [prefer(:in_total("seller", 1), 10.0)] }
+  expect read_all(candidates, in_total) == [
+    "a1 a2",
+    "a2 at 1 is over by 1 (a)",
+    "b1 a3",
+    "a3 at 3 is over by 2 (a)",
+    "a3 from 2 is charged for 1 per seller in total (a)",
+    "a4 from 2 is charged for 1 per seller in total (a)",
+    "a4 b2",
+    "a4 at 4 is over by 3 (a)",
+    "b2 at 5 is over by 1 (b)",
+  ]
+
+  per_page = Rules { page_size: 2, preferences: [prefer(:per_page("seller", 1), 10.0)] }
+  expect read_all(candidates, per_page) == [
+    "a1 a2",
+    "a2 at 1 is over by 1 (a)",
+    "a3 a4",
+    "a4 at 3 is over by 1 (a)",
+    "b1 b2",
+    "b2 at 5 is over by 1 (b)",
+  ]
+}
+
+test "spacing charges more for a nearer repeat, even across a page break" {
+  rules = Rules { page_size: 3, preferences: [prefer(:spaced("seller", 2), 10.0)] }
+  expect read_all(search("a1 90, a2 89, a3 88, b1 87, b2 86, b3 85"), rules) == [
+    "a1 b1 a2",
+    "a2 at 2 is over by 1 (a)",
+    "a2 from 1 is charged for a seller gap of 2 (a)",
+    "a3 from 1 is charged for a seller gap of 2 (a)",
+    "b2 a3 b3",
+    "b2 at 3 is over by 1 (b)",
+    "a3 at 4 is over by 1 (a)",
+    "b3 at 5 is over by 1 (b)",
+    "a3 from 3 is charged for a seller gap of 2 (a)",
+  ]
+}
+
+test "a seat that's still to come counts toward the charge, but not toward a concession" {
+  candidates = search("a1 90, b1 85, a2 10")
+  expect read_all(candidates, Rules { ..seller_gap_at(10.0), pins: [pin(1, "a2")] }) == [
+    "b1 a2 a1",
+    "a1 at 2 is over by 1 (a)",
+    "a1 from 0 is charged for a seller gap of 1 (a), is behind a pinned item",
+  ]
+
+  expect read_all(candidates, Rules { ..seller_gap_at(2.0), pins: [pin(1, "a2")] })
+    == ["a1 a2 b1", "a2 at 1 is over by 1 (a)", "b1 from 1 is behind a pinned item"]
+}
+
+test "limits come first, whatever the price" {
+  var candidates = search("a1 90, a2 80, b1 70")
+  for at in [0, 2] { candidates[at].groups.push(("brand", "X")) }
+  rules = Rules { ..seller_gap_at(1000.0), page_size: 2, limits: [:per_page("brand", 1)] }
+  expect read_all(candidates, rules) == ["a1 a2", "a2 at 1 is over by 1 (a)", "b1"]
+}
+
+test "no item that's pinned past the end comes forward for a preference" {
+  candidates = search("a1 90, a2 80, b1 70")
+  preferences = [prefer(:per_page("seller", 1), 1000.0)]
+  rules = Rules { page_size: 2, preferences, pins: [pin(10, "b1")] }
+  expect read_all(candidates, rules) == ["a1 a2", "a2 at 1 is over by 1 (a)", "b1"]
+  expect next_page(candidates, rules, unrelated).missed_pins.map(missed => missed.cause)
+    == [:too_few_results]
+}
+
+fn half_for_one_seller(a: Text, b: Text) -> F64 {
+  if a[0] == b[0] { 0.5 } else { 0.0 }
+}
+
+test "a charge and a resemblance add up, and both are reasons" {
+  candidates = search("a1 90, a2 85, b1 75")
+  page = next_page(candidates, Rules { ..seller_gap_at(6.0), variety: 12.0 }, half_for_one_seller)
+  expect describe(page)
+    == ["a1 b1 a2", "a2 from 1 is charged for a seller gap of 1 (a), resembles a1 (0.50)"]
+  only_one = each(Rules { variety: 12.0 }, seller_gap_at(6.0))
+  expect ids(next_page(candidates, only_one, half_for_one_seller)) == "a1 a2 b1"
+}
+
+test "each different group charges, and so does each preference" {
+  var candidates = search("a1 90, a2 85, b1 75, c1 65")
+  for at in [0, 1] {
+    candidates[at].groups.append([("tag", "x"), ("tag", "y"), ("tag", "y")])
+  }
+
+  var rules = Rules { preferences: [prefer(:per_page("tag", 1), 4.0)] }
+  expect read_all(candidates, rules)
+    == ["a1 a2 b1 c1", "a2 at 1 is over by 1 (x)", "a2 at 1 is over by 1 (y)"]
+
+  rules.preferences.push(prefer(:spaced("seller", 1), 4.0))
+  expect read_all(candidates, rules) == [
+    "a1 b1 a2 c1",
+    "a2 at 2 is over by 1 (x)",
+    "a2 at 2 is over by 1 (y)",
+    "a2 from 1 is charged for 1 per tag on a page (x), is charged for 1 per tag on a page (y), "
+      + "is charged for a seller gap of 1 (a)",
+  ]
+}
