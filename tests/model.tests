@@ -1,7 +1,9 @@
 // Compares the package with a slow model, which works everything out afresh at each position and
 // calls none of the package's code.
 import random
-import varied { Breach, Candidate, Demotion, Limit, Pin, Reason, Rules, State, next_page }
+import varied {
+  Breach, Candidate, Concession, Demotion, Limit, Pin, Preference, Reason, Rules, State, next_page,
+}
 import ./worlds { nearness, random_candidates, random_rules }
 
 type Result = Candidate<Int>
@@ -12,6 +14,7 @@ type Board { cells: List<Result?>, start: Int, rules: Rules }
 data Expected {
   entries: List<Result> = [],
   breaches: List<Breach> = [],
+  concessions: List<Concession> = [],
   // Each time that a candidate was passed over, with one reason.
   losses: List<Demotion> = [],
 }
@@ -67,6 +70,32 @@ fn Board.overruns(self, result: Result, position: Int, horizon: Int) -> List<(Li
       }
 
       if limited == facet and excess > 0 { found.push((limit, group, excess)) }
+    }
+  }
+
+  found
+}
+
+// Each preference and group that a result would be over at a position, and by how much, looking at
+// the cells before `horizon`.
+fn Board.overs(self, result: Result, position: Int, horizon: Int) -> List<(Preference, Text, Int)> {
+  var found = List<(Preference, Text, Int)>()
+  for preference in @rules.preferences {
+    for (facet, group) in Set.of(result.groups) {
+      var others = List<Int>()
+      for at, cell in @cells[..horizon] {
+        if cell is some(other) and other.groups.has((facet, group)) { others.push(at) }
+      }
+
+      items_between = others.map(at => (at - position).abs() - 1)
+      (preferred, amount) = match preference.limit {
+        :per_page(name, most) =>
+          (name, others.count(at => @start <= at < @start + @rules.page_size) + 1 - most)
+        :in_total(name, most) => (name, others.size + 1 - most)
+        :spaced(name, gap) => (name, gap - (items_between.min() else gap))
+      }
+
+      if preferred == facet and amount > 0 { found.push((preference, group, amount)) }
     }
   }
 
@@ -129,6 +158,15 @@ fn Board.closest(self, result: Result, position: Int) -> (Text, F64) {
   closest
 }
 
+fn Board.worth(self, result: Result, position: Int) -> F64 {
+  var worth = result.score - @rules.variety * @closest(result, position).1
+  for (preference, _, amount) in @overs(result, position, @cells.size) {
+    worth -= preference.price * F64(amount)
+  }
+
+  worth
+}
+
 fn Board.reasons(self, loser: Result, winner: Result, position: Int) -> List<Reason> {
   if @cells.has(loser) {
     return @rules.pins.filter(pin => pin.id == loser.id).map(pin => Reason.pinned_at(pin.position))
@@ -140,8 +178,12 @@ fn Board.reasons(self, loser: Result, winner: Result, position: Int) -> List<Rea
       .map(((limit, group, _)) => Reason.would_break(limit, group))
   }
 
+  var reasons = @overs(loser, position, @cells.size)
+    .filter(((preference, _, amount)) => preference.price * F64(amount) > 0.0)
+    .map(((preference, group, _)) => Reason.charged_for(preference, group))
   (id, likeness) = @closest(loser, position)
-  [:resembles(id, likeness)]
+  if @rules.variety * likeness > 0.0 { reasons.push(:resembles(id, likeness)) }
+  reasons
 }
 
 fn model_page(candidates: [Result], rules: Rules, shown: [Result]) -> Expected {
@@ -151,12 +193,7 @@ fn model_page(candidates: [Result], rules: Rules, shown: [Result]) -> Expected {
     board = pinned_board(shown + expected.entries, left, rules, shown.size)
     choices = left
       .filter(result => not board.cells.has(result))
-      .sorted_by(
-        result => (
-          board.misfit(result, position),
-          rules.variety * board.closest(result, position).1 - result.score,
-        )
-      )
+      .sorted_by(result => (board.misfit(result, position), -board.worth(result, position)))
 
     winner = board.saving_caps(board.cells[position] else choices[0], position)
     rank = left.find(winner) else panic("it was shown twice")
@@ -168,6 +205,10 @@ fn model_page(candidates: [Result], rules: Rules, shown: [Result]) -> Expected {
 
     for (limit, group, _) in board.overruns(winner, position, position) {
       expected.breaches.push(Breach { position, id: winner.id, limit, group })
+    }
+
+    for (preference, group, amount) in board.overs(winner, position, position) {
+      expected.concessions.push(Concession { position, id: winner.id, preference, group, amount })
     }
 
     expected.entries.push(left.remove(rank))
@@ -193,6 +234,7 @@ test "pages agree with the model, as the candidates and the rules change" (seed:
       page = next_page(candidates, rules, nearness, state)
       expected = model_page(candidates, rules, state.shown)
       expect page.entries == expected.entries and page.breaches == expected.breaches
+      expect page.concessions == expected.concessions
       expect page.next.shown == state.shown + page.entries
       expect page.remaining == by_relevance(candidates, page.next.shown).size
 
@@ -206,6 +248,10 @@ test "pages agree with the model, as the candidates and the rules change" (seed:
         expect demotion.position == losses[0].position
         expect demotion.reasons.all(reason => reasons.has(reason))
           and reasons.all(reason => demotion.reasons.has(reason))
+        expect demotion.reasons.all(
+          reason => reason is :would_break(_, _)
+            or demotion.reasons.count(each => each == reason) == 1
+        )
       }
 
       state = page.next

@@ -160,3 +160,68 @@ test "each different group charges, and so does each preference" {
       + "is charged for a seller gap of 1 (a)",
   ]
 }
+
+test "a preference that's given twice charges twice, and is one reason" {
+  once = seller_gap_at(6.0)
+  twice = Rules { preferences: once.preferences + once.preferences }
+  candidates = search("a1 90, a2 85, b1 75")
+  expect ids(next_page(candidates, once, unrelated)) == "a1 a2 b1"
+  expect read_all(candidates, twice)
+    == ["a1 b1 a2", "a2 from 1 is charged for a seller gap of 1 (a)"]
+}
+
+test "a reason carries its preference, and a price of 0 is never one" {
+  priced = prefer(:spaced("seller", 1), 10.0)
+  rules = Rules { variety: 9.0, preferences: [prefer(:in_total("seller", 1), 0.0), priced] }
+  page = next_page(search("a1 90, a2 88, b1 80"), rules, unrelated)
+  expect page.demotions.flat_map(demotion => demotion.reasons) == [Reason.charged_for(priced, "a")]
+}
+
+test "a position that's lost to a limit gives no charge as a reason" {
+  rules = Rules { ..seller_gap_at(10.0), limits: [:spaced("seller", 1)] }
+  expect read_all(search("a1 90, a2 88, b1 80"), rules)
+    == ["a1 b1 a2", "a2 from 1 would break a seller gap of 1 (a)"]
+}
+
+test "when nothing fits, repeats are spread out first, and then worth decides" {
+  rules = Rules {
+    limits: [:spaced("seller", 2)],
+    preferences: [prefer(:in_total("category", 1), 1000.0)],
+    pins: [pin(0, "a1"), pin(1, "b2")],
+  }
+
+  expect ids(next_page(search("a1 9, b2 8, b3 7, a2 6"), rules, unrelated)) == "a1 b2 a2 b3"
+  expect ids(next_page(search("a1 9, b2 8, a2 7, a3 6"), rules, unrelated)) == "a1 b2 a3 a2"
+}
+
+test "the order of a candidate's groups doesn't break a tie" {
+  var candidates = search("a 9, b 8, c 7, d 0, e 0")
+  x = ("tag", "x")
+  y = ("tag", "y")
+  z = ("tag", "z")
+  candidates[0].groups = [x]
+  candidates[1].groups = [y]
+  candidates[2].groups = [z]
+
+  // As floats, 0.1 + 0.2 + 0.3 is more than 0.3 + 0.2 + 0.1.
+  candidates[3].groups = [x, y, z]
+  candidates[4].groups = [z, y, x]
+  rules = Rules { preferences: [prefer(:spaced("tag", 3), 0.1)] }
+  expect ids(next_page(candidates, rules, unrelated)) == "a b c d e"
+}
+
+test "a charge that overflows loses nothing" {
+  var candidates = search("a1 3, a2 2, a3 1, b1 0")
+  for at in 0..3 {
+    candidates[at].groups.append(List.filled_by(200, n => ("seller", "s{n}")))
+  }
+
+  price = each(1.0, F64.max_value())
+  rules = Rules { preferences: [prefer(:spaced("seller", 1 << 56), price)] }
+  page = next_page(candidates, rules, unrelated)
+  expect ids(page) == "a1 b1 a2 a3" and page.concessions.last()?.amount == 1 << 56
+}
+
+test "a price is finite and not negative" {
+  expect Price.of(each(-1.0, F64.infinity(), 0.0 / 0.0)) is none
+}

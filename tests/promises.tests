@@ -1,6 +1,6 @@
 // Checks what a reader would see over a whole list, with no knowledge of how it was chosen.
 import random
-import varied { Candidate, Limit, Page, Rules, State, next_page }
+import varied { Candidate, Limit, Page, Preference, Rules, State, next_page }
 import ./worlds { nearness, random_candidates, random_rules }
 
 fn read_to_end(candidates: [Candidate<Int>], rules: Rules) -> List<Page<Int>> {
@@ -146,7 +146,36 @@ test "without a cap per page, the page size doesn't change the order" (seed: Int
     candidates = random_candidates(edit rng)
     var rules = random_rules(edit rng)
     rules.limits.retain(limit => limit is not :per_page(_, _))
+    rules.preferences.retain(preference => preference.limit is not :per_page(_, _))
     expect order(read_to_end(candidates, rules))
       == order(read_to_end(candidates, Rules { ..rules, page_size: 99 }))
+  }
+}
+
+test "at a price of 0, preferences change nothing but the concessions" (seed: Int) {
+  var rng = random.new(seed)
+  for _ in 0..20 {
+    candidates = random_candidates(edit rng)
+    rules = random_rules(edit rng)
+    free = rules.preferences.map(preference => Preference { ..preference, price: 0.0 })
+    tried = read_to_end(candidates, Rules { ..rules, preferences: free })
+    without = read_to_end(candidates, Rules { ..rules, preferences: [] })
+    expect tried.size == without.size
+    for number, page in without {
+      expect page.entries == tried[number].entries and page.demotions == tried[number].demotions
+      expect page.breaches == tried[number].breaches and page.concessions == []
+    }
+  }
+}
+
+test "a limit that's also a preference is conceded just where it's breached" (seed: Int) {
+  var rng = random.new(seed)
+  for _ in 0..20 {
+    var rules = random_rules(edit rng)
+    rules.preferences = rules.limits.map(limit => Preference { limit, price: 0.5 })
+    for page in read_to_end(random_candidates(edit rng), rules) {
+      expect page.concessions.map(over => (over.position, over.preference.limit, over.group))
+        == page.breaches.map(breach => (breach.position, breach.limit, breach.group))
+    }
   }
 }

@@ -1,6 +1,6 @@
 // Makes small random searches, crowded enough that ties, clashes and missed pins are common.
 import random
-import varied { Candidate, Limit, Pin, Rules }
+import varied { Candidate, Limit, Pin, Preference, Rules }
 
 const facets: List<Text> = ["seller", "tag"]
 const most_ids = 14
@@ -32,6 +32,12 @@ pub fn random_candidates(edit rng: random.Rng) -> List<Candidate<Int>> {
 pub fn random_rules(edit rng: random.Rng) -> Rules {
   var rules = Rules { page_size: 1 + rng.below(6), variety: F64(rng.below(4)) / 2.0 }
   for _ in 0..rng.below(4) { rules.limits.push(random_limit(edit rng)) }
+  for _ in 0..rng.below(4) {
+    // Like the scores, prices are in quarters, so that the sums are exact and ties are common.
+    price = F64(rng.below(5)) / 4.0
+    rules.preferences.push(Preference { limit: random_limit(edit rng), price })
+  }
+
   for _ in 0..rng.below(5) {
     pin = Pin { position: rng.below(most_ids), id: "r{rng.below(most_ids)}" }
     if rules.pins.all(other => other.position != pin.position and other.id != pin.id) {
