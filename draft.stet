@@ -331,12 +331,13 @@ fn Draft.strain(self, index: Size) -> Strain {
   @tally.strain(@buckets[index], @shown.size)
 }
 
-fn Draft.charge(self, index: Size) -> F64 {
+// This is asked of every bid, so a page with no preferences shouldn't pay for a call.
+inline fn Draft.charge(self, index: Size) -> F64 {
   proved require index < @candidates.size
 
   claim never panics
 
-  @pricing.charge(index, @shown.size)
+  if @pricing.preferences.is_empty() { 0.0 } else { @pricing.charge(index, @shown.size) }
 }
 
 // A candidate's worth by its last `compare`, which is at least what it's really worth.

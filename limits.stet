@@ -111,6 +111,8 @@ fn Tally.buckets_for_each<Item: Owned>(
     every numbers in result { numbers.is_empty() }
   }
 
+  if @limits.is_empty() { return List.filled_by(candidates.size, _ => List<Size>()) }
+
   var lists = List<List<Size>>()
   lists.reserve(candidates.size)
   for index, candidate in candidates {

@@ -1,7 +1,7 @@
 // Times pages of ordinary and of awkward searches. Each item is a vector of 64 numbers.
 import math
 import random
-import varied { Candidate, Pin, Rules, State }
+import varied { Candidate, Pin, Preference, Rules, State }
 
 type Vector = List<F64>
 
@@ -45,9 +45,14 @@ fn main() {
     pins: [Pin { position: 3, id: "r7" }],
   }
 
+  preferences = rules.limits.map(limit => Preference { limit, price: 0.1 })
+  preferred = Rules { ..rules, limits: [], preferences }
+
   for count in [1_000, 100_000, 1_000_000] {
     time("{count} candidates", search(count, 50), rules, 5)
     time("{count} from one seller, so that nothing fits", search(count, 1), rules, 5)
+    time("{count} with preferences for limits", search(count, 50), preferred, 5)
+    time("{count} from one seller, with preferences", search(count, 1), preferred, 5)
   }
 
   time("10000 candidates, read to the end", search(10_000, 50), rules, 500)

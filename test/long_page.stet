@@ -1,7 +1,7 @@
 // Puts a million candidates on one page, as a caller does to reorder a whole list. That's timed
 // against a short page of the same candidates, so that the machine's speed doesn't matter.
 import random
-import varied { Candidate, PageSize, Pin, Rules }
+import varied { Candidate, PageSize, Pin, Preference, Rules }
 
 const count = 1_000_000
 
@@ -31,6 +31,10 @@ fn main() -> u8 {
     ("plain", Rules {}),
     ("spaced", Rules { limits: [:spaced("seller", 1)] }),
     ("under a cap", Rules { limits: [:in_total("seller", 2000)] }),
+    (
+      "with a preference",
+      Rules { preferences: [Preference { limit: :spaced("seller", 1), price: 0.1 }] },
+    ),
     ("pinned", Rules { pins: [Pin { position: 0, id: "r1" }, Pin { position: count, id: "r2" }] }),
   ]
 
