@@ -44,7 +44,7 @@ fn Draft.pass_over<Item: Owned, E>(edit self, slot: Size, likeness: fn(Item, Ite
     prove overtakes(entry, @candidates, index, @shown)
     var setback = @setbacks[index].take() else Setback { position }
     prove if was_true {
-      setback.is_true(index, @setting(), @tally.buckets, @shown + [entry], likeness)
+      setback.is_true(index, @setting(), @tally.buckets, @pricing, @shown + [entry], likeness)
     }
 
     if @seating.seats[index] is not none {
@@ -60,12 +60,13 @@ fn Draft.pass_over<Item: Owned, E>(edit self, slot: Size, likeness: fn(Item, Ite
       }
 
       proof resemblance_holds_back(self, earlier_slot, slot, likeness)
+      proof charges_hold_back(self, index, likeness)
       if charge > 0.0 {
         @pricing.note_charged(edit setback.charged_buckets, index, position)
       }
 
       // With no charge it can only have lost on variety, and with one, that may have had no part.
-      if charge == 0.0 or @resemblances[index].likeness > 0.0 {
+      if charge == 0.0 or @variety * @resemblances[index].likeness > 0.0 {
         setback.resemblance = @resemblances[index]
       }
     } else {
@@ -75,7 +76,7 @@ fn Draft.pass_over<Item: Owned, E>(edit self, slot: Size, likeness: fn(Item, Ite
     }
 
     prove if was_true {
-      setback.is_true(index, @setting(), @tally.buckets, @shown + [entry], likeness)
+      setback.is_true(index, @setting(), @tally.buckets, @pricing, @shown + [entry], likeness)
     }
 
     @setbacks[index] = setback
@@ -152,7 +153,14 @@ fn Draft.reasons(self, index: Size, setback: Setback, pinned_at: Size?) -> List<
     if setback.full_buckets.has(number) { reasons.push(:would_break(bucket.limit, bucket.group)) }
   }
 
-  for number in @pricing.buckets[index] {
+  spec broken = reasons.size
+  for at, number in @pricing.buckets[index] {
+    invariant reasons.size >= broken and every done in @pricing.buckets[index][..at] {
+      not setback.charged_buckets.has(done) or not reasons.is_empty()
+    }
+
+    invariant every reason in reasons { @gives(reason, index) and reason is not :pinned_at(_) }
+
     if setback.charged_buckets.has(number) {
       group = @pricing.tally.buckets[number].group
       reasons.push_unique(:charged_for(@pricing.preference_of(number), group))

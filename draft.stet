@@ -54,12 +54,17 @@ type Draft<Item: Owned> {
   claim @tally.start <= @shown.size <= @tally.end
   claim @tally.counts(@shown, @seating.holders, @candidates)
   claim are_breaches(@breaches, @tally.limits, @shown, @tally.start)
+  // So do the preferences' tally and the concessions.
+  claim @pricing.lists(@candidates)
+  claim @pricing.tally.start == @tally.start and @pricing.tally.end == @tally.end
+  claim @pricing.tally.counts(@shown, @seating.holders, @candidates)
+  claim are_concessions(@concessions, @pricing.preferences, @shown, @tally.start)
   // Whatever has been passed over will be given a reason.
   claim @setbacks.size == @candidates.size
   claim every index, noted in @setbacks {
     if noted is some(setback) {
       pinned_position(@pins, @candidates[index].id) >= @tally.start
-        or setback.has_cause(@buckets[index])
+        or setback.has_cause(@buckets[index], @pricing.buckets[index])
     }
   }
   // A resemblance names a pick, once there is one.
@@ -89,6 +94,7 @@ fn Draft.new(
   claim never panics
   claim result.waiting.size == unseen_count(candidates, old shown)
   claim result.tally.limits == rules.limits and result.tally.start == old shown.size
+  claim identical(result.pricing.preferences, rules.preferences)
   claim result.tally.end == old shown.size + min(rules.page_size, result.waiting.size)
   claim every resemblance in result.resemblances { resemblance == Resemblance {} }
   claim every setback in result.setbacks { setback is none }
@@ -229,6 +235,7 @@ fn Draft.unseat(edit self, index: Size) {
   claim never panics
   claim @is_free(index) and not @seating.holders.has(@shown.size)
   claim @is_seated_after(@shown + [@candidates[index]])
+  claim @pricing.tally.extends(old @pricing.tally)
   claim @tally.extends(old @tally) and identical(@setting(), (old self).setting())
 
   proof late_seats_are_in_order(self)
@@ -336,6 +343,9 @@ inline fn Draft.charge(self, index: Size) -> F64 {
   proved require index < @candidates.size
 
   claim never panics
+  claim identical(result, @charge_of(index))
+  claim result == 0.0
+    or any number in @pricing.buckets[index] { @pricing.charges(number, @shown.size) }
 
   if @pricing.preferences.is_empty() { 0.0 } else { @pricing.charge(index, @shown.size) }
 }
@@ -356,7 +366,7 @@ fn Draft.compare<Item: Owned, E>(
   floor: F64?,
   likeness: fn(Item, Item) -> F64 fails E,
 ) fails Problem | E {
-  proved require index < @candidates.size
+  proved require index < @candidates.size, identical(charge, @charge_of(index))
 
   claim if @variety == 0.0 or is_always_finite(likeness) { succeeds }
   claim if @variety == 0.0 { identical(self, old self) }
@@ -388,7 +398,7 @@ fn Draft.place<Item: Owned + Copy>(edit self, slot: Size) {
 
   claim never panics
   claim identical(@shown, old @shown + [@candidates[(old @waiting)[slot]]])
-  claim @tally.extends(old @tally)
+  claim @tally.extends(old @tally) and @pricing.tally.extends(old @pricing.tally)
   claim @waiting.items() == (old @waiting.items()).without(slot)
   claim identical(@setting(), (old self).setting())
   claim if (old self).is_plain() { @is_plain() }
@@ -397,8 +407,18 @@ fn Draft.place<Item: Owned + Copy>(edit self, slot: Size) {
   index = @waiting[slot]
   added = @breaches_by(index)
   proof breaches_grow(@breaches, added, @tally.limits, @shown, @candidates[index], @tally.start)
+  concessions = @concessions_by(index)
+  proof concessions_are_real(self, index, concessions)
+  proof concessions_grow(
+    @concessions,
+    concessions,
+    @pricing.preferences,
+    @shown,
+    @candidates[index],
+    @tally.start,
+  )
   @breaches.append(added)
-  @concessions.append(@concessions_by(index))
+  @concessions.append(concessions)
 
   // A held candidate is already counted at its seat.
   if @seating.seats[index] is not none {
@@ -459,9 +479,16 @@ fn Draft.breaches_by(self, index: Size) -> List<Breach> {
 
 // The preferences that a candidate is over by going in the next position.
 fn Draft.concessions_by(self, index: Size) -> List<Concession> {
+  proved require index < @candidates.size
+
+  claim never panics
+  claim @are_concessions_of(result, index, @pricing.buckets[index])
+
   position = @shown.size
   var concessions = List<Concession>()
-  for number in @pricing.buckets[index] {
+  for at, number in @pricing.buckets[index] {
+    invariant @are_concessions_of(concessions, index, @pricing.buckets[index][..at])
+
     amount = @pricing.tally.conceded(number, position)
     if amount > 0 {
       concessions.push(Concession {

@@ -67,9 +67,13 @@ fn Tally.buckets_for(edit self, groups: [Group]) -> List<Size> {
   var found = List<Size>()
   for limit_number in 0..@limits.size {
     invariant @lists_only(found, groups) and @extends(old self) and @has_same_members(old self)
+    invariant @are_in_order(found)
+      and every number in found { @limit_number_of(number) <= limit_number }
 
     for at, (facet, group) in groups {
       invariant @lists_only(found, groups) and @extends(old self) and @has_same_members(old self)
+      invariant @are_in_order(found)
+        and every number in found { @limit_number_of(number) <= limit_number }
       invariant every done in 0..limit_number {
         every each in groups { @lists_one(found, done, each) }
       }
@@ -301,6 +305,7 @@ fn Tally.excess(self, number: Size, position: Size) -> Int {
 
   claim never panics
   claim (result <= 0) == @has_room(number, position) and result <= 1 << 57
+  claim @buckets[number].limit is :spaced(_, _) or max(result, 0) == @over_by(number, position)
 
   bucket = @buckets[number]
   span = @span(bucket.limit, position)

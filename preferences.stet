@@ -10,6 +10,8 @@ type Pricing {
   // The tally's buckets for each candidate.
   buckets: List<List<Size>>,
 }
+  claim @tally.limits.size == @preferences.size
+  claim every number, preference in @preferences { @tally.limits[number] == preference.limit }
 
 // The page has the positions from the end of `shown` up to `end`.
 fn Pricing.new<Item: Owned>(
@@ -19,6 +21,12 @@ fn Pricing.new<Item: Owned>(
   shown: [Candidate<Item>],
   end: Size,
 ) -> Pricing {
+  proved require shown.size <= end, are_to_come(seats, candidates, shown)
+
+  claim identical(result.preferences, preferences)
+  claim result.tally.start == shown.size and result.tally.end == end
+  claim result.lists(candidates) and result.tally.counts(shown, seats, candidates)
+
   limits = preferences.map(preference => preference.limit)
   var tally = Tally { limits, start: shown.size, end }
   buckets = tally.add_all(seats, candidates, shown)
@@ -27,7 +35,13 @@ fn Pricing.new<Item: Owned>(
 
 // Counts a candidate that had no seat at a position.
 fn Pricing.add<Item: Owned>(edit self, index: Size, candidates: [Candidate<Item>], position: Size) {
+  proved require index < candidates.size, @lists(candidates), @tally.is_open(position)
+
+  claim @tally.extends(old @tally) and @lists(candidates)
+  claim @tally.has_added(old @tally, candidates[index].groups, position)
+
   @tally.add(@buckets[index], proof_only(candidates[index].groups), position)
+  proof each_list_lasts(old @tally, @tally, @buckets, candidates)
 }
 
 fn Pricing.move_seats<Item: Owned>(
@@ -36,33 +50,92 @@ fn Pricing.move_seats<Item: Owned>(
   candidates: [Candidate<Item>],
   shown: [Candidate<Item>],
 ) {
+  proved require @lists(candidates), @tally.counts_entries(shown)
+  proved require are_to_come(seats, candidates, shown)
+
+  claim @tally.extends(old @tally) and @lists(candidates)
+  claim @tally.counts(shown, seats, candidates)
+
   @tally.move_seats(seats, @buckets, candidates, shown)
 }
 
 fn Pricing.preference_of(self, number: Size) -> read Preference {
+  proved require number < @tally.buckets.size
+
+  claim never panics
+
   @preferences[@tally.buckets[number].limit_number]
 }
 
 // What a candidate would be charged at a position. Each preference's amounts are added up before
 // they're priced, so that rounding doesn't depend on the order of the candidate's groups.
 fn Pricing.charge(self, index: Size, position: Size) -> F64 {
+  proved require index < @buckets.size, @tally.are_in_order(@buckets[index])
+  proved require every number in @buckets[index] { number < @tally.buckets.size }
+
+  claim never panics
+  claim terminates
+  claim identical(result, @charge_for(@buckets[index], @preferences.size, position))
+  claim result == 0.0 or any number in @buckets[index] { @charges(number, position) }
+
   numbers = @buckets[index]
   var charge = 0.0, at = 0
   for limit_number, preference in @preferences {
+    invariant 0 <= at <= numbers.size
+    invariant every i, number in numbers {
+      (@tally.limit_number_of(number) < limit_number) == (i < at)
+    }
+
+    invariant identical(charge, @charge_for(numbers, limit_number, position))
+    invariant charge == 0.0 or any number in numbers { @charges(number, position) }
+
     var amount: i128 = 0
     while at < numbers.size and @tally.buckets[numbers[at]].limit_number == limit_number {
+      invariant 0 <= at <= numbers.size and 0 <= amount <= at * (1 << 57)
+      invariant every i, number in numbers {
+        if i < at {
+          @tally.limit_number_of(number) <= limit_number
+        } else {
+          @tally.limit_number_of(number) >= limit_number
+        }
+      }
+
+      invariant amount == @tally.amount_for(numbers[..at], limit_number, position)
+      invariant amount == 0
+        or preference.price == 0.0
+        or any number in numbers { @charges(number, position) }
+
       amount += @tally.overrun(numbers[at], position)
       at += 1
     }
 
-    charge += preference.price * F64(amount)
+    prove amount == @tally.amount_for(numbers, limit_number, position)
+    charge += preference.cost_of(amount)
   }
 
   charge
 }
 
+// The amount is made a float in two parts, since the prover knows nothing about `F64` of an i128.
+fn Preference.cost_of(self, amount: i128) -> F64 {
+  proved require 0 <= amount < 1 << 124
+
+  claim never panics
+  claim identical(result, cost(@price, amount))
+
+  @price * (F64(Int(amount / (1 << 62))) * F64(1 << 62) + F64(Int(amount % (1 << 62))))
+}
+
 // Adds each bucket that charges a candidate more than 0 at the position to `charged`.
 fn Pricing.note_charged(self, edit charged: List<Size>, index: Size, position: Size) {
+  proved require index < @buckets.size
+  proved require every number in @buckets[index] { number < @tally.buckets.size }
+
+  claim every number: Size {
+    charged.has(number)
+      == ((old charged).has(number) or (@buckets[index].has(number) and @charges(number, position)))
+  }
+
   for number in @buckets[index] {
     if @preference_of(number).price > 0.0 and @tally.overrun(number, position) > 0 {
       charged.push_unique(number)
@@ -72,6 +145,11 @@ fn Pricing.note_charged(self, edit charged: List<Size>, index: Size, position: S
 
 // How far one more member at this position would be over a bucket's limit, once the pins are in.
 fn Tally.overrun(self, number: Size, position: Size) -> Int {
+  proved require number < @buckets.size
+
+  claim never panics
+  claim result == @over_by(number, position) and 0 <= result <= 1 << 57
+
   bucket = @buckets[number]
   :spaced(_, gap) = bucket.limit else return max(@excess(number, position), 0)
   if bucket.positions.is_empty() { return 0 }
@@ -80,6 +158,11 @@ fn Tally.overrun(self, number: Size, position: Size) -> Int {
 
 // How far a member at this position is over its bucket's limit, counting only those before it.
 fn Tally.conceded(self, number: Size, position: Size) -> Int {
+  proved require number < @buckets.size, @start <= position
+
+  claim never panics
+  claim result == @over_earlier_by(number, position)
+
   bucket = @buckets[number]
   earlier = bucket.count_before(position)
   if bucket.limit is :spaced(_, gap) {

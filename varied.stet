@@ -7,8 +7,8 @@ import json { Json }
 part demotions, draft, limits, pins, preferences, ranking, state, variety
 part terms, terms/demotions, terms/limits, terms/pins, terms/preferences, terms/spacing
 part terms/variety
-part proofs/counting, proofs/drafting, proofs/fitting, proofs/saving, proofs/seating
-part proofs/setbacks, proofs/spreading, proofs/worth
+part proofs/charging, proofs/conceding, proofs/counting, proofs/drafting, proofs/fitting
+part proofs/saving, proofs/seating, proofs/setbacks, proofs/spreading, proofs/worth
 
 // One result that may be shown. The id says which results are the same from one page to the next.
 // A higher score is more relevant. The item is the caller's own, and is what likeness compares.
@@ -236,6 +236,11 @@ pub fn next_page<Item: Owned + Copy, E>(
     are_breaches(result.breaches, rules.limits, result.next.shown, result.start)
   }
 
+  // The page reports each preference that an entry is over, and by how much, and no other.
+  claim if succeeds {
+    are_concessions(result.concessions, rules.preferences, result.next.shown, result.start)
+  }
+
   // A limit gives way only to a pin, or when no free candidate fits beside the pins.
   claim if succeeds {
     result.setting(candidates, rules).are_fair(result.next.shown)
@@ -247,7 +252,7 @@ pub fn next_page<Item: Owned + Copy, E>(
     result.setting(candidates, rules).are_spread(result.next.shown)
   }
 
-  // Of the free candidates that fit, the entry has the greatest marginal relevance.
+  // Of the free candidates that fit, the entry has the greatest worth.
   claim if succeeds {
     result.setting(candidates, rules).are_best(result.next.shown, likeness)
   }

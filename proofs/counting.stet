@@ -33,9 +33,11 @@ spec fn Tally.counts<Item: Owned>(
 spec fn Tally.lists(self, numbers: [Size], groups: [Group]) -> Bool {
   opaque
 
-  @lists_only(numbers, groups) and every limit_number in 0..@limits.size {
-    every group in groups { @lists_one(numbers, limit_number, group) }
-  }
+  @lists_only(numbers, groups)
+    and @are_in_order(numbers)
+    and every limit_number in 0..@limits.size {
+      every group in groups { @lists_one(numbers, limit_number, group) }
+    }
 }
 
 spec fn Tally.lists_only(self, numbers: [Size], groups: [Group]) -> Bool {
@@ -47,6 +49,17 @@ spec fn Tally.lists_only(self, numbers: [Size], groups: [Group]) -> Bool {
         @buckets[number].limit.is_about(group.0) and @buckets[number].group == group.1
       }
     }
+}
+
+// These buckets are in the order of their limits.
+spec fn Tally.are_in_order(self, numbers: [Size]) -> Bool {
+  every a in 0..numbers.size {
+    every b in 0..a { @limit_number_of(numbers[b]) <= @limit_number_of(numbers[a]) }
+  }
+}
+
+spec fn Tally.limit_number_of(self, number: Size) -> Int {
+  if number < @buckets.size { @buckets[number].limit_number } else { -1 }
 }
 
 spec fn Tally.lists_one(self, numbers: [Size], limit_number: Int, group: Group) -> Bool {
@@ -66,7 +79,9 @@ spec fn Tally.extends(self, earlier: Tally) -> Bool {
     and @buckets.size >= earlier.buckets.size
     and (every key, number in earlier.numbers { @numbers.get(key) == number })
     and every number, bucket in earlier.buckets {
-      @buckets[number].limit == bucket.limit and @buckets[number].group == bucket.group
+      @buckets[number].limit == bucket.limit
+        and @buckets[number].limit_number == bucket.limit_number
+        and @buckets[number].group == bucket.group
     }
 }
 

@@ -23,6 +23,7 @@ spec fn is_ranked<Item: Owned>(indexes: [Size], candidates: [Candidate<Item>]) -
 // Nothing in the draft could move a candidate from its place by relevance.
 spec fn Draft.is_plain(self) -> Bool {
   @variety == 0.0
+    and cost_nothing(@pricing.preferences)
     and @seating.holders.is_empty()
     and (every seat in @seating.seats { seat is none })
     and (every buckets in @buckets { buckets.is_empty() })

@@ -47,8 +47,11 @@ spec fn are_passed_over(
 }
 
 // A candidate without a seat needs one of these to be given a reason.
-spec fn Setback.has_cause(self, buckets: [Size]) -> Bool {
-  @is_behind_pin or @resemblance is not none or any number in @full_buckets { buckets.has(number) }
+spec fn Setback.has_cause(self, buckets: [Size], priced_buckets: [Size]) -> Bool {
+  @is_behind_pin
+    or @resemblance is not none
+    or (any number in @full_buckets { buckets.has(number) })
+    or any number in @charged_buckets { priced_buckets.has(number) }
 }
 
 // A pick overtakes just those that are waiting ahead of it.
@@ -102,6 +105,7 @@ spec fn Setback.is_true<Item: Owned, E>(
   index: Size,
   setting: Setting<Item>,
   buckets: [Bucket],
+  pricing: Pricing,
   shown: [Candidate<Item>],
   likeness: fn(Item, Item) -> F64 fails E,
 ) -> Bool {
@@ -118,6 +122,10 @@ spec fn Setback.is_true<Item: Owned, E>(
         )
     } else {
       true
+    })
+    and (every number in @charged_buckets {
+      number < pricing.tally.buckets.size
+        and setting.is_reason(pricing.reason_of(number), index, shown, likeness)
     })
     and every number in @full_buckets {
       number < buckets.size
@@ -137,7 +145,7 @@ spec fn Draft.has_true_setbacks<Item: Owned, E>(
 ) -> Bool {
   every index, noted in @setbacks {
     if noted is some(setback) {
-      setback.is_true(index, @setting(), @tally.buckets, shown, likeness)
+      setback.is_true(index, @setting(), @tally.buckets, @pricing, shown, likeness)
     }
   }
 }
@@ -166,8 +174,22 @@ proof fn setbacks_stay_true<Item: Owned, E>(
 ) {
   claim every index, noted in draft.setbacks {
     if noted is some(setback)
-        and setback.is_true(index, draft.setting(), draft.tally.buckets, draft.shown, likeness) {
-      setback.is_true(index, draft.setting(), draft.tally.buckets, draft.shown + [entry], likeness)
+        and setback.is_true(
+          index,
+          draft.setting(),
+          draft.tally.buckets,
+          draft.pricing,
+          draft.shown,
+          likeness,
+        ) {
+      setback.is_true(
+        index,
+        draft.setting(),
+        draft.tally.buckets,
+        draft.pricing,
+        draft.shown + [entry],
+        likeness,
+      )
     }
   } by {
     reasons_grow(draft.setting(), index, draft.shown, entry, likeness)
@@ -181,6 +203,7 @@ proof fn setbacks_survive<Item: Owned, E>(
   likeness: fn(Item, Item) -> F64 fails E,
 ) {
   require draft.tally.extends(earlier.tally),
+    draft.pricing.tally.extends(earlier.pricing.tally),
     identical(draft.setbacks, earlier.setbacks),
     identical(draft.setting(), earlier.setting())
   claim if earlier.has_true_setbacks(draft.shown, likeness) {
@@ -217,6 +240,29 @@ proof fn full_buckets_hold_back<Item: Owned, E>(
   }
 }
 
+proof fn charges_hold_back<Item: Owned, E>(
+  draft: Draft<Item>,
+  index: Size,
+  likeness: fn(Item, Item) -> F64 fails E,
+) {
+  require index < draft.candidates.size
+  claim every number in draft.pricing.buckets[index] {
+    if draft.is_seated() and draft.pricing.charges(number, draft.shown.size) {
+      draft.setting().holds_back(draft.pricing.reason_of(number), index, draft.shown, likeness)
+    }
+  } by {
+    bucket = draft.pricing.tally.buckets[number]
+    prove draft.pricing.tally.lists(draft.pricing.buckets[index], draft.candidates[index].groups)
+    prove every group in draft.candidates[index].groups {
+      if bucket.limit.is_about(group.0) and bucket.group == group.1 {
+        draft.setting().overrun(bucket.limit, group, draft.shown, draft.seating.holders) > 0
+      }
+    } by {
+      overrun_is_real(draft, number, group)
+    }
+  }
+}
+
 proof fn seat_holds_back<Item: Owned, E>(
   draft: Draft<Item>,
   index: Size,
@@ -228,7 +274,15 @@ proof fn seat_holds_back<Item: Owned, E>(
   }
 }
 
-// A candidate that loses to one further down, and fits as well, must resemble an earlier pick.
+proof fn loss_needs_likeness(score: F64, variety: Variety, likeness: F64, charge: F64) {
+  require score.is_finite(), likeness.is_finite()
+  claim if variety == 0.0 or likeness == 0.0 {
+    variety * likeness == 0.0 and (charge != 0.0 or score - variety * likeness - charge == score)
+  }
+}
+
+// A candidate that loses to one further down, fits as well and has no charge, must resemble an
+// earlier pick.
 proof fn resemblance_holds_back<Item: Owned, E>(
   draft: Draft<Item>,
   slot: Size,
@@ -241,6 +295,7 @@ proof fn resemblance_holds_back<Item: Owned, E>(
   spec closest = draft.resemblances[index]
   claim if draft.knows(likeness)
       and draft.prefers(winning_slot, slot, likeness)
+      and (draft.charge_of(index) == 0.0 or draft.variety * closest.likeness > 0.0)
       and (draft.variety == 0.0 or closest.compared == draft.shown.size) {
     closest.position < draft.shown.size
       and draft.setting().holds_back(
@@ -250,10 +305,16 @@ proof fn resemblance_holds_back<Item: Owned, E>(
         likeness,
       )
   } by {
-    worth_is_at_most_score(draft.candidates, draft.variety, draft.shown, likeness)
+    worth_is_at_most_score(draft, likeness)
     known_worth_is_a_bound(draft, index, likeness)
     prove closest.is_true(draft.candidates[index].item, draft.shown, likeness)
     prove draft.worth(index, likeness) < draft.candidates[index].score
+    loss_needs_likeness(
+      draft.candidates[index].score,
+      draft.variety,
+      closest.likeness,
+      draft.charge_of(index),
+    )
     prove draft.variety != 0.0 and closest.likeness != 0.0
   }
 }
@@ -268,10 +329,8 @@ spec fn Draft.gives(self, reason: Reason, index: Size) -> Bool {
         and @tally.buckets[number].limit == limit
         and @tally.buckets[number].group == group
     }
-    :charged_for(preference, group) => any number in setback.charged_buckets {
-      number < @pricing.tally.buckets.size
-        and @pricing.preference_of(number) == preference
-        and @pricing.tally.buckets[number].group == group
+    :charged_for(_, _) => any number in setback.charged_buckets {
+      identical(@pricing.reason_of(number), reason)
     }
     :resembles(id, likeness) => setback.resemblance is some(closest)
       and closest.position < @shown.size

@@ -1,5 +1,4 @@
-// Shows that skipping comparisons never changes which candidate has the greatest marginal
-// relevance.
+// Shows that skipping comparisons never changes which candidate has the greatest worth.
 
 part of varied
 
@@ -44,7 +43,8 @@ spec fn Draft.worth<Item: Owned, E>(
   index: Size,
   likeness: fn(Item, Item) -> F64 fails E,
 ) -> F64 {
-  if index < @candidates.size { worth(@candidates[index], @variety, @shown, likeness) } else { 0.0 }
+  if index >= @candidates.size { return 0.0 }
+  marginal_relevance(@candidates[index], @variety, @shown, likeness) - @charge_of(index)
 }
 
 // The candidate in the slot `chosen` is worth more than that in `other`, or wins a tie with it.
@@ -104,6 +104,14 @@ proof fn penalty_grows(score: F64, variety: Variety, less: F64, more: F64) {
   claim if less == more or variety == 0.0 { score - variety * more == score - variety * less }
 }
 
+// Nor does it let a charge raise a worth, or change which of two is the greater.
+proof fn charge_keeps_order(less: F64, more: F64, charge: F64) {
+  require less <= more < F64.infinity(), charge >= 0.0
+  claim less - charge <= more - charge <= more
+  claim if less == more { less - charge == more - charge }
+  claim if charge == 0.0 { less - charge == less }
+}
+
 proof fn known_worth_is_a_bound<Item: Owned, E>(
   draft: Draft<Item>,
   index: Size,
@@ -112,10 +120,10 @@ proof fn known_worth_is_a_bound<Item: Owned, E>(
   require index < draft.candidates.size
   claim if draft.knows(likeness) {
     draft.worth(index, likeness)
-        <= draft.known_worth(index, draft.charge(index))
+        <= draft.known_worth(index, draft.charge_of(index))
         <= draft.candidates[index].score
       and if draft.variety == 0.0 or draft.resemblances[index].compared == draft.shown.size {
-        draft.worth(index, likeness) == draft.known_worth(index, draft.charge(index))
+        draft.worth(index, likeness) == draft.known_worth(index, draft.charge_of(index))
       }
   } by {
     candidate = draft.candidates[index]
@@ -126,21 +134,47 @@ proof fn known_worth_is_a_bound<Item: Owned, E>(
       draft.resemblances[index].likeness,
       greatest_likeness(candidate.item, draft.shown, likeness),
     )
+    charge_keeps_order(
+      marginal_relevance(candidate, draft.variety, draft.shown, likeness),
+      candidate.score - draft.variety * draft.resemblances[index].likeness,
+      draft.charge_of(index),
+    )
   }
 }
 
 proof fn worth_is_at_most_score<Item: Owned, E>(
-  candidates: [Candidate<Item>],
-  variety: Variety,
-  picks: [Candidate<Item>],
+  draft: Draft<Item>,
   likeness: fn(Item, Item) -> F64 fails E,
 ) {
-  require has_finite_scores(candidates)
-  claim every candidate in candidates {
-    worth(candidate, variety, picks, likeness) <= candidate.score
+  claim every index, candidate in draft.candidates {
+    draft.worth(index, likeness) <= candidate.score
   } by {
-    penalty_grows(candidate.score, variety, 0.0, greatest_likeness(candidate.item, picks, likeness))
+    penalty_grows(
+      candidate.score,
+      draft.variety,
+      0.0,
+      greatest_likeness(candidate.item, draft.shown, likeness),
+    )
+    charge_keeps_order(
+      marginal_relevance(candidate, draft.variety, draft.shown, likeness),
+      candidate.score,
+      draft.charge_of(index),
+    )
   }
+}
+
+proof fn worth_is_real<Item: Owned, E>(
+  draft: Draft<Item>,
+  index: Size,
+  likeness: fn(Item, Item) -> F64 fails E,
+) {
+  require index < draft.candidates.size
+  claim identical(
+    draft.worth(index, likeness),
+    draft.setting().worth(draft.candidates[index], draft.shown, draft.seating.holders, likeness),
+  )
+
+  charge_is_real(draft, index, draft.pricing.preferences.size)
 }
 
 // A leader that fits, and is worth the score in a slot, wins over all from there on.
@@ -160,7 +194,7 @@ proof fn none_later_wins<Item: Owned, E>(
     every other in from..draft.waiting.size { draft.wins_over(leader, other, likeness) }
   }
 
-  worth_is_at_most_score(draft.candidates, draft.variety, draft.shown, likeness)
+  worth_is_at_most_score(draft, likeness)
 }
 
 proof fn choice_is_best<Item: Owned, E>(
@@ -180,12 +214,14 @@ proof fn choice_is_best<Item: Owned, E>(
           and index != chosen
           and setting.is_free(index, draft.shown)
           and setting.fits_all(other.groups, draft.shown, draft.seating.holders) {
-        ours = worth(draft.candidates[chosen], draft.variety, draft.shown, likeness)
-        theirs = worth(other, draft.variety, draft.shown, likeness)
+        ours = setting.worth(draft.candidates[chosen], draft.shown, draft.seating.holders, likeness)
+        theirs = setting.worth(other, draft.shown, draft.seating.holders, likeness)
         ours > theirs or (ours == theirs and outranks(draft.candidates, chosen, index))
       }
     } by {
       fit_is_real(draft, index)
+      worth_is_real(draft, chosen, likeness)
+      worth_is_real(draft, index, likeness)
       prove draft.waiting.has(index) and draft.is_free(index)
       if draft.waiting.items().find(index) is some(its_slot) {
         prove draft.wins_over(slot, its_slot, likeness) and draft.strain_in(its_slot) == Strain {}

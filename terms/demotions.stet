@@ -98,7 +98,8 @@ pub spec fn Setting.holds_back<Item: Owned, E>(
           group.1 == value and @overrun(preference.limit, group, before, seats) > 0
         }
       }
-    :resembles(id, greatest) => greatest > 0.0
+    :resembles(id, greatest) => @variety > 0.0
+      and greatest > 0.0
       and greatest == greatest_likeness(@candidates[index].item, before, likeness)
       and any pick in before {
         pick.id == id and likeness_of(@candidates[index].item, pick.item, likeness) == greatest

@@ -1,4 +1,4 @@
-// What the claims mean by being over a preference.
+// What the claims mean by being over a preference, by a charge, and by a concession.
 
 part of varied
 
@@ -41,4 +41,134 @@ pub spec fn Setting.members_in(
   seats: Map<Size, Size>,
 ) -> Int {
   range_list(from, to).count(at => has_member(at, group, before, seats, @candidates))
+}
+
+// How far a candidate of these groups would be over the limit. A group that's listed twice counts
+// once.
+pub spec fn Setting.amount_over(
+  self,
+  limit: Limit,
+  groups: [Group],
+  before: [Candidate<Item>],
+  seats: Map<Size, Size>,
+) -> Int {
+  opaque
+
+  if groups.is_empty() { return 0 }
+  last = groups.size - 1
+  others = @amount_over(limit, groups[..last], before, seats)
+  if groups[..last].has(groups[last]) { return others }
+  others + @overrun(limit, groups[last], before, seats)
+}
+
+// What these preferences would charge a candidate of these groups.
+pub spec fn Setting.charge(
+  self,
+  preferences: [Preference],
+  groups: [Group],
+  before: [Candidate<Item>],
+  seats: Map<Size, Size>,
+) -> F64 {
+  opaque
+
+  last = preferences.last() else return 0.0
+  @charge(preferences[..preferences.size - 1], groups, before, seats)
+    + cost(last.price, @amount_over(last.limit, groups, before, seats))
+}
+
+// The price times the amount. One that's too large for an Int is made a float in two parts, and no
+// candidate can have enough groups to reach 2^124.
+pub spec fn cost(price: Price, amount: Int) -> F64 {
+  opaque
+
+  claim result >= 0.0
+  claim if price == 0.0 or amount == 0 { result == 0.0 }
+  claim if 0 <= amount < 1 << 62 { result == price * F64(amount) }
+
+  if not 0 <= amount < 1 << 124 { return 0.0 }
+  units = F64(amount / (1 << 62)) * F64(1 << 62) + F64(amount % (1 << 62))
+  prove 0.0 <= units <= 1e40
+  price * units
+}
+
+// How far another member of the group would be over the limit, counting only these entries. It's 0
+// or less if it wouldn't be. Its page begins at `start`.
+pub spec fn conceded<Item: Owned>(
+  limit: Limit,
+  group: Group,
+  before: [Candidate<Item>],
+  start: Size,
+) -> Int {
+  opaque
+
+  if not limit.is_about(group.0) or start > before.size { return 0 }
+  match limit {
+    :per_page(_, most) => members(before[start..], group) + 1 - most
+    :in_total(_, most) => members(before, group) + 1 - most
+    :spaced(_, gap) => {
+      nearest = before.find_last_where(entry => entry.groups.has(group)) else return 0
+      gap - (before.size - nearest - 1)
+    }
+  }
+}
+
+// The concessions are just those of the entries from `start` on. None is left out, and none made
+// up.
+pub spec fn are_concessions<Item: Owned>(
+  concessions: [Concession],
+  preferences: [Preference],
+  shown: [Candidate<Item>],
+  start: Size,
+) -> Bool {
+  opaque
+
+  (every concession in concessions {
+    at = concession.position
+    start <= at < shown.size
+      and is_real_concession(concession, preferences, shown[at], shown[..at], start)
+  })
+    and every position in start..shown.size {
+      are_conceded(concessions, preferences, shown[position], shown[..position], start)
+    }
+}
+
+pub spec fn is_real_concession<Item: Owned>(
+  concession: Concession,
+  preferences: [Preference],
+  entry: Candidate<Item>,
+  before: [Candidate<Item>],
+  start: Size,
+) -> Bool {
+  opaque
+
+  concession.position == before.size
+    and concession.id == entry.id
+    and concession.amount > 0
+    and preferences.has(concession.preference)
+    and any group in entry.groups {
+      group.1 == concession.group
+        and concession.amount == conceded(concession.preference.limit, group, before, start)
+    }
+}
+
+pub spec fn are_conceded<Item: Owned>(
+  concessions: [Concession],
+  preferences: [Preference],
+  entry: Candidate<Item>,
+  before: [Candidate<Item>],
+  start: Size,
+) -> Bool {
+  opaque
+
+  every preference in preferences {
+    every group in entry.groups {
+      if conceded(preference.limit, group, before, start) > 0 {
+        any concession in concessions {
+          concession.position == before.size
+            and concession.preference == preference
+            and concession.group == group.1
+        }
+      }
+    }
+  }
 }

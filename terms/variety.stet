@@ -1,4 +1,4 @@
-// What the claims mean by the greatest marginal relevance.
+// What the claims mean by the greatest worth.
 
 part of varied
 
@@ -39,7 +39,7 @@ pub spec fn greatest_likeness<Item: Owned, E>(
 }
 
 // A candidate's marginal relevance after these picks.
-pub spec fn worth<Item: Owned, E>(
+pub spec fn marginal_relevance<Item: Owned, E>(
   candidate: Candidate<Item>,
   variety: Variety,
   picks: [Candidate<Item>],
@@ -48,6 +48,18 @@ pub spec fn worth<Item: Owned, E>(
   opaque
 
   candidate.score - variety * greatest_likeness(candidate.item, picks, likeness)
+}
+
+// That, less its charge.
+pub spec fn Setting.worth<Item: Owned, E>(
+  self,
+  candidate: Candidate<Item>,
+  before: [Candidate<Item>],
+  seats: Map<Size, Size>,
+  likeness: fn(Item, Item) -> F64 fails E,
+) -> F64 {
+  marginal_relevance(candidate, @variety, before, likeness)
+    - @charge(@preferences, candidate.groups, before, seats)
 }
 
 // Unless it was held, the entry is worth more than any other free candidate that fits, or is
@@ -64,8 +76,8 @@ pub spec fn Setting.is_best<Item: Owned, E>(
     @has_seats(seats, before) and any chosen in 0..@candidates.size {
       identical(@candidates[chosen], entry) and every index, other in @candidates {
         if index != chosen and @is_free(index, before) and @fits_all(other.groups, before, seats) {
-          ours = worth(entry, @variety, before, likeness)
-          theirs = worth(other, @variety, before, likeness)
+          ours = @worth(entry, before, seats, likeness)
+          theirs = @worth(other, before, seats, likeness)
           ours > theirs or (ours == theirs and outranks(@candidates, chosen, index))
         }
       }
