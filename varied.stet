@@ -252,9 +252,12 @@ pub fn next_page<Item: Owned + Copy, E>(
     result.setting(candidates, rules).are_spread(result.next.shown)
   }
 
-  // Of the free candidates that fit, the entry has the greatest worth.
+  // Of the free candidates that fit, the entry has the greatest worth. So with variety off, none of
+  // them outscores it by more than its own charge.
   claim if succeeds {
     result.setting(candidates, rules).are_best(result.next.shown, likeness)
+      and (rules.variety > 0.0
+        or result.setting(candidates, rules).are_within_charges(result.next.shown))
   }
 
   // Apart from pins that can be kept, an entry breaks a cap only if all that's left would too.
@@ -305,6 +308,7 @@ pub fn next_page<Item: Owned + Copy, E>(
   }
 
   proof due_entries_keep_pins(setting, draft.shown)
+  proof best_are_within_charges(setting, draft.shown, likeness)
 
   demotions = draft.demotions(plain_order, rules.pins)
   proof given_reasons_are_true(draft, demotions, likeness)

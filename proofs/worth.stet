@@ -241,6 +241,79 @@ proof fn best_grows<Item: Owned, E>(
   }
 }
 
+proof fn no_variety_costs_nothing(score: F64, variety: Variety, likeness: F64) {
+  require score.is_finite(), likeness.is_finite(), variety == 0.0
+  claim score - variety * likeness == score
+}
+
+// With variety off, worth is the score less the charge.
+proof fn worth_without_variety<Item: Owned, E>(
+  setting: Setting<Item>,
+  candidate: Candidate<Item>,
+  before: [Candidate<Item>],
+  seats: Map<Size, Size>,
+  likeness: fn(Item, Item) -> F64 fails E,
+) {
+  require setting.variety == 0.0, candidate.score.is_finite()
+
+  spec charge = setting.charge(setting.preferences, candidate.groups, before, seats)
+  claim setting.worth(candidate, before, seats, likeness) == candidate.score - charge
+  claim candidate.score - charge <= candidate.score
+
+  relevance = marginal_relevance(candidate, setting.variety, before, likeness)
+  penalty_grows(
+    candidate.score,
+    setting.variety,
+    0.0,
+    greatest_likeness(candidate.item, before, likeness),
+  )
+  no_variety_costs_nothing(
+    candidate.score,
+    setting.variety,
+    greatest_likeness(candidate.item, before, likeness),
+  )
+  prove relevance == candidate.score
+  charge_keeps_order(relevance, candidate.score, charge)
+}
+
+proof fn best_is_within_charges<Item: Owned, E>(
+  setting: Setting<Item>,
+  entry: Candidate<Item>,
+  before: [Candidate<Item>],
+  likeness: fn(Item, Item) -> F64 fails E,
+) {
+  require setting.variety == 0.0, has_finite_scores(setting.candidates)
+  require setting.is_best(entry, before, likeness)
+  claim setting.is_within_charges(entry, before)
+
+  prove every seats: Map<Size, Size> {
+    every other in setting.candidates {
+      worth = setting.worth(other, before, seats, likeness)
+      worth == other.score - setting.charge(setting.preferences, other.groups, before, seats)
+        and worth <= other.score
+    }
+  } by {
+    worth_without_variety(setting, other, before, seats, likeness)
+  }
+}
+
+proof fn best_are_within_charges<Item: Owned, E>(
+  setting: Setting<Item>,
+  shown: [Candidate<Item>],
+  likeness: fn(Item, Item) -> F64 fails E,
+) {
+  require has_finite_scores(setting.candidates)
+  claim if setting.variety == 0.0 and setting.are_best(shown, likeness) {
+    setting.are_within_charges(shown)
+  } by {
+    prove every position in setting.start..shown.size {
+      setting.is_within_charges(shown[position], shown[..position])
+    } by {
+      best_is_within_charges(setting, shown[position], shown[..position], likeness)
+    }
+  }
+}
+
 proof fn truth_lasts<Item: Owned, E>(
   resemblances: [Resemblance],
   candidates: [Candidate<Item>],

@@ -71,6 +71,10 @@ pub spec fn Setting.charge(
 ) -> F64 {
   opaque
 
+  // A preference never earns a candidate anything, and at a price of 0 it costs nothing.
+  claim result >= 0.0
+  claim if cost_nothing(preferences) { result == 0.0 }
+
   last = preferences.last() else return 0.0
   @charge(preferences[..preferences.size - 1], groups, before, seats)
     + cost(last.price, @amount_over(last.limit, groups, before, seats))
@@ -89,6 +93,30 @@ pub spec fn cost(price: Price, amount: Int) -> F64 {
   units = F64(amount / (1 << 62)) * F64(1 << 62) + F64(amount % (1 << 62))
   prove 0.0 <= units <= 1e40
   price * units
+}
+
+// Unless it was held, the entry scores at least as much as any free candidate that fits, less that
+// candidate's own charge.
+pub spec fn Setting.is_within_charges(
+  self,
+  entry: Candidate<Item>,
+  before: [Candidate<Item>],
+) -> Bool {
+  opaque
+
+  is_held(entry.id, @pins, before) or any seats: Map<Size, Size> {
+    @has_seats(seats, before) and every index, other in @candidates {
+      if @is_free(index, before) and @fits_all(other.groups, before, seats) {
+        other.score - @charge(@preferences, other.groups, before, seats) <= entry.score
+      }
+    }
+  }
+}
+
+pub spec fn Setting.are_within_charges(self, shown: [Candidate<Item>]) -> Bool {
+  opaque
+
+  every position in @start..shown.size { @is_within_charges(shown[position], shown[..position]) }
 }
 
 // How far another member of the group would be over the limit, counting only these entries. It's 0
