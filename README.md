@@ -56,9 +56,9 @@ demo/main.stet is a longer example, and varied.stet documents every type.
 ## How a position is filled
 Positions count from 0, and run on across pages. A pinned position goes to its item. Any other normally goes to the candidate that fits the limits and has the greatest
 
-    score - variety * (its greatest likeness to an earlier pick, on any page)
+    score - variety * (its greatest likeness to an earlier pick, on any page) - its charge
 
-That's maximal marginal relevance. `variety` is in the units of your scores, which aren't rescaled: with scores and likenesses from 0 to 1, start at about 0.3. The textbook's λ is a variety of (1 - λ) / λ. A negative likeness counts as 0. A tie goes to the higher score, and then to the candidate that you gave first.
+That's its *worth*. The charge comes from preferences, and without it this is maximal marginal relevance. `variety` is in the units of your scores, which aren't rescaled: with scores and likenesses from 0 to 1, start at about 0.3. The textbook's λ is a variety of (1 - λ) / λ. A negative likeness counts as 0. A tie goes to the higher score, and then to the candidate that you gave first.
 
 | Limit | What it asks |
 |-|-|
@@ -70,12 +70,40 @@ Pins that are still to come count toward the limits, so other items leave room f
 
 An item that's pinned past the end of this call's list waits for the last positions, and its pin is reported as missed. It comes forward only to save a cap: when the item that would get a position breaks one and isn't at its own pin, the lowest such pin that breaks none goes there instead. So an item can be used up like this before a later call brings enough results for its pin. Later pages then report where it was shown.
 
+## Limit or preference?
+A limit holds whatever it costs. If one category matches well, a gap of 1 will put results that score 0.1 ahead of ones that score 0.8. A *preference* is a limit of any of the three kinds that gives way at a price.
+
+| Use | When |
+|-|-|
+| A limit | It's a promise, such as a contract with sellers, and you'd rather show a poor result than break it |
+| A preference | It's a matter of taste: mix them up, but not if that costs too much |
+| Both | You'd like one per seller, and won't have more than three. The same limit may be given both ways too |
+| Variety | What repeats is a matter of degree, and has no group |
+
+```stet
+rules = Rules {
+  limits: [:per_page("seller", 3)],
+  preferences: [Preference { limit: :spaced("category", 1), price: 0.15 }],
+}
+```
+
+A candidate is *over* a cap by the members too many that its group would have with it, and over spacing by the items that its nearest repeat falls short of the gap. Earlier pages and pins to come count, as they do for limits. Its charge is the price times the amount over, summed over all the preferences and its different groups.
+
+Limits come first, whatever the price. A preference moves no pin and is never a breach. The page lists a *concession* for each one that an entry is over, counting only the entries before it, and a candidate that a charge held back is demoted with a reason such as "is charged for a category gap of 1 (mugs)".
+
+### Choosing a price
+A price is in the units of your scores, and is finite and not negative. Ask how much score you'd give up to avoid one repeat. At 0.15 above, with variety off, a second mug in a row that scores 0.8 gives way to a plate that scores 0.7, but not to one that scores 0.6.
+1. Start at 0. That changes no order, and the concessions show how often the preference would apply.
+2. On real searches, see how far the next result from another group is behind at those positions. Set the price above the differences that a shopper wouldn't notice, and below those that they would.
+3. Allow for charges that add up. With a gap of 3, a neighbor pays three times the price, so divide by the gap. Each further member over a cap pays once more than the last, and under `:in_total` that keeps growing from page to page. A candidate with several tags pays for each.
+
 ## What a page has
 | Field | What it is |
 |-|-|
 | `entries`, `start` | The candidates in order, and the position of the first |
 | `demotions` | Each candidate that a less relevant one was put ahead of, with the reasons |
 | `breaches` | Each limit that an entry breaks |
+| `concessions` | Each preference that an entry is over, with the group and the amount |
 | `missed_pins` | Each pin that can't be kept, as when the list ends before its position, and why |
 | `remaining` | How many candidates haven't been shown |
 | `next` | The state to pass for the next page |
@@ -87,7 +115,9 @@ A call fails if two candidates share an id, if two pins share an id or a positio
 ## Speed
 A page of 20, with a cap, spacing, a pin and vectors of 64 numbers, takes about 0.5 ms from 1,000 candidates, 0.1 s from 100,000 and 1.5 s from a million. It can take five times that if nothing fits. Later pages cost more, since each candidate may be compared with every earlier pick. bench/main.stet measures these.
 
-A million candidates on one page take about 2 s, if variety is off and the limits are seldom in the way. Otherwise the time grows with the page's size times the number of candidates: 10,000 on one page take about 7 s with variety, and 40,000 take over a minute under a cap that most of them break. Thousands of pins past the end are slow under a cap too: 10,000 on one page take about 7 s if they all break it.
+A preference costs about as much time as a limit. With variety on, a high price can cost about twice that, since each candidate that it demotes is compared with every pick.
+
+A million candidates on one page take about 2 s, if variety is off and the limits and preferences are seldom in the way. Otherwise the time grows with the page's size times the number of candidates: 10,000 on one page take about 7 s with variety, and 40,000 take over a minute under a cap that most of them break. Thousands of pins past the end are slow under a cap too: 10,000 on one page take about 7 s if they all break it.
 
 ## What's proved
 The claims are on `next_page` in varied.stet and in proved.stet, and their terms are in terms.stet and terms/. They're proved for items that are Ints, with any likeness that has no side effects. These hold for every call that returns a page.
@@ -99,9 +129,11 @@ The claims are on `next_page` in varied.stet and in proved.stet, and their terms
 - An entry that wasn't held for a pin fits the caps if any candidate that isn't held does, and fits all the limits if any does. Fitting counts the earlier entries and the pins that are still to come, as rule 4 in NOTES.md says.
 - No candidate that isn't held, and does as well on the caps, would have stood farther from its nearest repeat than such an entry does. Doing as well goes first by whether it breaks a cap, and then by how many caps have no room for it.
 - `breaches` has every cap and spacing rule that an entry breaks, given the entries before it, and no other.
-- An entry that wasn't held has the greatest marginal relevance, as floats compute it, of the candidates that aren't held and fit all the limits. A tie goes to the higher score, and then to the one given first.
-- Just the candidates that a less relevant one is put ahead of are demoted, from the first position where that happened. Each has a reason, and each reason was true at a position where it was overtaken. A reason that names a pin names one that you gave.
-- With no variety, pins or limits, the order is by falling score, and equal scores stay as you gave them.
+- `concessions` has every preference and group that an entry is over, given the entries before it, with the right amount, and no other.
+- An entry that wasn't held has the greatest worth, as floats compute it, of the candidates that aren't held and fit all the limits. A tie goes to the higher score, and then to the one given first. With variety off, none of those has a score that's still above the entry's once its own charge is taken off.
+- A charge is never negative, and is 0 if every price is. All that's said above of pins, limits and breaches holds whatever the preferences are.
+- Just the candidates that a less relevant one is put ahead of are demoted, from the first position where that happened. Each has a reason, and each reason was true at a position where it was overtaken. A reason that names a pin or a preference names one that you gave. A price of 0 is never a reason, and nor is a resemblance with variety off.
+- With no variety, pins or limits, and no price above 0, the order is by falling score, and equal scores stay as you gave them.
 
 A call with a likeness that's always finite fails only for a repeated id, a score that isn't finite, or pins that clash.
 
@@ -109,11 +141,12 @@ A call with a likeness that's always finite fails only for a repeated id, a scor
 
 ## What's only tested
 - Which candidate is picked when none fits all the limits, beyond keeping the caps if one can, and spreading out repeats. NOTES.md gives the order.
-- That a demotion's reasons are the ones that held it back, and all of those. The proof would allow one that's true but made no difference, such as a resemblance with variety off.
+- That a demotion's reasons are the ones that held it back, and all of those. The proof would allow one that's true but made no difference, such as a charge at a position that was lost to a limit.
 - Which resemblance a demotion names, if there were several.
-- The order of demotions, breaches and missed pins, and that none is listed twice, unless you repeat a limit.
+- That preferences at a price of 0 leave the entries, demotions and breaches just as they are with none.
+- The order of demotions, breaches, concessions and missed pins, and that none is listed twice, unless you repeat a limit or a preference.
 - Which problem a refusal names, that a likeness which fails or isn't finite makes the call fail, and that needless comparisons are skipped.
 - That a page of a million candidates takes seconds, under the conditions above.
 - Writing and reading the state as JSON, and the text of reasons and problems. A state that's read is checked at run time for a repeated id, but nothing can tell whether it's the one that you saved.
 
-The choice, the demotions and the breaches are also compared with a slow model, on random searches that change between pages.
+The choice, the demotions, the breaches and the concessions are also compared with a slow model, on random searches that change between pages.

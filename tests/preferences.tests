@@ -225,3 +225,10 @@ test "a charge that overflows loses nothing" {
 test "a price is finite and not negative" {
   expect Price.of(each(-1.0, F64.infinity(), 0.0 / 0.0)) is none
 }
+
+test "the price in the README gives up 0.1 of score, but not 0.2" {
+  preferences = [prefer(:spaced("category", 1), 0.15)]
+  rules = Rules { limits: [:per_page("seller", 3)], preferences }
+  expect ids(next_page(search("a1 0.9, b1 0.8, c2 0.7"), rules, unrelated)) == "a1 c2 b1"
+  expect ids(next_page(search("a1 0.9, b1 0.8, c2 0.6"), rules, unrelated)) == "a1 b1 c2"
+}
