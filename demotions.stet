@@ -65,6 +65,11 @@ fn Draft.pass_over<Item: Owned, E>(edit self, slot: Size, likeness: fn(Item, Ite
         @pricing.note_charged(edit setback.charged_buckets, index, position)
       }
 
+      // Each charge that was just noted is a true reason.
+      prove if was_true {
+        setback.is_true(index, @setting(), @tally.buckets, @pricing, @shown + [entry], likeness)
+      }
+
       // With no charge it can only have lost on variety, and with one, that may have had no part.
       if charge == 0.0 or @variety * @resemblances[index].likeness > 0.0 {
         setback.resemblance = @resemblances[index]
@@ -158,8 +163,6 @@ fn Draft.reasons(self, index: Size, setback: Setback, pinned_at: Size?) -> List<
     invariant reasons.size >= broken and every done in @pricing.buckets[index][..at] {
       not setback.charged_buckets.has(done) or not reasons.is_empty()
     }
-
-    invariant every reason in reasons { @gives(reason, index) and reason is not :pinned_at(_) }
 
     if setback.charged_buckets.has(number) {
       group = @pricing.tally.buckets[number].group

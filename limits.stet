@@ -66,7 +66,6 @@ fn Tally.buckets_for(edit self, groups: [Group]) -> List<Size> {
 
   var found = List<Size>()
   for limit_number in 0..@limits.size {
-    invariant @lists_only(found, groups) and @extends(old self) and @has_same_members(old self)
     invariant @are_in_order(found)
       and every number in found { @limit_number_of(number) <= limit_number }
 
@@ -168,9 +167,7 @@ fn Tally.add_all<Item: Owned>(
 
   @add_shown(shown)
   buckets = @buckets_for_each(candidates)
-  spec unseated = self
   @add_seats(seats, buckets, candidates, shown)
-  proof each_list_lasts(unseated, self, buckets, candidates)
   buckets
 }
 
@@ -234,10 +231,7 @@ fn Tally.move_seats<Item: Owned>(
   claim @lists_each(buckets, candidates)
 
   @remove_seats(shown.size)
-  proof each_list_lasts(old self, self, buckets, candidates)
-  spec unseated = self
   @add_seats(seats, buckets, candidates, shown)
-  proof each_list_lasts(unseated, self, buckets, candidates)
 }
 
 // Stops counting the seats, which are all the members from this position on.

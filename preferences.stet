@@ -41,7 +41,6 @@ fn Pricing.add<Item: Owned>(edit self, index: Size, candidates: [Candidate<Item>
   claim @tally.has_added(old @tally, candidates[index].groups, position)
 
   @tally.add(@buckets[index], proof_only(candidates[index].groups), position)
-  proof each_list_lasts(old @tally, @tally, @buckets, candidates)
 }
 
 fn Pricing.move_seats<Item: Owned>(
@@ -81,13 +80,12 @@ fn Pricing.charge(self, index: Size, position: Size) -> F64 {
   numbers = @buckets[index]
   var charge = 0.0, at = 0
   for limit_number, preference in @preferences {
-    invariant 0 <= at <= numbers.size
     invariant every i, number in numbers {
       (@tally.limit_number_of(number) < limit_number) == (i < at)
     }
 
+    // The charge so far is that of the earlier preferences.
     invariant identical(charge, @charge_for(numbers, limit_number, position))
-    invariant charge == 0.0 or any number in numbers { @charges(number, position) }
 
     var amount: i128 = 0
     while at < numbers.size and @tally.buckets[numbers[at]].limit_number == limit_number {

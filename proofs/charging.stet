@@ -116,7 +116,6 @@ proof fn overrun_is_real<Item: Owned>(draft: Draft<Item>, number: Size, group: G
     at => has_member(at, group, draft.shown, seats, draft.candidates),
   )
   prove every at in positions { at < draft.list_end }
-  prove positions.count(at => 0 <= at < draft.list_end) == positions.size
   if tally.buckets[number].limit is :spaced(_, gap) {
     prove every distance in 0..gap + 1 {
       has_one_at(positions, draft.shown.size, distance)
@@ -124,8 +123,6 @@ proof fn overrun_is_real<Item: Owned>(draft: Draft<Item>, number: Size, group: G
           or has_member(draft.shown.size + distance, group, draft.shown, seats, draft.candidates))
     }
   }
-
-  cases tally.buckets[number].limit
 }
 
 // How far over a bucket is, if it's this limit's and is about one of these groups.
@@ -213,15 +210,6 @@ proof fn amount_is_real<Item: Owned>(draft: Draft<Item>, index: Size, limit_numb
     == draft.setting().amount_over(limit, groups, draft.shown, draft.seating.holders)
 
   amounts_match_groups(draft, index, limit_number, groups.size)
-  prove tally.lists(numbers, groups)
-  prove every number in numbers {
-    tally.over_for(number, limit_number, groups[..groups.size], draft.shown.size)
-      == if tally.limit_number_of(number) == limit_number {
-        tally.over_by(number, draft.shown.size)
-      } else {
-        0
-      }
-  }
 }
 
 proof fn charge_is_real<Item: Owned>(draft: Draft<Item>, index: Size, count: Size) {
@@ -242,9 +230,5 @@ proof fn charge_is_real<Item: Owned>(draft: Draft<Item>, index: Size, count: Siz
   if count > 0 {
     charge_is_real(draft, index, count - 1)
     amount_is_real(draft, index, count - 1)
-    prove identical(
-      draft.pricing.preferences[..count][..count - 1],
-      draft.pricing.preferences[..count - 1],
-    )
   }
 }

@@ -35,14 +35,9 @@ proof fn concession_is_real<Item: Owned>(
     == max(conceded(tally.buckets[number].limit, group, shown, tally.start), 0)
 
   bucket = tally.buckets[number]
-  bucket_is_exact(tally, number, group, shown, seats, candidates)
   if bucket.limit is :spaced(_, _) {
     if shown.find_last_where(entry => entry.groups.has(group)) is some(nearest) {
       prove bucket.positions.has(nearest)
-      prove bucket.positions.find_last_where(at => at < shown.size) is some(last)
-        and bucket.positions[last] == nearest
-    } else {
-      prove every at in bucket.positions { at >= shown.size }
     }
   } else {
     from: Size = if bucket.limit is :per_page(_, _) { tally.start } else { 0 }
@@ -52,10 +47,7 @@ proof fn concession_is_real<Item: Owned>(
       shown.size,
       at => 0 <= at < shown.size and shown[at].groups.has(group),
     )
-    members_by_position(shown, from, group)
   }
-
-  cases bucket.limit
 }
 
 // The concession is the one that a bucket makes for the candidate at the next position.

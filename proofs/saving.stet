@@ -102,7 +102,6 @@ proof fn choice_is_unavoidable<Item: Owned>(draft: Draft<Item>, usual: Size, slo
   late_seat_leaves_none_free(draft)
   if draft.breaks(draft.waiting[slot]) and not draft.is_reserved_for_good() {
     prove every index in 0..draft.candidates.size { not draft.can_save(index) }
-    prove every index in draft.waiting { not draft.is_free(index) or draft.breaks(index) }
   }
 }
 

@@ -252,7 +252,6 @@ proof fn charges_hold_back<Item: Owned, E>(
     }
   } by {
     bucket = draft.pricing.tally.buckets[number]
-    prove draft.pricing.tally.lists(draft.pricing.buckets[index], draft.candidates[index].groups)
     prove every group in draft.candidates[index].groups {
       if bucket.limit.is_about(group.0) and bucket.group == group.1 {
         draft.setting().overrun(bucket.limit, group, draft.shown, draft.seating.holders) > 0
@@ -308,7 +307,6 @@ proof fn resemblance_holds_back<Item: Owned, E>(
     worth_is_at_most_score(draft, likeness)
     known_worth_is_a_bound(draft, index, likeness)
     prove closest.is_true(draft.candidates[index].item, draft.shown, likeness)
-    prove draft.worth(index, likeness) < draft.candidates[index].score
     loss_needs_likeness(
       draft.candidates[index].score,
       draft.variety,

@@ -220,8 +220,10 @@ proof fn choice_is_best<Item: Owned, E>(
       }
     } by {
       fit_is_real(draft, index)
-      worth_is_real(draft, chosen, likeness)
+
+      // For both, the worth that the draft compared is the one that the claim speaks of.
       worth_is_real(draft, index, likeness)
+      worth_is_real(draft, chosen, likeness)
       prove draft.waiting.has(index) and draft.is_free(index)
       if draft.waiting.items().find(index) is some(its_slot) {
         prove draft.wins_over(slot, its_slot, likeness) and draft.strain_in(its_slot) == Strain {}
@@ -261,18 +263,11 @@ proof fn worth_without_variety<Item: Owned, E>(
   claim candidate.score - charge <= candidate.score
 
   relevance = marginal_relevance(candidate, setting.variety, before, likeness)
-  penalty_grows(
-    candidate.score,
-    setting.variety,
-    0.0,
-    greatest_likeness(candidate.item, before, likeness),
-  )
   no_variety_costs_nothing(
     candidate.score,
     setting.variety,
     greatest_likeness(candidate.item, before, likeness),
   )
-  prove relevance == candidate.score
   charge_keeps_order(relevance, candidate.score, charge)
 }
 
