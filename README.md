@@ -81,6 +81,8 @@ A limit holds whatever it costs. If one category matches well, a gap of 1 will p
 | Variety | What repeats is a matter of degree, and has no group |
 
 ```stet
+import local/varied { Preference, Rules }
+
 rules = Rules {
   limits: [:per_page("seller", 3)],
   preferences: [Preference { limit: :spaced("category", 1), price: 0.15 }],
@@ -115,7 +117,7 @@ A call fails if two candidates share an id, if two pins share an id or a positio
 ## Speed
 A page of 20, with a cap, spacing, a pin and vectors of 64 numbers, takes about 0.5 ms from 1,000 candidates, 0.1 s from 100,000 and 1.5 s from a million. It can take five times that if nothing fits. Later pages cost more, since each candidate may be compared with every earlier pick. bench/main.stet measures these.
 
-A preference costs about as much time as a limit. With variety on, a high price can cost about twice that, since each candidate that it demotes is compared with every pick.
+A preference costs about as much time as a limit. But with variety on, each candidate that it demotes is compared with every earlier pick, to say which it resembles. Demoting 100,000 that way took twice as long as by a limit, and it's more if your likeness is slow or many pages came before.
 
 A million candidates on one page take about 2 s, if variety is off and the limits and preferences are seldom in the way. Otherwise the time grows with the page's size times the number of candidates: 10,000 on one page take about 7 s with variety, and 40,000 take over a minute under a cap that most of them break. Thousands of pins past the end are slow under a cap too: 10,000 on one page take about 7 s if they all break it.
 
