@@ -1,10 +1,15 @@
 # Notes
 
 ## Open questions
-None.
+- Should limits forget too? The lookback's ticket says that a forgotten entry never holds a candidate
+  back, but names only resemblance and preferences. A limit that forgot would break a cap while another
+  candidate fits, and leave broken limits unreported, against SPEC.md and rules 4 and 9. So limits, with
+  spacing among them, still count every entry, and a forgotten one can hold a candidate back that way.
+  For a cap or a gap that forgets, use a preference.
 
 ## What must always hold
-1. I never see an item twice, however the candidates change from one page to the next.
+1. I never see an item twice, however the candidates change from one page to the next, and even once
+   it's forgotten.
 2. No result is lost: a page is full unless the candidates have run out.
 3. An item that I pinned is at the position that I gave it, if the list has that position. Such a pin
    *can be kept*. It wins over a cap, and its item never comes forward.
@@ -23,22 +28,32 @@ None.
    with variety off, none of them is passed over for one that it outscores by more than its own charge.
    - A candidate is *over* a preference, for each different group of its own in that facet: for a cap, by
      the members too many that the group would have with it, and for spacing, by the items that the
-     nearest repeat falls short of the gap. Earlier pages and held seats count, as they do for fitting.
+     nearest repeat falls short of the gap. Recent entries count, on any page that the preference
+     covers, and so do held seats, as they do for fitting, however far ahead they are.
    - Its *charge* is the price times the amount over, summed over all the preferences and groups. Its
-     *worth* is its marginal relevance less its charge.
+     *resemblance* is its greatest likeness to a recent entry. Its *worth* is its score, less the variety
+     times its resemblance, less its charge.
 8. A call never panics or hangs, unless my own likeness does.
 9. When spacing has to give, no candidate that isn't held, and does as well on the caps, would have
    stood farther from its nearest repeat than an unpinned pick does.
    A *repeat* is an item that shares a group with it and lies within that facet's gap, under any
    spacing rule. It may be on an earlier page, or held in a seat that's still to come.
 10. The page tells me of every preference that an entry is over, and of no other. As with breaches, only
-    the entries before it count here, pinned or not. A price of 0 is reported too.
+    the recent entries before it count here, pinned or not. A price of 0 is reported too.
 11. With no preferences, or with every price 0, I get the entries, demotions and breaches that variety,
     limits and pins alone give.
+12. A forgotten entry never holds a candidate back, except by a limit, and a recent one counts in full.
+    At each position, as many entries just before it as the *lookback* says are *recent*, pinned or not,
+    and across page breaks. Older ones are *forgotten*. With no lookback, they're all recent.
+13. With a lookback that reaches back to position 0, I get the same pages and reports as with none.
 
 ## Other rules
 - Caps come both per page and in total, and a limit has to say which.
-- Resemblance counts earlier picks alone, and no pin that's still to come.
+- Resemblance counts recent entries alone, and no pin that's still to come. The likeness is never asked
+  about a forgotten entry, so it can't fail on one.
+- A demotion names a resemblance from the last position where one helped the candidate to lose. Of the
+  entries that were recent there, that's the most alike, and the earliest if several are.
+- Each call goes by its own lookback. The state keeps every entry, so a longer one brings older ones back.
 - An item that's pinned past the end of this call's list waits for its seat, and the page reports the
   pin as missed for too few results. But at any position that isn't held by a pin that can be kept, if
   the item that would go there breaks a cap, the lowest such pin that would break none goes there
