@@ -7,6 +7,7 @@ part of varied
 type Draft<Item: Owned> {
   candidates: [Candidate<Item>],
   variety: Variety,
+  lookback: Size?,
   pins: ProofOnly<List<Pin>>,
   // The earlier pages, and then this one so far.
   shown: List<Candidate<Item>>,
@@ -116,6 +117,7 @@ fn Draft.new(
   Draft {
     candidates,
     variety: rules.variety,
+    lookback: rules.lookback,
     pins: proof_only(rules.pins),
     list_end: proof_only(shown.size + waiting.size),
     shown,
@@ -338,6 +340,11 @@ fn Draft.strain(self, index: Size) -> Strain {
   @tally.strain(@buckets[index], @shown.size)
 }
 
+// At the next position, the entries before this one are forgotten.
+fn Draft.first_recent(self) -> Size {
+  if @lookback is some(count) { max(@shown.size - count, 0) } else { 0 }
+}
+
 // This is asked of every bid, so a page with no preferences shouldn't pay for a call.
 inline fn Draft.charge(self, index: Size) -> F64 {
   proved require index < @candidates.size
@@ -356,7 +363,8 @@ fn Draft.known_worth(self, index: Size, charge: F64) -> F64 {
 
   claim never panics
 
-  worth_after(@resemblances[index], @candidates[index].score, @variety, charge)
+  known = @resemblances[index].since(@first_recent())
+  worth_after(known, @candidates[index].score, @variety, charge)
 }
 
 fn Draft.compare<Item: Owned, E>(
@@ -382,7 +390,16 @@ fn Draft.compare<Item: Owned, E>(
   }
 
   if @variety > 0.0 {
-    @resemblances[index].catch_up(@candidates[index], @shown, @variety, charge, floor, likeness)
+    first_recent = @first_recent()
+    @resemblances[index].catch_up(
+      @candidates[index],
+      @shown,
+      first_recent,
+      @variety,
+      charge,
+      floor,
+      likeness,
+    )
   }
 
   prove if (old self).knows(likeness) {

@@ -51,7 +51,7 @@ pub data Pin { position: Size, id: Text }
 
 pub type PageSize = Int where it >= 1
 
-// How much score a candidate loses for a likeness of 1 to an earlier pick. 0 turns variety off.
+// How much score a candidate loses for a likeness of 1 to a recent entry. 0 turns variety off.
 pub type Variety = F64 where it >= 0.0 and it.is_finite()
 
 pub data Rules {
@@ -60,6 +60,9 @@ pub data Rules {
   limits: List<Limit> = [],
   preferences: List<Preference> = [],
   pins: List<Pin> = [],
+  // How many of the entries just before a position are recent there, pinned or not, and across page
+  // breaks. Variety and preferences forget older ones, but limits don't. With none, all are recent.
+  lookback: Size? = none,
 }
 
 pub data Page<Item: Owned> {
@@ -97,8 +100,8 @@ pub type Reason =
   | would_break(limit: Limit, group: Text)
   // It lost on worth, and this preference charged it for this group there.
   | charged_for(preference: Preference, group: Text)
-  // Variety helped it to lose, and the last time that it did, this was the earlier pick most like
-  // it.
+  // Variety helped it to lose, and the last time that it did, this was the most like it of the
+  // entries that were recent there.
   | resembles(id: Text, likeness: F64)
   // A less relevant candidate was pinned ahead of it.
   | behind_pin
@@ -158,7 +161,7 @@ Problem is Shown {
 // be in any order, and may differ from those of earlier calls. Any that were already shown are
 // skipped.
 //
-// `likeness` is given a candidate's item and then an earlier pick's. It returns 0 or less if
+// `likeness` is given a candidate's item and then a recent entry's. It returns 0 or less if
 // they're unrelated, and usually 1 if they're the same. It's only called for the pairs that matter.
 pub fn next_page<Item: Owned + Copy, E>(
   candidates: [Candidate<Item>],

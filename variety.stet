@@ -1,18 +1,29 @@
-// Measures how much a candidate resembles the picks before it.
+// Measures how much a candidate resembles the recent entries.
 
 part of varied
 
-// A candidate's greatest likeness to the first `compared` picks, and the position of the first pick
-// that's so alike. It starts at 0 and only grows, so one that's out of date still bounds the
-// candidate's worth, and most never have to be brought up to date.
+// A candidate's greatest likeness to the recent picks before the position `compared`, and the
+// position of the first that's so alike. It starts at 0 and only grows until that pick is
+// forgotten. So one that's out of date still bounds the candidate's worth, and most never have to
+// be brought up to date.
 type Resemblance { likeness: F64 = 0.0, position: Size = 0, compared: Size = 0 }
 
-// Compares the candidate with the picks that it hasn't been compared with yet. It stops early if
-// that brings the candidate's worth down to `floor`.
+// What's still known, once the picks before `first_recent` are forgotten. If the closest was one of
+// them, that's nothing, since the next closest isn't kept.
+fn Resemblance.since(self, first_recent: Size) -> Resemblance {
+  if @position >= first_recent { return self }
+  Resemblance {
+    compared: if @likeness > 0.0 { first_recent } else { max(@compared, first_recent) },
+  }
+}
+
+// Compares the candidate with the recent picks that it hasn't been compared with yet. It stops
+// early if that brings the candidate's worth down to `floor`.
 fn Resemblance.catch_up<Item: Owned, E>(
   edit self,
   candidate: Candidate<Item>,
   shown: [Candidate<Item>],
+  first_recent: Size,
   variety: Variety,
   charge: F64,
   floor: F64?,
@@ -29,6 +40,7 @@ fn Resemblance.catch_up<Item: Owned, E>(
       or (floor is some(lowest) and worth_after(self, candidate.score, variety, charge) <= lowest)
   }
 
+  self = @since(first_recent)
   for position in @compared..shown.size {
     earlier = shown[position]
     found = likeness(candidate.item, earlier.item)

@@ -37,3 +37,27 @@ pub fn all_pages(candidates: [Candidate<Text>], rules: Rules) -> Text {
     state = page.next
   }
 }
+
+// Makes candidates from ids and scores, such as "a1 90, b1 80".
+pub fn search(listing: Str) -> List<Candidate<Text>> {
+  listing.split_text(", ").map(item => {
+    [id, score] = item.words().list() else panic("an item is an id and a score")
+    scored(id, score.to_float() else panic("a score is a number"))
+  })
+}
+
+// A page's ids, and then a line for each concession, demotion and breach.
+pub fn describe(page: Page<Text>) -> List<Text> {
+  var lines: List<Text> = [ids(page)]
+  for over in page.concessions {
+    lines.push("{over.id} at {over.position} is over by {over.amount} ({over.group})")
+  }
+
+  for demotion in page.demotions {
+    reasons = demotion.reasons.map(reason => "{reason}").join(", ")
+    lines.push("{demotion.id} from {demotion.position} {reasons}")
+  }
+
+  for breach in page.breaches { lines.push("{breach.id} breaks {breach.limit}") }
+  lines
+}
