@@ -354,7 +354,11 @@ inline fn Draft.charge(self, index: Size) -> F64 {
   claim result == 0.0
     or any number in @pricing.buckets[index] { @pricing.charges(number, @shown.size) }
 
-  if @pricing.preferences.is_empty() { 0.0 } else { @pricing.charge(index, @shown.size) }
+  if @pricing.preferences.is_empty() {
+    0.0
+  } else {
+    @pricing.charge(index, @first_recent(), @shown.size)
+  }
 }
 
 // A candidate's worth by its last `compare`, which is at least what it's really worth.
@@ -506,7 +510,7 @@ fn Draft.concessions_by(self, index: Size) -> List<Concession> {
   for at, number in @pricing.buckets[index] {
     invariant @are_concessions_of(concessions, index, @pricing.buckets[index][..at])
 
-    amount = @pricing.tally.conceded(number, position)
+    amount = @pricing.tally.conceded(number, @first_recent(), position)
     if amount > 0 {
       concessions.push(Concession {
         position,

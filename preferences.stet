@@ -2,7 +2,8 @@
 
 part of varied
 
-// The preferences have a tally of their own, so that they can have no part in what fits.
+// The preferences have a tally of their own, so that they can have no part in what fits. It
+// keeps every entry, and each question put to it leaves out those before `first_recent`.
 type Pricing {
   preferences: List<Preference>,
   // Its limits are the preferences', in the same order.
@@ -68,7 +69,7 @@ fn Pricing.preference_of(self, number: Size) -> read Preference {
 
 // What a candidate would be charged at a position. Each preference's amounts are added up before
 // they're priced, so that rounding doesn't depend on the order of the candidate's groups.
-fn Pricing.charge(self, index: Size, position: Size) -> F64 {
+fn Pricing.charge(self, index: Size, first_recent: Size, position: Size) -> F64 {
   proved require index < @buckets.size, @tally.are_in_order(@buckets[index])
   proved require every number in @buckets[index] { number < @tally.buckets.size }
 
@@ -103,7 +104,7 @@ fn Pricing.charge(self, index: Size, position: Size) -> F64 {
         or preference.price == 0.0
         or any number in numbers { @charges(number, position) }
 
-      amount += @tally.overrun(numbers[at], position)
+      amount += @tally.overrun(numbers[at], first_recent, position)
       at += 1
     }
 
@@ -125,7 +126,13 @@ fn Preference.cost_of(self, amount: i128) -> F64 {
 }
 
 // Adds each bucket that charges a candidate more than 0 at the position to `charged`.
-fn Pricing.note_charged(self, edit charged: List<Size>, index: Size, position: Size) {
+fn Pricing.note_charged(
+  self,
+  edit charged: List<Size>,
+  index: Size,
+  first_recent: Size,
+  position: Size,
+) {
   proved require index < @buckets.size
   proved require every number in @buckets[index] { number < @tally.buckets.size }
 
@@ -135,27 +142,40 @@ fn Pricing.note_charged(self, edit charged: List<Size>, index: Size, position: S
   }
 
   for number in @buckets[index] {
-    if @preference_of(number).price > 0.0 and @tally.overrun(number, position) > 0 {
+    if @preference_of(number).price > 0.0 and @tally.overrun(number, first_recent, position) > 0 {
       charged.push_unique(number)
     }
   }
 }
 
-// How far one more member at this position would be over a bucket's limit, once the pins are in.
-fn Tally.overrun(self, number: Size, position: Size) -> Int {
+// How far one more member at this position would be over a bucket's limit, counting the recent ones
+// and the pins to come.
+fn Tally.overrun(self, number: Size, first_recent: Size, position: Size) -> Int {
   proved require number < @buckets.size
 
   claim never panics
   claim result == @over_by(number, position) and 0 <= result <= 1 << 57
 
   bucket = @buckets[number]
-  :spaced(_, gap) = bucket.limit else return max(@excess(number, position), 0)
-  if bucket.positions.is_empty() { return 0 }
-  max(gap + 1 - bucket.distance_from(position), 0)
+  if bucket.limit is :spaced(_, gap) {
+    next = bucket.count_before(position)
+    var distance = gap + 1
+    if next < bucket.positions.size { distance = min(distance, bucket.positions[next] - position) }
+    if next > 0 and bucket.positions[next - 1] >= first_recent {
+      distance = min(distance, position - bucket.positions[next - 1])
+    }
+
+    return gap + 1 - distance
+  }
+
+  span = @span(bucket.limit, position)
+  from = max(span.from, first_recent)
+  max(bucket.count_before(span.to) - bucket.count_before(from) + 1 - span.most, 0)
 }
 
-// How far a member at this position is over its bucket's limit, counting only those before it.
-fn Tally.conceded(self, number: Size, position: Size) -> Int {
+// How far a member at this position is over its bucket's limit, counting only the recent ones
+// before it.
+fn Tally.conceded(self, number: Size, first_recent: Size, position: Size) -> Int {
   proved require number < @buckets.size, @start <= position
 
   claim never panics
@@ -164,10 +184,10 @@ fn Tally.conceded(self, number: Size, position: Size) -> Int {
   bucket = @buckets[number]
   earlier = bucket.count_before(position)
   if bucket.limit is :spaced(_, gap) {
-    if earlier == 0 { return 0 }
+    if earlier == 0 or bucket.positions[earlier - 1] < first_recent { return 0 }
     return max(gap + 1 - (position - bucket.positions[earlier - 1]), 0)
   }
 
   span = @span(bucket.limit, position)
-  max(earlier - bucket.count_before(span.from) + 1 - span.most, 0)
+  max(earlier - bucket.count_before(max(span.from, first_recent)) + 1 - span.most, 0)
 }

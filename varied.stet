@@ -42,7 +42,8 @@ pub type Price = F64 where it >= 0.0 and it.is_finite()
 
 // A limit that gives way at a price. A candidate is over a cap by the members too many that its
 // group would have, and over spacing by the items that its nearest repeat falls short of the gap.
-// A price of 0 changes no order, but the page still reports the concessions.
+// It doesn't count entries that the lookback has forgotten. A price of 0 changes no order, but the
+// page still reports the concessions.
 pub data Preference { limit: Limit, price: Price }
 
 // Puts a candidate at a position, whatever its score and the limits say. Positions count from 0,
@@ -121,7 +122,7 @@ Reason is Shown {
 // An entry that's one too many of its group, given the entries before it.
 pub data Breach { position: Size, id: Text, limit: Limit, group: Text }
 
-// An entry that's over a preference by this amount, given the entries before it.
+// An entry that's over a preference by this amount, given the recent entries before it.
 pub data Concession { position: Size, id: Text, preference: Preference, group: Text, amount: Int }
 
 pub data MissedPin { pin: Pin, cause: PinMiss }

@@ -1,6 +1,6 @@
 import json
 import varied { Limit, Rules, State, next_page }
-import ./helpers { all_pages, describe, ids, pin, ranked, same_letter, search }
+import ./helpers { all_pages, describe, ids, pin, prefer, ranked, same_letter, search }
 
 fn one_page(listing: Str, rules: Rules, lookback: Size?) -> List<Text> {
   describe(next_page(search(listing), Rules { ..rules, lookback }, same_letter))
@@ -76,4 +76,75 @@ test "a limit still counts forgotten entries, and its breach is reported" {
   limit: Limit = each(:per_page("seller", 1), :in_total("seller", 1), :spaced("seller", 3))
   expect one_page("a1 90, a2 89, b1 80, c1 70", Rules { limits: [limit] }, each(0, 1))
     == ["a1 b1 c1 a2", "a2 from 1 would break {limit} (a)", "a2 breaks {limit}"]
+}
+
+test "a preference in total only counts recent entries" {
+  listing = "a1 90, a2 89, a3 88, b1 85, c1 84, d1 83, e1 82, f1 81"
+  rules = Rules { preferences: [prefer(:in_total("seller", 1), 10.0)] }
+  expect one_page(listing, rules, 2) == [
+    "a1 b1 c1 a2 d1 e1 a3 f1",
+    "a2 from 1 is charged for 1 per seller in total (a)",
+    "a3 from 1 is charged for 1 per seller in total (a)",
+  ]
+
+  expect one_page(listing, rules, none) == [
+    "a1 b1 c1 d1 e1 f1 a2 a3",
+    "a2 at 6 is over by 1 (a)",
+    "a3 at 7 is over by 2 (a)",
+    "a2 from 1 is charged for 1 per seller in total (a)",
+    "a3 from 1 is charged for 1 per seller in total (a)",
+  ]
+}
+
+test "a preference per page forgets entries of its own page" {
+  rules = Rules { preferences: [prefer(:per_page("seller", 1), 0.0)] }
+  expect one_page("a1 90, a2 89, a3 88, b1 87, a4 86", rules, 1)
+    == ["a1 a2 a3 b1 a4", "a2 at 1 is over by 1 (a)", "a3 at 2 is over by 1 (a)"]
+}
+
+test "a recent entry on the page before counts in total, but not per page" {
+  state = next_page(ranked("a1 a2"), Rules {}, same_letter).next
+  per_page = Rules { preferences: [prefer(:per_page("seller", 1), 0.0)], lookback: 1 }
+  in_total = Rules { preferences: [prefer(:in_total("seller", 1), 0.0)], lookback: 1 }
+  expect describe(next_page(ranked("a3"), per_page, same_letter, state)) == ["a3"]
+  expect describe(next_page(ranked("a3"), in_total, same_letter, state))
+    == ["a3", "a3 at 2 is over by 1 (a)"]
+}
+
+test "a preferred gap reaches no farther back than the lookback" {
+  listing = "a1 90, a2 89, b1 85, c1 84"
+  rules = Rules { preferences: [prefer(:spaced("seller", 3), 3.0)] }
+  demotion = "a2 from 1 is charged for a seller gap of 3 (a)"
+  expect one_page(listing, rules, 1) == ["a1 b1 a2 c1", demotion]
+  expect one_page(listing, rules, none) == ["a1 b1 c1 a2", "a2 at 3 is over by 1 (a)", demotion]
+
+  // A recent neighbor still costs all 9, and a tie goes to the more relevant.
+  expect one_page("a1 90, a2 89, b1 80.5", rules, 1)[0] == "a1 b1 a2"
+  expect one_page("a1 90, a2 89, b1 80", rules, 1) == ["a1 a2 b1", "a2 at 1 is over by 3 (a)"]
+}
+
+test "a seat that's still to come counts, however far ahead" {
+  rules = Rules { preferences: [prefer(:in_total("seller", 1), 10.0)], pins: [pin(2, "a2")] }
+  expect one_page("a1 90, b1 85, c1 84, d1 83, e1 82, a2 10", rules, 1) == [
+    "b1 c1 a2 d1 a1 e1",
+    "a1 from 0 is charged for 1 per seller in total (a), is behind a pinned item",
+    "d1 from 2 is behind a pinned item",
+    "e1 from 2 is behind a pinned item",
+  ]
+}
+
+test "a seat within a preferred gap counts, though a forgotten entry is nearer" {
+  rules = Rules {
+    preferences: [prefer(:spaced("seller", 2), 5.0)],
+    pins: [pin(0, "a1"), pin(3, "a3")],
+  }
+
+  expect one_page("a1 90, a2 89, b1 85, a3 10", rules, 0)[0] == "a1 b1 a2 a3"
+  expect one_page("a1 90, a2 89, b1 84, a3 10", rules, 0)[0] == "a1 a2 b1 a3"
+}
+
+test "a preferred cap of 0 is conceded even with nothing recent" {
+  rules = Rules { preferences: [prefer(:in_total("seller", 0), 1.0)] }
+  expect one_page("a1 90, a2 89", rules, 0)
+    == ["a1 a2", "a1 at 0 is over by 1 (a)", "a2 at 1 is over by 1 (a)"]
 }
