@@ -76,14 +76,19 @@ fn Board.overruns(self, result: Result, position: Int, horizon: Int) -> List<(Li
   found
 }
 
+fn Board.is_forgotten(self, at: Int, position: Int) -> Bool {
+  @rules.lookback is some(count) and position - at > count
+}
+
 // Each preference and group that a result would be over at a position, and by how much, looking at
-// the cells before `horizon`.
+// the cells before `horizon` that aren't forgotten.
 fn Board.overs(self, result: Result, position: Int, horizon: Int) -> List<(Preference, Text, Int)> {
   var found = List<(Preference, Text, Int)>()
   for preference in @rules.preferences {
     for (facet, group) in Set.of(result.groups) {
       var others = List<Int>()
       for at, cell in @cells[..horizon] {
+        if @is_forgotten(at, position) { continue }
         if cell is some(other) and other.groups.has((facet, group)) { others.push(at) }
       }
 
@@ -149,7 +154,8 @@ fn Board.misfit(self, result: Result, position: Int) -> (Bool, Int, Int, Int, In
 
 fn Board.closest(self, result: Result, position: Int) -> (Text, F64) {
   var closest: (Text, F64) = ("", 0.0)
-  for earlier in @cells[..position].filter_map(cell => cell) {
+  for at, earlier in @cells[..position].filter_map(cell => cell) {
+    if @is_forgotten(at, position) { continue }
     if nearness(result.item, earlier.item) > closest.1 {
       closest = (earlier.id, nearness(result.item, earlier.item))
     }

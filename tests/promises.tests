@@ -173,9 +173,64 @@ test "a limit that's also a preference is conceded just where it's breached" (se
   for _ in 0..20 {
     var rules = random_rules(edit rng)
     rules.preferences = rules.limits.map(limit => Preference { limit, price: 0.5 })
-    for page in read_to_end(random_candidates(edit rng), rules) {
+    candidates = random_candidates(edit rng)
+    for page in read_to_end(candidates, Rules { ..rules, lookback: none }) {
       expect page.concessions.map(over => (over.position, over.preference.limit, over.group))
         == page.breaches.map(breach => (breach.position, breach.limit, breach.group))
     }
+
+    // The preference forgets and the limit doesn't, so here a breach may have no concession.
+    for page in read_to_end(candidates, rules) {
+      breached = page.breaches.map(breach => (breach.position, breach.limit, breach.group))
+      for over in page.concessions {
+        expect breached.has((over.position, over.preference.limit, over.group))
+      }
+    }
+  }
+}
+
+fn expect_same(a: Page<Int>, b: Page<Int>) {
+  expect a.entries == b.entries and a.remaining == b.remaining
+  expect a.demotions == b.demotions and a.missed_pins == b.missed_pins
+  expect a.breaches == b.breaches and a.concessions == b.concessions
+}
+
+test "a lookback that just reaches position 0 gives the same pages as none" (seed: Int) {
+  var rng = random.new(seed)
+  for _ in 0..20 {
+    candidates = random_candidates(edit rng)
+    rules = Rules { ..random_rules(edit rng), lookback: none }
+    var state = State<Int>.new()
+    for page in read_to_end(candidates, rules) {
+      lookback = max(page.next.shown.size - 1, 0)
+      expect_same(next_page(candidates, Rules { ..rules, lookback }, nearness, state), page)
+      state = page.next
+    }
+  }
+}
+
+fn state_after(entries: [Candidate<Int>]) -> State<Int> {
+  var state = State<Int>.new()
+  for entry in entries { state = next_page([entry], Rules {}, nearness, state).next }
+  state
+}
+
+test "with no limits, it makes no difference what the forgotten entries were like" (seed: Int) {
+  var rng = random.new(seed)
+  for _ in 0..20 {
+    candidates = random_candidates(edit rng)
+    state = next_page(candidates, random_rules(edit rng), nearness).next
+    lookback = rng.below(state.shown.size + 1)
+    var changed = copy state.shown
+    for edit entry in changed[..state.shown.size - lookback] {
+      entry.item = rng.below(5)
+      entry.groups = [("seller", "g{rng.below(3)}")]
+    }
+
+    rules = Rules { ..random_rules(edit rng), limits: [], lookback }
+    expect_same(
+      next_page(candidates, rules, nearness, state_after(changed)),
+      next_page(candidates, rules, nearness, state),
+    )
   }
 }

@@ -45,6 +45,7 @@ pub fn random_rules(edit rng: random.Rng) -> Rules {
     }
   }
 
+  if rng.below(2) == 0 { rules.lookback = rng.below(6) }
   rules
 }
 
