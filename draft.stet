@@ -361,13 +361,15 @@ inline fn Draft.charge(self, index: Size) -> F64 {
   }
 }
 
-// A candidate's worth by its last `compare`, which is at least what it's really worth.
+// A candidate's worth by its last `compare`, which is at least what it's really worth. The closest
+// pick doesn't count if it has been forgotten since.
 fn Draft.known_worth(self, index: Size, charge: F64) -> F64 {
   proved require index < @candidates.size
 
   claim never panics
 
-  known = @resemblances[index].since(@first_recent())
+  closest = @resemblances[index]
+  known = if closest.position >= @first_recent() { closest } else { Resemblance {} }
   worth_after(known, @candidates[index].score, @variety, charge)
 }
 

@@ -8,15 +8,6 @@ part of varied
 // be brought up to date.
 type Resemblance { likeness: F64 = 0.0, position: Size = 0, compared: Size = 0 }
 
-// What's still known, once the picks before `first_recent` are forgotten. If the closest was one of
-// them, that's nothing, since the next closest isn't kept.
-fn Resemblance.since(self, first_recent: Size) -> Resemblance {
-  if @position >= first_recent { return self }
-  Resemblance {
-    compared: if @likeness > 0.0 { first_recent } else { max(@compared, first_recent) },
-  }
-}
-
 // Compares the candidate with the recent picks that it hasn't been compared with yet. It stops
 // early if that brings the candidate's worth down to `floor`.
 fn Resemblance.catch_up<Item: Owned, E>(
@@ -40,11 +31,9 @@ fn Resemblance.catch_up<Item: Owned, E>(
       or (floor is some(lowest) and worth_after(self, candidate.score, variety, charge) <= lowest)
   }
 
-  self = @since(first_recent)
+  if @position < first_recent { @forget(candidate, shown, first_recent, likeness) }
   for position in @compared..shown.size {
-    earlier = shown[position]
-    found = likeness(candidate.item, earlier.item)
-    if not found.is_finite() { fail Problem.likeness_not_finite(candidate.id, earlier.id) }
+    found = finite_likeness(candidate, shown[position], likeness)
     @compared = position + 1
     if found <= @likeness { continue }
 
@@ -53,6 +42,36 @@ fn Resemblance.catch_up<Item: Owned, E>(
       return
     }
   }
+}
+
+// Replaces a closest pick that's forgotten with the closest of the recent ones that were compared.
+// Only the closest is kept, so they have to be compared again.
+fn Resemblance.forget<Item: Owned, E>(
+  edit self,
+  candidate: Candidate<Item>,
+  shown: [Candidate<Item>],
+  first_recent: Size,
+  likeness: fn(Item, Item) -> F64 fails E,
+) fails Problem | E {
+  var closest = Resemblance { compared: max(@compared, first_recent) }
+  for position in first_recent..@compared {
+    // None of them is more alike than the forgotten one.
+    if closest.likeness >= @likeness { break }
+    found = finite_likeness(candidate, shown[position], likeness)
+    if found > closest.likeness { (closest.likeness, closest.position) = (found, position) }
+  }
+
+  self = closest
+}
+
+fn finite_likeness<Item: Owned, E>(
+  candidate: Candidate<Item>,
+  earlier: Candidate<Item>,
+  likeness: fn(Item, Item) -> F64 fails E,
+) -> F64 fails Problem | E {
+  found = likeness(candidate.item, earlier.item)
+  if not found.is_finite() { fail Problem.likeness_not_finite(candidate.id, earlier.id) }
+  found
 }
 
 // Marginal relevance less the charge.

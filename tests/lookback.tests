@@ -68,6 +68,27 @@ test "the likeness is never asked about a forgotten entry" {
   expect pairs == ["d-c", "e-d"]
 }
 
+test "when likenesses tie, forgetting an entry doesn't mean comparing all the others again" {
+  // The charge for its own seller keeps x waiting to the end.
+  var candidates = ranked("x a b c d e f g h i j k l")
+  for edit candidate in candidates[1..] { candidate.groups.clear() }
+  rules = Rules {
+    page_size: 13,
+    variety: 1.0,
+    preferences: [prefer(:in_total("seller", 0), 50.0)],
+    lookback: 5,
+  }
+
+  var times = Map<(Text, Text), Int>()
+  page = next_page(candidates, rules, (item, earlier) => {
+    times.increment((item, earlier))
+    0.5
+  })
+
+  expect ids(page) == "a b c d e f g h i j k l x"
+  expect times.all((_, count) => count <= 2)
+}
+
 test "a forgotten item isn't shown again" {
   expect all_pages(ranked("a1 a2 b1"), Rules { page_size: 1, lookback: 0 }) == "a1 | a2 | b1"
 }
