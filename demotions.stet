@@ -62,7 +62,7 @@ fn Draft.pass_over<Item: Owned, E>(edit self, slot: Size, likeness: fn(Item, Ite
       proof resemblance_holds_back(self, earlier_slot, slot, likeness)
       proof charges_hold_back(self, index, likeness)
       if charge > 0.0 {
-        @pricing.note_charged(edit setback.charged_buckets, index, @first_recent(), position)
+        @pricing.note_charged(edit setback.charged_buckets, index, @first_recent, position)
       }
 
       // Each charge that was just noted is a true reason.

@@ -8,6 +8,9 @@ type Draft<Item: Owned> {
   candidates: [Candidate<Item>],
   variety: Variety,
   lookback: Size?,
+  // At the next position, the entries before this one are forgotten. It's kept since every bid
+  // asks.
+  first_recent: Size,
   pins: ProofOnly<List<Pin>>,
   // The earlier pages, and then this one so far.
   shown: List<Candidate<Item>>,
@@ -118,6 +121,7 @@ fn Draft.new(
     candidates,
     variety: rules.variety,
     lookback: rules.lookback,
+    first_recent: first_recent_at(shown.size, rules.lookback),
     pins: proof_only(rules.pins),
     list_end: proof_only(shown.size + waiting.size),
     shown,
@@ -129,6 +133,10 @@ fn Draft.new(
     resemblances: List.filled(candidates.size, Resemblance {}),
     setbacks: List<Setback?>.filled(candidates.size, none),
   }
+}
+
+fn first_recent_at(position: Size, lookback: Size?) -> Size {
+  if lookback is some(count) { max(position - count, 0) } else { 0 }
 }
 
 // Fills the next position.
@@ -340,11 +348,6 @@ fn Draft.strain(self, index: Size) -> Strain {
   @tally.strain(@buckets[index], @shown.size)
 }
 
-// At the next position, the entries before this one are forgotten.
-fn Draft.first_recent(self) -> Size {
-  if @lookback is some(count) { max(@shown.size - count, 0) } else { 0 }
-}
-
 // This is asked of every bid, so a page with no preferences shouldn't pay for a call.
 inline fn Draft.charge(self, index: Size) -> F64 {
   proved require index < @candidates.size
@@ -357,7 +360,7 @@ inline fn Draft.charge(self, index: Size) -> F64 {
   if @pricing.preferences.is_empty() {
     0.0
   } else {
-    @pricing.charge(index, @first_recent(), @shown.size)
+    @pricing.charge(index, @first_recent, @shown.size)
   }
 }
 
@@ -369,8 +372,9 @@ fn Draft.known_worth(self, index: Size, charge: F64) -> F64 {
   claim never panics
 
   closest = @resemblances[index]
-  known = if closest.position >= @first_recent() { closest } else { Resemblance {} }
-  worth_after(known, @candidates[index].score, @variety, charge)
+  score = @candidates[index].score
+  if closest.position < @first_recent { return score - charge }
+  worth_after(closest, score, @variety, charge)
 }
 
 fn Draft.compare<Item: Owned, E>(
@@ -396,11 +400,10 @@ fn Draft.compare<Item: Owned, E>(
   }
 
   if @variety > 0.0 {
-    first_recent = @first_recent()
     @resemblances[index].catch_up(
       @candidates[index],
       @shown,
-      first_recent,
+      @first_recent,
       @variety,
       charge,
       floor,
@@ -455,6 +458,7 @@ fn Draft.place<Item: Owned + Copy>(edit self, slot: Size) {
   proof seats_outlast_pick(old self, @seating, index)
   @waiting.remove(slot)
   @shown.push(@candidates[index])
+  @first_recent = first_recent_at(@shown.size, @lookback)
 }
 
 // The limits that a candidate breaks by going in the next position.
@@ -512,7 +516,7 @@ fn Draft.concessions_by(self, index: Size) -> List<Concession> {
   for at, number in @pricing.buckets[index] {
     invariant @are_concessions_of(concessions, index, @pricing.buckets[index][..at])
 
-    amount = @pricing.tally.conceded(number, @first_recent(), position)
+    amount = @pricing.tally.conceded(number, @first_recent, position)
     if amount > 0 {
       concessions.push(Concession {
         position,

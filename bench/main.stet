@@ -47,15 +47,19 @@ fn main() {
 
   preferences = rules.limits.map(limit => Preference { limit, price: 0.1 })
   preferred = Rules { ..rules, limits: [], preferences }
+  forgetful = Rules { ..preferred, lookback: 20 }
 
   for count in [1_000, 100_000, 1_000_000] {
     time("{count} candidates", search(count, 50), rules, 5)
     time("{count} from one seller, so that nothing fits", search(count, 1), rules, 5)
     time("{count} with preferences for limits", search(count, 50), preferred, 5)
     time("{count} from one seller, with preferences", search(count, 1), preferred, 5)
+    time("{count} with preferences and a lookback", search(count, 50), forgetful, 5)
+    time("{count} from one seller, with a lookback too", search(count, 1), forgetful, 5)
   }
 
   time("10000 candidates, read to the end", search(10_000, 50), rules, 500)
+  time("The same with a lookback", search(10_000, 50), Rules { ..rules, lookback: 20 }, 500)
   time("10000 candidates on one page", search(10_000, 50), Rules { ..rules, page_size: 10_000 }, 1)
   time("100000 on one page, in plain order", search(100_000, 50), Rules { page_size: 100_000 }, 1)
 }

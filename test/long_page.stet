@@ -35,6 +35,14 @@ fn main() -> u8 {
       "with a preference",
       Rules { preferences: [Preference { limit: :spaced("seller", 1), price: 0.1 }] },
     ),
+    (
+      "with a lookback",
+      Rules {
+        variety: 0.3,
+        preferences: [Preference { limit: :in_total("seller", 1), price: 0.1 }],
+        lookback: 20,
+      },
+    ),
     ("pinned", Rules { pins: [Pin { position: 0, id: "r1" }, Pin { position: count, id: "r2" }] }),
   ]
 
