@@ -41,6 +41,7 @@ type Draft<Item: Owned> {
   claim every a in 0..@waiting.size {
     every b in 0..a { @waiting[a] != @waiting[b] }
   }
+  claim @first_recent == forgotten_count(@shown.size, @lookback)
   claim @list_end == @shown.size + @waiting.size and @tally.end <= @list_end
   claim every at in @tally.start..@shown.size {
     any candidate in @candidates { identical(@shown[at], candidate) }
@@ -62,7 +63,7 @@ type Draft<Item: Owned> {
   claim @pricing.lists(@candidates)
   claim @pricing.tally.start == @tally.start and @pricing.tally.end == @tally.end
   claim @pricing.tally.counts(@shown, @seating.holders, @candidates)
-  claim are_concessions(@concessions, @pricing.preferences, @shown, @tally.start)
+  claim are_concessions(@concessions, @pricing.preferences, @shown, @tally.start, @lookback)
   // Whatever has been passed over will be given a reason.
   claim @setbacks.size == @candidates.size
   claim every index, noted in @setbacks {
@@ -73,7 +74,7 @@ type Draft<Item: Owned> {
   }
   // A resemblance names a pick, once there is one.
   claim @resemblances.size == @candidates.size
-  claim every resemblance in @resemblances { resemblance.position < max(@shown.size, 1) }
+  claim every resemblance in @resemblances { resemblance.is_within(@shown.size) }
   claim every noted in @setbacks {
     if noted is some(setback) and setback.resemblance is some(closest) {
       closest.position < max(@shown.size, 1)
@@ -188,7 +189,7 @@ fn Draft.fill<Item: Owned + Copy, E>(edit self, likeness: fn(Item, Item) -> F64 
   proof soundness_grows(@setting(), @shown, entry)
   proof choice_is_best(self, slot, likeness)
   proof best_grows(@setting(), @shown, entry, likeness)
-  proof truth_lasts(@resemblances, @candidates, @shown, entry, likeness)
+  proof truth_lasts(@resemblances, @candidates, @shown, entry, @lookback, likeness)
   spec unplaced = self
   if slot != usual { @unseat(@waiting[slot]) }
   @place(slot)
@@ -354,8 +355,9 @@ inline fn Draft.charge(self, index: Size) -> F64 {
 
   claim never panics
   claim identical(result, @charge_of(index))
-  claim result == 0.0
-    or any number in @pricing.buckets[index] { @pricing.charges(number, @shown.size) }
+  claim result == 0.0 or any number in @pricing.buckets[index] {
+    @pricing.charges(number, @first_recent, @shown.size)
+  }
 
   if @pricing.preferences.is_empty() {
     0.0
@@ -389,7 +391,7 @@ fn Draft.compare<Item: Owned, E>(
   claim if @variety == 0.0 or is_always_finite(likeness) { succeeds }
   claim if @variety == 0.0 { identical(self, old self) }
   claim if succeeds and floor is none and @variety > 0.0 {
-    @resemblances[index].compared >= @shown.size
+    @resemblances[index].compared >= @shown.size and @resemblances[index].is_recent(@first_recent)
   }
 
   claim if succeeds and (old self).knows(likeness) { @knows(likeness) }
@@ -412,7 +414,7 @@ fn Draft.compare<Item: Owned, E>(
   }
 
   prove if (old self).knows(likeness) {
-    @resemblances[index].is_true(@candidates[index].item, @shown, likeness)
+    @resemblances[index].is_true(@candidates[index].item, @shown, @first_recent, likeness)
   }
 
   proof known_worth_is_a_bound(self, index, likeness)
@@ -442,6 +444,7 @@ fn Draft.place<Item: Owned + Copy>(edit self, slot: Size) {
     @shown,
     @candidates[index],
     @tally.start,
+    @lookback,
   )
   @breaches.append(added)
   @concessions.append(concessions)

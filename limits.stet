@@ -299,7 +299,7 @@ fn Tally.excess(self, number: Size, position: Size) -> Int {
 
   claim never panics
   claim (result <= 0) == @has_room(number, position) and result <= 1 << 57
-  claim @buckets[number].limit is :spaced(_, _) or max(result, 0) == @over_by(number, position)
+  claim @buckets[number].limit is :spaced(_, _) or max(result, 0) == @over_by(number, 0, position)
 
   bucket = @buckets[number]
   span = @span(bucket.limit, position)

@@ -72,11 +72,12 @@ fn Pricing.preference_of(self, number: Size) -> read Preference {
 fn Pricing.charge(self, index: Size, first_recent: Size, position: Size) -> F64 {
   proved require index < @buckets.size, @tally.are_in_order(@buckets[index])
   proved require every number in @buckets[index] { number < @tally.buckets.size }
+  proved require first_recent <= position <= @tally.end
 
   claim never panics
   claim terminates
-  claim identical(result, @charge_for(@buckets[index], @preferences.size, position))
-  claim result == 0.0 or any number in @buckets[index] { @charges(number, position) }
+  claim identical(result, @charge_for(@buckets[index], @preferences.size, first_recent, position))
+  claim result == 0.0 or any number in @buckets[index] { @charges(number, first_recent, position) }
 
   numbers = @buckets[index]
   var charge = 0.0, at = 0
@@ -86,7 +87,7 @@ fn Pricing.charge(self, index: Size, first_recent: Size, position: Size) -> F64 
     }
 
     // The charge so far is that of the earlier preferences.
-    invariant identical(charge, @charge_for(numbers, limit_number, position))
+    invariant identical(charge, @charge_for(numbers, limit_number, first_recent, position))
 
     var amount: i128 = 0
     while at < numbers.size and @tally.buckets[numbers[at]].limit_number == limit_number {
@@ -99,16 +100,16 @@ fn Pricing.charge(self, index: Size, first_recent: Size, position: Size) -> F64 
         }
       }
 
-      invariant amount == @tally.amount_for(numbers[..at], limit_number, position)
+      invariant amount == @tally.amount_for(numbers[..at], limit_number, first_recent, position)
       invariant amount == 0
         or preference.price == 0.0
-        or any number in numbers { @charges(number, position) }
+        or any number in numbers { @charges(number, first_recent, position) }
 
       amount += @tally.overrun(numbers[at], first_recent, position)
       at += 1
     }
 
-    prove amount == @tally.amount_for(numbers, limit_number, position)
+    prove amount == @tally.amount_for(numbers, limit_number, first_recent, position)
     charge += preference.cost_of(amount)
   }
 
@@ -135,10 +136,12 @@ fn Pricing.note_charged(
 ) {
   proved require index < @buckets.size
   proved require every number in @buckets[index] { number < @tally.buckets.size }
+  proved require first_recent <= position <= @tally.end
 
   claim every number: Size {
     charged.has(number)
-      == ((old charged).has(number) or (@buckets[index].has(number) and @charges(number, position)))
+      == ((old charged).has(number)
+        or (@buckets[index].has(number) and @charges(number, first_recent, position)))
   }
 
   for number in @buckets[index] {
@@ -151,10 +154,10 @@ fn Pricing.note_charged(
 // How far one more member at this position would be over a bucket's limit, counting the recent ones
 // and the pins to come.
 fn Tally.overrun(self, number: Size, first_recent: Size, position: Size) -> Int {
-  proved require number < @buckets.size
+  proved require number < @buckets.size, first_recent <= position <= @end
 
   claim never panics
-  claim result == @over_by(number, position) and 0 <= result <= 1 << 57
+  claim result == @over_by(number, first_recent, position) and 0 <= result <= 1 << 57
 
   bucket = @buckets[number]
   if bucket.limit is :spaced(_, gap) {
@@ -176,10 +179,10 @@ fn Tally.overrun(self, number: Size, first_recent: Size, position: Size) -> Int 
 // How far a member at this position is over its bucket's limit, counting only the recent ones
 // before it.
 fn Tally.conceded(self, number: Size, first_recent: Size, position: Size) -> Int {
-  proved require number < @buckets.size, @start <= position
+  proved require number < @buckets.size, @start <= position, first_recent <= position
 
   claim never panics
-  claim result == @over_earlier_by(number, position)
+  claim result == @over_earlier_by(number, first_recent, position)
 
   bucket = @buckets[number]
   earlier = bucket.count_before(position)

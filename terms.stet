@@ -81,6 +81,18 @@ pub spec fn are_most_relevant<Item: Owned>(
   }
 }
 
+// How many entries are forgotten at a position. They're the first ones, and the rest are recent.
+pub spec fn forgotten_count(position: Int, lookback: Size?) -> Int {
+  claim 0 <= result <= max(position, 0)
+
+  if lookback is some(count) and count < position { position - count } else { 0 }
+}
+
+// Those of these entries that are recent at the position that follows them.
+pub spec fn recent<Item: Owned>(before: [Candidate<Item>], lookback: Size?) -> [Candidate<Item>] {
+  before[forgotten_count(before.size, lookback)..]
+}
+
 // All that stays the same while one page is filled. The page has the positions in start..end, and
 // the whole list would have those in 0..list_end.
 pub spec data Setting<Item: Owned> {
@@ -88,6 +100,7 @@ pub spec data Setting<Item: Owned> {
   limits: List<Limit>,
   preferences: List<Preference>,
   variety: Variety,
+  lookback: Size?,
   pins: List<Pin>,
   start: Size,
   end: Size,
@@ -100,6 +113,7 @@ pub spec fn Page.setting(self, candidates: [Candidate<Item>], rules: Rules) -> S
     limits: rules.limits,
     preferences: rules.preferences,
     variety: rules.variety,
+    lookback: rules.lookback,
     pins: rules.pins,
     start: @start,
     end: @next.shown.size,

@@ -240,9 +240,12 @@ pub fn next_page<Item: Owned + Copy, E>(
     are_breaches(result.breaches, rules.limits, result.next.shown, result.start)
   }
 
-  // The page reports each preference that an entry is over, and by how much, and no other.
+  // The page reports each preference that an entry is over, and by how much, and no other. Only
+  // recent entries count.
   claim if succeeds {
-    are_concessions(result.concessions, rules.preferences, result.next.shown, result.start)
+    are_concessions(
+      result.concessions, rules.preferences, result.next.shown, result.start, rules.lookback,
+    )
   }
 
   // A limit gives way only to a pin, or when no free candidate fits beside the pins.

@@ -20,19 +20,30 @@ fn Resemblance.catch_up<Item: Owned, E>(
   floor: F64?,
   likeness: fn(Item, Item) -> F64 fails E,
 ) fails Problem | E {
+  proved require first_recent <= shown.size, @is_within(shown.size)
+
   claim if is_always_finite(likeness) { succeeds }
-  claim @position == old @position or @position < shown.size
-  claim if (old self).is_true(candidate.item, shown, likeness) {
-    @is_true(candidate.item, shown, likeness)
+  claim @is_within(shown.size)
+  claim if (old self).is_true(candidate.item, shown, first_recent, likeness) {
+    @is_true(candidate.item, shown, first_recent, likeness)
   }
 
+  claim if succeeds { @is_recent(first_recent) }
   claim if succeeds {
     @compared >= shown.size
-      or (floor is some(lowest) and worth_after(self, candidate.score, variety, charge) <= lowest)
+      or (floor is some(lowest)
+        and @position >= first_recent
+        and worth_after(self, candidate.score, variety, charge) <= lowest)
   }
 
   if @position < first_recent { @forget(candidate, shown, first_recent, likeness) }
   for position in @compared..shown.size {
+    invariant first_recent <= position and @compared == position
+    invariant @is_within(shown.size) and @is_recent(first_recent)
+    invariant if (old self).is_true(candidate.item, shown, first_recent, likeness) {
+      @is_true(candidate.item, shown, first_recent, likeness)
+    }
+
     found = finite_likeness(candidate, shown[position], likeness)
     @compared = position + 1
     if found <= @likeness { continue }
@@ -53,8 +64,23 @@ fn Resemblance.forget<Item: Owned, E>(
   first_recent: Size,
   likeness: fn(Item, Item) -> F64 fails E,
 ) fails Problem | E {
+  proved require first_recent <= shown.size, @is_within(shown.size)
+
+  claim if is_always_finite(likeness) { succeeds }
+  claim @is_within(shown.size)
+  claim if succeeds { @is_recent(first_recent) and @compared >= first_recent }
+  claim if (old self).is_true(candidate.item, shown, first_recent, likeness) {
+    @is_true(candidate.item, shown, first_recent, likeness)
+  }
+
   var closest = Resemblance { compared: max(@compared, first_recent) }
   for position in first_recent..@compared {
+    invariant closest.compared == max(@compared, first_recent)
+    invariant closest.is_within(shown.size) and closest.is_recent(first_recent)
+    invariant Resemblance { ..closest, compared: position }.is_true(
+      candidate.item, shown, first_recent, likeness,
+    )
+
     // None of them is more alike than the forgotten one.
     if closest.likeness >= @likeness { break }
     found = finite_likeness(candidate, shown[position], likeness)
@@ -69,6 +95,12 @@ fn finite_likeness<Item: Owned, E>(
   earlier: Candidate<Item>,
   likeness: fn(Item, Item) -> F64 fails E,
 ) -> F64 fails Problem | E {
+  claim if is_always_finite(likeness) { succeeds }
+  claim if succeeds { result.is_finite() }
+  claim if succeeds {
+    identical(result, likeness_of(candidate.item, earlier.item, likeness))
+  }
+
   found = likeness(candidate.item, earlier.item)
   if not found.is_finite() { fail Problem.likeness_not_finite(candidate.id, earlier.id) }
   found

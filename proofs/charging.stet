@@ -6,8 +6,9 @@ spec fn Pricing.lists<Item: Owned>(self, candidates: [Candidate<Item>]) -> Bool 
   @buckets.size == candidates.size and @tally.lists_each(@buckets, candidates)
 }
 
-// How far one more member of a bucket at this position would be over its limit.
-spec fn Tally.over_by(self, number: Size, position: Int) -> Int {
+// How far one more member of a bucket at this position would be over its limit, leaving out those
+// before `first_recent`.
+spec fn Tally.over_by(self, number: Size, first_recent: Int, position: Int) -> Int {
   opaque
 
   claim result >= 0
@@ -15,50 +16,70 @@ spec fn Tally.over_by(self, number: Size, position: Int) -> Int {
   if number >= @buckets.size { return 0 }
   positions = @buckets[number].positions
   match @buckets[number].limit {
-    :per_page(_, most) => max(positions.count(at => @start <= at < @end) + 1 - most, 0)
-    :in_total(_, most) => max(positions.size + 1 - most, 0)
-    :spaced(_, gap) => shortfall(positions, gap, position)
+    :per_page(_, most) =>
+      max(positions.count(at => max(@start, first_recent) <= at < @end) + 1 - most, 0)
+    :in_total(_, most) => max(positions.count(at => at >= first_recent) + 1 - most, 0)
+    :spaced(_, gap) => shortfall(positions, gap, first_recent, position)
   }
 }
 
-spec fn has_one_at(positions: [Size], position: Int, distance: Int) -> Bool {
-  any at in positions { at == position - distance or at == position + distance }
+spec fn has_one_at(positions: [Size], first_recent: Int, position: Int, distance: Int) -> Bool {
+  any at in positions {
+    at >= first_recent and (at == position - distance or at == position + distance)
+  }
 }
 
-// By how many items the nearest of these positions falls short of the gap.
-spec fn shortfall(positions: [Size], gap: Size, position: Int) -> Int {
+// By how many items the nearest of these positions from `first_recent` on falls short of the gap.
+spec fn shortfall(positions: [Size], gap: Size, first_recent: Int, position: Int) -> Int {
   opaque
 
   claim 0 <= result <= gap + 1
-  claim result == 0 or has_one_at(positions, position, gap + 1 - result)
+  claim result == 0 or has_one_at(positions, first_recent, position, gap + 1 - result)
   claim every at in positions {
-    at <= position - (gap + 1 - result) or at >= position + (gap + 1 - result)
+    at < first_recent or at <= position - (gap + 1 - result) or at >= position + (gap + 1 - result)
   }
 
-  nearest = range_list(0, gap + 1).find_where(distance => has_one_at(positions, position, distance))
+  nearest = range_list(0, gap + 1)
+    .find_where(distance => has_one_at(positions, first_recent, position, distance))
   bound = nearest else gap + 1
-  prove every distance in 0..bound { not has_one_at(positions, position, distance) } by {
+  prove every distance in 0..bound {
+    not has_one_at(positions, first_recent, position, distance)
+  } by {
     prove range_list(0, gap + 1)[distance] == distance
   }
 
-  prove every at in positions { at <= position - bound or at >= position + bound } by {
-    prove has_one_at(positions, position, (at - position).abs())
+  prove every at in positions {
+    at < first_recent or at <= position - bound or at >= position + bound
+  } by {
+    prove at < first_recent or has_one_at(positions, first_recent, position, (at - position).abs())
   }
 
   gap + 1 - bound
 }
 
 // How far over one limit a candidate of these buckets would be.
-spec fn Tally.amount_for(self, numbers: [Size], limit_number: Int, position: Int) -> Int {
+spec fn Tally.amount_for(
+  self,
+  numbers: [Size],
+  limit_number: Int,
+  first_recent: Int,
+  position: Int,
+) -> Int {
   numbers.sum(number => if @limit_number_of(number) == limit_number {
-    @over_by(number, position)
+    @over_by(number, first_recent, position)
   } else {
     0
   })
 }
 
 // What the first `count` preferences would charge a candidate of these buckets.
-spec fn Pricing.charge_for(self, numbers: [Size], count: Int, position: Int) -> F64 {
+spec fn Pricing.charge_for(
+  self,
+  numbers: [Size],
+  count: Int,
+  first_recent: Int,
+  position: Int,
+) -> F64 {
   opaque
 
   decreases count
@@ -67,15 +88,17 @@ spec fn Pricing.charge_for(self, numbers: [Size], count: Int, position: Int) -> 
   claim if cost_nothing(@preferences) { result == 0.0 }
 
   if not 0 < count <= @preferences.size { return 0.0 }
-  @charge_for(numbers, count - 1, position)
-    + cost(@preferences[count - 1].price, @tally.amount_for(numbers, count - 1, position))
+  @charge_for(numbers, count - 1, first_recent, position) + cost(
+    @preferences[count - 1].price,
+    @tally.amount_for(numbers, count - 1, first_recent, position),
+  )
 }
 
 // The bucket would charge one more member at this position more than 0.
-spec fn Pricing.charges(self, number: Size, position: Int) -> Bool {
+spec fn Pricing.charges(self, number: Size, first_recent: Int, position: Int) -> Bool {
   number < @tally.buckets.size
     and @preferences[@tally.buckets[number].limit_number].price > 0.0
-    and @tally.over_by(number, position) > 0
+    and @tally.over_by(number, first_recent, position) > 0
 }
 
 // The reason that a bucket gives by charging.
@@ -88,7 +111,12 @@ spec fn Pricing.reason_of(self, number: Size) -> Reason {
 // What a candidate would be charged at the next position.
 spec fn Draft.charge_of(self, index: Size) -> F64 {
   if index >= @pricing.buckets.size { return 0.0 }
-  @pricing.charge_for(@pricing.buckets[index], @pricing.preferences.size, @shown.size)
+  @pricing.charge_for(
+    @pricing.buckets[index],
+    @pricing.preferences.size,
+    @first_recent,
+    @shown.size,
+  )
 }
 
 proof fn overrun_is_real<Item: Owned>(draft: Draft<Item>, number: Size, group: Group) {
@@ -97,7 +125,7 @@ proof fn overrun_is_real<Item: Owned>(draft: Draft<Item>, number: Size, group: G
   require number < tally.buckets.size
   require tally.buckets[number].limit.is_about(group.0), tally.buckets[number].group == group.1
 
-  claim tally.over_by(number, draft.shown.size) == draft.setting()
+  claim tally.over_by(number, draft.first_recent, draft.shown.size) == draft.setting()
     .overrun(tally.buckets[number].limit, group, draft.shown, draft.seating.holders)
 
   positions = tally.buckets[number].positions
@@ -105,21 +133,28 @@ proof fn overrun_is_real<Item: Owned>(draft: Draft<Item>, number: Size, group: G
   bucket_is_exact(tally, number, group, draft.shown, seats, draft.candidates)
   count_in_range(
     positions,
-    tally.start,
+    max(tally.start, draft.first_recent),
     tally.end,
     at => has_member(at, group, draft.shown, seats, draft.candidates),
   )
   count_in_range(
     positions,
-    0,
+    draft.first_recent,
     draft.list_end,
     at => has_member(at, group, draft.shown, seats, draft.candidates),
   )
   prove every at in positions { at < draft.list_end }
   if tally.buckets[number].limit is :spaced(_, gap) {
     prove every distance in 0..gap + 1 {
-      has_one_at(positions, draft.shown.size, distance)
-        == (has_member(draft.shown.size - distance, group, draft.shown, seats, draft.candidates)
+      has_one_at(positions, draft.first_recent, draft.shown.size, distance)
+        == ((draft.shown.size - distance >= draft.first_recent
+            and has_member(
+              draft.shown.size - distance,
+              group,
+              draft.shown,
+              seats,
+              draft.candidates,
+            ))
           or has_member(draft.shown.size + distance, group, draft.shown, seats, draft.candidates))
     }
   }
@@ -131,6 +166,7 @@ spec fn Tally.over_for(
   number: Size,
   limit_number: Int,
   groups: [Group],
+  first_recent: Int,
   position: Int,
 ) -> Int {
   is_counted = number < @buckets.size
@@ -139,7 +175,7 @@ spec fn Tally.over_for(
       @buckets[number].limit.is_about(group.0) and @buckets[number].group == group.1
     }
 
-  if is_counted { @over_by(number, position) } else { 0 }
+  if is_counted { @over_by(number, first_recent, position) } else { 0 }
 }
 
 proof fn sum_once(numbers: [Size], own: Size, amount: Int) {
@@ -169,8 +205,9 @@ proof fn amounts_match_groups<Item: Owned>(
 
   decreases count
 
-  claim numbers.sum(number => tally.over_for(number, limit_number, groups[..count], position))
-    == draft.setting().amount_over(limit, groups[..count], draft.shown, draft.seating.holders)
+  claim numbers.sum(
+    number => tally.over_for(number, limit_number, groups[..count], draft.first_recent, position)
+  ) == draft.setting().amount_over(limit, groups[..count], draft.shown, draft.seating.holders)
 
   if count > 0 {
     last = count - 1
@@ -181,19 +218,19 @@ proof fn amounts_match_groups<Item: Owned>(
         and not groups[..last].has(groups[last])
         and tally.numbers.get((limit_number, groups[last].1)) is some(own) {
       overrun_is_real(draft, own, groups[last])
-      amount = tally.over_by(own, position)
+      amount = tally.over_by(own, draft.first_recent, position)
       sum_once(numbers, own, amount)
       prove numbers.has(own)
       prove every number in numbers {
-        tally.over_for(number, limit_number, groups[..count], position)
-          == tally.over_for(number, limit_number, groups[..last], position)
+        tally.over_for(number, limit_number, groups[..count], draft.first_recent, position)
+          == tally.over_for(number, limit_number, groups[..last], draft.first_recent, position)
             + (if number == own { amount } else { 0 })
       }
     } else {
       prove not limit.is_about(groups[last].0) or groups[..last].has(groups[last])
       prove every number in numbers {
-        tally.over_for(number, limit_number, groups[..count], position)
-          == tally.over_for(number, limit_number, groups[..last], position)
+        tally.over_for(number, limit_number, groups[..count], draft.first_recent, position)
+          == tally.over_for(number, limit_number, groups[..last], draft.first_recent, position)
       }
     }
   }
@@ -206,7 +243,7 @@ proof fn amount_is_real<Item: Owned>(draft: Draft<Item>, index: Size, limit_numb
   spec groups = draft.candidates[index].groups
   spec numbers = draft.pricing.buckets[index]
   spec limit = draft.pricing.preferences[limit_number].limit
-  claim tally.amount_for(numbers, limit_number, draft.shown.size)
+  claim tally.amount_for(numbers, limit_number, draft.first_recent, draft.shown.size)
     == draft.setting().amount_over(limit, groups, draft.shown, draft.seating.holders)
 
   amounts_match_groups(draft, index, limit_number, groups.size)
@@ -218,7 +255,12 @@ proof fn charge_is_real<Item: Owned>(draft: Draft<Item>, index: Size, count: Siz
   decreases count
 
   claim identical(
-    draft.pricing.charge_for(draft.pricing.buckets[index], count, draft.shown.size),
+    draft.pricing.charge_for(
+      draft.pricing.buckets[index],
+      count,
+      draft.first_recent,
+      draft.shown.size,
+    ),
     draft.setting().charge(
       draft.pricing.preferences[..count],
       draft.candidates[index].groups,

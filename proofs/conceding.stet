@@ -2,17 +2,19 @@
 
 part of varied
 
-// How far a member of a bucket at this position is over its limit, by the members before it.
-spec fn Tally.over_earlier_by(self, number: Size, position: Int) -> Int {
+// How far a member of a bucket at this position is over its limit, by the recent members before it.
+spec fn Tally.over_earlier_by(self, number: Size, first_recent: Int, position: Int) -> Int {
   opaque
 
   if number >= @buckets.size { return 0 }
   positions = @buckets[number].positions
   match @buckets[number].limit {
-    :per_page(_, most) => max(positions.count(at => @start <= at < position) + 1 - most, 0)
-    :in_total(_, most) => max(positions.count(at => 0 <= at < position) + 1 - most, 0)
+    :per_page(_, most) =>
+      max(positions.count(at => max(@start, first_recent) <= at < position) + 1 - most, 0)
+    :in_total(_, most) => max(positions.count(at => first_recent <= at < position) + 1 - most, 0)
     :spaced(_, gap) => {
       nearest = positions.find_last_where(at => at < position) else return 0
+      if positions[nearest] < first_recent { return 0 }
       max(gap + 1 - (position - positions[nearest]), 0)
     }
   }
@@ -26,13 +28,17 @@ proof fn concession_is_real<Item: Owned>(
   shown: [Candidate<Item>],
   seats: Map<Size, Size>,
   candidates: [Candidate<Item>],
+  lookback: Size?,
 ) {
+  spec first_recent = forgotten_count(shown.size, lookback)
+
   require tally.counts(shown, seats, candidates),
     tally.start <= shown.size,
     number < tally.buckets.size
   require tally.buckets[number].limit.is_about(group.0), tally.buckets[number].group == group.1
-  claim tally.over_earlier_by(number, shown.size)
-    == max(conceded(tally.buckets[number].limit, group, shown, tally.start), 0)
+
+  claim tally.over_earlier_by(number, first_recent, shown.size)
+    == max(conceded(tally.buckets[number].limit, group, shown, tally.start, lookback), 0)
 
   bucket = tally.buckets[number]
   if bucket.limit is :spaced(_, _) {
@@ -40,7 +46,12 @@ proof fn concession_is_real<Item: Owned>(
       prove bucket.positions.has(nearest)
     }
   } else {
-    from: Size = if bucket.limit is :per_page(_, _) { tally.start } else { 0 }
+    from: Size = if bucket.limit is :per_page(_, _) {
+      max(tally.start, first_recent)
+    } else {
+      first_recent
+    }
+
     count_in_range(
       bucket.positions,
       from,
@@ -61,7 +72,7 @@ spec fn Draft.is_concession_of(self, concession: Concession, index: Size, number
       @pricing.preferences[@pricing.tally.buckets[number].limit_number],
     )
     and concession.group == @pricing.tally.buckets[number].group
-    and concession.amount == @pricing.tally.over_earlier_by(number, @shown.size)
+    and concession.amount == @pricing.tally.over_earlier_by(number, @first_recent, @shown.size)
     and concession.amount > 0
 }
 
@@ -76,7 +87,7 @@ spec fn Draft.are_concessions_of(
     any number in numbers { @is_concession_of(concession, index, number) }
   })
     and every number in numbers {
-      if @pricing.tally.over_earlier_by(number, @shown.size) > 0 {
+      if @pricing.tally.over_earlier_by(number, @first_recent, @shown.size) > 0 {
         any concession in concessions { @is_concession_of(concession, index, number) }
       }
     }
@@ -89,22 +100,26 @@ proof fn concessions_are_real<Item: Owned>(draft: Draft<Item>, index: Size, adde
   spec entry = draft.candidates[index]
   spec preferences = draft.pricing.preferences
   claim every concession in added {
-    is_real_concession(concession, preferences, entry, draft.shown, draft.tally.start)
+    is_real_concession(
+      concession, preferences, entry, draft.shown, draft.tally.start, draft.lookback,
+    )
   }
 
-  claim are_conceded(added, preferences, entry, draft.shown, draft.tally.start)
+  claim are_conceded(added, preferences, entry, draft.shown, draft.tally.start, draft.lookback)
 
   tally = draft.pricing.tally
   prove tally.lists(draft.pricing.buckets[index], entry.groups)
   prove every number, bucket in tally.buckets {
     every group in entry.groups {
       if bucket.limit.is_about(group.0) and bucket.group == group.1 {
-        tally.over_earlier_by(number, draft.shown.size)
-          == max(conceded(bucket.limit, group, draft.shown, draft.tally.start), 0)
+        tally.over_earlier_by(number, draft.first_recent, draft.shown.size)
+          == max(conceded(bucket.limit, group, draft.shown, draft.tally.start, draft.lookback), 0)
       }
     }
   } by {
-    concession_is_real(tally, number, group, draft.shown, draft.seating.holders, draft.candidates)
+    concession_is_real(
+      tally, number, group, draft.shown, draft.seating.holders, draft.candidates, draft.lookback,
+    )
   }
 }
 
@@ -115,12 +130,13 @@ proof fn concessions_grow<Item: Owned>(
   shown: [Candidate<Item>],
   entry: Candidate<Item>,
   start: Size,
+  lookback: Size?,
 ) {
-  require start <= shown.size, are_concessions(concessions, preferences, shown, start)
+  require start <= shown.size, are_concessions(concessions, preferences, shown, start, lookback)
   require every concession in added {
-    is_real_concession(concession, preferences, entry, shown, start)
+    is_real_concession(concession, preferences, entry, shown, start, lookback)
   }
 
-  require are_conceded(added, preferences, entry, shown, start)
-  claim are_concessions(concessions + added, preferences, shown + [entry], start)
+  require are_conceded(added, preferences, entry, shown, start, lookback)
+  claim are_concessions(concessions + added, preferences, shown + [entry], start, lookback)
 }

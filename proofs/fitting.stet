@@ -8,6 +8,7 @@ spec fn Draft.setting(self) -> Setting<Item> {
     limits: @tally.limits,
     preferences: @pricing.preferences,
     variety: @variety,
+    lookback: @lookback,
     pins: @pins,
     start: @tally.start,
     end: @tally.end,

@@ -247,7 +247,7 @@ proof fn charges_hold_back<Item: Owned, E>(
 ) {
   require index < draft.candidates.size
   claim every number in draft.pricing.buckets[index] {
-    if draft.is_seated() and draft.pricing.charges(number, draft.shown.size) {
+    if draft.is_seated() and draft.pricing.charges(number, draft.first_recent, draft.shown.size) {
       draft.setting().holds_back(draft.pricing.reason_of(number), index, draft.shown, likeness)
     }
   } by {
@@ -280,8 +280,8 @@ proof fn loss_needs_likeness(score: F64, variety: Variety, likeness: F64, charge
   }
 }
 
-// A candidate that loses to one further down, fits as well and has no charge, must resemble an
-// earlier pick.
+// A candidate that loses to one further down, fits as well and has no charge, must resemble a
+// recent pick.
 proof fn resemblance_holds_back<Item: Owned, E>(
   draft: Draft<Item>,
   slot: Size,
@@ -295,7 +295,8 @@ proof fn resemblance_holds_back<Item: Owned, E>(
   claim if draft.knows(likeness)
       and draft.prefers(winning_slot, slot, likeness)
       and (draft.charge_of(index) == 0.0 or draft.variety * closest.likeness > 0.0)
-      and (draft.variety == 0.0 or closest.compared == draft.shown.size) {
+      and (draft.variety == 0.0
+        or (closest.compared == draft.shown.size and closest.is_recent(draft.first_recent))) {
     closest.position < draft.shown.size
       and draft.setting().holds_back(
         :resembles(draft.shown[closest.position].id, closest.likeness),
@@ -306,7 +307,7 @@ proof fn resemblance_holds_back<Item: Owned, E>(
   } by {
     worth_is_at_most_score(draft, likeness)
     known_worth_is_a_bound(draft, index, likeness)
-    prove closest.is_true(draft.candidates[index].item, draft.shown, likeness)
+    prove closest.is_true(draft.candidates[index].item, draft.shown, draft.first_recent, likeness)
     loss_needs_likeness(
       draft.candidates[index].score,
       draft.variety,
@@ -314,6 +315,10 @@ proof fn resemblance_holds_back<Item: Owned, E>(
       draft.charge_of(index),
     )
     prove draft.variety != 0.0 and closest.likeness != 0.0
+    prove identical(
+      recent(draft.shown, draft.lookback)[closest.position - draft.first_recent],
+      draft.shown[closest.position],
+    )
   }
 }
 

@@ -2,11 +2,23 @@
 
 part of varied
 
-// This is the item's greatest likeness to the picks that it has been compared with.
+// It speaks only of the first `count` picks, if there are any.
+spec fn Resemblance.is_within(self, count: Int) -> Bool {
+  @position <= @compared <= count and @position < max(count, 1)
+}
+
+// It doesn't rest on a forgotten pick.
+spec fn Resemblance.is_recent(self, first_recent: Int) -> Bool {
+  @position >= first_recent or @likeness == 0.0
+}
+
+// This is the item's likeness to the pick that it names, and none of the recent picks that it has
+// been compared with is more alike.
 spec fn Resemblance.is_true<Item: Owned, E>(
   self,
   item: Item,
   shown: [Candidate<Item>],
+  first_recent: Int,
   likeness: fn(Item, Item) -> F64 fails E,
 ) -> Bool {
   opaque
@@ -14,7 +26,9 @@ spec fn Resemblance.is_true<Item: Owned, E>(
   @compared <= shown.size
     and @likeness.is_finite()
     and @likeness >= 0.0
-    and (every at in 0..@compared { likeness_of(item, shown[at].item, likeness) <= @likeness })
+    and (every at in 0..@compared {
+      at < first_recent or likeness_of(item, shown[at].item, likeness) <= @likeness
+    })
     and (@likeness == 0.0
       or (@position < @compared
         and likeness_of(item, shown[@position].item, likeness) == @likeness))
@@ -24,27 +38,29 @@ spec fn are_true<Item: Owned, E>(
   resemblances: [Resemblance],
   candidates: [Candidate<Item>],
   shown: [Candidate<Item>],
+  first_recent: Int,
   likeness: fn(Item, Item) -> F64 fails E,
 ) -> Bool {
   opaque
 
   resemblances.size == candidates.size and every index, resemblance in resemblances {
-    resemblance.is_true(candidates[index].item, shown, likeness)
+    resemblance.is_true(candidates[index].item, shown, first_recent, likeness)
   }
 }
 
 spec fn Draft.knows<Item: Owned, E>(self, likeness: fn(Item, Item) -> F64 fails E) -> Bool {
-  are_true(@resemblances, @candidates, @shown, likeness)
+  are_true(@resemblances, @candidates, @shown, @first_recent, likeness)
 }
 
-// What a candidate would be found to be worth, if it were compared with every pick.
+// What a candidate would be found to be worth, if it were compared with every recent pick.
 spec fn Draft.worth<Item: Owned, E>(
   self,
   index: Size,
   likeness: fn(Item, Item) -> F64 fails E,
 ) -> F64 {
   if index >= @candidates.size { return 0.0 }
-  marginal_relevance(@candidates[index], @variety, @shown, likeness) - @charge_of(index)
+  marginal_relevance(@candidates[index], @variety, recent(@shown, @lookback), likeness)
+    - @charge_of(index)
 }
 
 // The candidate in the slot `chosen` is worth more than that in `other`, or wins a tie with it.
@@ -112,6 +128,36 @@ proof fn charge_keeps_order(less: F64, more: F64, charge: F64) {
   claim if charge == 0.0 { less - charge == less }
 }
 
+proof fn no_likeness_costs_nothing(score: F64, variety: Variety, charge: F64) {
+  require score.is_finite(), charge >= 0.0
+  claim score - variety * 0.0 - charge == score - charge
+}
+
+proof fn resemblance_is_a_bound<Item: Owned, E>(
+  closest: Resemblance,
+  item: Item,
+  shown: [Candidate<Item>],
+  lookback: Size?,
+  likeness: fn(Item, Item) -> F64 fails E,
+) {
+  spec first_recent = forgotten_count(shown.size, lookback)
+  spec picks = recent(shown, lookback)
+
+  require closest.is_true(item, shown, first_recent, likeness)
+
+  claim if closest.is_recent(first_recent) {
+    closest.likeness <= greatest_likeness(item, picks, likeness)
+  }
+
+  claim if closest.compared == shown.size {
+    closest.likeness >= greatest_likeness(item, picks, likeness)
+  }
+
+  if first_recent <= closest.position < shown.size {
+    prove identical(picks[closest.position - first_recent], shown[closest.position])
+  }
+}
+
 proof fn known_worth_is_a_bound<Item: Owned, E>(
   draft: Draft<Item>,
   index: Size,
@@ -122,21 +168,27 @@ proof fn known_worth_is_a_bound<Item: Owned, E>(
     draft.worth(index, likeness)
         <= draft.known_worth(index, draft.charge_of(index))
         <= draft.candidates[index].score
-      and if draft.variety == 0.0 or draft.resemblances[index].compared == draft.shown.size {
-        draft.worth(index, likeness) == draft.known_worth(index, draft.charge_of(index))
-      }
+      and if draft.variety == 0.0
+          or (draft.resemblances[index].compared == draft.shown.size
+            and draft.resemblances[index].is_recent(draft.first_recent)) {
+              draft.worth(index, likeness) == draft.known_worth(index, draft.charge_of(index))
+            }
   } by {
     candidate = draft.candidates[index]
-    prove draft.resemblances[index].is_true(candidate.item, draft.shown, likeness)
+    closest = draft.resemblances[index]
+    known = if closest.position < draft.first_recent { 0.0 } else { closest.likeness }
+    prove closest.is_true(candidate.item, draft.shown, draft.first_recent, likeness)
+    resemblance_is_a_bound(closest, candidate.item, draft.shown, draft.lookback, likeness)
+    no_likeness_costs_nothing(candidate.score, draft.variety, draft.charge_of(index))
     penalty_grows(
       candidate.score,
       draft.variety,
-      draft.resemblances[index].likeness,
-      greatest_likeness(candidate.item, draft.shown, likeness),
+      known,
+      greatest_likeness(candidate.item, recent(draft.shown, draft.lookback), likeness),
     )
     charge_keeps_order(
-      marginal_relevance(candidate, draft.variety, draft.shown, likeness),
-      candidate.score - draft.variety * draft.resemblances[index].likeness,
+      marginal_relevance(candidate, draft.variety, recent(draft.shown, draft.lookback), likeness),
+      candidate.score - draft.variety * known,
       draft.charge_of(index),
     )
   }
@@ -153,10 +205,10 @@ proof fn worth_is_at_most_score<Item: Owned, E>(
       candidate.score,
       draft.variety,
       0.0,
-      greatest_likeness(candidate.item, draft.shown, likeness),
+      greatest_likeness(candidate.item, recent(draft.shown, draft.lookback), likeness),
     )
     charge_keeps_order(
-      marginal_relevance(candidate, draft.variety, draft.shown, likeness),
+      marginal_relevance(candidate, draft.variety, recent(draft.shown, draft.lookback), likeness),
       candidate.score,
       draft.charge_of(index),
     )
@@ -262,11 +314,12 @@ proof fn worth_without_variety<Item: Owned, E>(
   claim setting.worth(candidate, before, seats, likeness) == candidate.score - charge
   claim candidate.score - charge <= candidate.score
 
-  relevance = marginal_relevance(candidate, setting.variety, before, likeness)
+  relevance =
+    marginal_relevance(candidate, setting.variety, recent(before, setting.lookback), likeness)
   no_variety_costs_nothing(
     candidate.score,
     setting.variety,
-    greatest_likeness(candidate.item, before, likeness),
+    greatest_likeness(candidate.item, recent(before, setting.lookback), likeness),
   )
   charge_keeps_order(relevance, candidate.score, charge)
 }
@@ -314,9 +367,22 @@ proof fn truth_lasts<Item: Owned, E>(
   candidates: [Candidate<Item>],
   shown: [Candidate<Item>],
   entry: Candidate<Item>,
+  lookback: Size?,
   likeness: fn(Item, Item) -> F64 fails E,
 ) {
-  claim if are_true(resemblances, candidates, shown, likeness) {
-    are_true(resemblances, candidates, shown + [entry], likeness)
+  claim if are_true(
+    resemblances,
+    candidates,
+    shown,
+    forgotten_count(shown.size, lookback),
+    likeness,
+  ) {
+    are_true(
+      resemblances,
+      candidates,
+      shown + [entry],
+      forgotten_count(shown.size + 1, lookback),
+      likeness,
+    )
   }
 }

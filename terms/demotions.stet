@@ -100,8 +100,9 @@ pub spec fn Setting.holds_back<Item: Owned, E>(
       }
     :resembles(id, greatest) => @variety > 0.0
       and greatest > 0.0
-      and greatest == greatest_likeness(@candidates[index].item, before, likeness)
-      and any pick in before {
+      and greatest
+        == greatest_likeness(@candidates[index].item, recent(before, @lookback), likeness)
+      and any pick in recent(before, @lookback) {
         pick.id == id and likeness_of(@candidates[index].item, pick.item, likeness) == greatest
       }
     :behind_pin => any seats: Map<Size, Size> {

@@ -6,8 +6,8 @@ pub spec fn cost_nothing(preferences: [Preference]) -> Bool {
   every preference in preferences { preference.price == 0.0 }
 }
 
-// After these entries, how far another member of the group would be over the limit, counting those
-// that have seats too.
+// After these entries, how far another member of the group would be over the limit, counting the
+// recent ones and those that have seats.
 pub spec fn Setting.overrun(
   self,
   limit: Limit,
@@ -18,12 +18,15 @@ pub spec fn Setting.overrun(
   opaque
 
   if not limit.is_about(group.0) { return 0 }
+  forgotten = forgotten_count(before.size, @lookback)
   match limit {
-    :per_page(_, most) => max(@members_in(@start, @end, group, before, seats) + 1 - most, 0)
-    :in_total(_, most) => max(@members_in(0, @list_end, group, before, seats) + 1 - most, 0)
+    :per_page(_, most) =>
+      max(@members_in(max(@start, forgotten), @end, group, before, seats) + 1 - most, 0)
+    :in_total(_, most) => max(@members_in(forgotten, @list_end, group, before, seats) + 1 - most, 0)
     :spaced(_, gap) => {
       nearest = range_list(0, gap + 1).find_where(
-        distance => has_member(before.size - distance, group, before, seats, @candidates)
+        distance => (before.size - distance >= forgotten
+            and has_member(before.size - distance, group, before, seats, @candidates))
           or has_member(before.size + distance, group, before, seats, @candidates)
       )
 
@@ -119,23 +122,25 @@ pub spec fn Setting.are_within_charges(self, shown: [Candidate<Item>]) -> Bool {
   every position in @start..shown.size { @is_within_charges(shown[position], shown[..position]) }
 }
 
-// How far another member of the group would be over the limit, counting only these entries. It's 0
-// or less if it wouldn't be. Its page begins at `start`.
+// How far another member of the group would be over the limit, counting only the recent ones of
+// these entries. It's 0 or less if it wouldn't be. Its page begins at `start`.
 pub spec fn conceded<Item: Owned>(
   limit: Limit,
   group: Group,
   before: [Candidate<Item>],
   start: Size,
+  lookback: Size?,
 ) -> Int {
   opaque
 
   if not limit.is_about(group.0) or start > before.size { return 0 }
+  forgotten = forgotten_count(before.size, lookback)
   match limit {
-    :per_page(_, most) => members(before[start..], group) + 1 - most
-    :in_total(_, most) => members(before, group) + 1 - most
+    :per_page(_, most) => members(before[max(start, forgotten)..], group) + 1 - most
+    :in_total(_, most) => members(before[forgotten..], group) + 1 - most
     :spaced(_, gap) => {
       nearest = before.find_last_where(entry => entry.groups.has(group)) else return 0
-      gap - (before.size - nearest - 1)
+      if nearest < forgotten { 0 } else { gap - (before.size - nearest - 1) }
     }
   }
 }
@@ -147,16 +152,17 @@ pub spec fn are_concessions<Item: Owned>(
   preferences: [Preference],
   shown: [Candidate<Item>],
   start: Size,
+  lookback: Size?,
 ) -> Bool {
   opaque
 
   (every concession in concessions {
     at = concession.position
     start <= at < shown.size
-      and is_real_concession(concession, preferences, shown[at], shown[..at], start)
+      and is_real_concession(concession, preferences, shown[at], shown[..at], start, lookback)
   })
     and every position in start..shown.size {
-      are_conceded(concessions, preferences, shown[position], shown[..position], start)
+      are_conceded(concessions, preferences, shown[position], shown[..position], start, lookback)
     }
 }
 
@@ -166,6 +172,7 @@ pub spec fn is_real_concession<Item: Owned>(
   entry: Candidate<Item>,
   before: [Candidate<Item>],
   start: Size,
+  lookback: Size?,
 ) -> Bool {
   opaque
 
@@ -175,7 +182,8 @@ pub spec fn is_real_concession<Item: Owned>(
     and preferences.has(concession.preference)
     and any group in entry.groups {
       group.1 == concession.group
-        and concession.amount == conceded(concession.preference.limit, group, before, start)
+        and concession.amount
+          == conceded(concession.preference.limit, group, before, start, lookback)
     }
 }
 
@@ -185,12 +193,13 @@ pub spec fn are_conceded<Item: Owned>(
   entry: Candidate<Item>,
   before: [Candidate<Item>],
   start: Size,
+  lookback: Size?,
 ) -> Bool {
   opaque
 
   every preference in preferences {
     every group in entry.groups {
-      if conceded(preference.limit, group, before, start) > 0 {
+      if conceded(preference.limit, group, before, start, lookback) > 0 {
         any concession in concessions {
           concession.position == before.size
             and concession.preference == preference

@@ -50,7 +50,7 @@ pub spec fn marginal_relevance<Item: Owned, E>(
   candidate.score - variety * greatest_likeness(candidate.item, picks, likeness)
 }
 
-// That, less its charge.
+// That after the recent entries, less its charge.
 pub spec fn Setting.worth<Item: Owned, E>(
   self,
   candidate: Candidate<Item>,
@@ -58,7 +58,7 @@ pub spec fn Setting.worth<Item: Owned, E>(
   seats: Map<Size, Size>,
   likeness: fn(Item, Item) -> F64 fails E,
 ) -> F64 {
-  marginal_relevance(candidate, @variety, before, likeness)
+  marginal_relevance(candidate, @variety, recent(before, @lookback), likeness)
     - @charge(@preferences, candidate.groups, before, seats)
 }
 
