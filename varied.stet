@@ -8,7 +8,8 @@ part demotions, draft, limits, pins, preferences, ranking, state, variety
 part terms, terms/demotions, terms/limits, terms/pins, terms/preferences, terms/spacing
 part terms/variety
 part proofs/charging, proofs/conceding, proofs/counting, proofs/drafting, proofs/fitting
-part proofs/saving, proofs/seating, proofs/setbacks, proofs/spreading, proofs/worth
+part proofs/forgetting, proofs/saving, proofs/seating, proofs/setbacks, proofs/spreading
+part proofs/worth
 
 // One result that may be shown. The id says which results are the same from one page to the next.
 // A higher score is more relevant. The item is the caller's own, and is what likeness compares.
