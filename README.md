@@ -56,9 +56,9 @@ demo/main.stet is a longer example, and varied.stet documents every type.
 ## How a position is filled
 Positions count from 0, and run on across pages. A pinned position goes to its item. Any other normally goes to the candidate that fits the limits and has the greatest
 
-    score - variety * (its greatest likeness to an earlier pick, on any page) - its charge
+    score - variety * (its greatest likeness to a recent entry, on any page) - its charge
 
-That's its *worth*. The charge comes from preferences, and without it this is maximal marginal relevance. `variety` is in the units of your scores, which aren't rescaled: with scores and likenesses from 0 to 1, start at about 0.3. The textbook's λ is a variety of (1 - λ) / λ. A negative likeness counts as 0. A tie goes to the higher score, and then to the candidate that you gave first.
+That's its *worth*. Every earlier entry is recent, unless you set a lookback. The charge comes from preferences, and without it this is maximal marginal relevance. `variety` is in the units of your scores, which aren't rescaled: with scores and likenesses from 0 to 1, start at about 0.3. The textbook's λ is a variety of (1 - λ) / λ. A negative likeness counts as 0. A tie goes to the higher score, and then to the candidate that you gave first.
 
 | Limit | What it asks |
 |-|-|
@@ -89,15 +89,41 @@ rules = Rules {
 }
 ```
 
-A candidate is *over* a cap by the members too many that its group would have with it, and over spacing by the items that its nearest repeat falls short of the gap. Earlier pages and pins to come count, as they do for limits. Its charge is the price times the amount over, summed over all the preferences and its different groups.
+A candidate is *over* a cap by the members too many that its group would have with it, and over spacing by the items that its nearest repeat falls short of the gap. Recent entries and pins to come count, across pages as they do for limits. Its charge is the price times the amount over, summed over all the preferences and its different groups.
 
-Limits come first, whatever the price. A preference moves no pin and is never a breach. The page lists a *concession* for each one that an entry is over, counting only the entries before it, and a candidate that a charge held back is demoted with a reason such as "is charged for a category gap of 1 (mugs)".
+Limits come first, whatever the price. A preference moves no pin and is never a breach. The page lists a *concession* for each one that an entry is over, counting only the recent entries before it, and a candidate that a charge held back is demoted with a reason such as "is charged for a category gap of 1 (mugs)".
 
 ### Choosing a price
 A price is in the units of your scores, and is finite and not negative. Ask how much score you'd give up to avoid one repeat. At 0.15 above, with variety off, a second mug in a row that scores 0.8 gives way to a plate that scores 0.7, but not to one that scores 0.6.
 1. Start at 0. That changes no order, and the concessions show how often the preference would apply.
 2. On real searches, see how far the next result from another group is behind at those positions. Set the price above the differences that a shopper wouldn't notice, and below those that they would.
-3. Allow for charges that add up. With a gap of 3, a neighbor pays three times the price, so divide by the gap. Each further member over a cap pays once more than the last, and under `:in_total` that keeps growing from page to page. A candidate with several tags pays for each.
+3. Allow for charges that add up. With a gap of 3, a neighbor pays three times the price, so divide by the gap. Each further member over a cap pays once more than the last, and under `:in_total` that keeps growing from page to page, unless you set a lookback. A candidate with several tags pays for each.
+
+## A lookback, for long feeds
+Variety wears out: once every topic has been shown, every candidate resembles something, and the repeats come back. So set a `lookback` if readers go on for more entries than you have topics, as in a feed. Leave it out for a search that's read for a page or two, or where a near copy is unwelcome however late it comes.
+
+```stet
+import local/varied { Rules }
+
+rules = Rules { page_size: 20, variety: 0.3, lookback: 20 }
+```
+
+At each position, that many entries just before it are *recent*, pinned or not, and across page breaks. Older ones are *forgotten*.
+- Resemblance, charges and concessions count only recent entries. So a preference for one per seller in total, with a lookback of 4, asks for one in any five.
+- Pins to come count toward preferences as before, however far ahead, even with a lookback of 0.
+- **Limits never forget,** since they're promises. For a cap or a gap that forgets, use a preference. Nor is a forgotten item ever shown again.
+- You can change the lookback between pages, and a longer one brings older entries back. The state keeps them all, so it's no smaller.
+
+### Choosing its length
+Start with what a reader remembers, which is a screen or two.
+1. Make it at least a page, or a page can repeat itself at no cost. Make it at least as long as any gap that you prefer, too.
+2. Keep it well below the number of topics, so that some good candidate is always unlike all the recent entries.
+
+On 100 drawn feeds of 600 posts about 40 topics, with scores from 0 to 1 and the rules above, pages 3 to 10 averaged these repeats:
+
+| Lookback | 0 | 10 | 20 | 30 | 40 | 60 | None |
+|-|-|-|-|-|-|-|-|
+| Repeats on a page of 20 | 4.1 | 3.0 | 0.0 | 0.0 | 0.7 | 3.1 | 4.6 |
 
 ## What a page has
 | Field | What it is |
@@ -119,10 +145,12 @@ A page of 20, with a cap, spacing, a pin and vectors of 64 numbers, takes about 
 
 A preference costs about as much time as a limit. But with variety on, each candidate that it demotes is compared with every earlier pick, to say which it resembles. Demoting 100,000 that way took twice as long as by a limit, and it's more if your likeness is slow or many pages came before.
 
+With a lookback, candidates are only compared with recent entries, so late pages are cheaper: reading 10,000 to the end takes 5 ms a page at a lookback of 20, and 36 ms with none. But when a candidate's closest entry is forgotten, it may be compared again with the other recent ones. That doubled the comparisons on the first five pages from a million candidates. At worst, if each entry is less like a waiting candidate than the one before, it multiplies them by the lookback.
+
 A million candidates on one page take about 2 s, if variety is off and the limits and preferences are seldom in the way. Otherwise the time grows with the page's size times the number of candidates: 10,000 on one page take about 7 s with variety, and 40,000 take over a minute under a cap that most of them break. Thousands of pins past the end are slow under a cap too: 10,000 on one page take about 7 s if they all break it.
 
 ## What's proved
-The claims are on `next_page` in varied.stet and in proved.stet, and their terms are in terms.stet and terms/. They're proved for items that are Ints, with any likeness that has no side effects. These hold for every call that returns a page.
+The claims are on `next_page` in varied.stet, in proved.stet and at the top of proofs/forgetting.stet, and their terms are in terms.stet and terms/. They're proved for items that are Ints, with any likeness that has no side effects. These hold for every call that returns a page.
 - No id appears twice across pages, even if the candidates or the rules change.
 - Every entry is one of the candidates, a page is full unless they've all been shown, and `remaining` is exact.
 - A pinned candidate that's yet to be shown is at its position if the page has it, and is kept back if a later page will. `missed_pins` has just the pins that can't be kept, each with its true cause.
@@ -131,10 +159,11 @@ The claims are on `next_page` in varied.stet and in proved.stet, and their terms
 - An entry that wasn't held for a pin fits the caps if any candidate that isn't held does, and fits all the limits if any does. Fitting counts the earlier entries and the pins that are still to come, as rule 4 in NOTES.md says.
 - No candidate that isn't held, and does as well on the caps, would have stood farther from its nearest repeat than such an entry does. Doing as well goes first by whether it breaks a cap, and then by how many caps have no room for it.
 - `breaches` has every cap and spacing rule that an entry breaks, given the entries before it, and no other.
-- `concessions` has every preference and group that an entry is over, given the entries before it, with the right amount, and no other.
+- `concessions` has every preference and group that an entry is over, given the recent entries before it, with the right amount, and no other.
 - An entry that wasn't held has the greatest worth, as floats compute it, of the candidates that aren't held and fit all the limits. A tie goes to the higher score, and then to the one given first. With variety off, none of those has a score that's still above the entry's once its own charge is taken off.
-- A charge is never negative, and is 0 if every price is. All that's said above of pins, limits and breaches holds whatever the preferences are.
-- Just the candidates that a less relevant one is put ahead of are demoted, from the first position where that happened. Each has a reason, and each reason was true at a position where it was overtaken. A reason that names a pin or a preference names one that you gave. A price of 0 is never a reason, and nor is a resemblance with variety off.
+- A charge is never negative, and is 0 if every price is. All that's said above of pins, limits and breaches holds whatever the preferences and the lookback are.
+- What the forgotten entries were makes no difference to any candidate's worth or concessions at a position. A recent entry counts in full, in resemblance and in preferences. Where the lookback reaches position 0, worth and concessions are the same as with none.
+- Just the candidates that a less relevant one is put ahead of are demoted, from the first position where that happened. Each has a reason, and each reason was true at a position where it was overtaken. A resemblance names an entry that was recent there. A reason that names a pin or a preference names one that you gave. A price of 0 is never a reason, and nor is a resemblance with variety off.
 - With no variety, pins or limits, and no price above 0, the order is by falling score, and equal scores stay as you gave them.
 
 A call with a likeness that's always finite fails only for a repeated id, a score that isn't finite, or pins that clash.
@@ -146,8 +175,9 @@ A call with a likeness that's always finite fails only for a repeated id, a scor
 - That a demotion's reasons are the ones that held it back, and all of those. The proof would allow one that's true but made no difference, such as a charge at a position that was lost to a limit.
 - Which resemblance a demotion names, if there were several.
 - That preferences at a price of 0 leave the entries, demotions and breaches just as they are with none.
+- That a lookback which reaches position 0 leaves whole pages and their reports just as they are with none. Likewise, that with no limits, whole pages don't depend on what the forgotten entries were like.
 - The order of demotions, breaches, concessions and missed pins, and that none is listed twice, unless you repeat a limit or a preference.
-- Which problem a refusal names, that a likeness which fails or isn't finite makes the call fail, and that needless comparisons are skipped.
+- Which problem a refusal names, that a likeness which fails or isn't finite makes the call fail, and that needless comparisons are skipped, such as those with forgotten entries.
 - That a page of a million candidates takes seconds, under the conditions above.
 - Writing and reading the state as JSON, and the text of reasons and problems. A state that's read is checked at run time for a repeated id, but nothing can tell whether it's the one that you saved.
 
