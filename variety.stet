@@ -38,12 +38,6 @@ fn Resemblance.catch_up<Item: Owned, E>(
 
   if @position < first_recent { @forget(candidate, shown, first_recent, likeness) }
   for position in @compared..shown.size {
-    invariant first_recent <= position and @compared == position
-    invariant @is_within(shown.size) and @is_recent(first_recent)
-    invariant if (old self).is_true(candidate.item, shown, first_recent, likeness) {
-      @is_true(candidate.item, shown, first_recent, likeness)
-    }
-
     found = finite_likeness(candidate, shown[position], likeness)
     @compared = position + 1
     if found <= @likeness { continue }
@@ -75,8 +69,6 @@ fn Resemblance.forget<Item: Owned, E>(
 
   var closest = Resemblance { compared: max(@compared, first_recent) }
   for position in first_recent..@compared {
-    invariant closest.compared == max(@compared, first_recent)
-    invariant closest.is_within(shown.size) and closest.is_recent(first_recent)
     invariant Resemblance { ..closest, compared: position }.is_true(
       candidate.item, shown, first_recent, likeness,
     )

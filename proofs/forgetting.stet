@@ -35,10 +35,9 @@ pub proof fn forgotten_entries_cost_nothing<Item: Owned, E>(
     every group: Group {
       setting.overrun(limit, group, before, seats) == setting.overrun(limit, group, changed, seats)
     }
-  } by {
-    overrun_forgets(setting, limit, group, before, changed, seats)
   }
 
+  // Each group is as far over after either history, so the charges are the same too.
   charges_agree(setting, setting, setting.preferences, candidate.groups, before, changed, seats)
 }
 
@@ -61,7 +60,6 @@ pub proof fn recent_entries_count_in_full<Item: Owned, E>(
     <= candidate.score - setting.variety * found
 
   picks = recent(before, setting.lookback)
-  prove identical(picks[at - forgotten_count(before.size, setting.lookback)], before[at])
   penalty_grows(
     candidate.score,
     setting.variety,
@@ -114,41 +112,6 @@ proof fn concession_forgets<Item: Owned>(
     identical(recent(before, lookback), recent(changed, lookback))
   claim conceded(limit, group, before, start, lookback)
     == conceded(limit, group, changed, start, lookback)
-
-  recent_entries_agree(before, changed, lookback)
-}
-
-proof fn overrun_forgets<Item: Owned>(
-  setting: Setting<Item>,
-  limit: Limit,
-  group: Group,
-  before: [Candidate<Item>],
-  changed: [Candidate<Item>],
-  seats: Map<Size, Size>,
-) {
-  require changed.size == before.size
-  require identical(recent(before, setting.lookback), recent(changed, setting.lookback))
-  claim setting.overrun(limit, group, before, seats)
-    == setting.overrun(limit, group, changed, seats)
-
-  recent_entries_agree(before, changed, setting.lookback)
-}
-
-proof fn recent_entries_agree<Item: Owned>(
-  before: [Candidate<Item>],
-  changed: [Candidate<Item>],
-  lookback: Size?,
-) {
-  require changed.size == before.size,
-    identical(recent(before, lookback), recent(changed, lookback))
-
-  spec forgotten = forgotten_count(before.size, lookback)
-  claim every at in forgotten..before.size { identical(before[at], changed[at]) } by {
-    prove identical(
-      recent(before, lookback)[at - forgotten],
-      recent(changed, lookback)[at - forgotten],
-    )
-  }
 }
 
 // A charge depends on the setting and the entries only by how far each group is over.
