@@ -150,25 +150,43 @@ With a lookback, candidates are only compared with recent entries, so late pages
 A million candidates on one page take about 2 s, if variety is off and the limits and preferences are seldom in the way. Otherwise the time grows with the page's size times the number of candidates: 10,000 on one page take about 7 s with variety, and 40,000 take over a minute under a cap that most of them break. Thousands of pins past the end are slow under a cap too: 10,000 on one page take about 7 s if they all break it.
 
 ## What's proved
-The claims are on `next_page` in varied.stet, in proved.stet and at the top of proofs/forgetting.stet, and their terms are in terms.stet and terms/. They're proved for items that are Ints, with any likeness that has no side effects. These hold for every call that returns a page.
+These hold for every call that returns a page. They use a few terms:
+- The *list* is the earlier pages, and then this call's candidates that are yet to be shown. Nothing is promised about results that only a later call brings.
+- A candidate that's yet to be shown is *held* if it's pinned at a position that no earlier page had, and is *free* otherwise. Its pin *can be kept* if the list has that position.
+- A candidate *breaks* a limit if the entries before it leave no room for it. It *fits* if there's still room once the held candidates are counted too.
+
+**Pages**
 - No id appears twice across pages, even if the candidates or the rules change.
 - Every entry is one of the candidates, a page is full unless they've all been shown, and `remaining` is exact.
-- A pinned candidate that's yet to be shown is at its position if the page has it, and is kept back if a later page will. `missed_pins` has just the pins that can't be kept, each with its true cause.
-- One that's pinned past the end comes forward just when the item that would get the position breaks a cap, that item isn't at its own pin, and it's the lowest such pin that breaks none. Otherwise those come as late as they can, in their pins' order.
-- Unless it's at its own pin's position, an entry breaks a cap only if every candidate that's left would break one too, apart from those whose pins can be kept.
-- An entry that wasn't held for a pin fits the caps if any candidate that isn't held does, and fits all the limits if any does. Fitting counts the earlier entries and the pins that are still to come, as rule 4 in NOTES.md says.
-- No candidate that isn't held, and does as well on the caps, would have stood farther from its nearest repeat than such an entry does. Doing as well goes first by whether it breaks a cap, and then by how many caps have no room for it.
-- `breaches` has every cap and spacing rule that an entry breaks, given the entries before it, and no other.
-- `concessions` has every preference and group that an entry is over, given the recent entries before it, with the right amount, and no other.
-- An entry that wasn't held has the greatest worth, as floats compute it, of the candidates that aren't held and fit all the limits. A tie goes to the higher score, and then to the one given first. With variety off, none of those has a score that's still above the entry's once its own charge is taken off.
-- A charge is never negative, and is 0 if every price is. All that's said above of pins, limits and breaches holds whatever the preferences and the lookback are.
-- What the forgotten entries were makes no difference to any candidate's worth or concessions at a position. A recent entry counts in full, in resemblance and in preferences. Where the lookback reaches position 0, worth and concessions are the same as with none.
-- Just the candidates that a less relevant one is put ahead of are demoted, from the first position where that happened. Each has a reason, and each reason was true at a position where it was overtaken. A resemblance names an entry that was recent there. A reason that names a pin or a preference names one that you gave. A price of 0 is never a reason, and nor is a resemblance with variety off.
 - With no variety, pins or limits, and no price above 0, the order is by falling score, and equal scores stay as you gave them.
 
-A call with a likeness that's always finite fails only for a repeated id, a score that isn't finite, or pins that clash.
+**Pins and limits,** whatever the preferences and the lookback are
+- A held candidate whose pin can be kept goes at that position, and waits for it if it's on a later page.
+- Those that are pinned past the end of the list come as late as they can, in their pins' order, except to save a cap. If the item that would get a position breaks a cap and isn't at its own pin, the lowest such pin that breaks none goes there instead.
+- Unless it's at its own pin's position, an entry breaks a cap only if every candidate that's left would break one too, apart from those whose pins can be kept.
+- When a free candidate is picked, it fits the caps if any free one does, and fits all the limits if any does.
+- When spacing has to give, that pick is as far from its nearest repeat as any free candidate would be that does as well on the caps. Breaking a cap is worse than breaking none, and after that, it's better to have fewer caps that it doesn't fit.
 
-`next_page` never panics and always ends, even with a likeness that fails or changes its answers. That doesn't cover a panic or an endless loop in your own likeness, or running out of memory. The proofs rely on the claims of Stet's standard library, some of which are assumed there, such as that a sort only compares its own items.
+**Worth**
+- If some free candidates fit all the limits, a free pick is the one of them with the greatest worth, as floats compute it. A tie goes to the higher score, and then to the one given first.
+- So with variety off, none of them is passed over for a free pick that it outscores by more than its own charge.
+- A charge is never negative, and is 0 if every price is.
+- At any position, forgotten entries make no difference to a candidate's worth or concessions, and recent ones count in full. Where the lookback reaches position 0, both are the same as with none. Forgotten entries do still count toward limits.
+
+**Reports**
+- `missed_pins` has just the pins that weren't kept or can't be, each with its true cause.
+- `breaches` has just the limits that the entries break.
+- `concessions` has just the preferences and groups that an entry is over, given the recent entries before it, each with the right amount.
+- `demotions` has just the candidates that a less relevant one is put ahead of, from the first position on the page where that happened. Of two equal scores, the one given later is the less relevant.
+- Each demotion has a reason, and each reason was true at a position where the candidate was passed over. "Would break" means that it didn't fit, so a held candidate may be what was in the way. A resemblance names an entry that was recent there, and a pin, limit or preference is one that you gave. A price of 0 is never a reason, and nor is a resemblance with variety off.
+
+If your likeness always returns a finite number, a call fails only for a repeated id, a score that isn't finite, or pins that clash.
+
+`next_page` never panics and always ends, even with a likeness that fails or changes its answers. That doesn't cover a panic or an endless loop in your own likeness, or running out of memory.
+
+The proofs are for items that are Ints. Other items go through the same code, which only copies them and passes them to your likeness. The four lists of rules assume that your likeness has no side effects, and so always gives a pair the same answer. The proofs also rely on the claims of Stet's standard library, some of which are assumed there, such as that a sort only compares its own items.
+
+The claims are on `next_page` in varied.stet, in proved.stet and at the top of proofs/forgetting.stet. Their terms are in terms.stet and terms/.
 
 ## What's only tested
 - Which candidate is picked when none fits all the limits, beyond keeping the caps if one can, and spreading out repeats. NOTES.md gives the order.
