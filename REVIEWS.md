@@ -45,3 +45,53 @@ letter is its seller.
 6. **A lookback can multiply the likeness calls.** On one page of 3,000, with a likeness built so that
    each entry is less like the waiting candidates than the one before, a lookback of 200 made 784 million
    calls, against 4.5 million with none. On drawn feeds of 40 topics, it was at most about three times.
+
+## 2027-01-07, second review, at a612604
+I found one more bug about time, and no wrong page or report. The code is as the review above found
+it, so its bug is still open.
+
+### What I tried
+- A second model, in Python, on 150,000 pages, with every state put through JSON. Unlike the tests'
+  model, it checks missed pins, and uses numbers that round, overflow or underflow. Shown candidates
+  came back with new scores and groups, and ids and groups were spelled oddly. Everything agreed, and
+  the likeness was never asked about a forgotten entry, or with variety off.
+- Those searches from another project, built for JavaScript and for Wasm. Both gave the native answers.
+  With no lookback, the package as it was before that ticket (84a5aac) gave the same answers too.
+- A likeness that fails partway, and then a retry from the same state. A likeness that calls `next_page`.
+- States inside a caller's own record, as JSON and as bytes, and items with optionals, maps, variants
+  and extreme numbers.
+- README.md's table of repeats and bench/main.stet, which both come out about as it says, and the demo.
+- Times for a short page with 30 limits, 3,000 tags on each candidate, 10,000 pins past the end, or a
+  million earlier entries. The slowest was the tags, at 7 s for 1,000 candidates.
+
+### Bug: a cap that few candidates break makes a long page take minutes
+- **Input:** a million candidates, where number i has the id `"r{i}"` and a score of 1 - i / 1,000,000.
+  Every hundredth has the seller `"big"`, and each of the others has a seller of its own. The page size
+  is a million, the one limit is `:in_total("seller", 2)`, and there's no variety, pin or preference.
+- **Right answer:** the page in a few seconds. README.md promises about 2 s "if variety is off and the
+  limits and preferences are seldom in the way", and its example of a slow cap is one that most
+  candidates break. Here 99 in 100 never meet the cap. The page is plain order with 9,998 moved to the
+  end, and has one demotion and one breach for each of those.
+- **What it did:** it took 470 s in an optimized build, beside other work, against 0.7 s with a cap that
+  nobody reaches. With one candidate in 1,000 from that seller, it took 28 s on an idle machine, and
+  36 s with the cap as a preference at 0.15. Even one in 10,000 took 4 s. If "seldom" is meant to count
+  positions and not candidates, README.md doesn't say so, and a caller can't tell that this is slow.
+
+### For the owner to decide
+None of these goes against SPEC.md, README.md or NOTES.md, but each could hurt a user.
+1. **One bad item can end a reader's feed.** Take cosine likeness, a variety of 0.3, pages of 2, and an
+   advert whose vector is all zeros, pinned at 1. The first page succeeds, since nothing is compared with
+   the advert yet. The next call fails with "the likeness of b to ad isn't finite", even once the advert
+   and its pin are removed, and with a lookback of 1 or 20, because the state holds it.
+2. **A misspelled facet turns a limit off without a word.** With a1 3, a2 2, b1 1 under the facet
+   `"seller"`, and `:in_total("Seller", 1)`, the page is a1 a2 b1, with no breach. Nothing reports a limit
+   whose facet no candidate has.
+3. **Rules and reasons can't be written as JSON.** A caller's `data W is Json { r: Rules }` doesn't
+   compile, and nor does one with a list of `Demotion`. The compiler asks for a line on `Limit` or
+   `Reason`, which only this package may add. So a server that reads its rules from a file, or sends the
+   reasons to a client as data, has to convert each case by hand.
+4. **Rounding decides a tie between round numbers.** Take a1 1, and a preference for a seller gap of 1,
+   at 0.1. Then a2 0.4 stays ahead of b1 0.3, but a2 0.3 gives way to b1 0.2. README.md gives a tie to the
+   higher score, and says "as floats compute it" only under what's proved.
+5. **A reason can read "resembles a1 (0.00)".** That's what a2 gets with a1 0.9, a2 0.899, b1 0.898, a
+   variety of 0.3 and a likeness of 0.004. The number in the reason is right, but its text looks false.
