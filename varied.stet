@@ -178,6 +178,11 @@ pub fn next_page<Item: Owned + Copy, E>(
   claim if succeeds { is_valid }
   claim if is_valid and (rules.variety == 0.0 or is_always_finite(likeness)) { succeeds }
 
+  // The caller can't take back what a reader has seen, so a call is never refused over that.
+  claim if fails Problem.likeness_not_finite(_, earlier_id) {
+    not has_id(old after.shown, earlier_id)
+  }
+
   // The state is all the pages so far, and its type says that no id is in it twice.
   claim if succeeds {
     identical(result.next.shown, old after.shown + result.entries)

@@ -4,7 +4,7 @@ import random
 import varied {
   Breach, Candidate, Concession, Demotion, Limit, Pin, Preference, Reason, Rules, State, next_page,
 }
-import ./worlds { nearness, random_candidates, random_rules }
+import ./worlds { nearness, random_candidates, random_rules, state_after }
 
 type Result = Candidate<Int>
 
@@ -156,9 +156,9 @@ fn Board.closest(self, result: Result, position: Int) -> (Text, F64) {
   var closest: (Text, F64) = ("", 0.0)
   for at, earlier in @cells[..position].filter_map(cell => cell) {
     if @is_forgotten(at, position) { continue }
-    if nearness(result.item, earlier.item) > closest.1 {
-      closest = (earlier.id, nearness(result.item, earlier.item))
-    }
+    likeness = nearness(result.item, earlier.item)
+    if at < @start and not likeness.is_finite() { continue }
+    if likeness > closest.1 { closest = (earlier.id, likeness) }
   }
 
   closest
@@ -231,6 +231,15 @@ fn reported_reasons(losses: [Demotion]) -> List<Reason> {
   kept
 }
 
+// Replaces some of the items that were shown with one that nothing has a finite likeness to.
+fn with_bad_items(state: State<Int>, edit rng: random.Rng) -> State<Int> {
+  state_after(state.shown.map(entry => if rng.below(3) == 0 {
+    Candidate { ..entry, item: -1 }
+  } else {
+    entry
+  }))
+}
+
 test "pages agree with the model, as the candidates and the rules change" (seed: Int) {
   var rng = random.new(seed)
   for _ in 0..10 {
@@ -263,6 +272,7 @@ test "pages agree with the model, as the candidates and the rules change" (seed:
       state = page.next
       if rng.below(3) == 0 { candidates = random_candidates(edit rng) }
       if rng.below(4) == 0 { rules = random_rules(edit rng) }
+      if rng.below(4) == 0 { state = with_bad_items(state, edit rng) }
     }
   }
 }

@@ -1,7 +1,7 @@
 // Checks what a reader would see over a whole list, with no knowledge of how it was chosen.
 import random
 import varied { Candidate, Limit, Page, Preference, Rules, State, next_page }
-import ./worlds { nearness, random_candidates, random_rules }
+import ./worlds { nearness, random_candidates, random_rules, state_after }
 
 fn read_to_end(candidates: [Candidate<Int>], rules: Rules) -> List<Page<Int>> {
   var pages: List<Page<Int>> = [next_page(candidates, rules, nearness)]
@@ -207,12 +207,6 @@ test "a lookback that just reaches position 0 gives the same pages as none" (see
       state = page.next
     }
   }
-}
-
-fn state_after(entries: [Candidate<Int>]) -> State<Int> {
-  var state = State<Int>.new()
-  for entry in entries { state = next_page([entry], Rules {}, nearness, state).next }
-  state
 }
 
 test "with no limits, it makes no difference what the forgotten entries were like" (seed: Int) {

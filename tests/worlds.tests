@@ -1,12 +1,22 @@
 // Makes small random searches, crowded enough that ties, clashes and missed pins are common.
 import random
-import varied { Candidate, Limit, Pin, Preference, Rules }
+import varied { Candidate, Limit, Pin, Preference, Rules, State, next_page }
 
 const facets: List<Text> = ["seller", "tag"]
 const most_ids = 14
 
-// Each item is a point on a line. This isn't symmetric, and goes below 0 and above 1.
-pub fn nearness(item: Int, earlier: Int) -> F64 { 1.25 - F64((2 * item - earlier).abs()) / 4.0 }
+// Each item is a point on a line. This isn't symmetric, and goes below 0 and above 1. Nothing has a
+// finite likeness to a point below 0.
+pub fn nearness(item: Int, earlier: Int) -> F64 {
+  if earlier < 0 { return F64(item - 1) / 0.0 }
+  1.25 - F64((2 * item - earlier).abs()) / 4.0
+}
+
+pub fn state_after(entries: [Candidate<Int>]) -> State<Int> {
+  var state = State<Int>.new()
+  for entry in entries { state = next_page([entry], Rules {}, nearness, state).next }
+  state
+}
 
 pub fn random_candidates(edit rng: random.Rng) -> List<Candidate<Int>> {
   var candidates = List<Candidate<Int>>()
