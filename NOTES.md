@@ -46,6 +46,7 @@
     At each position, as many entries just before it as the *lookback* says are *recent*, pinned or not,
     and across page breaks. Older ones are *forgotten*. With no lookback, they're all recent.
 13. With a lookback that reaches back to position 0, I get the same pages and reports as with none.
+14. A likeness that isn't finite never makes a call fail over an entry that an earlier page showed.
 
 ## Other rules
 - Caps come both per page and in total, and a limit has to say which.

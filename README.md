@@ -138,7 +138,12 @@ On 100 drawn feeds of 600 posts about 40 topics, with scores from 0 to 1 and the
 
 Pass the rules with every call. The state holds each candidate that was shown, with its score and its item, so keep items small, and keep the state on the server if those are private.
 
-A call fails if two candidates share an id, if two pins share an id or a position, or if a score or a likeness isn't finite. If your likeness function fails, that failure is passed on.
+A call fails if two candidates share an id, if two pins share an id or a position, or if a score isn't finite.
+
+A likeness may not be finite either, as with the cosine of a vector that's all zeros.
+- If the entry is on the page that's being made, the call fails and names both items, so that you can remove one and call again.
+- If an earlier page showed the entry, that likeness counts as 0, and is never named as a resemblance. That goes for any state that you've already saved.
+- If your likeness function itself fails, that failure is passed on, whichever page the entry is on.
 
 ## Speed
 A page of 20, with a cap, spacing, a pin and vectors of 64 numbers, takes about 0.5 ms from 1,000 candidates, 0.1 s from 100,000 and 1.5 s from a million. It can take five times that if nothing fits. Later pages cost more, since each candidate may be compared with every earlier pick. bench/main.stet measures these.
@@ -180,7 +185,7 @@ These hold for every call that returns a page. They use a few terms:
 - `demotions` has just the candidates that a less relevant one is put ahead of, from the first position on the page where that happened. Of two equal scores, the one given later is the less relevant.
 - Each demotion has a reason, and each reason was true at a position where the candidate was passed over. "Would break" means that it didn't fit, so a held candidate may be what was in the way. A resemblance names an entry that was recent there, and a pin, limit or preference is one that you gave. A price of 0 is never a reason, and nor is a resemblance with variety off.
 
-If your likeness always returns a finite number, a call fails only for a repeated id, a score that isn't finite, or pins that clash.
+If your likeness always returns a finite number, a call fails only for a repeated id, a score that isn't finite, or pins that clash. Whatever it returns, a call is never refused for a likeness to an entry that an earlier page showed. In the rules above, a likeness that isn't finite counts as 0.
 
 `next_page` never panics and always ends, even with a likeness that fails or changes its answers. That doesn't cover a panic or an endless loop in your own likeness, or running out of memory.
 
@@ -195,7 +200,7 @@ The claims are on `next_page` in varied.stet, in proved.stet and at the top of p
 - That preferences at a price of 0 leave the entries, demotions and breaches just as they are with none.
 - That a lookback which reaches position 0 leaves whole pages and their reports just as they are with none. Likewise, that with no limits, whole pages don't depend on what the forgotten entries were like.
 - The order of demotions, breaches, concessions and missed pins, and that none is listed twice, unless you repeat a limit or a preference.
-- Which problem a refusal names, that a likeness which fails or isn't finite makes the call fail, and that needless comparisons are skipped, such as those with forgotten entries.
+- Which problem a refusal names, that a call fails for a likeness which fails, or isn't finite for an entry on its own page, and that needless comparisons are skipped, such as those with forgotten entries.
 - That a page of a million candidates takes seconds, under the conditions above.
 - Writing and reading the state as JSON, and the text of reasons and problems. A state that's read is checked at run time for a repeated id, but nothing can tell whether it's the one that you saved.
 

@@ -27,6 +27,7 @@ fn Draft.pass_over<Item: Owned, E>(edit self, slot: Size, likeness: fn(Item, Ite
   claim if succeeds and was_true { @has_true_setbacks(@shown + [entry], likeness) }
   claim if slot == 0 { identical(self, old self) }
   claim if @variety == 0.0 or is_always_finite(likeness) { succeeds }
+  claim if fails Problem.likeness_not_finite(_, id) { (old self).has_on_page(id) }
   claim if succeeds and (old self).knows(likeness) { @knows(likeness) }
   claim if succeeds {
     are_passed_over(@waiting.items()[..slot], old @setbacks, @setbacks, @shown.size)

@@ -148,6 +148,7 @@ fn Draft.fill<Item: Owned + Copy, E>(edit self, likeness: fn(Item, Item) -> F64 
   claim identical(@setting(), (old self).setting())
   claim if succeeds { @is_seated() }
   claim if @variety == 0.0 or is_always_finite(likeness) { succeeds }
+  claim if fails Problem.likeness_not_finite(_, id) { (old self).has_on_page(id) }
   claim if succeeds { @shown.size == old @shown.size + 1 }
   claim if succeeds {
     identical(@shown[..@tally.start], (old @shown)[..@tally.start])
@@ -268,6 +269,7 @@ fn Draft.choose<Item: Owned, E>(edit self, likeness: fn(Item, Item) -> F64 fails
   claim if succeeds and (old self).knows(likeness) { @knows(likeness) and @wins(result, likeness) }
 
   claim if @variety == 0.0 or is_always_finite(likeness) { succeeds }
+  claim if fails Problem.likeness_not_finite(_, id) { (old self).has_on_page(id) }
 
   proof some_candidate_is_free(self)
   var best: Bid? = none
@@ -389,6 +391,7 @@ fn Draft.compare<Item: Owned, E>(
   proved require index < @candidates.size, identical(charge, @charge_of(index))
 
   claim if @variety == 0.0 or is_always_finite(likeness) { succeeds }
+  claim if fails Problem.likeness_not_finite(_, id) { (old self).has_on_page(id) }
   claim if @variety == 0.0 { identical(self, old self) }
   claim if succeeds and floor is none and @variety > 0.0 {
     @resemblances[index].compared >= @shown.size and @resemblances[index].is_recent(@first_recent)
@@ -405,6 +408,7 @@ fn Draft.compare<Item: Owned, E>(
     @resemblances[index].catch_up(
       @candidates[index],
       @shown,
+      @tally.start,
       @first_recent,
       @variety,
       charge,

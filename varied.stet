@@ -165,6 +165,8 @@ Problem is Shown {
 //
 // `likeness` is given a candidate's item and then a recent entry's. It returns 0 or less if
 // they're unrelated, and usually 1 if they're the same. It's only called for the pairs that matter.
+// An answer that isn't finite is refused if the entry is on this page, and counts as 0 if an
+// earlier page showed it.
 pub fn next_page<Item: Owned + Copy, E>(
   candidates: [Candidate<Item>],
   rules: Rules,

@@ -14,15 +14,17 @@ fn Resemblance.catch_up<Item: Owned, E>(
   edit self,
   candidate: Candidate<Item>,
   shown: [Candidate<Item>],
+  start: Size,
   first_recent: Size,
   variety: Variety,
   charge: F64,
   floor: F64?,
   likeness: fn(Item, Item) -> F64 fails E,
 ) fails Problem | E {
-  proved require first_recent <= shown.size, @is_within(shown.size)
+  proved require start <= shown.size, first_recent <= shown.size, @is_within(shown.size)
 
   claim if is_always_finite(likeness) { succeeds }
+  claim if fails Problem.likeness_not_finite(_, id) { has_id(shown[start..], id) }
   claim @is_within(shown.size)
   claim if (old self).is_true(candidate.item, shown, first_recent, likeness) {
     @is_true(candidate.item, shown, first_recent, likeness)
@@ -36,9 +38,9 @@ fn Resemblance.catch_up<Item: Owned, E>(
         and worth_after(self, candidate.score, variety, charge) <= lowest)
   }
 
-  if @position < first_recent { @forget(candidate, shown, first_recent, likeness) }
+  if @position < first_recent { @forget(candidate, shown, start, first_recent, likeness) }
   for position in @compared..shown.size {
-    found = finite_likeness(candidate, shown[position], likeness)
+    found = finite_likeness(candidate, shown, position, start, likeness)
     @compared = position + 1
     if found <= @likeness { continue }
 
@@ -55,12 +57,14 @@ fn Resemblance.forget<Item: Owned, E>(
   edit self,
   candidate: Candidate<Item>,
   shown: [Candidate<Item>],
+  start: Size,
   first_recent: Size,
   likeness: fn(Item, Item) -> F64 fails E,
 ) fails Problem | E {
-  proved require first_recent <= shown.size, @is_within(shown.size)
+  proved require start <= shown.size, first_recent <= shown.size, @is_within(shown.size)
 
   claim if is_always_finite(likeness) { succeeds }
+  claim if fails Problem.likeness_not_finite(_, id) { has_id(shown[start..], id) }
   claim @is_within(shown.size)
   claim if succeeds { @is_recent(first_recent) and @compared >= first_recent }
   claim if (old self).is_true(candidate.item, shown, first_recent, likeness) {
@@ -75,27 +79,39 @@ fn Resemblance.forget<Item: Owned, E>(
 
     // None of them is more alike than the forgotten one.
     if closest.likeness >= @likeness { break }
-    found = finite_likeness(candidate, shown[position], likeness)
+    found = finite_likeness(candidate, shown, position, start, likeness)
     if found > closest.likeness { (closest.likeness, closest.position) = (found, position) }
   }
 
   self = closest
 }
 
+// The candidate's likeness to the pick at a position. One that isn't finite is refused if the pick
+// is on this page, which begins at `start`. The caller can't take back an earlier one, so there it
+// counts as 0.
 fn finite_likeness<Item: Owned, E>(
   candidate: Candidate<Item>,
-  earlier: Candidate<Item>,
+  shown: [Candidate<Item>],
+  position: Size,
+  start: Size,
   likeness: fn(Item, Item) -> F64 fails E,
 ) -> F64 fails Problem | E {
+  proved require position < shown.size, start <= shown.size
+
   claim if is_always_finite(likeness) { succeeds }
+  claim if fails Problem.likeness_not_finite(_, id) { has_id(shown[start..], id) }
   claim if succeeds { result.is_finite() }
   claim if succeeds {
-    identical(result, likeness_of(candidate.item, earlier.item, likeness))
+    identical(result, likeness_of(candidate.item, shown[position].item, likeness))
   }
 
-  found = likeness(candidate.item, earlier.item)
-  if not found.is_finite() { fail Problem.likeness_not_finite(candidate.id, earlier.id) }
-  found
+  found = likeness(candidate.item, shown[position].item)
+  if found.is_finite() { return found }
+  if position >= start {
+    fail Problem.likeness_not_finite(candidate.id, shown[position].id)
+  }
+
+  0.0
 }
 
 // Marginal relevance less the charge.

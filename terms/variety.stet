@@ -8,8 +8,9 @@ pub spec fn is_always_finite<Item: Owned, E>(likeness: fn(Item, Item) -> F64 fai
   }
 }
 
-// How alike two items are. A call fails if it meets a likeness that fails or isn't finite, so one
-// that returns a page never needed it, and it can count as 0.
+// How alike two items are. A likeness to an earlier page's entry counts as 0 if it isn't finite. A
+// call fails if it meets any other that isn't, or one that fails. So a call that returns a page
+// never needed those, and they can count as 0 too.
 pub spec fn likeness_of<Item: Owned, E>(
   item: Item,
   earlier: Item,
