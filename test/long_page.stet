@@ -1,23 +1,34 @@
-// Puts a million candidates on one page, as a caller does to reorder a whole list. That's timed
-// against a short page of the same candidates, so that the machine's speed doesn't matter.
+// Puts a whole list on one page, as a caller does to reorder it. That's timed against a short page
+// of the same candidates, so that the machine's speed doesn't matter.
 import random
-import varied { Candidate, PageSize, Pin, Preference, Rules }
+import varied { Breach, Candidate, Demotion, Limit, Page, Pin, Preference, Reason, Rules }
 
 const count = 1_000_000
 
-// A long page takes about twice as long. If each pick's cost grew with the list, it would be over
-// a hundred times.
+// A long page takes a few times as long. If each pick's cost grew with the list, or with all that
+// have been held back, it would be over a hundred times.
 const most_slowdown = 20
 
-fn time_page(candidates: [Candidate<Int>], rules: Rules, page_size: PageSize) -> Duration {
-  sized = Rules { ..rules, page_size }
-  start = Clock.monotonic()
-  page = varied.next_page(candidates, sized, (_, _) => 0.0)
-  if page.entries.size != page_size { panic("the page isn't full") }
-  Clock.monotonic() - start
+data Untrue { what: Text }
+
+fn check(holds: Bool, what: Str) {
+  if not holds { fail Untrue { what } }
 }
 
-fn main() -> u8 {
+fn long_page(title: Str, candidates: [Candidate<Int>], rules: Rules) -> Page<Int> {
+  start = Clock.monotonic()
+  _ = varied.next_page(candidates, Rules { ..rules, page_size: 20 }, (_, _) => 0.0)
+  middle = Clock.monotonic()
+  page = varied.next_page(candidates, Rules { ..rules, page_size: count }, (_, _) => 0.0)
+  (short, long) = (middle - start, Clock.monotonic() - middle)
+  Console.print("{title}: {short} for a short page, and {long} for a long one")
+  check(page.entries.size == candidates.size, "the page is full")
+  check(long <= short * most_slowdown, "the long page is quick")
+  page
+}
+
+// None of these passes over more than a few candidates at most positions.
+fn time_mild_rules() {
   var rng = random.new(1)
   candidates = List.filled_by(count, number => Candidate {
     id: "r{number}",
@@ -26,7 +37,6 @@ fn main() -> u8 {
     groups: [("seller", "s{rng.below(1000)}")],
   })
 
-  // None of these passes over more than a few candidates at most positions.
   cases = [
     ("plain", Rules {}),
     ("spaced", Rules { limits: [:spaced("seller", 1)] }),
@@ -46,12 +56,68 @@ fn main() -> u8 {
     ("pinned", Rules { pins: [Pin { position: 0, id: "r1" }, Pin { position: count, id: "r2" }] }),
   ]
 
-  for (title, rules) in cases {
-    short = time_page(candidates, rules, 20)
-    long = time_page(candidates, rules, count)
-    Console.print("{title}: {short} for a short page, and {long} for a long one")
-    if long > short * most_slowdown { return 1 }
+  for (title, rules) in cases { _ = long_page(title, candidates, rules) }
+}
+
+fn time_big_seller(limit: Limit) {
+  candidates = List.filled_by(count, number => Candidate {
+    id: "r{number}",
+    score: 1.0 - F64(number) / F64(count),
+    item: number,
+    groups: [("seller", if number % 100 == 0 { "big" } else { "s{number}" })],
+  })
+
+  page = long_page("1 in 100 over {limit}", candidates, Rules { limits: [limit] })
+  numbers = List.filled_by(count, number => number)
+  fitting = numbers.filter(number => number % 100 != 0 or number < 200)
+  over = numbers.filter(number => number % 100 == 0 and number >= 200)
+  check(page.entries.map(entry => entry.item) == fitting + over, "those over the cap come last")
+  check(page.breaches.size == 9_998 and page.demotions.size == 9_998, "only they are reported")
+  for at, number in over {
+    id = "r{number}"
+    breach = Breach { position: 990_002 + at, id, limit, group: "big" }
+    demotion = Demotion { id, position: number - at, reasons: [:would_break(limit, "big")] }
+    check(page.breaches[at] == breach and page.demotions[at] == demotion, "{id} is reported")
+  }
+}
+
+fn time_many_pins() {
+  var candidates = List.filled_by(count, number => Candidate {
+    id: "r{number}",
+    score: F64(-number),
+    item: number,
+  })
+
+  pins = List.filled_by(10_000, k => Pin { position: 100 * k, id: "r{999_999 - k}" })
+  page = long_page("10,000 pins", candidates, Rules { pins })
+  check(
+    [0, 1, 2, 100, 999_999].map(at => page.entries[at].item) == [999_999, 0, 1, 999_998, 989_999],
+    "the others fill in around the pins",
+  )
+
+  check(page.missed_pins.is_empty() and page.demotions.size == 999_999, "just the last is ahead")
+  for number, demotion in page.demotions {
+    reason: Reason = if number < 990_000 {
+      :behind_pin
+    } else {
+      :pinned_at(100 * (999_999 - number))
+    }
+
+    check(
+      demotion == Demotion { id: "r{number}", position: 0, reasons: [reason] },
+      "each is told why",
+    )
   }
 
-  0
+  var rng = random.new(1)
+  for edit candidate in candidates { candidate.score = rng.float() }
+  shuffled = long_page("10,000 pins, with random scores", candidates, Rules { pins })
+  check(pins.all(pin => shuffled.entries[pin.position].id == pin.id), "the pins are kept")
+}
+
+fn main() {
+  time_mild_rules()
+  time_many_pins()
+  time_big_seller(:in_total("seller", 2))
+  time_big_seller(:per_page("seller", 2))
 }
