@@ -115,7 +115,57 @@ fn time_many_pins() {
   check(pins.all(pin => shuffled.entries[pin.position].id == pin.id), "the pins are kept")
 }
 
+// One of `total` places: near the front, the middle or the back, or else anywhere.
+fn place_in(total: Int, part: Int, edit rng: random.Rng) -> Size {
+  if part < 3 { part * (total - total / 10) / 2 + rng.below(total / 10) } else { rng.below(total) }
+}
+
+// About 1 in 100 of the candidates may be held back by caps, and as many are pinned. Each round has
+// its own mix of where those rank, where the pins are, and which limits they count toward.
+fn time_drawn_rules(round: Int) {
+  total = 300_000
+  var rng = random.new(round)
+  var candidates = List.filled_by(total, number => Candidate {
+    id: "r{number}",
+    score: F64(-number),
+    item: number,
+    groups: [("seller", "s{number}"), ("product", "p{number}"), ("category", "c{rng.below(20)}")],
+  })
+
+  (sellers, crowded_part) = ([1, 3, 500][rng.below(3)], rng.below(4))
+  for _ in 0..total / 100 {
+    edit crowded = candidates[place_in(total, crowded_part, edit rng)]
+    crowded.groups[0].1 = "big{rng.below(sellers)}"
+
+    // Another seller has this product too, so its cap may fill while this one is held back.
+    crowded.groups[1].1 = "p{rng.below(total)}"
+  }
+
+  var limits: List<Limit> = [
+    :in_total("seller", 2),
+    :per_page("seller", 1),
+    :in_total("product", 1),
+    :per_page("category", total),
+    :spaced("category", 1),
+  ]
+
+  rng.shuffle(edit limits)
+  limits.truncate(rng.below(limits.size + 1))
+
+  var pins = List<Pin>(), positions = Set<Size>(), numbers = Set<Size>()
+  for _ in 0..total / 100 {
+    (position, number) =
+      (place_in(total, round % 4, edit rng), place_in(total, round / 4, edit rng))
+    if positions.add(position) and numbers.add(number) {
+      pins.push(Pin { position, id: "r{number}" })
+    }
+  }
+
+  _ = long_page("round {round}, with {limits}", candidates, Rules { limits, pins })
+}
+
 fn main() {
+  for round in 0..16 { time_drawn_rules(round) }
   time_mild_rules()
   time_many_pins()
   time_big_seller(:in_total("seller", 2))
