@@ -14,33 +14,36 @@ type Setback {
   is_behind_pin: Bool = false,
 }
 
-// Notes why the next position goes to this slot, and not to each of the more relevant ones.
-fn Draft.pass_over<Item: Owned, E>(edit self, slot: Size, likeness: fn(Item, Item) -> F64 fails E)
-    fails Problem | E {
-  proved require @is_usual(slot) or @saves_caps(slot)
+// Notes why the next position goes to the winner, and not to each of these more relevant ones.
+fn Draft.pass_over<Item: Owned, E>(
+  edit self,
+  losers: [Size],
+  winner: Size,
+  likeness: fn(Item, Item) -> F64 fails E,
+) fails Problem | E {
+  proved require @is_usual(winner) or @saves_caps(winner)
+  proved require every index in losers { @is_ahead(index, winner) }
 
-  spec entry = old @candidates[(old @waiting)[slot]]
+  spec entry = old @candidates[winner]
   spec was_true = (old self).knows(likeness)
     and (old self).is_seated()
-    and (old self).wins(slot, likeness)
+    and (old self).wins(winner, likeness)
     and (old self).has_true_setbacks(old @shown + [entry], likeness)
   claim if succeeds and was_true { @has_true_setbacks(@shown + [entry], likeness) }
-  claim if slot == 0 { identical(self, old self) }
+  claim if losers.is_empty() { identical(self, old self) }
   claim if @variety == 0.0 or is_always_finite(likeness) { succeeds }
   claim if fails Problem.likeness_not_finite(_, id) { (old self).has_on_page(id) }
   claim if succeeds and (old self).knows(likeness) { @knows(likeness) }
   claim if succeeds {
-    are_passed_over(@waiting.items()[..slot], old @setbacks, @setbacks, @shown.size)
+    are_passed_over(losers, old @setbacks, @setbacks, @shown.size)
   }
 
   position = @shown.size
-  winner = @waiting[slot]
   winning_strain = @strain(winner)
-  for earlier_slot in 0..slot {
+  for index in losers {
     invariant if (old self).knows(likeness) { @knows(likeness) }
     invariant if was_true { @has_true_setbacks(@shown + [entry], likeness) }
 
-    index = @waiting[earlier_slot]
     proof reasons_grow(@setting(), index, @shown, entry, likeness)
     prove overtakes(entry, @candidates, index, @shown)
     var setback = @setbacks[index].take() else Setback { position }
@@ -57,10 +60,10 @@ fn Draft.pass_over<Item: Owned, E>(edit self, slot: Size, likeness: fn(Item, Ite
       charge = @charge(index)
       @compare(index, charge, floor: none, likeness)
       prove if was_true {
-        @wins_over(slot, earlier_slot, likeness) and @prefers(slot, earlier_slot, likeness)
+        @wins_over(winner, index, likeness) and @prefers(winner, index, likeness)
       }
 
-      proof resemblance_holds_back(self, earlier_slot, slot, likeness)
+      proof resemblance_holds_back(self, index, winner, likeness)
       proof charges_hold_back(self, index, likeness)
       if charge > 0.0 {
         @pricing.note_charged(edit setback.charged_buckets, index, @first_recent, position)

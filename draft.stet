@@ -2,8 +2,8 @@
 
 part of varied
 
-// A page that's being filled. An "index" is a place in `candidates`, a "slot" is a place in
-// `waiting`, and a "position" is a place in `shown`.
+// A page that's being filled. An "index" is a place in `candidates`, and a "position" is a place
+// in `shown`.
 type Draft<Item: Owned> {
   candidates: [Candidate<Item>],
   variety: Variety,
@@ -14,9 +14,9 @@ type Draft<Item: Owned> {
   pins: ProofOnly<List<Pin>>,
   // The earlier pages, and then this one so far.
   shown: List<Candidate<Item>>,
-  // The indexes of the candidates that are left, most relevant first. Picks come from near the
-  // front, so taking one out of a List would move all the rest.
-  waiting: Deque<Size>,
+  // The indexes of the candidates that are left, most relevant first. The code goes by `queue`.
+  waiting: ProofOnly<List<Size>>,
+  queue: Queue,
   // Where the list would end, once they had all been shown.
   list_end: ProofOnly<Size>,
   seating: Seating,
@@ -30,7 +30,7 @@ type Draft<Item: Owned> {
   concessions: List<Concession> = [],
 }
   claim has_distinct_ids(@candidates) and has_distinct_ids(@shown)
-  claim has_finite_scores(@candidates) and is_ranked(@waiting.items(), @candidates)
+  claim has_finite_scores(@candidates) and is_ranked(@waiting, @candidates)
   // The candidates that are waiting are exactly those that haven't been shown, once each.
   claim every index in @waiting {
     index < @candidates.size and not has_id(@shown, @candidates[index].id)
@@ -82,7 +82,7 @@ type Draft<Item: Owned> {
   }
 
 // A waiting candidate's offer for the next position.
-type Bid { slot: Size, strain: Strain, worth: F64 }
+type Bid { index: Size, strain: Strain, worth: F64 }
 
 fn Bid.beats(self, other: Bid) -> Bool {
   @strain < other.strain or (@strain == other.strain and @worth > other.worth)
@@ -103,7 +103,7 @@ fn Draft.new(
   claim result.tally.end == old shown.size + min(rules.page_size, result.waiting.size)
   claim every resemblance in result.resemblances { resemblance == Resemblance {} }
   claim every setback in result.setbacks { setback is none }
-  claim are_unseen(result.waiting.items(), candidates, old shown)
+  claim are_unseen(result.waiting, candidates, old shown)
   claim if rules.are_plain() { result.is_plain() }
   claim are_missed(result.seating.missed, rules.pins, candidates, old shown)
   claim identical(result.pins, rules.pins) and result.is_seated()
@@ -126,7 +126,8 @@ fn Draft.new(
     pins: proof_only(rules.pins),
     list_end: proof_only(shown.size + waiting.size),
     shown,
-    waiting: Deque.of(waiting),
+    waiting: proof_only(waiting),
+    queue: Queue.new(waiting, seating.seats),
     seating,
     tally,
     pricing,
@@ -162,70 +163,48 @@ fn Draft.fill<Item: Owned + Copy, E>(edit self, likeness: fn(Item, Item) -> F64 
     @is_plain() and are_most_relevant(@shown, @candidates, @tally.start)
   }
 
-  usual = @pinned_slot() else @choose(likeness)
-  slot = @cap_saver(usual) else usual
-  spec entry = @candidates[@waiting[slot]]
-  proof choice_may_go(self, usual, slot)
-  proof choice_is_due(self, usual, slot)
-  proof choice_is_unavoidable(self, usual, slot)
-  proof choice_is_spread(self, slot)
+  usual = @seating.holders.get(@shown.size) else @choose(likeness)
+  winner = @cap_saver(usual) else usual
+  spec entry = @candidates[winner]
+  proof choice_may_go(self, usual, winner)
+  proof choice_is_due(self, usual, winner)
+  proof choice_is_unavoidable(self, usual, winner)
+  proof choice_is_spread(self, winner)
   proof setbacks_stay_true(self, entry, likeness)
-  @pass_over(slot, likeness)
+  losers = @losers_to(winner)
+  @pass_over(losers, winner, likeness)
 
   proof plain_order_grows(self)
-  proof overtakes_those_ahead(self, slot)
+  proof overtakes_those_ahead(self, winner)
   proof if (old self).has_notes() {
-    notes_grow(
-      old @setbacks,
-      @setbacks,
-      @waiting.items()[..slot],
-      @candidates,
-      @shown,
-      entry,
-      @tally.start,
-    )
+    notes_grow(old @setbacks, @setbacks, losers, @candidates, @shown, entry, @tally.start)
   }
 
-  proof choice_is_fair(self, slot)
+  proof choice_is_fair(self, winner)
   proof soundness_grows(@setting(), @shown, entry)
-  proof choice_is_best(self, slot, likeness)
+  proof choice_is_best(self, winner, likeness)
   proof best_grows(@setting(), @shown, entry, likeness)
   proof truth_lasts(@resemblances, @candidates, @shown, entry, @lookback, likeness)
   spec unplaced = self
-  if slot != usual { @unseat(@waiting[slot]) }
-  @place(slot)
+  @queue.remove(winner, is_bidder: @seating.seats[winner] is none)
+  if winner != usual { @unseat(winner) }
+  @place(winner)
   proof setbacks_survive(unplaced, self, likeness)
 }
 
-// The slot of the candidate that the next position is reserved for, if there is one.
-fn Draft.pinned_slot(self) -> Size? { @slot_of(try @seating.holders.get(@shown.size)) }
-
-fn Draft.slot_of(self, held: Size) -> Size {
-  proved require @waiting.has(held)
-
-  claim result < @waiting.size and @waiting[result] == held
-
-  for slot, index in @waiting {
-    if index == held { return slot }
-  }
-
-  panic("a candidate that has a seat is waiting")
-}
-
-// If the slot that would get the next position breaks a cap there, returns that of the lowest pin
-// past the end that wouldn't. A pin that can be kept never gives up its position.
+// If the candidate that would get the next position breaks a cap there, returns the lowest pin past
+// the end that wouldn't. A pin that can be kept never gives up its position.
 fn Draft.cap_saver(self, usual: Size) -> Size? {
-  proved require usual < @waiting.size
+  proved require @waiting.has(usual)
 
   claim @replaces(result else usual, usual)
 
   late = @seating.past_the_end
-  index = @waiting[usual]
-  if late.is_empty() or not @breaks_a_cap(index) { return none }
-  if @seating.seats[index] is not none and not late.has(index) { return none }
+  if late.is_empty() or not @breaks_a_cap(usual) { return none }
+  if @seating.seats[usual] is not none and not late.has(usual) { return none }
 
   for held in late {
-    if @seating.seats[held] is not none and not @breaks_a_cap(held) { return @slot_of(held) }
+    if @seating.seats[held] is not none and not @breaks_a_cap(held) { return held }
   }
 
   none
@@ -257,13 +236,13 @@ fn Draft.unseat(edit self, index: Size) {
   @pricing.move_seats(@seating.holders, @candidates, @shown)
 }
 
-// Returns the unpinned slot with the greatest worth, among those that strain the limits least. A
-// tie goes to the earlier slot.
+// Returns the free candidate with the greatest worth, among those that strain the limits least. A
+// tie goes to the more relevant.
 fn Draft.choose<Item: Owned, E>(edit self, likeness: fn(Item, Item) -> F64 fails E) -> Size
     fails Problem | E {
   proved require not @waiting.is_empty() and not @seating.holders.has(@shown.size)
 
-  claim if succeeds and (old self).is_plain() { result == 0 and @is_plain() }
+  claim if succeeds and (old self).is_plain() { result == @waiting[0] and @is_plain() }
 
   claim if succeeds { @is_fair_choice(result) and @is_least_strained(result) }
   claim if succeeds and (old self).knows(likeness) { @knows(likeness) and @wins(result, likeness) }
@@ -273,21 +252,19 @@ fn Draft.choose<Item: Owned, E>(edit self, likeness: fn(Item, Item) -> F64 fails
 
   proof some_candidate_is_free(self)
   var best: Bid? = none
-  for slot in 0..@waiting.size {
+  for slot in 0..@queue.bidders.size {
     invariant if best is some(leader) {
-      leader.slot < slot
-        and @is_free(@waiting[leader.slot])
-        and leader.strain == @strain_in(leader.slot)
+      @queue.bidders.items()[..slot].has(leader.index) and leader.strain == @strain_of(leader.index)
     }
 
-    invariant every other in 0..slot {
-      if @is_free(@waiting[other]) { best is some(leader) and leader.strain <= @strain_in(other) }
+    invariant every other in @queue.bidders.items()[..slot] {
+      best is some(leader) and leader.strain <= @strain_of(other)
     }
 
     invariant if (old self).is_plain() {
       @is_plain()
         and if best is some(leader) {
-          leader.slot == 0
+          leader.index == @waiting[0]
             and leader.strain == Strain {}
             and leader.worth >= @candidates[@waiting[0]].score
         } else {
@@ -297,31 +274,30 @@ fn Draft.choose<Item: Owned, E>(edit self, likeness: fn(Item, Item) -> F64 fails
 
     invariant if (old self).knows(likeness) {
       @knows(likeness)
-        and if best is some(leader) { leader.worth == @worth(@waiting[leader.slot], likeness) }
+        and if best is some(leader) { leader.worth == @worth(leader.index, likeness) }
     }
 
     invariant if (old self).knows(likeness) {
       if best is some(leader) {
-        every other in 0..slot { @wins_over(leader.slot, other, likeness) }
+        every other in @queue.bidders.items()[..slot] { @wins_over(leader.index, other, likeness) }
       }
     }
 
-    index = @waiting[slot]
-    if @seating.seats[index] is not none { continue }
+    index = @queue.bidders[slot]
     proof known_worth_is_a_bound(self, index, likeness)
 
     // Scores only fall from here on, and nothing is worth more than its score.
-    ideal = Bid { slot, strain: Strain {}, worth: @candidates[index].score }
+    ideal = Bid { index, strain: Strain {}, worth: @candidates[index].score }
     prove ideal.worth <= @candidates[@waiting[0]].score
     if best is some(leader) and not ideal.beats(leader) {
-      proof none_later_wins(self, leader.slot, slot, likeness)
+      proof none_later_wins(self, leader.index, index, likeness)
       break
     }
 
     prove not (old self).is_plain() or (best is none and slot == 0)
 
     charge = @charge(index)
-    var bid = Bid { slot, strain: @strain(index), worth: @known_worth(index, charge) }
+    var bid = Bid { index, strain: @strain(index), worth: @known_worth(index, charge) }
     if best is some(leader) and not bid.beats(leader) { continue }
 
     // A candidate that fits better than the leader wins whatever it is worth.
@@ -338,8 +314,8 @@ fn Draft.choose<Item: Owned, E>(edit self, likeness: fn(Item, Item) -> F64 fails
   }
 
   prove best is not none
-  proof if best is some(leader) { least_strain_is_fair(self, leader.slot) }
-  best?.slot else panic("an unpinned candidate is waiting for each free position")
+  proof if best is some(leader) { least_strain_is_fair(self, leader.index) }
+  best?.index else panic("an unpinned candidate is waiting for each free position")
 }
 
 fn Draft.strain(self, index: Size) -> Strain {
@@ -424,19 +400,21 @@ fn Draft.compare<Item: Owned, E>(
   proof known_worth_is_a_bound(self, index, likeness)
 }
 
-// Gives the next position to the candidate in a slot.
-fn Draft.place<Item: Owned + Copy>(edit self, slot: Size) {
-  proved require slot < @waiting.size, @shown.size < @tally.end, @can_take(@waiting[slot])
+// Gives the next position to a candidate.
+fn Draft.place<Item: Owned + Copy>(edit self, index: Size) {
+  proved require @waiting.has(index), @shown.size < @tally.end, @can_take(index)
 
   claim never panics
-  claim identical(@shown, old @shown + [@candidates[(old @waiting)[slot]]])
+  claim identical(@shown, old @shown + [@candidates[index]])
   claim @tally.extends(old @tally) and @pricing.tally.extends(old @pricing.tally)
-  claim @waiting.items() == (old @waiting.items()).without(slot)
+  claim every other: Size {
+    @waiting.has(other) == (other != index and (old @waiting).has(other))
+  }
+
   claim identical(@setting(), (old self).setting())
   claim if (old self).is_plain() { @is_plain() }
   claim if (old self).is_seated() or (old self).is_seated_after(@shown) { @is_seated() }
 
-  index = @waiting[slot]
   added = @breaches_by(index)
   proof breaches_grow(@breaches, added, @tally.limits, @shown, @candidates[index], @tally.start)
   concessions = @concessions_by(index)
@@ -463,7 +441,7 @@ fn Draft.place<Item: Owned + Copy>(edit self, slot: Size) {
   }
 
   proof seats_outlast_pick(old self, @seating, index)
-  @waiting.remove(slot)
+  @waiting = proof_only(@waiting.without(@waiting.find(index) else 0))
   @shown.push(@candidates[index])
   @first_recent = first_recent_at(@shown.size, @lookback)
 }

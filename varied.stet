@@ -4,7 +4,7 @@ pub module
 
 import json { Json }
 
-part demotions, draft, limits, pins, preferences, ranking, state, variety
+part demotions, draft, limits, pins, preferences, queue, ranking, state, variety
 part terms, terms/demotions, terms/limits, terms/pins, terms/preferences, terms/spacing
 part terms/variety
 part proofs/charging, proofs/conceding, proofs/counting, proofs/drafting, proofs/fitting
@@ -308,11 +308,10 @@ pub fn next_page<Item: Owned + Copy, E>(
   check_pins(rules.pins)
   var draft = Draft.new(candidates, rules, take after.shown)
   start = draft.shown.size
-  plain_order = (copy draft.waiting).into_list()
+  unseen = draft.queue.ranking.size
   spec setting = draft.setting()
-  for position in start..start + min(rules.page_size, plain_order.size) {
-    invariant draft.shown.size == position
-      and position + draft.waiting.size == start + plain_order.size
+  for position in start..start + min(rules.page_size, unseen) {
+    invariant draft.shown.size == position and position + draft.waiting.size == start + unseen
     invariant identical(draft.setting(), setting) and draft.is_seated() and draft.is_sound()
     invariant draft.is_sound_for(likeness)
     invariant if rules.are_plain() {
@@ -325,7 +324,7 @@ pub fn next_page<Item: Owned + Copy, E>(
   proof due_entries_keep_pins(setting, draft.shown)
   proof best_are_within_charges(setting, draft.shown, likeness)
 
-  demotions = draft.demotions(plain_order, rules.pins)
+  demotions = draft.demotions(draft.queue.ranking, rules.pins)
   proof given_reasons_are_true(draft, demotions, likeness)
 
   // If anything remains, the first that's waiting is a candidate that hasn't been shown.
@@ -337,7 +336,7 @@ pub fn next_page<Item: Owned + Copy, E>(
     breaches: take draft.breaches,
     concessions: take draft.concessions,
     missed_pins: take draft.seating.missed,
-    remaining: draft.waiting.size,
+    remaining: start + unseen - draft.shown.size,
     next: State { shown: take draft.shown },
   }
 }

@@ -73,6 +73,11 @@ spec fn Tally.is_measured_by(self, strain: Strain, buckets: [Size], position: In
     and (not @start <= position <= @end or strain.breaks_a_cap == @breaks_a_cap(buckets, position))
 }
 
+// The candidate is waiting, and is more relevant than the other.
+spec fn Draft.is_ahead(self, index: Size, other: Size) -> Bool {
+  @waiting.has(index) and outranks(@candidates, index, other)
+}
+
 // No position is reserved for this candidate.
 spec fn Draft.is_free(self, index: Size) -> Bool {
   index < @seating.seats.size and index < @buckets.size and @seating.seats[index] is none
@@ -92,34 +97,32 @@ spec fn Draft.fits_as_well(self, chosen: Size, other: Size) -> Bool {
       or not @tally.fits_all(@buckets[other], position))
 }
 
-// The slot's candidate isn't pinned, and fits as well as any other that isn't.
-spec fn Draft.is_fair_choice(self, slot: Size) -> Bool {
-  slot < @waiting.size and @is_free(@waiting[slot]) and every other in @waiting {
-    if @is_free(other) { @fits_as_well(@waiting[slot], other) }
+// The candidate isn't pinned, and fits as well as any other that isn't.
+spec fn Draft.is_fair_choice(self, chosen: Size) -> Bool {
+  @waiting.has(chosen) and @is_free(chosen) and every other in @waiting {
+    if @is_free(other) { @fits_as_well(chosen, other) }
   }
 }
 
-// No free candidate would strain the limits less than the one in this slot.
-spec fn Draft.is_least_strained(self, slot: Size) -> Bool {
-  every other, index in @waiting {
-    if @is_free(index) { @strain_in(slot) <= @strain_in(other) }
+// No free candidate would strain the limits less than this one.
+spec fn Draft.is_least_strained(self, chosen: Size) -> Bool {
+  every other in @waiting {
+    if @is_free(other) { @strain_of(chosen) <= @strain_of(other) }
   }
 }
 
-proof fn least_strain_is_fair<Item: Owned>(draft: Draft<Item>, slot: Size) {
-  require slot < draft.waiting.size,
-    draft.is_free(draft.waiting[slot]),
-    draft.is_least_strained(slot)
-  claim draft.is_fair_choice(slot)
+proof fn least_strain_is_fair<Item: Owned>(draft: Draft<Item>, chosen: Size) {
+  require draft.waiting.has(chosen), draft.is_free(chosen), draft.is_least_strained(chosen)
+  claim draft.is_fair_choice(chosen)
 }
 
-// The next position is the seat of the slot's candidate, or is nobody's and that's a fair choice.
-spec fn Draft.is_usual(self, slot: Size) -> Bool {
-  slot < @waiting.size
+// The next position is the candidate's seat, or is nobody's and that's a fair choice.
+spec fn Draft.is_usual(self, chosen: Size) -> Bool {
+  @waiting.has(chosen)
     and if @seating.holders.get(@shown.size) is some(holder) {
-      @waiting[slot] == holder
+      chosen == holder
     } else {
-      @is_fair_choice(slot)
+      @is_fair_choice(chosen)
     }
 }
 

@@ -77,15 +77,15 @@ proof fn broken_cap_is_real<Item: Owned>(draft: Draft<Item>, index: Size) {
   breaches_are_real(draft, index)
 }
 
-proof fn choice_is_fair<Item: Owned>(draft: Draft<Item>, slot: Size) {
-  require draft.is_seated(), draft.is_usual(slot) or draft.saves_caps(slot)
-  claim draft.setting().is_fair(draft.candidates[draft.waiting[slot]], draft.shown)
+proof fn choice_is_fair<Item: Owned>(draft: Draft<Item>, chosen: Size) {
+  require draft.is_seated(), draft.is_usual(chosen) or draft.saves_caps(chosen)
+  claim draft.setting().is_fair(draft.candidates[chosen], draft.shown)
 
-  fit_is_real(draft, draft.waiting[slot])
-  if draft.is_free(draft.waiting[slot]) {
+  fit_is_real(draft, chosen)
+  if draft.is_free(chosen) {
     seats = draft.seating.holders
     setting = draft.setting()
-    entry = draft.candidates[draft.waiting[slot]]
+    entry = draft.candidates[chosen]
     prove every index, other in draft.candidates {
       if setting.is_free(index, draft.shown) {
         (not breaks_a_cap(entry.groups, setting.limits, draft.shown, setting.start)
@@ -109,7 +109,7 @@ proof fn some_candidate_is_free<Item: Owned>(draft: Draft<Item>) {
 
   if every index in draft.waiting { not draft.is_free(index) } {
     pigeonhole_in_range(
-      draft.waiting.items(),
+      draft.waiting,
       index => Int((draft.seating.seats.get(index) else none) else 0),
       draft.shown.size + 1,
       draft.list_end,

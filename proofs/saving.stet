@@ -16,28 +16,29 @@ spec fn Draft.is_reserved_for_good(self) -> Bool {
   @seating.holders.get(@shown.size) is some(holder) and not @seating.past_the_end.has(holder)
 }
 
-// The slot is the first that can save a cap which the usual one breaks, or else is the usual one.
-spec fn Draft.replaces(self, slot: Size, usual: Size) -> Bool {
+// The chosen candidate is the first that can save a cap which the usual one breaks, or else is the
+// usual one.
+spec fn Draft.replaces(self, chosen: Size, usual: Size) -> Bool {
   late = @seating.past_the_end
-  slot < @waiting.size
-    and usual < @waiting.size
-    and if @breaks(@waiting[usual])
-        and (@is_free(@waiting[usual]) or late.has(@waiting[usual]))
+  @waiting.has(chosen)
+    and @waiting.has(usual)
+    and if @breaks(usual)
+        and (@is_free(usual) or late.has(usual))
         and any index in late { @can_save(index) } {
           any rank, index in late {
-            index == @waiting[slot]
+            index == chosen
               and @can_save(index)
               and every lower in 0..rank { not @can_save(late[lower]) }
           }
         } else {
-          slot == usual
+          chosen == usual
         }
 }
 
-// The slot's candidate can save a cap that each free one would break.
-spec fn Draft.saves_caps(self, slot: Size) -> Bool {
-  slot < @waiting.size
-    and @can_save(@waiting[slot])
+// The candidate can save a cap that each free one would break.
+spec fn Draft.saves_caps(self, chosen: Size) -> Bool {
+  @waiting.has(chosen)
+    and @can_save(chosen)
     and not @is_reserved_for_good()
     and every other in @waiting { not @is_free(other) or @breaks(other) }
 }
@@ -48,13 +49,13 @@ proof fn late_seat_leaves_none_free<Item: Owned>(draft: Draft<Item>) {
   claim if draft.seating.holders.has(draft.shown.size) and not draft.is_reserved_for_good() {
     every index in draft.waiting { not draft.is_free(index) }
   } by {
-    full_seating_seats_all(draft.seating, draft.shown.size, draft.waiting.items())
+    full_seating_seats_all(draft.seating, draft.shown.size, draft.waiting)
   }
 }
 
-proof fn choice_may_go<Item: Owned>(draft: Draft<Item>, usual: Size, slot: Size) {
-  require draft.is_seated(), draft.is_usual(usual), draft.replaces(slot, usual)
-  claim slot == usual or draft.saves_caps(slot)
+proof fn choice_may_go<Item: Owned>(draft: Draft<Item>, usual: Size, chosen: Size) {
+  require draft.is_seated(), draft.is_usual(usual), draft.replaces(chosen, usual)
+  claim chosen == usual or draft.saves_caps(chosen)
 
   late_seat_leaves_none_free(draft)
 }
@@ -71,36 +72,35 @@ proof fn savers_are_real<Item: Owned>(draft: Draft<Item>) {
   }
 }
 
-proof fn choice_is_due<Item: Owned>(draft: Draft<Item>, usual: Size, slot: Size) {
-  require draft.is_seated(), draft.is_usual(usual), draft.replaces(slot, usual)
-  claim draft.setting().is_due(draft.candidates[draft.waiting[slot]], draft.shown)
+proof fn choice_is_due<Item: Owned>(draft: Draft<Item>, usual: Size, chosen: Size) {
+  require draft.is_seated(), draft.is_usual(usual), draft.replaces(chosen, usual)
+  claim draft.setting().is_due(draft.candidates[chosen], draft.shown)
 
   savers_are_real(draft)
   seats_are_for_the_held(draft)
   setting = draft.setting()
-  index = draft.waiting[usual]
   prove setting.needs_saving(draft.shown, draft.seating.holders)
-    == (draft.breaks(index) and (draft.is_free(index) or draft.seating.past_the_end.has(index)))
+    == (draft.breaks(usual) and (draft.is_free(usual) or draft.seating.past_the_end.has(usual)))
   prove (any other in draft.candidates { setting.can_save_caps(other, draft.shown) })
     == any other in draft.seating.past_the_end { draft.can_save(other) }
-  if slot != usual {
+  if chosen != usual {
     prove every at, other in draft.candidates {
       if draft.can_save(at) {
-        pinned_position(draft.pins, draft.candidates[draft.waiting[slot]].id)
+        pinned_position(draft.pins, draft.candidates[chosen].id)
           <= pinned_position(draft.pins, other.id)
       }
     }
   }
 }
 
-proof fn choice_is_unavoidable<Item: Owned>(draft: Draft<Item>, usual: Size, slot: Size) {
-  require draft.is_seated(), draft.is_usual(usual), draft.replaces(slot, usual)
-  claim draft.setting().is_unavoidable(draft.candidates[draft.waiting[slot]], draft.shown)
+proof fn choice_is_unavoidable<Item: Owned>(draft: Draft<Item>, usual: Size, chosen: Size) {
+  require draft.is_seated(), draft.is_usual(usual), draft.replaces(chosen, usual)
+  claim draft.setting().is_unavoidable(draft.candidates[chosen], draft.shown)
 
   savers_are_real(draft)
   seats_are_for_the_held(draft)
   late_seat_leaves_none_free(draft)
-  if draft.breaks(draft.waiting[slot]) and not draft.is_reserved_for_good() {
+  if draft.breaks(chosen) and not draft.is_reserved_for_good() {
     prove every index in 0..draft.candidates.size { not draft.can_save(index) }
   }
 }

@@ -55,11 +55,11 @@ spec fn Setback.has_cause(self, buckets: [Size], priced_buckets: [Size]) -> Bool
 }
 
 // A pick overtakes just those that are waiting ahead of it.
-proof fn overtakes_those_ahead<Item: Owned>(draft: Draft<Item>, slot: Size) {
-  require slot < draft.waiting.size
+proof fn overtakes_those_ahead<Item: Owned>(draft: Draft<Item>, chosen: Size) {
+  require draft.waiting.has(chosen)
   claim every index in 0..draft.candidates.size {
-    overtakes(draft.candidates[draft.waiting[slot]], draft.candidates, index, draft.shown)
-      == draft.waiting.items()[..slot].has(index)
+    overtakes(draft.candidates[chosen], draft.candidates, index, draft.shown)
+      == draft.is_ahead(index, chosen)
   }
 }
 
@@ -284,16 +284,15 @@ proof fn loss_needs_likeness(score: F64, variety: Variety, likeness: F64, charge
 // recent pick.
 proof fn resemblance_holds_back<Item: Owned, E>(
   draft: Draft<Item>,
-  slot: Size,
-  winning_slot: Size,
+  index: Size,
+  winner: Size,
   likeness: fn(Item, Item) -> F64 fails E,
 ) {
-  require slot < winning_slot < draft.waiting.size
+  require outranks(draft.candidates, index, winner)
 
-  spec index = draft.waiting[slot]
   spec closest = draft.resemblances[index]
   claim if draft.knows(likeness)
-      and draft.prefers(winning_slot, slot, likeness)
+      and draft.prefers(winner, index, likeness)
       and (draft.charge_of(index) == 0.0 or draft.variety * closest.likeness > 0.0)
       and (draft.variety == 0.0
         or (closest.compared == draft.shown.size and closest.is_recent(draft.first_recent))) {

@@ -145,14 +145,13 @@ proof fn full_buckets_match_limits<Item: Owned>(draft: Draft<Item>, index: Size,
   }
 }
 
-// The strain of the candidate in a slot says what the claims' terms do.
-proof fn strain_is_real<Item: Owned>(draft: Draft<Item>, slot: Size) {
-  require slot < draft.waiting.size
+// A candidate's strain says what the claims' terms do.
+proof fn strain_is_real<Item: Owned>(draft: Draft<Item>, index: Size) {
+  require index < draft.candidates.size
 
-  spec index = draft.waiting[slot]
   spec groups = draft.candidates[index].groups
   spec seats = draft.seating.holders
-  spec strain = draft.strain_in(slot)
+  spec strain = draft.strain_of(index)
   claim strain.breaks_a_cap
       == breaks_a_cap(groups, draft.tally.limits, draft.shown, draft.tally.start) by {
     broken_cap_is_real(draft, index)
@@ -170,18 +169,18 @@ proof fn strain_is_real<Item: Owned>(draft: Draft<Item>, slot: Size) {
   }
 }
 
-proof fn choice_is_spread<Item: Owned>(draft: Draft<Item>, slot: Size) {
-  require slot < draft.waiting.size, draft.is_seated()
-  require not draft.is_free(draft.waiting[slot]) or draft.is_least_strained(slot)
+proof fn choice_is_spread<Item: Owned>(draft: Draft<Item>, chosen: Size) {
+  require draft.waiting.has(chosen), draft.is_seated()
+  require not draft.is_free(chosen) or draft.is_least_strained(chosen)
 
-  spec entry = draft.candidates[draft.waiting[slot]]
+  spec entry = draft.candidates[chosen]
   claim draft.setting().is_spread(entry, draft.shown) by {
     seats_are_for_the_held(draft)
-    strain_is_real(draft, slot)
+    strain_is_real(draft, chosen)
     setting = draft.setting()
     seats = draft.seating.holders
     prove every index, other in draft.candidates {
-      if draft.is_free(draft.waiting[slot])
+      if draft.is_free(chosen)
           and setting.is_free(index, draft.shown)
           and setting.does_as_well_on_caps(other, entry, draft.shown, seats) {
         every distance: Size {
@@ -190,7 +189,7 @@ proof fn choice_is_spread<Item: Owned>(draft: Draft<Item>, slot: Size) {
         }
       }
     } by {
-      if draft.waiting.items().find(index) is some(its_slot) { strain_is_real(draft, its_slot) }
+      strain_is_real(draft, index)
     }
   }
 }

@@ -63,53 +63,49 @@ spec fn Draft.worth<Item: Owned, E>(
     - @charge_of(index)
 }
 
-// The candidate in the slot `chosen` is worth more than that in `other`, or wins a tie with it.
+// The chosen candidate is worth more than the other, or wins a tie with it.
 spec fn Draft.prefers<Item: Owned, E>(
   self,
   chosen: Size,
   other: Size,
   likeness: fn(Item, Item) -> F64 fails E,
 ) -> Bool {
-  chosen < @waiting.size
-    and other < @waiting.size
-    and (chosen == other
-      or @worth(@waiting[chosen], likeness) > @worth(@waiting[other], likeness)
-      or (@worth(@waiting[chosen], likeness) == @worth(@waiting[other], likeness)
-        and chosen < other))
+  chosen == other
+    or @worth(chosen, likeness) > @worth(other, likeness)
+    or (@worth(chosen, likeness) == @worth(other, likeness)
+      and outranks(@candidates, chosen, other))
 }
 
-spec fn Draft.strain_in(self, slot: Size) -> Strain {
-  if slot >= @waiting.size { return Strain {} }
-  @tally.strain(@buckets[@waiting[slot]], @shown.size)
+spec fn Draft.strain_of(self, index: Size) -> Strain {
+  if index >= @buckets.size { return Strain {} }
+  @tally.strain(@buckets[index], @shown.size)
 }
 
-// The candidate in the slot `chosen` strains the limits less than that in `other`, or as much and
-// is preferred. One that has a seat doesn't compete.
+// The chosen candidate strains the limits less than the other, or as much and is preferred. One
+// that has a seat doesn't compete.
 spec fn Draft.wins_over<Item: Owned, E>(
   self,
   chosen: Size,
   other: Size,
   likeness: fn(Item, Item) -> F64 fails E,
 ) -> Bool {
-  other < @waiting.size
-    and (not @is_free(@waiting[other])
-      or @strain_in(chosen) < @strain_in(other)
-      or (@strain_in(chosen) == @strain_in(other) and @prefers(chosen, other, likeness)))
+  not @is_free(other)
+    or @strain_of(chosen) < @strain_of(other)
+    or (@strain_of(chosen) == @strain_of(other) and @prefers(chosen, other, likeness))
 }
 
-// The slot's candidate has a seat, or it wins over all the others.
+// The candidate has a seat, or it wins over all the others.
 spec fn Draft.wins<Item: Owned, E>(
   self,
-  slot: Size,
+  chosen: Size,
   likeness: fn(Item, Item) -> F64 fails E,
 ) -> Bool {
-  (slot < @waiting.size and not @is_free(@waiting[slot]))
-    or every other in 0..@waiting.size { @wins_over(slot, other, likeness) }
+  not @is_free(chosen) or every other in @waiting { @wins_over(chosen, other, likeness) }
 }
 
 proof fn strains_are_measured<Item: Owned>(draft: Draft<Item>) {
-  claim every slot, index in draft.waiting {
-    draft.tally.is_measured_by(draft.strain_in(slot), draft.buckets[index], draft.shown.size)
+  claim every index in draft.waiting {
+    draft.tally.is_measured_by(draft.strain_of(index), draft.buckets[index], draft.shown.size)
   }
 }
 
@@ -229,21 +225,20 @@ proof fn worth_is_real<Item: Owned, E>(
   charge_is_real(draft, index, draft.pricing.preferences.size)
 }
 
-// A leader that fits, and is worth the score in a slot, wins over all from there on.
+// A leader that fits, and is worth another's score, wins over that one and all behind it.
 proof fn none_later_wins<Item: Owned, E>(
   draft: Draft<Item>,
   leader: Size,
   from: Size,
   likeness: fn(Item, Item) -> F64 fails E,
 ) {
-  require leader < from < draft.waiting.size, draft.strain_in(leader) <= Strain {}
-  claim every other in from..draft.waiting.size {
-    draft.strain_in(leader) <= draft.strain_in(other)
-  }
+  require outranks(draft.candidates, leader, from), draft.strain_of(leader) <= Strain {}
+  claim every other in draft.waiting { draft.strain_of(leader) <= draft.strain_of(other) }
 
-  claim if draft.worth(draft.waiting[leader], likeness)
-      >= draft.candidates[draft.waiting[from]].score {
-    every other in from..draft.waiting.size { draft.wins_over(leader, other, likeness) }
+  claim if draft.worth(leader, likeness) >= draft.candidates[from].score {
+    every other in draft.waiting {
+      outranks(draft.candidates, other, from) or draft.wins_over(leader, other, likeness)
+    }
   }
 
   worth_is_at_most_score(draft, likeness)
@@ -251,16 +246,15 @@ proof fn none_later_wins<Item: Owned, E>(
 
 proof fn choice_is_best<Item: Owned, E>(
   draft: Draft<Item>,
-  slot: Size,
+  chosen: Size,
   likeness: fn(Item, Item) -> F64 fails E,
 ) {
-  require slot < draft.waiting.size, draft.is_seated()
-  claim if draft.wins(slot, likeness) {
-    draft.setting().is_best(draft.candidates[draft.waiting[slot]], draft.shown, likeness)
+  require draft.waiting.has(chosen), draft.is_seated()
+  claim if draft.wins(chosen, likeness) {
+    draft.setting().is_best(draft.candidates[chosen], draft.shown, likeness)
   } by {
     strains_are_measured(draft)
     setting = draft.setting()
-    chosen = draft.waiting[slot]
     prove every index, other in draft.candidates {
       if draft.is_free(chosen)
           and index != chosen
@@ -277,9 +271,7 @@ proof fn choice_is_best<Item: Owned, E>(
       worth_is_real(draft, index, likeness)
       worth_is_real(draft, chosen, likeness)
       prove draft.waiting.has(index) and draft.is_free(index)
-      if draft.waiting.items().find(index) is some(its_slot) {
-        prove draft.wins_over(slot, its_slot, likeness) and draft.strain_in(its_slot) == Strain {}
-      }
+      prove draft.wins_over(chosen, index, likeness) and draft.strain_of(index) == Strain {}
     }
   }
 }

@@ -165,9 +165,9 @@ fn time_drawn_rules(round: Int) {
 }
 
 fn main() {
-  for round in 0..16 { time_drawn_rules(round) }
   time_mild_rules()
   time_many_pins()
   time_big_seller(:in_total("seller", 2))
   time_big_seller(:per_page("seller", 2))
+  for round in 0..16 { time_drawn_rules(round) }
 }
