@@ -189,6 +189,7 @@ fn Draft.fill<Item: Owned + Copy, E>(edit self, likeness: fn(Item, Item) -> F64 
   @queue.remove(winner, is_bidder: @seating.seats[winner] is none)
   if winner != usual { @unseat(winner) }
   @place(winner)
+  @stir(winner)
   proof setbacks_survive(unplaced, self, likeness)
 }
 
@@ -251,6 +252,23 @@ fn Draft.choose<Item: Owned, E>(edit self, likeness: fn(Item, Item) -> F64 fails
   claim if fails Problem.likeness_not_finite(_, id) { (old self).has_on_page(id) }
 
   proof some_candidate_is_free(self)
+  var best = @best_bid(likeness)
+  if best is some(bid) and bid.strain.caps == 0 {
+    // With variety on, the likeness is asked about those that are over a cap too, and may fail.
+    if @variety == 0.0 { @park() }
+  } else if not @queue.parked.is_empty() {
+    @queue.unpark()
+    best = @best_bid(likeness)
+  }
+
+  prove best is not none
+  proof if best is some(leader) { least_strain_is_fair(self, leader.index) }
+  best?.index else panic("an unpinned candidate is waiting for each free position")
+}
+
+// Returns the best offer among the bidders, if there are any.
+fn Draft.best_bid<Item: Owned, E>(edit self, likeness: fn(Item, Item) -> F64 fails E) -> Bid?
+    fails Problem | E {
   var best: Bid? = none
   for slot in 0..@queue.bidders.size {
     invariant if best is some(leader) {
@@ -313,9 +331,7 @@ fn Draft.choose<Item: Owned, E>(edit self, likeness: fn(Item, Item) -> F64 fails
     best = bid
   }
 
-  prove best is not none
-  proof if best is some(leader) { least_strain_is_fair(self, leader.index) }
-  best?.index else panic("an unpinned candidate is waiting for each free position")
+  best
 }
 
 fn Draft.strain(self, index: Size) -> Strain {

@@ -13,6 +13,13 @@ type Queue {
   // The candidates that compete for a free position. Picks come from near the front, so taking one
   // out of a List would move all the rest.
   bidders: Deque<Size>,
+  // Free candidates that are over a cap, and are more relevant than all the bidders. A cap never
+  // gets room again while any free candidate fits the caps, so until then these can't win.
+  parked: List<Size> = [],
+  // For a bucket, the candidates that were parked without having it as a reason.
+  watchers: Map<Size, List<Size>> = Map(),
+  // The buckets that may have filled since the watchers were last looked at.
+  stirred: List<Size> = [],
   // The greatest rank that has been picked, and the greatest that was picked at its seat.
   deepest_pick: Size = 0,
   deepest_pin: Size = 0,
@@ -58,12 +65,53 @@ fn Draft.losers_to(edit self, winner: Size) -> List<Size> {
     return losers
   }
 
+  for number in @queue.stirred {
+    if @tally.excess(number, @shown.size) <= 0 { continue }
+    for index in @queue.watchers.swap_remove(number) else continue {
+      if @queue.is_waiting[index] and @queue.ranks[index] < rank { losers.push(index) }
+    }
+  }
+
+  @queue.stirred.clear()
   for index in @queue.bidders {
     if @queue.ranks[index] >= rank { break }
     losers.push(index)
   }
 
   losers
+}
+
+// Parks the first bidders, for as long as they have been passed over and are over a cap.
+fn Draft.park(edit self) {
+  while @queue.bidders.first() is some(index) {
+    setback = @setbacks[index] else break
+    if @strain(index).caps == 0 { break }
+
+    for number in @buckets[index] {
+      if setback.full_buckets.has(number) { continue }
+      @queue.watchers.get_or_insert(number, []).push(index)
+      @queue.stirred.push(number)
+    }
+
+    @queue.parked.push(index)
+    @queue.bidders.pop_front()
+  }
+}
+
+fn Queue.unpark(edit self) {
+  while @parked.pop() is some(index) { @bidders.push_front(index) }
+}
+
+// A bucket only fills when a member is placed, or when a member's seat comes within its gap.
+fn Draft.stir(edit self, placed: Size) {
+  if @queue.watchers.is_empty() { return }
+
+  @queue.stirred.extend(@buckets[placed])
+  for limit in @tally.limits {
+    if limit is :spaced(_, gap) and @seating.holders.get(@shown.size + gap) is some(held) {
+      @queue.stirred.extend(@buckets[held])
+    }
+  }
 }
 
 fn Queue.remove(edit self, index: Size, is_bidder: Bool) {

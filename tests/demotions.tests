@@ -1,4 +1,4 @@
-import varied { Demotion, Rules, next_page }
+import varied { Demotion, Limit, Rules, next_page }
 import ./helpers { ids, pin, ranked, same_letter, scored }
 
 // The first page's demotions, with a line for each.
@@ -59,4 +59,10 @@ test "a reason can be on an earlier page" {
   first = next_page(ranked("a1 a2 b1"), rules, same_letter)
   second = next_page(ranked("a2 b1"), rules, same_letter, first.next)
   expect second.demotions == [Demotion { id: "a2", position: 1, reasons: [:resembles("a1", 1.0)] }]
+}
+
+test "one that's waiting under a cap is still told of a pin that comes within its gap" {
+  limits: List<Limit> = [:in_total("seller", 1), :spaced("category", 1)]
+  expect explained("a1 ax b2 c3 d4 e5 fx", Rules { page_size: 5, limits, pins: [pin(5, "fx")] })
+    == ["ax at 1 would break 1 per seller in total (a), would break a category gap of 1 (x)"]
 }

@@ -2,7 +2,8 @@
 // calls none of the package's code.
 import random
 import varied {
-  Breach, Candidate, Concession, Demotion, Limit, Pin, Preference, Reason, Rules, State, next_page,
+  Breach, Candidate, Concession, Demotion, Limit, Page, Pin, Preference, Reason, Rules, State,
+  next_page,
 }
 import ./worlds { nearness, random_candidates, random_rules, state_after }
 
@@ -240,39 +241,53 @@ fn with_bad_items(state: State<Int>, edit rng: random.Rng) -> State<Int> {
   }))
 }
 
+fn checked_page(candidates: [Result], rules: Rules, state: State<Int>) -> Page<Int> {
+  page = next_page(candidates, rules, nearness, state)
+  expected = model_page(candidates, rules, state.shown)
+  expect page.entries == expected.entries and page.breaches == expected.breaches
+  expect page.concessions == expected.concessions
+  expect page.next.shown == state.shown + page.entries
+  expect page.remaining == by_relevance(candidates, page.next.shown).size
+
+  losers = by_relevance(candidates, state.shown)
+    .map(result => result.id)
+    .filter(id => expected.losses.any(loss => loss.id == id))
+  expect page.demotions.map(demotion => demotion.id) == losers
+  for demotion in page.demotions {
+    losses = expected.losses.filter(loss => loss.id == demotion.id)
+    reasons = reported_reasons(losses)
+    expect demotion.position == losses[0].position
+    expect demotion.reasons.all(reason => reasons.has(reason))
+      and reasons.all(reason => demotion.reasons.has(reason))
+    expect demotion.reasons.all(
+      reason => reason is :would_break(_, _) or demotion.reasons.count(each => each == reason) == 1
+    )
+  }
+
+  page
+}
+
 test "pages agree with the model, as the candidates and the rules change" (seed: Int) {
   var rng = random.new(seed)
   for _ in 0..10 {
     var candidates = random_candidates(edit rng), rules = random_rules(edit rng)
     var state = State<Int>.new()
     for _ in 0..4 {
-      page = next_page(candidates, rules, nearness, state)
-      expected = model_page(candidates, rules, state.shown)
-      expect page.entries == expected.entries and page.breaches == expected.breaches
-      expect page.concessions == expected.concessions
-      expect page.next.shown == state.shown + page.entries
-      expect page.remaining == by_relevance(candidates, page.next.shown).size
-
-      losers = by_relevance(candidates, state.shown)
-        .map(result => result.id)
-        .filter(id => expected.losses.any(loss => loss.id == id))
-      expect page.demotions.map(demotion => demotion.id) == losers
-      for demotion in page.demotions {
-        losses = expected.losses.filter(loss => loss.id == demotion.id)
-        reasons = reported_reasons(losses)
-        expect demotion.position == losses[0].position
-        expect demotion.reasons.all(reason => reasons.has(reason))
-          and reasons.all(reason => demotion.reasons.has(reason))
-        expect demotion.reasons.all(
-          reason => reason is :would_break(_, _)
-            or demotion.reasons.count(each => each == reason) == 1
-        )
-      }
-
-      state = page.next
+      state = checked_page(candidates, rules, state).next
       if rng.below(3) == 0 { candidates = random_candidates(edit rng) }
       if rng.below(4) == 0 { rules = random_rules(edit rng) }
       if rng.below(4) == 0 { state = with_bad_items(state, edit rng) }
     }
+  }
+}
+
+test "so does a long page, where those over a cap gather other reasons as they wait" (seed: Int) {
+  var rng = random.new(seed)
+  for _ in 0..20 {
+    candidates = random_candidates(edit rng)
+    var rules = Rules { ..random_rules(edit rng), page_size: 8 + rng.below(7), variety: 0.0 }
+    rules.limits.push(:in_total("seller", rng.below(2)))
+    rules.limits.push(:spaced("tag", 1 + rng.below(2)))
+    _ = checked_page(candidates, rules, State.new())
   }
 }
