@@ -265,6 +265,9 @@ fn Bucket.count_before(self, position: Int) -> Size {
 
   // Unless a pin is still to come, that's usually all of them.
   if @positions.last() is some(last) and last < position { return @positions.size }
+
+  // Or it's none, at the start of a cap's span.
+  if @positions.first() is some(first) and first >= position { return 0 }
   @positions.partition_point(at => at < position)
 }
 

@@ -17,6 +17,7 @@ fn repeated_id<Item: Owned>(candidates: [Candidate<Item>]) -> Str? {
   claim (result is none) == has_distinct_ids(candidates)
 
   var ids = Set<Str>()
+  ids.reserve(candidates.size)
   for at, candidate in candidates {
     invariant every id: Str { ids.has(id) == has_id(candidates[..at], id) }
 
