@@ -107,6 +107,7 @@ fn Draft.new(
   claim if rules.are_plain() { result.is_plain() }
   claim are_missed(result.seating.missed, rules.pins, candidates, old shown)
   claim identical(result.pins, rules.pins) and result.is_seated()
+  claim result.is_queued() and result.queue.ranking == result.waiting
 
   waiting = rank_unseen(candidates, shown)
   seating = seat_pins(rules.pins, candidates, shown, waiting)
@@ -144,10 +145,10 @@ fn first_recent_at(position: Size, lookback: Size?) -> Size {
 // Fills the next position.
 fn Draft.fill<Item: Owned + Copy, E>(edit self, likeness: fn(Item, Item) -> F64 fails E)
     fails Problem | E {
-  proved require @shown.size < @tally.end, @is_seated()
+  proved require @shown.size < @tally.end, @is_seated(), @is_queued()
 
   claim identical(@setting(), (old self).setting())
-  claim if succeeds { @is_seated() }
+  claim if succeeds { @is_seated() and @is_queued() }
   claim if @variety == 0.0 or is_always_finite(likeness) { succeeds }
   claim if fails Problem.likeness_not_finite(_, id) { (old self).has_on_page(id) }
   claim if succeeds { @shown.size == old @shown.size + 1 }
@@ -167,11 +168,14 @@ fn Draft.fill<Item: Owned + Copy, E>(edit self, likeness: fn(Item, Item) -> F64 
   winner = @cap_saver(usual) else usual
   spec entry = @candidates[winner]
   proof choice_may_go(self, usual, winner)
+  proof savers_find_none_parked(self, usual, winner)
   proof choice_is_due(self, usual, winner)
   proof choice_is_unavoidable(self, usual, winner)
   proof choice_is_spread(self, winner)
   proof setbacks_stay_true(self, entry, likeness)
   losers = @losers_to(winner)
+  prove losers.is_empty() or @is_ahead(losers[0], winner)
+  prove not (old self).is_plain() or losers.is_empty()
   @pass_over(losers, winner, likeness)
 
   proof plain_order_grows(self)
@@ -185,10 +189,13 @@ fn Draft.fill<Item: Owned + Copy, E>(edit self, likeness: fn(Item, Item) -> F64 
   proof choice_is_best(self, winner, likeness)
   proof best_grows(@setting(), @shown, entry, likeness)
   proof truth_lasts(@resemblances, @candidates, @shown, entry, @lookback, likeness)
+  prove @is_queued()
+  prove not (old self).is_plain() or (@is_plain() and winner == @waiting[0])
   spec unplaced = self
   @queue.remove(winner, is_bidder: @seating.seats[winner] is none)
   if winner != usual { @unseat(winner) }
   @place(winner)
+  proof queue_outlasts_pick(unplaced, self, winner)
   @stir(winner)
   proof setbacks_survive(unplaced, self, likeness)
 }
@@ -226,6 +233,10 @@ fn Draft.unseat(edit self, index: Size) {
 
   claim never panics
   claim @is_free(index) and not @seating.holders.has(@shown.size)
+  claim every other: Size {
+    other == index or @is_free(other) == (old self).is_free(other)
+  }
+
   claim @is_seated_after(@shown + [@candidates[index]])
   claim @pricing.tally.extends(old @pricing.tally)
   claim @tally.extends(old @tally) and identical(@setting(), (old self).setting())
@@ -241,7 +252,11 @@ fn Draft.unseat(edit self, index: Size) {
 // tie goes to the more relevant.
 fn Draft.choose<Item: Owned, E>(edit self, likeness: fn(Item, Item) -> F64 fails E) -> Size
     fails Problem | E {
-  proved require not @waiting.is_empty() and not @seating.holders.has(@shown.size)
+  proved require not @waiting.is_empty() and not @seating.holders.has(@shown.size), @is_queued()
+
+  claim if succeeds {
+    @is_queued() and (@queue.parked.is_empty() or @fits_caps(result))
+  }
 
   claim if succeeds and (old self).is_plain() { result == @waiting[0] and @is_plain() }
 
@@ -252,39 +267,57 @@ fn Draft.choose<Item: Owned, E>(edit self, likeness: fn(Item, Item) -> F64 fails
   claim if fails Problem.likeness_not_finite(_, id) { (old self).has_on_page(id) }
 
   proof some_candidate_is_free(self)
+  proof ranks_are_real(self)
   var best = @best_bid(likeness)
-  if best is some(bid) and bid.strain.caps == 0 {
-    // With variety on, the likeness is asked about those that are over a cap too, and may fail.
-    if @variety == 0.0 { @park() }
-  } else if not @queue.parked.is_empty() {
+  fits_caps = best is some(leader) and leader.strain.caps == 0
+  if not fits_caps and not @queue.parked.is_empty() {
     @queue.unpark()
+    proof ranks_are_real(self)
     best = @best_bid(likeness)
   }
 
-  prove best is not none
-  proof if best is some(leader) { least_strain_is_fair(self, leader.index) }
-  best?.index else panic("an unpinned candidate is waiting for each free position")
+  bid = best else panic("an unpinned candidate is waiting for each free position")
+  proof parked_ones_lose(self, bid)
+  proof best_bidder_wins(self, bid, likeness)
+
+  // With variety on, the likeness is asked about those that are over a cap too, and may fail.
+  if fits_caps and @variety == 0.0 { @park() }
+  bid.index
 }
 
 // Returns the best offer among the bidders, if there are any.
 fn Draft.best_bid<Item: Owned, E>(edit self, likeness: fn(Item, Item) -> F64 fails E) -> Bid?
     fails Problem | E {
+  spec bidders = old @queue.bidders.items()
+
+  proved require is_ranked(@queue.bidders.items(), @candidates)
+  proved require every index in @queue.bidders { @waiting.has(index) }
+
+  claim if succeeds { (result is none) == bidders.is_empty() }
+  claim if succeeds and result is some(bid) { @leads(bid, bidders) }
+  claim if succeeds and (old self).is_plain() {
+    @is_plain() and if result is some(bid) { bid.index == bidders[0] }
+  }
+
+  claim if succeeds and (old self).knows(likeness) {
+    @knows(likeness)
+      and if result is some(bid) {
+        every other in bidders { @wins_over(bid.index, other, likeness) }
+      }
+  }
+
+  claim if @variety == 0.0 or is_always_finite(likeness) { succeeds }
+  claim if fails Problem.likeness_not_finite(_, id) { (old self).has_on_page(id) }
+
   var best: Bid? = none
   for slot in 0..@queue.bidders.size {
-    invariant if best is some(leader) {
-      @queue.bidders.items()[..slot].has(leader.index) and leader.strain == @strain_of(leader.index)
-    }
-
-    invariant every other in @queue.bidders.items()[..slot] {
-      best is some(leader) and leader.strain <= @strain_of(other)
-    }
-
+    invariant if best is some(leader) { @leads(leader, bidders[..slot]) } else { slot == 0 }
     invariant if (old self).is_plain() {
       @is_plain()
         and if best is some(leader) {
-          leader.index == @waiting[0]
+          leader.index == bidders[0]
             and leader.strain == Strain {}
-            and leader.worth >= @candidates[@waiting[0]].score
+            and leader.worth >= @candidates[bidders[0]].score
         } else {
           slot == 0
         }
@@ -297,7 +330,7 @@ fn Draft.best_bid<Item: Owned, E>(edit self, likeness: fn(Item, Item) -> F64 fai
 
     invariant if (old self).knows(likeness) {
       if best is some(leader) {
-        every other in @queue.bidders.items()[..slot] { @wins_over(leader.index, other, likeness) }
+        every other in bidders[..slot] { @wins_over(leader.index, other, likeness) }
       }
     }
 
@@ -306,7 +339,7 @@ fn Draft.best_bid<Item: Owned, E>(edit self, likeness: fn(Item, Item) -> F64 fai
 
     // Scores only fall from here on, and nothing is worth more than its score.
     ideal = Bid { index, strain: Strain {}, worth: @candidates[index].score }
-    prove ideal.worth <= @candidates[@waiting[0]].score
+    prove ideal.worth <= @candidates[bidders[0]].score
     if best is some(leader) and not ideal.beats(leader) {
       proof none_later_wins(self, leader.index, index, likeness)
       break
@@ -428,6 +461,11 @@ fn Draft.place<Item: Owned + Copy>(edit self, index: Size) {
   }
 
   claim identical(@setting(), (old self).setting())
+  claim every other: Size {
+    other == index or @is_free(other) == (old self).is_free(other)
+  }
+
+  claim @tally.stays_full(old @tally)
   claim if (old self).is_plain() { @is_plain() }
   claim if (old self).is_seated() or (old self).is_seated_after(@shown) { @is_seated() }
 

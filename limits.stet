@@ -133,11 +133,13 @@ fn Tally.add(edit self, buckets: [Size], groups: ProofOnly<List<Group>>, positio
   proved require @lists(buckets, groups), @is_open(position)
 
   claim @extends(old self) and @has_added(old self, groups, position)
+  claim @stays_full(old self)
 
   for done, number in buckets {
     invariant @extends(old self)
       and identical(@numbers, old @numbers)
       and @buckets.size == old @buckets.size
+    invariant @stays_full(old self)
     invariant every other in 0..@buckets.size {
       every at: Size {
         @buckets[other].positions.has(at)

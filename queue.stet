@@ -29,13 +29,50 @@ type Queue {
   claim every index, rank in @ranks {
     not @is_waiting[index] or (rank < @ranking.size and @ranking[rank] == index)
   }
+  claim every index in @bidders { @has(index) }
+  claim every index in @parked { @has(index) }
+  claim @is_in_order(@parked) and @is_in_order(@bidders.items())
+  claim every early in @parked {
+    every late in @bidders { @ranks[early] < @ranks[late] }
+  }
+  claim every _, indexes in @watchers {
+    every index in indexes { index < @ranks.size }
+  }
 
 // A candidate that has a seat never bids.
 fn Queue.new(take ranking: List<Size>, seats: [Size?]) -> Queue {
+  proved require every index in ranking { index < seats.size }
+  proved require every a in 0..ranking.size {
+    every b in 0..a { ranking[a] != ranking[b] }
+  }
+
+  claim never panics
+  claim result.ranking == old ranking and result.lists(old ranking, seats)
+  claim result.parked.is_empty() and result.stirred.is_empty()
+  claim result.deepest_pick == 0 and result.deepest_pin == 0
+
   var ranks = List<Size>.filled(seats.size, 0), is_waiting = List.filled(seats.size, false)
   var bidders = List<Size>()
   bidders.reserve(ranking.size)
   for rank, index in ranking {
+    invariant ranks.size == seats.size and is_waiting.size == seats.size
+    invariant every done in 0..rank { ranks[ranking[done]] == done and is_waiting[ranking[done]] }
+    invariant every other in 0..seats.size {
+      not is_waiting[other] or (ranks[other] < rank and ranking[ranks[other]] == other)
+    }
+
+    invariant every other in bidders {
+      other < seats.size and is_waiting[other] and seats[other] is none
+    }
+
+    invariant every other in 0..seats.size {
+      if is_waiting[other] and seats[other] is none { bidders.has(other) }
+    }
+
+    invariant bidders.size <= rank and every a in 0..bidders.size {
+      every b in 0..a { ranks[bidders[b]] < ranks[bidders[a]] }
+    }
+
     ranks[index] = rank
     is_waiting[index] = true
     if seats[index] is none { bidders.push(index) }
@@ -47,63 +84,162 @@ fn Queue.new(take ranking: List<Size>, seats: [Size?]) -> Queue {
 // Returns the candidates that may get a new reason when the next position goes to the winner. Any
 // other that's more relevant has all its reasons from an earlier position.
 fn Draft.losers_to(edit self, winner: Size) -> List<Size> {
+  proved require @is_queued(), @waiting.has(winner)
+
+  claim every index in result { @is_ahead(index, winner) }
+  claim every index in @waiting {
+    if @setbacks[index] is none and not result.has(index) {
+      not @is_ahead(index, winner) and @queue.is_unpassed(index)
+    }
+  }
+
+  claim @is_listed()
+
+  proof ranks_are_real(self)
   rank = @queue.ranks[winner]
   var losers = List<Size>()
-
-  // A held candidate's only reason is its own pin.
-  for index in @queue.ranking[min(@queue.deepest_pick, rank)..rank] {
-    if @seating.seats[index] is not none { losers.push(index) }
-  }
-
-  @queue.deepest_pick = max(@queue.deepest_pick, rank)
+  @queue.pass_held(edit losers, rank, @seating.seats)
   if @seating.seats[winner] == @shown.size {
-    for index in @queue.ranking[min(@queue.deepest_pin, rank)..rank] {
-      if @queue.is_waiting[index] { losers.push(index) }
-    }
-
-    @queue.deepest_pin = max(@queue.deepest_pin, rank)
-    return losers
-  }
-
-  for number in @queue.stirred {
-    if @tally.excess(number, @shown.size) <= 0 { continue }
-    for index in @queue.watchers.swap_remove(number) else continue {
-      if @queue.is_waiting[index] and @queue.ranks[index] < rank { losers.push(index) }
-    }
-  }
-
-  @queue.stirred.clear()
-  for index in @queue.bidders {
-    if @queue.ranks[index] >= rank { break }
-    losers.push(index)
+    @queue.pass_by_pin(edit losers, rank)
+  } else {
+    @queue.pass_watchers(edit losers, rank, @tally, @shown.size)
+    @queue.pass_bidders(edit losers, rank)
   }
 
   losers
 }
 
+// A held candidate's only reason is its own pin, so it's passed just once.
+fn Queue.pass_held(edit self, edit losers: List<Size>, rank: Size, seats: [Size?]) {
+  proved require rank < @ranking.size, seats.size == @ranks.size
+  proved require every index, seat in seats { seat is none or @has(index) }
+
+  claim @adds_only_ahead(old losers, losers, rank) and @deepest_pick == max(old @deepest_pick, rank)
+  claim every index, seat in seats {
+    if seat is not none and old @deepest_pick <= @ranks[index] < rank { losers.has(index) }
+  }
+
+  for at in @deepest_pick..rank {
+    invariant @adds_only_ahead(old losers, losers, rank)
+    invariant every index, seat in seats {
+      if seat is not none and @deepest_pick <= @ranks[index] < at { losers.has(index) }
+    }
+
+    if seats[@ranking[at]] is not none { losers.push(@ranking[at]) }
+  }
+
+  @deepest_pick = max(@deepest_pick, rank)
+}
+
+// Being behind a pinned item is one reason however often it happens, so only the first pin counts.
+fn Queue.pass_by_pin(edit self, edit losers: List<Size>, rank: Size) {
+  proved require rank < @ranking.size
+
+  claim @adds_only_ahead(old losers, losers, rank) and @deepest_pin == max(old @deepest_pin, rank)
+  claim every index, own in @ranks {
+    if @has(index) and old @deepest_pin <= own < rank { losers.has(index) }
+  }
+
+  for at in @deepest_pin..rank {
+    invariant @adds_only_ahead(old losers, losers, rank)
+    invariant every index, own in @ranks {
+      if @has(index) and @deepest_pin <= own < at { losers.has(index) }
+    }
+
+    if @is_waiting[@ranking[at]] { losers.push(@ranking[at]) }
+  }
+
+  @deepest_pin = max(@deepest_pin, rank)
+}
+
+// A parked candidate is only passed again when another of its buckets has no room. A watcher may
+// have been unparked since, and even shown.
+fn Queue.pass_watchers(
+  edit self,
+  edit losers: List<Size>,
+  rank: Size,
+  tally: Tally,
+  position: Size,
+) {
+  proved require every number in @stirred { number < tally.buckets.size }
+
+  claim @adds_only_ahead(old losers, losers, rank) and @stirred.is_empty()
+
+  for number in @stirred {
+    invariant @adds_only_ahead(old losers, losers, rank)
+
+    if tally.excess(number, position) <= 0 { continue }
+    watching = @watchers.swap_remove(number) else continue
+    for index in watching {
+      invariant @adds_only_ahead(old losers, losers, rank)
+
+      if @is_waiting[index] and @ranks[index] < rank { losers.push(index) }
+    }
+  }
+
+  @stirred.clear()
+}
+
+fn Queue.pass_bidders(self, edit losers: List<Size>, rank: Size) {
+  claim @adds_only_ahead(old losers, losers, rank)
+  claim every index in @bidders { @ranks[index] >= rank or losers.has(index) }
+
+  for slot, index in @bidders {
+    invariant @adds_only_ahead(old losers, losers, rank)
+    invariant every done in 0..slot { losers.has(@bidders[done]) }
+
+    if @ranks[index] >= rank { break }
+    losers.push(index)
+  }
+}
+
 // Parks the first bidders, for as long as they have been passed over and are over a cap.
 fn Draft.park(edit self) {
+  proved require @is_queued()
+
+  claim @is_queued()
+
   while @queue.bidders.first() is some(index) {
+    invariant @is_queued()
+    decreases @queue.bidders.size
+
     setback = @setbacks[index] else break
     if @strain(index).caps == 0 { break }
 
-    for number in @buckets[index] {
-      if setback.full_buckets.has(number) { continue }
-      @queue.watchers.get_or_insert(number, []).push(index)
-      @queue.stirred.push(number)
-    }
+    @queue.park_first(@buckets[index], setback.full_buckets)
+  }
+}
 
-    @queue.parked.push(index)
-    @queue.bidders.pop_front()
+// It watches those of its buckets that aren't among its reasons yet.
+fn Queue.park_first(edit self, buckets: [Size], reasons: [Size]) {
+  proved require not @bidders.is_empty()
+
+  claim @parked == old @parked + [(old @bidders)[0]] and @bidders.size == old @bidders.size - 1
+  claim every index: Size { @is_free(index) == (old self).is_free(index) }
+  claim every number in @stirred { (old @stirred).has(number) or buckets.has(number) }
+
+  index = @bidders.remove(0)
+  @parked.push(index)
+  for number in buckets {
+    if reasons.has(number) { continue }
+    @watchers.get_or_insert(number, []).push(index)
+    @stirred.push(number)
   }
 }
 
 fn Queue.unpark(edit self) {
+  claim @parked.is_empty()
+  claim every index: Size { @is_free(index) == (old self).is_free(index) }
+
   while @parked.pop() is some(index) { @bidders.push_front(index) }
 }
 
 // A bucket only fills when a member is placed, or when a member's seat comes within its gap.
 fn Draft.stir(edit self, placed: Size) {
+  proved require @is_queued(), placed < @candidates.size
+
+  claim @is_queued()
+
   if @queue.watchers.is_empty() { return }
 
   @queue.stirred.extend(@buckets[placed])
@@ -115,11 +251,20 @@ fn Draft.stir(edit self, placed: Size) {
 }
 
 fn Queue.remove(edit self, index: Size, is_bidder: Bool) {
+  proved require @has(index), not @parked.has(index), is_bidder == @bidders.has(index)
+
+  claim @has_removed(old self, index)
+
   @is_waiting[index] = false
   if not is_bidder { return }
 
   var slot = 0
-  while @bidders[slot] != index { slot += 1 }
+  while @bidders[slot] != index {
+    invariant 0 <= slot and any at in slot..@bidders.size { @bidders[at] == index }
+    decreases @bidders.size - slot
+
+    slot += 1
+  }
 
   @bidders.remove(slot)
 }

@@ -8,7 +8,12 @@ part demotions, draft, limits, pins, preferences, queue, ranking, state, variety
 part terms, terms/demotions, terms/limits, terms/pins, terms/preferences, terms/spacing
 part terms/variety
 part proofs/charging, proofs/conceding, proofs/counting, proofs/drafting, proofs/fitting
-part proofs/forgetting, proofs/saving, proofs/seating, proofs/setbacks, proofs/spreading
+part proofs/forgetting
+part proofs/queueing
+part proofs/saving
+part proofs/seating
+part proofs/setbacks
+part proofs/spreading
 part proofs/worth
 
 // One result that may be shown. The id says which results are the same from one page to the next.
@@ -313,7 +318,8 @@ pub fn next_page<Item: Owned + Copy, E>(
   for position in start..start + min(rules.page_size, unseen) {
     invariant draft.shown.size == position and position + draft.waiting.size == start + unseen
     invariant identical(draft.setting(), setting) and draft.is_seated() and draft.is_sound()
-    invariant draft.is_sound_for(likeness)
+    invariant draft.is_sound_for(likeness) and draft.is_queued()
+    invariant are_unseen(draft.queue.ranking, candidates, draft.shown[..start])
     invariant if rules.are_plain() {
       draft.is_plain() and are_most_relevant(draft.shown, candidates, start)
     }

@@ -66,7 +66,7 @@ proof fn overtakes_those_ahead<Item: Owned>(draft: Draft<Item>, chosen: Size) {
 proof fn notes_grow<Item: Owned>(
   earlier: [Setback?],
   now: [Setback?],
-  ahead: [Size],
+  losers: [Size],
   candidates: [Candidate<Item>],
   shown: [Candidate<Item>],
   entry: Candidate<Item>,
@@ -74,9 +74,13 @@ proof fn notes_grow<Item: Owned>(
 ) {
   require start <= shown.size,
     now.size == candidates.size,
-    are_passed_over(ahead, earlier, now, shown.size)
+    are_passed_over(losers, earlier, now, shown.size)
   require every index in 0..candidates.size {
-    overtakes(entry, candidates, index, shown) == ahead.has(index)
+    if overtakes(entry, candidates, index, shown) {
+      losers.has(index) or earlier[index] is not none
+    } else {
+      not losers.has(index)
+    }
   }
 
   require are_noted(earlier, candidates, shown, start)

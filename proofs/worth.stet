@@ -81,6 +81,13 @@ spec fn Draft.strain_of(self, index: Size) -> Strain {
   @tally.strain(@buckets[index], @shown.size)
 }
 
+// The bid is one of these candidates', and none of them would strain the limits less.
+spec fn Draft.leads(self, bid: Bid, bidders: [Size]) -> Bool {
+  bidders.has(bid.index)
+    and bid.strain == @strain_of(bid.index)
+    and every other in bidders { bid.strain <= @strain_of(other) }
+}
+
 // The chosen candidate strains the limits less than the other, or as much and is preferred. One
 // that has a seat doesn't compete.
 spec fn Draft.wins_over<Item: Owned, E>(
