@@ -1,0 +1,74 @@
+// A caller's own records, which hold the rules and a page's reports.
+import json { Json }
+import varied { Breach, Concession, Demotion, MissedPin, Rules, next_page }
+import ./helpers { ids, pin, prefer, same_letter, search }
+
+data Listing is Json { rules: Rules }
+
+data Reports is Json {
+  demotions: List<Demotion>,
+  breaches: List<Breach>,
+  concessions: List<Concession>,
+  missed_pins: List<MissedPin>,
+}
+
+fn shop_rules() -> Rules {
+  Rules {
+    page_size: 2,
+    limits: [:per_page("seller", 1)],
+    preferences: [prefer(:spaced("seller", 1), 0.1)],
+    pins: [pin(9, "z")],
+    lookback: 3,
+  }
+}
+
+test "the rules are written as their parts, and read back equal" {
+  written = json.encode(Listing { rules: shop_rules() })
+  expect written
+    == `{"rules":{"page_size":2,"variety":0,"limits":[{"per_page":["seller",1]}],`
+      + `"preferences":[{"limit":{"spaced":["seller",1]},"price":0.1}],`
+      + `"pins":[{"position":9,"id":"z"}],"lookback":3}}`
+  expect json.decode<Listing>(written).rules == shop_rules()
+}
+
+test "so are a page's reports" {
+  rules = json.decode<Listing>(json.encode(Listing { rules: shop_rules() })).rules
+  page = next_page(search("a1 3, a2 2, b1 1"), rules, same_letter)
+  expect ids(page) == "a1 b1"
+
+  reports = Reports {
+    demotions: page.demotions,
+    breaches: page.breaches,
+    concessions: page.concessions,
+    missed_pins: page.missed_pins,
+  }
+
+  written = json.encode(reports)
+  expect written
+    == `{"demotions":[{"id":"a2","position":1,`
+      + `"reasons":[{"would_break":[{"per_page":["seller",1]},"a"]}]}],`
+      + `"breaches":[],"concessions":[],`
+      + `"missed_pins":[{"pin":{"position":9,"id":"z"},"cause":"not_a_candidate"}]}`
+  expect json.decode<Reports>(written) == reports
+}
+
+test "a number that the rules don't allow is refused when it's read" {
+  (good, bad) = each(
+    (`"page_size":2`, `"page_size":0`),
+    (`"page_size":2`, `"page_size":2.5`),
+    (`"variety":0`, `"variety":-1`),
+    (`"variety":0`, `"variety":"NaN"`),
+    (`"variety":0`, `"variety":1e999`),
+    (`"price":0.1`, `"price":-0.1`),
+    (`"price":0.1`, `"price":"Infinity"`),
+    (`"per_page":["seller",1]`, `"per_page":["seller",-1]`),
+    (`"per_page":["seller",1]`, `"in_total":["seller",-1]`),
+    (`"spaced":["seller",1]`, `"spaced":["seller",-1]`),
+    (`"position":9`, `"position":-1`),
+    (`"position":9`, `"position":9000000000000000000`),
+    (`"lookback":3`, `"lookback":-1`),
+  )
+
+  written = json.encode(Listing { rules: shop_rules() })
+  expect json.decode<Listing>(written.replace(good, bad)) fails json.Error { .. }
+}
