@@ -1,7 +1,8 @@
 // A function that takes a closure is only proved for the closures that it's given. This file gives
 // `next_page` a likeness that can be any function of its items, and that can fail. The claims on
 // panics and on ending are here, since a caller's own likeness could break them.
-import ./varied { Candidate, Page, Pin, Rules, State }
+import json { Json }
+import ./varied { Breach, Candidate, Concession, Demotion, MissedPin, Page, Pin, Rules, State }
 
 pub data UnknownPair {}
 
@@ -51,6 +52,20 @@ pub fn page_for_finite_likeness(
       and varied.are_consistent(rules.pins))
 
   varied.next_page(candidates, rules, (a, b) => likenesses.get((a, b)) else 0.0, after)
+}
+
+// A record such as a caller might keep or send.
+pub data Kept is Json {
+  rules: Rules,
+  demotions: List<Demotion>,
+  breaches: List<Breach>,
+  concessions: List<Concession>,
+  missed_pins: List<MissedPin>,
+}
+
+// It reads back just as it was, with every bit of each number. So its rules give the same pages.
+pub proof fn rules_and_reports_read_back(kept: Kept) {
+  claim identical(json.try_decode<Kept>(json.encode(kept)), some(kept))
 }
 
 // Several claims of `next_page` say of each position that there are seats for which something

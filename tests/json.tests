@@ -1,7 +1,9 @@
 // A caller's own records, which hold the rules and a page's reports.
 import json { Json }
-import varied { Breach, Concession, Demotion, MissedPin, Rules, next_page }
+import random
+import varied { Breach, Concession, Demotion, MissedPin, Page, Problem, Rules, next_page }
 import ./helpers { ids, pin, prefer, same_letter, search }
+import ./worlds { nearness, random_candidates, random_rules }
 
 data Listing is Json { rules: Rules }
 
@@ -72,3 +74,39 @@ test "a number that the rules don't allow is refused when it's read" {
   written = json.encode(Listing { rules: shop_rules() })
   expect json.decode<Listing>(written.replace(good, bad)) fails json.Error { .. }
 }
+
+fn read_back<T: Json + Owned>(value: T) -> T { json.decode<T>(json.encode(value)) }
+
+// All that a call takes or gives.
+data Call is Json { rules: Rules, page: Page<Int>, problem: Problem }
+
+test "rules that have been through JSON give the same page, which reads back too" (
+  seed: Int,
+  problem: Problem,
+) {
+  var rng = random.new(seed)
+  candidates = random_candidates(edit rng)
+  var rules = random_rules(edit rng)
+
+  // These numbers need all of their digits.
+  rules.variety *= rng.float()
+  for edit preference in rules.preferences { preference.price *= rng.float() }
+  likeness = rng.float()
+
+  page = next_page(candidates, rules, (a, b) => likeness * nearness(a, b))
+  back = read_back(Call { rules, page, problem })
+  expect back.rules == rules and back.problem == problem
+  again = next_page(candidates, back.rules, (a, b) => likeness * nearness(a, b))
+  for other in [back.page, again] {
+    expect other.entries == page.entries and other.next.shown == page.next.shown
+    expect other.demotions == page.demotions and other.breaches == page.breaches
+    expect other.concessions == page.concessions and other.missed_pins == page.missed_pins
+  }
+
+  // Each report can be written alone too.
+  expect read_back(page.demotions) == page.demotions and read_back(page.breaches) == page.breaches
+  expect read_back(page.concessions) == page.concessions
+  expect read_back(page.missed_pins) == page.missed_pins
+}
+
+test "any rules can be written alone" (rules: Rules) { expect read_back(rules) == rules }
