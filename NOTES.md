@@ -47,6 +47,7 @@
     and across page breaks. Older ones are *forgotten*. With no lookback, they're all recent.
 13. With a lookback that reaches back to position 0, I get the same pages and reports as with none.
 14. A likeness that isn't finite never makes a call fail over an entry that an earlier page showed.
+15. Rules that have been through JSON give the same pages as the originals.
 
 ## Other rules
 - Caps come both per page and in total, and a limit has to say which.

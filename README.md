@@ -145,6 +145,42 @@ A likeness may not be finite either, as with the cosine of a vector that's all z
 - If an earlier page showed the entry, that likeness counts as 0, and is never named as a resemblance. That goes for any state that you've already saved.
 - If your likeness function itself fails, that failure is passed on, whichever page the entry is on.
 
+## JSON
+Rules, demotions, breaches, concessions, missed pins and problems can be written as JSON, alone or in your own records, and read back equal. Numbers keep their full precision.
+
+```stet
+import json { Json }
+import local/varied { Demotion, Rules }
+
+data Settings is Json { shop: Text, rules: Rules }
+data Reply is Json { ids: List<Text>, demotions: List<Demotion> }
+```
+
+A record is an object with the fields that varied.stet gives it. These are some rules:
+
+```json
+{
+  "page_size": 2,
+  "variety": 0.3,
+  "limits": [{"per_page": ["seller", 1]}, {"in_total": ["seller", 4]}],
+  "preferences": [{"limit": {"spaced": ["seller", 1]}, "price": 0.1}],
+  "pins": [{"position": 9, "id": "z"}],
+  "lookback": 3
+}
+```
+
+| Report | Example |
+|-|-|
+| Demotion | `{"id":"a2","position":1,"reasons":[{"would_break":[{"per_page":["seller",1]},"a"]}]}` |
+| Its other reasons | `{"resembles":["a1",0.004]}`, `{"charged_for":[{"limit":{"spaced":["seller",1]},"price":0.1},"a"]}`, `{"pinned_at":9}`, `"behind_pin"` |
+| Breach | `{"position":2,"id":"a2","limit":{"in_total":["seller",1]},"group":"a"}` |
+| Concession | `{"position":1,"id":"a2","preference":{"limit":{"spaced":["seller",1]},"price":0.1},"group":"a","amount":1}` |
+| Missed pin | `{"pin":{"position":9,"id":"z"},"cause":"not_a_candidate"}` |
+| Its other causes | `{"shown_at":4}`, `"position_passed"`, `"too_few_results"` |
+| Problem | `{"duplicate_id":"a1"}`, `{"likeness_not_finite":["b","ad"]}` |
+
+Reading refuses a page size below 1, a variety or a price that's negative or isn't finite, and a negative cap, gap, position or lookback. Pins that clash are only refused by `next_page`. A field that's left out of the rules takes its default, so read a file that someone wrote by hand with `json.decode_strict`, which refuses a misspelled one.
+
 ## Speed
 A page of 20, with a cap, spacing, a pin and vectors of 64 numbers, takes about 0.5 ms from 1,000 candidates, 0.1 s from 100,000 and 1.5 s from a million. It can take five times that if nothing fits. Later pages cost more, since each candidate may be compared with every earlier pick. bench/main.stet measures these.
 
@@ -187,6 +223,8 @@ These hold for every call that returns a page. They use a few terms:
 
 If your likeness always returns a finite number, a call fails only for a repeated id, a score that isn't finite, or pins that clash. Whatever it returns, a call is never refused for a likeness to an entry that an earlier page showed. In the rules above, a likeness that isn't finite counts as 0.
 
+Any rules, demotions, breaches, concessions and missed pins read back from JSON just as they were written.
+
 `next_page` never panics and always ends, even with a likeness that fails or changes its answers. That doesn't cover a panic or an endless loop in your own likeness, or running out of memory.
 
 The proofs are for items that are Ints. Other items go through the same code, which only copies them and passes them to your likeness. The four lists of rules assume that your likeness has no side effects, and so always gives a pair the same answer. The proofs also rely on the claims of Stet's standard library, some of which are assumed there, such as that a sort only compares its own items.
@@ -202,6 +240,7 @@ The claims are on `next_page` in varied.stet, in proved.stet and at the top of p
 - The order of demotions, breaches, concessions and missed pins, and that none is listed twice, unless you repeat a limit or a preference.
 - Which problem a refusal names, that a call fails for a likeness which fails, or isn't finite for an entry on its own page, and that needless comparisons are skipped, such as those with forgotten entries.
 - That a page of a million candidates takes seconds, under the conditions above.
-- Writing and reading the state as JSON, and the text of reasons and problems. A state that's read is checked at run time for a repeated id, but nothing can tell whether it's the one that you saved.
+- The form of the JSON, and that reading refuses a number that the rules don't allow.
+- Writing and reading the state and problems as JSON, and the text of reasons and problems. A state that's read is checked at run time for a repeated id, but nothing can tell whether it's the one that you saved.
 
 The choice, the demotions, the breaches and the concessions are also compared with a slow model, on random searches that change between pages.

@@ -25,7 +25,7 @@ pub data Candidate<Item: Owned> { id: Text, score: F64, item: Item, groups: List
 pub type Group = (Text, Text)
 
 // A limit applies to each of its facet's groups separately. The first two are the caps.
-pub type Limit =
+pub type Limit is Json =
   // At most this many of a group on each page.
   | per_page(facet: Text, most: Size)
   // At most this many of a group over all the pages.
@@ -61,7 +61,7 @@ pub type PageSize = Int where it >= 1
 // How much score a candidate loses for a likeness of 1 to a recent entry. 0 turns variety off.
 pub type Variety = F64 where it >= 0.0 and it.is_finite()
 
-pub data Rules {
+pub data Rules is Json {
   page_size: PageSize = 10,
   variety: Variety = 0.0,
   limits: List<Limit> = [],
@@ -92,7 +92,7 @@ pub data Page<Item: Owned> {
   next: State<Item>,
 }
 
-pub data Demotion {
+pub data Demotion is Json {
   id: Text,
   // The first position on the page that went to a less relevant candidate.
   position: Size,
@@ -100,7 +100,7 @@ pub data Demotion {
   reasons: List<Reason>,
 }
 
-pub type Reason =
+pub type Reason is Json =
   // It's held back by its pin, which has this position. The list may end before that.
   | pinned_at(position: Size)
   // It would have been one too many of this group, counting the pins that are still to come.
@@ -126,12 +126,18 @@ Reason is Shown {
 }
 
 // An entry that's one too many of its group, given the entries before it.
-pub data Breach { position: Size, id: Text, limit: Limit, group: Text }
+pub data Breach is Json { position: Size, id: Text, limit: Limit, group: Text }
 
 // An entry that's over a preference by this amount, given the recent entries before it.
-pub data Concession { position: Size, id: Text, preference: Preference, group: Text, amount: Int }
+pub data Concession is Json {
+  position: Size,
+  id: Text,
+  preference: Preference,
+  group: Text,
+  amount: Int,
+}
 
-pub data MissedPin { pin: Pin, cause: PinMiss }
+pub data MissedPin is Json { pin: Pin, cause: PinMiss }
 
 pub type PinMiss =
   // No candidate has the pin's id, so its position is filled like any other.
@@ -145,7 +151,7 @@ pub type PinMiss =
   | too_few_results
 
 // Why a page couldn't be made.
-pub type Problem =
+pub type Problem is Json =
   | duplicate_id(id: Text)
   | score_not_finite(id: Text)
   | likeness_not_finite(id: Text, earlier_id: Text)

@@ -1,7 +1,7 @@
 // A caller's own records, which hold the rules and a page's reports.
 import json { Json }
 import random
-import varied { Breach, Concession, Demotion, MissedPin, Page, Problem, Rules, next_page }
+import varied { Breach, Concession, Demotion, MissedPin, Page, Problem, Reason, Rules, next_page }
 import ./helpers { ids, pin, prefer, same_letter, search }
 import ./worlds { nearness, random_candidates, random_rules }
 
@@ -52,6 +52,33 @@ test "so are a page's reports" {
       + `"breaches":[],"concessions":[],`
       + `"missed_pins":[{"pin":{"position":9,"id":"z"},"cause":"not_a_candidate"}]}`
   expect json.decode<Reports>(written) == reports
+}
+
+test "each kind of report has the form that README.md shows" {
+  preference = prefer(:spaced("seller", 1), 0.1)
+  reasons: List<Reason> = [
+    :resembles("a1", 0.004),
+    :charged_for(preference, "a"),
+    :pinned_at(9),
+    :behind_pin,
+  ]
+  expect json.encode(reasons)
+    == `[{"resembles":["a1",0.004]},`
+      + `{"charged_for":[{"limit":{"spaced":["seller",1]},"price":0.1},"a"]},`
+      + `{"pinned_at":9},"behind_pin"]`
+  expect json.encode(Breach { position: 2, id: "a2", limit: :in_total("seller", 1), group: "a" })
+    == `{"position":2,"id":"a2","limit":{"in_total":["seller",1]},"group":"a"}`
+  expect json.encode(Concession { position: 1, id: "a2", preference, group: "a", amount: 1 })
+    == `{"position":1,"id":"a2","preference":{"limit":{"spaced":["seller",1]},"price":0.1},`
+      + `"group":"a","amount":1}`
+  expect json.encode(MissedPin { pin: pin(9, "z"), cause: :shown_at(4) })
+    == `{"pin":{"position":9,"id":"z"},"cause":{"shown_at":4}}`
+  expect json.encode(Problem.likeness_not_finite("b", "ad")) == `{"likeness_not_finite":["b","ad"]}`
+}
+
+test "a field that's left out takes its default, and a strict reader refuses a misspelled one" {
+  expect json.decode_strict<Rules>(`{"page_size":5}`) == Rules { page_size: 5 }
+  expect json.decode_strict<Rules>(`{"pagesize":5}`) fails json.Error { .. }
 }
 
 test "a number that the rules don't allow is refused when it's read" {
