@@ -1,5 +1,5 @@
 import varied { Demotion, Limit, Rules, next_page }
-import ./helpers { ids, pin, ranked, same_letter, scored }
+import ./helpers { describe, ids, pin, ranked, same_letter, scored, search }
 
 // The first page's demotions, with a line for each.
 fn explained(names: Str, rules: Rules) -> List<Text> {
@@ -65,4 +65,16 @@ test "one that's waiting under a cap is still told of a pin that comes within it
   limits: List<Limit> = [:in_total("seller", 1), :spaced("category", 1)]
   expect explained("a1 ax b2 c3 d4 e5 fx", Rules { page_size: 5, limits, pins: [pin(5, "fx")] })
     == ["ax at 1 would break 1 per seller in total (a), would break a category gap of 1 (x)"]
+}
+
+test "a resemblance that's too slight for two decimals doesn't read as none" {
+  (likeness, shown) = each((0.004, "under 0.01"), (0.006, "0.01"))
+  page = next_page(
+    search("a1 0.9, a2 0.899, b1 0.898"),
+    Rules { variety: 0.3 },
+    (item, earlier) => if item == "a2" and earlier == "a1" { likeness } else { 0.0 },
+  )
+
+  expect describe(page) == ["a1 b1 a2", "a2 from 1 resembles a1 ({shown})"]
+  expect page.demotions[0].reasons == [:resembles("a1", likeness)]
 }
