@@ -1,4 +1,5 @@
-import varied { Demotion, Limit, Rules, next_page }
+import random
+import varied { Demotion, Limit, Reason, Rules, next_page }
 import ./helpers { describe, ids, pin, ranked, same_letter, scored, search }
 
 // The first page's demotions, with a line for each.
@@ -77,4 +78,17 @@ test "a resemblance that's too slight for two decimals doesn't read as none" {
 
   expect describe(page) == ["a1 b1 a2", "a2 from 1 resembles a1 ({shown})"]
   expect page.demotions[0].reasons == [:resembles("a1", likeness)]
+}
+
+test "a resemblance of any size reads as more than 0, and as about what it is" (seed: Int) {
+  var rng = random.new(seed)
+  for digits in 0..8 {
+    likeness = (10.0 - 9.0 * rng.float()) / F64(10.pow(digits))
+    number = "{Reason.resembles("a", likeness)}".trim_prefix("resembles a (").trim_suffix(")")
+    if number.to_float() is some(shown) {
+      expect shown > 0.0 and (shown - likeness).abs() <= 0.005
+    } else {
+      expect number == "under 0.01" and likeness < 0.005
+    }
+  }
 }
