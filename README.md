@@ -136,6 +136,8 @@ On 100 drawn feeds of 600 posts about 40 topics, with scores from 0 to 1 and the
 | `remaining` | How many candidates haven't been shown |
 | `next` | The state to pass for the next page |
 
+A reason's text gives a likeness to two decimals, or says "under 0.01" where that would be 0.00. The reason itself has the whole number.
+
 Pass the rules with every call. The state holds each candidate that was shown, with its score and its item, so keep items small, and keep the state on the server if those are private.
 
 A call fails if two candidates share an id, if two pins share an id or a position, or if a score isn't finite.

@@ -119,7 +119,10 @@ Reason is Shown {
       :pinned_at(position) => "is pinned at position {position}"
       :would_break(limit, group) => "would break {limit} ({group})"
       :charged_for(preference, group) => "is charged for {preference.limit} ({group})"
-      :resembles(id, likeness) => "resembles {id} ({likeness.to_fixed(2)})"
+      :resembles(id, likeness) => {
+        rounded = likeness.to_fixed(2)
+        if rounded == "0.00" { "resembles {id} (under 0.01)" } else { "resembles {id} ({rounded})" }
+      }
       :behind_pin => "is behind a pinned item"
     }
   }
