@@ -1,12 +1,5 @@
 # Notes
 
-## Open questions
-- Should limits forget too? The lookback's ticket says that a forgotten entry never holds a candidate
-  back, but names only resemblance and preferences. A limit that forgot would break a cap while another
-  candidate fits, and leave broken limits unreported, against SPEC.md and rules 4 and 9. So limits, with
-  spacing among them, still count every entry, and a forgotten one can hold a candidate back that way.
-  For a cap or a gap that forgets, use a preference.
-
 ## What must always hold
 1. I never see an item twice, however the candidates change from one page to the next, and even once
    it's forgotten.

@@ -58,7 +58,7 @@ Positions count from 0, and run on across pages. A pinned position goes to its i
 
     score - variety * (its greatest likeness to a recent entry, on any page) - its charge
 
-That's its *worth*. Every earlier entry is recent, unless you set a lookback. The charge comes from preferences, and without it this is maximal marginal relevance. `variety` is in the units of your scores, which aren't rescaled: with scores and likenesses from 0 to 1, start at about 0.3. The textbook's λ is a variety of (1 - λ) / λ. A negative likeness counts as 0. A tie goes to the higher score, and then to the candidate that you gave first.
+That's its *worth*. Every earlier entry is recent, unless you set a lookback. The charge comes from preferences, and without it this is maximal marginal relevance. `variety` is in the units of your scores, which aren't rescaled: with scores and likenesses from 0 to 1, start at about 0.3. The textbook's λ is a variety of (1 - λ) / λ. A negative likeness counts as 0. A tie goes to the higher score, and then to the candidate that you gave first. But worths are floats, so rounding can part two that are equal on paper: a score of 0.3 with a charge of 0.1 is worth a hair less than a score of 0.2.
 
 | Limit | What it asks |
 |-|-|
@@ -136,7 +136,7 @@ On 100 drawn feeds of 600 posts about 40 topics, with scores from 0 to 1 and the
 | `remaining` | How many candidates haven't been shown |
 | `next` | The state to pass for the next page |
 
-A reason's text gives a likeness to two decimals, or says "under 0.01" where that would be 0.00. The reason itself has the whole number.
+A reason's text gives a likeness to two decimals, or says "under 0.01" where that would be 0.00. The number in the reason isn't rounded.
 
 Pass the rules with every call. The state holds each candidate that was shown, with its score and its item, so keep items small, and keep the state on the server if those are private.
 
@@ -190,7 +190,19 @@ A preference costs about as much time as a limit. But with variety on, each cand
 
 With a lookback, candidates are only compared with recent entries, so late pages are cheaper: reading 10,000 to the end takes 5 ms a page at a lookback of 20, and 36 ms with none. But when a candidate's closest entry is forgotten, it may be compared again with the other recent ones. That doubled the comparisons on the first five pages from a million candidates. At worst, if each entry is less like a waiting candidate than the one before, it multiplies them by the lookback.
 
-A million candidates on one page take about 2 s, if variety is off and the limits and preferences are seldom in the way. Otherwise the time grows with the page's size times the number of candidates: 10,000 on one page take about 7 s with variety, and 40,000 take over a minute under a cap that most of them break. Thousands of pins past the end are slow under a cap too: 10,000 on one page take about 7 s if they all break it.
+### Long pages
+A million candidates on one page take about 2 s. That includes 10,000 of them being over caps, and any number of pins that can be kept, wherever those items rank. You can tell from your input whether a long page may take longer:
+
+| If you have | The time grows with | For example |
+|-|-|-|
+| Many candidates over the caps. For each cap and group, count the members beyond the cap, with those of earlier pages if it's in total | The square of their number | 10,000 take 2 to 3 s, and 40,000 take 20 s |
+| Variety above 0 | The page's size times the number of candidates, at worst. A lookback helps, but then each candidate over a cap costs time at every position | 10,000 on one page take 5 s with no lookback. With one, a million take 4 s if 100 are over a cap |
+| A preferred cap with a price above 0, and members beyond it, counted in the same way | Their number times the page's size | 1,000 in a million take 30 s |
+| A gap of *g*, as a limit or at a price above 0, and a long stretch of the ranking where more than 1 in *g* + 1 share a group | The extra members times the page's size | 20,000 of one group take 7 s at a gap of 1. A million take 1 s at a gap of 50, if every hundredth is of one group |
+| A cap, and pins past the end of the list | Those pins times the number of groups and pins | 1,000 take 12 s among a million sellers |
+| Over 10,000 pins in one group, which a limit or a preference is about | Those pins times the group's members | 100,000 in a group of a million take 11 s |
+
+test/long_page.stet times the quick cases.
 
 ## What's proved
 These hold for every call that returns a page. They use a few terms:
