@@ -191,7 +191,7 @@ A preference costs about as much time as a limit. But with variety on, each cand
 With a lookback, candidates are only compared with recent entries, so late pages are cheaper: reading 10,000 to the end takes 5 ms a page at a lookback of 20, and 36 ms with none. But when a candidate's closest entry is forgotten, it may be compared again with the other recent ones. That doubled the comparisons on the first five pages from a million candidates. At worst, if each entry is less like a waiting candidate than the one before, it multiplies them by the lookback.
 
 ### Long pages
-A million candidates on one page take about 2 s. That includes 10,000 of them being over caps, and any number of pins that can be kept, wherever those items rank. You can tell from your input whether a long page may take longer:
+A million candidates on one page take about 2 s. That's so with thousands of them over the caps, and with pins that can be kept, wherever those items rank. These are the long pages that may take longer:
 
 | If you have | The time grows with | For example |
 |-|-|-|

@@ -22,6 +22,7 @@ type Seating {
 // Two pins for one position or one item can't both be kept, and nothing says which should win.
 fn check_pins(pins: [Pin]) fails Problem {
   claim succeeds == are_consistent(pins)
+  claim never fails Problem.likeness_not_finite(_, _)
 
   var positions = Set<Size>(), ids = Set<Str>()
   for at, pin in pins {

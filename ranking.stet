@@ -6,6 +6,7 @@ part of varied
 // knows which is right.
 fn check_candidates<Item: Owned>(candidates: [Candidate<Item>]) {
   claim succeeds == (has_distinct_ids(candidates) and has_finite_scores(candidates))
+  claim never fails Problem.likeness_not_finite(_, _)
 
   if repeated_id(candidates) is some(id) { fail Problem.duplicate_id(id) }
   for candidate in candidates {
