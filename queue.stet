@@ -55,22 +55,12 @@ fn Queue.new(take ranking: List<Size>, seats: [Size?]) -> Queue {
   var bidders = List<Size>()
   bidders.reserve(ranking.size)
   for rank, index in ranking {
-    invariant ranks.size == seats.size and is_waiting.size == seats.size
-    invariant every done in 0..rank { ranks[ranking[done]] == done and is_waiting[ranking[done]] }
     invariant every other in 0..seats.size {
       not is_waiting[other] or (ranks[other] < rank and ranking[ranks[other]] == other)
     }
 
-    invariant every other in bidders {
-      other < seats.size and is_waiting[other] and seats[other] is none
-    }
-
     invariant every other in 0..seats.size {
       if is_waiting[other] and seats[other] is none { bidders.has(other) }
-    }
-
-    invariant bidders.size <= rank and every a in 0..bidders.size {
-      every b in 0..a { ranks[bidders[b]] < ranks[bidders[a]] }
     }
 
     ranks[index] = rank
@@ -120,11 +110,6 @@ fn Queue.pass_held(edit self, edit losers: List<Size>, rank: Size, seats: [Size?
   }
 
   for at in @deepest_pick..rank {
-    invariant @adds_only_ahead(old losers, losers, rank)
-    invariant every index, seat in seats {
-      if seat is not none and @deepest_pick <= @ranks[index] < at { losers.has(index) }
-    }
-
     if seats[@ranking[at]] is not none { losers.push(@ranking[at]) }
   }
 
@@ -141,11 +126,6 @@ fn Queue.pass_by_pin(edit self, edit losers: List<Size>, rank: Size) {
   }
 
   for at in @deepest_pin..rank {
-    invariant @adds_only_ahead(old losers, losers, rank)
-    invariant every index, own in @ranks {
-      if @has(index) and @deepest_pin <= own < at { losers.has(index) }
-    }
-
     if @is_waiting[@ranking[at]] { losers.push(@ranking[at]) }
   }
 
@@ -171,8 +151,6 @@ fn Queue.pass_watchers(
     if tally.excess(number, position) <= 0 { continue }
     watching = @watchers.swap_remove(number) else continue
     for index in watching {
-      invariant @adds_only_ahead(old losers, losers, rank)
-
       if @is_waiting[index] and @ranks[index] < rank { losers.push(index) }
     }
   }
@@ -184,10 +162,7 @@ fn Queue.pass_bidders(self, edit losers: List<Size>, rank: Size) {
   claim @adds_only_ahead(old losers, losers, rank)
   claim every index in @bidders { @ranks[index] >= rank or losers.has(index) }
 
-  for slot, index in @bidders {
-    invariant @adds_only_ahead(old losers, losers, rank)
-    invariant every done in 0..slot { losers.has(@bidders[done]) }
-
+  for index in @bidders {
     if @ranks[index] >= rank { break }
     losers.push(index)
   }

@@ -333,6 +333,8 @@ pub fn next_page<Item: Owned + Copy, E>(
       draft.is_plain() and are_most_relevant(draft.shown, candidates, start)
     }
 
+    // A refusal names an entry of this page, and no earlier page had that id.
+    prove every earlier in old after.shown { not draft.has_on_page(earlier.id) }
     draft.fill(likeness)
   }
 

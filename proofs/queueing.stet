@@ -96,8 +96,8 @@ proof fn parked_ones_lose<Item: Owned>(draft: Draft<Item>, bid: Bid) {
   claim every index in draft.queue.parked { bid.strain < draft.strain_of(index) }
   claim draft.is_fair_choice(bid.index) and draft.is_least_strained(bid.index)
 
-  strains_are_measured(draft)
   prove every index in draft.queue.parked { bid.strain < draft.strain_of(index) }
+
   least_strain_is_fair(draft, bid.index)
 }
 

@@ -155,10 +155,6 @@ proof fn resemblance_is_a_bound<Item: Owned, E>(
   claim if closest.compared == shown.size {
     closest.likeness >= greatest_likeness(item, picks, likeness)
   }
-
-  if first_recent <= closest.position < shown.size {
-    prove identical(picks[closest.position - first_recent], shown[closest.position])
-  }
 }
 
 proof fn known_worth_is_a_bound<Item: Owned, E>(
@@ -260,7 +256,6 @@ proof fn choice_is_best<Item: Owned, E>(
   claim if draft.wins(chosen, likeness) {
     draft.setting().is_best(draft.candidates[chosen], draft.shown, likeness)
   } by {
-    strains_are_measured(draft)
     setting = draft.setting()
     prove every index, other in draft.candidates {
       if draft.is_free(chosen)
