@@ -92,3 +92,18 @@ test "a resemblance of any size reads as more than 0, and as about what it is" (
     }
   }
 }
+
+test "reasons come in the order of the limits, and then a pin that went ahead" {
+  limits: List<Limit> = [:in_total("seller", 1), :in_total("category", 1)]
+  candidates = search("a1 90, a2 89, b3 88, c2 87, d4 86, e5 10")
+  page = next_page(candidates, Rules { limits, pins: [pin(4, "e5")] }, same_letter)
+  expect describe(page) == [
+    "a1 b3 c2 d4 e5 a2",
+    "a2 from 1 would break 1 per seller in total (a), would break 1 per category in total (2), "
+      + "is behind a pinned item",
+    "a2 breaks 1 per seller in total",
+    "a2 breaks 1 per category in total",
+  ]
+
+  expect page.breaches.map(breach => breach.position) == [5, 5]
+}

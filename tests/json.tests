@@ -76,6 +76,25 @@ test "each kind of report has the form that README.md shows" {
   expect json.encode(Problem.likeness_not_finite("b", "ad")) == `{"likeness_not_finite":["b","ad"]}`
 }
 
+test "a pin that came too late, and one past the end, are written with their causes" {
+  candidates = search("a1 3, b1 2, c1 1")
+  first = next_page(candidates, Rules { page_size: 1 }, same_letter)
+  rules = Rules { page_size: 1, pins: [pin(0, "b1"), pin(9, "c1")] }
+  second = next_page(candidates, rules, same_letter, first.next)
+  expect ids(first) == "a1" and ids(second) == "b1"
+  expect json.encode(second.missed_pins)
+    == `[{"pin":{"position":0,"id":"b1"},"cause":"position_passed"},`
+      + `{"pin":{"position":9,"id":"c1"},"cause":"too_few_results"}]`
+}
+
+test "pins that clash are read without complaint, and the call is then refused" {
+  rules = json.decode<Rules>(`{"pins":[{"position":1,"id":"a1"},{"position":1,"id":"b1"}]}`)
+  problem = Problem.position_pinned_twice(1)
+  expect next_page(search("a1 3, b1 2, c1 1"), rules, same_letter) fails :position_pinned_twice(1)
+  expect "{problem}" == "two pins have the position 1"
+  expect json.encode(problem) == `{"position_pinned_twice":1}`
+}
+
 test "a field that's left out takes its default, and a strict reader refuses a misspelled one" {
   expect json.decode_strict<Rules>(`{"page_size":5}`) == Rules { page_size: 5 }
   expect json.decode_strict<Rules>(`{"pagesize":5}`) fails json.Error { .. }

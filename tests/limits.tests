@@ -1,5 +1,5 @@
 import varied { Breach, Limit, Rules, next_page }
-import ./helpers { all_pages, ids, ranked, unrelated }
+import ./helpers { all_pages, describe, ids, ranked, search, unrelated }
 
 test "a cap per page starts again on each page" {
   rules = Rules { page_size: 3, limits: [:per_page("seller", 2)] }
@@ -84,4 +84,30 @@ test "the smallest and largest limits change nothing" {
 
 test "a gap can be longer than the list" {
   expect all_pages(ranked("a1 a2 b1"), Rules { limits: [:spaced("seller", 1 << 56)] }) == "a1 b1 a2"
+}
+
+test "an entry counts as it was shown, even if its groups have changed since" {
+  var candidates = search("a1 90, a2 85, b1 80")
+  rules = Rules { page_size: 1, limits: [:in_total("seller", 1)] }
+  first = next_page(candidates, rules, unrelated)
+  expect ids(first) == "a1"
+
+  candidates[0].groups[0] = ("seller", "b")
+  expect describe(next_page(candidates, rules, unrelated, first.next))
+    == ["b1", "a2 from 1 would break 1 per seller in total (a)"]
+}
+
+test "there's no looking ahead, so a limit may be broken that another order would keep" {
+  spacing = Limit.spaced("seller", 1)
+  page = next_page(search("b1 90, a1 80, a2 70"), Rules { limits: [spacing] }, unrelated)
+  expect ids(page) == "b1 a1 a2" and page.demotions == []
+  expect page.breaches == [Breach { position: 2, id: "a2", limit: spacing, group: "a" }]
+}
+
+test "facets and groups are compared exactly as they're spelled" {
+  (facet, seller_of_a2) = each(("Seller", "a"), ("seller", "A"))
+  var candidates = search("a1 3, a2 2, b1 1")
+  candidates[1].groups[0] = ("seller", seller_of_a2)
+  expect describe(next_page(candidates, Rules { limits: [:in_total(facet, 1)] }, unrelated))
+    == ["a1 a2 b1"]
 }

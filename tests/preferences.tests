@@ -186,6 +186,13 @@ test "the order of a candidate's groups doesn't break a tie" {
   expect ids(next_page(candidates, rules, unrelated)) == "a b c d e"
 }
 
+test "rounding can part a tie between worths that are equal on paper" {
+  expect read_all(search("a1 1, a2 0.3, b1 0.2"), seller_gap_at(0.1))
+    == ["a1 b1 a2", "a2 from 1 is charged for a seller gap of 1 (a)"]
+  expect read_all(search("a1 1, a2 0.4, b1 0.3"), seller_gap_at(0.1))
+    == ["a1 a2 b1", "a2 at 1 is over by 1 (a)"]
+}
+
 test "a charge that overflows loses nothing" {
   var candidates = search("a1 3, a2 2, a3 1, b1 0")
   for at in 0..3 {

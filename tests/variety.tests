@@ -1,5 +1,5 @@
 import varied { Rules, next_page }
-import ./helpers { ids, ranked, same_letter, scored }
+import ./helpers { describe, ids, pin, ranked, same_letter, scored, search }
 
 fn order_with(variety: F64) -> Text {
   ids(next_page(ranked("a1 a2 a3 b1 b2 c1"), Rules { variety }, same_letter))
@@ -16,6 +16,12 @@ test "a pick from an earlier page counts, even once it's no longer a candidate" 
   rules = Rules { page_size: 1, variety: 9.0 }
   first = next_page(ranked("a1 a2 b1"), rules, same_letter)
   expect ids(next_page(ranked("a2 b1"), rules, same_letter, first.next)) == "b1"
+}
+
+test "a pin that's still to come doesn't count toward resemblance" {
+  rules = Rules { variety: 20.0, pins: [pin(1, "a2")] }
+  expect describe(next_page(search("a1 90, b1 85, a2 10"), rules, same_letter))
+    == ["a1 a2 b1", "b1 from 1 is behind a pinned item"]
 }
 
 test "a negative likeness earns nothing" {
