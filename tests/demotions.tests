@@ -1,13 +1,10 @@
 import random
 import varied { Demotion, Limit, Reason, Rules, next_page }
-import ./helpers { describe, ids, pin, ranked, same_letter, scored, search }
+import ./helpers { describe, describe_demotion, ids, pin, ranked, same_letter, scored, search }
 
 // The first page's demotions, with a line for each.
 fn explained(names: Str, rules: Rules) -> List<Text> {
-  next_page(ranked(names), rules, same_letter).demotions.map(demotion => {
-    reasons = demotion.reasons.map(reason => "{reason}").join(", ")
-    "{demotion.id} at {demotion.position} {reasons}"
-  })
+  next_page(ranked(names), rules, same_letter).demotions.map(describe_demotion)
 }
 
 test "not fitting on the page isn't a demotion" {
@@ -19,30 +16,30 @@ test "not fitting on the page isn't a demotion" {
 }
 
 test "a resemblance names the earlier pick" {
-  expect explained("a1 a2 b1", Rules { variety: 9.0 }) == ["a2 at 1 resembles a1 (1.00)"]
+  expect explained("a1 a2 b1", Rules { variety: 9.0 }) == ["a2 from 1 resembles a1 (1.00)"]
 }
 
 test "every limit that's in the way is named, whether or not the item makes the page" {
   rules = Rules { page_size: 3, limits: [:in_total("seller", 1), :spaced("category", 1)] }
   expect explained("a1 a1x b1 c2", rules) == [
-    "a1x at 1 would break 1 per seller in total (a), would break a category gap of 1 (1)",
-    "b1 at 1 would break a category gap of 1 (1)",
+    "a1x from 1 would break 1 per seller in total (a), would break a category gap of 1 (1)",
+    "b1 from 1 would break a category gap of 1 (1)",
   ]
 }
 
 test "a pin explains both the item that it holds back and those that it overtakes" {
   expect explained("a b c d", Rules { pins: [pin(0, "c"), pin(2, "a")] })
-    == ["a at 0 is pinned at position 2", "b at 0 is behind a pinned item"]
+    == ["a from 0 is pinned at position 2", "b from 0 is behind a pinned item"]
 }
 
 test "a reason gives the pin's own position, even if the list ends before it" {
-  expect explained("a b c", Rules { pins: [pin(10, "a")] }) == ["a at 0 is pinned at position 10"]
+  expect explained("a b c", Rules { pins: [pin(10, "a")] }) == ["a from 0 is pinned at position 10"]
 }
 
 test "an item that loses for several reasons is listed once, with them all" {
   rules = Rules { variety: 9.0, limits: [:spaced("seller", 1)], pins: [pin(3, "d1")] }
   expect explained("a1 a2 b1 c1 d1", rules)
-    == ["a2 at 1 would break a seller gap of 1 (a), resembles a1 (1.00), is behind a pinned item"]
+    == ["a2 from 1 would break a seller gap of 1 (a), resembles a1 (1.00), is behind a pinned item"]
 }
 
 test "of two equal scores, the one that was given first is the more relevant" {
@@ -65,7 +62,7 @@ test "a reason can be on an earlier page" {
 test "one that's waiting under a cap is still told of a pin that comes within its gap" {
   limits: List<Limit> = [:in_total("seller", 1), :spaced("category", 1)]
   expect explained("a1 ax b2 c3 d4 e5 fx", Rules { page_size: 5, limits, pins: [pin(5, "fx")] })
-    == ["ax at 1 would break 1 per seller in total (a), would break a category gap of 1 (x)"]
+    == ["ax from 1 would break 1 per seller in total (a), would break a category gap of 1 (x)"]
 }
 
 test "a resemblance that's too slight for two decimals doesn't read as none" {

@@ -1,4 +1,4 @@
-import varied { Candidate, Limit, Page, Pin, Preference, Price, Rules, State, next_page }
+import varied { Candidate, Demotion, Limit, Page, Pin, Preference, Price, Rules, next_page }
 
 // Makes candidates from ids such as "a1 a2 b1", most relevant first, with scores of 100, 99 and so
 // on. Each one's item is its id.
@@ -27,15 +27,23 @@ pub fn same_letter(a: Text, b: Text) -> F64 {
   if a[0] == b[0] { 1.0 } else { 0.0 }
 }
 
+// Every page, from the first until nothing remains.
+pub fn read_to_end<Item: Owned + Copy>(
+  candidates: [Candidate<Item>],
+  rules: Rules,
+  likeness: fn(Item, Item) -> F64,
+) -> List<Page<Item>> {
+  var pages: List<Page<Item>> = [next_page(candidates, rules, likeness)]
+  while pages[pages.size - 1].remaining > 0 {
+    pages.push(next_page(candidates, rules, likeness, pages[pages.size - 1].next))
+  }
+
+  pages
+}
+
 // The ids on all the pages, as in "a1 b1 | a2".
 pub fn all_pages(candidates: [Candidate<Text>], rules: Rules) -> Text {
-  var pages = List<Text>(), state = State<Text>.new()
-  loop {
-    page = next_page(candidates, rules, same_letter, state)
-    pages.push(ids(page))
-    if page.remaining == 0 { return pages.join(" | ") }
-    state = page.next
-  }
+  read_to_end(candidates, rules, same_letter).map(ids).join(" | ")
 }
 
 // Makes candidates from ids and scores, such as "a1 90, b1 80".
@@ -53,11 +61,19 @@ pub fn describe(page: Page<Text>) -> List<Text> {
     lines.push("{over.id} at {over.position} is over by {over.amount} ({over.group})")
   }
 
-  for demotion in page.demotions {
-    reasons = demotion.reasons.map(reason => "{reason}").join(", ")
-    lines.push("{demotion.id} from {demotion.position} {reasons}")
-  }
-
+  lines.append(page.demotions.map(describe_demotion))
   for breach in page.breaches { lines.push("{breach.id} breaks {breach.limit}") }
   lines
+}
+
+pub fn describe_demotion(demotion: Demotion) -> Text {
+  reasons = demotion.reasons.map(reason => "{reason}").join(", ")
+  "{demotion.id} from {demotion.position} {reasons}"
+}
+
+// The pages have the same entries and reports. Their states may differ in what came before.
+pub fn expect_same(a: Page<Int>, b: Page<Int>) {
+  expect a.entries == b.entries and a.remaining == b.remaining
+  expect a.demotions == b.demotions and a.missed_pins == b.missed_pins
+  expect a.breaches == b.breaches and a.concessions == b.concessions
 }

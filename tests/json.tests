@@ -2,7 +2,7 @@
 import json { Json }
 import random
 import varied { Breach, Concession, Demotion, MissedPin, Page, Problem, Reason, Rules, next_page }
-import ./helpers { ids, pin, prefer, same_letter, search }
+import ./helpers { expect_same, ids, pin, prefer, same_letter, search }
 import ./worlds { nearness, random_candidates, random_rules }
 
 data Listing is Json { rules: Rules }
@@ -144,9 +144,8 @@ test "rules that have been through JSON give the same page, which reads back too
   expect back.rules == rules and back.problem == problem
   again = next_page(candidates, back.rules, (a, b) => likeness * nearness(a, b))
   for other in [back.page, again] {
-    expect other.entries == page.entries and other.next.shown == page.next.shown
-    expect other.demotions == page.demotions and other.breaches == page.breaches
-    expect other.concessions == page.concessions and other.missed_pins == page.missed_pins
+    expect_same(other, page)
+    expect other.next.shown == page.next.shown
   }
 
   // Each report can be written alone too.

@@ -1,14 +1,8 @@
-import varied { Candidate, Page, Price, Reason, Rules, State, next_page }
-import ./helpers { describe, ids, pin, prefer, scored, search, unrelated }
+import varied { Candidate, Price, Reason, Rules, next_page }
+import ./helpers { describe, ids, pin, prefer, read_to_end, search, unrelated }
 
-fn read_all(candidates: [Candidate<Text>], rules: Rules) -> List<Text> {
-  var lines = List<Text>(), state = State<Text>.new()
-  loop {
-    page = next_page(candidates, rules, unrelated, state)
-    lines.append(describe(page))
-    if page.remaining == 0 { return lines }
-    state = page.next
-  }
+fn describe_all(candidates: [Candidate<Text>], rules: Rules) -> List<Text> {
+  read_to_end(candidates, rules, unrelated).flat_map(describe)
 }
 
 fn seller_gap_at(price: Price) -> Rules {
@@ -17,7 +11,7 @@ fn seller_gap_at(price: Price) -> Rules {
 
 test "a preference gives way when keeping it would cost more than its price" {
   candidates = search("a1 90, a2 88, a3 86, b1 80, c1 5")
-  expect read_all(candidates, seller_gap_at(10.0)) == [
+  expect describe_all(candidates, seller_gap_at(10.0)) == [
     "a1 b1 a2 a3 c1",
     "a3 at 3 is over by 1 (a)",
     "a2 from 1 is charged for a seller gap of 1 (a)",
@@ -25,20 +19,20 @@ test "a preference gives way when keeping it would cost more than its price" {
   ]
 
   // Here a2 ties with b1, and is the more relevant.
-  expect read_all(candidates, seller_gap_at(8.0)) == [
+  expect describe_all(candidates, seller_gap_at(8.0)) == [
     "a1 a2 b1 a3 c1",
     "a2 at 1 is over by 1 (a)",
     "a3 from 2 is charged for a seller gap of 1 (a)",
   ]
 
-  expect read_all(candidates, seller_gap_at(0.0))
+  expect describe_all(candidates, seller_gap_at(0.0))
     == ["a1 a2 a3 b1 c1", "a2 at 1 is over by 1 (a)", "a3 at 2 is over by 1 (a)"]
 }
 
 test "a cap charges for each member too many" {
   candidates = search("a1 90, a2 89, a3 88, a4 87, b1 75, b2 62")
   in_total = Rules { page_size: 2, preferences: [prefer(:in_total("seller", 1), 10.0)] }
-  expect read_all(candidates, in_total) == [
+  expect describe_all(candidates, in_total) == [
     "a1 a2",
     "a2 at 1 is over by 1 (a)",
     "b1 a3",
@@ -51,7 +45,7 @@ test "a cap charges for each member too many" {
   ]
 
   per_page = Rules { page_size: 2, preferences: [prefer(:per_page("seller", 1), 10.0)] }
-  expect read_all(candidates, per_page) == [
+  expect describe_all(candidates, per_page) == [
     "a1 a2",
     "a2 at 1 is over by 1 (a)",
     "a3 a4",
@@ -63,7 +57,7 @@ test "a cap charges for each member too many" {
 
 test "spacing charges more for a nearer repeat, even across a page break" {
   rules = Rules { page_size: 3, preferences: [prefer(:spaced("seller", 2), 10.0)] }
-  expect read_all(search("a1 90, a2 89, a3 88, b1 87, b2 86, b3 85"), rules) == [
+  expect describe_all(search("a1 90, a2 89, a3 88, b1 87, b2 86, b3 85"), rules) == [
     "a1 b1 a2",
     "a2 at 2 is over by 1 (a)",
     "a2 from 1 is charged for a seller gap of 2 (a)",
@@ -78,13 +72,13 @@ test "spacing charges more for a nearer repeat, even across a page break" {
 
 test "a seat that's still to come counts toward the charge, but not toward a concession" {
   candidates = search("a1 90, b1 85, a2 10")
-  expect read_all(candidates, Rules { ..seller_gap_at(10.0), pins: [pin(1, "a2")] }) == [
+  expect describe_all(candidates, Rules { ..seller_gap_at(10.0), pins: [pin(1, "a2")] }) == [
     "b1 a2 a1",
     "a1 at 2 is over by 1 (a)",
     "a1 from 0 is charged for a seller gap of 1 (a), is behind a pinned item",
   ]
 
-  expect read_all(candidates, Rules { ..seller_gap_at(2.0), pins: [pin(1, "a2")] })
+  expect describe_all(candidates, Rules { ..seller_gap_at(2.0), pins: [pin(1, "a2")] })
     == ["a1 a2 b1", "a2 at 1 is over by 1 (a)", "b1 from 1 is behind a pinned item"]
 }
 
@@ -92,14 +86,14 @@ test "limits come first, whatever the price" {
   var candidates = search("a1 90, a2 80, b1 70")
   for at in [0, 2] { candidates[at].groups.push(("brand", "X")) }
   rules = Rules { ..seller_gap_at(1000.0), page_size: 2, limits: [:per_page("brand", 1)] }
-  expect read_all(candidates, rules) == ["a1 a2", "a2 at 1 is over by 1 (a)", "b1"]
+  expect describe_all(candidates, rules) == ["a1 a2", "a2 at 1 is over by 1 (a)", "b1"]
 }
 
 test "no item that's pinned past the end comes forward for a preference" {
   candidates = search("a1 90, a2 80, b1 70")
   preferences = [prefer(:per_page("seller", 1), 1000.0)]
   rules = Rules { page_size: 2, preferences, pins: [pin(10, "b1")] }
-  expect read_all(candidates, rules) == ["a1 a2", "a2 at 1 is over by 1 (a)", "b1"]
+  expect describe_all(candidates, rules) == ["a1 a2", "a2 at 1 is over by 1 (a)", "b1"]
   expect next_page(candidates, rules, unrelated).missed_pins.map(missed => missed.cause)
     == [:too_few_results]
 }
@@ -124,11 +118,11 @@ test "each different group charges, and so does each preference" {
   }
 
   var rules = Rules { preferences: [prefer(:per_page("tag", 1), 4.0)] }
-  expect read_all(candidates, rules)
+  expect describe_all(candidates, rules)
     == ["a1 a2 b1 c1", "a2 at 1 is over by 1 (x)", "a2 at 1 is over by 1 (y)"]
 
   rules.preferences.push(prefer(:spaced("seller", 1), 4.0))
-  expect read_all(candidates, rules) == [
+  expect describe_all(candidates, rules) == [
     "a1 b1 a2 c1",
     "a2 at 2 is over by 1 (x)",
     "a2 at 2 is over by 1 (y)",
@@ -142,7 +136,7 @@ test "a preference that's given twice charges twice, and is one reason" {
   twice = Rules { preferences: once.preferences + once.preferences }
   candidates = search("a1 90, a2 85, b1 75")
   expect ids(next_page(candidates, once, unrelated)) == "a1 a2 b1"
-  expect read_all(candidates, twice)
+  expect describe_all(candidates, twice)
     == ["a1 b1 a2", "a2 from 1 is charged for a seller gap of 1 (a)"]
 }
 
@@ -155,7 +149,7 @@ test "a reason carries its preference, and a price of 0 is never one" {
 
 test "a position that's lost to a limit gives no charge as a reason" {
   rules = Rules { ..seller_gap_at(10.0), limits: [:spaced("seller", 1)] }
-  expect read_all(search("a1 90, a2 88, b1 80"), rules)
+  expect describe_all(search("a1 90, a2 88, b1 80"), rules)
     == ["a1 b1 a2", "a2 from 1 would break a seller gap of 1 (a)"]
 }
 
@@ -187,9 +181,9 @@ test "the order of a candidate's groups doesn't break a tie" {
 }
 
 test "rounding can part a tie between worths that are equal on paper" {
-  expect read_all(search("a1 1, a2 0.3, b1 0.2"), seller_gap_at(0.1))
+  expect describe_all(search("a1 1, a2 0.3, b1 0.2"), seller_gap_at(0.1))
     == ["a1 b1 a2", "a2 from 1 is charged for a seller gap of 1 (a)"]
-  expect read_all(search("a1 1, a2 0.4, b1 0.3"), seller_gap_at(0.1))
+  expect describe_all(search("a1 1, a2 0.4, b1 0.3"), seller_gap_at(0.1))
     == ["a1 a2 b1", "a2 at 1 is over by 1 (a)"]
 }
 

@@ -1,16 +1,8 @@
 // Checks what a reader would see over a whole list, with no knowledge of how it was chosen.
 import random
 import varied { Candidate, Limit, Page, Preference, Rules, State, next_page }
+import ./helpers { expect_same, read_to_end }
 import ./worlds { nearness, random_candidates, random_rules, state_after }
-
-fn read_to_end(candidates: [Candidate<Int>], rules: Rules) -> List<Page<Int>> {
-  var pages: List<Page<Int>> = [next_page(candidates, rules, nearness)]
-  while pages[pages.size - 1].remaining > 0 {
-    pages.push(next_page(candidates, rules, nearness, pages[pages.size - 1].next))
-  }
-
-  pages
-}
 
 fn order(pages: [Page<Int>]) -> List<Text> {
   pages.flat_map(page => page.entries.map(entry => entry.id))
@@ -21,7 +13,7 @@ test "every candidate is shown once, and every pin is either kept or reported" (
   for _ in 0..20 {
     candidates = random_candidates(edit rng)
     rules = random_rules(edit rng)
-    pages = read_to_end(candidates, rules)
+    pages = read_to_end(candidates, rules, nearness)
     ids = order(pages)
     expect ids.sorted() == candidates.map(candidate => candidate.id).sorted()
     for pin in rules.pins {
@@ -38,7 +30,7 @@ test "whatever ends up later than plain relevance would have it has been given a
   var rng = random.new(seed)
   for _ in 0..20 {
     candidates = random_candidates(edit rng)
-    pages = read_to_end(candidates, random_rules(edit rng))
+    pages = read_to_end(candidates, random_rules(edit rng), nearness)
     plain = candidates.sorted_by(candidate => -candidate.score).map(candidate => candidate.id)
     demotions = pages.flat_map(page => page.demotions)
     for position, id in order(pages) {
@@ -79,7 +71,7 @@ test "but for kept pins, a cap is broken only when nothing that's left fits, and
   for _ in 0..20 {
     candidates = random_candidates(edit rng)
     rules = random_rules(edit rng)
-    pages = read_to_end(candidates, rules)
+    pages = read_to_end(candidates, rules, nearness)
     list = pages.flat_map(page => page.entries)
     for page in pages {
       for position in page.start..page.start + page.entries.size {
@@ -105,7 +97,7 @@ test "with pins, a cap gives way only to a pin, or when nothing unpinned fits be
   for _ in 0..20 {
     candidates = random_candidates(edit rng)
     rules = random_rules(edit rng)
-    pages = read_to_end(candidates, rules)
+    pages = read_to_end(candidates, rules, nearness)
     list = pages.flat_map(page => page.entries)
     for page in pages {
       end = page.start + page.entries.size
@@ -147,8 +139,8 @@ test "without a cap per page, the page size doesn't change the order" (seed: Int
     var rules = random_rules(edit rng)
     rules.limits.retain(limit => limit is not :per_page(_, _))
     rules.preferences.retain(preference => preference.limit is not :per_page(_, _))
-    expect order(read_to_end(candidates, rules))
-      == order(read_to_end(candidates, Rules { ..rules, page_size: 99 }))
+    expect order(read_to_end(candidates, rules, nearness))
+      == order(read_to_end(candidates, Rules { ..rules, page_size: 99 }, nearness))
   }
 }
 
@@ -158,8 +150,8 @@ test "at a price of 0, preferences change nothing but the concessions" (seed: In
     candidates = random_candidates(edit rng)
     rules = random_rules(edit rng)
     free = rules.preferences.map(preference => Preference { ..preference, price: 0.0 })
-    tried = read_to_end(candidates, Rules { ..rules, preferences: free })
-    without = read_to_end(candidates, Rules { ..rules, preferences: [] })
+    tried = read_to_end(candidates, Rules { ..rules, preferences: free }, nearness)
+    without = read_to_end(candidates, Rules { ..rules, preferences: [] }, nearness)
     expect tried.size == without.size
     for number, page in without {
       expect page.entries == tried[number].entries and page.demotions == tried[number].demotions
@@ -174,13 +166,13 @@ test "a limit that's also a preference is conceded just where it's breached" (se
     var rules = random_rules(edit rng)
     rules.preferences = rules.limits.map(limit => Preference { limit, price: 0.5 })
     candidates = random_candidates(edit rng)
-    for page in read_to_end(candidates, Rules { ..rules, lookback: none }) {
+    for page in read_to_end(candidates, Rules { ..rules, lookback: none }, nearness) {
       expect page.concessions.map(over => (over.position, over.preference.limit, over.group))
         == page.breaches.map(breach => (breach.position, breach.limit, breach.group))
     }
 
     // The preference forgets and the limit doesn't, so here a breach may have no concession.
-    for page in read_to_end(candidates, rules) {
+    for page in read_to_end(candidates, rules, nearness) {
       breached = page.breaches.map(breach => (breach.position, breach.limit, breach.group))
       for over in page.concessions {
         expect breached.has((over.position, over.preference.limit, over.group))
@@ -189,19 +181,13 @@ test "a limit that's also a preference is conceded just where it's breached" (se
   }
 }
 
-fn expect_same(a: Page<Int>, b: Page<Int>) {
-  expect a.entries == b.entries and a.remaining == b.remaining
-  expect a.demotions == b.demotions and a.missed_pins == b.missed_pins
-  expect a.breaches == b.breaches and a.concessions == b.concessions
-}
-
 test "a lookback that just reaches position 0 gives the same pages as none" (seed: Int) {
   var rng = random.new(seed)
   for _ in 0..20 {
     candidates = random_candidates(edit rng)
     rules = Rules { ..random_rules(edit rng), lookback: none }
     var state = State<Int>.new()
-    for page in read_to_end(candidates, rules) {
+    for page in read_to_end(candidates, rules, nearness) {
       lookback = max(page.next.shown.size - 1, 0)
       expect_same(next_page(candidates, Rules { ..rules, lookback }, nearness, state), page)
       state = page.next
