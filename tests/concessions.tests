@@ -30,7 +30,7 @@ test "an entry is over spacing by what its nearest repeat lacks" {
   expect amounts(page) == "a2 by 3, a3 by 1"
 }
 
-test "earlier pages count, but not toward a cap per page" {
+test "earlier pages count toward a concession, but not under a cap per page" {
   first = next_page(ranked("a1 a2 b1"), Rules {}, unrelated)
   (limit, expected) = each(
     (Limit.in_total("seller", 1), "a3 by 2"),

@@ -52,14 +52,14 @@ test "of two equal scores, the one that was given first is the more relevant" {
   expect page.demotions == [Demotion { id: "a2", position: 1, reasons: [:resembles("a1", 1.0)] }]
 }
 
-test "a reason can be on an earlier page" {
+test "a resemblance can name an entry of an earlier page" {
   rules = Rules { page_size: 1, variety: 9.0 }
   first = next_page(ranked("a1 a2 b1"), rules, same_letter)
   second = next_page(ranked("a2 b1"), rules, same_letter, first.next)
   expect second.demotions == [Demotion { id: "a2", position: 1, reasons: [:resembles("a1", 1.0)] }]
 }
 
-test "one that's waiting under a cap is still told of a pin that comes within its gap" {
+test "a candidate that's waiting under a cap is still told of a pin that comes within its gap" {
   limits: List<Limit> = [:in_total("seller", 1), :spaced("category", 1)]
   expect explained("a1 ax b2 c3 d4 e5 fx", Rules { page_size: 5, limits, pins: [pin(5, "fx")] })
     == ["ax from 1 would break 1 per seller in total (a), would break a category gap of 1 (x)"]

@@ -33,7 +33,7 @@ test "the rules are written as their parts, and read back equal" {
   expect json.decode<Listing>(written).rules == shop_rules()
 }
 
-test "so are a page's reports" {
+test "a page's reports are written as their parts, and read back equal" {
   rules = json.decode<Listing>(json.encode(Listing { rules: shop_rules() })).rules
   page = next_page(search("a1 3, a2 2, b1 1"), rules, same_letter)
   expect ids(page) == "a1 b1"

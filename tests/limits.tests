@@ -16,7 +16,7 @@ test "spacing carries across a page break" {
   expect all_pages(ranked("a1 a2 b1 b2 c1 c2"), rules) == "a1 b1 | c1 a2 | b2 c2"
 }
 
-test "an item counts even once it's no longer a candidate" {
+test "an entry counts toward a limit even once it's no longer a candidate" {
   limit = each(Limit.in_total("seller", 1), :spaced("seller", 1))
   rules = Rules { page_size: 1, limits: [limit] }
   first = next_page(ranked("a1 a2 b1"), rules, unrelated)

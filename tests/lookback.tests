@@ -144,7 +144,7 @@ test "a preferred gap reaches no farther back than the lookback" {
   expect one_page("a1 90, a2 89, b1 80", rules, 1) == ["a1 a2 b1", "a2 at 1 is over by 3 (a)"]
 }
 
-test "a seat that's still to come counts, however far ahead" {
+test "a seat that's still to come counts toward a preference, however short the lookback" {
   rules = Rules { preferences: [prefer(:in_total("seller", 1), 10.0)], pins: [pin(2, "a2")] }
   expect one_page("a1 90, b1 85, c1 84, d1 83, e1 82, a2 10", rules, 1) == [
     "b1 c1 a2 d1 a1 e1",

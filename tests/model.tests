@@ -281,7 +281,9 @@ test "pages agree with the model, as the candidates and the rules change" (seed:
   }
 }
 
-test "so does a long page, where those over a cap gather other reasons as they wait" (seed: Int) {
+test "a long page agrees with the model, while those that a cap holds back gather reasons" (
+  seed: Int,
+) {
   var rng = random.new(seed)
   for _ in 0..20 {
     candidates = random_candidates(edit rng)

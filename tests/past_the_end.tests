@@ -16,7 +16,7 @@ test "a cap isn't broken for a pin that can't be kept" {
   expect second.missed_pins == [MissedPin { pin: pin(10, "b1"), cause: :shown_at(1) }]
 }
 
-test "of several that could save a cap, the lowest pin comes forward" {
+test "of several pins past the end that could save a cap, the lowest comes forward" {
   rules = Rules { page_size: 2, limits: [cap], pins: [pin(11, "c1"), pin(10, "b1")] }
   first = next_page(ranked("a1 a2 c1 b1"), rules, unrelated)
   expect ids(first) == "a1 b1" and first.breaches.is_empty()
@@ -56,7 +56,7 @@ test "nothing takes the position of a pin that can be kept, even to save a cap" 
   expect all_pages(ranked("a1 a2 b1"), rules) == "a1 a2 | b1"
 }
 
-test "the rest still come as late as they can, in their pins' order" {
+test "pins past the end that don't come forward still come as late as they can, in their order" {
   pins = [pin(10, "a3"), pin(11, "b1"), pin(12, "a4"), pin(4, "a5")]
   expect all_pages(ranked("a1 a2 a3 a4 a5 b1"), Rules { limits: [cap], pins })
     == "a1 b1 a2 a3 a5 a4"

@@ -12,7 +12,7 @@ test order_with {
   9.0 => "a1 b1 c1 a2 a3 b2"
 }
 
-test "a pick from an earlier page counts, even once it's no longer a candidate" {
+test "an earlier page's entry counts toward resemblance, even once it's no longer a candidate" {
   rules = Rules { page_size: 1, variety: 9.0 }
   first = next_page(ranked("a1 a2 b1"), rules, same_letter)
   expect ids(next_page(ranked("a2 b1"), rules, same_letter, first.next)) == "b1"
@@ -38,28 +38,6 @@ test "a penalty that overflows still loses nothing" {
   candidates = [scored("a1", 0.0), scored("a2", -F64.max_value()), scored("a3", -1.0)]
   page = next_page(candidates, Rules { variety: F64.max_value() }, (_, _) => F64.max_value())
   expect ids(page) == "a1 a3 a2"
-}
-
-test "a likeness that isn't finite is refused" {
-  bad = each(0.0 / 0.0, F64.infinity(), -F64.infinity())
-  expect next_page(ranked("a b"), Rules { variety: 1.0 }, (_, _) => bad) fails :likeness_not_finite(
-    "b",
-    "a",
-  )
-}
-
-data NoVector { item: Text }
-
-fn compare_vectors(item: Text, _earlier: Text) -> F64 { fail NoVector { item } }
-
-test "the likeness function's own failure is passed on" {
-  expect next_page(ranked("a b"), Rules { variety: 1.0 }, compare_vectors) fails NoVector {
-    item: "b",
-  }
-}
-
-test "likeness isn't called when variety is off" {
-  expect ids(next_page(ranked("a b"), Rules {}, compare_vectors)) == "a b"
 }
 
 test "no pair is compared twice, and a candidate that can't win isn't compared at all" {

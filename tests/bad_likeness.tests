@@ -1,8 +1,8 @@
-// A likeness that isn't finite, such as the cosine of a vector that's all zeros.
+// A likeness that fails, or that isn't finite, such as the cosine of a vector that's all zeros.
 import json
 import math
 import varied { Candidate, Demotion, Rules, State, next_page }
-import ./helpers { pin }
+import ./helpers { ids, pin, ranked }
 
 type Vector = List<F64>
 
@@ -41,7 +41,7 @@ test "a likeness to an earlier page's entry counts as 0 if it isn't finite" {
   expect page.demotions == [Demotion { id: "b", position: 2, reasons: [:resembles("a", 1.0)] }]
 }
 
-test "with a lookback, such an entry may be all that's recent" {
+test "a feed goes on when its only recent entry has no finite likeness" {
   page = next_page(feed(), Rules { ..feed_rules(), lookback: 1 }, cosine, saved_state())
   expect page.entries.map(entry => entry.id) == ["b", "c"] and page.demotions == []
 }
@@ -51,11 +51,28 @@ test "a likeness to an entry on the page that's being made is refused if it isn'
   expect next_page(feed(), rules, cosine) fails :likeness_not_finite("b", "ad")
 }
 
-data NoVector {}
+test "NaN and both infinities are refused as a likeness to an entry on the same page" {
+  bad = each(0.0 / 0.0, F64.infinity(), -F64.infinity())
+  rules = Rules { variety: 1.0 }
+  expect next_page(ranked("a b"), rules, (_, _) => bad) fails :likeness_not_finite("b", "a")
+}
+
+data NoVector { item: Text }
+
+fn always_fails(item: Text, _earlier: Text) -> F64 { fail NoVector { item } }
+
+test "the likeness function's own failure is passed on" {
+  rules = Rules { variety: 1.0 }
+  expect next_page(ranked("a b"), rules, always_fails) fails NoVector { item: "b" }
+}
 
 test "the likeness function's own failure is passed on, even over an earlier page's entry" {
   expect next_page(feed(), feed_rules(), (item, earlier) => {
-    if earlier == [0.0, 0.0] { fail NoVector {} }
+    if earlier == [0.0, 0.0] { fail NoVector { item: "ad" } }
     cosine(item, earlier)
-  }, saved_state()) fails NoVector {}
+  }, saved_state()) fails NoVector { item: "ad" }
+}
+
+test "the likeness isn't called when variety is off, so it can't fail" {
+  expect ids(next_page(ranked("a b"), Rules {}, always_fails)) == "a b"
 }
