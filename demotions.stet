@@ -102,7 +102,7 @@ fn Tally.note_full(self, edit full: List<Size>, buckets: [Size], position: Size)
   }
 
   for number in buckets {
-    if @excess(number, position) > 0 { full.push_unique(number) }
+    if @excess(number, position, Window.with_seats()) > 0 { full.push_unique(number) }
   }
 }
 

@@ -520,7 +520,7 @@ fn Draft.breaches_by(self, index: Size) -> List<Breach> {
     }
 
     invariant every done in @buckets[index][..at] {
-      if @tally.is_over(done, position) {
+      if @tally.is_broken(done, position) {
         any breach in breaches {
           breach.position == position
             and breach.limit == @tally.buckets[done].limit
@@ -555,7 +555,7 @@ fn Draft.concessions_by(self, index: Size) -> List<Concession> {
   for at, number in @pricing.buckets[index] {
     invariant @are_concessions_of(concessions, index, @pricing.buckets[index][..at])
 
-    amount = @pricing.tally.conceded(number, @first_recent, position)
+    amount = @pricing.tally.overrun(number, position, Window.before(position, @first_recent))
     if amount > 0 {
       concessions.push(Concession {
         position,

@@ -40,14 +40,14 @@ type Tally {
 type Strain {
   // It would be reported for breaking a cap. That's worse than taking the room of a pin to come.
   breaks_a_cap: Bool = false,
-  // How many caps it would be over, once the pins are in too.
+  // How many caps would have no room for it, once the pins are in too.
   caps: Int = 0,
   // Minus the distance to its nearest repeat, so that farther is better and none at all is best.
   closeness: Int = Int.min_value(),
-  // How many spacing rules it would be over.
+  // How many spacing rules would have no room for it.
   spacings: Int = 0,
-  // This shares out what has to go over a limit, where otherwise the best-scoring group would take
-  // all of it. It's a sum over every bucket, so only an i128 is sure to hold it.
+  // This shares out what has to go beyond a limit, where otherwise the best-scoring group would
+  // take all of it. It's a sum over every bucket, so only an i128 is sure to hold it.
   excess: i128 = 0,
 }
 
@@ -273,52 +273,13 @@ fn Bucket.count_before(self, position: Int) -> Size {
   @positions.partition_point(at => at < position)
 }
 
-// How far the nearest member is from a position, on either side.
-fn Bucket.distance_from(self, position: Size) -> Size {
-  proved require not @positions.is_empty()
-
-  claim any at in @positions { at == position - result or at == position + result }
-  claim every at in @positions { at <= position - result or at >= position + result }
-
-  next = @count_before(position)
-  if next == 0 { return @positions[0] - position }
-  behind = position - @positions[next - 1]
-  if next == @positions.size { behind } else { min(behind, @positions[next] - position) }
-}
-
-// What a limit asks of an item at some position: at most `most` of its group in from..to.
-type Span { from: Int, to: Int, most: Size }
-
-fn Tally.span(self, limit: Limit, position: Size) -> Span {
-  match limit {
-    :per_page(_, most) => Span { from: @start, to: @end, most }
-    :in_total(_, most) => Span { from: 0, to: Int.max_value(), most }
-    :spaced(_, gap) => Span { from: position - gap, to: position + gap + 1, most: 1 }
-  }
-}
-
-// By how many a bucket would be over its limit with one more member at this position, once the pins
-// are in too. It's 0 or less if there's room.
-fn Tally.excess(self, number: Size, position: Size) -> Int {
+// Whether an entry at this position would be reported for breaking the bucket's limit.
+fn Tally.is_breach(self, number: Size, position: Size) -> Bool {
   proved require number < @buckets.size
 
-  claim never panics
-  claim (result <= 0) == @has_room(number, position) and result <= 1 << 57
-  claim @buckets[number].limit is :spaced(_, _) or max(result, 0) == @over_by(number, 0, position)
+  claim if @start <= position <= @end { result == @is_broken(number, position) }
 
-  bucket = @buckets[number]
-  span = @span(bucket.limit, position)
-  bucket.count_before(span.to) - bucket.count_before(span.from) + 1 - span.most
-}
-
-// Whether a member at this position is one too many, counting only those before it. So of two that
-// clash, it's the later one that's reported.
-fn Tally.is_breach(self, number: Size, position: Size) -> Bool {
-  claim if @start <= position { result == @is_over(number, position) }
-
-  bucket = @buckets[number]
-  span = @span(bucket.limit, position)
-  bucket.count_before(position) - bucket.count_before(span.from) >= span.most
+  @excess(number, position, Window.before(position)) > 0
 }
 
 fn Tally.strain(self, buckets: [Size], position: Size) -> Strain {
@@ -328,22 +289,23 @@ fn Tally.strain(self, buckets: [Size], position: Size) -> Strain {
   claim terminates
   claim if buckets.is_empty() { result == Strain {} }
   claim @is_measured_by(result, buckets, position)
-  claim result.caps == @caps_over(buckets, position)
+  claim result.caps == @full_cap_count(buckets, position)
     and @is_closeness(result.closeness, buckets, position)
 
   var strain = Strain {}
   for done, number in buckets {
     invariant strain.caps + strain.spacings <= done and strain.excess <= done * (1 << 57)
     invariant @is_measured_by(strain, buckets[..done], position)
-    invariant strain.caps == @caps_over(buckets[..done], position)
+    invariant strain.caps == @full_cap_count(buckets[..done], position)
     invariant @is_closeness(strain.closeness, buckets[..done], position)
 
-    excess = @excess(number, position)
+    excess = @excess(number, position, Window.with_seats())
     if excess <= 0 { continue }
     strain.excess += excess
     if @buckets[number].limit is :spaced(_, _) {
       strain.spacings += 1
-      strain.closeness = max(strain.closeness, -@buckets[number].distance_from(position))
+      distance = @buckets[number].distance_from(position, Window.with_seats())
+      strain.closeness = max(strain.closeness, -distance)
     } else {
       strain.caps += 1
       if @is_breach(number, position) { strain.breaks_a_cap = true }

@@ -105,7 +105,7 @@ fn Pricing.charge(self, index: Size, first_recent: Size, position: Size) -> F64 
         or preference.price == 0.0
         or any number in numbers { @charges(number, first_recent, position) }
 
-      amount += @tally.overrun(numbers[at], first_recent, position)
+      amount += @tally.overrun(numbers[at], position, Window.with_seats(first_recent))
       at += 1
     }
 
@@ -144,53 +144,10 @@ fn Pricing.note_charged(
         or (@buckets[index].has(number) and @charges(number, first_recent, position)))
   }
 
+  window = Window.with_seats(first_recent)
   for number in @buckets[index] {
-    if @preference_of(number).price > 0.0 and @tally.overrun(number, first_recent, position) > 0 {
+    if @preference_of(number).price > 0.0 and @tally.overrun(number, position, window) > 0 {
       charged.push_unique(number)
     }
   }
-}
-
-// How far one more member at this position would be over a bucket's limit, counting the recent ones
-// and the pins to come.
-fn Tally.overrun(self, number: Size, first_recent: Size, position: Size) -> Int {
-  proved require number < @buckets.size, first_recent <= position <= @end
-
-  claim never panics
-  claim result == @over_by(number, first_recent, position) and 0 <= result <= 1 << 57
-
-  bucket = @buckets[number]
-  if bucket.limit is :spaced(_, gap) {
-    next = bucket.count_before(position)
-    var distance = gap + 1
-    if next < bucket.positions.size { distance = min(distance, bucket.positions[next] - position) }
-    if next > 0 and bucket.positions[next - 1] >= first_recent {
-      distance = min(distance, position - bucket.positions[next - 1])
-    }
-
-    return gap + 1 - distance
-  }
-
-  span = @span(bucket.limit, position)
-  from = max(span.from, first_recent)
-  max(bucket.count_before(span.to) - bucket.count_before(from) + 1 - span.most, 0)
-}
-
-// How far a member at this position is over its bucket's limit, counting only the recent ones
-// before it.
-fn Tally.conceded(self, number: Size, first_recent: Size, position: Size) -> Int {
-  proved require number < @buckets.size, @start <= position, first_recent <= position
-
-  claim never panics
-  claim result == @over_earlier_by(number, first_recent, position)
-
-  bucket = @buckets[number]
-  earlier = bucket.count_before(position)
-  if bucket.limit is :spaced(_, gap) {
-    if earlier == 0 or bucket.positions[earlier - 1] < first_recent { return 0 }
-    return max(gap + 1 - (position - bucket.positions[earlier - 1]), 0)
-  }
-
-  span = @span(bucket.limit, position)
-  max(earlier - bucket.count_before(max(span.from, first_recent)) + 1 - span.most, 0)
 }

@@ -148,7 +148,7 @@ fn Queue.pass_watchers(
   for number in @stirred {
     invariant @adds_only_ahead(old losers, losers, rank)
 
-    if tally.excess(number, position) <= 0 { continue }
+    if tally.excess(number, position, Window.with_seats()) <= 0 { continue }
     watching = @watchers.swap_remove(number) else continue
     for index in watching {
       if @is_waiting[index] and @ranks[index] < rank { losers.push(index) }

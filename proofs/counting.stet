@@ -233,7 +233,7 @@ proof fn breach_is_real<Item: Owned>(
     tally.start <= shown.size,
     number < tally.buckets.size
   require tally.buckets[number].limit.is_about(group.0), tally.buckets[number].group == group.1
-  claim tally.is_over(number, shown.size)
+  claim tally.is_broken(number, shown.size)
     == is_full(tally.buckets[number].limit, group, shown, tally.start)
 
   bucket = tally.buckets[number]
@@ -268,7 +268,7 @@ proof fn bucket_is_exact<Item: Owned>(
 }
 
 // The bucket's members before this position already use up its limit.
-spec fn Tally.is_over(self, number: Size, position: Int) -> Bool {
+spec fn Tally.is_broken(self, number: Size, position: Int) -> Bool {
   number < @buckets.size and match @buckets[number].limit {
     :per_page(_, most) => @buckets[number].positions.count(at => @start <= at < position) >= most
     :in_total(_, most) => @buckets[number].positions.count(at => 0 <= at < position) >= most
@@ -296,7 +296,7 @@ proof fn breaches_are_real<Item: Owned>(draft: Draft<Item>, index: Size) {
   claim every number, bucket in draft.tally.buckets {
     every group in draft.candidates[index].groups {
       if bucket.limit.is_about(group.0) and bucket.group == group.1 {
-        draft.tally.is_over(number, draft.shown.size)
+        draft.tally.is_broken(number, draft.shown.size)
           == is_full(bucket.limit, group, draft.shown, draft.tally.start)
       }
     }

@@ -57,7 +57,7 @@ spec fn Tally.fits_all(self, buckets: [Size], position: Int) -> Bool {
 // The members before this position already use up one of these buckets' caps.
 spec fn Tally.breaks_a_cap(self, buckets: [Size], position: Int) -> Bool {
   any number in buckets {
-    @is_over(number, position) and @buckets[number].limit is not :spaced(_, _)
+    @is_broken(number, position) and @buckets[number].limit is not :spaced(_, _)
   }
 }
 

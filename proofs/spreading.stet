@@ -26,7 +26,7 @@ spec fn Tally.is_full_cap(self, number: Size, position: Int) -> Bool {
     and not @has_room(number, position)
 }
 
-spec fn Tally.caps_over(self, buckets: [Size], position: Int) -> Int {
+spec fn Tally.full_cap_count(self, buckets: [Size], position: Int) -> Int {
   opaque
 
   buckets.count(number => @is_full_cap(number, position))

@@ -52,7 +52,7 @@ fn pinned_board(shown: [Result], left: [Result], rules: Rules, start: Int) -> Bo
 
 // Each limit and group that a result would exceed at a position, and by how many, looking at the
 // cells before `horizon`.
-fn Board.overruns(self, result: Result, position: Int, horizon: Int) -> List<(Limit, Text, Int)> {
+fn Board.excesses(self, result: Result, position: Int, horizon: Int) -> List<(Limit, Text, Int)> {
   var found = List<(Limit, Text, Int)>()
   for limit in @rules.limits {
     for (facet, group) in Set.of(result.groups) {
@@ -83,7 +83,12 @@ fn Board.is_forgotten(self, at: Int, position: Int) -> Bool {
 
 // Each preference and group that a result would be over at a position, and by how much, looking at
 // the cells before `horizon` that aren't forgotten.
-fn Board.overs(self, result: Result, position: Int, horizon: Int) -> List<(Preference, Text, Int)> {
+fn Board.overruns(
+  self,
+  result: Result,
+  position: Int,
+  horizon: Int,
+) -> List<(Preference, Text, Int)> {
   var found = List<(Preference, Text, Int)>()
   for preference in @rules.preferences {
     for (facet, group) in Set.of(result.groups) {
@@ -126,7 +131,7 @@ fn Board.nearest_repeat(self, result: Result, position: Int) -> Int? {
 }
 
 fn Board.breaks_a_cap(self, result: Result, position: Int) -> Bool {
-  @overruns(result, position, position).any(overrun => overrun.0 is not :spaced(_, _))
+  @excesses(result, position, position).any(excess => excess.0 is not :spaced(_, _))
 }
 
 // What goes at the position, given what would have if no cap needed saving.
@@ -147,10 +152,10 @@ fn Board.saving_caps(self, usual: Result, position: Int) -> Result {
 
 fn Board.misfit(self, result: Result, position: Int) -> (Bool, Int, Int, Int, Int) {
   breaks_a_cap = @breaks_a_cap(result, position)
-  overruns = @overruns(result, position, @cells.size)
-  spacings = overruns.count(overrun => overrun.0 is :spaced(_, _))
+  excesses = @excesses(result, position, @cells.size)
+  spacings = excesses.count(excess => excess.0 is :spaced(_, _))
   room = @nearest_repeat(result, position) else Int.max_value()
-  (breaks_a_cap, overruns.size - spacings, -room, spacings, overruns.sum(overrun => overrun.2))
+  (breaks_a_cap, excesses.size - spacings, -room, spacings, excesses.sum(excess => excess.2))
 }
 
 fn Board.closest(self, result: Result, position: Int) -> (Text, F64) {
@@ -167,7 +172,7 @@ fn Board.closest(self, result: Result, position: Int) -> (Text, F64) {
 
 fn Board.worth(self, result: Result, position: Int) -> F64 {
   var worth = result.score - @rules.variety * @closest(result, position).1
-  for (preference, _, amount) in @overs(result, position, @cells.size) {
+  for (preference, _, amount) in @overruns(result, position, @cells.size) {
     worth -= preference.price * F64(amount)
   }
 
@@ -181,11 +186,11 @@ fn Board.reasons(self, loser: Result, winner: Result, position: Int) -> List<Rea
 
   if @cells[position] is not none { return [:behind_pin] }
   if @cells.has(winner) or @misfit(loser, position) > @misfit(winner, position) {
-    return @overruns(loser, position, @cells.size)
+    return @excesses(loser, position, @cells.size)
       .map(((limit, group, _)) => Reason.would_break(limit, group))
   }
 
-  var reasons = @overs(loser, position, @cells.size)
+  var reasons = @overruns(loser, position, @cells.size)
     .filter(((preference, _, amount)) => preference.price * F64(amount) > 0.0)
     .map(((preference, group, _)) => Reason.charged_for(preference, group))
   (id, likeness) = @closest(loser, position)
@@ -210,11 +215,11 @@ fn model_page(candidates: [Result], rules: Rules, shown: [Result]) -> Expected {
       }
     }
 
-    for (limit, group, _) in board.overruns(winner, position, position) {
+    for (limit, group, _) in board.excesses(winner, position, position) {
       expected.breaches.push(Breach { position, id: winner.id, limit, group })
     }
 
-    for (preference, group, amount) in board.overs(winner, position, position) {
+    for (preference, group, amount) in board.overruns(winner, position, position) {
       expected.concessions.push(Concession { position, id: winner.id, preference, group, amount })
     }
 
