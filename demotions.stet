@@ -79,9 +79,9 @@ fn Draft.pass_over<Item: Owned, E>(
         setback.resemblance = @resemblances[index]
       }
     } else {
-      prove not @tally.fits_all(@buckets[index], position)
+      prove not @tally.fits_all(@tally.buckets_of[index], position)
       proof full_buckets_hold_back(self, index, likeness)
-      @tally.note_full(edit setback.full_buckets, @buckets[index], position)
+      @tally.note_full(edit setback.full_buckets, @tally.buckets_of[index], position)
     }
 
     prove if was_true {
@@ -153,8 +153,8 @@ fn Draft.reasons(self, index: Size, setback: Setback, pinned_at: Size?) -> List<
   if pinned_at is some(position) and position >= @tally.start { return [:pinned_at(position)] }
 
   var reasons = List<Reason>()
-  for at, number in @buckets[index] {
-    invariant every done in @buckets[index][..at] {
+  for at, number in @tally.buckets_of[index] {
+    invariant every done in @tally.buckets_of[index][..at] {
       not setback.full_buckets.has(done) or not reasons.is_empty()
     }
 
@@ -163,8 +163,8 @@ fn Draft.reasons(self, index: Size, setback: Setback, pinned_at: Size?) -> List<
   }
 
   spec broken = reasons.size
-  for at, number in @pricing.buckets[index] {
-    invariant reasons.size >= broken and every done in @pricing.buckets[index][..at] {
+  for at, number in @pricing.tally.buckets_of[index] {
+    invariant reasons.size >= broken and every done in @pricing.tally.buckets_of[index][..at] {
       not setback.charged_buckets.has(done) or not reasons.is_empty()
     }
 

@@ -22,8 +22,7 @@ type Draft<Item: Owned> {
   seating: Seating,
   tally: Tally,
   pricing: Pricing,
-  // These three have an item for each index.
-  buckets: List<List<Size>>,
+  // These two have an item for each index.
   resemblances: List<Resemblance>,
   setbacks: List<Setback?>,
   breaches: List<Breach> = [],
@@ -54,22 +53,19 @@ type Draft<Item: Owned> {
       and @waiting.has(index)
       and pinned_position(@pins, @candidates[index].id) >= @tally.start
   }
-  // The tally and the breaches agree with the entries.
-  claim @buckets.size == @candidates.size and @tally.lists_each(@buckets, @candidates)
+  // Both tallies are of this page, and they and the reports agree with the entries.
   claim @tally.start <= @shown.size <= @tally.end
-  claim @tally.counts(@shown, @seating.holders, @candidates)
-  claim are_breaches(@breaches, @tally.limits, @shown, @tally.start)
-  // So do the preferences' tally and the concessions.
-  claim @pricing.lists(@candidates)
   claim @pricing.tally.start == @tally.start and @pricing.tally.end == @tally.end
-  claim @pricing.tally.counts(@shown, @seating.holders, @candidates)
+  claim @tally.agrees_with(@shown, @seating.holders, @candidates)
+    and @pricing.tally.agrees_with(@shown, @seating.holders, @candidates)
+  claim are_breaches(@breaches, @tally.limits, @shown, @tally.start)
   claim are_concessions(@concessions, @pricing.preferences, @shown, @tally.start, @lookback)
   // Whatever has been passed over will be given a reason.
   claim @setbacks.size == @candidates.size
   claim every index, noted in @setbacks {
     if noted is some(setback) {
       pinned_position(@pins, @candidates[index].id) >= @tally.start
-        or setback.has_cause(@buckets[index], @pricing.buckets[index])
+        or setback.has_cause(@tally.buckets_of[index], @pricing.tally.buckets_of[index])
     }
   }
   // A resemblance names a pick, once there is one.
@@ -111,14 +107,9 @@ fn Draft.new(
 
   waiting = rank_unseen(candidates, shown)
   seating = seat_pins(rules.pins, candidates, shown, waiting)
-  var tally = Tally {
-    limits: rules.limits,
-    start: shown.size,
-    end: shown.size + min(rules.page_size, waiting.size),
-  }
-
-  buckets = tally.add_all(seating.holders, candidates, shown)
-  pricing = Pricing.new(rules.preferences, seating.holders, candidates, shown, tally.end)
+  end = shown.size + min(rules.page_size, waiting.size)
+  tally = Tally.new(rules.limits, seating.holders, candidates, shown, end)
+  pricing = Pricing.new(rules.preferences, seating.holders, candidates, shown, end)
   Draft {
     candidates,
     variety: rules.variety,
@@ -132,7 +123,6 @@ fn Draft.new(
     seating,
     tally,
     pricing,
-    buckets,
     resemblances: List.filled(candidates.size, Resemblance {}),
     setbacks: List<Setback?>.filled(candidates.size, none),
   }
@@ -244,8 +234,8 @@ fn Draft.unseat(edit self, index: Size) {
   proof late_seats_are_in_order(self)
   @seating.withdraw(index)
   proof withdrawal_keeps_seats(old self, @seating, index)
-  @tally.move_seats(@seating.holders, @buckets, @candidates, @shown)
-  @pricing.move_seats(@seating.holders, @candidates, @shown)
+  @tally.move_seats(@seating.holders, @candidates, @shown)
+  @pricing.tally.move_seats(@seating.holders, @candidates, @shown)
 }
 
 // Returns the free candidate with the greatest worth, among those that strain the limits least. A
@@ -371,9 +361,9 @@ fn Draft.strain(self, index: Size) -> Strain {
   proved require index < @candidates.size
 
   claim never panics
-  claim if @buckets[index].is_empty() { result == Strain {} }
+  claim if @tally.buckets_of[index].is_empty() { result == Strain {} }
 
-  @tally.strain(@buckets[index], @shown.size)
+  @tally.strain(@tally.buckets_of[index], @shown.size)
 }
 
 // This is asked of every bid, so a page with no preferences shouldn't pay for a call.
@@ -382,7 +372,7 @@ inline fn Draft.charge(self, index: Size) -> F64 {
 
   claim never panics
   claim identical(result, @charge_of(index))
-  claim result == 0.0 or any number in @pricing.buckets[index] {
+  claim result == 0.0 or any number in @pricing.tally.buckets_of[index] {
     @pricing.charges(number, @first_recent, @shown.size)
   }
 
@@ -489,9 +479,8 @@ fn Draft.place<Item: Owned + Copy>(edit self, index: Size) {
   if @seating.seats[index] is not none {
     _ = @seating.release(index)
   } else {
-    @tally.add(@buckets[index], proof_only(@candidates[index].groups), @shown.size)
-    proof each_list_lasts(old @tally, @tally, @buckets, @candidates)
-    @pricing.add(index, @candidates, @shown.size)
+    @tally.add(index, @candidates, @shown.size)
+    @pricing.tally.add(index, @candidates, @shown.size)
   }
 
   proof seats_outlast_pick(old self, @seating, index)
@@ -514,12 +503,12 @@ fn Draft.breaches_by(self, index: Size) -> List<Breach> {
   proof breaches_are_real(self, index)
   position = @shown.size
   var breaches = List<Breach>()
-  for at, number in @buckets[index] {
+  for at, number in @tally.buckets_of[index] {
     invariant every breach in breaches {
       is_real_breach(breach, @tally.limits, entry, @shown, @tally.start)
     }
 
-    invariant every done in @buckets[index][..at] {
+    invariant every done in @tally.buckets_of[index][..at] {
       if @tally.is_broken(done, position) {
         any breach in breaches {
           breach.position == position
@@ -548,12 +537,12 @@ fn Draft.concessions_by(self, index: Size) -> List<Concession> {
   proved require index < @candidates.size
 
   claim never panics
-  claim @are_concessions_of(result, index, @pricing.buckets[index])
+  claim @are_concessions_of(result, index, @pricing.tally.buckets_of[index])
 
   position = @shown.size
   var concessions = List<Concession>()
-  for at, number in @pricing.buckets[index] {
-    invariant @are_concessions_of(concessions, index, @pricing.buckets[index][..at])
+  for at, number in @pricing.tally.buckets_of[index] {
+    invariant @are_concessions_of(concessions, index, @pricing.tally.buckets_of[index][..at])
 
     amount = @pricing.tally.overrun(number, position, Window.before(position, @first_recent))
     if amount > 0 {

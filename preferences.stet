@@ -8,8 +8,6 @@ type Pricing {
   preferences: List<Preference>,
   // Its limits are the preferences', in the same order.
   tally: Tally,
-  // The tally's buckets for each candidate.
-  buckets: List<List<Size>>,
 }
   claim @tally.limits.size == @preferences.size
   claim every number, preference in @preferences { @tally.limits[number] == preference.limit }
@@ -26,37 +24,10 @@ fn Pricing.new<Item: Owned>(
 
   claim identical(result.preferences, preferences)
   claim result.tally.start == shown.size and result.tally.end == end
-  claim result.lists(candidates) and result.tally.counts(shown, seats, candidates)
+  claim result.tally.agrees_with(shown, seats, candidates)
 
   limits = preferences.map(preference => preference.limit)
-  var tally = Tally { limits, start: shown.size, end }
-  buckets = tally.add_all(seats, candidates, shown)
-  Pricing { preferences, tally, buckets }
-}
-
-// Counts a candidate that had no seat at a position.
-fn Pricing.add<Item: Owned>(edit self, index: Size, candidates: [Candidate<Item>], position: Size) {
-  proved require index < candidates.size, @lists(candidates), @tally.is_open(position)
-
-  claim @tally.extends(old @tally) and @lists(candidates)
-  claim @tally.has_added(old @tally, candidates[index].groups, position)
-
-  @tally.add(@buckets[index], proof_only(candidates[index].groups), position)
-}
-
-fn Pricing.move_seats<Item: Owned>(
-  edit self,
-  seats: Map<Size, Size>,
-  candidates: [Candidate<Item>],
-  shown: [Candidate<Item>],
-) {
-  proved require @lists(candidates), @tally.counts_entries(shown)
-  proved require are_to_come(seats, candidates, shown)
-
-  claim @tally.extends(old @tally) and @lists(candidates)
-  claim @tally.counts(shown, seats, candidates)
-
-  @tally.move_seats(seats, @buckets, candidates, shown)
+  Pricing { preferences, tally: Tally.new(limits, seats, candidates, shown, end) }
 }
 
 fn Pricing.preference_of(self, number: Size) -> read Preference {
@@ -70,16 +41,20 @@ fn Pricing.preference_of(self, number: Size) -> read Preference {
 // What a candidate would be charged at a position. Each preference's amounts are added up before
 // they're priced, so that rounding doesn't depend on the order of the candidate's groups.
 fn Pricing.charge(self, index: Size, first_recent: Size, position: Size) -> F64 {
-  proved require index < @buckets.size, @tally.are_in_order(@buckets[index])
-  proved require every number in @buckets[index] { number < @tally.buckets.size }
+  proved require index < @tally.buckets_of.size, @tally.are_in_order(@tally.buckets_of[index])
+  proved require every number in @tally.buckets_of[index] { number < @tally.buckets.size }
   proved require first_recent <= position <= @tally.end
 
   claim never panics
   claim terminates
-  claim identical(result, @charge_for(@buckets[index], @preferences.size, first_recent, position))
-  claim result == 0.0 or any number in @buckets[index] { @charges(number, first_recent, position) }
+  claim identical(
+    result,
+    @charge_for(@tally.buckets_of[index], @preferences.size, first_recent, position),
+  )
+  claim result == 0.0
+    or any number in @tally.buckets_of[index] { @charges(number, first_recent, position) }
 
-  numbers = @buckets[index]
+  numbers = @tally.buckets_of[index]
   var charge = 0.0, at = 0
   for limit_number, preference in @preferences {
     invariant every i, number in numbers {
@@ -134,18 +109,18 @@ fn Pricing.note_charged(
   first_recent: Size,
   position: Size,
 ) {
-  proved require index < @buckets.size
-  proved require every number in @buckets[index] { number < @tally.buckets.size }
+  proved require index < @tally.buckets_of.size
+  proved require every number in @tally.buckets_of[index] { number < @tally.buckets.size }
   proved require first_recent <= position <= @tally.end
 
   claim every number: Size {
     charged.has(number)
       == ((old charged).has(number)
-        or (@buckets[index].has(number) and @charges(number, first_recent, position)))
+        or (@tally.buckets_of[index].has(number) and @charges(number, first_recent, position)))
   }
 
   window = Window.with_seats(first_recent)
-  for number in @buckets[index] {
+  for number in @tally.buckets_of[index] {
     if @preference_of(number).price > 0.0 and @tally.overrun(number, position, window) > 0 {
       charged.push_unique(number)
     }

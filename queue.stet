@@ -181,7 +181,7 @@ fn Draft.park(edit self) {
     setback = @setbacks[index] else break
     if @strain(index).caps == 0 { break }
 
-    @queue.park_first(@buckets[index], setback.full_buckets)
+    @queue.park_first(@tally.buckets_of[index], setback.full_buckets)
   }
 }
 
@@ -217,10 +217,10 @@ fn Draft.stir(edit self, placed: Size) {
 
   if @queue.watchers.is_empty() { return }
 
-  @queue.stirred.extend(@buckets[placed])
+  @queue.stirred.extend(@tally.buckets_of[placed])
   for limit in @tally.limits {
     if limit is :spaced(_, gap) and @seating.holders.get(@shown.size + gap) is some(held) {
-      @queue.stirred.extend(@buckets[held])
+      @queue.stirred.extend(@tally.buckets_of[held])
     }
   }
 }

@@ -4,7 +4,7 @@ pub module
 
 import json { Json }
 
-part demotions, draft, limits, measures, pins, preferences, queue, ranking, state, variety
+part demotions, draft, limits, measures, pins, preferences, queue, ranking, state, tally, variety
 part terms, terms/demotions, terms/limits, terms/pins, terms/preferences, terms/spacing
 part terms/variety
 part proofs/charging, proofs/conceding, proofs/counting, proofs/drafting, proofs/fitting

@@ -2,10 +2,6 @@
 
 part of varied
 
-spec fn Pricing.lists<Item: Owned>(self, candidates: [Candidate<Item>]) -> Bool {
-  @buckets.size == candidates.size and @tally.lists_each(@buckets, candidates)
-}
-
 // How far one more member of a bucket at this position would be over its limit, leaving out those
 // before `first_recent`.
 spec fn Tally.over_by(self, number: Size, first_recent: Int, position: Int) -> Int {
@@ -110,9 +106,9 @@ spec fn Pricing.reason_of(self, number: Size) -> Reason {
 
 // What a candidate would be charged at the next position.
 spec fn Draft.charge_of(self, index: Size) -> F64 {
-  if index >= @pricing.buckets.size { return 0.0 }
+  if index >= @pricing.tally.buckets_of.size { return 0.0 }
   @pricing.charge_for(
-    @pricing.buckets[index],
+    @pricing.tally.buckets_of[index],
     @pricing.preferences.size,
     @first_recent,
     @shown.size,
@@ -200,7 +196,7 @@ proof fn amounts_match_groups<Item: Owned>(
   spec tally = draft.pricing.tally
   spec groups = draft.candidates[index].groups
   spec limit = tally.limits[limit_number]
-  spec numbers = draft.pricing.buckets[index]
+  spec numbers = draft.pricing.tally.buckets_of[index]
   spec position = draft.shown.size
 
   decreases count
@@ -241,7 +237,7 @@ proof fn amount_is_real<Item: Owned>(draft: Draft<Item>, index: Size, limit_numb
 
   spec tally = draft.pricing.tally
   spec groups = draft.candidates[index].groups
-  spec numbers = draft.pricing.buckets[index]
+  spec numbers = draft.pricing.tally.buckets_of[index]
   spec limit = draft.pricing.preferences[limit_number].limit
   claim tally.amount_for(numbers, limit_number, draft.first_recent, draft.shown.size)
     == draft.setting().amount_over(limit, groups, draft.shown, draft.seating.holders)
@@ -256,7 +252,7 @@ proof fn charge_is_real<Item: Owned>(draft: Draft<Item>, index: Size, count: Siz
 
   claim identical(
     draft.pricing.charge_for(
-      draft.pricing.buckets[index],
+      draft.pricing.tally.buckets_of[index],
       count,
       draft.first_recent,
       draft.shown.size,

@@ -95,7 +95,7 @@ spec fn Draft.are_concessions_of(
 
 proof fn concessions_are_real<Item: Owned>(draft: Draft<Item>, index: Size, added: [Concession]) {
   require index < draft.candidates.size
-  require draft.are_concessions_of(added, index, draft.pricing.buckets[index])
+  require draft.are_concessions_of(added, index, draft.pricing.tally.buckets_of[index])
 
   spec entry = draft.candidates[index]
   spec preferences = draft.pricing.preferences
@@ -108,7 +108,7 @@ proof fn concessions_are_real<Item: Owned>(draft: Draft<Item>, index: Size, adde
   claim are_conceded(added, preferences, entry, draft.shown, draft.tally.start, draft.lookback)
 
   tally = draft.pricing.tally
-  prove tally.lists(draft.pricing.buckets[index], entry.groups)
+  prove tally.lists(draft.pricing.tally.buckets_of[index], entry.groups)
   prove every number, bucket in tally.buckets {
     every group in entry.groups {
       if bucket.limit.is_about(group.0) and bucket.group == group.1 {

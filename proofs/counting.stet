@@ -76,6 +76,7 @@ spec fn Tally.extends(self, earlier: Tally) -> Bool {
   @limits == earlier.limits
     and @start == earlier.start
     and @end == earlier.end
+    and identical(@buckets_of, earlier.buckets_of)
     and @buckets.size >= earlier.buckets.size
     and (every key, number in earlier.numbers { @numbers.get(key) == number })
     and every number, bucket in earlier.buckets {
@@ -139,6 +140,19 @@ spec fn Tally.is_open(self, position: Size) -> Bool {
   }
 }
 
+// The tally is the earlier one, with a member at the position in each of these buckets.
+spec fn Tally.is_adding(self, earlier: Tally, numbers: [Size], position: Size) -> Bool {
+  @extends(earlier)
+    and identical(@numbers, earlier.numbers)
+    and @buckets.size == earlier.buckets.size
+    and every number in 0..@buckets.size {
+      every at: Size {
+        @buckets[number].positions.has(at)
+          == (earlier.buckets[number].positions.has(at) or (at == position and numbers.has(number)))
+      }
+    }
+}
+
 // The tally is the earlier one, with one more member of each of these groups.
 spec fn Tally.has_added(self, earlier: Tally, groups: [Group], position: Size) -> Bool {
   every limit_number, limit in @limits {
@@ -164,11 +178,6 @@ spec fn Tally.has_only_before(self, earlier: Tally, position: Size) -> Bool {
   }
 }
 
-proof fn lists_last(earlier: Tally, tally: Tally, numbers: [Size], groups: [Group]) {
-  require tally.extends(earlier), earlier.lists(numbers, groups)
-  claim tally.lists(numbers, groups)
-}
-
 spec fn Tally.lists_each<Item: Owned>(
   self,
   lists: [List<Size>],
@@ -176,6 +185,21 @@ spec fn Tally.lists_each<Item: Owned>(
 ) -> Bool {
   lists.size <= candidates.size
     and every index, numbers in lists { @lists(numbers, candidates[index].groups) }
+}
+
+// `buckets_of` is right for every candidate.
+spec fn Tally.lists_all<Item: Owned>(self, candidates: [Candidate<Item>]) -> Bool {
+  @buckets_of.size == candidates.size and @lists_each(@buckets_of, candidates)
+}
+
+// All that the tally says is true of these entries, seats and candidates.
+spec fn Tally.agrees_with<Item: Owned>(
+  self,
+  shown: [Candidate<Item>],
+  seats: Map<Size, Size>,
+  candidates: [Candidate<Item>],
+) -> Bool {
+  @lists_all(candidates) and @counts(shown, seats, candidates)
 }
 
 proof fn each_list_lasts<Item: Owned>(

@@ -28,7 +28,7 @@ spec fn Draft.is_plain(self) -> Bool {
     and cost_nothing(@pricing.preferences)
     and @seating.holders.is_empty()
     and (every seat in @seating.seats { seat is none })
-    and (every buckets in @buckets { buckets.is_empty() })
+    and (every buckets in @tally.buckets_of { buckets.is_empty() })
     and every resemblance in @resemblances { resemblance.likeness == 0.0 }
 }
 
@@ -80,21 +80,21 @@ spec fn Draft.is_ahead(self, index: Size, other: Size) -> Bool {
 
 // No position is reserved for this candidate.
 spec fn Draft.is_free(self, index: Size) -> Bool {
-  index < @seating.seats.size and index < @buckets.size and @seating.seats[index] is none
+  index < @seating.seats.size and index < @tally.buckets_of.size and @seating.seats[index] is none
 }
 
 // At the next position, the chosen candidate breaks a cap only if the other does, fits the caps if
 // the other does, and fits all the limits if the other does.
 spec fn Draft.fits_as_well(self, chosen: Size, other: Size) -> Bool {
   position = @shown.size
-  chosen < @buckets.size
-    and other < @buckets.size
-    and (not @tally.breaks_a_cap(@buckets[chosen], position)
-      or @tally.breaks_a_cap(@buckets[other], position))
-    and (@tally.fits_caps(@buckets[chosen], position)
-      or not @tally.fits_caps(@buckets[other], position))
-    and (@tally.fits_all(@buckets[chosen], position)
-      or not @tally.fits_all(@buckets[other], position))
+  chosen < @tally.buckets_of.size
+    and other < @tally.buckets_of.size
+    and (not @tally.breaks_a_cap(@tally.buckets_of[chosen], position)
+      or @tally.breaks_a_cap(@tally.buckets_of[other], position))
+    and (@tally.fits_caps(@tally.buckets_of[chosen], position)
+      or not @tally.fits_caps(@tally.buckets_of[other], position))
+    and (@tally.fits_all(@tally.buckets_of[chosen], position)
+      or not @tally.fits_all(@tally.buckets_of[other], position))
 }
 
 // The candidate isn't pinned, and fits as well as any other that isn't.

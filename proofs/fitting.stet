@@ -45,12 +45,12 @@ proof fn room_is_real<Item: Owned>(draft: Draft<Item>, number: Size, group: Grou
 
 proof fn fit_is_real<Item: Owned>(draft: Draft<Item>, index: Size) {
   require index < draft.candidates.size
-  claim draft.tally.fits_caps(draft.buckets[index], draft.shown.size)
+  claim draft.tally.fits_caps(draft.tally.buckets_of[index], draft.shown.size)
     == draft.setting().fits_caps(draft.candidates[index].groups, draft.shown, draft.seating.holders)
-  claim draft.tally.fits_all(draft.buckets[index], draft.shown.size)
+  claim draft.tally.fits_all(draft.tally.buckets_of[index], draft.shown.size)
     == draft.setting().fits_all(draft.candidates[index].groups, draft.shown, draft.seating.holders)
 
-  prove draft.tally.lists(draft.buckets[index], draft.candidates[index].groups)
+  prove draft.tally.lists(draft.tally.buckets_of[index], draft.candidates[index].groups)
   prove every number, bucket in draft.tally.buckets {
     every group in draft.candidates[index].groups {
       if bucket.limit.is_about(group.0) and bucket.group == group.1 {
@@ -65,14 +65,14 @@ proof fn fit_is_real<Item: Owned>(draft: Draft<Item>, index: Size) {
 
 proof fn broken_cap_is_real<Item: Owned>(draft: Draft<Item>, index: Size) {
   require index < draft.candidates.size
-  claim draft.tally.breaks_a_cap(draft.buckets[index], draft.shown.size) == breaks_a_cap(
+  claim draft.tally.breaks_a_cap(draft.tally.buckets_of[index], draft.shown.size) == breaks_a_cap(
     draft.candidates[index].groups,
     draft.tally.limits,
     draft.shown,
     draft.tally.start,
   )
 
-  prove draft.tally.lists(draft.buckets[index], draft.candidates[index].groups)
+  prove draft.tally.lists(draft.tally.buckets_of[index], draft.candidates[index].groups)
 
   breaches_are_real(draft, index)
 }

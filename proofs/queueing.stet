@@ -52,7 +52,7 @@ spec fn Queue.adds_only_ahead(self, earlier: [Size], losers: [Size], rank: Size)
 }
 
 spec fn Draft.fits_caps(self, index: Size) -> Bool {
-  index < @buckets.size and @tally.fits_caps(@buckets[index], @shown.size)
+  index < @tally.buckets_of.size and @tally.fits_caps(@tally.buckets_of[index], @shown.size)
 }
 
 // The queue agrees with the seats and the tally.
@@ -129,7 +129,7 @@ proof fn queue_outlasts_pick<Item: Owned>(earlier: Draft<Item>, draft: Draft<Ite
   require earlier.is_queued(), draft.queue.has_removed(earlier.queue, winner)
   require identical(draft.candidates, earlier.candidates),
     identical(draft.setbacks, earlier.setbacks)
-  require draft.buckets == earlier.buckets, draft.tally.extends(earlier.tally)
+  require draft.tally.extends(earlier.tally)
   require earlier.queue.parked.is_empty() or draft.tally.stays_full(earlier.tally)
   require every other: Size {
     draft.waiting.has(other) == (other != winner and earlier.waiting.has(other))

@@ -3,7 +3,7 @@
 part of varied
 
 spec fn Draft.breaks(self, index: Size) -> Bool {
-  index < @buckets.size and @tally.breaks_a_cap(@buckets[index], @shown.size)
+  index < @tally.buckets_of.size and @tally.breaks_a_cap(@tally.buckets_of[index], @shown.size)
 }
 
 // The candidate is held for a pin past the end, and would break no cap at the next position.

@@ -221,7 +221,7 @@ proof fn full_buckets_hold_back<Item: Owned, E>(
   likeness: fn(Item, Item) -> F64 fails E,
 ) {
   require index < draft.candidates.size
-  claim every number in draft.buckets[index] {
+  claim every number in draft.tally.buckets_of[index] {
     number < draft.tally.buckets.size
       and (not draft.is_seated()
         or draft.tally.has_room(number, draft.shown.size)
@@ -250,7 +250,7 @@ proof fn charges_hold_back<Item: Owned, E>(
   likeness: fn(Item, Item) -> F64 fails E,
 ) {
   require index < draft.candidates.size
-  claim every number in draft.pricing.buckets[index] {
+  claim every number in draft.pricing.tally.buckets_of[index] {
     if draft.is_seated() and draft.pricing.charges(number, draft.first_recent, draft.shown.size) {
       draft.setting().holds_back(draft.pricing.reason_of(number), index, draft.shown, likeness)
     }

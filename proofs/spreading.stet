@@ -37,11 +37,11 @@ proof fn repeats_are_real<Item: Owned>(draft: Draft<Item>, index: Size, distance
 
   spec groups = draft.candidates[index].groups
   spec seats = draft.seating.holders
-  claim (any number in draft.buckets[index] {
+  claim (any number in draft.tally.buckets_of[index] {
     draft.tally.has_repeat_within(distance, number, draft.shown.size)
   }) == draft.setting().has_repeat_within(distance, groups, draft.shown, seats)
 
-  prove draft.tally.lists(draft.buckets[index], groups)
+  prove draft.tally.lists(draft.tally.buckets_of[index], groups)
   prove every number, bucket in draft.tally.buckets {
     every group in groups {
       if bucket.limit.is_about(group.0) and bucket.group == group.1 {
@@ -82,7 +82,7 @@ proof fn full_buckets_match_groups<Item: Owned>(
 
   spec groups = draft.candidates[index].groups
   spec limit = draft.tally.limits[limit_number]
-  spec numbers = draft.buckets[index]
+  spec numbers = draft.tally.buckets_of[index]
   spec position = draft.shown.size
 
   decreases count
@@ -131,7 +131,7 @@ proof fn full_buckets_match_limits<Item: Owned>(draft: Draft<Item>, index: Size,
 
   decreases count
 
-  claim draft.buckets[index].count(
+  claim draft.tally.buckets_of[index].count(
     number => tally.is_full_cap(number, position) and tally.buckets[number].limit_number < count
   )
     == tally.limits[..count].sum(
@@ -141,7 +141,7 @@ proof fn full_buckets_match_limits<Item: Owned>(draft: Draft<Item>, index: Size,
   if count > 0 {
     full_buckets_match_limits(draft, index, count - 1)
     full_buckets_match_groups(draft, index, count - 1, groups.size)
-    prove tally.lists(draft.buckets[index], groups)
+    prove tally.lists(draft.tally.buckets_of[index], groups)
   }
 }
 

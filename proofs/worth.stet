@@ -77,8 +77,8 @@ spec fn Draft.prefers<Item: Owned, E>(
 }
 
 spec fn Draft.strain_of(self, index: Size) -> Strain {
-  if index >= @buckets.size { return Strain {} }
-  @tally.strain(@buckets[index], @shown.size)
+  if index >= @tally.buckets_of.size { return Strain {} }
+  @tally.strain(@tally.buckets_of[index], @shown.size)
 }
 
 // The bid is one of these candidates', and none of them would strain the limits less.
@@ -112,7 +112,11 @@ spec fn Draft.wins<Item: Owned, E>(
 
 proof fn strains_are_measured<Item: Owned>(draft: Draft<Item>) {
   claim every index in draft.waiting {
-    draft.tally.is_measured_by(draft.strain_of(index), draft.buckets[index], draft.shown.size)
+    draft.tally.is_measured_by(
+      draft.strain_of(index),
+      draft.tally.buckets_of[index],
+      draft.shown.size,
+    )
   }
 }
 
