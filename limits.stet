@@ -61,3 +61,46 @@ fn Tally.strain(self, buckets: [Size], position: Size) -> Strain {
 
   strain
 }
+
+// The limits that a candidate breaks by going in the next position.
+fn Draft.breaches_by(self, index: Size) -> List<Breach> {
+  proved require index < @candidates.size
+
+  spec entry = @candidates[index]
+  claim every breach in result {
+    is_real_breach(breach, @tally.limits, entry, @shown, @tally.start)
+  }
+
+  claim are_reported(result, @tally.limits, entry, @shown, @tally.start)
+
+  proof breaches_are_real(self, index)
+  position = @shown.size
+  var breaches = List<Breach>()
+  for at, number in @tally.buckets_of[index] {
+    invariant every breach in breaches {
+      is_real_breach(breach, @tally.limits, entry, @shown, @tally.start)
+    }
+
+    invariant every done in @tally.buckets_of[index][..at] {
+      if @tally.is_broken(done, position) {
+        any breach in breaches {
+          breach.position == position
+            and breach.limit == @tally.buckets[done].limit
+            and breach.group == @tally.buckets[done].group
+        }
+      }
+    }
+
+    if @tally.is_breach(number, position) {
+      bucket = @tally.buckets[number]
+      breaches.push(Breach {
+        position,
+        id: @candidates[index].id,
+        limit: bucket.limit,
+        group: bucket.group,
+      })
+    }
+  }
+
+  breaches
+}

@@ -173,26 +173,6 @@ fn seat_pins<Item: Owned>(
   seating
 }
 
-// Takes away the seat of a candidate that's pinned past the end. Each with a lower pin moves back
-// one seat, so that they still come as late as they can.
-fn Seating.withdraw(edit self, early: Size) {
-  proved require @past_the_end.has(early), @seats[early] is not none, @are_in_order()
-
-  claim @has_withdrawn(old self, early)
-
-  var vacant = @release(early)
-  for rank in reverse 0..@past_the_end.size {
-    invariant @is_withdrawing(old self, early, vacant, rank)
-
-    index = @past_the_end[rank]
-    if @seats[index] is some(seat) and seat < vacant {
-      _ = @release(index)
-      @reserve(vacant, index)
-      vacant = seat
-    }
-  }
-}
-
 // The last position that isn't reserved, given that all those after `from` are.
 fn Seating.last_free(self, from: Int, start: Size, waiting: [Size]) -> Size {
   proved require start - 1 <= from < start + waiting.size

@@ -126,3 +126,30 @@ fn Pricing.note_charged(
     }
   }
 }
+
+// The preferences that a candidate is over by going in the next position.
+fn Draft.concessions_by(self, index: Size) -> List<Concession> {
+  proved require index < @candidates.size
+
+  claim never panics
+  claim @are_concessions_of(result, index, @pricing.tally.buckets_of[index])
+
+  position = @shown.size
+  var concessions = List<Concession>()
+  for at, number in @pricing.tally.buckets_of[index] {
+    invariant @are_concessions_of(concessions, index, @pricing.tally.buckets_of[index][..at])
+
+    amount = @pricing.tally.overrun(number, position, Window.before(position, @first_recent))
+    if amount > 0 {
+      concessions.push(Concession {
+        position,
+        id: @candidates[index].id,
+        preference: @pricing.preference_of(number),
+        group: @pricing.tally.buckets[number].group,
+        amount,
+      })
+    }
+  }
+
+  concessions
+}

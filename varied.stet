@@ -4,17 +4,18 @@ pub module
 
 import json { Json }
 
-part demotions, draft, limits, measures, pins, preferences, queue, ranking, state, tally, variety
+// The code. Start at draft.stet, which fills the page.
+part bidding, demotions, draft, limits, measures, past_the_end, pins, preferences, queue, ranking
+part state, tally, variety
+
+// The terms that the claims are written in.
 part terms, terms/demotions, terms/limits, terms/pins, terms/preferences, terms/spacing
 part terms/variety
+
+// The private lemmas, and the terms that only they and the private functions use.
 part proofs/charging, proofs/conceding, proofs/counting, proofs/drafting, proofs/fitting
-part proofs/forgetting
-part proofs/queueing
-part proofs/saving
-part proofs/seating
-part proofs/setbacks
-part proofs/spreading
-part proofs/worth
+part proofs/forgetting, proofs/queueing, proofs/saving, proofs/seating, proofs/setbacks
+part proofs/spreading, proofs/worth
 
 // One result that may be shown. The id says which results are the same from one page to the next.
 // A higher score is more relevant. The item is the caller's own, and is what likeness compares.
