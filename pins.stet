@@ -59,27 +59,33 @@ fn seat_pins<Item: Owned>(
     (result.seats[index] is not none) == is_held(candidate.id, pins, shown)
   }
 
+  var seating = sort_out_pins(pins, candidates, shown, waiting)
+  seating.seat_past_the_end(pins, candidates, shown, waiting)
+  seating
+}
+
+// Decides what becomes of each pin. One that can be kept gets its seat, and any other is missed.
+// Those that are past the end are also listed, but have no seats yet.
+fn sort_out_pins<Item: Owned>(
+  pins: [Pin],
+  candidates: [Candidate<Item>],
+  shown: [Candidate<Item>],
+  waiting: [Size],
+) -> Seating {
+  proved require are_consistent(pins), has_distinct_ids(candidates), has_distinct_ids(shown)
+  proved require are_unseen(waiting, candidates, shown),
+    waiting.size == unseen_count(candidates, shown)
+
+  claim are_missed(result.missed, pins, candidates, shown)
+  claim result.is_sorted_out(pins, candidates, shown.size, waiting)
+
   var seating = Seating { seats: List<Size?>.filled(candidates.size, none) }
   if pins.is_empty() { return seating }
 
-  var shown_at = Map<Str, Size>(), indexes = Map<Str, Size>()
-  for position, earlier in shown {
-    invariant every done in 0..position { shown_at.has(shown[done].id) }
-    invariant every id, at in shown_at { at < shown.size and shown[at].id == id }
-
-    shown_at[earlier.id] = position
-  }
-
-  for slot, index in waiting {
-    invariant every done in waiting[..slot] { indexes.get(candidates[done].id) == done }
-    invariant every id, found in indexes { waiting.has(found) and candidates[found].id == id }
-
-    indexes[candidates[index].id] = index
-  }
-
+  shown_at = positions_by_id(shown)
+  indexes = indexes_by_id(candidates, waiting)
   spec wanted = candidates.map(candidate => pinned_position(pins, candidate.id))
   list_end = shown.size + waiting.size
-  var past_the_end = List<Size>()
   in_order = pins.sorted_by(pin => pin.position)
   prove are_consistent(in_order)
   prove every pin in in_order { pinned_position(pins, pin.id) == pin.position }
@@ -96,20 +102,22 @@ fn seat_pins<Item: Owned>(
         and (at == in_order.size or position < in_order[at].position)
     }
 
-    invariant every index in past_the_end {
+    invariant every index in seating.past_the_end {
       waiting.has(index)
         and wanted[index] >= list_end
         and (at == in_order.size or wanted[index] < in_order[at].position)
     }
 
-    invariant every a in 0..past_the_end.size {
-      every b in 0..a { wanted[past_the_end[b]] < wanted[past_the_end[a]] }
+    invariant every a in 0..seating.past_the_end.size {
+      every b in 0..a {
+        wanted[seating.past_the_end[b]] < wanted[seating.past_the_end[a]]
+      }
     }
 
     invariant every done in 0..at {
       every index in waiting {
         if candidates[index].id == in_order[done].id and in_order[done].position >= shown.size {
-          seating.seats[index] is not none or past_the_end.has(index)
+          seating.seats[index] is not none or seating.past_the_end.has(index)
         }
       }
     }
@@ -129,7 +137,7 @@ fn seat_pins<Item: Owned>(
         seating.miss(pin, :position_passed)
       } else if pin.position >= list_end {
         seating.miss(pin, :too_few_results)
-        past_the_end.push(index)
+        seating.past_the_end.push(index)
       } else {
         seating.reserve(pin.position, index)
       }
@@ -138,56 +146,39 @@ fn seat_pins<Item: Owned>(
     }
   }
 
-  prove every index in waiting {
-    if wanted[index] >= shown.size { seating.seats[index] is not none or past_the_end.has(index) }
-  }
-
-  // These take the last free positions. That's as near as they can get, and holds them back in case
-  // a later call brings enough candidates.
-  var position = list_end - 1
-  for left, index in reverse past_the_end {
-    invariant seating.seats.size == candidates.size and shown.size - 1 <= position < list_end
-    invariant every later in position + 1..list_end { seating.holders.has(later) }
-    invariant every at in 0..left { seating.seats[past_the_end[at]] is none }
-    invariant every at in left..past_the_end.size { seating.seats[past_the_end[at]] is not none }
-    invariant every seat, holder in seating.holders {
-      waiting.has(holder)
-        and shown.size <= seat < list_end
-        and wanted[holder] >= shown.size
-        and is_seat(seat, wanted[holder], seating.holders, wanted, list_end)
-    }
-
-    invariant every _, holder in seating.holders {
-      left == 0 or not list_end <= wanted[holder] <= wanted[past_the_end[left - 1]]
-    }
-
-    invariant every other in waiting {
-      if shown.size <= wanted[other] < list_end { seating.seats[other] is not none }
-    }
-
-    position = seating.last_free(position, shown.size, waiting)
-    seating.reserve(position, index)
-  }
-
-  seating.past_the_end = past_the_end
   seating
 }
 
-// The last position that isn't reserved, given that all those after `from` are.
-fn Seating.last_free(self, from: Int, start: Size, waiting: [Size]) -> Size {
-  proved require start - 1 <= from < start + waiting.size
-  proved require every later in from + 1..start + waiting.size { @holders.has(later) }
-  proved require every _, index in @holders { waiting.has(index) }
-  proved require any index in waiting { index < @seats.size and @seats[index] is none }
+fn positions_by_id<Item: Owned>(shown: [Candidate<Item>]) -> Map<Str, Size> {
+  claim every earlier in shown { result.has(earlier.id) }
+  claim every id, at in result { at < shown.size and shown[at].id == id }
 
-  claim start <= result <= from and not @holders.has(result)
-  claim every later in result + 1..start + waiting.size { @holders.has(later) }
+  var positions = Map<Str, Size>()
+  for position, earlier in shown {
+    invariant every done in 0..position { positions.has(shown[done].id) }
+    invariant every id, at in positions { at < shown.size and shown[at].id == id }
 
-  proof full_seating_seats_all(self, start, waiting)
-  var position = from
-  while @holders.has(position) { position -= 1 }
+    positions[earlier.id] = position
+  }
 
-  position
+  positions
+}
+
+fn indexes_by_id<Item: Owned>(candidates: [Candidate<Item>], waiting: [Size]) -> Map<Str, Size> {
+  proved require has_distinct_ids(candidates), every index in waiting { index < candidates.size }
+
+  claim every index in waiting { result.get(candidates[index].id) == index }
+  claim every id, index in result { waiting.has(index) and candidates[index].id == id }
+
+  var indexes = Map<Str, Size>()
+  for slot, index in waiting {
+    invariant every done in waiting[..slot] { indexes.get(candidates[done].id) == done }
+    invariant every id, found in indexes { waiting.has(found) and candidates[found].id == id }
+
+    indexes[candidates[index].id] = index
+  }
+
+  indexes
 }
 
 fn Seating.reserve(edit self, position: Size, index: Size) {

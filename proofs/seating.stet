@@ -19,6 +19,30 @@ proof fn full_seating_seats_all(seating: Seating, start: Int, waiting: [Size]) {
   }
 }
 
+// Just the pins that can be kept have their seats, and those past the end are listed in order.
+spec fn Seating.is_sorted_out<Item: Owned>(
+  self,
+  pins: [Pin],
+  candidates: [Candidate<Item>],
+  start: Size,
+  waiting: [Size],
+) -> Bool {
+  wanted = candidates.map(candidate => pinned_position(pins, candidate.id))
+  list_end = start + waiting.size
+  @seats.size == candidates.size
+    and (every position, index in @holders {
+      waiting.has(index) and start <= position < list_end and position == wanted[index]
+    })
+    and (every index in @past_the_end { waiting.has(index) and wanted[index] >= list_end })
+    and (every a in 0..@past_the_end.size {
+      every b in 0..a { wanted[@past_the_end[b]] < wanted[@past_the_end[a]] }
+    })
+    and every index in waiting {
+      index < wanted.size
+        and (wanted[index] < start or @seats[index] is not none or @past_the_end.has(index))
+    }
+}
+
 // `past_the_end` has just what its name says, in order, and misses no one that has a seat.
 spec fn Seating.lists_late<Item: Owned>(
   self,
