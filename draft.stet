@@ -149,38 +149,19 @@ fn Draft.fill<Item: Owned + Copy, E>(edit self, likeness: fn(Item, Item) -> F64 
 
   usual = @seating.holders.get(@shown.size) else @choose(likeness)
   winner = @cap_saver(usual) else usual
-  spec entry = @candidates[winner]
-  proof choice_may_go(self, usual, winner)
-  proof savers_find_none_parked(self, usual, winner)
-  proof choice_is_due(self, usual, winner)
-  proof choice_is_unavoidable(self, usual, winner)
-  proof choice_is_spread(self, winner)
-  proof setbacks_stay_true(self, entry, likeness)
+  proof winner_keeps_promises(self, usual, winner, likeness)
+
   losers = @losers_to(winner)
-  prove losers.is_empty() or @is_ahead(losers[0], winner)
-  prove not (old self).is_plain() or losers.is_empty()
   @pass_over(losers, winner, likeness)
+  proof losers_are_noted(old @setbacks, self, losers, winner)
 
-  proof plain_order_grows(self)
-  proof overtakes_those_ahead(self, winner)
-  proof if (old self).has_notes() {
-    notes_grow(old @setbacks, @setbacks, losers, @candidates, @shown, entry, @tally.start)
-  }
-
-  proof choice_is_fair(self, winner)
-  proof soundness_grows(@setting(), @shown, entry)
-  proof choice_is_best(self, winner, likeness)
-  proof best_grows(@setting(), @shown, entry, likeness)
-  proof truth_lasts(@resemblances, @candidates, @shown, entry, @lookback, likeness)
-  prove @is_queued()
-  prove not (old self).is_plain() or (@is_plain() and winner == @waiting[0])
   spec unplaced = self
   @queue.remove(winner, is_bidder: @seating.seats[winner] is none)
   if winner != usual { @unseat(winner) }
   @place(winner)
+  proof records_outlast_pick(unplaced, self, winner, likeness)
   proof queue_outlasts_pick(unplaced, self, winner)
   @stir(winner)
-  proof setbacks_survive(unplaced, self, likeness)
 }
 
 // Gives the next position to a candidate.

@@ -77,6 +77,7 @@ fn Draft.losers_to(edit self, winner: Size) -> List<Size> {
   proved require @is_queued(), @waiting.has(winner)
 
   claim every index in result { @is_ahead(index, winner) }
+  claim if winner == @waiting[0] { result.is_empty() }
   claim every index in @waiting {
     if @setbacks[index] is none and not result.has(index) {
       not @is_ahead(index, winner) and @queue.is_unpassed(index)
@@ -96,6 +97,7 @@ fn Draft.losers_to(edit self, winner: Size) -> List<Size> {
     @queue.pass_bidders(edit losers, rank)
   }
 
+  prove losers.is_empty() or @is_ahead(losers[0], winner)
   losers
 }
 

@@ -13,9 +13,9 @@ part terms, terms/demotions, terms/limits, terms/pins, terms/preferences, terms/
 part terms/variety
 
 // The private lemmas, and the terms that only they and the private functions use.
-part proofs/charging, proofs/conceding, proofs/counting, proofs/drafting, proofs/fitting
-part proofs/forgetting, proofs/queueing, proofs/saving, proofs/seating, proofs/setbacks
-part proofs/spreading, proofs/worth
+part proofs/charging, proofs/conceding, proofs/counting, proofs/drafting, proofs/filling
+part proofs/fitting, proofs/forgetting, proofs/queueing, proofs/saving, proofs/seating
+part proofs/setbacks, proofs/spreading, proofs/worth
 
 // One result that may be shown. The id says which results are the same from one page to the next.
 // A higher score is more relevant. The item is the caller's own, and is what likeness compares.

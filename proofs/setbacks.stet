@@ -200,21 +200,6 @@ proof fn setbacks_stay_true<Item: Owned, E>(
   }
 }
 
-// Adding members to a tally doesn't change what its buckets are about.
-proof fn setbacks_survive<Item: Owned, E>(
-  earlier: Draft<Item>,
-  draft: Draft<Item>,
-  likeness: fn(Item, Item) -> F64 fails E,
-) {
-  require draft.tally.extends(earlier.tally),
-    draft.pricing.tally.extends(earlier.pricing.tally),
-    identical(draft.setbacks, earlier.setbacks),
-    identical(draft.setting(), earlier.setting())
-  claim if earlier.has_true_setbacks(draft.shown, likeness) {
-    draft.has_true_setbacks(draft.shown, likeness)
-  }
-}
-
 proof fn full_buckets_hold_back<Item: Owned, E>(
   draft: Draft<Item>,
   index: Size,
