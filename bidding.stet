@@ -30,9 +30,7 @@ fn Draft.choose<Item: Owned, E>(edit self, likeness: fn(Item, Item) -> F64 fails
   proof some_candidate_is_free(self)
   proof ranks_are_real(self)
   var best = @best_bid(likeness)
-  fits_caps = best is some(leader) and leader.strain.caps == 0
-  if not fits_caps and not @queue.parked.is_empty() {
-    @queue.unpark()
+  if @queue.unpark_for(best) {
     proof ranks_are_real(self)
     best = @best_bid(likeness)
   }
@@ -40,9 +38,7 @@ fn Draft.choose<Item: Owned, E>(edit self, likeness: fn(Item, Item) -> F64 fails
   bid = best else panic("an unpinned candidate is waiting for each free position")
   proof parked_ones_lose(self, bid)
   proof best_bidder_wins(self, bid, likeness)
-
-  // With variety on, the likeness is asked about those that are over a cap too, and may fail.
-  if fits_caps and @variety == 0.0 { @park() }
+  @park_behind(bid)
   bid.index
 }
 

@@ -156,7 +156,7 @@ fn Draft.fill<Item: Owned + Copy, E>(edit self, likeness: fn(Item, Item) -> F64 
   proof losers_are_noted(old @setbacks, self, losers, winner)
 
   spec unplaced = self
-  @queue.remove(winner, is_bidder: @seating.seats[winner] is none)
+  @queue.remove(winner)
   if winner != usual { @unseat(winner) }
   @place(winner)
   proof records_outlast_pick(unplaced, self, winner, likeness)

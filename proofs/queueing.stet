@@ -2,7 +2,9 @@
 
 part of varied
 
-spec fn Queue.has(self, index: Size) -> Bool { index < @is_waiting.size and @is_waiting[index] }
+spec fn Queue.has(self, index: Size) -> Bool {
+  index < @standings.size and @standings[index] != :shown
+}
 
 spec fn Queue.is_free(self, index: Size) -> Bool { @parked.has(index) or @bidders.has(index) }
 
