@@ -106,9 +106,9 @@ fn Tally.note_full(self, edit full: List<Size>, buckets: [Size], position: Size)
   }
 }
 
-// Returns the demotions of these candidates, in the same order.
-fn Draft.demotions(self, indexes: [Size], pins: [Pin]) -> List<Demotion> {
-  proved require @has_notes(), are_unseen(indexes, @candidates, @shown[..@tally.start])
+// Returns the demotions, most relevant first.
+fn Draft.demotions(self, pins: [Pin]) -> List<Demotion> {
+  proved require @has_notes(), @ranks_the_unseen()
   proved require identical(@pins, pins), are_consistent(pins)
 
   claim never panics
@@ -119,8 +119,8 @@ fn Draft.demotions(self, indexes: [Size], pins: [Pin]) -> List<Demotion> {
   proof overtaken_were_unseen(@candidates, @shown, @tally.start)
   pinned = Map.of(pins, pin => (pin.id, pin.position))
   var demotions = List<Demotion>()
-  for at, index in indexes {
-    invariant every done in indexes[..at] {
+  for at, index in @queue.ranking {
+    invariant every done in @queue.ranking[..at] {
       if @setbacks[done] is some(noted) {
         any demotion in demotions {
           demotion.id == @candidates[done].id and demotion.position == noted.position

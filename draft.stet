@@ -18,7 +18,7 @@ type Draft<Item: Owned> {
   waiting: ProofOnly<List<Size>>,
   queue: Queue,
   // Where the list would end, once they had all been shown.
-  list_end: ProofOnly<Size>,
+  list_end: Size,
   seating: Seating,
   tally: Tally,
   pricing: Pricing,
@@ -96,7 +96,7 @@ fn Draft.new(
   claim if rules.are_plain() { result.is_plain() }
   claim are_missed(result.seating.missed, rules.pins, candidates, old shown)
   claim identical(result.pins, rules.pins) and result.is_seated()
-  claim result.is_queued() and result.queue.ranking == result.waiting
+  claim result.is_queued() and result.ranks_the_unseen()
 
   waiting = rank_unseen(candidates, shown)
   seating = seat_pins(rules.pins, candidates, shown, waiting)
@@ -109,7 +109,7 @@ fn Draft.new(
     lookback: rules.lookback,
     first_recent: first_recent_at(shown.size, rules.lookback),
     pins: proof_only(rules.pins),
-    list_end: proof_only(shown.size + waiting.size),
+    list_end: shown.size + waiting.size,
     shown,
     waiting: proof_only(waiting),
     queue: Queue.new(waiting, seating.seats),
@@ -123,6 +123,16 @@ fn Draft.new(
 
 fn first_recent_at(position: Size, lookback: Size?) -> Size {
   if lookback is some(count) { max(position - count, 0) } else { 0 }
+}
+
+fn Draft.is_full(self) -> Bool { @shown.size == @tally.end }
+
+// How many candidates are yet to be shown.
+fn Draft.remaining(self) -> Size {
+  claim never panics
+  claim result == @waiting.size
+
+  @list_end - @shown.size
 }
 
 // Fills the next position.

@@ -323,16 +323,16 @@ pub fn next_page<Item: Owned + Copy, E>(
   check_pins(rules.pins)
   var draft = Draft.new(candidates, rules, take after.shown)
   start = draft.shown.size
-  unseen = draft.queue.ranking.size
   spec setting = draft.setting()
-  for position in start..start + min(rules.page_size, unseen) {
-    invariant draft.shown.size == position and position + draft.waiting.size == start + unseen
+  while not draft.is_full() {
     invariant identical(draft.setting(), setting) and draft.is_seated() and draft.is_sound()
-    invariant draft.is_sound_for(likeness) and draft.is_queued()
-    invariant are_unseen(draft.queue.ranking, candidates, draft.shown[..start])
+    invariant draft.is_sound_for(likeness) and draft.is_queued() and draft.ranks_the_unseen()
+    invariant identical(draft.shown[..start], old after.shown)
     invariant if rules.are_plain() {
       draft.is_plain() and are_most_relevant(draft.shown, candidates, start)
     }
+
+    decreases setting.end - draft.shown.size
 
     // A refusal names an entry of this page, and no earlier page had that id.
     prove every earlier in old after.shown { not draft.has_on_page(earlier.id) }
@@ -342,11 +342,12 @@ pub fn next_page<Item: Owned + Copy, E>(
   proof due_entries_keep_pins(setting, draft.shown)
   proof best_are_within_charges(setting, draft.shown, likeness)
 
-  demotions = draft.demotions(draft.queue.ranking, rules.pins)
+  demotions = draft.demotions(rules.pins)
   proof given_reasons_are_true(draft, demotions, likeness)
 
   // If anything remains, the first that's waiting is a candidate that hasn't been shown.
   prove draft.waiting.is_empty() or not has_id(draft.shown, candidates[draft.waiting[0]].id)
+  remaining = draft.remaining()
   Page {
     start,
     entries: copy draft.shown[start..],
@@ -354,7 +355,7 @@ pub fn next_page<Item: Owned + Copy, E>(
     breaches: take draft.breaches,
     concessions: take draft.concessions,
     missed_pins: take draft.seating.missed,
-    remaining: start + unseen - draft.shown.size,
+    remaining,
     next: State { shown: take draft.shown },
   }
 }

@@ -57,6 +57,11 @@ spec fn Draft.fits_caps(self, index: Size) -> Bool {
   index < @tally.buckets_of.size and @tally.fits_caps(@tally.buckets_of[index], @shown.size)
 }
 
+// The queue's ranking has just the candidates that no earlier page showed.
+spec fn Draft.ranks_the_unseen(self) -> Bool {
+  are_unseen(@queue.ranking, @candidates, @shown[..@tally.start])
+}
+
 // The queue agrees with the seats and the tally.
 spec fn Draft.is_listed(self) -> Bool {
   @queue.lists(@waiting, @seating.seats)
