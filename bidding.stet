@@ -140,13 +140,13 @@ inline fn Draft.charge(self, index: Size) -> F64 {
   claim never panics
   claim identical(result, @charge_of(index))
   claim result == 0.0 or any number in @pricing.tally.buckets_of[index] {
-    @pricing.charges(number, @first_recent, @shown.size)
+    @pricing.charges(number, @forgotten, @shown.size)
   }
 
   if @pricing.preferences.is_empty() {
     0.0
   } else {
-    @pricing.charge(index, @first_recent, @shown.size)
+    @pricing.charge(index, @forgotten, @shown.size)
   }
 }
 
@@ -159,7 +159,7 @@ fn Draft.known_worth(self, index: Size, charge: F64) -> F64 {
 
   closest = @resemblances[index]
   score = @candidates[index].score
-  if closest.position < @first_recent { return score - charge }
+  if closest.position < @forgotten { return score - charge }
   worth_after(closest, score, @variety, charge)
 }
 
@@ -176,7 +176,7 @@ fn Draft.compare<Item: Owned, E>(
   claim if fails Problem.likeness_not_finite(_, id) { (old self).has_on_page(id) }
   claim if @variety == 0.0 { identical(self, old self) }
   claim if succeeds and floor is none and @variety > 0.0 {
-    @resemblances[index].compared >= @shown.size and @resemblances[index].is_recent(@first_recent)
+    @resemblances[index].compared >= @shown.size and @resemblances[index].is_recent(@forgotten)
   }
 
   claim if succeeds and (old self).knows(likeness) { @knows(likeness) }
@@ -191,7 +191,7 @@ fn Draft.compare<Item: Owned, E>(
       @candidates[index],
       @shown,
       @tally.start,
-      @first_recent,
+      @forgotten,
       @variety,
       charge,
       floor,
@@ -200,7 +200,7 @@ fn Draft.compare<Item: Owned, E>(
   }
 
   prove if (old self).knows(likeness) {
-    @resemblances[index].is_true(@candidates[index].item, @shown, @first_recent, likeness)
+    @resemblances[index].is_true(@candidates[index].item, @shown, @forgotten, likeness)
   }
 
   proof known_worth_is_a_bound(self, index, likeness)

@@ -66,7 +66,7 @@ fn Draft.pass_over<Item: Owned, E>(
       proof resemblance_holds_back(self, index, winner, likeness)
       proof charges_hold_back(self, index, likeness)
       if charge > 0.0 {
-        @pricing.note_charged(edit setback.charged_buckets, index, @first_recent, position)
+        @pricing.note_charged(edit setback.charged_buckets, index, @forgotten, position)
       }
 
       // Each charge that was just noted is a true reason.

@@ -8,9 +8,9 @@ type Draft<Item: Owned> {
   candidates: [Candidate<Item>],
   variety: Variety,
   lookback: Size?,
-  // At the next position, the entries before this one are forgotten. It's kept since every bid
-  // asks.
-  first_recent: Size,
+  // How many entries are forgotten at the next position, which is also the position of the first
+  // recent one. It's kept since every bid asks.
+  forgotten: Size,
   pins: ProofOnly<List<Pin>>,
   // The earlier pages, and then this one so far.
   shown: List<Candidate<Item>>,
@@ -40,7 +40,7 @@ type Draft<Item: Owned> {
   claim every a in 0..@waiting.size {
     every b in 0..a { @waiting[a] != @waiting[b] }
   }
-  claim @first_recent == forgotten_count(@shown.size, @lookback)
+  claim @forgotten == forgotten_count(@shown.size, @lookback)
   claim @list_end == @shown.size + @waiting.size and @tally.end <= @list_end
   claim every at in @tally.start..@shown.size {
     any candidate in @candidates { identical(@shown[at], candidate) }
@@ -107,7 +107,7 @@ fn Draft.new(
     candidates,
     variety: rules.variety,
     lookback: rules.lookback,
-    first_recent: first_recent_at(shown.size, rules.lookback),
+    forgotten: count_forgotten(shown.size, rules.lookback),
     pins: proof_only(rules.pins),
     list_end: shown.size + waiting.size,
     shown,
@@ -121,7 +121,9 @@ fn Draft.new(
   }
 }
 
-fn first_recent_at(position: Size, lookback: Size?) -> Size {
+fn count_forgotten(position: Size, lookback: Size?) -> Size {
+  claim result == forgotten_count(position, lookback)
+
   if lookback is some(count) { max(position - count, 0) } else { 0 }
 }
 
@@ -221,5 +223,5 @@ fn Draft.place<Item: Owned + Copy>(edit self, index: Size) {
   proof seats_outlast_pick(old self, @seating, index)
   @waiting = proof_only(@waiting.without(@waiting.find(index) else 0))
   @shown.push(@candidates[index])
-  @first_recent = first_recent_at(@shown.size, @lookback)
+  @forgotten = count_forgotten(@shown.size, @lookback)
 }

@@ -3,7 +3,7 @@
 part of varied
 
 // The preferences have a tally of their own, so that they can have no part in what fits. It
-// keeps every entry, and each question put to it leaves out those before `first_recent`.
+// keeps every entry, and each question put to it leaves out the forgotten ones.
 type Pricing {
   preferences: List<Preference>,
   // Its limits are the preferences', in the same order.
@@ -40,19 +40,19 @@ fn Pricing.preference_of(self, number: Size) -> read Preference {
 
 // What a candidate would be charged at a position. Each preference's amounts are added up before
 // they're priced, so that rounding doesn't depend on the order of the candidate's groups.
-fn Pricing.charge(self, index: Size, first_recent: Size, position: Size) -> F64 {
+fn Pricing.charge(self, index: Size, forgotten: Size, position: Size) -> F64 {
   proved require index < @tally.buckets_of.size, @tally.are_in_order(@tally.buckets_of[index])
   proved require every number in @tally.buckets_of[index] { number < @tally.buckets.size }
-  proved require first_recent <= position <= @tally.end
+  proved require forgotten <= position <= @tally.end
 
   claim never panics
   claim terminates
   claim identical(
     result,
-    @charge_for(@tally.buckets_of[index], @preferences.size, first_recent, position),
+    @charge_for(@tally.buckets_of[index], @preferences.size, forgotten, position),
   )
   claim result == 0.0
-    or any number in @tally.buckets_of[index] { @charges(number, first_recent, position) }
+    or any number in @tally.buckets_of[index] { @charges(number, forgotten, position) }
 
   numbers = @tally.buckets_of[index]
   var charge = 0.0, at = 0
@@ -62,7 +62,7 @@ fn Pricing.charge(self, index: Size, first_recent: Size, position: Size) -> F64 
     }
 
     // The charge so far is that of the earlier preferences.
-    invariant identical(charge, @charge_for(numbers, limit_number, first_recent, position))
+    invariant identical(charge, @charge_for(numbers, limit_number, forgotten, position))
 
     var amount: i128 = 0
     while at < numbers.size and @tally.buckets[numbers[at]].limit_number == limit_number {
@@ -75,16 +75,16 @@ fn Pricing.charge(self, index: Size, first_recent: Size, position: Size) -> F64 
         }
       }
 
-      invariant amount == @tally.amount_for(numbers[..at], limit_number, first_recent, position)
+      invariant amount == @tally.amount_for(numbers[..at], limit_number, forgotten, position)
       invariant amount == 0
         or preference.price == 0.0
-        or any number in numbers { @charges(number, first_recent, position) }
+        or any number in numbers { @charges(number, forgotten, position) }
 
-      amount += @tally.overrun(numbers[at], position, Window.with_seats(first_recent))
+      amount += @tally.overrun(numbers[at], position, Window.with_seats(forgotten))
       at += 1
     }
 
-    prove amount == @tally.amount_for(numbers, limit_number, first_recent, position)
+    prove amount == @tally.amount_for(numbers, limit_number, forgotten, position)
     charge += preference.cost_of(amount)
   }
 
@@ -106,20 +106,20 @@ fn Pricing.note_charged(
   self,
   edit charged: List<Size>,
   index: Size,
-  first_recent: Size,
+  forgotten: Size,
   position: Size,
 ) {
   proved require index < @tally.buckets_of.size
   proved require every number in @tally.buckets_of[index] { number < @tally.buckets.size }
-  proved require first_recent <= position <= @tally.end
+  proved require forgotten <= position <= @tally.end
 
   claim every number: Size {
     charged.has(number)
       == ((old charged).has(number)
-        or (@tally.buckets_of[index].has(number) and @charges(number, first_recent, position)))
+        or (@tally.buckets_of[index].has(number) and @charges(number, forgotten, position)))
   }
 
-  window = Window.with_seats(first_recent)
+  window = Window.with_seats(forgotten)
   for number in @tally.buckets_of[index] {
     if @preference_of(number).price > 0.0 and @tally.overrun(number, position, window) > 0 {
       charged.push_unique(number)
@@ -139,7 +139,7 @@ fn Draft.concessions_by(self, index: Size) -> List<Concession> {
   for at, number in @pricing.tally.buckets_of[index] {
     invariant @are_concessions_of(concessions, index, @pricing.tally.buckets_of[index][..at])
 
-    amount = @pricing.tally.overrun(number, position, Window.before(position, @first_recent))
+    amount = @pricing.tally.overrun(number, position, Window.before(position, @forgotten))
     if amount > 0 {
       concessions.push(Concession {
         position,

@@ -15,30 +15,30 @@ fn Resemblance.catch_up<Item: Owned, E>(
   candidate: Candidate<Item>,
   shown: [Candidate<Item>],
   start: Size,
-  first_recent: Size,
+  forgotten: Size,
   variety: Variety,
   charge: F64,
   floor: F64?,
   likeness: fn(Item, Item) -> F64 fails E,
 ) fails Problem | E {
-  proved require start <= shown.size, first_recent <= shown.size, @is_within(shown.size)
+  proved require start <= shown.size, forgotten <= shown.size, @is_within(shown.size)
 
   claim if is_always_finite(likeness) { succeeds }
   claim if fails Problem.likeness_not_finite(_, id) { has_id(shown[start..], id) }
   claim @is_within(shown.size)
-  claim if (old self).is_true(candidate.item, shown, first_recent, likeness) {
-    @is_true(candidate.item, shown, first_recent, likeness)
+  claim if (old self).is_true(candidate.item, shown, forgotten, likeness) {
+    @is_true(candidate.item, shown, forgotten, likeness)
   }
 
-  claim if succeeds { @is_recent(first_recent) }
+  claim if succeeds { @is_recent(forgotten) }
   claim if succeeds {
     @compared >= shown.size
       or (floor is some(lowest)
-        and @position >= first_recent
+        and @position >= forgotten
         and worth_after(self, candidate.score, variety, charge) <= lowest)
   }
 
-  if @position < first_recent { @forget(candidate, shown, start, first_recent, likeness) }
+  if @position < forgotten { @forget(candidate, shown, start, forgotten, likeness) }
   for position in @compared..shown.size {
     found = finite_likeness(candidate, shown, position, start, likeness)
     @compared = position + 1
@@ -58,23 +58,23 @@ fn Resemblance.forget<Item: Owned, E>(
   candidate: Candidate<Item>,
   shown: [Candidate<Item>],
   start: Size,
-  first_recent: Size,
+  forgotten: Size,
   likeness: fn(Item, Item) -> F64 fails E,
 ) fails Problem | E {
-  proved require start <= shown.size, first_recent <= shown.size, @is_within(shown.size)
+  proved require start <= shown.size, forgotten <= shown.size, @is_within(shown.size)
 
   claim if is_always_finite(likeness) { succeeds }
   claim if fails Problem.likeness_not_finite(_, id) { has_id(shown[start..], id) }
   claim @is_within(shown.size)
-  claim if succeeds { @is_recent(first_recent) and @compared >= first_recent }
-  claim if (old self).is_true(candidate.item, shown, first_recent, likeness) {
-    @is_true(candidate.item, shown, first_recent, likeness)
+  claim if succeeds { @is_recent(forgotten) and @compared >= forgotten }
+  claim if (old self).is_true(candidate.item, shown, forgotten, likeness) {
+    @is_true(candidate.item, shown, forgotten, likeness)
   }
 
-  var closest = Resemblance { compared: max(@compared, first_recent) }
-  for position in first_recent..@compared {
+  var closest = Resemblance { compared: max(@compared, forgotten) }
+  for position in forgotten..@compared {
     invariant Resemblance { ..closest, compared: position }.is_true(
-      candidate.item, shown, first_recent, likeness,
+      candidate.item, shown, forgotten, likeness,
     )
 
     // None of them is more alike than the forgotten one.

@@ -2,9 +2,9 @@
 
 part of varied
 
-// How far one more member of a bucket at this position would be over its limit, leaving out those
-// before `first_recent`.
-spec fn Tally.over_by(self, number: Size, first_recent: Int, position: Int) -> Int {
+// How far one more member of a bucket at this position would be over its limit, counting the
+// recent members and the seats.
+spec fn Tally.over_by(self, number: Size, forgotten: Int, position: Int) -> Int {
   opaque
 
   claim result >= 0
@@ -13,41 +13,39 @@ spec fn Tally.over_by(self, number: Size, first_recent: Int, position: Int) -> I
   positions = @buckets[number].positions
   match @buckets[number].limit {
     :per_page(_, most) =>
-      max(positions.count(at => max(@start, first_recent) <= at < @end) + 1 - most, 0)
-    :in_total(_, most) => max(positions.count(at => at >= first_recent) + 1 - most, 0)
-    :spaced(_, gap) => shortfall(positions, gap, first_recent, position)
+      max(positions.count(at => max(@start, forgotten) <= at < @end) + 1 - most, 0)
+    :in_total(_, most) => max(positions.count(at => at >= forgotten) + 1 - most, 0)
+    :spaced(_, gap) => shortfall(positions, gap, forgotten, position)
   }
 }
 
-spec fn has_one_at(positions: [Size], first_recent: Int, position: Int, distance: Int) -> Bool {
+spec fn has_one_at(positions: [Size], forgotten: Int, position: Int, distance: Int) -> Bool {
   any at in positions {
-    at >= first_recent and (at == position - distance or at == position + distance)
+    at >= forgotten and (at == position - distance or at == position + distance)
   }
 }
 
-// By how many items the nearest of these positions from `first_recent` on falls short of the gap.
-spec fn shortfall(positions: [Size], gap: Size, first_recent: Int, position: Int) -> Int {
+// By how many items the nearest of these positions that isn't forgotten falls short of the gap.
+spec fn shortfall(positions: [Size], gap: Size, forgotten: Int, position: Int) -> Int {
   opaque
 
   claim 0 <= result <= gap + 1
-  claim result == 0 or has_one_at(positions, first_recent, position, gap + 1 - result)
+  claim result == 0 or has_one_at(positions, forgotten, position, gap + 1 - result)
   claim every at in positions {
-    at < first_recent or at <= position - (gap + 1 - result) or at >= position + (gap + 1 - result)
+    at < forgotten or at <= position - (gap + 1 - result) or at >= position + (gap + 1 - result)
   }
 
   nearest = range_list(0, gap + 1)
-    .find_where(distance => has_one_at(positions, first_recent, position, distance))
+    .find_where(distance => has_one_at(positions, forgotten, position, distance))
   bound = nearest else gap + 1
-  prove every distance in 0..bound {
-    not has_one_at(positions, first_recent, position, distance)
-  } by {
+  prove every distance in 0..bound { not has_one_at(positions, forgotten, position, distance) } by {
     prove range_list(0, gap + 1)[distance] == distance
   }
 
   prove every at in positions {
-    at < first_recent or at <= position - bound or at >= position + bound
+    at < forgotten or at <= position - bound or at >= position + bound
   } by {
-    prove at < first_recent or has_one_at(positions, first_recent, position, (at - position).abs())
+    prove at < forgotten or has_one_at(positions, forgotten, position, (at - position).abs())
   }
 
   gap + 1 - bound
@@ -58,11 +56,11 @@ spec fn Tally.amount_for(
   self,
   numbers: [Size],
   limit_number: Int,
-  first_recent: Int,
+  forgotten: Int,
   position: Int,
 ) -> Int {
   numbers.sum(number => if @limit_number_of(number) == limit_number {
-    @over_by(number, first_recent, position)
+    @over_by(number, forgotten, position)
   } else {
     0
   })
@@ -73,7 +71,7 @@ spec fn Pricing.charge_for(
   self,
   numbers: [Size],
   count: Int,
-  first_recent: Int,
+  forgotten: Int,
   position: Int,
 ) -> F64 {
   opaque
@@ -84,17 +82,17 @@ spec fn Pricing.charge_for(
   claim if cost_nothing(@preferences) { result == 0.0 }
 
   if not 0 < count <= @preferences.size { return 0.0 }
-  @charge_for(numbers, count - 1, first_recent, position) + cost(
+  @charge_for(numbers, count - 1, forgotten, position) + cost(
     @preferences[count - 1].price,
-    @tally.amount_for(numbers, count - 1, first_recent, position),
+    @tally.amount_for(numbers, count - 1, forgotten, position),
   )
 }
 
 // The bucket would charge one more member at this position more than 0.
-spec fn Pricing.charges(self, number: Size, first_recent: Int, position: Int) -> Bool {
+spec fn Pricing.charges(self, number: Size, forgotten: Int, position: Int) -> Bool {
   number < @tally.buckets.size
     and @preferences[@tally.buckets[number].limit_number].price > 0.0
-    and @tally.over_by(number, first_recent, position) > 0
+    and @tally.over_by(number, forgotten, position) > 0
 }
 
 // The reason that a bucket gives by charging.
@@ -110,7 +108,7 @@ spec fn Draft.charge_of(self, index: Size) -> F64 {
   @pricing.charge_for(
     @pricing.tally.buckets_of[index],
     @pricing.preferences.size,
-    @first_recent,
+    @forgotten,
     @shown.size,
   )
 }
@@ -121,7 +119,7 @@ proof fn overrun_is_real<Item: Owned>(draft: Draft<Item>, number: Size, group: G
   require number < tally.buckets.size
   require tally.buckets[number].limit.is_about(group.0), tally.buckets[number].group == group.1
 
-  claim tally.over_by(number, draft.first_recent, draft.shown.size) == draft.setting()
+  claim tally.over_by(number, draft.forgotten, draft.shown.size) == draft.setting()
     .overrun(tally.buckets[number].limit, group, draft.shown, draft.seating.holders)
 
   positions = tally.buckets[number].positions
@@ -129,21 +127,21 @@ proof fn overrun_is_real<Item: Owned>(draft: Draft<Item>, number: Size, group: G
   bucket_is_exact(tally, number, group, draft.shown, seats, draft.candidates)
   count_in_range(
     positions,
-    max(tally.start, draft.first_recent),
+    max(tally.start, draft.forgotten),
     tally.end,
     at => has_member(at, group, draft.shown, seats, draft.candidates),
   )
   count_in_range(
     positions,
-    draft.first_recent,
+    draft.forgotten,
     draft.list_end,
     at => has_member(at, group, draft.shown, seats, draft.candidates),
   )
   prove every at in positions { at < draft.list_end }
   if tally.buckets[number].limit is :spaced(_, gap) {
     prove every distance in 0..gap + 1 {
-      has_one_at(positions, draft.first_recent, draft.shown.size, distance)
-        == ((draft.shown.size - distance >= draft.first_recent
+      has_one_at(positions, draft.forgotten, draft.shown.size, distance)
+        == ((draft.shown.size - distance >= draft.forgotten
             and has_member(
               draft.shown.size - distance,
               group,
@@ -162,7 +160,7 @@ spec fn Tally.over_for(
   number: Size,
   limit_number: Int,
   groups: [Group],
-  first_recent: Int,
+  forgotten: Int,
   position: Int,
 ) -> Int {
   is_counted = number < @buckets.size
@@ -171,7 +169,7 @@ spec fn Tally.over_for(
       @buckets[number].limit.is_about(group.0) and @buckets[number].group == group.1
     }
 
-  if is_counted { @over_by(number, first_recent, position) } else { 0 }
+  if is_counted { @over_by(number, forgotten, position) } else { 0 }
 }
 
 proof fn sum_once(numbers: [Size], own: Size, amount: Int) {
@@ -202,7 +200,7 @@ proof fn amounts_match_groups<Item: Owned>(
   decreases count
 
   claim numbers.sum(
-    number => tally.over_for(number, limit_number, groups[..count], draft.first_recent, position)
+    number => tally.over_for(number, limit_number, groups[..count], draft.forgotten, position)
   ) == draft.setting().amount_over(limit, groups[..count], draft.shown, draft.seating.holders)
 
   if count > 0 {
@@ -214,19 +212,19 @@ proof fn amounts_match_groups<Item: Owned>(
         and not groups[..last].has(groups[last])
         and tally.numbers.get((limit_number, groups[last].1)) is some(own) {
       overrun_is_real(draft, own, groups[last])
-      amount = tally.over_by(own, draft.first_recent, position)
+      amount = tally.over_by(own, draft.forgotten, position)
       sum_once(numbers, own, amount)
       prove numbers.has(own)
       prove every number in numbers {
-        tally.over_for(number, limit_number, groups[..count], draft.first_recent, position)
-          == tally.over_for(number, limit_number, groups[..last], draft.first_recent, position)
+        tally.over_for(number, limit_number, groups[..count], draft.forgotten, position)
+          == tally.over_for(number, limit_number, groups[..last], draft.forgotten, position)
             + (if number == own { amount } else { 0 })
       }
     } else {
       prove not limit.is_about(groups[last].0) or groups[..last].has(groups[last])
       prove every number in numbers {
-        tally.over_for(number, limit_number, groups[..count], draft.first_recent, position)
-          == tally.over_for(number, limit_number, groups[..last], draft.first_recent, position)
+        tally.over_for(number, limit_number, groups[..count], draft.forgotten, position)
+          == tally.over_for(number, limit_number, groups[..last], draft.forgotten, position)
       }
     }
   }
@@ -239,7 +237,7 @@ proof fn amount_is_real<Item: Owned>(draft: Draft<Item>, index: Size, limit_numb
   spec groups = draft.candidates[index].groups
   spec numbers = draft.pricing.tally.buckets_of[index]
   spec limit = draft.pricing.preferences[limit_number].limit
-  claim tally.amount_for(numbers, limit_number, draft.first_recent, draft.shown.size)
+  claim tally.amount_for(numbers, limit_number, draft.forgotten, draft.shown.size)
     == draft.setting().amount_over(limit, groups, draft.shown, draft.seating.holders)
 
   amounts_match_groups(draft, index, limit_number, groups.size)
@@ -254,7 +252,7 @@ proof fn charge_is_real<Item: Owned>(draft: Draft<Item>, index: Size, count: Siz
     draft.pricing.charge_for(
       draft.pricing.tally.buckets_of[index],
       count,
-      draft.first_recent,
+      draft.forgotten,
       draft.shown.size,
     ),
     draft.setting().charge(

@@ -3,18 +3,18 @@
 part of varied
 
 // How far a member of a bucket at this position is over its limit, by the recent members before it.
-spec fn Tally.over_earlier_by(self, number: Size, first_recent: Int, position: Int) -> Int {
+spec fn Tally.over_earlier_by(self, number: Size, forgotten: Int, position: Int) -> Int {
   opaque
 
   if number >= @buckets.size { return 0 }
   positions = @buckets[number].positions
   match @buckets[number].limit {
     :per_page(_, most) =>
-      max(positions.count(at => max(@start, first_recent) <= at < position) + 1 - most, 0)
-    :in_total(_, most) => max(positions.count(at => first_recent <= at < position) + 1 - most, 0)
+      max(positions.count(at => max(@start, forgotten) <= at < position) + 1 - most, 0)
+    :in_total(_, most) => max(positions.count(at => forgotten <= at < position) + 1 - most, 0)
     :spaced(_, gap) => {
       nearest = positions.find_last_where(at => at < position) else return 0
-      if positions[nearest] < first_recent { return 0 }
+      if positions[nearest] < forgotten { return 0 }
       max(gap + 1 - (position - positions[nearest]), 0)
     }
   }
@@ -30,14 +30,14 @@ proof fn concession_is_real<Item: Owned>(
   candidates: [Candidate<Item>],
   lookback: Size?,
 ) {
-  spec first_recent = forgotten_count(shown.size, lookback)
+  spec forgotten = forgotten_count(shown.size, lookback)
 
   require tally.counts(shown, seats, candidates),
     tally.start <= shown.size,
     number < tally.buckets.size
   require tally.buckets[number].limit.is_about(group.0), tally.buckets[number].group == group.1
 
-  claim tally.over_earlier_by(number, first_recent, shown.size)
+  claim tally.over_earlier_by(number, forgotten, shown.size)
     == max(conceded(tally.buckets[number].limit, group, shown, tally.start, lookback), 0)
 
   bucket = tally.buckets[number]
@@ -47,9 +47,9 @@ proof fn concession_is_real<Item: Owned>(
     }
   } else {
     from: Size = if bucket.limit is :per_page(_, _) {
-      max(tally.start, first_recent)
+      max(tally.start, forgotten)
     } else {
-      first_recent
+      forgotten
     }
 
     count_in_range(
@@ -72,7 +72,7 @@ spec fn Draft.is_concession_of(self, concession: Concession, index: Size, number
       @pricing.preferences[@pricing.tally.buckets[number].limit_number],
     )
     and concession.group == @pricing.tally.buckets[number].group
-    and concession.amount == @pricing.tally.over_earlier_by(number, @first_recent, @shown.size)
+    and concession.amount == @pricing.tally.over_earlier_by(number, @forgotten, @shown.size)
     and concession.amount > 0
 }
 
@@ -87,7 +87,7 @@ spec fn Draft.are_concessions_of(
     any number in numbers { @is_concession_of(concession, index, number) }
   })
     and every number in numbers {
-      if @pricing.tally.over_earlier_by(number, @first_recent, @shown.size) > 0 {
+      if @pricing.tally.over_earlier_by(number, @forgotten, @shown.size) > 0 {
         any concession in concessions { @is_concession_of(concession, index, number) }
       }
     }
@@ -112,7 +112,7 @@ proof fn concessions_are_real<Item: Owned>(draft: Draft<Item>, index: Size, adde
   prove every number, bucket in tally.buckets {
     every group in entry.groups {
       if bucket.limit.is_about(group.0) and bucket.group == group.1 {
-        tally.over_earlier_by(number, draft.first_recent, draft.shown.size)
+        tally.over_earlier_by(number, draft.forgotten, draft.shown.size)
           == max(conceded(bucket.limit, group, draft.shown, draft.tally.start, draft.lookback), 0)
       }
     }

@@ -236,7 +236,7 @@ proof fn charges_hold_back<Item: Owned, E>(
 ) {
   require index < draft.candidates.size
   claim every number in draft.pricing.tally.buckets_of[index] {
-    if draft.is_seated() and draft.pricing.charges(number, draft.first_recent, draft.shown.size) {
+    if draft.is_seated() and draft.pricing.charges(number, draft.forgotten, draft.shown.size) {
       draft.setting().holds_back(draft.pricing.reason_of(number), index, draft.shown, likeness)
     }
   } by {
@@ -284,7 +284,7 @@ proof fn resemblance_holds_back<Item: Owned, E>(
       and draft.prefers(winner, index, likeness)
       and (draft.charge_of(index) == 0.0 or draft.variety * closest.likeness > 0.0)
       and (draft.variety == 0.0
-        or (closest.compared == draft.shown.size and closest.is_recent(draft.first_recent))) {
+        or (closest.compared == draft.shown.size and closest.is_recent(draft.forgotten))) {
     closest.position < draft.shown.size
       and draft.setting().holds_back(
         :resembles(draft.shown[closest.position].id, closest.likeness),
@@ -295,7 +295,7 @@ proof fn resemblance_holds_back<Item: Owned, E>(
   } by {
     worth_is_at_most_score(draft, likeness)
     known_worth_is_a_bound(draft, index, likeness)
-    prove closest.is_true(draft.candidates[index].item, draft.shown, draft.first_recent, likeness)
+    prove closest.is_true(draft.candidates[index].item, draft.shown, draft.forgotten, likeness)
     loss_needs_likeness(
       draft.candidates[index].score,
       draft.variety,
@@ -304,7 +304,7 @@ proof fn resemblance_holds_back<Item: Owned, E>(
     )
     prove draft.variety != 0.0 and closest.likeness != 0.0
     prove identical(
-      recent(draft.shown, draft.lookback)[closest.position - draft.first_recent],
+      recent(draft.shown, draft.lookback)[closest.position - draft.forgotten],
       draft.shown[closest.position],
     )
   }

@@ -8,8 +8,8 @@ spec fn Resemblance.is_within(self, count: Int) -> Bool {
 }
 
 // It doesn't rest on a forgotten pick.
-spec fn Resemblance.is_recent(self, first_recent: Int) -> Bool {
-  @position >= first_recent or @likeness == 0.0
+spec fn Resemblance.is_recent(self, forgotten: Int) -> Bool {
+  @position >= forgotten or @likeness == 0.0
 }
 
 // This is the item's likeness to the pick that it names, and none of the recent picks that it has
@@ -18,7 +18,7 @@ spec fn Resemblance.is_true<Item: Owned, E>(
   self,
   item: Item,
   shown: [Candidate<Item>],
-  first_recent: Int,
+  forgotten: Int,
   likeness: fn(Item, Item) -> F64 fails E,
 ) -> Bool {
   opaque
@@ -27,7 +27,7 @@ spec fn Resemblance.is_true<Item: Owned, E>(
     and @likeness.is_finite()
     and @likeness >= 0.0
     and (every at in 0..@compared {
-      at < first_recent or likeness_of(item, shown[at].item, likeness) <= @likeness
+      at < forgotten or likeness_of(item, shown[at].item, likeness) <= @likeness
     })
     and (@likeness == 0.0
       or (@position < @compared
@@ -38,18 +38,18 @@ spec fn are_true<Item: Owned, E>(
   resemblances: [Resemblance],
   candidates: [Candidate<Item>],
   shown: [Candidate<Item>],
-  first_recent: Int,
+  forgotten: Int,
   likeness: fn(Item, Item) -> F64 fails E,
 ) -> Bool {
   opaque
 
   resemblances.size == candidates.size and every index, resemblance in resemblances {
-    resemblance.is_true(candidates[index].item, shown, first_recent, likeness)
+    resemblance.is_true(candidates[index].item, shown, forgotten, likeness)
   }
 }
 
 spec fn Draft.knows<Item: Owned, E>(self, likeness: fn(Item, Item) -> F64 fails E) -> Bool {
-  are_true(@resemblances, @candidates, @shown, @first_recent, likeness)
+  are_true(@resemblances, @candidates, @shown, @forgotten, likeness)
 }
 
 // What a candidate would be found to be worth, if it were compared with every recent pick.
@@ -147,12 +147,12 @@ proof fn resemblance_is_a_bound<Item: Owned, E>(
   lookback: Size?,
   likeness: fn(Item, Item) -> F64 fails E,
 ) {
-  spec first_recent = forgotten_count(shown.size, lookback)
+  spec forgotten = forgotten_count(shown.size, lookback)
   spec picks = recent(shown, lookback)
 
-  require closest.is_true(item, shown, first_recent, likeness)
+  require closest.is_true(item, shown, forgotten, likeness)
 
-  claim if closest.is_recent(first_recent) {
+  claim if closest.is_recent(forgotten) {
     closest.likeness <= greatest_likeness(item, picks, likeness)
   }
 
@@ -173,14 +173,14 @@ proof fn known_worth_is_a_bound<Item: Owned, E>(
         <= draft.candidates[index].score
       and if draft.variety == 0.0
           or (draft.resemblances[index].compared == draft.shown.size
-            and draft.resemblances[index].is_recent(draft.first_recent)) {
+            and draft.resemblances[index].is_recent(draft.forgotten)) {
               draft.worth(index, likeness) == draft.known_worth(index, draft.charge_of(index))
             }
   } by {
     candidate = draft.candidates[index]
     closest = draft.resemblances[index]
-    known = if closest.position < draft.first_recent { 0.0 } else { closest.likeness }
-    prove closest.is_true(candidate.item, draft.shown, draft.first_recent, likeness)
+    known = if closest.position < draft.forgotten { 0.0 } else { closest.likeness }
+    prove closest.is_true(candidate.item, draft.shown, draft.forgotten, likeness)
     resemblance_is_a_bound(closest, candidate.item, draft.shown, draft.lookback, likeness)
     no_likeness_costs_nothing(candidate.score, draft.variety, draft.charge_of(index))
     penalty_grows(
