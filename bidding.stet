@@ -187,16 +187,8 @@ fn Draft.compare<Item: Owned, E>(
   }
 
   if @variety > 0.0 {
-    @resemblances[index].catch_up(
-      @candidates[index],
-      @shown,
-      @tally.start,
-      @forgotten,
-      @variety,
-      charge,
-      floor,
-      likeness,
-    )
+    history = History { shown: @shown, start: @tally.start, forgotten: @forgotten }
+    @resemblances[index].catch_up(@candidates[index], history, @variety, charge, floor, likeness)
   }
 
   prove if (old self).knows(likeness) {

@@ -20,6 +20,8 @@ spec fn is_ranked<Item: Owned>(indexes: [Size], candidates: [Candidate<Item>]) -
   }
 }
 
+spec fn History.has_on_page(self, id: Str) -> Bool { has_id(@shown[@start..], id) }
+
 spec fn Draft.has_on_page(self, id: Str) -> Bool { has_id(@shown[@tally.start..], id) }
 
 // Nothing in the draft could move a candidate from its place by relevance.
