@@ -243,7 +243,7 @@ Any rules, demotions, breaches, concessions and missed pins read back from JSON 
 
 The proofs are for items that are Ints. Other items go through the same code, which only copies them and passes them to your likeness. The four lists of rules assume that your likeness has no side effects, and so always gives a pair the same answer. The proofs also rely on the claims of Stet's standard library, some of which are assumed there, such as that a sort only compares its own items.
 
-The claims are on `next_page` in varied.stet, in proved.stet and at the top of proofs/forgetting.stet. Their terms are in terms.stet and terms/.
+The claims are on `next_page` in varied.stet, in proved.stet and in lookback_claims.stet. Their terms are in terms.stet and terms/.
 
 ## What's only tested
 - Which candidate is picked when none fits all the limits, beyond keeping the caps if one can, and spreading out repeats. NOTES.md gives the order.

@@ -8,13 +8,13 @@ import json { Json }
 part bidding, demotions, draft, limits, measures, past_the_end, pins, preferences, queue, ranking
 part state, tally, variety
 
-// The terms that the claims are written in.
-part terms, terms/demotions, terms/limits, terms/pins, terms/preferences, terms/spacing
-part terms/variety
+// The claims on the lookback, and the terms that all the public claims are written in.
+part lookback_claims, terms, terms/demotions, terms/limits, terms/pins, terms/preferences
+part terms/spacing, terms/variety
 
 // The private lemmas, and the terms that only they and the private functions use.
 part proofs/charging, proofs/conceding, proofs/counting, proofs/drafting, proofs/filling
-part proofs/fitting, proofs/forgetting, proofs/queueing, proofs/saving, proofs/seating
+part proofs/fitting, proofs/forgetting, proofs/queueing, proofs/room, proofs/saving, proofs/seating
 part proofs/setbacks, proofs/spreading, proofs/worth
 
 // One result that may be shown. The id says which results are the same from one page to the next.

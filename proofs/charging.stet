@@ -2,55 +2,6 @@
 
 part of varied
 
-// How far one more member of a bucket at this position would be over its limit, counting the
-// recent members and the seats.
-spec fn Tally.over_by(self, number: Size, forgotten: Int, position: Int) -> Int {
-  opaque
-
-  claim result >= 0
-
-  if number >= @buckets.size { return 0 }
-  positions = @buckets[number].positions
-  match @buckets[number].limit {
-    :per_page(_, most) =>
-      max(positions.count(at => max(@start, forgotten) <= at < @end) + 1 - most, 0)
-    :in_total(_, most) => max(positions.count(at => at >= forgotten) + 1 - most, 0)
-    :spaced(_, gap) => shortfall(positions, gap, forgotten, position)
-  }
-}
-
-spec fn has_one_at(positions: [Size], forgotten: Int, position: Int, distance: Int) -> Bool {
-  any at in positions {
-    at >= forgotten and (at == position - distance or at == position + distance)
-  }
-}
-
-// By how many items the nearest of these positions that isn't forgotten falls short of the gap.
-spec fn shortfall(positions: [Size], gap: Size, forgotten: Int, position: Int) -> Int {
-  opaque
-
-  claim 0 <= result <= gap + 1
-  claim result == 0 or has_one_at(positions, forgotten, position, gap + 1 - result)
-  claim every at in positions {
-    at < forgotten or at <= position - (gap + 1 - result) or at >= position + (gap + 1 - result)
-  }
-
-  nearest = range_list(0, gap + 1)
-    .find_where(distance => has_one_at(positions, forgotten, position, distance))
-  bound = nearest else gap + 1
-  prove every distance in 0..bound { not has_one_at(positions, forgotten, position, distance) } by {
-    prove range_list(0, gap + 1)[distance] == distance
-  }
-
-  prove every at in positions {
-    at < forgotten or at <= position - bound or at >= position + bound
-  } by {
-    prove at < forgotten or has_one_at(positions, forgotten, position, (at - position).abs())
-  }
-
-  gap + 1 - bound
-}
-
 // How far over one limit a candidate of these buckets would be.
 spec fn Tally.amount_for(
   self,

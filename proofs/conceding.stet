@@ -2,24 +2,6 @@
 
 part of varied
 
-// How far a member of a bucket at this position is over its limit, by the recent members before it.
-spec fn Tally.over_earlier_by(self, number: Size, forgotten: Int, position: Int) -> Int {
-  opaque
-
-  if number >= @buckets.size { return 0 }
-  positions = @buckets[number].positions
-  match @buckets[number].limit {
-    :per_page(_, most) =>
-      max(positions.count(at => max(@start, forgotten) <= at < position) + 1 - most, 0)
-    :in_total(_, most) => max(positions.count(at => forgotten <= at < position) + 1 - most, 0)
-    :spaced(_, gap) => {
-      nearest = positions.find_last_where(at => at < position) else return 0
-      if positions[nearest] < forgotten { return 0 }
-      max(gap + 1 - (position - positions[nearest]), 0)
-    }
-  }
-}
-
 // What a bucket says of the next position is true of the entries.
 proof fn concession_is_real<Item: Owned>(
   tally: Tally,

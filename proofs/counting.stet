@@ -291,16 +291,6 @@ proof fn bucket_is_exact<Item: Owned>(
   }
 }
 
-// The bucket's members before this position already use up its limit.
-spec fn Tally.is_broken(self, number: Size, position: Int) -> Bool {
-  number < @buckets.size and match @buckets[number].limit {
-    :per_page(_, most) => @buckets[number].positions.count(at => @start <= at < position) >= most
-    :in_total(_, most) => @buckets[number].positions.count(at => 0 <= at < position) >= most
-    :spaced(_, gap) =>
-      @buckets[number].positions.count(at => max(position - gap, 0) <= at < position) >= 1
-  }
-}
-
 proof fn breaches_grow<Item: Owned>(
   breaches: [Breach],
   added: [Breach],

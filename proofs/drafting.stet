@@ -2,6 +2,20 @@
 
 part of varied
 
+spec fn Draft.setting(self) -> Setting<Item> {
+  Setting {
+    candidates: @candidates,
+    limits: @tally.limits,
+    preferences: @pricing.preferences,
+    variety: @variety,
+    lookback: @lookback,
+    pins: @pins,
+    start: @tally.start,
+    end: @tally.end,
+    list_end: @list_end,
+  }
+}
+
 // These are the indexes of just the candidates that haven't been shown.
 spec fn are_unseen<Item: Owned>(
   indexes: [Size],
@@ -34,47 +48,6 @@ spec fn Draft.is_plain(self) -> Bool {
     and every resemblance in @resemblances { resemblance.likeness == 0.0 }
 }
 
-// One more member of a bucket at this position would be within its limit.
-spec fn Tally.has_room(self, number: Size, position: Int) -> Bool {
-  number < @buckets.size and match @buckets[number].limit {
-    :per_page(_, most) => @buckets[number].positions.count(at => @start <= at < @end) < most
-    :in_total(_, most) => @buckets[number].positions.size < most
-    :spaced(_, gap) => every at in @buckets[number].positions {
-      at < position - gap or at > position + gap
-    }
-  }
-}
-
-spec fn Tally.fits_caps(self, buckets: [Size], position: Int) -> Bool {
-  every number in buckets {
-    @has_room(number, position)
-      or (number < @buckets.size and @buckets[number].limit is :spaced(_, _))
-  }
-}
-
-spec fn Tally.fits_all(self, buckets: [Size], position: Int) -> Bool {
-  every number in buckets { @has_room(number, position) }
-}
-
-// The members before this position already use up one of these buckets' caps.
-spec fn Tally.breaks_a_cap(self, buckets: [Size], position: Int) -> Bool {
-  any number in buckets {
-    @is_broken(number, position) and @buckets[number].limit is not :spaced(_, _)
-  }
-}
-
-spec fn Tally.is_measured_by(self, strain: Strain, buckets: [Size], position: Int) -> Bool {
-  strain.caps >= 0
-    and strain.spacings >= 0
-    and strain.excess >= 0
-    and (strain.excess == 0) == (strain.caps == 0 and strain.spacings == 0)
-    and (strain.caps == 0) == @fits_caps(buckets, position)
-    and (strain.caps == 0 and strain.spacings == 0) == @fits_all(buckets, position)
-    and (strain.caps > 0 or not strain.breaks_a_cap)
-    and (strain.spacings > 0 or strain.closeness == Int.min_value())
-    and (not @start <= position <= @end or strain.breaks_a_cap == @breaks_a_cap(buckets, position))
-}
-
 // The candidate is waiting, and is more relevant than the other.
 spec fn Draft.is_ahead(self, index: Size, other: Size) -> Bool {
   @waiting.has(index) and outranks(@candidates, index, other)
@@ -83,6 +56,19 @@ spec fn Draft.is_ahead(self, index: Size, other: Size) -> Bool {
 // No position is reserved for this candidate.
 spec fn Draft.is_free(self, index: Size) -> Bool {
   index < @seating.seats.size and index < @tally.buckets_of.size and @seating.seats[index] is none
+}
+
+spec fn Draft.strain_of(self, index: Size) -> Strain {
+  if index >= @tally.buckets_of.size { return Strain {} }
+  @tally.strain(@tally.buckets_of[index], @shown.size)
+}
+
+spec fn Draft.fits_caps(self, index: Size) -> Bool {
+  index < @tally.buckets_of.size and @tally.fits_caps(@tally.buckets_of[index], @shown.size)
+}
+
+spec fn Draft.breaks(self, index: Size) -> Bool {
+  index < @tally.buckets_of.size and @tally.breaks_a_cap(@tally.buckets_of[index], @shown.size)
 }
 
 // At the next position, the chosen candidate breaks a cap only if the other does, fits the caps if

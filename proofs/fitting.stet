@@ -2,20 +2,6 @@
 
 part of varied
 
-spec fn Draft.setting(self) -> Setting<Item> {
-  Setting {
-    candidates: @candidates,
-    limits: @tally.limits,
-    preferences: @pricing.preferences,
-    variety: @variety,
-    lookback: @lookback,
-    pins: @pins,
-    start: @tally.start,
-    end: @tally.end,
-    list_end: @list_end,
-  }
-}
-
 proof fn room_is_real<Item: Owned>(draft: Draft<Item>, number: Size, group: Group) {
   require number < draft.tally.buckets.size
   require draft.tally.buckets[number].limit.is_about(group.0),

@@ -53,10 +53,6 @@ spec fn Queue.adds_only_ahead(self, earlier: [Size], losers: [Size], rank: Size)
     and every index in losers { earlier.has(index) or (@has(index) and @ranks[index] < rank) }
 }
 
-spec fn Draft.fits_caps(self, index: Size) -> Bool {
-  index < @tally.buckets_of.size and @tally.fits_caps(@tally.buckets_of[index], @shown.size)
-}
-
 // The queue's ranking has just the candidates that no earlier page showed.
 spec fn Draft.ranks_the_unseen(self) -> Bool {
   are_unseen(@queue.ranking, @candidates, @shown[..@tally.start])
@@ -74,13 +70,6 @@ spec fn Draft.is_listed(self) -> Bool {
 spec fn Draft.is_queued(self) -> Bool {
   @is_listed()
     and every index in @waiting { @setbacks[index] is not none or @queue.is_unpassed(index) }
-}
-
-// Each cap that had no room in the earlier tally still has none.
-spec fn Tally.stays_full(self, earlier: Tally) -> Bool {
-  every number in 0..earlier.buckets.size {
-    if earlier.is_full_cap(number, 0) { @is_full_cap(number, 0) }
-  }
 }
 
 proof fn ranks_are_real<Item: Owned>(draft: Draft<Item>) {

@@ -2,10 +2,6 @@
 
 part of varied
 
-spec fn Draft.breaks(self, index: Size) -> Bool {
-  index < @tally.buckets_of.size and @tally.breaks_a_cap(@tally.buckets_of[index], @shown.size)
-}
-
 // The candidate is held for a pin past the end, and would break no cap at the next position.
 spec fn Draft.can_save(self, index: Size) -> Bool {
   @seating.past_the_end.has(index) and @seating.seats[index] is not none and not @breaks(index)

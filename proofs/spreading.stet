@@ -2,36 +2,6 @@
 
 part of varied
 
-// The bucket is a spacing rule's, and has a member within both its gap and this distance.
-spec fn Tally.has_repeat_within(self, distance: Int, number: Size, position: Int) -> Bool {
-  number < @buckets.size
-    and @buckets[number].limit is :spaced(_, gap)
-    and any at in @buckets[number].positions {
-      position - gap <= at <= position + gap and position - distance <= at <= position + distance
-    }
-}
-
-spec fn Tally.is_closeness(self, closeness: Int, buckets: [Size], position: Int) -> Bool {
-  opaque
-
-  every distance: Size {
-    (closeness >= -distance)
-      == any number in buckets { @has_repeat_within(distance, number, position) }
-  }
-}
-
-spec fn Tally.is_full_cap(self, number: Size, position: Int) -> Bool {
-  number < @buckets.size
-    and @buckets[number].limit is not :spaced(_, _)
-    and not @has_room(number, position)
-}
-
-spec fn Tally.full_cap_count(self, buckets: [Size], position: Int) -> Int {
-  opaque
-
-  buckets.count(number => @is_full_cap(number, position))
-}
-
 proof fn repeats_are_real<Item: Owned>(draft: Draft<Item>, index: Size, distance: Size) {
   require index < draft.candidates.size
 

@@ -76,11 +76,6 @@ spec fn Draft.prefers<Item: Owned, E>(
       and outranks(@candidates, chosen, other))
 }
 
-spec fn Draft.strain_of(self, index: Size) -> Strain {
-  if index >= @tally.buckets_of.size { return Strain {} }
-  @tally.strain(@tally.buckets_of[index], @shown.size)
-}
-
 // The bid is one of these candidates', and none of them would strain the limits less.
 spec fn Draft.leads(self, bid: Bid, bidders: [Size]) -> Bool {
   bidders.has(bid.index)
