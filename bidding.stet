@@ -129,6 +129,7 @@ fn Draft.strain(self, index: Size) -> Strain {
 
   claim never panics
   claim if @tally.buckets_of[index].is_empty() { result == Strain {} }
+  claim result.breaks_a_cap == @would_break_a_cap(index)
 
   @tally.strain(@tally.buckets_of[index], @shown.size)
 }

@@ -75,23 +75,14 @@ fn Draft.cap_saver(self, usual: Size) -> Size? {
   claim @replaces(result else usual, usual)
 
   late = @seating.past_the_end
-  if late.is_empty() or not @breaks_a_cap(usual) { return none }
+  if late.is_empty() or not @strain(usual).breaks_a_cap { return none }
   if @seating.seats[usual] is not none and not late.has(usual) { return none }
 
   for held in late {
-    if @seating.seats[held] is not none and not @breaks_a_cap(held) { return held }
+    if @seating.seats[held] is not none and not @strain(held).breaks_a_cap { return held }
   }
 
   none
-}
-
-fn Draft.breaks_a_cap(self, index: Size) -> Bool {
-  proved require index < @candidates.size
-
-  claim never panics
-  claim result == @breaks(index)
-
-  @strain(index).breaks_a_cap
 }
 
 // Frees a candidate that's pinned past the end to take the next position.

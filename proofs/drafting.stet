@@ -67,8 +67,8 @@ spec fn Draft.fits_caps(self, index: Size) -> Bool {
   index < @tally.buckets_of.size and @tally.fits_caps(@tally.buckets_of[index], @shown.size)
 }
 
-spec fn Draft.breaks(self, index: Size) -> Bool {
-  index < @tally.buckets_of.size and @tally.breaks_a_cap(@tally.buckets_of[index], @shown.size)
+spec fn Draft.would_break_a_cap(self, index: Size) -> Bool {
+  index < @tally.buckets_of.size and @tally.has_broken_cap(@tally.buckets_of[index], @shown.size)
 }
 
 // At the next position, the chosen candidate breaks a cap only if the other does, fits the caps if
@@ -77,8 +77,8 @@ spec fn Draft.fits_as_well(self, chosen: Size, other: Size) -> Bool {
   position = @shown.size
   chosen < @tally.buckets_of.size
     and other < @tally.buckets_of.size
-    and (not @tally.breaks_a_cap(@tally.buckets_of[chosen], position)
-      or @tally.breaks_a_cap(@tally.buckets_of[other], position))
+    and (not @tally.has_broken_cap(@tally.buckets_of[chosen], position)
+      or @tally.has_broken_cap(@tally.buckets_of[other], position))
     and (@tally.fits_caps(@tally.buckets_of[chosen], position)
       or not @tally.fits_caps(@tally.buckets_of[other], position))
     and (@tally.fits_all(@tally.buckets_of[chosen], position)

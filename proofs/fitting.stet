@@ -51,7 +51,7 @@ proof fn fit_is_real<Item: Owned>(draft: Draft<Item>, index: Size) {
 
 proof fn broken_cap_is_real<Item: Owned>(draft: Draft<Item>, index: Size) {
   require index < draft.candidates.size
-  claim draft.tally.breaks_a_cap(draft.tally.buckets_of[index], draft.shown.size) == breaks_a_cap(
+  claim draft.tally.has_broken_cap(draft.tally.buckets_of[index], draft.shown.size) == breaks_a_cap(
     draft.candidates[index].groups,
     draft.tally.limits,
     draft.shown,

@@ -54,7 +54,7 @@ spec fn Tally.fits_all(self, buckets: [Size], position: Int) -> Bool {
 }
 
 // The members before this position already use up one of these buckets' caps.
-spec fn Tally.breaks_a_cap(self, buckets: [Size], position: Int) -> Bool {
+spec fn Tally.has_broken_cap(self, buckets: [Size], position: Int) -> Bool {
   any number in buckets {
     @is_broken(number, position) and @buckets[number].limit is not :spaced(_, _)
   }
@@ -87,7 +87,8 @@ spec fn Tally.is_measured_by(self, strain: Strain, buckets: [Size], position: In
     and (strain.caps == 0 and strain.spacings == 0) == @fits_all(buckets, position)
     and (strain.caps > 0 or not strain.breaks_a_cap)
     and (strain.spacings > 0 or strain.closeness == Int.min_value())
-    and (not @start <= position <= @end or strain.breaks_a_cap == @breaks_a_cap(buckets, position))
+    and (not @start <= position <= @end
+      or strain.breaks_a_cap == @has_broken_cap(buckets, position))
 }
 
 // How far one more member of a bucket at this position would be over its limit, counting the

@@ -4,7 +4,9 @@ part of varied
 
 // The candidate is held for a pin past the end, and would break no cap at the next position.
 spec fn Draft.can_save(self, index: Size) -> Bool {
-  @seating.past_the_end.has(index) and @seating.seats[index] is not none and not @breaks(index)
+  @seating.past_the_end.has(index)
+    and @seating.seats[index] is not none
+    and not @would_break_a_cap(index)
 }
 
 // The next position is held by a pin that can be kept.
@@ -18,7 +20,7 @@ spec fn Draft.replaces(self, chosen: Size, usual: Size) -> Bool {
   late = @seating.past_the_end
   @waiting.has(chosen)
     and @waiting.has(usual)
-    and if @breaks(usual)
+    and if @would_break_a_cap(usual)
         and (@is_free(usual) or late.has(usual))
         and any index in late { @can_save(index) } {
           any rank, index in late {
@@ -36,7 +38,7 @@ spec fn Draft.saves_caps(self, chosen: Size) -> Bool {
   @waiting.has(chosen)
     and @can_save(chosen)
     and not @is_reserved_for_good()
-    and every other in @waiting { not @is_free(other) or @breaks(other) }
+    and every other in @waiting { not @is_free(other) or @would_break_a_cap(other) }
 }
 
 // Pins past the end take the last positions, so when their seats come, nothing free is left.
@@ -60,7 +62,7 @@ proof fn choice_may_go<Item: Owned>(draft: Draft<Item>, usual: Size, chosen: Siz
 proof fn savers_are_real<Item: Owned>(draft: Draft<Item>) {
   require draft.is_seated()
   claim every index, candidate in draft.candidates {
-    draft.breaks(index)
+    draft.would_break_a_cap(index)
         == breaks_a_cap(candidate.groups, draft.tally.limits, draft.shown, draft.tally.start)
       and draft.can_save(index) == draft.setting().can_save_caps(candidate, draft.shown)
   } by {
@@ -76,7 +78,8 @@ proof fn choice_is_due<Item: Owned>(draft: Draft<Item>, usual: Size, chosen: Siz
   seats_are_for_the_held(draft)
   setting = draft.setting()
   prove setting.needs_saving(draft.shown, draft.seating.holders)
-    == (draft.breaks(usual) and (draft.is_free(usual) or draft.seating.past_the_end.has(usual)))
+    == (draft.would_break_a_cap(usual)
+      and (draft.is_free(usual) or draft.seating.past_the_end.has(usual)))
   prove (any other in draft.candidates { setting.can_save_caps(other, draft.shown) })
     == any other in draft.seating.past_the_end { draft.can_save(other) }
   if chosen != usual {
@@ -96,7 +99,7 @@ proof fn choice_is_unavoidable<Item: Owned>(draft: Draft<Item>, usual: Size, cho
   savers_are_real(draft)
   seats_are_for_the_held(draft)
   late_seat_leaves_none_free(draft)
-  if draft.breaks(chosen) and not draft.is_reserved_for_good() {
+  if draft.would_break_a_cap(chosen) and not draft.is_reserved_for_good() {
     prove every index in 0..draft.candidates.size { not draft.can_save(index) }
   }
 }
