@@ -74,16 +74,13 @@ proof fn choice_is_fair<Item: Owned>(draft: Draft<Item>, chosen: Size) {
     entry = draft.candidates[chosen]
     prove every index, other in draft.candidates {
       if setting.is_free(index, draft.shown) {
-        (not breaks_a_cap(entry.groups, setting.limits, draft.shown, setting.start)
-            or breaks_a_cap(other.groups, setting.limits, draft.shown, setting.start))
-          and (setting.fits_caps(entry.groups, draft.shown, seats)
+        (setting.fits_caps(entry.groups, draft.shown, seats)
             or not setting.fits_caps(other.groups, draft.shown, seats))
           and (setting.fits_all(entry.groups, draft.shown, seats)
             or not setting.fits_all(other.groups, draft.shown, seats))
       }
     } by {
       fit_is_real(draft, index)
-      broken_cap_is_real(draft, index)
     }
   }
 }

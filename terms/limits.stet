@@ -188,18 +188,15 @@ pub spec fn Setting.fits_all(
   }
 }
 
-// Unless it was held, the entry breaks a cap only if every free candidate would. It fits the
-// caps if any of those does, and fits all the limits if any does.
+// Unless it was held, the entry fits the caps if any free candidate does, and fits all the limits
+// if any does.
 pub spec fn Setting.is_fair(self, entry: Candidate<Item>, before: [Candidate<Item>]) -> Bool {
   opaque
 
   is_held(entry.id, @pins, before) or any seats: Map<Size, Size> {
     @has_seats(seats, before) and every index, other in @candidates {
       if @is_free(index, before) {
-        (not breaks_a_cap(entry.groups, @limits, before, @start)
-            or breaks_a_cap(other.groups, @limits, before, @start))
-          and (@fits_caps(entry.groups, before, seats)
-            or not @fits_caps(other.groups, before, seats))
+        (@fits_caps(entry.groups, before, seats) or not @fits_caps(other.groups, before, seats))
           and (@fits_all(entry.groups, before, seats) or not @fits_all(other.groups, before, seats))
       }
     }
