@@ -55,7 +55,7 @@ fn Tally.strain(self, buckets: [Size], position: Size) -> Strain {
       strain.closeness = max(strain.closeness, -distance)
     } else {
       strain.caps += 1
-      if @is_breach(number, position) { strain.breaks_a_cap = true }
+      strain.breaks_a_cap = strain.breaks_a_cap or @is_breach(number, position)
     }
   }
 

@@ -23,11 +23,17 @@ inline fn Window.before(position: Size, forgotten: Size = 0) -> Window {
 // What a limit asks of an item at some position: at most `most` of its group in from..to.
 type Span { from: Int, to: Int, most: Size }
 
-fn Tally.span(self, limit: Limit, position: Size) -> Span {
+// The part of the window that a limit looks at.
+fn Tally.span(self, limit: Limit, position: Size, window: Window) -> Span {
+  (from, to) = (window.from, window.to)
   match limit {
-    :per_page(_, most) => Span { from: @start, to: @end, most }
-    :in_total(_, most) => Span { from: 0, to: Int.max_value(), most }
-    :spaced(_, gap) => Span { from: position - gap, to: position + gap + 1, most: 1 }
+    :per_page(_, most) => Span { from: max(from, @start), to: min(to, @end), most }
+    :in_total(_, most) => Span { from, to, most }
+    :spaced(_, gap) => Span {
+      from: max(from, position - gap),
+      to: min(to, position + gap + 1),
+      most: 1,
+    }
   }
 }
 
@@ -44,9 +50,8 @@ inline fn Tally.excess(self, number: Size, position: Size, window: Window) -> In
   }
 
   bucket = @buckets[number]
-  span = @span(bucket.limit, position)
-  (from, to) = (max(span.from, window.from), min(span.to, window.to))
-  bucket.count_before(to) - bucket.count_before(from) + 1 - span.most
+  span = @span(bucket.limit, position, window)
+  bucket.count_before(span.to) - bucket.count_before(span.from) + 1 - span.most
 }
 
 // How far over a bucket one more member at this position would be. For spacing, that's the items by
