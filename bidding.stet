@@ -29,6 +29,7 @@ fn Draft.choose<Item: Owned, E>(edit self, likeness: fn(Item, Item) -> F64 fails
 
   proof some_candidate_is_free(self)
   proof ranks_are_real(self)
+  proof plain_queue_is_in_order(self)
   var best = @best_bid(likeness)
   if @queue.unpark_for(best) {
     proof ranks_are_real(self)

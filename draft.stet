@@ -127,14 +127,45 @@ fn count_forgotten(position: Size, lookback: Size?) -> Size {
   if lookback is some(count) { max(position - count, 0) } else { 0 }
 }
 
-fn Draft.is_full(self) -> Bool { @shown.size == @tally.end }
-
 // How many candidates are yet to be shown.
 fn Draft.remaining(self) -> Size {
   claim never panics
   claim result == @waiting.size
 
   @list_end - @shown.size
+}
+
+// Fills each of the page's positions in turn.
+fn Draft.fill_page<Item: Owned + Copy, E>(edit self, likeness: fn(Item, Item) -> F64 fails E)
+    fails Problem | E {
+  proved require @shown.size == @tally.start, @is_seated(), @is_queued()
+
+  claim identical(@setting(), (old self).setting())
+  claim if @variety == 0.0 or is_always_finite(likeness) { succeeds }
+  claim if fails Problem.likeness_not_finite(_, id) { not has_id(old @shown, id) }
+  claim if succeeds {
+    @shown.size == @tally.end and identical(@shown[..@tally.start], old @shown)
+  }
+
+  claim if succeeds and (old self).is_sound() { @is_sound() }
+  claim if succeeds and (old self).is_sound_for(likeness) { @is_sound_for(likeness) }
+  claim if succeeds and (old self).is_plain() {
+    are_most_relevant(@shown, @candidates, @tally.start)
+  }
+
+  for position in @tally.start..@tally.end {
+    invariant @shown.size == position and identical(@shown[..@tally.start], old @shown)
+    invariant identical(@setting(), (old self).setting()) and @is_seated() and @is_queued()
+    invariant if (old self).is_sound() { @is_sound() }
+    invariant if (old self).is_sound_for(likeness) { @is_sound_for(likeness) }
+    invariant if (old self).is_plain() {
+      @is_plain() and are_most_relevant(@shown, @candidates, @tally.start)
+    }
+
+    // A refusal names an entry of this page, and no earlier page had that id.
+    prove every earlier in old @shown { not @has_on_page(earlier.id) }
+    @fill(likeness)
+  }
 }
 
 // Fills the next position.
@@ -161,7 +192,8 @@ fn Draft.fill<Item: Owned + Copy, E>(edit self, likeness: fn(Item, Item) -> F64 
 
   usual = @seating.holders.get(@shown.size) else @choose(likeness)
   winner = @cap_saver(usual) else usual
-  proof winner_keeps_promises(self, usual, winner, likeness)
+  proof winner_keeps_promises(self, usual, winner)
+  proof winner_keeps_worth(self, winner, likeness)
 
   losers = @losers_to(winner)
   @pass_over(losers, winner, likeness)

@@ -324,21 +324,9 @@ pub fn next_page<Item: Owned + Copy, E>(
   var draft = Draft.new(candidates, rules, take after.shown)
   start = draft.shown.size
   spec setting = draft.setting()
-  while not draft.is_full() {
-    invariant identical(draft.setting(), setting) and draft.is_seated() and draft.is_sound()
-    invariant draft.is_sound_for(likeness) and draft.is_queued() and draft.ranks_the_unseen()
-    invariant identical(draft.shown[..start], old after.shown)
-    invariant if rules.are_plain() {
-      draft.is_plain() and are_most_relevant(draft.shown, candidates, start)
-    }
-
-    decreases setting.end - draft.shown.size
-
-    // A refusal names an entry of this page, and no earlier page had that id.
-    prove every earlier in old after.shown { not draft.has_on_page(earlier.id) }
-    draft.fill(likeness)
-  }
-
+  prove draft.is_sound()
+  prove draft.is_sound_for(likeness)
+  draft.fill_page(likeness)
   proof due_entries_keep_pins(setting, draft.shown)
   proof best_are_within_charges(setting, draft.shown, likeness)
 

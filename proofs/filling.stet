@@ -2,49 +2,55 @@
 
 part of varied
 
-// Each promise that holds of the entries so far will hold with the winner after them.
-proof fn winner_keeps_promises<Item: Owned, E>(
-  draft: Draft<Item>,
-  usual: Size,
-  winner: Size,
-  likeness: fn(Item, Item) -> F64 fails E,
-) {
+// The winner may take the position. Each promise about pins, limits and plain order that holds of
+// the entries so far will hold with the winner after them.
+proof fn winner_keeps_promises<Item: Owned>(draft: Draft<Item>, usual: Size, winner: Size) {
   require draft.is_listed(), draft.is_seated(), draft.is_usual(usual), draft.replaces(winner, usual)
   require not draft.is_free(usual) or draft.queue.parked.is_empty() or draft.fits_caps(usual)
   require not draft.is_free(usual) or draft.is_least_strained(usual)
 
   spec setting = draft.setting()
   spec entry = draft.candidates[winner]
-  spec shown = draft.shown + [entry]
   claim winner == usual or (draft.saves_caps(winner) and draft.queue.parked.is_empty())
   claim not draft.queue.parked.has(winner)
-  claim if setting.are_sound(draft.shown) { setting.are_sound(shown) }
-  claim if draft.wins(winner, likeness) and setting.are_best(draft.shown, likeness) {
-    setting.are_best(shown, likeness)
-  }
-
-  claim if draft.has_true_setbacks(draft.shown, likeness) {
-    draft.has_true_setbacks(shown, likeness)
-  }
-
+  claim if setting.are_sound(draft.shown) { setting.are_sound(draft.shown + [entry]) }
   claim if winner == draft.waiting[0]
       and are_most_relevant(draft.shown, draft.candidates, draft.tally.start) {
-    are_most_relevant(shown, draft.candidates, draft.tally.start)
+    are_most_relevant(draft.shown + [entry], draft.candidates, draft.tally.start)
   }
 
   choice_may_go(draft, usual, winner)
   savers_find_none_parked(draft, usual, winner)
-
   choice_is_due(draft, usual, winner)
   choice_is_unavoidable(draft, usual, winner)
   choice_is_spread(draft, winner)
   choice_is_fair(draft, winner)
   soundness_grows(setting, draft.shown, entry)
+  plain_order_grows(draft)
+}
+
+// The same goes for the promises about worth and reasons. They have a lemma of their own, since the
+// prover sets aside any lemma that takes a likeness when that likeness has side effects.
+proof fn winner_keeps_worth<Item: Owned, E>(
+  draft: Draft<Item>,
+  winner: Size,
+  likeness: fn(Item, Item) -> F64 fails E,
+) {
+  require draft.waiting.has(winner), draft.is_seated()
+
+  spec setting = draft.setting()
+  spec entry = draft.candidates[winner]
+  claim if draft.wins(winner, likeness) and setting.are_best(draft.shown, likeness) {
+    setting.are_best(draft.shown + [entry], likeness)
+  }
+
+  claim if draft.has_true_setbacks(draft.shown, likeness) {
+    draft.has_true_setbacks(draft.shown + [entry], likeness)
+  }
 
   choice_is_best(draft, winner, likeness)
   best_grows(setting, draft.shown, entry, likeness)
   setbacks_stay_true(draft, entry, likeness)
-  plain_order_grows(draft)
 }
 
 // Once the losers are passed over, just those that the winner or an earlier pick overtakes have a

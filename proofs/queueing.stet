@@ -83,6 +83,21 @@ proof fn ranks_are_real<Item: Owned>(draft: Draft<Item>) {
   claim is_ranked(draft.queue.bidders.items(), draft.candidates)
 }
 
+// With nothing to move a candidate, none is parked, and the most relevant is the first to bid.
+proof fn plain_queue_is_in_order<Item: Owned>(draft: Draft<Item>) {
+  require draft.is_listed(), not draft.waiting.is_empty()
+  claim if draft.is_plain() {
+    draft.queue.parked.is_empty()
+      and not draft.queue.bidders.is_empty()
+      and draft.queue.bidders[0] == draft.waiting[0]
+  } by {
+    ranks_are_real(draft)
+    prove draft.queue.parked.is_empty() or draft.fits_caps(draft.queue.parked[0])
+    prove draft.queue.bidders.has(draft.waiting[0])
+    prove draft.waiting.has(draft.queue.bidders[0])
+  }
+}
+
 // A parked candidate strains the limits more than any that fits the caps. So if the best bidder
 // fits them, or nothing is parked, no free candidate strains them less.
 proof fn parked_ones_lose<Item: Owned>(draft: Draft<Item>, bid: Bid) {
