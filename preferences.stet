@@ -1,4 +1,4 @@
-// Works out how far a candidate is over each preference, and what that costs it.
+// Works out what the preferences charge a candidate, and which of them an entry concedes.
 
 part of varied
 

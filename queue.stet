@@ -3,18 +3,18 @@
 //
 // Each position has two questions for the queue. The first is who may win it.
 // - A candidate that's held for a seat never competes. The free ones all start as *bidders*.
-// - A bidder that has lost a position, and that a cap has no room for, is *parked*. It can't win
-//   while any bidder fits the caps, because a full cap stays full. Once none does, all are
-//   unparked.
+// - With variety off, a bidder that has lost a position, and that a cap has no room for, is
+//   *parked*. It can't win while any bidder fits the caps, because a full cap stays full. Once no
+//   bidder does, all are unparked.
 //
 // The second is who gets a new reason for losing it. A pick *passes* those that are more relevant,
 // but most of them already have all the reasons that it would give.
-// - A held candidate is passed only once, and a free one only once by a pinned pick.
-// - A bidder is passed by every other pick, since its charge and resemblance keep changing.
+// - A held candidate is passed only once. Of the picks that are at their seats, only the first
+//   passes a free candidate. The rest of this list is about the picks that aren't.
+// - A bidder is passed by each of them, since its charge and resemblance keep changing.
 // - A parked candidate only gets a new reason when another of its buckets fills, so it *watches*
-//   those. After each pick, the buckets that may have filled are *stirred*. The next pick that
-//   isn't at its seat passes the watchers of those that really are full, and they stop watching
-//   them.
+//   those. After each position, the buckets that may have filled are *stirred*. The next pick
+//   passes the watchers of those that really are full, and they stop watching them.
 
 part of varied
 

@@ -324,8 +324,9 @@ pub fn next_page<Item: Owned + Copy, E>(
   var draft = Draft.new(candidates, rules, take after.shown)
   start = draft.shown.size
   spec setting = draft.setting()
-  prove draft.is_sound()
-  prove draft.is_sound_for(likeness)
+
+  // The promises hold of an empty page, and each position keeps them.
+  prove draft.is_sound() and draft.is_sound_for(likeness)
   draft.fill_page(likeness)
   proof due_entries_keep_pins(setting, draft.shown)
   proof best_are_within_charges(setting, draft.shown, likeness)
