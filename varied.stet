@@ -325,8 +325,10 @@ pub fn next_page<Item: Owned + Copy, E>(
   start = draft.shown.size
   spec setting = draft.setting()
 
-  // The promises hold of an empty page, and each position keeps them.
-  prove draft.is_sound() and draft.is_sound_for(likeness)
+  // The promises hold of an empty page. The second step is apart from the first, since the prover
+  // sets it aside if the likeness has side effects.
+  prove draft.is_sound()
+  prove draft.is_sound_for(likeness)
   draft.fill_page(likeness)
   proof due_entries_keep_pins(setting, draft.shown)
   proof best_are_within_charges(setting, draft.shown, likeness)
