@@ -156,6 +156,8 @@ fn Draft.fill_page<Item: Owned + Copy, E>(edit self, likeness: fn(Item, Item) ->
   for position in @tally.start..@tally.end {
     invariant @shown.size == position and identical(@shown[..@tally.start], old @shown)
     invariant identical(@setting(), (old self).setting()) and @is_seated() and @is_queued()
+
+    // Each position keeps the promises that held before it.
     invariant if (old self).is_sound() { @is_sound() }
     invariant if (old self).is_sound_for(likeness) { @is_sound_for(likeness) }
     invariant if (old self).is_plain() {

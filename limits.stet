@@ -43,8 +43,6 @@ fn Tally.strain(self, buckets: [Size], position: Size) -> Strain {
   for done, number in buckets {
     invariant strain.caps + strain.spacings <= done and strain.excess <= done * (1 << 57)
     invariant @is_measured_by(strain, buckets[..done], position)
-    invariant strain.caps == @full_cap_count(buckets[..done], position)
-    invariant @is_closeness(strain.closeness, buckets[..done], position)
 
     excess = @excess(number, position, Window.with_seats())
     if excess <= 0 { continue }

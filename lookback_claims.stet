@@ -32,13 +32,14 @@ pub proof fn forgotten_entries_cost_nothing<Item: Owned, E>(
     concession_forgets(limit, group, before, changed, setting.start, count)
   }
 
-  // Each group is as far over after either history, so the charges are the same too.
+  // Each group is as far over after either history.
   prove every limit: Limit {
     every group: Group {
       setting.overrun(limit, group, before, seats) == setting.overrun(limit, group, changed, seats)
     }
   }
 
+  // So the charges are the same too.
   charges_agree(setting, setting, setting.preferences, candidate.groups, before, changed, seats)
 }
 

@@ -87,14 +87,12 @@ fn sort_out_pins<Item: Owned>(
   spec wanted = candidates.map(candidate => pinned_position(pins, candidate.id))
   list_end = shown.size + waiting.size
   in_order = pins.sorted_by(pin => pin.position)
-  prove are_consistent(in_order)
   prove every pin in in_order { pinned_position(pins, pin.id) == pin.position }
   prove every a in 0..in_order.size {
     every b in 0..a { in_order[b].position < in_order[a].position }
   }
 
   for at, pin in in_order {
-    invariant seating.seats.size == candidates.size
     invariant every position, index in seating.holders {
       waiting.has(index)
         and shown.size <= position < list_end
@@ -154,12 +152,7 @@ fn positions_by_id<Item: Owned>(shown: [Candidate<Item>]) -> Map<Str, Size> {
   claim every id, at in result { at < shown.size and shown[at].id == id }
 
   var positions = Map<Str, Size>()
-  for position, earlier in shown {
-    invariant every done in 0..position { positions.has(shown[done].id) }
-    invariant every id, at in positions { at < shown.size and shown[at].id == id }
-
-    positions[earlier.id] = position
-  }
+  for position, earlier in shown { positions[earlier.id] = position }
 
   positions
 }
@@ -171,12 +164,7 @@ fn indexes_by_id<Item: Owned>(candidates: [Candidate<Item>], waiting: [Size]) ->
   claim every id, index in result { waiting.has(index) and candidates[index].id == id }
 
   var indexes = Map<Str, Size>()
-  for slot, index in waiting {
-    invariant every done in waiting[..slot] { indexes.get(candidates[done].id) == done }
-    invariant every id, found in indexes { waiting.has(found) and candidates[found].id == id }
-
-    indexes[candidates[index].id] = index
-  }
+  for index in waiting { indexes[candidates[index].id] = index }
 
   indexes
 }

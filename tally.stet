@@ -147,7 +147,6 @@ fn Tally.add<Item: Owned>(edit self, index: Size, candidates: [Candidate<Item>],
   claim @stays_full(old self)
 
   prove @lists(@buckets_of[index], candidates[index].groups)
-  prove every number in @buckets_of[index] { not @buckets[number].positions.has(position) }
   for done, number in @buckets_of[index] {
     invariant @is_adding(old self, @buckets_of[index][..done], position)
     invariant @stays_full(old self)

@@ -123,18 +123,6 @@ spec fn Setting.are_sound(self, shown: [Candidate<Item>]) -> Bool {
   @are_due(shown) and @are_fair(shown) and @are_unavoidable(shown) and @are_spread(shown)
 }
 
-proof fn soundness_grows<Item: Owned>(
-  setting: Setting<Item>,
-  shown: [Candidate<Item>],
-  entry: Candidate<Item>,
-) {
-  require setting.is_due(entry, shown),
-    setting.is_fair(entry, shown),
-    setting.is_unavoidable(entry, shown),
-    setting.is_spread(entry, shown)
-  claim if setting.are_sound(shown) { setting.are_sound(shown + [entry]) }
-}
-
 // The promises about pins, limits and demotions hold for the positions so far.
 spec fn Draft.is_sound(self) -> Bool { @setting().are_sound(@shown) and @has_notes() }
 

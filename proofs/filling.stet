@@ -25,7 +25,6 @@ proof fn winner_keeps_promises<Item: Owned>(draft: Draft<Item>, usual: Size, win
   choice_is_unavoidable(draft, usual, winner)
   choice_is_spread(draft, winner)
   choice_is_fair(draft, winner)
-  soundness_grows(setting, draft.shown, entry)
   plain_order_grows(draft)
 }
 
@@ -49,7 +48,6 @@ proof fn winner_keeps_worth<Item: Owned, E>(
   }
 
   choice_is_best(draft, winner, likeness)
-  best_grows(setting, draft.shown, entry, likeness)
   setbacks_stay_true(draft, entry, likeness)
 }
 
@@ -73,7 +71,6 @@ proof fn losers_are_noted<Item: Owned>(
   claim if are_noted(earlier, draft.candidates, draft.shown, start) {
     are_noted(draft.setbacks, draft.candidates, draft.shown + [entry], start)
   } by {
-    overtakes_those_ahead(draft, winner)
     notes_grow(earlier, draft.setbacks, losers, draft.candidates, draft.shown, entry, start)
   }
 }

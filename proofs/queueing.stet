@@ -93,8 +93,6 @@ proof fn plain_queue_is_in_order<Item: Owned>(draft: Draft<Item>) {
   } by {
     ranks_are_real(draft)
     prove draft.queue.parked.is_empty() or draft.fits_caps(draft.queue.parked[0])
-    prove draft.queue.bidders.has(draft.waiting[0])
-    prove draft.waiting.has(draft.queue.bidders[0])
   }
 }
 
@@ -106,8 +104,6 @@ proof fn parked_ones_lose<Item: Owned>(draft: Draft<Item>, bid: Bid) {
   claim bid.strain.caps != 0 or draft.fits_caps(bid.index)
   claim every index in draft.queue.parked { bid.strain < draft.strain_of(index) }
   claim draft.is_fair_choice(bid.index) and draft.is_least_strained(bid.index)
-
-  prove every index in draft.queue.parked { bid.strain < draft.strain_of(index) }
 
   least_strain_is_fair(draft, bid.index)
 }

@@ -80,8 +80,6 @@ proof fn choice_is_due<Item: Owned>(draft: Draft<Item>, usual: Size, chosen: Siz
   prove setting.needs_saving(draft.shown, draft.seating.holders)
     == (draft.would_break_a_cap(usual)
       and (draft.is_free(usual) or draft.seating.past_the_end.has(usual)))
-  prove (any other in draft.candidates { setting.can_save_caps(other, draft.shown) })
-    == any other in draft.seating.past_the_end { draft.can_save(other) }
   if chosen != usual {
     prove every at, other in draft.candidates {
       if draft.can_save(at) {

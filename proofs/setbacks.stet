@@ -54,15 +54,6 @@ spec fn Setback.has_cause(self, buckets: [Size], priced_buckets: [Size]) -> Bool
     or any number in @charged_buckets { priced_buckets.has(number) }
 }
 
-// A pick overtakes just those that are waiting ahead of it.
-proof fn overtakes_those_ahead<Item: Owned>(draft: Draft<Item>, chosen: Size) {
-  require draft.waiting.has(chosen)
-  claim every index in 0..draft.candidates.size {
-    overtakes(draft.candidates[chosen], draft.candidates, index, draft.shown)
-      == draft.is_ahead(index, chosen)
-  }
-}
-
 proof fn notes_grow<Item: Owned>(
   earlier: [Setback?],
   now: [Setback?],

@@ -277,17 +277,6 @@ proof fn choice_is_best<Item: Owned, E>(
   }
 }
 
-proof fn best_grows<Item: Owned, E>(
-  setting: Setting<Item>,
-  shown: [Candidate<Item>],
-  entry: Candidate<Item>,
-  likeness: fn(Item, Item) -> F64 fails E,
-) {
-  claim if setting.are_best(shown, likeness) and setting.is_best(entry, shown, likeness) {
-    setting.are_best(shown + [entry], likeness)
-  }
-}
-
 proof fn no_variety_costs_nothing(score: F64, variety: Variety, likeness: F64) {
   require score.is_finite(), likeness.is_finite(), variety == 0.0
   claim score - variety * likeness == score
