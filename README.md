@@ -58,7 +58,7 @@ Run these in the package's own folder.
 |-|-|
 | `stet run demo/main.stet` | It prints each page of a shop's search for mugs |
 | `stet test` | It runs the tests, in under a minute. With `--scripts`, it also times pages of a million candidates |
-| `stet prove --thorough` | It checks the proofs, which takes about a quarter of an hour the first time |
+| `stet prove --thorough` | It checks the proofs, which takes about ten minutes the first time |
 
 ## Set the rules
 With no rules, you get pages of 10 in order of score. varied.stet documents every type and field.
@@ -197,7 +197,7 @@ Every earlier entry is recent unless you set a lookback, and a negative likeness
 **A reason's text** gives a likeness to two decimals, or says "under 0.01" where that would be 0.00. The number in the reason isn't rounded.
 
 ## What's proved
-Stet's prover has checked these for any candidates and rules. They promise nothing about results that only a later call brings.
+Stet's prover has checked these for any candidates and rules, on every call that returns a page. They promise nothing about results that only a later call brings.
 
 A candidate is *held* while it waits for a pin whose position no earlier page had, and is *free* otherwise. The pin *can be kept* if there are enough results to reach it. A candidate *breaks* a limit if the entries before it leave no room for it. It *fits* if there's still room once the held candidates are counted too.
 
@@ -225,7 +225,7 @@ A candidate is *held* while it waits for a pin whose position no earlier page ha
 - Each of those has a reason, and each reason was true at a position where the candidate was passed over. "Would break" means that it didn't fit, so a held candidate may be what was in the way. A resemblance names an entry that was recent there, and a pin, limit or preference is one that you gave. A price of 0 is never a reason, and nor is a resemblance with variety off.
 - Rules, demotions, breaches, concessions and missed pins read back from JSON just as they were written.
 
-**Failures**
+**Failures,** on any call
 - If your likeness always returns a finite number, a call fails only for a repeated id, a score that isn't finite, or pins that clash.
 - Whatever it returns, a call is never refused for a likeness to an entry that an earlier page showed.
 - A call never panics and always ends, even with a likeness that fails or changes its answers. That doesn't cover a panic or an endless loop in your own likeness, or running out of memory.
